@@ -1,0 +1,46 @@
+// A quote is the price that we gave one contractor for one project.
+import calls
+import ../share/pricing { Line, Usd }
+
+pub type Note = Text where it.char_count() <= 1_000, "Keep this to 1,000 characters."
+
+// The part of a quote that an estimator writes.
+pub data Offer { lines: List<Line>, terms: Note = "" }
+
+pub data Quote {
+  number: Int,
+  offer: Offer,
+  priced_by: Text,
+  priced_at: Moment,
+  revision: Int = 0,
+  is_withdrawn: Bool = false,
+}
+
+pub fn Quote.total(self) -> Usd { pricing.total(@offer.lines) }
+
+// What the contractor knows the quote by.
+pub fn Quote.label(self) -> Text {
+  if @revision == 0 { "Q-{@number}" } else { "Q-{@number} rev {@revision}" }
+}
+
+// Refuses an offer whose lines are each valid, but don't make a quote together.
+pub fn Offer.validate(self) {
+  if @lines.is_empty() { fail calls.invalid("A quote needs at least one part.") }
+  if @lines.size > pricing.max_lines {
+    fail calls.invalid("A quote can have up to {pricing.max_lines} parts.")
+  }
+
+  if pricing.total(@lines) > pricing.max_total {
+    fail calls.invalid("That comes to over a billion dollars. Check the quantities and prices.")
+  }
+
+  // A part has one price in a quote, so that it can be compared with the rivals'.
+  var parts = Set<Text>(), ids = Set<Int>()
+  for i, line in @lines {
+    if not parts.add(pricing.part_key(line.part)) {
+      fail calls.invalid("That part is already on this quote.", field: "lines[{i}].part")
+    }
+
+    if not ids.add(line.id) { fail calls.invalid("Two of those lines have the same id.") }
+  }
+}

@@ -1,0 +1,138 @@
+// The one sale that a project may bring: the quotes that compete for it, and how far it has got.
+//
+// A quote has no status of its own. Whether it's open, won or closed follows from the sale's one
+// `outcome`, so there's no way to save two winners, two orders, or a winner with an open rival.
+import calls
+import time
+import ../share/pricing { Usd }
+import ./quote { Quote }
+
+pub type PoNumber = Text
+  where not it.is_blank() and it.char_count() <= 40, "Enter a PO number of up to 40 characters."
+
+pub type OrderAmount = Usd
+  where 0 < it <= 1_000_000_000, "Enter an amount from 0.01 to 1,000,000,000."
+
+pub data Order { po_number: PoNumber, amount: OrderAmount, date: time.Date }
+
+pub type LossReason = competitor | unquoted_winner | canceled
+
+// A winner is a contractor's id.
+pub type Outcome =
+  | bidding
+  | awarded(winner: Text)
+  | ordered(winner: Text, order: Order)
+  | lost(winner: Text?, reason: LossReason)
+
+pub fn Outcome.winner(self) -> Text? {
+  match self {
+    :bidding => none
+    :awarded(winner) | :ordered(winner, _) => winner
+    :lost(winner, _) => winner
+  }
+}
+
+pub fn Outcome.order(self) -> Order? {
+  if self is :ordered(_, order) { order } else { none }
+}
+
+// The quotes are by contractor id, so no contractor has two.
+pub data Sale { quotes: Map<Text, Quote> = Map(), outcome: Outcome = :bidding }
+
+// Whether this contractor has a quote that they haven't withdrawn from.
+pub fn Sale.has_bidder(self, contractor_id: Str) -> Bool {
+  @quotes.get(contractor_id) is some(found) and not found.is_withdrawn
+}
+
+// Whether this contractor's quote could still become the order. Only those are counted and chased.
+pub fn Sale.is_open(self, contractor_id: Str) -> Bool {
+  // The rules and the code both call this, so only these claims would notice a mistake in it.
+  claim if result { @quotes.get(contractor_id)?.is_withdrawn == false }
+  claim if @outcome.winner() is some(winner) and winner != contractor_id { not result }
+  claim if @outcome.order() is not none { not result }
+
+  @has_bidder(contractor_id) and match @outcome {
+    :bidding => true
+    :awarded(winner) => winner == contractor_id
+    :ordered(_, _) | :lost(_, _) => false
+  }
+}
+
+// ## Refusals
+// Whoever gets one of these was probably looking at an old screen, so each says what has happened.
+
+fn Sale.refusal(self) -> calls.CallError {
+  match @outcome {
+    :bidding => calls.invalid("This project is out to bid, and has no winner yet.")
+    :awarded(_) => calls.invalid("A winner has already been named, which closed the rival quotes.")
+    :ordered(_, _) => calls.invalid("This project already has its order.")
+    :lost(_, _) => calls.invalid("This project has been closed with no order.")
+  }
+}
+
+pub fn Sale.check_bidding(self) {
+  if @outcome is not :bidding { fail @refusal() }
+}
+
+pub fn Sale.quote(self, contractor_id: Str) -> Quote {
+  @quotes.get(contractor_id)
+    else fail calls.not_found("That contractor has no quote on this project.")
+}
+
+pub fn Sale.check_open(self, contractor_id: Str) {
+  if @quote(contractor_id).is_withdrawn { fail calls.invalid("That quote has been withdrawn.") }
+  if not @is_open(contractor_id) { fail @refusal() }
+}
+
+// ## Quotes
+
+pub fn Sale.add_quote(edit self, contractor_id: Str, take added: Quote) {
+  @check_bidding()
+  if @quotes.has(contractor_id) {
+    fail calls.invalid("That contractor already has a quote on the project. Revise that one.")
+  }
+
+  @quotes[contractor_id] = added
+}
+
+// ## Decisions
+
+pub fn Sale.name_winner(edit self, contractor_id: Str) {
+  claim succeeds == (old @outcome is :bidding and old @has_bidder(contractor_id))
+  claim if succeeds {
+    every other: Text { @is_open(other) == (other == contractor_id) }
+  }
+
+  claim if fails { identical(self, old self) }
+
+  @check_bidding()
+  @check_open(contractor_id)
+  @outcome = :awarded(contractor_id)
+}
+
+pub fn Sale.record_order(edit self, order: Order) {
+  claim succeeds == (old @outcome is :awarded(_))
+  claim if succeeds {
+    @outcome.order() == order and @outcome.winner() == old @outcome.winner()
+  }
+
+  claim if fails { identical(self, old self) }
+
+  :awarded(winner) = @outcome else fail @refusal()
+  @outcome = :ordered(winner, order)
+}
+
+pub fn Sale.record_loss(edit self, reason: LossReason) {
+  if @outcome is :ordered(_, _) | :lost(_, _) { fail @refusal() }
+  if @outcome is :awarded(_) and reason is :unquoted_winner { fail @refusal() }
+  @outcome = :lost(@outcome.winner(), reason)
+}
+
+// Takes back the latest decision, and only that one.
+pub fn Sale.take_back(edit self) {
+  @outcome = match copy @outcome {
+    :bidding => fail @refusal()
+    :awarded(_) | :lost(none, _) => :bidding
+    :ordered(winner, _) | :lost(some(winner), _) => :awarded(winner)
+  }
+}

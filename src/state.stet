@@ -2,10 +2,14 @@
 // synced to a log on disk before the reply is sent.
 import unicode
 import server/members
+import server/private_rows { Private, Reader }
 import server/saved_state
 import server/store
 import ./contractor { Contractor }
+import ./project { HistoryEntry, Project }
 import ./roles { Role }
+import ./sale { Sale }
+import ./sale_rules
 
 // A form shows the message that follows each `where`.
 pub type UserName = Text
@@ -19,11 +23,19 @@ pub ContractorIndexes is store.Indexes<Text, Contractor> {
   }
 }
 
+// Projects and their history have our prices, so they're private to the sales team as a whole.
+// Reading one takes a signed-in user (access.stet).
+pub const sales_team = "sales"
+
 pub type State {
   // By user id. Show these to others, and not email addresses.
   pub names: store.Table<Text, UserName> = store.Table(),
   // by id
   pub contractors: store.Table<Text, Contractor, store.InMemory, ContractorIndexes> = store.Table(),
+  pub projects: store.Table<Text, Private<Project>> = store.Table(),  // by id
+
+  // By the project's id and then the entry's, so each project's are together and in order.
+  pub history: store.Table<(Text, Text), Private<HistoryEntry>> = store.Table(),
 }
 
 pub State is store.Tables
@@ -50,17 +62,67 @@ pub State is saved_state.Stored {
   // nothing is saved. state.tests breaks each of them on purpose.
   fn rules(before: State, after: State, edit tx: saved_state.Tx) {
     // A new table won't compile until it's listed here. Give it a rule, or write `name: _`.
-    State { names, contractors } = after
+    State { names, contractors, projects, history } = after
+    reader = private_rows.read_as(sales_team)
+    is_manager = tx.role >= Role.manager.rank()
 
     only_own_name = names.all_changes(before.names, (member_id, _, _) => member_id == tx.user_id)
-    tx.guard_rule(
-      "only a manager can set someone else's name",
-      only_own_name or tx.role >= Role.manager.rank(),
-    )
+    tx.guard_rule("only a manager can set someone else's name", only_own_name or is_manager)
 
     // Quotes refer to contractors by their ids.
     contractors_stay = contractors.all_changes(before.contractors, (_, _, row) => row is not none)
     kept_contractors = tx.keeps_rule("a contractor is never removed", contractors_stay)
     proved require kept_contractors
+
+    winners_stay = projects.all_changes(before.projects, (_, was, now) => {
+      sale_rules.keeps_winner(sale_in(was, reader), sale_in(now, reader), is_manager)
+    })
+
+    kept_winners =
+      tx.keeps_rule("a winner stands until a manager reopens the bidding", winners_stay)
+    proved require kept_winners
+
+    orders_stay = projects.all_changes(before.projects, (_, was, now) => {
+      sale_rules.keeps_order(sale_in(was, reader), sale_in(now, reader), is_manager)
+    })
+
+    kept_orders = tx.keeps_rule("an order stands until a manager cancels it", orders_stay)
+    proved require kept_orders
+
+    closed_quotes_stay = projects.all_changes(before.projects, (_, was, now) => {
+      sale_rules.keeps_closed_quotes(sale_in(was, reader), sale_in(now, reader))
+    })
+
+    kept_closed_quotes = tx.keeps_rule("a closed quote never changes", closed_quotes_stay)
+    proved require kept_closed_quotes
+
+    is_recorded = projects.all_changes(before.projects, (id, _, _) => {
+      history.count_under(id) > before.history.count_under(id)
+    })
+
+    kept_recorded = tx.keeps_rule("every change to a project is in its history", is_recorded)
+    proved require kept_recorded
+
+    history_is_true = history.all_changes(before.history, (_, was, now) => {
+      was is none and now is some(row) and row.read(reader)?.user_id == tx.user_id
+    })
+
+    kept_history = tx.keeps_rule("history is only added to, in one's own name", history_is_true)
+    proved require kept_history
   }
+
+  fn invariants(before: State, after: State, edit checks: saved_state.Checks) {
+    reader = private_rows.read_as(sales_team)
+    winners_are_real = after.projects.all_changes(before.projects, (_, _, now) => {
+      sale_rules.has_real_winner(sale_in(now, reader))
+    })
+
+    checks.guard_rule("a winner has a quote on the project, and hasn't withdrawn", winners_are_real)
+  }
+}
+
+// To the rules, a project that isn't there is one with no quotes and no decision. So removing a
+// project can't get round them.
+fn sale_in(row: Private<Project>?, reader: Reader) -> Sale {
+  if row is some(stored) and stored.read(reader) is some(found) { found.sale } else { Sale {} }
 }

@@ -1,27 +1,99 @@
-// These tests break each rule in `State.rules` on purpose. The mutations never do, so nothing else
-// would notice if a rule were weakened or removed.
+// These tests break each rule on purpose. The mutations never do, so nothing else would notice if a
+// rule were weakened or removed.
 import ./contractor { ContractorDetails }
+import ./project { Event, ProjectDetails }
+import ./sale { Outcome, order_for, quote_for, sale_at }
 
-fn named(name: Str) -> Contractor { Contractor { details: ContractorDetails { name } } }
-
-// Returns whether the rules let `user_id` make this edit, starting from a State with one
-// contractor.
-fn is_allowed(user_id: Str, role: Int = 0, make_edit: fn(edit State)) -> Bool {
+// Returns the rule that Ann breaks by this edit, in a State whose one project is at `outcome`.
+fn broken_by(role: Role, outcome: Outcome, make_edit: fn(edit State)) -> Text? {
   var before = State {}
-  before.contractors.insert("acme", named("Acme"))
-  var after = copy before, tx = saved_state.fake_tx(user_id, Moment.epoch(), role)
+  before.contractors.insert("acme", Contractor { details: ContractorDetails { name: "Acme" } })
+  force(edit before, sale_at(outcome))
+  var after = copy before, tx = saved_state.fake_tx("ann", Moment.epoch(), role.rank())
   make_edit(edit after)
   saved_state.run_rules(before, after, edit tx)
-  tx.broken_rule is none  // It's an Error, whose text() is the rule's message, or else its name.
+  tx.broken_rule.map(broken => Text("{broken.text()}"))
+}
+
+// Saves a sale and an entry in the history, with none of the mutations' checks.
+fn force(edit current: State, forced: Sale) {
+  day = order_for(1).date
+  details = ProjectDetails { name: "Tower", bid_date: day }
+  saved = Project { details, sale: forced, chaser_id: "ann", next_call: day }
+  current.projects.put("tower", Private(sales_team, saved))
+  current.history.put(("tower", "{current.history.size()}"), entry_by("ann"))
+}
+
+fn entry_by(user_id: Str) -> Private<HistoryEntry> {
+  Private(sales_team, HistoryEntry {
+    user_id,
+    at: Moment.epoch(),
+    event: Event { action: :edited },
+  })
+}
+
+fn broken_by_move(role: Role, from: Outcome, to: Outcome) -> Text? {
+  broken_by(role, from, current => force(edit current, sale_at(to)))
 }
 
 test "only a manager can set someone else's name" {
-  expect is_allowed("ann", current => current.names.put("ann", "Ann"))
-  expect not is_allowed("bo", current => current.names.put("ann", "Ann"))
-  expect is_allowed("bo", Role.manager.rank(), current => current.names.put("ann", "Ann"))
+  expect broken_by(:estimator, :bidding, current => current.names.put("ann", "Ann")) is none
+  expect broken_by(:estimator, :bidding, current => current.names.put("bo", "Bo")) is not none
+  expect broken_by(:manager, :bidding, current => current.names.put("bo", "Bo")) is none
 }
 
 test "a contractor is never removed" {
-  expect is_allowed("ann", current => current.contractors.put("acme", named("Apex")))
-  expect not is_allowed("ann", current => current.contractors.remove("acme"))
+  renamed = Contractor { details: ContractorDetails { name: "Apex" } }
+  expect broken_by(:estimator, :bidding, current => current.contractors.put("acme", renamed))
+    is none
+  expect broken_by(:admin, :bidding, current => current.contractors.remove("acme")) is not none
+}
+
+test "a winner stands until a manager reopens the bidding" {
+  rule = "a winner stands until a manager reopens the bidding"
+  expect broken_by_move(:estimator, :bidding, :awarded("acme")) is none
+  expect broken_by_move(each(:estimator, :admin), :awarded("acme"), :awarded("birch")) == rule
+  expect broken_by_move(:estimator, :awarded("acme"), :ordered("birch", order_for(1))) == rule
+  expect broken_by_move(:estimator, :awarded("acme"), :lost(none, :canceled)) == rule
+  expect broken_by_move(:estimator, :awarded("acme"), :bidding) == rule
+  expect broken_by(:estimator, :awarded("acme"), current => current.projects.remove("tower"))
+    == rule
+  expect broken_by_move(:manager, :awarded("acme"), :bidding) is none
+}
+
+test "an order stands until a manager cancels it" {
+  (rule, ordered) =
+    ("an order stands until a manager cancels it", Outcome.ordered("acme", order_for(1)))
+  expect broken_by_move(each(:estimator, :admin), ordered, :ordered("acme", order_for(2))) == rule
+  expect broken_by_move(:estimator, ordered, :awarded("acme")) == rule
+  expect broken_by_move(:manager, ordered, :awarded("acme")) is none
+}
+
+test "once there's a winner, only their quote can change" {
+  id = each("acme", "birch", "newcomer")
+  var changed = sale_at(:awarded("acme"))
+  changed.quotes[id] = quote_for(5)
+  broken = broken_by(:admin, :awarded("acme"), current => force(edit current, changed))
+  if id == "acme" { expect broken is none } else { expect broken == "a closed quote never changes" }
+}
+
+test "a winner has a quote on the project, and hasn't withdrawn" {
+  expect broken_by_move(:admin, :bidding, :awarded(each("crest", "stranger")))
+    == "a winner has a quote on the project, and hasn't withdrawn"
+}
+
+test "every change to a project is in its history" {
+  broken = broken_by(:admin, :bidding, current => {
+    force(edit current, sale_at(:awarded("acme")))
+    current.history.remove(("tower", "1"))
+  })
+
+  expect broken == "every change to a project is in its history"
+}
+
+test "history is only added to, in one's own name" {
+  rule = "history is only added to, in one's own name"
+  expect broken_by(:admin, :bidding, current => current.history.remove(("tower", "0"))) == rule
+  expect broken_by(:admin, :bidding, current => current.history.put(("tower", "1"), entry_by("bo")))
+    == rule
 }

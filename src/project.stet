@@ -1,0 +1,49 @@
+// A project is one building, however many contractors are bidding on it.
+import time
+import ../share/pricing { Usd }
+import ./contractor { ShortText }
+import ./quote { Note }
+import ./sale { Sale }
+
+pub type ProjectName = Text
+  where not it.is_blank() and it.char_count() <= 100, "Enter a name of up to 100 characters."
+
+pub data ProjectDetails {
+  name: ProjectName,
+  location: ShortText = "",
+  bid_date: time.Date,
+  order_expected: time.Date? = none,
+  notes: Note = "",
+}
+
+pub data Project {
+  details: ProjectDetails,
+  sale: Sale = Sale {},
+
+  // This goes up whenever the sale changes, so a decision from an old screen can be recognized.
+  revision: Int = 0,
+
+  // The project is chased, and not each quote, so there's one person and one date.
+  chaser_id: Text,
+  next_call: time.Date,
+}
+
+pub type Action =
+  | opened
+  | edited
+  | quoted
+  | revised
+  | withdrew
+  | restored
+  | named_winner
+  | recorded_order
+  | recorded_loss
+  | reopened_bidding
+  | canceled_order
+  | took_back_loss
+
+// Something that was done to a project. `subject` is whatever it was done about, such as a
+// contractor, by the name that they had at the time.
+pub data Event { action: Action, subject: Text = "", amount: Usd? = none, note: Text = "" }
+
+pub data HistoryEntry { user_id: Text, at: Moment, event: Event }

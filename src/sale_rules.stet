@@ -1,0 +1,27 @@
+// How a saved sale may change. `State.rules` holds every mutation to these. They're written apart
+// from the methods of Sale, so that a slip in one of those can't change its rule too.
+import ./sale { Sale }
+
+// The one way to lose the title is for a manager to reopen the bidding. Even they can't hand it
+// straight to a rival.
+pub fn keeps_winner(before: Sale, after: Sale, is_manager: Bool) -> Bool {
+  winner = before.outcome.winner() else return true
+  after.outcome.winner() == winner or (is_manager and after.outcome is :bidding)
+}
+
+pub fn keeps_order(before: Sale, after: Sale, is_manager: Bool) -> Bool {
+  order = before.outcome.order() else return true
+  after.outcome.order() == order or (is_manager and after.outcome.order() is none)
+}
+
+// Once the bidding is over, no quote comes or goes, and only one that's still open may change.
+pub fn keeps_closed_quotes(before: Sale, after: Sale) -> Bool {
+  if before.outcome is :bidding { return true }
+  before.quotes.all((id, quote) => before.is_open(id) or after.quotes.get(id) == quote)
+    and after.quotes.all((id, _) => before.quotes.has(id))
+}
+
+pub fn has_real_winner(sale: Sale) -> Bool {
+  winner = sale.outcome.winner() else return true
+  sale.has_bidder(winner)
+}

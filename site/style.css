@@ -12,8 +12,9 @@
 fieldset[name=code] { display: contents }
 
 /* The frame */
-.brand svg { color: #f59e0b }
+.brand svg { color: #14253b; background: #fbbf24 }
 .shell > header { background: #14253b }
+.shell > header nav a[aria-current] { background: #ffffff1c }
 .account a { display: flex; align-items: center; gap: .5rem; color: inherit; text-decoration: none }
 .lobby { max-width: 27rem; padding-top: 12vh }
 .lobby > hgroup { text-align: center }
@@ -25,3 +26,18 @@ fieldset[name=code] { display: contents }
 .form-dialog > h2 { margin-bottom: 1rem }
 .short-form { max-width: 26rem }
 .pair { display: grid; grid-template-columns: repeat(auto-fit, minmax(11rem, 1fr)); gap: 1rem }
+
+/* Text */
+.titled { display: grid; justify-items: start }
+.titled > :first-child { font-weight: 600 }
+.titled small { color: var(--muted-foreground); font-weight: 400 }
+.note { white-space: pre-line; overflow-wrap: anywhere }
+.facts { display: flex; flex-wrap: wrap; align-items: center; gap: .35rem 1rem; max-width: none }
+.facts > :not(.badge) { display: inline-flex; align-items: center; gap: .35rem }
+
+/* A project's history */
+.history { list-style: none; padding: 0; margin-inline-start: .3rem }
+.history li { position: relative; display: grid; grid-template-columns: 1fr auto; gap: .15rem 1rem; margin: 0; padding: 0 0 .9rem 1.1rem; border-inline-start: 1px solid var(--border) }
+.history li:last-child { border-color: transparent; padding-bottom: 0 }
+.history li::before { content: ""; position: absolute; inset: .45rem auto auto -4.5px; width: 8px; height: 8px; border-radius: 50%; background: var(--input) }
+.history time { font-size: .85em; color: var(--muted-foreground) }

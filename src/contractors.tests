@@ -12,7 +12,7 @@ pub fn contractor_id(client: TestClient, name: Str) -> Text {
 
 test "an estimator adds a contractor and corrects their number" with scenarios, test_tabs {
   play(() => {
-    tab = joined("ann").open_tab("/")
+    tab = joined("ann").open_tab("/contractors")
     expect tab.is_visible("There are no contractors yet.")
     tab.click("New contractor")
     tab.type("Company name", "Acme Mechanical")
@@ -31,7 +31,7 @@ test "a contractor can't be listed twice, by adding or by renaming" with scenari
   play(() => {
     ann = joined("ann")
     (_, birch) = (contractor_id(ann, "Acme"), contractor_id(ann, "Birch"))
-    tab = ann.open_tab("/")
+    tab = ann.open_tab("/contractors")
     tab.click("New contractor")
     tab.type("Company name", " ACME ")
     tab.click("Add contractor")
@@ -46,10 +46,10 @@ test "a contractor can't be listed twice, by adding or by renaming" with scenari
 test "a sign-out clears every tab" with scenarios, test_tabs {
   play(() => {
     _ = contractor_id(joined("bo"), "Acme")
-    tab = open_tab("/")
+    tab = open_tab("/contractors")
     join_by_form(tab, "ann")
     expect tab.is_visible("Acme")
-    open_tab("/").click("Sign out")
+    open_tab("/contractors").click("Sign out")
     expect tab.is_visible("Sign in") and not tab.is_visible("Acme")
   })
 }

@@ -36,8 +36,22 @@ pub fn Outcome.order(self) -> Order? {
   if self is :ordered(_, order) { order } else { none }
 }
 
+// An Outcome without its particulars.
+pub type Stage = bidding | awarded | ordered | lost
+
 // The quotes are by contractor id, so no contractor has two.
 pub data Sale { quotes: Map<Text, Quote> = Map(), outcome: Outcome = :bidding }
+
+pub fn Sale.stage(self) -> Stage {
+  match @outcome {
+    :bidding => :bidding
+    :awarded(_) => :awarded
+    :ordered(_, _) => :ordered
+    :lost(_, _) => :lost
+  }
+}
+
+pub fn Sale.is_over(self) -> Bool { @stage() is :ordered | :lost }
 
 // Whether this contractor has a quote that they haven't withdrawn from.
 pub fn Sale.has_bidder(self, contractor_id: Str) -> Bool {
@@ -123,7 +137,7 @@ pub fn Sale.record_order(edit self, order: Order) {
 }
 
 pub fn Sale.record_loss(edit self, reason: LossReason) {
-  if @outcome is :ordered(_, _) | :lost(_, _) { fail @refusal() }
+  if @is_over() { fail @refusal() }
   if @outcome is :awarded(_) and reason is :unquoted_winner { fail @refusal() }
   @outcome = :lost(@outcome.winner(), reason)
 }

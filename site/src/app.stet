@@ -6,6 +6,8 @@ import ./layout { Layout, Lobby }
 import ./account_screen
 import ./contractors_screen
 import ./people_screen
+import ./project_screen
+import ./projects_screen
 import ./reset_screens
 import ./sign_in { SignInForm }
 

@@ -21,7 +21,7 @@ fn Row.new(listed: ListedContractor) -> Row {
   }
 }
 
-view ContractorsScreen() at "/" in Shell {
+view ContractorsScreen() at "/contractors" in Shell {
   live everyone = await Server.contractors.list()
   live columns = [
     data_table.column("name", "Company"),

@@ -47,7 +47,8 @@ pub view Shell(children: view()) in Layout {
     <header class="dark">
       <a class="brand" href="/"><Icon name={icons.hard_hat}/>"Quote Book"</a>
       <nav>
-        <NavLink section=""><Icon name={icons.contact}/>"Contractors"</NavLink>
+        <NavLink section=""><Icon name={icons.building_2}/>"Projects"</NavLink>
+        <NavLink section="contractors"><Icon name={icons.contact}/>"Contractors"</NavLink>
       </nav>
       <div class="row account">
         if @is_manager { <a href="/people"><Icon name={icons.users}/>"People"</a> }
@@ -69,7 +70,10 @@ pub view Shell(children: view()) in Layout {
 }
 
 view NavLink(section: Str, children: view()) {
-  live is_current = (router.segments().first() else "") == section
+  live first = Text(router.segments().first() else "")
+
+  // The list of projects is at the top, and each one is under /projects.
+  live is_current = section == @first or (section == "" and @first == "projects")
 
   <a href="/{section}" aria-current={if @is_current { "page" }}>
     children()

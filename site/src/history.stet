@@ -1,0 +1,46 @@
+// A project's history, as sentences.
+import locale
+import widgets/relative_time { RelativeTime }
+import ../../src/project { Event }
+import ../../src/projects { ShownEntry }
+
+const shown_at_first = 8
+
+pub view History(entries: List<ShownEntry>) {
+  var shows_all = false
+  live count = if @shows_all { entries.size } else { shown_at_first }
+
+  <ol class="history">
+    for entry in entries.first_items(@count) {
+      <li>
+        <p><strong>{entry.who}</strong>" {describe(entry.event)}"</p>
+        <RelativeTime at={entry.at} is_past={true}/>
+        if not entry.event.note.is_blank() { <div class="note muted">{entry.event.note}</div> }
+      </li>
+    }
+  </ol>
+  if entries.size > @count {
+    <p>
+      <button class="link" on.click={@shows_all = true}>"Show all {entries.size} entries"</button>
+    </p>
+  }
+}
+
+fn describe(done: Event) -> Text {
+  subject = done.subject
+  amount = done.amount.map(it => locale.money(it, "USD")) else ""
+  match done.action {
+    :opened => "added the project"
+    :edited => "edited the details"
+    :quoted => "quoted {subject} {amount}"
+    :revised => "revised the quote for {subject} to {amount}"
+    :withdrew => "withdrew the quote for {subject}"
+    :restored => "restored the quote for {subject}"
+    :named_winner => "named {subject} the winner"
+    :recorded_order => "recorded order {subject} for {amount}"
+    :recorded_loss => "closed the project with no order"
+    :reopened_bidding => "reopened the bidding"
+    :canceled_order => "canceled order {subject} for {amount}"
+    :took_back_loss => "reopened the project"
+  }
+}

@@ -1,0 +1,47 @@
+// One project, with all its bidders side by side.
+import icons { Icon }
+import locale
+import ../../src/projects { ShownProject }
+import ./history { History }
+import ./labels { StageBadge }
+import ./layout { Shell }
+import ./project_forms { ProjectEditor }
+
+view ProjectScreen(id: Text) at "/projects/{id}" in Shell {
+  live shown = await Server.projects.one(id)
+  live entries = await Server.projects.history(id)
+
+  <title>{@shown.details.name}</title>
+  <Heading shown={@shown}/>
+  <div class="columns">
+    <section class="wide"><h2>"History"</h2><History entries={@entries}/></section>
+    if not @shown.details.notes.is_blank() {
+      <section><h2>"About the project"</h2><p class="note">{@shown.details.notes}</p></section>
+    }
+  </div>
+}
+
+view Heading(shown: ShownProject) {
+  live details = shown.details
+  var is_editing = false
+
+  <header>
+    <hgroup>
+      <h1>{@details.name}</h1>
+      <p class="facts">
+        <StageBadge stage={shown.stage}/>
+        if not @details.location.is_blank() {
+          <span><Icon name={icons.map_pin}/>{@details.location}</span>
+        }
+        <span><Icon name={icons.calendar}/>"Bids due {locale.date(@details.bid_date)}"</span>
+        if @details.order_expected is some(day) and shown.stage is :bidding | :awarded {
+          <span><Icon name={icons.truck}/>"Order expected {locale.date(day)}"</span>
+        }
+      </p>
+    </hgroup>
+    <button class="ghost" on.click={@is_editing = true}><Icon name={icons.pencil}/>"Edit"</button>
+  </header>
+  if @is_editing {
+    <ProjectEditor shown={shown} on.close={@is_editing = false}/>
+  }
+}

@@ -1,0 +1,97 @@
+// Listing projects, showing one, and adding or editing its details.
+import calls { Edit }
+import time
+import unicode
+import server/backend { Tx, User }
+import ./access
+import ./account
+import ./book
+import ./project { Event, Project, ProjectDetails }
+import ./sale { Stage }
+import ./state { State }
+
+pub data ListedProject {
+  key id: Text,
+  name: Text,
+  location: Text,
+  bid_date: time.Date,
+  stage: Stage,
+}
+
+pub data ShownProject { id: Text, details: ProjectDetails, stage: Stage }
+
+pub data ShownEntry { key id: Text, who: Text, at: Moment, event: Event }
+
+export query list(user: User, db: State) -> List<ListedProject> {
+  access.projects(db, user).map((id, saved) => ListedProject {
+    id,
+    name: saved.details.name,
+    location: saved.details.location,
+    bid_date: saved.details.bid_date,
+    stage: saved.sale.stage(),
+  })
+}
+
+export query one(user: User, db: State, id: Text) -> ShownProject {
+  saved = access.project(db, user, id)
+  ShownProject { id, details: saved.details, stage: saved.sale.stage() }
+}
+
+// Gives the newest entry first.
+export query history(user: User, db: State, id: Text) -> List<ShownEntry> {
+  access.history(db, user, id)
+    .map((entry_id, entry) => ShownEntry {
+      id: entry_id,
+      who: account.name_of(db, entry.user_id),
+      at: entry.at,
+      event: entry.event,
+    })
+    .reversed()
+}
+
+// Whoever adds a project chases it, and first calls on the day that bids are due.
+export mutation add(user: User, edit db: State, edit tx: Tx, details: ProjectDetails) -> Text {
+  id = tx.new_id()
+  check_is_new(db, user, details)
+  added = Project { details, chaser_id: user.id, next_call: details.bid_date }
+  book.save(edit db, edit tx, user, id, added, Event { action: :opened })
+  id
+}
+
+export mutation update(
+  user: User,
+  edit db: State,
+  edit tx: Tx,
+  id: Text,
+  change: Edit<ProjectDetails>,
+) -> ProjectDetails {
+  var saved = access.project(db, user, id)
+  details = change.over(saved.details)
+  if details == saved.details { return details }
+  if identity(details) != identity(saved.details) { check_is_new(db, user, details) }
+
+  // A call that was planned for bid day moves with it.
+  if saved.sale.stage() is :bidding and saved.next_call == saved.details.bid_date {
+    saved.next_call = details.bid_date
+  }
+
+  saved.details = details
+  book.save(edit db, edit tx, user, id, saved, Event { action: :edited })
+  details
+}
+
+fn identity(details: ProjectDetails) -> (Text, Text) {
+  (unicode.name_key(details.name), unicode.name_key(details.location))
+}
+
+// A project that's over doesn't count, since the same building may come up for bids again.
+fn check_is_new(db: State, user: User, details: ProjectDetails) {
+  wanted = identity(details)
+  if access.projects(db, user)
+      .any((_, other) => not other.sale.is_over() and identity(other.details) == wanted) {
+    fail calls.invalid(
+      "That project is already in the book. Add your quote to it, so that it's counted once.",
+      field: "name",
+    )
+  }
+}

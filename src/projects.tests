@@ -1,0 +1,64 @@
+import test_tabs { css }
+import server/scenarios { TestClient }
+import ./account { joined }
+import ./main { play }
+
+// A scene starts on Monday, March 1.
+pub fn march(day: Int) -> time.Date { time.Date.of(2027, 3, day) else panic("March has 31 days") }
+
+pub fn add_project(client: TestClient, name: Str, bid_day: Int = 10) -> Text {
+  client.send(Server.projects.add(ProjectDetails { name, bid_date: march(bid_day) }))
+}
+
+test "an estimator adds a project, and a colleague corrects it" with scenarios, test_tabs {
+  play(() => {
+    ann = joined("ann").open_tab("/")
+    expect ann.has_text(css("main"), "The book is empty.")
+    ann.click("New project")
+    ann.type("Project name", "Riverside Hospital")
+    ann.type("Bids are due", "2027-03-10")
+    ann.click("Add project")
+    expect ann.texts(css(".facts > span")) == ["Out to bid", "Bids due Mar 10, 2027"]
+
+    bo = joined("bo").open_tab("/")
+    bo.click("Riverside Hospital")
+    bo.click("Edit")
+    bo.type("Address or town", "Dayton")
+    bo.type("Order expected (optional)", "2027-05-03")
+    bo.click("Save")
+    expect bo.texts(css(".facts > span"))
+      == ["Out to bid", "Dayton", "Bids due Mar 10, 2027", "Order expected May 3, 2027"]
+    expect bo.texts(css(".history p")) == ["bo edited the details", "ann added the project"]
+  })
+}
+
+test "the same project can't be entered twice, by adding or by renaming" with scenarios {
+  play(() => {
+    ann = joined("ann")
+    (_, school) = (add_project(ann, "Tower"), add_project(ann, "School"))
+    expect add_project(ann, " tower") fails e and e.message.contains("already in the book")
+
+    was = ann.send(Server.projects.one(school)).details
+    renamed = ProjectDetails { ..was, name: "TOWER" }
+    expect ann.send(Server.projects.update(school, Edit.of(was, renamed))) fails e
+      and e.message.contains("already in the book")
+    _ = ann.send(Server.projects.add(ProjectDetails { ..renamed, location: "Another town" }))
+  })
+}
+
+test "an edit from an old screen doesn't undo a colleague's" with scenarios {
+  play(() => {
+    (ann, bo) = (joined("ann"), joined("bo"))
+    tower = add_project(ann, "Tower")
+    was = ann.send(Server.projects.one(tower)).details
+    _ = bo.send(Server.projects.update(tower, Edit.of(was, ProjectDetails {
+      ..was,
+      bid_date: march(20),
+    })))
+
+    expect ann.send(Server.projects.update(tower, Edit.of(was, ProjectDetails {
+      ..was,
+      name: "Spire",
+    }))) fails e and e.code == "changed_elsewhere"
+  })
+}

@@ -41,3 +41,24 @@ fieldset[name=code] { display: contents }
 .history li:last-child { border-color: transparent; padding-bottom: 0 }
 .history li::before { content: ""; position: absolute; inset: .45rem auto auto -4.5px; width: 8px; height: 8px; border-radius: 50%; background: var(--input) }
 .history time { font-size: .85em; color: var(--muted-foreground) }
+
+/* A project's bidders */
+.bidders { display: grid; grid-template-columns: repeat(auto-fill, minmax(10.5rem, 1fr)); gap: .75rem; list-style: none; padding: 0 }
+.bid { display: flex; flex-direction: column; gap: .2rem; margin: 0; padding: .75rem .9rem .9rem; overflow-wrap: anywhere }
+.bid h3 { flex: 1; font-size: 1rem }
+.bid-top { display: flex; align-items: center; justify-content: space-between; margin-inline-end: -.4rem }
+.bid-total { font-size: 1.35rem; font-weight: 650; font-variant-numeric: tabular-nums }
+.bid-label { font-size: .85em }
+.bid:is(.is-closed, .is-withdrawn) { background: var(--muted); color: var(--muted-foreground); box-shadow: none }
+.bid:is(.is-closed, .is-withdrawn) .bid-total { font-weight: 400; text-decoration: line-through 1px }
+.bid.is-won { outline: 2px solid var(--warning); outline-offset: -1px }
+.bid.is-ordered { outline: 2px solid var(--success); outline-offset: -1px }
+
+/* A quote */
+.back { display: inline-flex; align-items: center; gap: .35rem; text-decoration: none }
+.quote-sheet { --gap: 1.5rem; padding: clamp(1rem, 4vw, 2.5rem) }
+.quote-sheet dl { display: grid; grid-template-columns: repeat(auto-fit, minmax(11rem, 1fr)); gap: 1rem }
+.quote-sheet dl > div { display: block }
+.grand-total { max-width: none; text-align: end }
+.grand-total strong { margin-inline-start: .5rem; font-size: 1.35rem; font-variant-numeric: tabular-nums }
+@media print { .screen-only { display: none } }

@@ -19,6 +19,10 @@ pub fn contractor(db: State, _user: User, id: Str) -> Contractor {
   db.contractors.get(id) else fail calls.not_found("That contractor isn't in the book.")
 }
 
+pub fn contractor_name(db: State, user: User, id: Str) -> Text {
+  contractor(db, user, id).details.name
+}
+
 // Only the server can make a User, so an export that's open to visitors can't get at a price.
 pub fn unseal<T: Copy>(_user: User, row: Private<T>) -> T {
   row.read(private_rows.read_as(sales_team)) else panic("every row is saved for the sales team")

@@ -1,8 +1,9 @@
 // The one way in which mutations save a project.
+import calls { Seen }
 import server/backend { Tx, User }
 import server/private_rows { Private }
 import ./access
-import ./project { Event, HistoryEntry, Project }
+import ./project { Event, HistoryEntry, Project, Standing }
 import ./state { sales_team, State }
 
 // Saves the project, and adds `event` to its history.
@@ -17,6 +18,24 @@ pub fn save(
   if access.find_project(db, user, id)?.sale != changed.sale { changed.revision += 1 }
   db.projects.put(id, Private(sales_team, changed))
   record(edit db, edit tx, id, event)
+}
+
+// The same for a decision, which is refused if the sale has changed since the person saw it. This
+// comes last in a mutation, since the sale's own refusals say more about what has happened.
+pub fn save_decision(
+  edit db: State,
+  edit tx: Tx,
+  user: User,
+  seen: Seen<Standing>,
+  take changed: Project,
+  take event: Event,
+) {
+  project_id = seen.value.project_id
+  seen.check_unchanged(
+    Standing { project_id, revision: changed.revision },
+    "This project's quotes have changed since you saw them. Look again before you decide.",
+  )
+  save(edit db, edit tx, user, project_id, changed, event)
 }
 
 fn record(edit db: State, edit tx: Tx, project_id: Str, take event: Event) {

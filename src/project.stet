@@ -28,6 +28,9 @@ pub data Project {
   next_call: time.Date,
 }
 
+// The version of a sale that a screen shows. A decision is sent with it.
+pub data Standing { project_id: Text, revision: Int }
+
 pub type Action =
   | opened
   | edited

@@ -5,8 +5,9 @@ import unicode
 import server/backend { Tx, User }
 import ./access
 import ./account
+import ./bids { Bid }
 import ./book
-import ./project { Event, Project, ProjectDetails }
+import ./project { Event, Project, ProjectDetails, Standing }
 import ./sale { Stage }
 import ./state { State }
 
@@ -18,7 +19,13 @@ pub data ListedProject {
   stage: Stage,
 }
 
-pub data ShownProject { id: Text, details: ProjectDetails, stage: Stage }
+pub data ShownProject {
+  id: Text,
+  details: ProjectDetails,
+  standing: Standing,
+  stage: Stage,
+  bids: List<Bid>,
+}
 
 pub data ShownEntry { key id: Text, who: Text, at: Moment, event: Event }
 
@@ -34,7 +41,13 @@ export query list(user: User, db: State) -> List<ListedProject> {
 
 export query one(user: User, db: State, id: Text) -> ShownProject {
   saved = access.project(db, user, id)
-  ShownProject { id, details: saved.details, stage: saved.sale.stage() }
+  ShownProject {
+    id,
+    details: saved.details,
+    standing: Standing { project_id: id, revision: saved.revision },
+    stage: saved.sale.stage(),
+    bids: bids.of_sale(db, user, saved.sale),
+  }
 }
 
 // Gives the newest entry first.

@@ -109,6 +109,13 @@ pub fn Sale.add_quote(edit self, contractor_id: Str, take added: Quote) {
   @quotes[contractor_id] = added
 }
 
+pub fn Sale.set_withdrawn(edit self, contractor_id: Str, is_withdrawn: Bool) {
+  @check_bidding()
+  previous = @quote(contractor_id)
+  if previous.is_withdrawn == is_withdrawn { fail calls.invalid("That has already been done.") }
+  @quotes[contractor_id] = Quote { ..previous, is_withdrawn }
+}
+
 // ## Decisions
 
 pub fn Sale.name_winner(edit self, contractor_id: Str) {

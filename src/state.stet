@@ -36,6 +36,7 @@ pub type State {
 
   // By the project's id and then the entry's, so each project's are together and in order.
   pub history: store.Table<(Text, Text), Private<HistoryEntry>> = store.Table(),
+  pub last_quote_number: Int = 1000,
 }
 
 pub State is store.Tables
@@ -62,7 +63,7 @@ pub State is saved_state.Stored {
   // nothing is saved. state.tests breaks each of them on purpose.
   fn rules(before: State, after: State, edit tx: saved_state.Tx) {
     // A new table won't compile until it's listed here. Give it a rule, or write `name: _`.
-    State { names, contractors, projects, history } = after
+    State { names, contractors, projects, history, last_quote_number: _ } = after
     reader = private_rows.read_as(sales_team)
     is_manager = tx.role >= Role.manager.rank()
 

@@ -1,8 +1,8 @@
 // A project's history, as sentences.
-import locale
 import widgets/relative_time { RelativeTime }
 import ../../src/project { Event }
 import ../../src/projects { ShownEntry }
+import ./labels { dollars }
 
 const shown_at_first = 8
 
@@ -28,7 +28,7 @@ pub view History(entries: List<ShownEntry>) {
 
 fn describe(done: Event) -> Text {
   subject = done.subject
-  amount = done.amount.map(it => locale.money(it, "USD")) else ""
+  amount = done.amount.map(it => dollars(it)) else ""
   match done.action {
     :opened => "added the project"
     :edited => "edited the details"

@@ -1,5 +1,10 @@
 // How the screens word and color the things that several of them show.
+import locale
+import ../../share/pricing { Usd }
+import ../../src/bids { BidStatus }
 import ../../src/sale { Stage }
+
+pub fn dollars(amount: Usd) -> Text { locale.money(amount, "USD") }
 
 pub table stage_label(stage: Stage) -> Str {
   :bidding => "Out to bid"
@@ -16,5 +21,25 @@ pub view StageBadge(stage: Stage) {
     class.success={stage is :ordered}
   >
     {stage_label(stage)}
+  </span>
+}
+
+table status_label(status: BidStatus) -> Str {
+  :bidding   => "Bidding"
+  :won       => "Won the job"
+  :ordered   => "Ordered"
+  :no_order  => "Won, no order"
+  :closed    => "Closed"
+  :withdrawn => "Withdrawn"
+}
+
+pub view BidBadge(status: BidStatus) {
+  <span
+    class="badge"
+    class.primary={status is :bidding}
+    class.warning={status is :won}
+    class.success={status is :ordered}
+  >
+    {status_label(status)}
   </span>
 }

@@ -2,6 +2,7 @@
 import icons { Icon }
 import locale
 import ../../src/projects { ShownProject }
+import ./bidders { Bidders }
 import ./history { History }
 import ./labels { StageBadge }
 import ./layout { Shell }
@@ -13,6 +14,7 @@ view ProjectScreen(id: Text) at "/projects/{id}" in Shell {
 
   <title>{@shown.details.name}</title>
   <Heading shown={@shown}/>
+  <Bidders shown={@shown}/>
   <div class="columns">
     <section class="wide"><h2>"History"</h2><History entries={@entries}/></section>
     if not @shown.details.notes.is_blank() {

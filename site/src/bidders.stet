@@ -1,0 +1,44 @@
+// A project's bidders, with a card for each.
+import calls
+import icons { Icon }
+import widgets/menus
+import ../../src/bids { Bid }
+import ../../src/projects { ShownProject }
+import ../../src/quotes
+import ./labels { BidBadge, dollars }
+
+pub view Bidders(shown: ShownProject) {
+  <ul class="bidders" aria-label="Bidders">
+    for bid in shown.bids { <BidCard shown={shown} bid={bid}/> }
+  </ul>
+}
+
+view BidCard(shown: ShownProject, bid: Bid) {
+  <li class="card bid is-{bid.status.name}">
+    <div class="bid-top"><BidBadge status={bid.status}/><BidMenu shown={shown} bid={bid}/></div>
+    <h3>{bid.contractor.name}</h3>
+    <p class="bid-total">{dollars(bid.total)}</p>
+    <p class="muted bid-label">
+      <a href="/projects/{shown.id}/quotes/{bid.contractor_id}">{bid.label}</a>" by {bid.priced_by}"
+    </p>
+  </li>
+}
+
+view BidMenu(shown: ShownProject, bid: Bid) {
+  live decision = calls.deciding_on(shown.standing)
+  live is_withdrawn = bid.status is :withdrawn
+
+  <menus.Menu class="ghost icon small" aria-label="More for {bid.contractor.name}">
+    view label() { <Icon name={icons.ellipsis}/> }
+    <menus.MenuLink href="/projects/{shown.id}/quotes/{bid.contractor_id}">
+      "View or print"
+    </menus.MenuLink>
+    if shown.stage is :bidding {
+      <menus.MenuItem
+        on.click={Server.quotes.set_withdrawn(@decision.seen, bid.contractor_id, not @is_withdrawn)}
+      >
+        if @is_withdrawn { "Restore" } else { "Withdraw" }
+      </menus.MenuItem>
+    }
+  </menus.Menu>
+}

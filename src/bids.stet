@@ -1,0 +1,51 @@
+// A quote as the page shows it, with its contractor and how it stands among its rivals.
+import server/backend { User }
+import ../share/pricing { Usd }
+import ./access
+import ./account
+import ./contractor { ContractorDetails }
+import ./quote { Offer }
+import ./sale { Sale }
+import ./state { State }
+
+pub type BidStatus = bidding | won | ordered | no_order | closed | withdrawn
+
+pub data Bid {
+  key contractor_id: Text,
+  contractor: ContractorDetails,
+  label: Text,
+  offer: Offer,
+  total: Usd,
+  priced_by: Text,
+  priced_at: Moment,
+  status: BidStatus,
+  is_open: Bool,
+}
+
+// Gives them in the order that they came to the project.
+pub fn of_sale(db: State, user: User, shown: Sale) -> List<Bid> {
+  shown.quotes.map((contractor_id, saved) => Bid {
+    contractor_id,
+    contractor: access.contractor(db, user, contractor_id).details,
+    label: saved.label(),
+    offer: saved.offer,
+    total: saved.total(),
+    priced_by: account.name_of(db, saved.priced_by),
+    priced_at: saved.priced_at,
+    status: status_of(shown, contractor_id),
+    is_open: shown.is_open(contractor_id),
+  })
+}
+
+pub fn status_of(shown: Sale, contractor_id: Str) -> BidStatus {
+  if not shown.has_bidder(contractor_id) { return :withdrawn }
+  status_at(shown.stage(), is_winner: shown.outcome.winner() == contractor_id)
+}
+
+table status_at(stage: sale.Stage, is_winner: Bool) -> BidStatus {
+  :bidding | _     => :bidding
+  _        | false => :closed
+  :awarded | true  => :won
+  :ordered | true  => :ordered
+  :lost    | true  => :no_order
+}

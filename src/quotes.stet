@@ -1,0 +1,73 @@
+// Quoting a contractor on a project, and revising or withdrawing that quote.
+import calls { Edit, Seen }
+import server/backend { Tx, User }
+import ./access
+import ./book
+import ./project { Event, Standing }
+import ./quote { Offer, Quote }
+import ./state { State }
+
+export mutation add(
+  user: User,
+  edit db: State,
+  edit tx: Tx,
+  project_id: Text,
+  contractor_id: Text,
+  offer: Offer,
+) {
+  var saved = access.project(db, user, project_id)
+  subject = access.contractor_name(db, user, contractor_id)
+  offer.validate()
+  db.last_quote_number += 1
+  added = Quote { number: db.last_quote_number, offer, priced_by: user.id, priced_at: tx.now }
+  saved.sale.add_quote(contractor_id, added)
+  event = Event { action: :quoted, subject, amount: added.total() }
+  book.save(edit db, edit tx, user, project_id, saved, event)
+}
+
+export mutation revise(
+  user: User,
+  edit db: State,
+  edit tx: Tx,
+  project_id: Text,
+  contractor_id: Text,
+  change: Edit<Offer>,
+) -> Offer {
+  var saved = access.project(db, user, project_id)
+  saved.sale.check_open(contractor_id)
+  previous = saved.sale.quote(contractor_id)
+  offer = change.over(previous.offer)
+  if offer == previous.offer { return offer }
+
+  offer.validate()
+  revised = Quote {
+    ..previous,
+    offer,
+    priced_by: user.id,
+    priced_at: tx.now,
+    revision: previous.revision + 1,
+  }
+
+  saved.sale.quotes[contractor_id] = revised
+  subject = access.contractor_name(db, user, contractor_id)
+  event = Event { action: :revised, subject, amount: revised.total() }
+  book.save(edit db, edit tx, user, project_id, saved, event)
+  offer
+}
+
+// For a contractor who has dropped out of the bidding, or has come back to it.
+export mutation set_withdrawn(
+  user: User,
+  edit db: State,
+  edit tx: Tx,
+  seen: Seen<Standing>,
+  contractor_id: Text,
+  is_withdrawn: Bool,
+) {
+  id = seen.value.project_id
+  var saved = access.project(db, user, id)
+  saved.sale.set_withdrawn(contractor_id, is_withdrawn)
+  subject = access.contractor_name(db, user, contractor_id)
+  event = Event { action: if is_withdrawn { :withdrew } else { :restored }, subject }
+  book.save_decision(edit db, edit tx, user, seen, saved, event)
+}

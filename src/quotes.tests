@@ -1,0 +1,106 @@
+import test_tabs { BrowserTab, css }
+import server/scenarios { TestClient }
+import ../share/pricing { Line, Price, Quantity }
+import ./account { joined }
+import ./contractors { contractor_id }
+import ./main { play }
+import ./projects { add_project }
+
+// Each row is a part, its quantity and its price.
+pub fn offer_of(rows: [(Str, Quantity, Price)]) -> Offer {
+  var lines = List<Line>()
+  for id, (part, quantity, unit_price) in rows {
+    lines.push(Line { id, part, quantity, unit_price })
+  }
+
+  Offer { lines }
+}
+
+// Quotes the contractor with this name, and returns their id.
+pub fn add_quote(client: TestClient, project_id: Str, name: Str, offer: Offer) -> Text {
+  id = contractor_id(client, name)
+  client.send(Server.quotes.add(project_id, id, offer))
+  id
+}
+
+pub fn dampers_at(price: Price) -> Offer { offer_of([("FD-150", 100, price)]) }
+
+pub data Tower { id: Text, acme: Text, birch: Text, crest: Text }
+
+// Adds a project on which Acme is quoted $5,000, Birch $4,000 and Crest $4,500.
+pub fn add_tower(client: TestClient) -> Tower {
+  id = add_project(client, "Tower")
+  acme = add_quote(client, id, "Acme", dampers_at(50))
+  birch = add_quote(client, id, "Birch", dampers_at(40))
+  Tower { id, acme, birch, crest: add_quote(client, id, "Crest", dampers_at(45)) }
+}
+
+// What a screen that's opened now would send with a decision.
+pub fn seen_now(client: TestClient, project_id: Str) -> Seen<Standing> {
+  Seen.of(client.send(Server.projects.one(project_id)).standing)
+}
+
+pub fn statuses(tab: BrowserTab) -> List<Text> { tab.texts(css(".bid .badge")) }
+
+test "a project shows each bidder's quote, which can be withdrawn and restored"
+    with scenarios, test_tabs {
+  play(() => {
+    ann = joined("ann")
+    tab = ann.open_tab("/projects/{add_tower(ann).id}")
+    expect tab.texts(css(".bid h3")) == ["Acme", "Birch", "Crest"]
+    expect tab.texts(css(".bid-total")) == ["$5,000.00", "$4,000.00", "$4,500.00"]
+    expect tab.texts(css(".bid-label")) == ["Q-1001 by ann", "Q-1002 by ann", "Q-1003 by ann"]
+    tab.click("More for Birch")
+    tab.click("Withdraw")
+    expect statuses(tab) == ["Bidding", "Withdrawn", "Bidding"]
+    tab.click("More for Birch")
+    tab.click("Restore")
+    expect statuses(tab) == ["Bidding", "Bidding", "Bidding"]
+    expect tab.texts(css(".history p"))[..3] == [
+      "ann restored the quote for Birch",
+      "ann withdrew the quote for Birch",
+      "ann quoted Crest $4,500.00",
+    ]
+  })
+}
+
+test "a quote's sheet adds up, and says nothing of the rivals" with scenarios, test_tabs {
+  play(() => {
+    ann = joined("ann")
+    tower = add_tower(ann)
+    _ = add_quote(ann, tower.id, "Delta", offer_of([("FD-150", 1200, 41.25), ("LV-400", 3, 0.10)]))
+    tab = ann.open_tab("/projects/{tower.id}")
+    tab.click("Q-1004")
+    expect tab.texts(css("tbody td")).filter(it => it != "")
+      == ["FD-150", "1,200", "$41.25", "$49,500.00", "LV-400", "3", "$0.10", "$0.30"]
+    expect tab.is_visible("Total $49,500.30") and tab.is_visible("Delta")
+    expect not tab.screen().contains("Acme")
+  })
+}
+
+test "a revision is numbered, and can't undo a colleague's" with scenarios {
+  play(() => {
+    (ann, bo) = (joined("ann"), joined("bo"))
+    Tower { id, acme, .. } = add_tower(ann)
+    _ = ann.send(Server.quotes.revise(id, acme, Edit.of(dampers_at(50), dampers_at(50))))
+    _ = bo.send(Server.quotes.revise(id, acme, Edit.of(dampers_at(50), dampers_at(48))))
+    late = Edit.of(dampers_at(50), dampers_at(60))
+    expect ann.send(Server.quotes.revise(id, acme, late)) fails e and e.code == "changed_elsewhere"
+    bid = copy ann.send(Server.projects.one(id)).bids[0]
+    expect bid.label == "Q-1001 rev 1" and bid.total == 4800 and bid.priced_by == "bo"
+  })
+}
+
+test "the server refuses an empty quote, a second one, and one for a stranger" with scenarios {
+  play(() => {
+    ann = joined("ann")
+    Tower { id, acme, .. } = add_tower(ann)
+    expect add_quote(ann, id, "Delta", offer_of([])) fails e and e.message.contains("at least one")
+    emptied = Edit.of(dampers_at(50), offer_of([]))
+    expect ann.send(Server.quotes.revise(id, acme, emptied)) fails e
+      and e.message.contains("at least one")
+    expect add_quote(ann, id, "Acme", dampers_at(1)) fails e
+      and e.message.contains("already has a quote")
+    expect ann.send(Server.quotes.add(id, "nobody", dampers_at(1))) fails e and e.kind is :not_found
+  })
+}

@@ -62,3 +62,21 @@ fieldset[name=code] { display: contents }
 .grand-total { max-width: none; text-align: end }
 .grand-total strong { margin-inline-start: .5rem; font-size: 1.35rem; font-variant-numeric: tabular-nums }
 @media print { .screen-only { display: none } }
+
+/* The quote editor */
+.quote-form { max-width: none }
+.contractor-picker { display: grid; justify-items: start; gap: .35rem }
+.contractor-picker > div { width: min(100%, 24rem) }
+.lines { display: grid; gap: .5rem }
+.line { display: grid; grid-template-columns: 10rem minmax(6rem, 1fr) 6rem 7rem 7rem 2.25rem; gap: .25rem .5rem; align-items: start }
+.line input { width: 100%; min-width: 0 }
+.line input[inputmode], .line-amount, .line-titles > :nth-child(n + 3) { text-align: end; font-variant-numeric: tabular-nums }
+.line-titles { font-size: .85em; color: var(--muted-foreground) }
+.line-amount { padding-top: .35rem }
+.part-options { min-width: 20rem }
+.part-options [role=option] { display: flex; justify-content: space-between; gap: 1rem }
+@media (max-width: 62rem) {
+  .line { grid-template-columns: 1fr 1fr 1.2fr 2.25rem; gap: .5rem; padding-bottom: .75rem; border-bottom: 1px solid var(--border) }
+  .line > :nth-child(-n + 2) { grid-column: span 2 }
+  .line-titles { display: none }
+}

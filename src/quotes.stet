@@ -12,8 +12,8 @@ export mutation add(
   edit db: State,
   edit tx: Tx,
   project_id: Text,
-  contractor_id: Text,
   offer: Offer,
+  contractor_id: Text,
 ) {
   var saved = access.project(db, user, project_id)
   subject = access.contractor_name(db, user, contractor_id)

@@ -19,7 +19,7 @@ pub fn offer_of(rows: [(Str, Quantity, Price)]) -> Offer {
 // Quotes the contractor with this name, and returns their id.
 pub fn add_quote(client: TestClient, project_id: Str, name: Str, offer: Offer) -> Text {
   id = contractor_id(client, name)
-  client.send(Server.quotes.add(project_id, id, offer))
+  client.send(Server.quotes.add(project_id, offer, id))
   id
 }
 
@@ -101,6 +101,72 @@ test "the server refuses an empty quote, a second one, and one for a stranger" w
       and e.message.contains("at least one")
     expect add_quote(ann, id, "Acme", dampers_at(1)) fails e
       and e.message.contains("already has a quote")
-    expect ann.send(Server.quotes.add(id, "nobody", dampers_at(1))) fails e and e.kind is :not_found
+    expect ann.send(Server.quotes.add(id, dampers_at(1), "nobody")) fails e and e.kind is :not_found
+  })
+}
+
+// ## The editor
+
+fn type_line(tab: BrowserTab, number: Int, part: Str, quantity: Str, price: Str) {
+  tab.type("Part {number}", part)
+  tab.type("Quantity {number}", quantity)
+  tab.type("Unit price {number}", price)
+}
+
+test "an estimator quotes a new contractor, and mends a mistake on the way"
+    with scenarios, test_tabs {
+  play(() => {
+    ann = joined("ann")
+    tab = ann.open_tab("/projects/{add_project(ann, "Tower")}")
+    tab.click("Add a quote")
+    tab.click("New contractor")
+    tab.type("Company name", "Acme")
+    tab.click("Add contractor")
+    expect tab.value("Contractor") == "Acme"
+
+    type_line(tab, 1, "FD-150", "12", "41.25")
+    tab.click("Add a part")
+    type_line(tab, 2, "fd-150", "3", "100")
+    expect tab.texts(css(".line-amount")) == ["$495.00", "$300.00"]
+    expect tab.is_visible("Total $795.00")
+    tab.click("Save quote")
+    expect tab.is_visible("That part is already on this quote.")
+
+    tab.type("Part 2", "LV-400")
+    tab.click("Save quote")
+    expect tab.texts(css(".bid h3, .bid-total, .bid-label")) == ["Acme", "$795.00", "Q-1001 by ann"]
+  })
+}
+
+test "a rival's quote starts as a copy, and survives a reload" with scenarios, test_tabs {
+  play(() => {
+    ann = joined("ann")
+    _ = contractor_id(ann, "Delta")
+    tab = ann.open_tab("/projects/{add_tower(ann).id}")
+    tab.click("Add a quote")
+    expect tab.value("Unit price 1") == "50.00"
+    tab.click("Cancel")
+    tab.click("More for Birch")
+    tab.click("Copy for a rival")
+    tab.type("Quantity 1", "110")
+    tab.reload()
+    tab.type("Contractor", "Delta")
+    tab.click("Save quote")
+    expect tab.texts(css(".bid-total")) == ["$5,000.00", "$4,000.00", "$4,500.00", "$4,400.00"]
+  })
+}
+
+test "an estimator revises a quote by replacing a part" with scenarios, test_tabs {
+  play(() => {
+    ann = joined("ann")
+    tab = ann.open_tab("/projects/{add_tower(ann).id}")
+    tab.click("More for Birch")
+    tab.click("Revise")
+    tab.click("Add a part")
+    type_line(tab, 2, "FD-200", "10", "60")
+    tab.click("Remove line 1")
+    tab.click("Save revision")
+    expect tab.texts(css(".bid-total")) == ["$5,000.00", "$600.00", "$4,500.00"]
+    expect tab.texts(css(".history p"))[0] == "ann revised the quote for Birch to $600.00"
   })
 }

@@ -8,6 +8,7 @@ import ./contractors_screen
 import ./people_screen
 import ./project_screen
 import ./projects_screen
+import ./quote_editors
 import ./quote_screen
 import ./reset_screens
 import ./sign_in { SignInForm }

@@ -8,9 +8,23 @@ import ../../src/quotes
 import ./labels { BidBadge, dollars }
 
 pub view Bidders(shown: ShownProject) {
-  <ul class="bidders" aria-label="Bidders">
-    for bid in shown.bids { <BidCard shown={shown} bid={bid}/> }
-  </ul>
+  <section>
+    <header>
+      <h2>"Bidders"</h2>
+      if shown.stage is :bidding {
+        <a class="button primary" href="/projects/{shown.id}/new-quote">
+          <Icon name={icons.plus}/>"Add a quote"
+        </a>
+      }
+    </header>
+    if shown.bids.is_empty() {
+      <p class="empty">"No contractor has been quoted on this project."</p>
+    } else {
+      <ul class="bidders">
+        for bid in shown.bids { <BidCard shown={shown} bid={bid}/> }
+      </ul>
+    }
+  </section>
 }
 
 view BidCard(shown: ShownProject, bid: Bid) {
@@ -33,7 +47,15 @@ view BidMenu(shown: ShownProject, bid: Bid) {
     <menus.MenuLink href="/projects/{shown.id}/quotes/{bid.contractor_id}">
       "View or print"
     </menus.MenuLink>
+    if bid.is_open {
+      <menus.MenuLink href="/projects/{shown.id}/quotes/{bid.contractor_id}/revise">
+        "Revise"
+      </menus.MenuLink>
+    }
     if shown.stage is :bidding {
+      <menus.MenuLink href="/projects/{shown.id}/new-quote?like={bid.contractor_id}">
+        "Copy for a rival"
+      </menus.MenuLink>
       <menus.MenuItem
         on.click={Server.quotes.set_withdrawn(@decision.seen, bid.contractor_id, not @is_withdrawn)}
       >

@@ -92,8 +92,12 @@ view Lines(lines: List<Line>) {
     data_table.column("price", "Unit price", sortable: false, numeric: true),
     data_table.column("amount", "Amount", sortable: false, numeric: true),
   ]
-  live table =
-    data_table.table(lines.map(line => Row(line)), row => row.part, @columns, is_paged: false)
+  live table = data_table.table(
+    lines.map(line => Row(line)),
+    row => row.part,
+    @columns,
+    data_table.Query { page_size: pricing.max_lines },
+  )
 
   <data_table.Table table={@table} label="Parts"/>
 }

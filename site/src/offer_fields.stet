@@ -1,0 +1,118 @@
+// The fields for a quote's lines and terms, with its running total.
+import editing { Draft }
+import icons { Icon }
+import widgets/combobox
+import ../../share/pricing { Line, Usd }
+import ../../src/parts
+import ../../src/quote { Offer }
+import ./labels { dollars }
+
+pub view OfferFields(edit offer: Draft<Offer>) {
+  live total = @offer.lines.sum(line => amount_of(line) else 0)
+
+  <div class="lines">
+    <div class="line line-titles wide-only" aria-hidden="true">
+      <span>"Part"</span>
+      <span>"Description"</span>
+      <span>"Quantity"</span>
+      <span>"Unit price"</span>
+      <span>"Amount"</span>
+    </div>
+    for i, _ in @offer.lines {
+      <LineFields
+        line={edit @offer.lines[i]}
+        number={i + 1}
+        on.remove={_ = @offer.lines.remove(i)}
+      />
+    }
+  </div>
+  <div class="row">
+    <button type="button" on.click={@offer.lines.add().id.set(Random.below(1 << 50))}>
+      <Icon name={icons.plus}/>"Add a part"
+    </button>
+    <p class="grand-total end">"Total " <strong>{dollars(@total)}</strong></p>
+  </div>
+  <div>
+    <label>
+      "Terms"
+      <textarea
+        value={edit @offer.terms}
+        placeholder="Lead time, freight, exclusions. These are printed on the quote."
+      ></textarea>
+    </label>
+  </div>
+}
+
+// It's none until the quantity and the price have both been entered.
+fn amount_of(line: Draft<Line>) -> Usd? {
+  Usd(try line.unit_price.value()) * (try line.quantity.value())
+}
+
+view LineFields(edit line: Draft<Line>, number: Int, on.remove) {
+  <div class="line">
+    <div><PartField line={edit @line} number={number}/></div>
+    <div>
+      <input
+        aria-label="Description {number}"
+        placeholder="Description"
+        value={edit @line.description}
+      />
+    </div>
+    <div>
+      <input
+        aria-label="Quantity {number}"
+        placeholder="Quantity"
+        inputmode="numeric"
+        value={edit @line.quantity}
+      />
+    </div>
+    <div>
+      <input
+        aria-label="Unit price {number}"
+        placeholder="Price"
+        inputmode="decimal"
+        value={edit @line.unit_price}
+      />
+    </div>
+    <span class="line-amount">{amount_of(@line).map(amount => dollars(amount)) else ""}</span>
+    <button
+      type="button"
+      class="ghost icon"
+      aria-label="Remove line {number}"
+      on.click={on.remove()}
+    >
+      <Icon name={icons.x}/>
+    </button>
+  </div>
+}
+
+view PartField(edit line: Draft<Line>, number: Int) {
+  var typed = ""
+  live suggestions = Server.parts.suggest(@typed)
+
+  fn pick(earlier: Line) {
+    @line.part.set(earlier.part)
+    @line.description.set(earlier.description)
+    if @line.unit_price.text().is_blank() { @line.unit_price.set(earlier.unit_price) }
+    @typed = ""
+  }
+
+  <combobox.Combobox
+    aria-label="Part {number}"
+    placeholder="Part number"
+    form-part={edit @line.part}
+    text={@line.part.text()}
+    options={@suggestions else []}
+    popup_class="part-options"
+    on.input={
+      @typed = value
+      editing.enter(edit @line.part, value)
+    }
+    on.pick={pick(value)}
+  >
+    view row(earlier) {
+      <div class="titled"><span>{earlier.part}</span><small>{earlier.description}</small></div>
+      <small class="muted">"last at {dollars(earlier.unit_price)}"</small>
+    }
+  </combobox.Combobox>
+}

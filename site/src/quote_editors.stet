@@ -1,0 +1,141 @@
+// The screens that write a new quote and revise one.
+import drafts
+import editing { Draft }
+import router
+import text_search
+import widgets/combobox { Option }
+import ../../src/bids { Bid }
+import ../../src/contractors { ListedContractor }
+import ../../src/projects { ShownProject }
+import ../../src/quote { Offer }
+import ../../src/quotes
+import ./contractor_forms { NewContractorDialog }
+import ./layout { Shell }
+import ./offer_fields { OfferFields }
+import ./quote_screen { BackToProject, NoSuchQuote }
+
+// Rivals mostly ask for the same parts, so a new quote starts as a copy of the one that `like`
+// names, or else of the first that's open.
+view NewQuoteScreen(id: Text, like: Text = "") at "/projects/{id}/new-quote" in Shell {
+  live shown = await Server.projects.one(id)
+  live everyone = await Server.contractors.list()
+  live unquoted = @everyone.filter(it => not @shown.bids.any(bid => bid.contractor_id == it.id))
+  var model: Bid? =
+    @shown.bids.first_where(bid => bid.contractor_id == like or (like == "" and bid.is_open))
+  var draft = Draft<Offer>.blank().preset((edit new) => {
+    if @model is some(rival) { new.set(rival.offer) } else { new.lines.add().id.set(0) }
+  })
+
+  var is_adding_contractor = false
+  var added_id = ""
+
+  <title>"New quote"</title>
+  <hgroup><BackToProject shown={@shown}/><h1>"New quote"</h1></hgroup>
+  <form
+    class="card quote-form"
+    edits={edit @draft}
+    key={id}
+    on.submit={
+      await Server.quotes.add(@shown.id, form)
+      router.push("/projects/{@shown.id}")
+    }
+  >
+    <div class="contractor-picker">
+      <ContractorPicker choices={@unquoted} initial_id={@added_id} key={@added_id}/>
+      <button type="button" class="link" on.click={@is_adding_contractor = true}>
+        "New contractor"
+      </button>
+    </div>
+    if @model is some(rival) {
+      <p class="muted">
+        "The parts, prices and terms start as a copy of the quote for {rival.contractor.name}."
+      </p>
+    }
+    <OfferFields offer={edit @draft}/>
+    <drafts.Autosave name="new quote"/>
+    <footer>
+      <button
+        type="button"
+        on.click={
+          form.reset()
+          router.push("/projects/{@shown.id}")
+        }
+      >
+        "Cancel"
+      </button>
+      <button class="primary">"Save quote"</button>
+    </footer>
+  </form>
+  if @is_adding_contractor {
+    <NewContractorDialog on.add={@added_id = value} on.close={@is_adding_contractor = false}/>
+  }
+}
+
+view ContractorPicker(choices: List<ListedContractor>, initial_id: Str) {
+  var search = ""
+  live options = choices.map(it => Option { value: it.id, label: it.details.name })
+
+  <div>
+    <label>
+      "Contractor"
+      <combobox.SearchableSelect
+        name="contractor_id"
+        options={@options.filter(it => text_search.contains(it.label, @search))}
+        initial={@options.first_where(it => it.value == initial_id)}
+        no_options="They're new, or already have a quote here."
+        placeholder="Who is asking?"
+        on.search={@search = value}
+        required
+      />
+    </label>
+  </div>
+}
+
+view ReviseScreen(
+  id: Text,
+  contractor_id: Text,
+) at "/projects/{id}/quotes/{contractor_id}/revise" in Shell {
+  live shown = await Server.projects.one(id)
+
+  <title>"Revise a quote"</title>
+  if @shown.bids.first_where(it => it.contractor_id == contractor_id) is some(bid) {
+    <hgroup>
+      <BackToProject shown={@shown}/><h1>"Revise {bid.label} for {bid.contractor.name}"</h1>
+    </hgroup>
+    if not bid.is_open {
+      <p class="alert warning">"This quote is no longer open, so it can't be revised."</p>
+    }
+    <RevisionForm project_id={@shown.id} bid={bid}/>
+  } else {
+    <NoSuchQuote shown={@shown}/>
+  }
+}
+
+view RevisionForm(project_id: Text, bid: Bid) {
+  var draft = Draft.of(bid.offer)
+
+  <form
+    class="card quote-form"
+    edits={edit @draft}
+    key={bid.contractor_id}
+    on.submit={
+      await Server.quotes.revise(project_id, bid.contractor_id, form)
+      router.push("/projects/{project_id}")
+    }
+  >
+    <OfferFields offer={edit @draft}/>
+    <drafts.Autosave name="revision"/>
+    <footer>
+      <button
+        type="button"
+        on.click={
+          form.reset()
+          router.push("/projects/{project_id}")
+        }
+      >
+        "Cancel"
+      </button>
+      <button class="primary">"Save revision"</button>
+    </footer>
+  </form>
+}

@@ -48,6 +48,7 @@ fieldset[name=code] { display: contents }
 .bid h3 { flex: 1; font-size: 1rem }
 .bid-top { display: flex; align-items: center; justify-content: space-between; margin-inline-end: -.4rem }
 .bid-total { font-size: 1.35rem; font-weight: 650; font-variant-numeric: tabular-nums }
+.bid-win { margin-top: .6rem }
 .bid-label { font-size: .85em }
 .bid:is(.is-closed, .is-withdrawn) { background: var(--muted); color: var(--muted-foreground); box-shadow: none }
 .bid:is(.is-closed, .is-withdrawn) .bid-total { font-weight: 400; text-decoration: line-through 1px }
@@ -80,3 +81,12 @@ fieldset[name=code] { display: contents }
   .line > :nth-child(-n + 2) { grid-column: span 2 }
   .line-titles { display: none }
 }
+
+/* Where a project stands */
+.outcome { --stage: var(--primary); display: flex; flex-wrap: wrap; align-items: center; gap: .75rem 2rem; padding: 1rem 1.25rem; border-radius: var(--radius); background: color-mix(in oklab, var(--stage) 10%, var(--background)) }
+.outcome.is-awarded { --stage: var(--warning) }
+.outcome.is-ordered { --stage: var(--success) }
+.outcome.is-lost { --stage: var(--muted-foreground) }
+.outcome-text { flex: 1 1 15rem }
+.outcome strong { font-size: 1.2rem }
+.outcome p { color: var(--muted-foreground) }

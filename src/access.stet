@@ -2,7 +2,7 @@
 // test the user themselves. Everyone who is signed in works for the manufacturer and shares one
 // book, so reading a row only takes a User.
 import calls
-import server/backend { User }
+import server/backend { Tx, User }
 import server/private_rows { Private }
 import ./contractor { Contractor }
 import ./project { HistoryEntry, Project }
@@ -10,6 +10,11 @@ import ./roles { Role }
 import ./state { sales_team, State }
 
 pub fn is_manager(user: User) -> Bool { user.role >= Role.manager.rank() }
+
+// This asks the transaction for the role, since that's the one that `State.rules` goes by.
+pub fn check_may_correct(tx: Tx) {
+  if tx.role < Role.manager.rank() { fail calls.forbidden("Only a sales manager can do that.") }
+}
 
 pub fn contractors(db: State, _user: User) -> Map<Text, Contractor> {
   db.contractors.all().to_map()

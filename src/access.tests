@@ -1,9 +1,12 @@
 import server/access_test { Customer }
-import server/scenarios { anonymous }
+import server/scenarios { TestClient, anonymous }
 import server/two_worlds
 import ./account { joined, signed_in }
+import ./decisions { award, take_order, undo }
 import ./main { play }
 import ./people { invited }
+import ./projects { add_project }
+import ./quotes { add_quote, offer_of }
 
 // Everyone shares one book, so this is about roles. It fails if an estimator can use what's only
 // for managers, or if someone who has signed out or been disabled can use anything. It finds each
@@ -47,14 +50,25 @@ fn set_up_users(name: Str) -> Customer {
   (manager, _) = invited("manager-{name}", :manager)
   (leaver, leaver_id) = invited("left-{name}", :manager)
   admin.send(Server.people.set_disabled(leaver_id, true))
+  sell(estimator, manager, name)
   Customer {
     people: [estimator],
     staff: [admin, copy manager],
-    staff_only: ["/_calls/people/*"],
+    staff_only: ["/_calls/people/*", "/_calls/decisions/take_back"],
     refused: [
       (signed_out, only_for_colleagues),
       (leaver, only_for_colleagues),
       (manager, only_for_admins),
     ],
   }
+}
+
+// Takes one project as far as an order and back, and leaves another out to bid.
+fn sell(estimator: TestClient, manager: TestClient, name: Str) {
+  offer = offer_of([("FD-150", 2, 50), ("LV-400", 1, 90)])
+  tower = add_project(estimator, "{name} tower")
+  award(estimator, tower, add_quote(estimator, tower, "{name} builders", offer))
+  take_order(estimator, tower, 190)
+  undo(manager, tower)
+  _ = add_quote(estimator, add_project(estimator, "{name} school"), "{name} builders", offer)
 }

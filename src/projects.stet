@@ -8,7 +8,7 @@ import ./account
 import ./bids { Bid }
 import ./book
 import ./project { Event, Project, ProjectDetails, Standing }
-import ./sale { Stage }
+import ./sale { Outcome, Stage }
 import ./state { State }
 
 pub data ListedProject {
@@ -24,6 +24,7 @@ pub data ShownProject {
   details: ProjectDetails,
   standing: Standing,
   stage: Stage,
+  outcome: Outcome,
   bids: List<Bid>,
 }
 
@@ -46,6 +47,7 @@ export query one(user: User, db: State, id: Text) -> ShownProject {
     details: saved.details,
     standing: Standing { project_id: id, revision: saved.revision },
     stage: saved.sale.stage(),
+    outcome: saved.sale.outcome,
     bids: bids.of_sale(db, user, saved.sale),
   }
 }

@@ -4,6 +4,7 @@ import server/http
 import ./account
 import ./account_mail
 import ./contractors
+import ./decisions
 import ./parts
 import ./people
 import ./projects
@@ -22,6 +23,7 @@ pub fn config() -> http.Config {
 pub fn add(edit router: backend.Router) {
   account.add_routes(edit router)
   contractors.add_routes(edit router)
+  decisions.add_routes(edit router)
   parts.add_routes(edit router)
   people.add_routes(edit router)
   projects.add_routes(edit router)

@@ -5,6 +5,7 @@ import widgets/menus
 import ../../src/bids { Bid }
 import ../../src/projects { ShownProject }
 import ../../src/quotes
+import ./decision_forms { WinnerDialog }
 import ./labels { BidBadge, dollars }
 
 pub view Bidders(shown: ShownProject) {
@@ -28,6 +29,9 @@ pub view Bidders(shown: ShownProject) {
 }
 
 view BidCard(shown: ShownProject, bid: Bid) {
+  live decision = calls.deciding_on(shown.standing)
+  var is_naming = false
+
   <li class="card bid is-{bid.status.name}">
     <div class="bid-top"><BidBadge status={bid.status}/><BidMenu shown={shown} bid={bid}/></div>
     <h3>{bid.contractor.name}</h3>
@@ -35,6 +39,23 @@ view BidCard(shown: ShownProject, bid: Bid) {
     <p class="muted bid-label">
       <a href="/projects/{shown.id}/quotes/{bid.contractor_id}">{bid.label}</a>" by {bid.priced_by}"
     </p>
+    if bid.status is :bidding {
+      <button
+        class="small bid-win"
+        aria-label="Mark {bid.contractor.name} as the winner"
+        on.click={@is_naming = true}
+      >
+        <Icon name={icons.trophy}/>"Mark as winner"
+      </button>
+    }
+    if @is_naming {
+      <WinnerDialog
+        seen={@decision.seen}
+        winner={bid}
+        bids={shown.bids}
+        on.close={@is_naming = false}
+      />
+    }
   </li>
 }
 

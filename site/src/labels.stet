@@ -2,7 +2,7 @@
 import locale
 import ../../share/pricing { Usd }
 import ../../src/bids { BidStatus }
-import ../../src/sale { Stage }
+import ../../src/sale { LossReason, Stage }
 
 pub fn dollars(amount: Usd) -> Text { locale.money(amount, "USD") }
 
@@ -42,4 +42,10 @@ pub view BidBadge(status: BidStatus) {
   >
     {status_label(status)}
   </span>
+}
+
+pub table reason_label(reason: LossReason) -> Str {
+  :competitor      => "The order went to a competitor"
+  :unquoted_winner => "A contractor that we didn't quote won"
+  :canceled        => "The project was canceled or shelved"
 }

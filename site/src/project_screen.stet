@@ -1,19 +1,23 @@
 // One project, with all its bidders side by side.
 import icons { Icon }
 import locale
+import ../../src/account
 import ../../src/projects { ShownProject }
 import ./bidders { Bidders }
 import ./history { History }
 import ./labels { StageBadge }
 import ./layout { Shell }
+import ./outcome_panel { OutcomePanel }
 import ./project_forms { ProjectEditor }
 
 view ProjectScreen(id: Text) at "/projects/{id}" in Shell {
   live shown = await Server.projects.one(id)
   live entries = await Server.projects.history(id)
+  live is_manager = await Server.account.is_manager()
 
   <title>{@shown.details.name}</title>
   <Heading shown={@shown}/>
+  <OutcomePanel shown={@shown} is_manager={@is_manager}/>
   <Bidders shown={@shown}/>
   <div class="columns">
     <section class="wide"><h2>"History"</h2><History entries={@entries}/></section>

@@ -1,0 +1,118 @@
+// The dialogs that record a decision. Each is given `seen` by the view that shows the project.
+import calls { Seen }
+import ../../src/bids { Bid }
+import ../../src/decisions
+import ../../src/project { Standing }
+import ../../src/sale { LossReason }
+import ./labels { dollars, reason_label }
+import ./layout { Field, FormButtons, FormDialog }
+import ./today
+
+pub view WinnerDialog(seen: Seen<Standing>, winner: Bid, bids: List<Bid>, on.close) {
+  live rivals = bids.filter(bid => bid.is_open and bid.contractor_id != winner.contractor_id)
+
+  <FormDialog title="Did {winner.contractor.name} win the job?" on.close={on.close()}>
+    <form
+      on.submit={
+        await Server.decisions.name_winner(seen, winner.contractor_id, form)
+        on.close()
+      }
+    >
+      if winner.status is not :bidding {
+        <p class="alert warning">
+          "This quote is no longer out to bid. The history says what happened."
+        </p>
+      } else if not @rivals.is_empty() {
+        <div>
+          <p>
+            "That closes {@rivals.size.with_noun("rival quote", "rival quotes")}, and only a sales manager can reopen the bidding."
+          </p>
+          <ul class="list">
+            for rival in @rivals {
+              <li><div>{rival.contractor.name}</div>{dollars(rival.total)}</li>
+            }
+          </ul>
+        </div>
+      }
+      <Field
+        label="Call for the order on"
+        name="next_call"
+        type="date"
+        value={today.date}
+        min={today.date}
+        required
+      />
+      <FormButtons submit="Name the winner" on.cancel={on.close()}/>
+    </form>
+  </FormDialog>
+}
+
+pub view OrderDialog(seen: Seen<Standing>, winner: Bid, on.close) {
+  <FormDialog title="Order from {winner.contractor.name}" on.close={on.close()}>
+    <form
+      on.submit={
+        await Server.decisions.record_order(seen, form)
+        on.close()
+      }
+    >
+      <p class="muted">"We quoted {dollars(winner.total)} on {winner.label}."</p>
+      <Field label="PO number" name="po_number" required autofocus autocomplete="off"/>
+      <div class="pair">
+        <Field
+          label="Amount in dollars"
+          name="amount"
+          inputmode="decimal"
+          value={winner.total}
+          required
+        />
+        <Field
+          label="Order date"
+          name="date"
+          type="date"
+          value={today.date}
+          max={today.date}
+          required
+        />
+      </div>
+      <FormButtons submit="Save order" on.cancel={on.close()}/>
+    </form>
+  </FormDialog>
+}
+
+pub view LossDialog(seen: Seen<Standing>, has_winner: Bool, on.close) {
+  <FormDialog title="Close with no order" on.close={on.close()}>
+    <form
+      on.submit={
+        await Server.decisions.record_loss(seen, form)
+        on.close()
+      }
+    >
+      <p class="muted">"The project leaves the forecast and the follow-up list."</p>
+      <label>
+        "What happened"
+        <select name="reason">
+          for reason in LossReason.all if not (has_winner and reason is :unquoted_winner) {
+            <option value={reason.name}>{reason_label(reason)}</option>
+          }
+        </select>
+      </label>
+      <div><label>"Anything to add" <textarea name="note"></textarea></label></div>
+      <FormButtons submit="Close the project" on.cancel={on.close()}/>
+    </form>
+  </FormDialog>
+}
+
+pub view TakeBackDialog(seen: Seen<Standing>, title: Str, on.close) {
+  <FormDialog title={title} on.close={on.close()}>
+    <form
+      on.submit={
+        await Server.decisions.take_back(seen, form)
+        on.close()
+      }
+    >
+      <p class="muted">"This takes back the latest decision. Both stay in the history."</p>
+      <div><label>"Why" <textarea name="why" required autofocus></textarea></label></div>
+      <FormButtons submit="Take it back" on.cancel={on.close()}/>
+    </form>
+  </FormDialog>
+}

@@ -1,0 +1,77 @@
+// Where a project stands, and the decisions that can come next.
+import calls
+import locale
+import ../../src/bids { Bid }
+import ../../src/projects { ShownProject }
+import ../../src/sale { Stage }
+import ./decision_forms { LossDialog, OrderDialog, TakeBackDialog }
+import ./labels { dollars, reason_label }
+
+// An order's dialog holds on to its winner, so it doesn't vanish if a manager reopens the bidding.
+type Question = order(Bid) | loss | take_back
+
+pub view OutcomePanel(shown: ShownProject, is_manager: Bool) {
+  live decision = calls.deciding_on(shown.standing)
+  live winner: Bid? = shown.bids.first_where(bid => bid.status is :won | :ordered | :no_order)
+  var asking: Question? = none
+
+  <div class="outcome is-{shown.stage.name}">
+    <div class="outcome-text">
+      <Summary shown={shown} winner_name={@winner?.contractor.name else ""}/>
+    </div>
+    <div class="row">
+      if is_manager and shown.stage is not :bidding {
+        <button class="ghost" on.click={@asking = :take_back}>
+          {take_back_label(shown.stage)}
+        </button>
+      }
+      if shown.stage is :bidding | :awarded {
+        <button class="ghost" on.click={@asking = :loss}>"No order is coming"</button>
+      }
+      if shown.stage is :awarded and @winner is some(bid) {
+        <button class="primary" on.click={@asking = :order(bid)}>"Record the order"</button>
+      }
+    </div>
+  </div>
+  match @asking {
+    some(:order(bid)) => <OrderDialog seen={@decision.seen} winner={bid} on.close={@asking = none}/>
+    some(:loss) => <LossDialog
+      seen={@decision.seen}
+      has_winner={@winner is not none}
+      on.close={@asking = none}
+    />
+    some(:take_back) => <TakeBackDialog
+      seen={@decision.seen}
+      title={take_back_label(shown.stage)}
+      on.close={@asking = none}
+    />
+    none => {}
+  }
+}
+
+table take_back_label(stage: Stage) -> Str {
+  :bidding or :awarded => "Reopen the bidding"
+  :ordered             => "Cancel the order"
+  :lost                => "Reopen the project"
+}
+
+view Summary(shown: ShownProject, winner_name: Str) {
+  match shown.outcome {
+    :bidding => {
+      <strong>"No winner yet"</strong>
+      <p>"Only one of these quotes can become the order."</p>
+    }
+    :awarded(_) => {
+      <strong>"{winner_name} won the job"</strong>
+      <p>"Theirs is the only quote that's counted and chased."</p>
+    }
+    :ordered(_, order) => {
+      <strong>"{winner_name} ordered {dollars(order.amount)}"</strong>
+      <p>"Order {order.po_number}, dated {locale.date(order.date)}."</p>
+    }
+    :lost(_, reason) => {
+      <strong>"Closed with no order"</strong>
+      <p>"{reason_label(reason)}."</p>
+    }
+  }
+}

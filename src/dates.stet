@@ -1,0 +1,21 @@
+// The server doesn't know a caller's time zone, so it accepts any date that is today somewhere. The
+// page holds people to their own.
+import calls
+import time
+
+pub fn check_next_call(day: time.Date, now: Moment) {
+  if day < time.date(now - 12h) {
+    fail calls.invalid("That day has already passed.", field: "next_call")
+  }
+
+  // A mistyped year would take the project off the follow-up list for good.
+  if time.days_between(time.date(now), day) > 366 {
+    fail calls.invalid("Choose a day within the next year.", field: "next_call")
+  }
+}
+
+pub fn check_order_date(day: time.Date, now: Moment) {
+  if day > time.date(now + 14h) {
+    fail calls.invalid("An order can't be dated in the future.", field: "date")
+  }
+}

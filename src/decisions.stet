@@ -1,0 +1,85 @@
+// Recording who won a project and whether an order followed. Each decision comes with the standing
+// that its maker saw, so one from an old screen is refused.
+import calls { Seen }
+import time
+import server/backend { Tx, User }
+import ./access
+import ./book
+import ./dates
+import ./project { Event, Standing }
+import ./quote { Note }
+import ./sale { LossReason, Order, Outcome }
+import ./state { State }
+
+pub type Explanation = Text
+  where not it.is_blank() and it.char_count() <= 1_000, "Say why, in up to 1,000 characters."
+
+export mutation name_winner(
+  user: User,
+  edit db: State,
+  edit tx: Tx,
+  seen: Seen<Standing>,
+  contractor_id: Text,
+  next_call: time.Date,
+) {
+  var saved = access.project(db, user, seen.value.project_id)
+  saved.sale.name_winner(contractor_id)
+  dates.check_next_call(next_call, tx.now)
+  saved.next_call = next_call
+  event = Event { action: :named_winner, subject: access.contractor_name(db, user, contractor_id) }
+  book.save_decision(edit db, edit tx, user, seen, saved, event)
+}
+
+export mutation record_order(
+  user: User,
+  edit db: State,
+  edit tx: Tx,
+  seen: Seen<Standing>,
+  order: Order,
+) {
+  var saved = access.project(db, user, seen.value.project_id)
+  saved.sale.record_order(order)
+  dates.check_order_date(order.date, tx.now)
+  event = Event { action: :recorded_order, subject: order.po_number, amount: order.amount }
+  book.save_decision(edit db, edit tx, user, seen, saved, event)
+}
+
+export mutation record_loss(
+  user: User,
+  edit db: State,
+  edit tx: Tx,
+  seen: Seen<Standing>,
+  reason: LossReason,
+  note: Note,
+) {
+  var saved = access.project(db, user, seen.value.project_id)
+  saved.sale.record_loss(reason)
+  book.save_decision(edit db, edit tx, user, seen, saved, Event { action: :recorded_loss, note })
+}
+
+export mutation take_back(
+  user: User,
+  edit db: State,
+  edit tx: Tx,
+  seen: Seen<Standing>,
+  why: Explanation,
+) {
+  access.check_may_correct(tx)
+  var saved = access.project(db, user, seen.value.project_id)
+  event = taking_back(saved.sale.outcome, why)
+  saved.sale.take_back()
+  book.save_decision(edit db, edit tx, user, seen, saved, event)
+}
+
+fn taking_back(outcome: Outcome, note: Str) -> Event {
+  match outcome {
+    :bidding | :awarded(_) => Event { action: :reopened_bidding, note }
+    :ordered(_, order) => Event {
+      action: :canceled_order,
+      subject: order.po_number,
+      amount: order.amount,
+      note,
+    }
+    :lost(_, _) => Event { action: :took_back_loss, note }
+  }
+}

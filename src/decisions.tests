@@ -1,10 +1,12 @@
+import calls { Edit }
+import tasks
 import test_tabs { css }
-import server/scenarios { TestClient }
+import server/scenarios { TestClient, becomes_true, kill, start, wait }
 import ./account { joined }
 import ./main { play }
 import ./people { invited }
 import ./projects { march }
-import ./quotes { add_tower, seen_now, statuses }
+import ./quotes { add_quote, add_tower, dampers_at, seen_now, statuses }
 import ./sale { order_for, OrderAmount }
 
 pub fn award(client: TestClient, project_id: Str, contractor_id: Str) {
@@ -109,5 +111,156 @@ test "a call can't be planned for the past, or an order dated in the future" wit
     postdated = Order { ..order_for(5000), date: march(3) }
     expect ann.send(Server.decisions.record_order(seen_now(ann, tower.id), postdated)) fails e
       and e.message == "An order can't be dated in the future."
+  })
+}
+
+// ## Between colleagues
+
+const already_named = "A winner has already been named, which closed the rival quotes."
+
+test "a colleague's old screen can't mark a rival won" with scenarios, test_tabs {
+  play(() => {
+    (ann, bo) = (joined("ann"), joined("bo"))
+    tower = add_tower(ann)
+    tab = bo.open_tab("/projects/{tower.id}")
+    tab.click("Mark Birch as the winner")
+
+    // Bo's page would follow Ann's change at once. So he presses first, on a slow connection.
+    tab.set_network(:late_request(2s))
+    tab.click("Name the winner")
+    award(ann, tower.id, tower.acme)
+    expect becomes_true(10s, () => tab.is_visible(already_named))
+    tab.set_network(:ok)
+    tab.click("Cancel")
+    expect becomes_true(10s, () => statuses(tab) == ["Won the job", "Closed", "Closed"])
+  })
+}
+
+test "nor can a dialog that was left open, however often it's pressed" with scenarios, test_tabs {
+  play(() => {
+    (ann, bo) = (joined("ann"), joined("bo"))
+    tower = add_tower(ann)
+    tab = bo.open_tab("/projects/{tower.id}")
+    tab.click("Mark Birch as the winner")
+    award(ann, tower.id, tower.acme)
+    wait(2s)
+    expect tab.has_text(css("dialog"), "This quote is no longer out to bid.")
+    for _ in 0..2 {
+      tab.click("Name the winner")
+      wait(2s)
+    }
+
+    expect tab.is_visible(already_named)
+    expect ann.send(Server.projects.one(tower.id)).outcome == :awarded(tower.acme)
+  })
+}
+
+test "once there's a winner, the server refuses all that the page hides" with scenarios {
+  play(() => {
+    (mia, _) = invited("mia", :manager)
+    tower = add_tower(mia)
+    award(mia, tower.id, tower.acme)
+    expect award(mia, tower.id, tower.birch) fails e and e.message == already_named
+    expect add_quote(mia, tower.id, "Delta", dampers_at(1)) fails e and e.message == already_named
+    undercut = Edit.of(dampers_at(40), dampers_at(1))
+    expect mia.send(Server.quotes.revise(tower.id, tower.birch, undercut)) fails e
+      and e.message == already_named
+    for id in [tower.acme, tower.birch] {
+      expect mia.send(Server.quotes.set_withdrawn(seen_now(mia, tower.id), id, true)) fails e
+        and e.message == already_named
+    }
+
+    // The winner may still haggle, until they order.
+    _ = mia.send(
+      Server.quotes.revise(tower.id, tower.acme, Edit.of(dampers_at(50), dampers_at(48)))
+    )
+    take_order(mia, tower.id, 4800)
+    expect mia.send(
+      Server.quotes.revise(tower.id, tower.acme, Edit.of(dampers_at(48), dampers_at(1)))
+    ) fails e and e.message == "This project already has its order."
+  })
+}
+
+test "an old screen is refused even if the bidding has been reopened since" with scenarios {
+  play(() => {
+    (ann, (mia, _)) = (joined("ann"), invited("mia", :manager))
+    tower = add_tower(ann)
+    before_award = seen_now(ann, tower.id)
+    award(mia, tower.id, tower.acme)
+    while_acme_won = seen_now(ann, tower.id)
+    undo(mia, tower.id)
+    expect ann.send(Server.decisions.name_winner(before_award, tower.crest, march(1))) fails e
+      and e.code == "changed_elsewhere"
+
+    // Acme's order mustn't be put down to Birch.
+    award(mia, tower.id, tower.birch)
+    expect ann.send(Server.decisions.record_order(while_acme_won, order_for(5000))) fails e
+      and e.code == "changed_elsewhere"
+    expect mia.send(Server.decisions.take_back(while_acme_won, "Again")) fails e
+      and e.code == "changed_elsewhere"
+  })
+}
+
+test "of three colleagues at once, one names the winner and one records the order" with scenarios {
+  set_time_limit(2m)
+  play(() => {
+    team = ["ann", "bo", "cy"].map(name => joined(name))
+    tower = add_tower(team[0])
+    picks = [tower.acme, tower.birch, tower.crest]
+    simulate(only: [], () => {
+      bidding = seen_now(team[0], tower.id)
+      named = tasks.map_index(
+        3,
+        i => team[i].post_call(Server.decisions.name_winner(bidding, picks[i], march(1))).status()
+          == 200,
+      )
+      awarded = seen_now(team[0], tower.id)
+      orders = [order_for(1), order_for(2), order_for(3)]
+      ordered = tasks.map_index(
+        3,
+        i => team[i].post_call(Server.decisions.record_order(awarded, orders[i])).status() == 200,
+      )
+
+      expect named.count(it => it) == 1 and ordered.count(it => it) == 1
+      expect team[0].send(Server.projects.one(tower.id)).outcome
+        == :ordered(picks[named.find(true) else never], orders[ordered.find(true) else never])
+    })
+  })
+}
+
+test "an order is recorded once, whatever the network does, and outlasts a restart"
+    with scenarios, test_tabs {
+  play(() => {
+    ann = joined("ann")
+    tower = add_tower(ann)
+    award(ann, tower.id, tower.acme)
+    tab = ann.open_tab("/projects/{tower.id}")
+    tab.click("Record the order")
+    tab.type("PO number", "A-1")
+    tab.set_network(each(:lost_request(1), :lost_reply(1), :repeat(5s)))
+    tab.click("Save order")
+    wait(45s)
+    expect tab.is_visible("Acme ordered $5,000.00") and not tab.is_visible("Save order")
+
+    kill()
+    start([])
+    entries = ann.send(Server.projects.history(tower.id))
+    expect entries.count(entry => entry.event.action is :recorded_order) == 1
+  })
+}
+
+test "the rivals close together, even if the server crashes or its disk fails" with scenarios {
+  set_time_limit(2m)
+  play(() => {
+    ann = joined("ann")
+    tower = add_tower(ann)
+    naming = Server.decisions.name_winner(seen_now(ann, tower.id), tower.birch, march(1))
+    same_call = ann.with_header("idempotency-key", "naming")
+    _ = simulate(() => same_call.post_call(naming))
+    open = ann.send(Server.projects.one(tower.id)).bids.map(bid => bid.is_open)
+    expect open == [true, true, true] or open == [false, true, false]
+
+    same_call.send(naming)
+    expect ann.send(Server.projects.one(tower.id)).outcome == :awarded(tower.birch)
   })
 }

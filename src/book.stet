@@ -6,6 +6,14 @@ import ./access
 import ./project { Event, HistoryEntry, Project, Standing }
 import ./state { sales_team, State }
 
+// Returns the new project's id.
+pub fn add(edit db: State, edit tx: Tx, take added: Project) -> Text {
+  id = tx.new_id()
+  db.projects.insert(id, Private(sales_team, added))
+  record(edit db, edit tx, id, Event { action: :opened })
+  id
+}
+
 // Saves the project, and adds `event` to its history.
 pub fn save(
   edit db: State,

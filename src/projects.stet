@@ -66,11 +66,8 @@ export query history(user: User, db: State, id: Text) -> List<ShownEntry> {
 
 // Whoever adds a project chases it, and first calls on the day that bids are due.
 export mutation add(user: User, edit db: State, edit tx: Tx, details: ProjectDetails) -> Text {
-  id = tx.new_id()
   check_is_new(db, user, details)
-  added = Project { details, chaser_id: user.id, next_call: details.bid_date }
-  book.save(edit db, edit tx, user, id, added, Event { action: :opened })
-  id
+  book.add(edit db, edit tx, Project { details, chaser_id: user.id, next_call: details.bid_date })
 }
 
 export mutation update(

@@ -34,7 +34,6 @@ export mutation revise(
   change: Edit<Offer>,
 ) -> Offer {
   var saved = access.project(db, user, project_id)
-  saved.sale.check_open(contractor_id)
   previous = saved.sale.quote(contractor_id)
   offer = change.over(previous.offer)
   if offer == previous.offer { return offer }
@@ -48,7 +47,7 @@ export mutation revise(
     revision: previous.revision + 1,
   }
 
-  saved.sale.quotes[contractor_id] = revised
+  saved.sale.revise_quote(contractor_id, revised)
   subject = access.contractor_name(db, user, contractor_id)
   event = Event { action: :revised, subject, amount: revised.total() }
   book.save(edit db, edit tx, user, project_id, saved, event)

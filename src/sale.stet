@@ -6,6 +6,7 @@ import calls
 import time
 import ../share/pricing { Usd }
 import ./quote { Quote }
+import ./sale_rules
 
 pub type PoNumber = Text
   where not it.is_blank() and it.char_count() <= 40, "Enter a PO number of up to 40 characters."
@@ -93,7 +94,7 @@ pub fn Sale.quote(self, contractor_id: Str) -> Quote {
     else fail calls.not_found("That contractor has no quote on this project.")
 }
 
-pub fn Sale.check_open(self, contractor_id: Str) {
+fn Sale.check_open(self, contractor_id: Str) {
   if @quote(contractor_id).is_withdrawn { fail calls.invalid("That quote has been withdrawn.") }
   if not @is_open(contractor_id) { fail @refusal() }
 }
@@ -107,6 +108,13 @@ pub fn Sale.add_quote(edit self, contractor_id: Str, take added: Quote) {
   }
 
   @quotes[contractor_id] = added
+}
+
+pub fn Sale.revise_quote(edit self, contractor_id: Str, take revised: Quote) {
+  claim sale_rules.keeps_closed_quotes(old self, self)
+
+  @check_open(contractor_id)
+  @quotes[contractor_id] = revised
 }
 
 pub fn Sale.set_withdrawn(edit self, contractor_id: Str, is_withdrawn: Bool) {
@@ -133,6 +141,7 @@ pub fn Sale.name_winner(edit self, contractor_id: Str) {
 
 pub fn Sale.record_order(edit self, order: Order) {
   claim succeeds == (old @outcome is :awarded(_))
+  claim sale_rules.keeps_closed_quotes(old self, self)
   claim if succeeds {
     @outcome.order() == order and @outcome.winner() == old @outcome.winner()
   }

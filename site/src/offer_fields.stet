@@ -19,11 +19,18 @@ pub view OfferFields(edit offer: Draft<Offer>) {
       <span>"Amount"</span>
     </div>
     for i, _ in @offer.lines {
-      <LineFields
-        line={edit @offer.lines[i]}
-        number={i + 1}
-        on.remove={_ = @offer.lines.remove(i)}
-      />
+      <div class="line">
+        // allow(old-index): a suggestion is written to its line as it's picked, with no wait.
+        <LineFields line={edit @offer.lines[i]} number={i + 1}/>
+        <button
+          type="button"
+          class="ghost icon"
+          aria-label="Remove line {i + 1}"
+          on.click={_ = @offer.lines.remove(i)}
+        >
+          <Icon name={icons.x}/>
+        </button>
+      </div>
     }
   </div>
   <div class="row">
@@ -48,42 +55,32 @@ fn amount_of(line: Draft<Line>) -> Usd? {
   Usd(try line.unit_price.value()) * (try line.quantity.value())
 }
 
-view LineFields(edit line: Draft<Line>, number: Int, on.remove) {
-  <div class="line">
-    <div><PartField line={edit @line} number={number}/></div>
-    <div>
-      <input
-        aria-label="Description {number}"
-        placeholder="Description"
-        value={edit @line.description}
-      />
-    </div>
-    <div>
-      <input
-        aria-label="Quantity {number}"
-        placeholder="Quantity"
-        inputmode="numeric"
-        value={edit @line.quantity}
-      />
-    </div>
-    <div>
-      <input
-        aria-label="Unit price {number}"
-        placeholder="Price"
-        inputmode="decimal"
-        value={edit @line.unit_price}
-      />
-    </div>
-    <span class="line-amount">{amount_of(@line).map(amount => dollars(amount)) else ""}</span>
-    <button
-      type="button"
-      class="ghost icon"
-      aria-label="Remove line {number}"
-      on.click={on.remove()}
-    >
-      <Icon name={icons.x}/>
-    </button>
+view LineFields(edit line: Draft<Line>, number: Int) {
+  <div><PartField line={edit @line} number={number}/></div>
+  <div>
+    <input
+      aria-label="Description {number}"
+      placeholder="Description"
+      value={edit @line.description}
+    />
   </div>
+  <div>
+    <input
+      aria-label="Quantity {number}"
+      placeholder="Quantity"
+      inputmode="numeric"
+      value={edit @line.quantity}
+    />
+  </div>
+  <div>
+    <input
+      aria-label="Unit price {number}"
+      placeholder="Price"
+      inputmode="decimal"
+      value={edit @line.unit_price}
+    />
+  </div>
+  <span class="line-amount">{amount_of(@line).map(amount => dollars(amount)) else ""}</span>
 }
 
 view PartField(edit line: Draft<Line>, number: Int) {

@@ -90,3 +90,15 @@ fieldset[name=code] { display: contents }
 .outcome-text { flex: 1 1 15rem }
 .outcome strong { font-size: 1.2rem }
 .outcome p { color: var(--muted-foreground) }
+
+/* Follow-ups */
+.follow-ups > h2:not(:first-child) { margin-top: 1rem }
+.follow-up { display: grid; grid-template-columns: repeat(auto-fit, minmax(min(100%, 20rem), 1fr)); gap: .75rem 2rem; align-items: start; padding: 1rem 1.25rem }
+.follow-up > .stack { --gap: .5rem }
+.follow-up h3 a { color: inherit; text-decoration: none }
+.follow-up h3 a:hover { text-decoration: underline }
+.follow-up .contact { padding-block: .5rem }
+.follow-up .contact:first-child { padding-top: 0 }
+.contact .reach { display: flex; flex-wrap: wrap; gap: 0 .75rem }
+.contact .quoted { flex: none; justify-items: end; font-variant-numeric: tabular-nums }
+.last-call { padding: .5rem .75rem; border-radius: var(--radius); background: var(--muted); font-size: .9em }

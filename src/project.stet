@@ -44,6 +44,8 @@ pub type Action =
   | reopened_bidding
   | canceled_order
   | took_back_loss
+  | called
+  | replanned
 
 // Something that was done to a project. `subject` is whatever it was done about, such as a
 // contractor, by the name that they had at the time.

@@ -7,6 +7,7 @@ import ./access
 import ./account
 import ./bids { Bid }
 import ./book
+import ./follow_ups { FollowUp }
 import ./project { Event, Project, ProjectDetails, Standing }
 import ./sale { Outcome, Stage }
 import ./state { State }
@@ -26,6 +27,7 @@ pub data ShownProject {
   stage: Stage,
   outcome: Outcome,
   bids: List<Bid>,
+  follow_up: FollowUp?,
 }
 
 pub data ShownEntry { key id: Text, who: Text, at: Moment, event: Event }
@@ -49,6 +51,7 @@ export query one(user: User, db: State, id: Text) -> ShownProject {
     stage: saved.sale.stage(),
     outcome: saved.sale.outcome,
     bids: bids.of_sale(db, user, saved.sale),
+    follow_up: follow_ups.follow_up(db, user, id, saved),
   }
 }
 

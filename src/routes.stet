@@ -5,6 +5,7 @@ import ./account
 import ./account_mail
 import ./contractors
 import ./decisions
+import ./follow_ups
 import ./parts
 import ./people
 import ./projects
@@ -24,6 +25,7 @@ pub fn add(edit router: backend.Router) {
   account.add_routes(edit router)
   contractors.add_routes(edit router)
   decisions.add_routes(edit router)
+  follow_ups.add_routes(edit router)
   parts.add_routes(edit router)
   people.add_routes(edit router)
   projects.add_routes(edit router)

@@ -94,7 +94,7 @@ pub fn Sale.quote(self, contractor_id: Str) -> Quote {
     else fail calls.not_found("That contractor has no quote on this project.")
 }
 
-fn Sale.check_open(self, contractor_id: Str) {
+pub fn Sale.check_open(self, contractor_id: Str) {
   if @quote(contractor_id).is_withdrawn { fail calls.invalid("That quote has been withdrawn.") }
   if not @is_open(contractor_id) { fail @refusal() }
 }

@@ -5,6 +5,7 @@ import site
 import ./layout { Layout, Lobby }
 import ./account_screen
 import ./contractors_screen
+import ./follow_ups_screen
 import ./people_screen
 import ./project_screen
 import ./projects_screen

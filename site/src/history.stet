@@ -42,5 +42,7 @@ fn describe(done: Event) -> Text {
     :reopened_bidding => "reopened the bidding"
     :canceled_order => "canceled order {subject} for {amount}"
     :took_back_loss => "reopened the project"
+    :called => "called {subject}"
+    :replanned => "planned the next call, for {subject} to make"
   }
 }

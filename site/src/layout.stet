@@ -6,7 +6,9 @@ import router
 import widgets/dialog
 import widgets/toasts
 import ../../src/account
+import ../../src/follow_ups
 import ./sign_in { SignInAgain }
+import ./today
 
 // Goes around every screen.
 pub view Layout(children: view()) {
@@ -41,6 +43,7 @@ pub view Lobby(children: view()) {
 pub view Shell(children: view()) in Layout {
   live name = await Server.account.my_name()
   live is_manager = await Server.account.is_manager()
+  live calls_due = Server.follow_ups.count_due(today.date)
 
   task live { await Server.follow_changes() }
 
@@ -49,6 +52,12 @@ pub view Shell(children: view()) in Layout {
       <a class="brand" href="/"><Icon name={icons.hard_hat}/>"Quote Book"</a>
       <nav>
         <NavLink section=""><Icon name={icons.building_2}/>"Projects"</NavLink>
+        <NavLink section="follow-ups">
+          <Icon name={icons.phone}/>"Follow-ups"
+          if @calls_due is some(count) and count > 0 {
+            <span class="badge warning end" title="Your calls that are due">"{count}"</span>
+          }
+        </NavLink>
         <NavLink section="contractors"><Icon name={icons.contact}/>"Contractors"</NavLink>
       </nav>
       <div class="row account">

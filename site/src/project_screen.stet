@@ -4,6 +4,8 @@ import locale
 import ../../src/account
 import ../../src/projects { ShownProject }
 import ./bidders { Bidders }
+import ./follow_up_forms { FollowUpButtons }
+import ./follow_ups_screen { ContactRow, NextCall }
 import ./history { History }
 import ./labels { StageBadge }
 import ./layout { Shell }
@@ -17,13 +19,21 @@ view ProjectScreen(id: Text) at "/projects/{id}" in Shell {
 
   <title>{@shown.details.name}</title>
   <Heading shown={@shown}/>
+  if not @shown.details.notes.is_blank() { <p class="note">{@shown.details.notes}</p> }
   <OutcomePanel shown={@shown} is_manager={@is_manager}/>
   <Bidders shown={@shown}/>
   <div class="columns">
-    <section class="wide"><h2>"History"</h2><History entries={@entries}/></section>
-    if not @shown.details.notes.is_blank() {
-      <section><h2>"About the project"</h2><p class="note">{@shown.details.notes}</p></section>
+    if @shown.follow_up is some(due) {
+      <section>
+        <h2>"Follow-up"</h2>
+        <NextCall due={due}/>
+        <FollowUpButtons due={due} key={due.project_id}/>
+        <ul class="list">
+          for contact in due.contacts { <ContactRow contact={contact}/> }
+        </ul>
+      </section>
     }
+    <section><h2>"History"</h2><History entries={@entries}/></section>
   </div>
 }
 

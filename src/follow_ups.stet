@@ -1,0 +1,146 @@
+// Whom to call about each project, and when.
+import calls { Edit }
+import time
+import server/backend { Tx, User }
+import server/members
+import ../share/pricing { Usd }
+import ./access
+import ./account
+import ./bids
+import ./book
+import ./contractor { ContractorDetails }
+import ./dates
+import ./project { Event, Project }
+import ./quote { Note }
+import ./sale { Stage }
+import ./state { database, State }
+
+pub data Plan { chaser_id: Text, next_call: time.Date }
+
+pub data Contact { key contractor_id: Text, contractor: ContractorDetails, label: Text, total: Usd }
+
+pub data LastCall { who: Text, at: Moment, contractor: Text, note: Text }
+
+pub data FollowUp {
+  key project_id: Text,
+  project_name: Text,
+  stage: Stage,
+  plan: Plan,
+  chaser: Text,
+  is_mine: Bool,
+  contacts: List<Contact>,
+  last_call: LastCall?,
+}
+
+pub data Colleague { key id: Text, name: Text }
+
+// Gives the most overdue first.
+export query list(user: User, db: State) -> List<FollowUp> {
+  var found = List<FollowUp>()
+  for id, saved in access.projects(db, user) {
+    if follow_up(db, user, id, saved) is some(due) { found.push(due) }
+  }
+
+  found.sorted_by(due => due.plan.next_call)
+}
+
+// How many of the user's own calls are due by `day`.
+export query count_due(user: User, db: State, day: time.Date) -> Int {
+  access.projects(db, user).count(
+    (_, saved) => saved.chaser_id == user.id
+      and saved.next_call <= day
+      and has_someone_to_call(saved)
+  )
+}
+
+fn has_someone_to_call(saved: Project) -> Bool {
+  saved.sale.quotes.any((id, _) => saved.sale.is_open(id))
+}
+
+pub fn follow_up(db: State, user: User, project_id: Str, saved: Project) -> FollowUp? {
+  if not has_someone_to_call(saved) { return none }
+  FollowUp {
+    project_id,
+    project_name: saved.details.name,
+    stage: saved.sale.stage(),
+    plan: plan_of(saved),
+    chaser: account.name_of(db, saved.chaser_id),
+    is_mine: saved.chaser_id == user.id,
+    contacts: bids.of_sale(db, user, saved.sale).filter(bid => bid.is_open).map(bid => Contact {
+      contractor_id: bid.contractor_id,
+      contractor: bid.contractor,
+      label: bid.label,
+      total: bid.total,
+    }),
+    last_call: last_call(db, user, project_id),
+  }
+}
+
+fn plan_of(saved: Project) -> Plan {
+  Plan { chaser_id: saved.chaser_id, next_call: saved.next_call }
+}
+
+fn last_call(db: State, user: User, project_id: Str) -> LastCall? {
+  entries = access.history(db, user, project_id).values()
+  entry = try entries.last_where(it => it.event.action is :called)
+  LastCall {
+    who: account.name_of(db, entry.user_id),
+    at: entry.at,
+    contractor: entry.event.subject,
+    note: entry.event.note,
+  }
+}
+
+// The people who can be asked to chase a project.
+export query colleagues(_user: User) -> List<Colleague> {
+  database.members()
+    .list().items
+    .filter(member => can_sign_in(member))
+    .map(member => Colleague { id: member.id, name: account.name_of(database.state(), member.id) })
+    .sorted_by(colleague => colleague.name.lower_ascii())
+}
+
+fn can_sign_in(member: members.Member) -> Bool { not member.disabled and not member.invited }
+
+export mutation log_call(
+  user: User,
+  edit db: State,
+  edit tx: Tx,
+  project_id: Text,
+  contractor_id: Text,
+  note: Note,
+  next_call: time.Date,
+) {
+  var saved = access.project(db, user, project_id)
+  saved.sale.check_open(contractor_id)
+  dates.check_next_call(next_call, tx.now)
+  saved.next_call = next_call
+  subject = access.contractor_name(db, user, contractor_id)
+  book.save(edit db, edit tx, user, project_id, saved, Event { action: :called, subject, note })
+}
+
+export mutation replan(
+  user: User,
+  edit db: State,
+  edit tx: Tx,
+  project_id: Text,
+  change: Edit<Plan>,
+) -> Plan {
+  var saved = access.project(db, user, project_id)
+  plan = change.over(plan_of(saved))
+  if plan == plan_of(saved) { return plan }
+  if saved.sale.is_over() {
+    fail calls.invalid("This project is over, so there's nobody to call.")
+  }
+
+  if plan.next_call != saved.next_call { dates.check_next_call(plan.next_call, tx.now) }
+  if not (tx.members.get(plan.chaser_id) is some(member) and can_sign_in(member)) {
+    fail calls.invalid("Choose someone who can sign in.", field: "chaser_id")
+  }
+
+  saved.chaser_id = plan.chaser_id
+  saved.next_call = plan.next_call
+  event = Event { action: :replanned, subject: account.name_of(db, plan.chaser_id) }
+  book.save(edit db, edit tx, user, project_id, saved, event)
+  plan
+}

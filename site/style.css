@@ -31,6 +31,8 @@ fieldset[name=code] { display: contents }
 .titled { display: grid; justify-items: start }
 .titled > :first-child { font-weight: 600 }
 .titled small { color: var(--muted-foreground); font-weight: 400 }
+a.quiet { color: inherit; text-decoration: none }
+a.quiet:hover { text-decoration: underline }
 .note { white-space: pre-line; overflow-wrap: anywhere }
 .facts { display: flex; flex-wrap: wrap; align-items: center; gap: .35rem 1rem; max-width: none }
 .facts > :not(.badge) { display: inline-flex; align-items: center; gap: .35rem }
@@ -74,6 +76,7 @@ fieldset[name=code] { display: contents }
 .line input[inputmode], .line-amount, .line-titles > :nth-child(n + 3) { text-align: end; font-variant-numeric: tabular-nums }
 .line-titles { font-size: .85em; color: var(--muted-foreground) }
 .line-amount { padding-top: .35rem }
+.line-warning { grid-column: 1 / -2; text-align: end }
 .part-options { min-width: 20rem }
 .part-options [role=option] { display: flex; justify-content: space-between; gap: 1rem }
 @media (max-width: 62rem) {
@@ -95,10 +98,15 @@ fieldset[name=code] { display: contents }
 .follow-ups > h2:not(:first-child) { margin-top: 1rem }
 .follow-up { display: grid; grid-template-columns: repeat(auto-fit, minmax(min(100%, 20rem), 1fr)); gap: .75rem 2rem; align-items: start; padding: 1rem 1.25rem }
 .follow-up > .stack { --gap: .5rem }
-.follow-up h3 a { color: inherit; text-decoration: none }
-.follow-up h3 a:hover { text-decoration: underline }
 .follow-up .contact { padding-block: .5rem }
 .follow-up .contact:first-child { padding-top: 0 }
 .contact .reach { display: flex; flex-wrap: wrap; gap: 0 .75rem }
 .contact .quoted { flex: none; justify-items: end; font-variant-numeric: tabular-nums }
 .last-call { padding: .5rem .75rem; border-radius: var(--radius); background: var(--muted); font-size: .9em }
+
+/* Comparing prices */
+.price { justify-items: end; font-variant-numeric: tabular-nums }
+.price > :first-child:not(.danger) { font-weight: 400 }
+.prices th, .prices th * { white-space: normal }
+.levels { display: grid; grid-template-columns: minmax(4.5rem, max-content) 1fr; gap: .1rem .75rem }
+.levels strong { text-align: end; font-variant-numeric: tabular-nums }

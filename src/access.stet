@@ -48,6 +48,14 @@ pub fn projects(db: State, user: User) -> Map<Text, Project> {
   found
 }
 
+pub fn projects_for_report(db: State, user: User) -> Map<Text, Project> {
+  if not is_manager(user) {
+    fail calls.forbidden("Only a sales manager can see that report.")
+  }
+
+  projects(db, user)
+}
+
 // A project's entries by their ids, with the oldest first.
 pub fn history(db: State, user: User, project_id: Str) -> Map<Text, HistoryEntry> {
   var found = Map<Text, HistoryEntry>()

@@ -54,7 +54,7 @@ fn set_up_users(name: Str) -> Customer {
   Customer {
     people: [estimator],
     staff: [admin, copy manager],
-    staff_only: ["/_calls/people/*", "/_calls/decisions/take_back"],
+    staff_only: ["/_calls/people/*", "/_calls/decisions/take_back", "/_calls/price_check/*"],
     refused: [
       (signed_out, only_for_colleagues),
       (leaver, only_for_colleagues),

@@ -8,6 +8,7 @@ import ./decisions
 import ./follow_ups
 import ./parts
 import ./people
+import ./price_check
 import ./projects
 import ./quotes
 import ./reset
@@ -28,6 +29,7 @@ pub fn add(edit router: backend.Router) {
   follow_ups.add_routes(edit router)
   parts.add_routes(edit router)
   people.add_routes(edit router)
+  price_check.add_routes(edit router)
   projects.add_routes(edit router)
   quotes.add_routes(edit router)
   reset.add_routes(edit router)

@@ -7,6 +7,7 @@ import ./account_screen
 import ./contractors_screen
 import ./follow_ups_screen
 import ./people_screen
+import ./price_check_screen
 import ./project_screen
 import ./projects_screen
 import ./quote_editors

@@ -67,7 +67,7 @@ view FollowUpCard(due: FollowUp) {
   <article class="card follow-up">
     <div class="stack">
       <div class="row">
-        <h3><a href="/projects/{due.project_id}">{due.project_name}</a></h3>
+        <h3><a class="quiet" href="/projects/{due.project_id}">{due.project_name}</a></h3>
         <StageBadge stage={due.stage}/>
       </div>
       <NextCall due={due}/>

@@ -58,6 +58,9 @@ pub view Shell(children: view()) in Layout {
             <span class="badge warning end" title="Your calls that are due">"{count}"</span>
           }
         </NavLink>
+        if @is_manager {
+          <NavLink section="price-check"><Icon name={icons.scale}/>"Price check"</NavLink>
+        }
         <NavLink section="contractors"><Icon name={icons.contact}/>"Contractors"</NavLink>
       </nav>
       <div class="row account">

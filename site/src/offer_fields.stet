@@ -2,12 +2,16 @@
 import editing { Draft }
 import icons { Icon }
 import widgets/combobox
+import ../../share/comparison { PartPrices }
 import ../../share/pricing { Line, Usd }
+import ../../src/bids { Bid }
 import ../../src/parts
 import ../../src/quote { Offer }
 import ./labels { dollars }
+import ./price_table
 
-pub view OfferFields(edit offer: Draft<Offer>) {
+pub view OfferFields(edit offer: Draft<Offer>, rivals: List<Bid>) {
+  live rival_prices = price_table.compare(rivals)
   live total = @offer.lines.sum(line => amount_of(line) else 0)
 
   <div class="lines">
@@ -18,7 +22,7 @@ pub view OfferFields(edit offer: Draft<Offer>) {
       <span>"Unit price"</span>
       <span>"Amount"</span>
     </div>
-    for i, _ in @offer.lines {
+    for i, line in @offer.lines {
       <div class="line">
         // allow(old-index): a suggestion is written to its line as it's picked, with no wait.
         <LineFields line={edit @offer.lines[i]} number={i + 1}/>
@@ -30,6 +34,9 @@ pub view OfferFields(edit offer: Draft<Offer>) {
         >
           <Icon name={icons.x}/>
         </button>
+        if price_warning(line, @rival_prices) is some(warning) {
+          <small class="line-warning danger">{warning}</small>
+        }
       </div>
     }
   </div>
@@ -53,6 +60,16 @@ pub view OfferFields(edit offer: Draft<Offer>) {
 // It's none until the quantity and the price have both been entered.
 fn amount_of(line: Draft<Line>) -> Usd? {
   Usd(try line.unit_price.value()) * (try line.quantity.value())
+}
+
+fn price_warning(line: Draft<Line>, rival_prices: [PartPrices]) -> Text? {
+  (key, price) = (pricing.part_key(line.part.text()), try line.unit_price.value())
+  part = try rival_prices.first_where(it => pricing.part_key(it.part) == key)
+  others = part.levels()
+    .filter(((given, _)) => given != price)
+    .map(((given, names)) => Text("{dollars(given)} ({names.join(", ")})"))
+  if others.is_empty() { return none }
+  "Rivals were given {others.join(" and ")}."
 }
 
 view LineFields(edit line: Draft<Line>, number: Int) {

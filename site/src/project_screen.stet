@@ -10,6 +10,7 @@ import ./history { History }
 import ./labels { StageBadge }
 import ./layout { Shell }
 import ./outcome_panel { OutcomePanel }
+import ./price_table { PriceTable }
 import ./project_forms { ProjectEditor }
 
 view ProjectScreen(id: Text) at "/projects/{id}" in Shell {
@@ -22,6 +23,7 @@ view ProjectScreen(id: Text) at "/projects/{id}" in Shell {
   if not @shown.details.notes.is_blank() { <p class="note">{@shown.details.notes}</p> }
   <OutcomePanel shown={@shown} is_manager={@is_manager}/>
   <Bidders shown={@shown}/>
+  <PriceTable bids={@shown.bids}/>
   <div class="columns">
     if @shown.follow_up is some(due) {
       <section>

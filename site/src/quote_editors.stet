@@ -51,7 +51,7 @@ view NewQuoteScreen(id: Text, like: Text = "") at "/projects/{id}/new-quote" in 
         "The parts, prices and terms start as a copy of the quote for {rival.contractor.name}."
       </p>
     }
-    <OfferFields offer={edit @draft}/>
+    <OfferFields offer={edit @draft} rivals={@shown.bids}/>
     <drafts.Autosave name="new quote"/>
     <footer>
       <button
@@ -105,13 +105,17 @@ view ReviseScreen(
     if not bid.is_open {
       <p class="alert warning">"This quote is no longer open, so it can't be revised."</p>
     }
-    <RevisionForm project_id={@shown.id} bid={bid}/>
+    <RevisionForm
+      project_id={@shown.id}
+      bid={bid}
+      rivals={@shown.bids.filter(it => it.contractor_id != contractor_id)}
+    />
   } else {
     <NoSuchQuote shown={@shown}/>
   }
 }
 
-view RevisionForm(project_id: Text, bid: Bid) {
+view RevisionForm(project_id: Text, bid: Bid, rivals: List<Bid>) {
   var draft = Draft.of(bid.offer)
 
   <form
@@ -123,7 +127,7 @@ view RevisionForm(project_id: Text, bid: Bid) {
       router.push("/projects/{project_id}")
     }
   >
-    <OfferFields offer={edit @draft}/>
+    <OfferFields offer={edit @draft} rivals={rivals}/>
     <drafts.Autosave name="revision"/>
     <footer>
       <button

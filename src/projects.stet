@@ -3,6 +3,7 @@ import calls { Edit }
 import time
 import unicode
 import server/backend { Tx, User }
+import ../share/pricing { Usd }
 import ./access
 import ./account
 import ./bids { Bid }
@@ -11,6 +12,7 @@ import ./follow_ups { FollowUp }
 import ./project { Event, Project, ProjectDetails, Standing }
 import ./sale { Outcome, Stage }
 import ./state { State }
+import ./valuation { Range }
 
 pub data ListedProject {
   key id: Text,
@@ -18,6 +20,13 @@ pub data ListedProject {
   location: Text,
   bid_date: time.Date,
   stage: Stage,
+  bidder_count: Int,
+  winner: Text?,
+  range: Range?,
+  ordered: Usd?,
+
+  // Each quote's number and contractor, so that a search can find the project by them.
+  quotes: List<Text>,
 }
 
 pub data ShownProject {
@@ -26,6 +35,7 @@ pub data ShownProject {
   standing: Standing,
   stage: Stage,
   outcome: Outcome,
+  range: Range?,
   bids: List<Bid>,
   follow_up: FollowUp?,
 }
@@ -33,13 +43,26 @@ pub data ShownProject {
 pub data ShownEntry { key id: Text, who: Text, at: Moment, event: Event }
 
 export query list(user: User, db: State) -> List<ListedProject> {
-  access.projects(db, user).map((id, saved) => ListedProject {
+  access.projects(db, user).map((id, saved) => listed(db, user, id, saved))
+}
+
+pub fn listed(db: State, user: User, id: Str, saved: Project) -> ListedProject {
+  ListedProject {
     id,
     name: saved.details.name,
     location: saved.details.location,
     bid_date: saved.details.bid_date,
     stage: saved.sale.stage(),
-  })
+    bidder_count: saved.sale.quotes.count((_, quote) => not quote.is_withdrawn),
+    winner: saved.sale.outcome.winner().map(winner => access.contractor_name(db, user, winner)),
+    range: valuation.range_of(saved.sale),
+    ordered: saved.sale.outcome.order().map(order => Usd(order.amount)),
+    quotes: saved.sale.quotes.map(
+      (contractor_id, quote) => Text(
+        "{quote.label()} {access.contractor_name(db, user, contractor_id)}"
+      )
+    ),
+  }
 }
 
 export query one(user: User, db: State, id: Text) -> ShownProject {
@@ -50,6 +73,7 @@ export query one(user: User, db: State, id: Text) -> ShownProject {
     standing: Standing { project_id: id, revision: saved.revision },
     stage: saved.sale.stage(),
     outcome: saved.sale.outcome,
+    range: valuation.range_of(saved.sale),
     bids: bids.of_sale(db, user, saved.sale),
     follow_up: follow_ups.follow_up(db, user, id, saved),
   }

@@ -1,7 +1,9 @@
 import test_tabs { css }
 import server/scenarios { TestClient }
 import ./account { joined }
+import ./decisions { award, take_order }
 import ./main { play }
+import ./quotes { add_quote, add_tower, dampers_at, seen_now }
 
 // A scene starts on Monday, March 1.
 pub fn march(day: Int) -> time.Date { time.Date.of(2027, 3, day) else panic("March has 31 days") }
@@ -60,5 +62,27 @@ test "an edit from an old screen doesn't undo a colleague's" with scenarios {
       ..was,
       name: "Spire",
     }))) fails e and e.code == "changed_elsewhere"
+  })
+}
+
+test "the book shows what each project is worth, and finds one by a quote"
+    with scenarios, test_tabs {
+  play(() => {
+    ann = joined("ann")
+    (tower, school) = (add_tower(ann), add_project(ann, "School", bid_day: 2))
+    ann.send(Server.quotes.set_withdrawn(seen_now(ann, tower.id), tower.birch, true))
+    award(ann, school, add_quote(ann, school, "Delta", dampers_at(7)))
+    take_order(ann, school, 650)
+    tab = ann.open_tab("/")
+    expect tab.texts(css("tbody td")) == [
+      "Tower", "Out to bid", "2 bidders", "Mar 10, 2027", "$4,500.00 – $5,000.00",
+      "School", "Ordered", "Delta", "Mar 2, 2027", "$650.00",
+    ]
+
+    tab.type("Search", each("Q-1003", "crest"))
+    test_tabs.wait(1s)
+    expect tab.texts(css("tbody a")) == ["Tower"]
+    tab.click("Tower")
+    expect tab.is_visible("Worth $4,500.00 – $5,000.00")
   })
 }

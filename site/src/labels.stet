@@ -3,8 +3,17 @@ import locale
 import ../../share/pricing { Usd }
 import ../../src/bids { BidStatus }
 import ../../src/sale { LossReason, Stage }
+import ../../src/valuation { Range }
 
 pub fn dollars(amount: Usd) -> Text { locale.money(amount, "USD") }
+
+pub fn dollar_range(range: Range) -> Text {
+  if range.low == range.high {
+    dollars(range.low)
+  } else {
+    "{dollars(range.low)} – {dollars(range.high)}"
+  }
+}
 
 pub table stage_label(stage: Stage) -> Str {
   :bidding => "Out to bid"

@@ -5,7 +5,7 @@ import ../../src/bids { Bid }
 import ../../src/projects { ShownProject }
 import ../../src/sale { Stage }
 import ./decision_forms { LossDialog, OrderDialog, TakeBackDialog }
-import ./labels { dollars, reason_label }
+import ./labels { dollar_range, dollars, reason_label }
 
 // An order's dialog holds on to its winner, so it doesn't vanish if a manager reopens the bidding.
 type Question = order(Bid) | loss | take_back
@@ -56,14 +56,20 @@ table take_back_label(stage: Stage) -> Str {
 }
 
 view Summary(shown: ShownProject, winner_name: Str) {
+  live worth = shown.range.map(range => dollar_range(range)) else ""
+
   match shown.outcome {
+    :bidding if shown.range is none => {
+      <strong>"No open quotes"</strong>
+      <p>"The project isn't counted or chased until it has one."</p>
+    }
     :bidding => {
-      <strong>"No winner yet"</strong>
-      <p>"Only one of these quotes can become the order."</p>
+      <strong>"Worth {@worth}"</strong>
+      <p>"There's no winner yet. Only one of these quotes can become the order."</p>
     }
     :awarded(_) => {
       <strong>"{winner_name} won the job"</strong>
-      <p>"Theirs is the only quote that's counted and chased."</p>
+      <p>"Only their quote, for {@worth}, is counted and chased."</p>
     }
     :ordered(_, order) => {
       <strong>"{winner_name} ordered {dollars(order.amount)}"</strong>

@@ -1,21 +1,46 @@
 // The book: one row for each project.
 import fields
 import icons { Icon }
+import locale
 import time
 import extra/data_table { DataTable, FilterOption, Query }
+import ../../share/pricing { Usd }
 import ../../src/projects { ListedProject }
 import ../../src/sale { Stage }
-import ./labels { stage_label, StageBadge }
+import ./labels { dollar_range, dollars, stage_label, StageBadge }
 import ./layout { Shell }
 import ./project_forms { NewProjectDialog }
 
-data Row { id: Text, name: Text, location: Text, stage: Stage, bid_date: time.Date }
+data Row {
+  id: Text,
+  name: Text,
+  location: Text,
+  stage: Stage,
+  bidders: Text,
+  quotes: Text,
+  bid_date: time.Date,
+  highest: Usd?,
+  worth: Text,
+}
 
 Row is fields.Fields
 
 fn Row.new(listed: ListedProject) -> Row {
-  ListedProject { id, name, location, stage, bid_date, .. } = listed
-  Row { id, name, location, stage, bid_date }
+  Row {
+    id: listed.id,
+    name: listed.name,
+    location: listed.location,
+    stage: listed.stage,
+    bidders: listed.winner else listed.bidder_count.with_noun("bidder", "bidders"),
+    quotes: listed.quotes.join(" "),
+    bid_date: listed.bid_date,
+    highest: if listed.range is some(range) { range.high } else { listed.ordered },
+    worth: if listed.range is some(range) {
+      dollar_range(range)
+    } else {
+      listed.ordered.map(it => dollars(it)) else ""
+    },
+  }
 }
 
 fn columns() -> List<data_table.Column> {
@@ -23,7 +48,9 @@ fn columns() -> List<data_table.Column> {
   [
     data_table.column("name", "Project", cell_class: "wrap", also_shows: ["location"]),
     data_table.column("stage", "Stage", options: stages, cell_class: "card-top"),
+    data_table.column("bidders", "Bidders or winner", cell_class: "wrap", also_shows: ["quotes"]),
     data_table.column("bid_date", "Bids due"),
+    data_table.column("highest", "Worth"),
   ]
 }
 
@@ -73,6 +100,8 @@ view ProjectsScreen(
           <a class="row-link" href="/projects/{row.id}">{row.name}</a><small>{row.location}</small>
         </div>
         "stage" => <StageBadge stage={row.stage}/>
+        "bid_date" => "{locale.date(row.bid_date)}"
+        "highest" => "{row.worth}"
         else => "{@table.cell_text(row, field)}"
       }
     }

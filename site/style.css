@@ -110,3 +110,9 @@ a.quiet:hover { text-decoration: underline }
 .prices th, .prices th * { white-space: normal }
 .levels { display: grid; grid-template-columns: minmax(4.5rem, max-content) 1fr; gap: .1rem .75rem }
 .levels strong { text-align: end; font-variant-numeric: tabular-nums }
+
+/* The forecast */
+.overcount { max-width: none; padding: .75rem 1rem; border-radius: var(--radius); background: color-mix(in oklab, var(--primary) 10%, var(--background)) }
+.range-cell { width: 38% }
+.range-bar { display: block; width: 100%; min-width: 6rem; height: 1rem; fill: var(--primary) }
+.range-bar .high { opacity: .3 }

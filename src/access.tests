@@ -54,7 +54,10 @@ fn set_up_users(name: Str) -> Customer {
   Customer {
     people: [estimator],
     staff: [admin, copy manager],
-    staff_only: ["/_calls/people/*", "/_calls/decisions/take_back", "/_calls/price_check/*"],
+    staff_only: [
+      "/_calls/people/*", "/_calls/decisions/take_back", "/_calls/price_check/*",
+      "/_calls/forecast/*",
+    ],
     refused: [
       (signed_out, only_for_colleagues),
       (leaver, only_for_colleagues),

@@ -6,6 +6,7 @@ import ./account_mail
 import ./contractors
 import ./decisions
 import ./follow_ups
+import ./forecast
 import ./parts
 import ./people
 import ./price_check
@@ -27,6 +28,7 @@ pub fn add(edit router: backend.Router) {
   contractors.add_routes(edit router)
   decisions.add_routes(edit router)
   follow_ups.add_routes(edit router)
+  forecast.add_routes(edit router)
   parts.add_routes(edit router)
   people.add_routes(edit router)
   price_check.add_routes(edit router)

@@ -6,6 +6,7 @@ import ./layout { Layout, Lobby }
 import ./account_screen
 import ./contractors_screen
 import ./follow_ups_screen
+import ./forecast_screen
 import ./people_screen
 import ./price_check_screen
 import ./project_screen

@@ -59,6 +59,7 @@ pub view Shell(children: view()) in Layout {
           }
         </NavLink>
         if @is_manager {
+          <NavLink section="forecast"><Icon name={icons.chart_bar}/>"Forecast"</NavLink>
           <NavLink section="price-check"><Icon name={icons.scale}/>"Price check"</NavLink>
         }
         <NavLink section="contractors"><Icon name={icons.contact}/>"Contractors"</NavLink>

@@ -116,3 +116,6 @@ a.quiet:hover { text-decoration: underline }
 .range-cell { width: 38% }
 .range-bar { display: block; width: 100%; min-width: 6rem; height: 1rem; fill: var(--primary) }
 .range-bar .high { opacity: .3 }
+
+/* Projects that may be the same building */
+.lookalikes { display: grid; gap: .5rem; padding: .75rem 1rem; border-radius: var(--radius); background: color-mix(in oklab, var(--warning) 12%, var(--background)) }

@@ -5,6 +5,7 @@ import ./account
 import ./account_mail
 import ./contractors
 import ./decisions
+import ./duplicates
 import ./follow_ups
 import ./forecast
 import ./parts
@@ -27,6 +28,7 @@ pub fn add(edit router: backend.Router) {
   account.add_routes(edit router)
   contractors.add_routes(edit router)
   decisions.add_routes(edit router)
+  duplicates.add_routes(edit router)
   follow_ups.add_routes(edit router)
   forecast.add_routes(edit router)
   parts.add_routes(edit router)

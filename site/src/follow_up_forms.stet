@@ -38,6 +38,7 @@ view CallDialog(due: FollowUp, on.close) {
   var contacts: List<Contact> = due.contacts
 
   <FormDialog title="Call about {due.project_name}" on.close={on.close()}>
+    // allow(unchecked-edit): the date is only a suggestion, and the latest call should set it.
     <form
       on.submit={
         await Server.follow_ups.log_call(due.project_id, form)

@@ -1,8 +1,11 @@
 // The dialogs that add a project and edit its details.
 import editing { Draft }
+import locale
 import router
+import ../../src/contractor { ShortText }
+import ../../src/duplicates
 import ../../src/project { ProjectDetails }
-import ../../src/projects { ShownProject }
+import ../../src/projects { ListedProject, ShownProject }
 import ./layout { Field, FormButtons, FormDialog }
 
 pub view NewProjectDialog(on.close) {
@@ -18,6 +21,7 @@ pub view NewProjectDialog(on.close) {
       }
     >
       <ProjectFields draft={edit @draft}/>
+      <Lookalikes name={@draft.name.value() else ""} location={@draft.location.value() else ""}/>
       <FormButtons submit="Add project" on.cancel={on.close()}/>
     </form>
   </FormDialog>
@@ -56,5 +60,32 @@ view ProjectFields(edit draft: Draft<ProjectDetails>) {
         placeholder="Engineer, spec section, competitors"
       ></textarea>
     </label>
+  </div>
+}
+
+view Lookalikes(name: ShortText, location: ShortText) {
+  live latest = Server.duplicates.lookalikes(name, location)
+
+  // The last answer stays while the next is fetched, so the list doesn't blink at each key.
+  var found: List<ListedProject> = []
+
+  task keep_latest {
+    restart on @latest
+
+    if @latest is some(answer) { @found = answer }
+  }
+
+  if @found.is_empty() { return }
+  <div class="lookalikes" role="status">
+    <strong>"Is it one of these? If so, add your quote there."</strong>
+    for other in @found {
+      <div class="titled">
+        <a href="/projects/{other.id}">{other.name}</a>
+        <small>
+          if not other.location.is_blank() { "{other.location} · " }
+          "bids due {locale.date(other.bid_date)}"
+        </small>
+      </div>
+    }
   </div>
 }

@@ -9,8 +9,8 @@
 ## Rules that always hold
 Who may do what:
 - A visitor sees nothing of the book, and nobody joins without an invitation.
-- An estimator sees every project, quote and contractor. They add and edit those, log calls, name a winner, and record an order or that none came.
-- A sales manager also sees the forecast and the price check, takes back a decision, merges duplicate projects, and invites or disables estimators.
+- An estimator sees every project, quote and contractor. They add and edit those, log calls, merge duplicate projects, name a winner, and record an order or that none came.
+- A sales manager also sees the forecast and the price check, takes back a decision, and invites or disables estimators.
 - An admin also gives out roles.
 
 The book:

@@ -23,6 +23,11 @@ pub fn save(
   take changed: Project,
   take event: Event,
 ) {
+  claim identical(
+    state.sale_in(db.projects.row(id), private_rows.read_as(sales_team)),
+    old changed.sale,
+  )
+
   if access.find_project(db, user, id)?.sale != changed.sale { changed.revision += 1 }
   db.projects.put(id, Private(sales_team, changed))
   record(edit db, edit tx, id, event)

@@ -1,8 +1,11 @@
 // A building that's entered twice is counted twice. These exports help to notice that, and mend it.
-import server/backend { User }
+import calls { Seen }
+import server/backend { Tx, User }
 import ./access
+import ./book
 import ./contractor { ShortText }
 import ./likeness { Site }
+import ./project { Event, Project, Standing }
 import ./projects { ListedProject }
 import ./state { State }
 
@@ -25,4 +28,57 @@ export query lookalikes(
   }
 
   found.sorted_by(it => -it.0).first_items(max_lookalikes).map(it => it.1)
+}
+
+// For a quote that was attached to the wrong project.
+export mutation move_quote(
+  user: User,
+  edit db: State,
+  edit tx: Tx,
+  seen: Seen<Standing>,
+  contractor_id: Text,
+  target_id: Text,
+) {
+  var source = access.project(db, user, seen.value.project_id)
+  var target = target_for(db, user, seen.value.project_id, target_id)
+  moved = source.sale.take_quote(contractor_id)
+  target.sale.add_quote(contractor_id, moved)
+
+  note: Text = "{moved.label()} for {access.contractor_name(db, user, contractor_id)}"
+  leaving = Event { action: :moved_out, subject: target.details.name, note }
+  arriving = Event { action: :moved_in, subject: source.details.name, note }
+  book.save_decision(edit db, edit tx, user, seen, source, leaving)
+  book.save(edit db, edit tx, user, target_id, target, arriving)
+}
+
+// The duplicate is closed and not removed, so it keeps its history, and any quote for a contractor
+// who already has one on the target.
+export mutation merge(
+  user: User,
+  edit db: State,
+  edit tx: Tx,
+  seen: Seen<Standing>,
+  target_id: Text,
+) {
+  var source = access.project(db, user, seen.value.project_id)
+  var target = target_for(db, user, seen.value.project_id, target_id)
+  source.sale.merge_into(edit target.sale)
+  target.next_call = min(target.next_call, source.next_call)
+
+  leaving = Event { action: :merged_out, subject: target.details.name }
+  arriving = Event { action: :merged_in, subject: source.details.name, note: source.details.notes }
+  book.save_decision(edit db, edit tx, user, seen, source, leaving)
+  book.save(edit db, edit tx, user, target_id, target, arriving)
+}
+
+fn target_for(db: State, user: User, source_id: Str, target_id: Str) -> Project {
+  if target_id == source_id { fail calls.invalid("Choose a different project.") }
+  target = access.project(db, user, target_id)
+  if target.sale.outcome is not :bidding {
+    fail calls.invalid(
+      "{target.details.name} is no longer out to bid, so it can't take more quotes."
+    )
+  }
+
+  target
 }

@@ -1,8 +1,13 @@
 import test_tabs { css }
 import server/scenarios
 import ./account { joined }
+import ./decisions { award }
 import ./main { play }
-import ./projects { add_project }
+import ./people { invited }
+import ./projects { add_project, march }
+import ./quotes { add_quote, add_tower, dampers_at, seen_now }
+import ./forecast
+import ./follow_ups
 
 test "someone who begins a second entry for a building is shown the first"
     with scenarios, test_tabs {
@@ -15,5 +20,62 @@ test "someone who begins a second entry for a building is shown the first"
     expect tab.texts(css(".lookalikes a")) == ["Riverside Medical Center", "Riverside Garage"]
     tab.click(css(".lookalikes a", text: "Riverside Medical Center"))
     expect tab.address() == "/projects/{ids[1]}"
+  })
+}
+
+test "merging a duplicate has the building counted and chased once" with scenarios, test_tabs {
+  play(() => {
+    (ann, (mia, _)) = (joined("ann"), invited("mia", :manager))
+    (tower, spire) = (add_tower(ann), add_project(ann, "Spire", bid_day: 4))
+    _ = add_quote(ann, spire, "Acme", dampers_at(1))
+    _ = add_quote(ann, spire, "Delta", dampers_at(60))
+    expect mia.send(Server.forecast.whole_book()).range.high == 11_000
+
+    tab = ann.open_tab("/projects/{spire}")
+    tab.click("It's a duplicate")
+    tab.type("The other project", "Tower")
+    tab.click(css("[role=option]"))
+    tab.click("Merge into it")
+    expect tab.address() == "/projects/{tower.id}"
+    expect tab.texts(css(".bid-total")) == ["$5,000.00", "$4,000.00", "$4,500.00", "$6,000.00"]
+    expect mia.send(Server.forecast.whole_book()).range.high == 6_000
+    expect ann.send(Server.follow_ups.list()).map(it => it.plan.next_call) == [march(4)]
+
+    expect ann.send(Server.projects.one(spire)).bids.map(bid => bid.label) == ["Q-1004"]
+    expect add_quote(ann, spire, "Echo", dampers_at(1)) fails e and e.message.contains("duplicate")
+  })
+}
+
+test "a quote on the wrong project is moved, and keeps its number" with scenarios, test_tabs {
+  play(() => {
+    ann = joined("ann")
+    (tower, school) = (add_tower(ann), add_project(ann, "School"))
+    tab = ann.open_tab("/projects/{tower.id}")
+    tab.click("More for Birch")
+    tab.click("Move to another project")
+    tab.type("The other project", "School")
+    tab.click(css("[role=option]"))
+    tab.click("Move the quote")
+    expect tab.texts(css(".bid h3")) == ["Acme", "Crest"]
+    expect ann.send(Server.projects.one(school)).bids.map(bid => bid.label) == ["Q-1002"]
+  })
+}
+
+test "no quote moves into or out of a project that has a winner, or onto itself" with scenarios {
+  play(() => {
+    ann = joined("ann")
+    (tower, school) = (add_tower(ann), add_project(ann, "School"))
+    delta = add_quote(ann, school, "Delta", dampers_at(1))
+    award(ann, tower.id, tower.acme)
+    for (from, contractor_id, to, reason) in [
+      (tower.id, tower.birch, school, "already been named"),
+      (school, delta, tower.id, "Tower is no longer out to bid"),
+      (school, delta, school, "a different project"),
+    ] {
+      seen = seen_now(ann, from)
+      expect ann.send(Server.duplicates.merge(seen, to)) fails e and e.message.contains(reason)
+      expect ann.send(Server.duplicates.move_quote(seen, contractor_id, to)) fails e
+        and e.message.contains(reason)
+    }
   })
 }

@@ -46,6 +46,10 @@ pub type Action =
   | took_back_loss
   | called
   | replanned
+  | moved_out
+  | moved_in
+  | merged_out
+  | merged_in
 
 // Something that was done to a project. `subject` is whatever it was done about, such as a
 // contractor, by the name that they had at the time.

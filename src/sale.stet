@@ -16,7 +16,7 @@ pub type OrderAmount = Usd
 
 pub data Order { po_number: PoNumber, amount: OrderAmount, date: time.Date }
 
-pub type LossReason = competitor | unquoted_winner | canceled
+pub type LossReason = competitor | unquoted_winner | canceled | duplicate
 
 // A winner is a contractor's id.
 pub type Outcome =
@@ -81,6 +81,7 @@ fn Sale.refusal(self) -> calls.CallError {
     :bidding => calls.invalid("This project is out to bid, and has no winner yet.")
     :awarded(_) => calls.invalid("A winner has already been named, which closed the rival quotes.")
     :ordered(_, _) => calls.invalid("This project already has its order.")
+    :lost(_, :duplicate) => calls.invalid("This project has been closed as a duplicate of another.")
     :lost(_, _) => calls.invalid("This project has been closed with no order.")
   }
 }
@@ -95,6 +96,8 @@ pub fn Sale.quote(self, contractor_id: Str) -> Quote {
 }
 
 pub fn Sale.check_open(self, contractor_id: Str) {
+  claim succeeds == @is_open(contractor_id)
+
   if @quote(contractor_id).is_withdrawn { fail calls.invalid("That quote has been withdrawn.") }
   if not @is_open(contractor_id) { fail @refusal() }
 }
@@ -108,6 +111,13 @@ pub fn Sale.add_quote(edit self, contractor_id: Str, take added: Quote) {
   }
 
   @quotes[contractor_id] = added
+}
+
+pub fn Sale.take_quote(edit self, contractor_id: Str) -> Quote {
+  @check_bidding()
+  taken = @quote(contractor_id)
+  @quotes.retain((id, _) => id != contractor_id)
+  taken
 }
 
 pub fn Sale.revise_quote(edit self, contractor_id: Str, take revised: Quote) {
@@ -156,6 +166,19 @@ pub fn Sale.record_loss(edit self, reason: LossReason) {
   if @is_over() { fail @refusal() }
   if @outcome is :awarded(_) and reason is :unquoted_winner { fail @refusal() }
   @outcome = :lost(@outcome.winner(), reason)
+}
+
+pub fn Sale.merge_into(edit self, edit target: Sale) {
+  claim if succeeds {
+    old @outcome is :bidding and every id: Text { not @is_open(id) }
+  }
+
+  @check_bidding()
+  for id in @quotes.keys() {
+    if not target.quotes.has(id) { target.add_quote(id, @take_quote(id)) }
+  }
+
+  @outcome = :lost(none, :duplicate)
 }
 
 // Takes back the latest decision, and only that one.

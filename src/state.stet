@@ -124,6 +124,6 @@ pub State is saved_state.Stored {
 
 // To the rules, a project that isn't there is one with no quotes and no decision. So removing a
 // project can't get round them.
-fn sale_in(row: Private<Project>?, reader: Reader) -> Sale {
+pub fn sale_in(row: Private<Project>?, reader: Reader) -> Sale {
   if row is some(stored) and stored.read(reader) is some(found) { found.sale } else { Sale {} }
 }

@@ -7,6 +7,7 @@ import ../../src/projects { ShownProject }
 import ../../src/quotes
 import ./decision_forms { WinnerDialog }
 import ./labels { BidBadge, dollars }
+import ./move_dialog { MoveDialog }
 
 pub view Bidders(shown: ShownProject) {
   <section>
@@ -62,6 +63,7 @@ view BidCard(shown: ShownProject, bid: Bid) {
 view BidMenu(shown: ShownProject, bid: Bid) {
   live decision = calls.deciding_on(shown.standing)
   live is_withdrawn = bid.status is :withdrawn
+  var is_moving = false
 
   <menus.Menu class="ghost icon small" aria-label="More for {bid.contractor.name}">
     view label() { <Icon name={icons.ellipsis}/> }
@@ -77,6 +79,7 @@ view BidMenu(shown: ShownProject, bid: Bid) {
       <menus.MenuLink href="/projects/{shown.id}/new-quote?like={bid.contractor_id}">
         "Copy for a rival"
       </menus.MenuLink>
+      <menus.MenuItem on.click={@is_moving = true}>"Move to another project"</menus.MenuItem>
       <menus.MenuItem
         on.click={Server.quotes.set_withdrawn(@decision.seen, bid.contractor_id, not @is_withdrawn)}
       >
@@ -84,4 +87,7 @@ view BidMenu(shown: ShownProject, bid: Bid) {
       </menus.MenuItem>
     }
   </menus.Menu>
+  if @is_moving {
+    <MoveDialog seen={@decision.seen} bid={copy bid} on.close={@is_moving = false}/>
+  }
 }

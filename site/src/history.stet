@@ -42,6 +42,10 @@ fn describe(done: Event) -> Text {
     :reopened_bidding => "reopened the bidding"
     :canceled_order => "canceled order {subject} for {amount}"
     :took_back_loss => "reopened the project"
+    :moved_out => "moved a quote to {subject}"
+    :moved_in => "moved a quote here from {subject}"
+    :merged_out => "merged this project into {subject}"
+    :merged_in => "merged {subject} into this project"
     :called => "called {subject}"
     :replanned => "planned the next call, for {subject} to make"
   }

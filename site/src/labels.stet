@@ -57,4 +57,5 @@ pub table reason_label(reason: LossReason) -> Str {
   :competitor      => "The order went to a competitor"
   :unquoted_winner => "A contractor that we didn't quote won"
   :canceled        => "The project was canceled or shelved"
+  :duplicate       => "It's the same job as another project"
 }

@@ -6,9 +6,10 @@ import ../../src/projects { ShownProject }
 import ../../src/sale { Stage }
 import ./decision_forms { LossDialog, OrderDialog, TakeBackDialog }
 import ./labels { dollar_range, dollars, reason_label }
+import ./move_dialog { MoveDialog }
 
 // An order's dialog holds on to its winner, so it doesn't vanish if a manager reopens the bidding.
-type Question = order(Bid) | loss | take_back
+type Question = order(Bid) | loss | merge | take_back
 
 pub view OutcomePanel(shown: ShownProject, is_manager: Bool) {
   live decision = calls.deciding_on(shown.standing)
@@ -24,6 +25,9 @@ pub view OutcomePanel(shown: ShownProject, is_manager: Bool) {
         <button class="ghost" on.click={@asking = :take_back}>
           {take_back_label(shown.stage)}
         </button>
+      }
+      if shown.stage is :bidding {
+        <button class="ghost" on.click={@asking = :merge}>"It's a duplicate"</button>
       }
       if shown.stage is :bidding | :awarded {
         <button class="ghost" on.click={@asking = :loss}>"No order is coming"</button>
@@ -45,6 +49,7 @@ pub view OutcomePanel(shown: ShownProject, is_manager: Bool) {
       title={take_back_label(shown.stage)}
       on.close={@asking = none}
     />
+    some(:merge) => <MoveDialog seen={@decision.seen} on.close={@asking = none}/>
     none => {}
   }
 }

@@ -53,6 +53,7 @@ test "a project shows each bidder's quote, which can be withdrawn and restored"
     tab.click("More for Birch")
     tab.click("Withdraw")
     expect statuses(tab) == ["Bidding", "Withdrawn", "Bidding"]
+    expect tab.texts(css(".bid-end, .bid h3")) == ["Highest", "Acme", "Birch", "Lowest", "Crest"]
     tab.click("More for Birch")
     tab.click("Restore")
     expect statuses(tab) == ["Bidding", "Bidding", "Bidding"]

@@ -34,7 +34,11 @@ view BidCard(shown: ShownProject, bid: Bid) {
   var is_naming = false
 
   <li class="card bid is-{bid.status.name}">
-    <div class="bid-top"><BidBadge status={bid.status}/><BidMenu shown={shown} bid={bid}/></div>
+    <div class="bid-top">
+      <BidBadge status={bid.status}/>
+      if end_of_range(shown, bid) is some(end) { <small class="bid-end">{end}</small> }
+      <BidMenu shown={shown} bid={bid}/>
+    </div>
     <h3>{bid.contractor.name}</h3>
     <p class="bid-total">{dollars(bid.total)}</p>
     <p class="muted bid-label">
@@ -58,6 +62,13 @@ view BidCard(shown: ShownProject, bid: Bid) {
       />
     }
   </li>
+}
+
+// Says which end of the project's range this quote is at, if the ends differ.
+fn end_of_range(shown: ShownProject, bid: Bid) -> Text? {
+  range = try shown.range
+  if not bid.is_open or range.low == range.high { return none }
+  if bid.total == range.low { "Lowest" } else if bid.total == range.high { "Highest" } else { none }
 }
 
 view BidMenu(shown: ShownProject, bid: Bid) {

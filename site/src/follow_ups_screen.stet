@@ -41,7 +41,7 @@ view FollowUpsScreen(edit whose: Whose = :mine) at "/follow-ups" in Shell {
   <title>"Follow-ups"</title>
   <hgroup>
     <h1>"Follow-ups"</h1>
-    <p>"One person chases each project. Once it has a winner, only they need a call."</p>
+    <p>"One person chases each project. Once it has a winner, only that contractor is listed."</p>
   </hgroup>
   <tabs.Tabs
     id="whose"
@@ -71,19 +71,15 @@ view FollowUpCard(due: FollowUp) {
         <StageBadge stage={due.stage}/>
       </div>
       <NextCall due={due}/>
-      <FollowUpButtons due={due}/>
-    </div>
-    <div class="stack">
-      <ul class="list">
-        for contact in due.contacts { <ContactRow contact={contact}/> }
-      </ul>
       if due.last_call is some(call) {
         <p class="last-call note">
           "{call.who} called {call.contractor} " <RelativeTime at={call.at} is_past={true}/>
           if not call.note.is_blank() { ": {call.note}" }
         </p>
       }
+      <FollowUpButtons due={due}/>
     </div>
+    <Contacts due={due}/>
   </article>
 }
 
@@ -104,7 +100,13 @@ pub view NextCall(due: FollowUp) {
   </p>
 }
 
-pub view ContactRow(contact: Contact) {
+pub view Contacts(due: FollowUp) {
+  <ul class="list">
+    for contact in due.contacts { <ContactRow contact={contact}/> }
+  </ul>
+}
+
+view ContactRow(contact: Contact) {
   live details = contact.contractor
 
   <li class="contact">

@@ -18,7 +18,6 @@ pub view Layout(children: view()) {
   // An invisible screen keeps its typing and its scroll position.
   <div class.signed-out={Server.session_ended}>
     children()
-    <dialog.ConfirmDialog/>
     <toasts.ToastList/>
   </div>
 
@@ -55,7 +54,7 @@ pub view Shell(children: view()) in Layout {
         <NavLink section="follow-ups">
           <Icon name={icons.phone}/>"Follow-ups"
           if @calls_due is some(count) and count > 0 {
-            <span class="badge warning end" title="Your calls that are due">"{count}"</span>
+            <span class="badge end" title="Your calls that are due">"{count}"</span>
           }
         </NavLink>
         if @is_manager {
@@ -63,9 +62,11 @@ pub view Shell(children: view()) in Layout {
           <NavLink section="price-check"><Icon name={icons.scale}/>"Price check"</NavLink>
         }
         <NavLink section="contractors"><Icon name={icons.contact}/>"Contractors"</NavLink>
+        if @is_manager {
+          <NavLink section="people"><Icon name={icons.users}/>"People"</NavLink>
+        }
       </nav>
       <div class="row account">
-        if @is_manager { <a href="/people"><Icon name={icons.users}/>"People"</a> }
         <a href="/account" aria-label="Your account">
           <Avatar name={@name}/><span class="wide-only">{@name}</span>
         </a>

@@ -22,15 +22,13 @@ pub view OutcomePanel(shown: ShownProject, is_manager: Bool) {
     </div>
     <div class="row">
       if is_manager and shown.stage is not :bidding {
-        <button class="ghost" on.click={@asking = :take_back}>
-          {take_back_label(shown.stage)}
-        </button>
+        <button on.click={@asking = :take_back}>{take_back_label(shown.stage)}</button>
       }
       if shown.stage is :bidding {
-        <button class="ghost" on.click={@asking = :merge}>"It's a duplicate"</button>
+        <button on.click={@asking = :merge}>"It's a duplicate"</button>
       }
       if shown.stage is :bidding | :awarded {
-        <button class="ghost" on.click={@asking = :loss}>"No order is coming"</button>
+        <button on.click={@asking = :loss}>"No order is coming"</button>
       }
       if shown.stage is :awarded and @winner is some(bid) {
         <button class="primary" on.click={@asking = :order(bid)}>"Record the order"</button>

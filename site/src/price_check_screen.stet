@@ -36,7 +36,7 @@ view ProjectGaps(unequal: UnequalProject) {
   live columns = [
     data_table.column("part", "Part", sortable: false, width: 240, cell_class: "wrap"),
     data_table.column("given", "Who was given what", cell_class: "wrap", has_data: false),
-    data_table.column("gap", "Gap for each", sortable: false, width: 170, numeric: true),
+    data_table.column("gap", "Gap per unit", sortable: false, width: 170, numeric: true),
   ]
   live rows = unequal.parts.map(it => Row { part: it.part, gap: describe_gap(it) })
   live table = data_table.table(@rows, row => row.part, @columns)

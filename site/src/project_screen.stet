@@ -5,7 +5,7 @@ import ../../src/account
 import ../../src/projects { ShownProject }
 import ./bidders { Bidders }
 import ./follow_up_forms { FollowUpButtons }
-import ./follow_ups_screen { ContactRow, NextCall }
+import ./follow_ups_screen { Contacts, NextCall }
 import ./history { History }
 import ./labels { StageBadge }
 import ./layout { Shell }
@@ -30,9 +30,7 @@ view ProjectScreen(id: Text) at "/projects/{id}" in Shell {
         <h2>"Follow-up"</h2>
         <NextCall due={due}/>
         <FollowUpButtons due={due} key={due.project_id}/>
-        <ul class="list">
-          for contact in due.contacts { <ContactRow contact={contact}/> }
-        </ul>
+        <Contacts due={due}/>
       </section>
     }
     <section><h2>"History"</h2><History entries={@entries}/></section>
@@ -57,7 +55,7 @@ view Heading(shown: ShownProject) {
         }
       </p>
     </hgroup>
-    <button class="ghost" on.click={@is_editing = true}><Icon name={icons.pencil}/>"Edit"</button>
+    <button on.click={@is_editing = true}><Icon name={icons.pencil}/>"Edit"</button>
   </header>
   if @is_editing {
     <ProjectEditor shown={shown} on.close={@is_editing = false}/>

@@ -31,6 +31,11 @@ view NewQuoteScreen(id: Text, like: Text = "") at "/projects/{id}/new-quote" in 
 
   <title>"New quote"</title>
   <hgroup><BackToProject shown={@shown}/><h1>"New quote"</h1></hgroup>
+  if @shown.stage is not :bidding {
+    <p class="alert warning">
+      "This project is no longer out to bid, so it can't take another quote."
+    </p>
+  }
   <form
     class="card quote-form"
     edits={edit @draft}

@@ -14,6 +14,28 @@ export query list(user: User, db: State) -> List<ListedContractor> {
     .sorted_by(listed => unicode.name_key(listed.details.name))
 }
 
+// How many projects a contractor was quoted on, how many of those they won, and how many of those
+// they ordered.
+pub data TrackRecord { quoted: Int = 0, won: Int = 0, ordered: Int = 0 }
+
+// Gives them by contractor id, and leaves out anyone who hasn't been quoted.
+export query track_records(user: User, db: State) -> Map<Text, TrackRecord> {
+  var records = Map<Text, TrackRecord>()
+  for _, saved in access.projects(db, user) {
+    outcome = saved.sale.outcome
+    if outcome is :lost(_, :duplicate) { continue }
+    for id, _ in saved.sale.quotes {
+      edit record = records.get_or_insert(id, TrackRecord {})
+      record.quoted += 1
+      if outcome.winner() != id { continue }
+      record.won += 1
+      if outcome.order() is not none { record.ordered += 1 }
+    }
+  }
+
+  records
+}
+
 export mutation add(_user: User, edit db: State, edit tx: Tx, details: ContractorDetails) -> Text {
   id = tx.new_id()
   check_name_is_free(db, id, details.name)

@@ -1,7 +1,10 @@
 import test_tabs { css, open_tab }
 import server/scenarios { TestClient }
 import ./account { join_by_form, joined }
+import ./decisions { award, take_order }
 import ./main { play }
+import ./projects { add_project }
+import ./quotes { add_quote, add_tower, dampers_at }
 
 // Returns the id of the contractor with this name, who is added if they're new.
 pub fn contractor_id(client: TestClient, name: Str) -> Text {
@@ -51,5 +54,21 @@ test "a sign-out clears every tab" with scenarios, test_tabs {
     expect tab.is_visible("Acme")
     open_tab("/contractors").click("Sign out")
     expect tab.is_visible("Sign in") and not tab.is_visible("Acme")
+  })
+}
+
+test "the list says how often each contractor was quoted, won and ordered"
+    with scenarios, test_tabs {
+  play(() => {
+    ann = joined("ann")
+    (tower, school, _) = (add_tower(ann), add_project(ann, "School"), contractor_id(ann, "Delta"))
+    award(ann, school, add_quote(ann, school, "Birch", dampers_at(1)))
+    award(ann, tower.id, tower.acme)
+    take_order(ann, tower.id, 5000)
+    tab = ann.open_tab("/contractors")
+    expect tab.texts(css("td:nth-child(1)")) == ["Acme", "Birch", "Crest", "Delta"]
+    expect tab.texts(css("td:nth-child(5)")) == ["1", "2", "1", "0"]
+    expect tab.texts(css("td:nth-child(6)")) == ["1", "1", "0", "0"]
+    expect tab.texts(css("td:nth-child(7)")) == ["1", "0", "0", "0"]
   })
 }

@@ -39,7 +39,7 @@ const only_for_admins = """
 
 const only_for_colleagues = """
   /_calls/* except /_calls/account/join /_calls/account/sign_in /_calls/reset/* /_calls/session
-  /_calls/sign_out
+  /_calls/sign_out /_calls/account/has_accounts
   """
 
 // This is called for each of two users, on one server. If the test can't make an export work, it

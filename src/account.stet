@@ -16,6 +16,9 @@ export query my_name(user: User, db: State) -> Text { name_of(db, user.id) }
 export query is_manager(user: User) -> Bool { access.is_manager(user) }
 export query is_admin(user: User) -> Bool { user.role >= Role.admin.rank() }
 
+// Nobody can join by themselves, so a new server's sign-in form has to say how to get in.
+export query has_accounts(db: State) -> Bool by anyone { db.names.size() > 0 }
+
 // The page calls this twice: the first call mails a code, and the second brings it. Without that, a
 // stranger could take someone's address, and be given their records by staff who go by it. The
 // function that's passed last runs in the transaction that adds the user. It can refuse them or

@@ -1,5 +1,5 @@
 // Scenes run the real main on a simulated network, disk and clock.
-import test_tabs { css }
+import test_tabs { css, open_tab }
 import server/scenarios
 import ./sample_book
 
@@ -38,5 +38,18 @@ test "every screen fits a phone" with scenarios, test_tabs {
       tab.visit(address)
       expect tab.is_visible("Sign out") and not tab.overflows_horizontally(css("main"))
     }
+  })
+}
+
+test "a server with no settings starts, and says how to add its admin" with scenarios, test_tabs {
+  scenarios.run(main, () => {
+    expect open_tab("/").has_text(css("main"), "There are no accounts yet.")
+  })
+}
+
+test "a server with an admin just asks a visitor to sign in" with scenarios, test_tabs {
+  play(() => {
+    tab = open_tab("/")
+    expect tab.is_visible("Sign in") and not tab.has_text(css("main"), "no accounts")
   })
 }

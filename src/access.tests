@@ -2,11 +2,12 @@ import server/access_test { Customer }
 import server/scenarios { TestClient, anonymous }
 import server/two_worlds
 import ./account { joined, signed_in }
+import ./contractors { contractor_id }
 import ./decisions { award, take_order, undo }
 import ./main { play }
 import ./people { invited }
 import ./projects { add_project }
-import ./quotes { add_quote, offer_of }
+import ./quotes { add_quote, dampers_at, offer_of }
 
 // Everyone shares one book, so this is about roles. It fails if an estimator can use what's only
 // for managers, or if someone who has signed out or been disabled can use anything. It finds each
@@ -27,6 +28,20 @@ test "only a manager can tell what a colleague's email address is" with scenario
       outsiders: [bo, anonymous()],
       () => admin.post_call(Server.people.invite("Ann", "ann@example.com", :estimator)),
       () => admin.post_call(Server.people.invite("Ann", "amy@example.com", :estimator)),
+    )
+  })
+}
+
+test "nothing that a visitor can call tells them a price" with scenarios {
+  set_time_limit(5m)
+  two_worlds.run(play, worlds => {
+    admin = signed_in("admin")
+    (tower, acme) = (add_project(admin, "Tower"), contractor_id(admin, "Acme"))
+    _ = worlds.secretly_either(
+      owner: admin,
+      outsiders: [anonymous()],
+      () => admin.post_call(Server.quotes.add(tower, dampers_at(40), acme)),
+      () => admin.post_call(Server.quotes.add(tower, dampers_at(50), acme)),
     )
   })
 }

@@ -162,7 +162,7 @@ test "once there's a winner, the server refuses all that the page hides" with sc
     award(mia, tower.id, tower.acme)
     expect award(mia, tower.id, tower.birch) fails e and e.message == already_named
     expect add_quote(mia, tower.id, "Delta", dampers_at(1)) fails e and e.message == already_named
-    undercut = Edit.of(dampers_at(40), dampers_at(1))
+    undercut = Edit.of(dampers_at(40), dampers_at(each(1, 40)))
     expect mia.send(Server.quotes.revise(tower.id, tower.birch, undercut)) fails e
       and e.message == already_named
     for id in [tower.acme, tower.birch] {

@@ -34,6 +34,7 @@ export mutation revise(
   change: Edit<Offer>,
 ) -> Offer {
   var saved = access.project(db, user, project_id)
+  saved.sale.check_open(contractor_id)
   previous = saved.sale.quote(contractor_id)
   offer = change.over(previous.offer)
   if offer == previous.offer { return offer }

@@ -1,0 +1,83 @@
+#!/usr/bin/env python3
+"""Fills the built server with a large book, checks the forecast, and prints each query's time."""
+import http.client
+import json
+import os
+import subprocess
+import time
+import uuid
+from concurrent.futures import ThreadPoolExecutor
+
+PROJECTS = int(os.environ.get("PROJECTS", "200"))
+ADMIN = {"email": "admin@example.com", "password": "a-long-password"}
+
+
+def post(name, arguments, cookie=""):
+    connection = http.client.HTTPConnection("127.0.0.1", int(os.environ["PORT"]), timeout=60)
+    headers = {
+        "Content-Type": "application/json",
+        "Origin": os.environ["URL"],
+        "Idempotency-Key": str(uuid.uuid4()),
+        "Cookie": cookie,
+    }
+    connection.request("POST", f"/_calls/{name}", json.dumps(arguments), headers)
+    reply = connection.getresponse()
+    body = reply.read()
+    connection.close()
+    assert reply.status == 200, (name, reply.status, body)
+    return json.loads(body), reply.getheader("Set-Cookie")
+
+
+def sign_in():
+    for _ in range(300):
+        try:
+            return post("account/sign_in", ADMIN)[1].split(";")[0]
+        except ConnectionRefusedError:
+            time.sleep(0.1)
+    raise SystemExit("the server didn't start")
+
+
+def check_large_book(cookie):
+    def call(export, **arguments):
+        return post(export, arguments, cookie)[0]
+
+    bidders = [call("contractors/add", details={"name": f"Bidder {i}"}) for i in range(5)]
+
+    # The bidders pay $1 to $5 for each part. The first project's quotes are as long as is allowed.
+    def add_project(number):
+        project = call("projects/add", details={"name": f"Job {number}", "bid_date": "2027-03-01"})
+        for price, bidder in enumerate(bidders, 1):
+            lines = [
+                {"id": i, "part": f"P-{i + number % 300}", "quantity": 1, "unit_price": price}
+                for i in range(200 if number == 0 else 10)
+            ]
+            call("quotes/add", project_id=project, contractor_id=bidder, offer={"lines": lines})
+
+    with ThreadPoolExecutor(4) as pool:
+        list(pool.map(add_project, range(PROJECTS)))
+
+    parts = 200 + 10 * (PROJECTS - 1)
+    assert call("forecast/whole_book")["range"] == {"low": parts, "high": 5 * parts}
+    assert len(call("follow_ups/list")) == PROJECTS
+
+    for export, arguments in [
+        ("projects/list", {}),
+        ("follow_ups/list", {}),
+        ("follow_ups/count_due", {"day": "2027-03-01"}),
+        ("forecast/whole_book", {}),
+        ("price_check/list", {}),
+        ("parts/suggest", {"typed": "P-1"}),
+    ]:
+        start = time.monotonic()
+        call(export, **arguments)
+        print(f"{export}: {1000 * (time.monotonic() - start):.0f} ms")
+
+
+settings = {**os.environ, "ADMIN_EMAIL": ADMIN["email"], "ADMIN_PASSWORD": ADMIN["password"]}
+with open("server.log", "w") as log:
+    server = subprocess.Popen([os.environ["PROGRAM"]], env=settings, stdout=log, stderr=log)
+    try:
+        check_large_book(sign_in())
+    finally:
+        server.terminate()
+        server.wait()

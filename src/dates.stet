@@ -8,7 +8,7 @@ pub fn check_next_call(day: time.Date, now: Moment) {
     fail calls.invalid("That day has already passed.", field: "next_call")
   }
 
-  // A mistyped year would take the project off the follow-up list for good.
+  // A mistyped year would mean that the call never came due.
   if time.days_between(time.date(now), day) > 366 {
     fail calls.invalid("Choose a day within the next year.", field: "next_call")
   }

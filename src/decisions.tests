@@ -201,6 +201,22 @@ test "an old screen is refused even if the bidding has been reopened since" with
   })
 }
 
+test "an order that's being typed for one winner can't be saved for the next"
+    with scenarios, test_tabs {
+  play(() => {
+    (ann, (mia, _)) = (joined("ann"), invited("mia", :manager))
+    tower = add_tower(ann)
+    award(ann, tower.id, tower.acme)
+    tab = ann.open_tab("/projects/{tower.id}")
+    tab.click("Record the order")
+    undo(mia, tower.id)
+    award(mia, tower.id, tower.birch)
+    wait(2s)
+    expect tab.is_visible("Order from Acme") and tab.is_disabled("Save order")
+    expect tab.has_text(css("dialog"), "no longer waiting for an order")
+  })
+}
+
 test "of three colleagues at once, one names the winner and one records the order" with scenarios {
   set_time_limit(2m)
   play(() => {

@@ -74,7 +74,16 @@ pub view OrderDialog(seen: Seen<Standing>, winner: Bid, on.close) {
           required
         />
       </div>
-      <FormButtons submit="Save order" on.cancel={on.close()}/>
+      if winner.status is not :won {
+        <p class="alert warning">
+          "This quote is no longer waiting for an order. The history says what happened."
+        </p>
+      }
+      <FormButtons
+        submit="Save order"
+        is_disabled={winner.status is not :won}
+        on.cancel={on.close()}
+      />
     </form>
   </FormDialog>
 }

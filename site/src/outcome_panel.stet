@@ -8,8 +8,8 @@ import ./decision_forms { LossDialog, OrderDialog, TakeBackDialog }
 import ./labels { dollar_range, dollars, reason_label }
 import ./move_dialog { MoveDialog }
 
-// An order's dialog holds on to its winner, so it doesn't vanish if a manager reopens the bidding.
-type Question = order(Bid) | loss | merge | take_back
+// An order's dialog stays with the contractor that it was opened for, even if the winner changes.
+type Question = order(contractor_id: Text) | loss | merge | take_back
 
 pub view OutcomePanel(shown: ShownProject, is_manager: Bool) {
   live decision = calls.deciding_on(shown.standing)
@@ -31,12 +31,18 @@ pub view OutcomePanel(shown: ShownProject, is_manager: Bool) {
         <button on.click={@asking = :loss}>"No order is coming"</button>
       }
       if shown.stage is :awarded and @winner is some(bid) {
-        <button class="primary" on.click={@asking = :order(bid)}>"Record the order"</button>
+        <button class="primary" on.click={@asking = :order(bid.contractor_id)}>
+          "Record the order"
+        </button>
       }
     </div>
   </div>
   match @asking {
-    some(:order(bid)) => <OrderDialog seen={@decision.seen} winner={bid} on.close={@asking = none}/>
+    some(:order(contractor_id)) => {
+      if shown.bids.first_where(it => it.contractor_id == contractor_id) is some(bid) {
+        <OrderDialog seen={@decision.seen} winner={bid} on.close={@asking = none}/>
+      }
+    }
     some(:loss) => <LossDialog
       seen={@decision.seen}
       has_winner={@winner is not none}

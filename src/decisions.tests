@@ -35,7 +35,9 @@ test "naming a winner closes the rivals, and an order follows" with scenarios, t
     expect statuses(tab) == ["Closed", "Won the job", "Closed"]
     expect not tab.is_visible("Mark Acme as the winner") and not tab.is_visible("Add a quote")
 
+    expect tab.is_visible("Only their quote, for $4,000.00, is counted and chased.")
     tab.click("Record the order")
+    expect tab.is_visible("We quoted $4,000.00 on Q-1002.")
     expect tab.value("Amount in dollars") == "4000.00"
     tab.type("PO number", "B-77")
     tab.type("Amount in dollars", "3950.50")

@@ -25,4 +25,16 @@ The book:
 - Every change to a project is in its history, under the name of whoever made it, and the history is never rewritten.
 
 ## Other rules
-- Amounts are in US dollars.
+- Amounts are in US dollars. A quote has 1 to 200 parts, each listed once, and comes to at most a billion.
+- Quotes are numbered from Q-1001. A revision replaces the lines, and the history keeps each earlier total.
+- Quotes are added, withdrawn, restored and moved only while a project is out to bid. The winner's can be revised until they order or the project is closed.
+- A withdrawn quote isn't counted, chased or compared.
+- Prices are unequal if the same part has different unit prices, whatever the quantities. Part numbers are matched without regard to case or outer spaces. An unequal price gets a warning, and can still be saved.
+- The price check covers a project until it's ordered or closed.
+- An order may be for more or less than the quote. It takes the project out of the forecast range.
+- A manager takes back one decision at a time, the latest first.
+- Whoever adds a project chases it, and the first call is due on bid day, even if that day is moved. Anyone can reschedule a call or hand it over.
+- A call that someone schedules is for today or up to a year ahead, and an order isn't dated in the future. The server accepts a date that's today in any time zone.
+- Two contractors can't have the same name. A project can't be given the name and address of another that's still under way.
+- Merging closes the duplicate and moves its quotes. A contractor who was quoted on both keeps the quote on the project that stays, which also takes the earlier call date. Both have to be out to bid. Otherwise the duplicate can be closed with no order.
+- Projects, quotes and contractors are never deleted.

@@ -1,4 +1,5 @@
-// The one way in which mutations save a project.
+// The one way in which mutations save a project. The proofs of `State.rules` rest on the claims
+// here.
 import calls { Seen }
 import server/backend { Tx, User }
 import server/private_rows { Private }
@@ -52,6 +53,12 @@ pub fn save_decision(
 }
 
 fn record(edit db: State, edit tx: Tx, project_id: Str, take event: Event) {
+  claim every key: (Text, Text) {
+    if db.history.row(key) is some(row) and (old db).history.row(key) is none {
+      row.read(private_rows.read_as(sales_team))?.user_id == tx.user_id
+    }
+  }
+
   entry = HistoryEntry { user_id: tx.user_id, at: tx.now, event }
   db.history.insert((project_id, tx.new_id()), Private(sales_team, entry))
 }

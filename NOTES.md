@@ -19,7 +19,7 @@ The book:
 - An order is always for the winner's quote.
 - Naming a winner closes all the rival quotes together.
 - Once a winner is named, nobody can mark a rival won, however old their screen is, unless a sales manager first reopens the bidding.
-- A closed quote never changes.
+- A quote never changes while it's closed.
 - A contractor has at most one quote on a project.
 - A project is on the follow-up list once, with one person to chase it. Once it has a winner, only that contractor is listed.
 - Every change to a project is in its history, under the name of whoever made it, and the history is never rewritten.

@@ -64,7 +64,10 @@ pub fn Sale.is_open(self, contractor_id: Str) -> Bool {
   // The rules and the code both call this, so only these claims would notice a mistake in it.
   claim if result { @quotes.get(contractor_id)?.is_withdrawn == false }
   claim if @outcome.winner() is some(winner) and winner != contractor_id { not result }
-  claim if @outcome.order() is not none { not result }
+  claim if @outcome is :ordered(_, _) | :lost(_, _) { not result }
+  claim if @outcome is :bidding or @outcome == :awarded(contractor_id) {
+    result == (@quotes.get(contractor_id)?.is_withdrawn == false)
+  }
 
   @has_bidder(contractor_id) and match @outcome {
     :bidding => true
@@ -142,6 +145,8 @@ pub fn Sale.name_winner(edit self, contractor_id: Str) {
     every other: Text { @is_open(other) == (other == contractor_id) }
   }
 
+  claim if succeeds { @outcome == :awarded(contractor_id) }
+  claim identical(@quotes, old @quotes)
   claim if fails { identical(self, old self) }
 
   @check_bidding()
@@ -152,6 +157,7 @@ pub fn Sale.name_winner(edit self, contractor_id: Str) {
 pub fn Sale.record_order(edit self, order: Order) {
   claim succeeds == (old @outcome is :awarded(_))
   claim sale_rules.keeps_closed_quotes(old self, self)
+  claim identical(@quotes, old @quotes)
   claim if succeeds {
     @outcome.order() == order and @outcome.winner() == old @outcome.winner()
   }
@@ -163,6 +169,11 @@ pub fn Sale.record_order(edit self, order: Order) {
 }
 
 pub fn Sale.record_loss(edit self, reason: LossReason) {
+  claim succeeds
+    == (old @outcome is :bidding or (old @outcome is :awarded(_) and reason != :unquoted_winner))
+  claim identical(@quotes, old @quotes)
+  claim if succeeds { @outcome == :lost(old @outcome.winner(), reason) }
+
   if @is_over() { fail @refusal() }
   if @outcome is :awarded(_) and reason is :unquoted_winner { fail @refusal() }
   @outcome = :lost(@outcome.winner(), reason)
@@ -183,6 +194,11 @@ pub fn Sale.merge_into(edit self, edit target: Sale) {
 
 // Takes back the latest decision, and only that one.
 pub fn Sale.take_back(edit self) {
+  claim succeeds == (old @outcome is not :bidding)
+  claim identical(@quotes, old @quotes)
+  claim if old @outcome is :awarded(_) | :lost(none, _) { @outcome is :bidding }
+  claim if old @is_over() and old @outcome.winner() is some(winner) { @outcome == :awarded(winner) }
+
   @outcome = match copy @outcome {
     :bidding => fail @refusal()
     :awarded(_) | :lost(none, _) => :bidding

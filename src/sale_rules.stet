@@ -14,6 +14,16 @@ pub fn keeps_order(before: Sale, after: Sale, is_manager: Bool) -> Bool {
   after.outcome.order() == order or (is_manager and after.outcome.order() is none)
 }
 
+// A manager can only put a closed project back where it was, and can't decide it in the same breath.
+pub fn keeps_loss(before: Sale, after: Sale, is_manager: Bool) -> Bool {
+  if after.outcome == before.outcome { return true }
+  match before.outcome {
+    :lost(none, _) => is_manager and after.outcome is :bidding
+    :lost(some(winner), _) => is_manager and after.outcome == :awarded(winner)
+    else => true
+  }
+}
+
 // Once the bidding is over, no quote comes or goes, and only one that's still open may change.
 pub fn keeps_closed_quotes(before: Sale, after: Sale) -> Bool {
   if before.outcome is :bidding { return true }

@@ -90,6 +90,14 @@ pub State is saved_state.Stored {
     kept_orders = tx.keeps_rule("an order stands until a manager cancels it", orders_stay)
     proved require kept_orders
 
+    losses_stay = projects.all_changes(before.projects, (_, was, now) => {
+      sale_rules.keeps_loss(sale_in(was, reader), sale_in(now, reader), is_manager)
+    })
+
+    kept_losses =
+      tx.keeps_rule("a closed project stays closed until a manager takes that back", losses_stay)
+    proved require kept_losses
+
     closed_quotes_stay = projects.all_changes(before.projects, (_, was, now) => {
       sale_rules.keeps_closed_quotes(sale_in(was, reader), sale_in(now, reader))
     })

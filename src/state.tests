@@ -69,6 +69,20 @@ test "an order stands until a manager cancels it" {
   expect broken_by_move(:manager, ordered, :awarded("acme")) is none
 }
 
+test "a project that was closed stays closed until a manager takes that back" {
+  rule = "a closed project stays closed until a manager takes that back"
+  (unwon, won) = (Outcome.lost(none, :canceled), Outcome.lost("acme", :competitor))
+  expect broken_by_move(:estimator, unwon, each(:bidding, :awarded("acme"))) == rule
+  expect broken_by_move(:estimator, :lost(none, :duplicate), :bidding) == rule
+  expect broken_by_move(:estimator, unwon, :lost(none, :competitor)) == rule
+  expect broken_by_move(:estimator, won, :awarded("acme")) == rule
+  expect broken_by_move(each(:estimator, :admin), won, :ordered("acme", order_for(1))) == rule
+  expect broken_by_move(:admin, unwon, :awarded("acme")) == rule
+  expect broken_by_move(:estimator, won, won) is none
+  expect broken_by_move(:manager, unwon, :bidding) is none
+  expect broken_by_move(:manager, won, :awarded("acme")) is none
+}
+
 test "once there's a winner, only their quote can change" {
   id = each("acme", "birch", "newcomer")
   var changed = sale_at(:awarded("acme"))

@@ -90,6 +90,10 @@ pub State is saved_state.Stored {
     kept_orders = tx.keeps_rule("an order stands until a manager cancels it", orders_stay)
     proved require kept_orders
 
+    projects_stay = projects.all_changes(before.projects, (_, _, now) => now?.owner == sales_team)
+    kept_projects = tx.keeps_rule("a project is never removed", projects_stay)
+    proved require kept_projects
+
     losses_stay = projects.all_changes(before.projects, (_, was, now) => {
       sale_rules.keeps_loss(sale_in(was, reader), sale_in(now, reader), is_manager)
     })

@@ -6,9 +6,13 @@ import ./sale { Outcome, order_for, quote_for, sale_at }
 
 // Returns the rule that Ann breaks by this edit, in a State whose one project is at `outcome`.
 fn broken_by(role: Role, outcome: Outcome, make_edit: fn(edit State)) -> Text? {
+  broken_from(role, sale_at(outcome), make_edit)
+}
+
+fn broken_from(role: Role, start: Sale, make_edit: fn(edit State)) -> Text? {
   var before = State {}
   before.contractors.insert("acme", Contractor { details: ContractorDetails { name: "Acme" } })
-  force(edit before, sale_at(outcome))
+  force(edit before, start)
   var after = copy before, tx = saved_state.fake_tx("ann", Moment.epoch(), role.rank())
   make_edit(edit after)
   saved_state.run_rules(before, after, edit tx)
@@ -17,11 +21,14 @@ fn broken_by(role: Role, outcome: Outcome, make_edit: fn(edit State)) -> Text? {
 
 // Saves a sale and an entry in the history, with none of the mutations' checks.
 fn force(edit current: State, forced: Sale) {
+  current.projects.put("tower", Private(sales_team, project_with(forced)))
+  current.history.put(("tower", "{current.history.size()}"), entry_by("ann"))
+}
+
+fn project_with(sale: Sale) -> Project {
   day = order_for(1).date
   details = ProjectDetails { name: "Tower", bid_date: day }
-  saved = Project { details, sale: forced, chaser_id: "ann", next_call: day }
-  current.projects.put("tower", Private(sales_team, saved))
-  current.history.put(("tower", "{current.history.size()}"), entry_by("ann"))
+  Project { details, sale, chaser_id: "ann", next_call: day }
 }
 
 fn entry_by(user_id: Str) -> Private<HistoryEntry> {
@@ -67,6 +74,22 @@ test "an order stands until a manager cancels it" {
   expect broken_by_move(each(:estimator, :admin), ordered, :ordered("acme", order_for(2))) == rule
   expect broken_by_move(:estimator, ordered, :awarded("acme")) == rule
   expect broken_by_move(:manager, ordered, :awarded("acme")) is none
+}
+
+test "a project is never removed, or put where the sales team can't read it" {
+  rule = "a project is never removed"
+  start = each(Sale {}, sale_at(:bidding), sale_at(:ordered("acme", order_for(1))))
+  is_hidden = each(false, true)
+  broken = broken_from(:admin, start, current => {
+    force(edit current, start)
+    if is_hidden {
+      current.projects.put("tower", Private("ann", project_with(start)))
+    } else {
+      current.projects.remove("tower")
+    }
+  })
+
+  expect broken == rule
 }
 
 test "a project that was closed stays closed until a manager takes that back" {

@@ -24,12 +24,13 @@ pub fn save(
   take changed: Project,
   take event: Event,
 ) {
-  claim identical(
-    state.sale_in(db.projects.row(id), private_rows.read_as(sales_team)),
-    old changed.sale,
-  )
+  spec reader = private_rows.read_as(sales_team)
+  claim identical(state.sale_in(db.projects.row(id), reader), old changed.sale)
+  claim state.revision_follows_sale((old db).projects.row(id), db.projects.row(id), reader)
 
-  if access.find_project(db, user, id)?.sale != changed.sale { changed.revision += 1 }
+  // This counts from the saved revision, so a caller's copy can't set it back.
+  previous = access.find_project(db, user, id) else panic("a project is added before it's saved")
+  changed.revision = previous.revision + if changed.sale == previous.sale { 0 } else { 1 }
   db.projects.put(id, Private(sales_team, changed))
   record(edit db, edit tx, id, event)
 }

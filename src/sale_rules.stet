@@ -14,7 +14,8 @@ pub fn keeps_order(before: Sale, after: Sale, is_manager: Bool) -> Bool {
   after.outcome.order() == order or (is_manager and after.outcome.order() is none)
 }
 
-// A manager can only put a closed project back where it was, and can't decide it in the same breath.
+// A manager can only put a closed project back where it was, and can't decide it in the same
+// breath.
 pub fn keeps_loss(before: Sale, after: Sale, is_manager: Bool) -> Bool {
   if after.outcome == before.outcome { return true }
   match before.outcome {

@@ -109,6 +109,16 @@ pub State is saved_state.Stored {
     kept_closed_quotes = tx.keeps_rule("a closed quote never changes", closed_quotes_stay)
     proved require kept_closed_quotes
 
+    // A decision is refused unless it comes with the current revision, so no two sales may share
+    // one.
+    revisions_rise = projects.all_changes(before.projects, (_, was, now) => {
+      revision_follows_sale(was, now, reader)
+    })
+
+    kept_revisions =
+      tx.keeps_rule("a project's revision goes up when its sale changes", revisions_rise)
+    proved require kept_revisions
+
     is_recorded = projects.all_changes(before.projects, (id, _, _) => {
       history.count_under(id) > before.history.count_under(id)
     })
@@ -138,4 +148,17 @@ pub State is saved_state.Stored {
 // project can't get round them.
 pub fn sale_in(row: Private<Project>?, reader: Reader) -> Sale {
   if row is some(stored) and stored.read(reader) is some(found) { found.sale } else { Sale {} }
+}
+
+pub fn revision_follows_sale(
+  was: Private<Project>?,
+  now: Private<Project>?,
+  reader: Reader,
+) -> Bool {
+  (earlier, later) = (revision_in(was, reader), revision_in(now, reader))
+  later > earlier or (later == earlier and sale_in(now, reader) == sale_in(was, reader))
+}
+
+pub fn revision_in(row: Private<Project>?, reader: Reader) -> Int {
+  if row is some(stored) and stored.read(reader) is some(found) { found.revision } else { 0 }
 }

@@ -12,7 +12,7 @@ fn broken_by(role: Role, outcome: Outcome, make_edit: fn(edit State)) -> Text? {
 fn broken_from(role: Role, start: Sale, make_edit: fn(edit State)) -> Text? {
   var before = State {}
   before.contractors.insert("acme", Contractor { details: ContractorDetails { name: "Acme" } })
-  force(edit before, start)
+  force_at(edit before, start, revision: 0)
   var after = copy before, tx = saved_state.fake_tx("ann", Moment.epoch(), role.rank())
   make_edit(edit after)
   saved_state.run_rules(before, after, edit tx)
@@ -21,7 +21,11 @@ fn broken_from(role: Role, start: Sale, make_edit: fn(edit State)) -> Text? {
 
 // Saves a sale and an entry in the history, with none of the mutations' checks.
 fn force(edit current: State, forced: Sale) {
-  current.projects.put("tower", Private(sales_team, project_with(forced)))
+  force_at(edit current, forced, revision: current.history.size())
+}
+
+fn force_at(edit current: State, forced: Sale, revision: Int = 0) {
+  current.projects.put("tower", Private(sales_team, Project { ..project_with(forced), revision }))
   current.history.put(("tower", "{current.history.size()}"), entry_by("ann"))
 }
 
@@ -117,6 +121,24 @@ test "once there's a winner, only their quote can change" {
 test "a winner has a quote on the project, and hasn't withdrawn" {
   expect broken_by_move(:admin, :bidding, :awarded(each("crest", "stranger")))
     == "a winner has a quote on the project, and hasn't withdrawn"
+}
+
+test "a project's revision goes up when its sale changes, and never goes down" {
+  rule = "a project's revision goes up when its sale changes"
+  var repriced = sale_at(:bidding)
+  repriced.quotes["acme"] = quote_for(5)
+  changed = each(repriced, sale_at(:awarded("acme")))
+  for (saved, revision, is_allowed) in [
+    (changed, 1, true),
+    (changed, 0, false),
+    (changed, -1, false),
+    (sale_at(:bidding), 0, true),
+    (sale_at(:bidding), -1, false),
+  ] {
+    broken =
+      broken_by(:admin, :bidding, current => force_at(edit current, saved, revision: revision))
+    if is_allowed { expect broken is none } else { expect broken == rule }
+  }
 }
 
 test "every change to a project is in its history" {

@@ -5,7 +5,19 @@ import server/backend { Tx, User }
 import server/private_rows { Private }
 import ./access
 import ./project { Event, HistoryEntry, Project, Standing }
+import ./sale { Sale }
 import ./state { sales_team, State }
+
+// These two let a claim read the book as it's saved.
+pub spec fn sale_of(db: State, project_id: Str) -> Sale {
+  state.sale_in(db.projects.row(project_id), private_rows.read_as(sales_team))
+}
+
+// Whether a screen shows the revision that's saved.
+pub spec fn is_current(db: State, seen: Seen<Standing>) -> Bool {
+  db.projects.row(seen.value.project_id) is some(row)
+    and row.read(private_rows.read_as(sales_team))?.revision == seen.value.revision
+}
 
 // Returns the new project's id.
 pub fn add(edit db: State, edit tx: Tx, take added: Project) -> Text {
@@ -45,9 +57,11 @@ pub fn save_decision(
   take changed: Project,
   take event: Event,
 ) {
+  claim if succeeds { is_current(old db, seen) }
+
   project_id = seen.value.project_id
   seen.check_unchanged(
-    Standing { project_id, revision: changed.revision },
+    Standing { project_id, revision: access.project(db, user, project_id).revision },
     "This project's quotes have changed since you saw them. Look again before you decide.",
   )
   save(edit db, edit tx, user, project_id, changed, event)

@@ -8,7 +8,7 @@ import ./book
 import ./dates
 import ./project { Event, Standing }
 import ./quote { Note }
-import ./sale { LossReason, Order, Outcome }
+import ./sale { LossReason, Order, Outcome, Sale }
 import ./state { State }
 
 pub type Explanation = Text
@@ -22,6 +22,14 @@ export mutation name_winner(
   contractor_id: Text,
   next_call: time.Date,
 ) {
+  spec id = seen.value.project_id
+  spec was = book.sale_of(old db, id)
+  claim if succeeds { book.is_current(old db, seen) }
+  claim if succeeds {
+    was.outcome is :bidding
+      and identical(book.sale_of(db, id), Sale { ..was, outcome: :awarded(contractor_id) })
+  }
+
   var saved = access.project(db, user, seen.value.project_id)
   saved.sale.name_winner(contractor_id)
   dates.check_next_call(next_call, tx.now)
@@ -37,6 +45,14 @@ export mutation record_order(
   seen: Seen<Standing>,
   order: Order,
 ) {
+  spec id = seen.value.project_id
+  spec was = book.sale_of(old db, id)
+  claim if succeeds { book.is_current(old db, seen) }
+  claim if succeeds {
+    was.outcome is :awarded(winner)
+      and identical(book.sale_of(db, id), Sale { ..was, outcome: :ordered(winner, order) })
+  }
+
   var saved = access.project(db, user, seen.value.project_id)
   saved.sale.record_order(order)
   dates.check_order_date(order.date, tx.now)
@@ -52,6 +68,8 @@ export mutation record_loss(
   reason: LossReason,
   note: Note,
 ) {
+  claim if succeeds { book.is_current(old db, seen) }
+
   var saved = access.project(db, user, seen.value.project_id)
   saved.sale.record_loss(reason)
   book.save_decision(edit db, edit tx, user, seen, saved, Event { action: :recorded_loss, note })
@@ -64,6 +82,8 @@ export mutation take_back(
   seen: Seen<Standing>,
   why: Explanation,
 ) {
+  claim if succeeds { book.is_current(old db, seen) }
+
   access.check_may_correct(tx)
   var saved = access.project(db, user, seen.value.project_id)
   event = taking_back(saved.sale.outcome, why)

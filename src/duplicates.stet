@@ -39,6 +39,8 @@ export mutation move_quote(
   contractor_id: Text,
   target_id: Text,
 ) {
+  claim if succeeds { book.is_current(old db, seen) }
+
   var source = access.project(db, user, seen.value.project_id)
   var target = target_for(db, user, seen.value.project_id, target_id)
   moved = source.sale.take_quote(contractor_id)
@@ -60,6 +62,8 @@ export mutation merge(
   seen: Seen<Standing>,
   target_id: Text,
 ) {
+  claim if succeeds { book.is_current(old db, seen) }
+
   var source = access.project(db, user, seen.value.project_id)
   var target = target_for(db, user, seen.value.project_id, target_id)
   source.sale.merge_into(edit target.sale)

@@ -64,6 +64,8 @@ export mutation set_withdrawn(
   contractor_id: Text,
   is_withdrawn: Bool,
 ) {
+  claim if succeeds { book.is_current(old db, seen) }
+
   id = seen.value.project_id
   var saved = access.project(db, user, id)
   saved.sale.set_withdrawn(contractor_id, is_withdrawn)

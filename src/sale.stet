@@ -108,6 +108,14 @@ pub fn Sale.check_open(self, contractor_id: Str) {
 // ## Quotes
 
 pub fn Sale.add_quote(edit self, contractor_id: Str, take added: Quote) {
+  claim succeeds == (old @outcome is :bidding and not (old @quotes).has(contractor_id))
+  claim if succeeds { @quotes.get(contractor_id) == old added }
+  claim every other: Text {
+    other == contractor_id or @quotes.get(other) == (old @quotes).get(other)
+  }
+
+  claim @outcome == old @outcome
+
   @check_bidding()
   if @quotes.has(contractor_id) {
     fail calls.invalid("That contractor already has a quote on the project. Revise that one.")
@@ -117,6 +125,17 @@ pub fn Sale.add_quote(edit self, contractor_id: Str, take added: Quote) {
 }
 
 pub fn Sale.take_quote(edit self, contractor_id: Str) -> Quote {
+  claim succeeds == (old @outcome is :bidding and (old @quotes).has(contractor_id))
+  claim if succeeds {
+    (old @quotes).get(contractor_id) == result and not @quotes.has(contractor_id)
+  }
+
+  claim every other: Text {
+    other == contractor_id or @quotes.get(other) == (old @quotes).get(other)
+  }
+
+  claim @outcome == old @outcome
+
   @check_bidding()
   taken = @quote(contractor_id)
   @quotes.retain((id, _) => id != contractor_id)
@@ -124,6 +143,7 @@ pub fn Sale.take_quote(edit self, contractor_id: Str) -> Quote {
 }
 
 pub fn Sale.revise_quote(edit self, contractor_id: Str, take revised: Quote) {
+  proved require not revised.is_withdrawn
   claim sale_rules.keeps_closed_quotes(old self, self)
 
   @check_open(contractor_id)
@@ -131,6 +151,8 @@ pub fn Sale.revise_quote(edit self, contractor_id: Str, take revised: Quote) {
 }
 
 pub fn Sale.set_withdrawn(edit self, contractor_id: Str, is_withdrawn: Bool) {
+  claim sale_rules.keeps_closed_quotes(old self, self)
+
   @check_bidding()
   previous = @quote(contractor_id)
   if previous.is_withdrawn == is_withdrawn { fail calls.invalid("That has already been done.") }
@@ -182,6 +204,21 @@ pub fn Sale.record_loss(edit self, reason: LossReason) {
 pub fn Sale.merge_into(edit self, edit target: Sale) {
   claim if succeeds {
     old @outcome is :bidding and every id: Text { not @is_open(id) }
+  }
+
+  claim if succeeds { @outcome is :lost(none, :duplicate) }
+  claim target.outcome == old target.outcome
+
+  // Each quote ends up on just one of the two, as it was.
+  claim if succeeds {
+    every id: Text {
+      if (old target.quotes).has(id) {
+        target.quotes.get(id) == (old target.quotes).get(id)
+          and @quotes.get(id) == (old @quotes).get(id)
+      } else {
+        target.quotes.get(id) == (old @quotes).get(id) and not @quotes.has(id)
+      }
+    }
   }
 
   @check_bidding()

@@ -1,5 +1,6 @@
 // How a saved sale may change. `State.rules` holds every mutation to these. They're written apart
 // from the methods of Sale, so that a slip in one of those can't change its rule too.
+import ./quote { Quote }
 import ./sale { Sale }
 
 // The one way to lose the title is for a manager to reopen the bidding. Even they can't hand it
@@ -25,11 +26,17 @@ pub fn keeps_loss(before: Sale, after: Sale, is_manager: Bool) -> Bool {
   }
 }
 
-// Once the bidding is over, no quote comes or goes, and only one that's still open may change.
+// Quotes come and go, and are withdrawn and restored, only in a change that leaves the project out
+// to bid. So a decision leaves every quote as it was, except that a merge takes some elsewhere.
 pub fn keeps_closed_quotes(before: Sale, after: Sale) -> Bool {
-  if before.outcome is :bidding { return true }
-  before.quotes.all((id, quote) => before.is_open(id) or after.quotes.get(id) == quote)
-    and after.quotes.all((id, _) => before.quotes.has(id))
+  stays_bidding = before.outcome is :bidding and after.outcome is :bidding
+  is_merge = before.outcome is :bidding and after.outcome is :lost(none, :duplicate)
+  before.quotes.all((id, was) => match after.quotes.get(id) {
+    none => stays_bidding or is_merge
+    some(now) => now == was
+      or (after.outcome == before.outcome and before.is_open(id) and after.is_open(id))
+      or (stays_bidding and now == Quote { ..was, is_withdrawn: now.is_withdrawn })
+  }) and (stays_bidding or after.quotes.all((id, _) => before.quotes.has(id)))
 }
 
 pub fn has_real_winner(sale: Sale) -> Bool {

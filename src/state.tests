@@ -2,6 +2,7 @@
 // rule were weakened or removed.
 import ./contractor { ContractorDetails }
 import ./project { Event, ProjectDetails }
+import ./quote { Quote }
 import ./sale { Outcome, order_for, quote_for, sale_at }
 
 // Returns the rule that Ann breaks by this edit, in a State whose one project is at `outcome`.
@@ -116,6 +117,35 @@ test "once there's a winner, only their quote can change" {
   changed.quotes[id] = quote_for(5)
   broken = broken_by(:admin, :awarded("acme"), current => force(edit current, changed))
   if id == "acme" { expect broken is none } else { expect broken == "a closed quote never changes" }
+}
+
+test "a decision can't rewrite, withdraw, drop or add a quote on its way" {
+  (from, to) = each(
+    (Outcome.bidding, Outcome.awarded("acme")),
+    (Outcome.bidding, Outcome.lost(none, :canceled)),
+    (Outcome.awarded("acme"), Outcome.ordered("acme", order_for(1))),
+    (Outcome.awarded("acme"), Outcome.bidding),
+  )
+
+  var rewritten = sale_at(to), withdrawn = sale_at(to), dropped = sale_at(to)
+  rewritten.quotes[each("acme", "birch", "crest", "newcomer")] = quote_for(5)
+  withdrawn.quotes["birch"] = Quote { ..quote_for(100), is_withdrawn: true }
+  dropped.quotes.swap_remove("birch")
+  for changed in [rewritten, withdrawn, dropped] {
+    expect broken_by(:admin, from, current => force(edit current, changed))
+      == "a closed quote never changes"
+  }
+
+  expect broken_by_move(:admin, from, to) is none
+}
+
+test "a withdrawn quote can be restored, and can't be repriced until it is" {
+  var restored = sale_at(:bidding), repriced = sale_at(:bidding)
+  restored.quotes["crest"] = quote_for(900)
+  repriced.quotes["crest"] = Quote { ..quote_for(5), is_withdrawn: each(false, true) }
+  expect broken_by(:admin, :bidding, current => force(edit current, restored)) is none
+  expect broken_by(:admin, :bidding, current => force(edit current, repriced))
+    == "a closed quote never changes"
 }
 
 test "a winner has a quote on the project, and hasn't withdrawn" {

@@ -39,7 +39,13 @@ export mutation move_quote(
   contractor_id: Text,
   target_id: Text,
 ) {
+  spec source_id = seen.value.project_id
   claim if succeeds { book.is_current(old db, seen) }
+  claim if succeeds {
+    book.sale_of(old db, source_id).quotes.get(contractor_id) is some(quote)
+      and book.sale_of(db, target_id).quotes.get(contractor_id) == quote
+      and not book.sale_of(db, source_id).quotes.has(contractor_id)
+  }
 
   var source = access.project(db, user, seen.value.project_id)
   var target = target_for(db, user, seen.value.project_id, target_id)
@@ -62,7 +68,19 @@ export mutation merge(
   seen: Seen<Standing>,
   target_id: Text,
 ) {
+  spec source_id = seen.value.project_id
   claim if succeeds { book.is_current(old db, seen) }
+
+  // The duplicate is no longer counted or chased, and none of its contractors is left behind.
+  claim if succeeds {
+    book.sale_of(db, source_id).outcome is :lost(none, :duplicate)
+  }
+
+  claim if succeeds {
+    every id, _ in book.sale_of(old db, source_id).quotes {
+      book.sale_of(db, target_id).quotes.has(id)
+    }
+  }
 
   var source = access.project(db, user, seen.value.project_id)
   var target = target_for(db, user, seen.value.project_id, target_id)

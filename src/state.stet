@@ -7,6 +7,7 @@ import server/saved_state
 import server/store
 import ./contractor { Contractor }
 import ./project { HistoryEntry, Project }
+import ./quote { Quote }
 import ./roles { Role }
 import ./sale { Sale }
 import ./sale_rules
@@ -63,7 +64,7 @@ pub State is saved_state.Stored {
   // nothing is saved. state.tests breaks each of them on purpose.
   fn rules(before: State, after: State, edit tx: saved_state.Tx) {
     // A new table won't compile until it's listed here. Give it a rule, or write `name: _`.
-    State { names, contractors, projects, history, last_quote_number: _ } = after
+    State { names, contractors, projects, history, last_quote_number } = after
     reader = private_rows.read_as(sales_team)
     is_manager = tx.role >= Role.manager.rank()
 
@@ -109,6 +110,32 @@ pub State is saved_state.Stored {
     kept_closed_quotes = tx.keeps_rule("a closed quote never changes", closed_quotes_stay)
     proved require kept_closed_quotes
 
+    // A quote may be revised where it is, but it moves just as it was.
+    quotes_stay = projects.all_changes(before.projects, (_, was, now) => {
+      (earlier, later) = (sale_in(was, reader), sale_in(now, reader))
+      earlier.quotes.all((id, quote) => match later.quotes.get(id) {
+        some(kept) => kept.number == quote.number
+        none => copies_added(before, after, id, quote, reader) == 0
+      })
+    })
+
+    kept_quotes = tx.keeps_rule("a quote only leaves a project for another", quotes_stay)
+    proved require kept_quotes
+
+    // A quote that comes to a project has either left another, or has a number that's only now
+    // used.
+    quotes_are_single = projects.all_changes(before.projects, (_, was, now) => {
+      (earlier, later) = (sale_in(was, reader), sale_in(now, reader))
+      later.quotes.all((id, quote) => {
+        is_new = before.last_quote_number < quote.number <= after.last_quote_number
+        earlier.quotes.has(id) or copies_added(before, after, id, quote, reader) <= Int(is_new)
+      })
+    })
+
+    numbers_rise = last_quote_number >= before.last_quote_number
+    kept_single = tx.keeps_rule("a quote is never copied", quotes_are_single and numbers_rise)
+    proved require kept_single
+
     // A decision is refused unless it comes with the current revision, so no two sales may share
     // one.
     revisions_rise = projects.all_changes(before.projects, (_, was, now) => {
@@ -148,6 +175,19 @@ pub State is saved_state.Stored {
 // project can't get round them.
 pub fn sale_in(row: Private<Project>?, reader: Reader) -> Sale {
   if row is some(stored) and stored.read(reader) is some(found) { found.sale } else { Sale {} }
+}
+
+// How many more projects have this very quote for this contractor than had it before.
+fn copies_added(
+  before: State,
+  after: State,
+  contractor_id: Str,
+  quote: Quote,
+  reader: Reader,
+) -> i128 {
+  after.projects.total_change(before.projects, row => {
+    if sale_in(row, reader).quotes.get(contractor_id) == quote { 1 } else { 0 }
+  })
 }
 
 pub fn revision_follows_sale(

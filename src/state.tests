@@ -11,7 +11,7 @@ fn broken_by(role: Role, outcome: Outcome, make_edit: fn(edit State)) -> Text? {
 }
 
 fn broken_from(role: Role, start: Sale, make_edit: fn(edit State)) -> Text? {
-  var before = State {}
+  var before = State { last_quote_number: 1001 }
   before.contractors.insert("acme", Contractor { details: ContractorDetails { name: "Acme" } })
   force_at(edit before, start, revision: 0)
   var after = copy before, tx = saved_state.fake_tx("ann", Moment.epoch(), role.rank())
@@ -146,6 +146,63 @@ test "a withdrawn quote can be restored, and can't be repriced until it is" {
   expect broken_by(:admin, :bidding, current => force(edit current, restored)) is none
   expect broken_by(:admin, :bidding, current => force(edit current, repriced))
     == "a closed quote never changes"
+}
+
+// Adds a second project, whose one quote is this contractor's.
+fn add_beside(edit current: State, id: Str, contractor_id: Str, quote: Quote) {
+  var sale = Sale {}
+  sale.quotes[contractor_id] = quote
+  current.projects.put(id, Private(sales_team, Project { ..project_with(sale), revision: 1 }))
+  current.history.put((id, "0"), entry_by("ann"))
+}
+
+test "a quote only leaves a project for another, and arrives as it was" {
+  rule = "a quote only leaves a project for another"
+  var rest = sale_at(:bidding)
+  moved = rest.take_quote("birch")
+  rest.outcome = each(:bidding, :lost(none, :duplicate))
+  expect broken_by(:admin, :bidding, current => force(edit current, rest)) == rule
+  for (contractor_id, arriving, is_allowed) in [
+    ("birch", moved, true),
+    ("birch", quote_for(5), false),
+    ("acme", moved, false),
+  ] {
+    broken = broken_by(:estimator, :bidding, current => {
+      force(edit current, rest)
+      add_beside(edit current, "school", contractor_id, arriving)
+    })
+
+    if is_allowed { expect broken is none } else { expect broken == rule }
+  }
+}
+
+test "nor can a quote be lost by putting a new one in its place" {
+  var replaced = sale_at(:bidding)
+  replaced.quotes["birch"] = Quote { ..quote_for(100), number: 1002 }
+  expect broken_by(:admin, :bidding, current => force(edit current, replaced))
+    == "a quote only leaves a project for another"
+}
+
+test "a quote is never copied, and a new one takes a new number" {
+  rule = "a quote is never copied"
+  expect broken_by(
+    :admin,
+    :bidding,
+    current => add_beside(edit current, "school", "birch", quote_for(100)),
+  ) == rule
+  expect broken_by(:admin, :bidding, current => { current.last_quote_number -= 1 }) == rule
+  for (number, project_count, is_allowed) in [
+    (1002, 1, true), (1002, 2, false), (1001, 1, false), (1003, 1, false),
+  ] {
+    broken = broken_by(:estimator, :bidding, current => {
+      current.last_quote_number += 1
+      for i in 0..project_count {
+        add_beside(edit current, "school {i}", "delta", Quote { ..quote_for(5), number })
+      }
+    })
+
+    if is_allowed { expect broken is none } else { expect broken == rule }
+  }
 }
 
 test "a winner has a quote on the project, and hasn't withdrawn" {

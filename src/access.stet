@@ -4,6 +4,7 @@
 import calls
 import server/backend { Tx, User }
 import server/private_rows { Private }
+import ./book
 import ./contractor { Contractor }
 import ./project { HistoryEntry, Project }
 import ./roles { Role }
@@ -43,6 +44,8 @@ pub fn project(db: State, user: User, id: Str) -> Project {
 
 // Every project by its id, with the oldest first.
 pub fn projects(db: State, user: User) -> Map<Text, Project> {
+  claim every id: Text { identical(result.get(id), book.project_of(db, id)) }
+
   var found = Map<Text, Project>()
   for row in db.projects.all() { found[row.key()] = unseal(user, row.value()) }
   found

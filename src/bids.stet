@@ -24,6 +24,11 @@ pub data Bid {
 
 // Gives them in the order that they came to the project.
 pub fn of_sale(db: State, user: User, shown: Sale) -> List<Bid> {
+  claim if succeeds { result.map(bid => bid.contractor_id) == shown.quotes.keys() }
+  claim if succeeds {
+    every bid in result { bid.is_open == shown.is_open(bid.contractor_id) }
+  }
+
   shown.quotes.map((contractor_id, saved) => Bid {
     contractor_id,
     contractor: access.contractor(db, user, contractor_id).details,

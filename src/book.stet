@@ -8,15 +8,18 @@ import ./project { Event, HistoryEntry, Project, Standing }
 import ./sale { Sale }
 import ./state { sales_team, State }
 
-// These two let a claim read the book as it's saved.
+// These let a claim read the book as it's saved.
+pub spec fn project_of(db: State, project_id: Str) -> Project? {
+  (try db.projects.row(project_id)).read(private_rows.read_as(sales_team))
+}
+
 pub spec fn sale_of(db: State, project_id: Str) -> Sale {
   state.sale_in(db.projects.row(project_id), private_rows.read_as(sales_team))
 }
 
 // Whether a screen shows the revision that's saved.
 pub spec fn is_current(db: State, seen: Seen<Standing>) -> Bool {
-  db.projects.row(seen.value.project_id) is some(row)
-    and row.read(private_rows.read_as(sales_team))?.revision == seen.value.revision
+  project_of(db, seen.value.project_id)?.revision == seen.value.revision
 }
 
 // Returns the new project's id.

@@ -12,7 +12,7 @@ import ./contractor { ContractorDetails }
 import ./dates
 import ./project { Event, Project }
 import ./quote { Note }
-import ./sale { Stage }
+import ./sale { Sale, Stage }
 import ./state { database, State }
 
 pub data Plan { chaser_id: Text, next_call: time.Date }
@@ -34,8 +34,45 @@ pub data FollowUp {
 
 pub data Colleague { key id: Text, name: Text }
 
+spec fn has_open_quote(sale: Sale) -> Bool {
+  any id, _ in sale.quotes { sale.is_open(id) }
+}
+
+// Whether these are the contractors whose quotes are open, once each.
+spec fn are_open_bidders(contacts: [Contact], sale: Sale) -> Bool {
+  contacts.all(it => sale.is_open(it.contractor_id))
+    and sale.quotes.all(
+      (id, _) => not sale.is_open(id) or contacts.any(it => it.contractor_id == id)
+    )
+    and every i, a in contacts {
+      every j, b in contacts { i == j or a.contractor_id != b.contractor_id }
+    }
+}
+
 // Gives the most overdue first.
 export query list(user: User, db: State) -> List<FollowUp> {
+  // A project is listed once if it has an open quote, and otherwise not at all.
+  claim if succeeds {
+    every id: Text {
+      result.count(due => due.project_id == id) == Int(has_open_quote(book.sale_of(db, id)))
+    }
+  }
+
+  claim if succeeds {
+    every due in result {
+      are_open_bidders(due.contacts, book.sale_of(db, due.project_id))
+    }
+  }
+
+  // Nobody is asked to chase a contractor who has lost the job.
+  claim if succeeds {
+    every due in result {
+      if book.sale_of(db, due.project_id).outcome.winner() is some(winner) {
+        due.contacts.size == 1 and due.contacts[0].contractor_id == winner
+      }
+    }
+  }
+
   var found = List<FollowUp>()
   for id, saved in access.projects(db, user) {
     if follow_up(db, user, id, saved) is some(due) { found.push(due) }
@@ -58,6 +95,15 @@ fn has_someone_to_call(saved: Project) -> Bool {
 }
 
 pub fn follow_up(db: State, user: User, project_id: Str, saved: Project) -> FollowUp? {
+  claim if succeeds { (result is not none) == has_open_quote(saved.sale) }
+  claim if succeeds and result is some(due) {
+    due.project_id == project_id and are_open_bidders(due.contacts, saved.sale)
+  }
+
+  claim if succeeds and result is some(due) and saved.sale.outcome.winner() is some(winner) {
+    due.contacts.size == 1 and due.contacts[0].contractor_id == winner
+  }
+
   if not has_someone_to_call(saved) { return none }
   FollowUp {
     project_id,
@@ -66,14 +112,20 @@ pub fn follow_up(db: State, user: User, project_id: Str, saved: Project) -> Foll
     plan: plan_of(saved),
     chaser: account.name_of(db, saved.chaser_id),
     is_mine: saved.chaser_id == user.id,
-    contacts: bids.of_sale(db, user, saved.sale).filter(bid => bid.is_open).map(bid => Contact {
-      contractor_id: bid.contractor_id,
-      contractor: bid.contractor,
-      label: bid.label,
-      total: bid.total,
-    }),
+    contacts: contacts_for(db, user, saved.sale),
     last_call: last_call(db, user, project_id),
   }
+}
+
+fn contacts_for(db: State, user: User, sale: Sale) -> List<Contact> {
+  claim if succeeds { are_open_bidders(result, sale) }
+
+  bids.of_sale(db, user, sale).filter(bid => bid.is_open).map(bid => Contact {
+    contractor_id: bid.contractor_id,
+    contractor: bid.contractor,
+    label: bid.label,
+    total: bid.total,
+  })
 }
 
 fn plan_of(saved: Project) -> Plan {

@@ -3,6 +3,7 @@ import time
 import server/backend { User }
 import ../share/pricing { Usd }
 import ./access
+import ./book
 import ./price_check
 import ./project { Project }
 import ./projects { ListedProject }
@@ -28,17 +29,69 @@ pub data Forecast {
   orders: List<BookedOrder>,
 }
 
+spec fn low_of(counted: [Project]) -> Int {
+  counted.sum(it => (valuation.range_of(it.sale)?.low else 0).units)
+}
+
+spec fn high_of(counted: [Project]) -> Int {
+  counted.sum(it => (valuation.range_of(it.sale)?.high else 0).units)
+}
+
+spec fn is_total_of(total: Range, counted: [Project]) -> Bool {
+  total.low.units == low_of(counted) and total.high.units == high_of(counted)
+}
+
 export query whole_book(user: User, db: State) -> Forecast {
+  claim if succeeds { access.is_manager(user) }
+
+  // Each project in the book adds its own range to the total, and does so once.
+  claim if succeeds and access.projects(db, user) returns all {
+    is_total_of(result.range, all.values())
+  }
+
+  // Each project that may still bring an order has one row, and no other has any.
+  claim if succeeds {
+    every id: Text {
+      result.projects.count(row => row.id == id)
+        == Int(valuation.range_of(book.sale_of(db, id)) is not none)
+    }
+  }
+
+  claim if succeeds {
+    every row in result.projects { row.range == valuation.range_of(book.sale_of(db, row.id)) }
+  }
+
+  // Each order is listed once, as it was recorded.
+  claim if succeeds {
+    every id: Text {
+      result.orders.count(row => row.project_id == id)
+        == Int(book.sale_of(db, id).outcome.order() is not none)
+    }
+  }
+
+  claim if succeeds {
+    every row in result.orders {
+      row.order == book.sale_of(db, row.project_id).outcome.order()
+    }
+  }
+
+  // No sale is counted both as a hope and as an order.
+  claim if succeeds {
+    every hoped in result.projects {
+      every booked in result.orders { hoped.id != booked.project_id }
+    }
+  }
+
   all = access.projects_for_report(db, user)
-  open = all.filter((_, saved) => valuation.range_of(saved.sale) is not none)
+  open = open_among(all)
   sales = open.map((_, saved) => saved.sale)
   totals = sales.flat_map(it => valuation.open_totals(it))
   Forecast {
-    range: valuation.combined(sales),
+    range: total_of(open.values()),
     awarded: valuation.combined(sales.filter(it => it.stage() is :awarded)).low,
     quote_count: totals.size,
     quotes_added_up: totals.sum(),
-    projects: open.map((id, saved) => projects.listed(db, user, id, saved)),
+    projects: rows_for(db, user, open),
     unequal_ids: open
       .filter((_, saved) => not price_check.unequal_parts(db, user, saved.sale).is_empty())
       .keys(),
@@ -47,18 +100,59 @@ export query whole_book(user: User, db: State) -> Forecast {
   }
 }
 
+fn open_among(all: Map<Text, Project>) -> Map<Text, Project> {
+  claim every id: Text {
+    result.has(id) == (all.get(id) is some(saved) and valuation.range_of(saved.sale) is not none)
+  }
+
+  claim every id, saved in result { identical(all.get(id), some(saved)) }
+  claim low_of(result.values()) == low_of(all.values())
+  claim high_of(result.values()) == high_of(all.values())
+
+  all.filter((_, saved) => valuation.range_of(saved.sale) is not none)
+}
+
+fn total_of(counted: [Project]) -> Range {
+  claim is_total_of(result, counted)
+
+  valuation.combined(counted.map(it => it.sale))
+}
+
+fn rows_for(db: State, user: User, open: Map<Text, Project>) -> List<ListedProject> {
+  claim if succeeds {
+    every id: Text { result.count(row => row.id == id) == Int(open.has(id)) }
+  }
+
+  claim if succeeds {
+    every row in result {
+      open.get(row.id) is some(saved) and row.range == valuation.range_of(saved.sale)
+    }
+  }
+
+  open.map((id, saved) => projects.listed(db, user, id, saved))
+}
+
 fn by_month(open: [Project]) -> List<Month> {
   open
     .group_by(it => it.details.order_expected?.with_day(1))
-    .map((start, group) => Month {
-      start,
-      project_count: group.size,
-      range: valuation.combined(group.map(it => it.sale)),
-    })
+    .map((start, group) => Month { start, project_count: group.size, range: total_of(group) })
     .sorted_by(month => month.start.map(day => Int(day.day_number())) else Int.max_value())
 }
 
 fn orders_in(db: State, user: User, all: Map<Text, Project>) -> List<BookedOrder> {
+  claim if succeeds {
+    every id: Text {
+      result.count(row => row.project_id == id)
+        == Int(all.get(id)?.sale.outcome is some(:ordered(_, _)))
+    }
+  }
+
+  claim if succeeds {
+    every row in result {
+      all.get(row.project_id) is some(saved) and saved.sale.outcome.order() == row.order
+    }
+  }
+
   var orders = List<BookedOrder>()
   for project_id, saved in all {
     :ordered(winner, order) = saved.sale.outcome else continue

@@ -47,6 +47,10 @@ export query list(user: User, db: State) -> List<ListedProject> {
 }
 
 pub fn listed(db: State, user: User, id: Str, saved: Project) -> ListedProject {
+  claim if succeeds {
+    result.id == id and result.range == valuation.range_of(saved.sale)
+  }
+
   ListedProject {
     id,
     name: saved.details.name,

@@ -4,6 +4,9 @@ import server/backend { User }
 import ../share/pricing { Usd }
 import ./access
 import ./book
+import ./forecast_rules {
+  high_of, is_breakdown_of, is_expected_in, is_month_of, is_total_of, low_of,
+}
 import ./price_check
 import ./project { Project }
 import ./projects { ListedProject }
@@ -29,24 +32,29 @@ pub data Forecast {
   orders: List<BookedOrder>,
 }
 
-spec fn low_of(counted: [Project]) -> Int {
-  counted.sum(it => (valuation.range_of(it.sale)?.low else 0).units)
-}
-
-spec fn high_of(counted: [Project]) -> Int {
-  counted.sum(it => (valuation.range_of(it.sale)?.high else 0).units)
-}
-
-spec fn is_total_of(total: Range, counted: [Project]) -> Bool {
-  total.low.units == low_of(counted) and total.high.units == high_of(counted)
-}
-
 export query whole_book(user: User, db: State) -> Forecast {
   claim if succeeds { access.is_manager(user) }
 
   // Each project in the book adds its own range to the total, and does so once.
   claim if succeeds and access.projects(db, user) returns all {
     is_total_of(result.range, all.values())
+  }
+
+  claim if succeeds and access.projects(db, user) returns all {
+    is_total_of(
+      Range { low: result.awarded, high: result.awarded },
+      open_among(all).values().filter(it => it.sale.outcome is :awarded(_)),
+    )
+  }
+
+  claim if succeeds and access.projects(db, user) returns all {
+    is_breakdown_of(result.months, open_among(all).values())
+  }
+
+  // The months neither lose any of the total nor count any of it twice.
+  claim if succeeds {
+    result.months.sum(it => it.range.low.units) == result.range.low.units
+      and result.months.sum(it => it.range.high.units) == result.range.high.units
   }
 
   // Each project that may still bring an order has one row, and no other has any.
@@ -84,18 +92,18 @@ export query whole_book(user: User, db: State) -> Forecast {
 
   all = access.projects_for_report(db, user)
   open = open_among(all)
-  sales = open.map((_, saved) => saved.sale)
-  totals = sales.flat_map(it => valuation.open_totals(it))
+  counted = open.values()
+  totals = counted.flat_map(it => valuation.open_totals(it.sale))
   Forecast {
-    range: total_of(open.values()),
-    awarded: valuation.combined(sales.filter(it => it.stage() is :awarded)).low,
+    range: total_of(counted),
+    awarded: awarded_among(counted),
     quote_count: totals.size,
     quotes_added_up: totals.sum(),
     projects: rows_for(db, user, open),
     unequal_ids: open
       .filter((_, saved) => not price_check.unequal_parts(db, user, saved.sale).is_empty())
       .keys(),
-    months: by_month(open.values()),
+    months: by_month(counted),
     orders: orders_in(db, user, all),
   }
 }
@@ -106,8 +114,8 @@ fn open_among(all: Map<Text, Project>) -> Map<Text, Project> {
   }
 
   claim every id, saved in result { identical(all.get(id), some(saved)) }
-  claim low_of(result.values()) == low_of(all.values())
-  claim high_of(result.values()) == high_of(all.values())
+  claim result.values().sum(low_of) == all.values().sum(low_of)
+  claim result.values().sum(high_of) == all.values().sum(high_of)
 
   all.filter((_, saved) => valuation.range_of(saved.sale) is not none)
 }
@@ -116,6 +124,15 @@ fn total_of(counted: [Project]) -> Range {
   claim is_total_of(result, counted)
 
   valuation.combined(counted.map(it => it.sale))
+}
+
+fn awarded_among(open: [Project]) -> Usd {
+  claim is_total_of(
+    Range { low: result, high: result },
+    open.filter(it => it.sale.outcome is :awarded(_)),
+  )
+
+  total_of(open.filter(it => it.sale.stage() is :awarded)).low
 }
 
 fn rows_for(db: State, user: User, open: Map<Text, Project>) -> List<ListedProject> {
@@ -133,11 +150,34 @@ fn rows_for(db: State, user: User, open: Map<Text, Project>) -> List<ListedProje
 }
 
 fn by_month(open: [Project]) -> List<Month> {
-  open
-    .group_by(it => it.details.order_expected?.with_day(1))
-    .map((start, group) => Month { start, project_count: group.size, range: total_of(group) })
-    .sorted_by(month => month.start.map(day => Int(day.day_number())) else Int.max_value())
+  claim is_breakdown_of(result, open)
+  claim result.sum(it => it.range.low.units) == open.sum(low_of)
+  claim result.sum(it => it.range.high.units) == open.sum(high_of)
+
+  groups = open.group_by(month_of).entry_list()
+  var months = List<Month>()
+  for done, group in groups {
+    invariant months.size == done
+    invariant every i, month in months { month.start == groups[i].key and is_month_of(month, open) }
+
+    month = Month {
+      start: group.key,
+      project_count: group.value.size,
+      range: total_of(group.value),
+    }
+
+    prove month.start is none or month.start?.day == 1
+    prove identical(group.value, open.filter(saved => month_of(saved) == group.key))
+    proof filter_same(open, it => is_expected_in(it, month), it => month_of(it) == group.key)
+    months.push(month)
+  }
+
+  prove is_breakdown_of(months, open)
+  proof forecast_rules.months_add_up(months, open)
+  months.sorted_by(month => month.start.map(day => Int(day.day_number())) else Int.max_value())
 }
+
+fn month_of(saved: Project) -> time.Date? { saved.details.order_expected?.with_day(1) }
 
 fn orders_in(db: State, user: User, all: Map<Text, Project>) -> List<BookedOrder> {
   claim if succeeds {

@@ -35,6 +35,6 @@ The book:
 - A manager takes back one decision at a time, the latest first.
 - Whoever adds a project chases it, and the first call is due on bid day, even if that day is moved. Anyone can reschedule a call or hand it over.
 - A call that someone schedules is for today or up to a year ahead, and an order isn't dated in the future. The server accepts a date that's today in any time zone.
-- Two contractors can't have the same name. A project can't be given the name and address of another that's still under way.
+- Two contractors can't have the same name. A project can't be given the name and address of another that's still under way. Nor can one that was ordered or closed be brought back while there's such another.
 - Merging closes the duplicate and moves its quotes. A contractor who was quoted on both keeps the quote on the project that stays, which also takes the earlier call date. Both have to be out to bid. Otherwise the duplicate can be closed with no order.
 - Projects, quotes and contractors are never deleted.

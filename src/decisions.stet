@@ -7,6 +7,7 @@ import ./access
 import ./book
 import ./dates
 import ./project { Event, Standing }
+import ./projects
 import ./quote { Note }
 import ./sale { LossReason, Order, Outcome, Sale }
 import ./state { State }
@@ -86,6 +87,12 @@ export mutation take_back(
 
   access.check_may_correct(tx)
   var saved = access.project(db, user, seen.value.project_id)
+  if saved.sale.is_over() and projects.is_under_way(db, user, saved.details) {
+    fail calls.invalid(
+      "This project has been entered again, so it would be counted twice. Close or rename the other first."
+    )
+  }
+
   event = taking_back(saved.sale.outcome, why)
   saved.sale.take_back()
   book.save_decision(edit db, edit tx, user, seen, saved, event)

@@ -1,9 +1,11 @@
+import calls { Edit }
 import test_tabs { css }
 import server/scenarios
 import ./account { joined }
-import ./decisions { award }
+import ./decisions { award, take_order, undo, write_off }
 import ./main { play }
 import ./people { invited }
+import ./project { ProjectDetails }
 import ./projects { add_project, march }
 import ./quotes { add_quote, add_tower, dampers_at, seen_now }
 import ./forecast
@@ -77,5 +79,28 @@ test "no quote moves into or out of a project that has a winner, or onto itself"
       expect ann.send(Server.duplicates.move_quote(seen, contractor_id, to)) fails e
         and e.message.contains(reason)
     }
+  })
+}
+
+test "a project isn't brought back while its building is in the book again" with scenarios {
+  play(() => {
+    (mia, _) = invited("mia", :manager)
+    first = add_tower(mia)
+    award(mia, first.id, first.acme)
+    if each(true, false) { write_off(mia, first.id) } else { take_order(mia, first.id, 5000) }
+    second = add_tower(mia)
+    expect undo(mia, first.id) fails e and e.message.contains("has been entered again")
+    expect mia.send(Server.forecast.whole_book()).projects.map(it => it.id) == [second.id]
+
+    // The manager can say that it's different work, by renaming it.
+    was = mia.send(Server.projects.one(second.id)).details
+    _ = mia.send(Server.projects.update(second.id, Edit.of(was, ProjectDetails {
+      ..was,
+      name: "Tower, phase 2",
+    })))
+
+    undo(mia, first.id)
+    undo(mia, first.id)
+    expect mia.send(Server.forecast.whole_book()).range.high == 10_000
   })
 }

@@ -128,10 +128,14 @@ fn identity(details: ProjectDetails) -> (Text, Text) {
 }
 
 // A project that's over doesn't count, since the same building may come up for bids again.
-fn check_is_new(db: State, user: User, details: ProjectDetails) {
+pub fn is_under_way(db: State, user: User, details: ProjectDetails) -> Bool {
   wanted = identity(details)
-  if access.projects(db, user)
-      .any((_, other) => not other.sale.is_over() and identity(other.details) == wanted) {
+  access.projects(db, user)
+    .any((_, other) => not other.sale.is_over() and identity(other.details) == wanted)
+}
+
+fn check_is_new(db: State, user: User, details: ProjectDetails) {
+  if is_under_way(db, user, details) {
     fail calls.invalid(
       "That project is already in the book. Add your quote to it, so that it's counted once.",
       field: "name",

@@ -1,104 +1,215 @@
-// Plays generated stories against the real server, and against a plain model of the spec in which
-// each quote has a status of its own. They have to accept the same steps and give the same figures.
+// Plays stories against the real server, and against the plain model in book_model.tests. They have
+// to give the same answer to each step, and then show the same book.
 import calls { Edit }
-import server/scenarios { TestClient }
+import server/scenarios { TestClient, kill, start }
 import ../share/pricing { Usd }
-import ./account { signed_in }
-import ./decisions { award, take_order, undo, write_off }
+import ./account { joined }
+import ./bids { BidStatus }
+import ./book_model { Act, Answer, Model, ModelJob, ModelQuote, ModelSale, Step }
+import ./contractors { contractor_id }
+import ./decisions
+import ./duplicates
 import ./follow_ups
 import ./forecast
 import ./main { play }
-import ./quotes { add_tower, dampers_at, seen_now }
-import ./projects
+import ./people { invited }
+import ./price_check
+import ./projects { add_project, march }
+import ./quotes { dampers_at }
+import ./sale { order_for, OrderAmount }
 
-type Bidder = Int where 0 <= it <= 2
-type Dollars = Int where 1 <= it <= 99
-
-type Step =
-  | revise(Bidder, Dollars)
-  | withdraw(Bidder)
-  | restore(Bidder)
-  | win(Bidder)
-  | order
-  | lose
-  | take_back
-
-type Status = open | won | beaten | withdrawn
-data ModelQuote { price: Int, status: Status = :open }
-data Model { quotes: List<ModelQuote>, orders: Int = 0, is_lost: Bool = false }
-
-// Returns whether the step is allowed.
-fn Model.apply(edit self, step: Step) -> Bool {
-  has_winner = @quotes.any(it => it.status is :won)
-  is_over = @orders > 0 or @is_lost
-  is_bidding = not has_winner and not is_over
-  match step {
-    :revise(i, price) if @still_open().has(i) => @quotes[i].price = price
-    :withdraw(i) if is_bidding and @quotes[i].status is :open => @quotes[i].status = :withdrawn
-    :restore(i) if is_bidding and @quotes[i].status is :withdrawn => @quotes[i].status = :open
-    :win(i) if is_bidding and @quotes[i].status is :open => {
-      @set_all(:beaten)
-      @quotes[i].status = :won
-    }
-    :order if has_winner and not is_over => @orders += 1
-    :lose if not is_over => @is_lost = true
-    :take_back if @is_lost => @is_lost = false
-    :take_back if @orders > 0 => @orders -= 1
-    :take_back if has_winner => @set_all(:open)
-    else => return false
-  }
-
-  true
+// The server's side of a story. `screens` has what each project's screen would have sent with a
+// decision, before the first step and after each one.
+data Office {
+  estimator: TestClient,
+  manager: TestClient,
+  job_ids: List<Text>,
+  bidder_ids: List<Text>,
+  screens: List<List<Standing>> = [],
 }
 
-fn Model.set_all(edit self, status: Status) {
-  for edit quote in @quotes {
-    if quote.status is not :withdrawn { quote.status = status }
-  }
-}
+fn dollars(count: Int) -> Usd { Usd.units(count * 100) }
 
-fn Model.still_open(self) -> List<Int> {
-  if @orders > 0 or @is_lost { return [] }
-  [0, 1, 2].filter(i => @quotes[i].status is :open | :won)
-}
+// Each quote is for 100 dampers.
+fn total_of(quote: ModelQuote) -> Usd { dollars(quote.price) * 100 }
 
-fn send_step(client: TestClient, id: Str, bidders: [Text], step: Step) {
-  match step {
+fn Office.send(self, step: Step) {
+  client = if step.who is :manager { @manager } else { @estimator }
+  id = @job_ids[step.job]
+  seen = Seen.of(@screens[max(@screens.size - 1 - step.age, 0)][step.job])
+  match step.act {
+    :quote(i, price) =>
+      client.send(Server.quotes.add(id, dampers_at(dollars(price)), @bidder_ids[i]))
     :revise(i, price) => {
-      was = copy client.send(Server.projects.one(id)).bids[i].offer
+      shown = client.send(Server.projects.one(id)).bids
+      was = shown.first_where(bid => bid.contractor_id == @bidder_ids[i])?.offer else dampers_at(0)
       _ = client.send(
-        Server.quotes.revise(id, bidders[i], Edit.of(was, dampers_at(Usd.units(price * 100))))
+        Server.quotes.revise(id, @bidder_ids[i], Edit.of(was, dampers_at(dollars(price))))
       )
     }
-    :withdraw(i) => client.send(Server.quotes.set_withdrawn(seen_now(client, id), bidders[i], true))
-    :restore(i) => client.send(Server.quotes.set_withdrawn(seen_now(client, id), bidders[i], false))
-    :win(i) => award(client, id, bidders[i])
-    :order => take_order(client, id, 1)
-    :lose => write_off(client, id)
-    :take_back => undo(client, id)
+    :call(i) => client.send(Server.follow_ups.log_call(id, @bidder_ids[i], "", march(1)))
+    :withdraw(i) => client.send(Server.quotes.set_withdrawn(seen, @bidder_ids[i], true))
+    :restore(i) => client.send(Server.quotes.set_withdrawn(seen, @bidder_ids[i], false))
+    :win(i) => client.send(Server.decisions.name_winner(seen, @bidder_ids[i], march(1)))
+    :order(amount) => client.send(Server.decisions.record_order(seen, order_for(dollars(amount))))
+    :lose => client.send(Server.decisions.record_loss(seen, :canceled, ""))
+    :take_back => client.send(Server.decisions.take_back(seen, "A slip"))
+    :move(i, other) =>
+      client.send(Server.duplicates.move_quote(seen, @bidder_ids[i], @job_ids[other]))
+    :merge(other) => client.send(Server.duplicates.merge(seen, @job_ids[other]))
   }
 }
 
-test "the server agrees with a plain model" (steps: [Step; 16]) with scenarios {
+fn Office.answer(self, step: Step) -> Answer {
+  @send(step) catch e {
+    if e.code == "changed_elsewhere" { return :out_of_date }
+    return match e.kind {
+      :invalid => :refused
+      :not_found => :no_quote
+      :forbidden => :forbidden
+      else => panic("no step should fail with {e}")
+    }
+  }
+
+  :done
+}
+
+// Compares each project's own screen with the model, and keeps it for later decisions.
+fn Office.open_screens(edit self, model: Model) {
+  shown = @job_ids.map(id => @estimator.send(Server.projects.one(id)))
+  for i, job in model.jobs {
+    expect shown[i].bids.map(
+      bid => (bid.label.cut(' ').0.text(), bid.contractor_id, bid.total, bid.status)
+    )
+      == job.sale.quotes.map(
+        it => (Text("Q-{it.number}"), @bidder_ids[it.bidder], total_of(it), status_of(job.sale, it))
+      )
+  }
+
+  @screens.push(shown.map(it => it.standing))
+}
+
+fn status_of(sale: ModelSale, quote: ModelQuote) -> BidStatus {
+  match quote.status {
+    :withdrawn => :withdrawn
+    :beaten => :closed
+    :open => if sale.is_lost { :closed } else { :bidding }
+    :won if sale.is_lost => :no_order
+    :won => if sale.orders.is_empty() { :won } else { :ordered }
+  }
+}
+
+fn Office.compare_reports(self, model: Model) {
+  sales = [0, 1, 2].map(i => (@job_ids[i], model.jobs[i].sale))
+  open = sales.filter(((_, sale)) => not sale.still_open().is_empty())
+  totals = open.map(((_, sale)) => sale.still_open().map(total_of))
+  report = @manager.send(Server.forecast.whole_book())
+  expect report.range.low == totals.sum(it => it.min() else never)
+  expect report.range.high == totals.sum(it => it.max() else never)
+  expect report.awarded
+    == open.filter(it => it.1.has_winner()).sum(it => total_of(it.1.still_open()[0]))
+  expect report.quote_count == totals.sum(it => it.size)
+  expect report.quotes_added_up == totals.sum(it => it.sum())
+  expect report.projects.map(it => it.id) == open.map(it => it.0)
+  expect report.orders.map(it => (it.project_id, Usd(it.order.amount)))
+    == sales.flat_map(((id, sale)) => sale.orders.map(amount => (id, dollars(amount))))
+
+  unequal = sales.filter(it => it.1.has_unequal_prices()).map(it => it.0)
+  expect report.unequal_ids == unequal
+  expect @manager.send(Server.price_check.list()).map(it => it.id).sorted() == unequal
+
+  to_call = @estimator.send(Server.follow_ups.list()).sorted_by(due => due.project_id)
+  expect to_call.map(due => (due.project_id, due.contacts.map(it => (it.contractor_id, it.total))))
+    == open.map(
+      ((id, sale)) => (id, sale.still_open().map(it => (@bidder_ids[it.bidder], total_of(it))))
+    )
+  expect @estimator.send(Server.follow_ups.count_due(march(31))) == open.size
+}
+
+// The first project has three quotes, the second shares one of its contractors, and the third has
+// none.
+const opening: List<Step> = [
+  Step { who: :estimator, job: 0, act: :quote(0, 50) },
+  Step { who: :estimator, job: 0, act: :quote(1, 40) },
+  Step { who: :estimator, job: 0, act: :quote(2, 45) },
+  Step { who: :estimator, job: 1, act: :quote(1, 30) },
+]
+
+// Returns the answers to the steps.
+fn compare(steps: [Step]) -> List<Answer> {
+  (estimator, (manager, _)) = (joined("estimator"), invited("manager", :manager))
+  job_ids = ["Tower", "School", "Depot"].map(name => add_project(estimator, name))
+  bidder_ids = ["Acme", "Birch", "Crest"].map(name => contractor_id(estimator, name))
+  var office = Office { estimator, manager, job_ids, bidder_ids }
+  var model = Model { jobs: List.filled(3, ModelJob { history: [:estimator] }) }
+  var answers = List<Answer>()
+  office.open_screens(model)
+  for step in opening + steps {
+    answer = model.apply(step)
+    expect office.answer(step) == answer
+    answers.push(answer)
+    office.open_screens(model)
+    office.compare_reports(model)
+  }
+
+  kill()
+  start([])
+  office.open_screens(model)
+  for i, job in model.jobs {
+    expect office.manager.send(Server.projects.history(office.job_ids[i])).map(it => it.who)
+      == job.history.reversed().map(who => Text(who.name))
+  }
+
+  answers[opening.size..].list()
+}
+
+test "the server agrees with a plain model, for any colleague, project and screen" (
+  steps: [Step; 24],
+) with scenarios {
+  set_time_limit(5m)
+  play(() => { _ = compare(steps) })
+}
+
+// With nothing else in the way, a story gets further into one project's life.
+test "the server agrees with a plain model, for a manager on one project" (acts: [Act; 24])
+    with scenarios {
   set_time_limit(5m)
   play(() => {
-    admin = signed_in("admin")
-    tower = add_tower(admin)
-    bidders = [tower.acme, tower.birch, tower.crest]
-    var model = Model { quotes: [50, 40, 45].map(price => ModelQuote { price }) }
-    for step in steps {
-      is_allowed = model.apply(step)
-      expect is_allowed
-        != (send_step(admin, tower.id, bidders, step) fails e and e.kind is :invalid)
+    _ = compare(acts.map(act => Step { who: :manager, job: 0, act }))
+  })
+}
 
-      totals = model.still_open().map(i => Usd.units(model.quotes[i].price * 100) * 100)
-      report = admin.send(Server.forecast.whole_book())
-      expect report.range.low == (totals.min() else 0)
-        and report.range.high == (totals.max() else 0)
-      expect report.orders.size == model.orders
+// Generated steps are often refused, so this makes sure that each kind is also carried out.
+test "the server agrees with a plain model, on a story with every kind of step" with scenarios {
+  story: List<(Step, Answer)> = [
+    (Step { who: :estimator, job: 0, act: :move(1, 1) }, :refused),
+    (Step { who: :estimator, job: 0, act: :move(2, 2) }, :done),
+    (Step { who: :manager, job: 0, act: :win(2) }, :no_quote),
 
-      to_call = admin.send(Server.follow_ups.list()).flat_map(due => due.contacts)
-      expect to_call.map(it => it.contractor_id) == model.still_open().map(i => bidders[i])
-    }
+    // A quote that has come to a project makes its older screens out of date too.
+    (Step { who: :manager, job: 2, act: :lose, age: 2 }, :out_of_date),
+    (Step { who: :estimator, job: 0, act: :withdraw(0) }, :done),
+    (Step { who: :estimator, job: 0, act: :merge(1), age: 1 }, :out_of_date),
+    (Step { who: :estimator, job: 0, act: :merge(1) }, :done),
+    (Step { who: :estimator, job: 0, act: :take_back }, :forbidden),
+    (Step { who: :manager, job: 1, act: :restore(0) }, :done),
+    (Step { who: :manager, job: 1, act: :quote(2, 30) }, :done),
+
+    // A call changes no quote, so it leaves a colleague's screen good.
+    (Step { who: :manager, job: 1, act: :call(0) }, :done),
+    (Step { who: :estimator, job: 1, act: :win(0), age: 1 }, :done),
+    (Step { who: :manager, job: 1, act: :win(1), age: 1 }, :refused),
+    (Step { who: :manager, job: 1, act: :take_back }, :done),
+    (Step { who: :estimator, job: 1, act: :win(1), age: 3 }, :out_of_date),
+    (Step { who: :estimator, job: 1, act: :win(1) }, :done),
+    (Step { who: :estimator, job: 1, act: :revise(1, 29) }, :done),
+    (Step { who: :manager, job: 1, act: :order(7), age: 1 }, :out_of_date),
+    (Step { who: :estimator, job: 1, act: :order(8) }, :done),
+    (Step { who: :manager, job: 0, act: :take_back }, :done),
+    (Step { who: :estimator, job: 2, act: :lose }, :done),
+  ]
+
+  play(() => {
+    expect compare(story.map(it => it.0)) == story.map(it => it.1)
   })
 }

@@ -1,0 +1,141 @@
+// A plain model of the spec, which book.tests compares the server with. It shares no code with the
+// server, and each of its quotes has a status of its own.
+
+// With so few of each, steps often meet on the same quote.
+pub type Job = Int where 0 <= it <= 2
+pub type Bidder = Int where 0 <= it <= 2
+pub type Dollars = Int where 1 <= it <= 99
+
+pub type Who = estimator | manager
+
+pub type Act =
+  | quote(Bidder, Dollars)
+  | revise(Bidder, Dollars)
+  | call(Bidder)
+  | withdraw(Bidder)
+  | restore(Bidder)
+  | win(Bidder)
+  | order(Dollars)
+  | lose
+  | take_back
+  | move(Bidder, Job)
+  | merge(Job)
+
+// The screen was opened this many steps ago.
+pub type Age = Int where 0 <= it <= 3
+
+pub data Step { who: Who, job: Job, act: Act, age: Age = 0 }
+
+pub type Answer = done | refused | no_quote | forbidden | out_of_date
+
+pub type Status = open | won | beaten | withdrawn
+pub data ModelQuote { number: Int, bidder: Bidder, price: Dollars, status: Status = :open }
+
+pub data ModelSale { quotes: List<ModelQuote> = [], orders: List<Int> = [], is_lost: Bool = false }
+
+// `changed_at` counts the steps up to the sale's latest change.
+pub data ModelJob { sale: ModelSale = ModelSale {}, changed_at: Int = 0, history: List<Who> }
+
+pub data Model { jobs: List<ModelJob>, quotes_made: Int = 0, steps_taken: Int = 0 }
+
+pub fn Model.apply(edit self, step: Step) -> Answer {
+  opened_at = max(@steps_taken - step.age, 0)
+  @steps_taken += 1
+  if step.act is :take_back and step.who is :estimator { return :forbidden }
+
+  var sales = @jobs.map(job => job.sale)
+  answer = carry_out(edit sales, step.job, step.act, 1001 + @quotes_made)
+  if answer is not :done { return answer }
+  is_decision = step.act is not :quote(_, _) | :revise(_, _) | :call(_)
+  if is_decision and @jobs[step.job].changed_at > opened_at { return :out_of_date }
+
+  // Saving a quote as it is does nothing.
+  if step.act is :revise(_, _) and sales[step.job] == @jobs[step.job].sale { return :done }
+  if step.act is :quote(_, _) { @quotes_made += 1 }
+  if step.act is :move(_, other) | :merge(other) { @jobs[other].history.push(step.who) }
+  @jobs[step.job].history.push(step.who)
+  for i, sale in sales {
+    if sale != @jobs[i].sale { @jobs[i].changed_at = @steps_taken }
+    @jobs[i].sale = sale
+  }
+
+  :done
+}
+
+fn carry_out(edit sales: List<ModelSale>, job: Job, act: Act, next_number: Int) -> Answer {
+  match act {
+    :move(_, other) | :merge(other)
+      if other == job or not sales[job].is_bidding() or not sales[other].is_bidding() =>
+        return :refused
+    :move(bidder, other) => {
+      at = sales[job].find(bidder) else return :no_quote
+      if sales[other].find(bidder) is not none { return :refused }
+      moved = sales[job].quotes.remove(at)
+      sales[other].quotes.push(moved)
+    }
+    :merge(other) => {
+      moved = sales[job].quotes.filter(it => sales[other].find(it.bidder) is none)
+      sales[job].quotes.retain(it => not moved.has(it))
+      sales[other].quotes.append(moved)
+      sales[job].is_lost = true
+    }
+    else => return sales[job].apply(act, next_number)
+  }
+
+  :done
+}
+
+fn ModelSale.apply(edit self, act: Act, next_number: Int) -> Answer {
+  match act {
+    :quote(bidder, price) if @is_bidding() and @find(bidder) is none => {
+      @quotes.push(ModelQuote { number: next_number, bidder, price })
+    }
+    :revise(bidder, _) | :call(bidder) => {
+      at = @find(bidder) else return :no_quote
+      if not @still_open().has(@quotes[at]) { return :refused }
+      if act is :revise(_, price) { @quotes[at].price = price }
+    }
+    :withdraw(bidder) | :restore(bidder) | :win(bidder) if @is_bidding() => {
+      at = @find(bidder) else return :no_quote
+      match (act, copy @quotes[at].status) {
+        (:withdraw(_), :open) => @quotes[at].status = :withdrawn
+        (:restore(_), :withdrawn) => @quotes[at].status = :open
+        (:win(_), :open) => {
+          @set_all(:beaten)
+          @quotes[at].status = :won
+        }
+        else => return :refused
+      }
+    }
+    :order(amount) if @has_winner() and not @is_over() => @orders.push(amount)
+    :lose if not @is_over() => @is_lost = true
+    :take_back if @is_lost => @is_lost = false
+    :take_back if not @orders.is_empty() => _ = @orders.pop()
+    :take_back if @has_winner() => @set_all(:open)
+    else => return :refused
+  }
+
+  :done
+}
+
+fn ModelSale.set_all(edit self, status: Status) {
+  for edit quote in @quotes {
+    if quote.status is not :withdrawn { quote.status = status }
+  }
+}
+
+fn ModelSale.find(self, bidder: Bidder) -> Int? { @quotes.find_where(it => it.bidder == bidder) }
+
+pub fn ModelSale.has_winner(self) -> Bool { @quotes.any(it => it.status is :won) }
+fn ModelSale.is_over(self) -> Bool { @is_lost or not @orders.is_empty() }
+fn ModelSale.is_bidding(self) -> Bool { not @has_winner() and not @is_over() }
+
+pub fn ModelSale.still_open(self) -> List<ModelQuote> {
+  if @is_over() { return [] }
+  @quotes.filter(it => it.status is :open | :won)
+}
+
+pub fn ModelSale.has_unequal_prices(self) -> Bool {
+  prices = @quotes.filter(it => it.status is not :withdrawn).map(it => it.price)
+  not @is_over() and prices.min() != prices.max()
+}

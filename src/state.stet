@@ -84,6 +84,16 @@ pub State is saved_state.Stored {
       tx.keeps_rule("a winner stands until a manager reopens the bidding", winners_stay)
     proved require kept_winners
 
+    // `invariants` tests this of the rows that a release starts with, and this carries it on.
+    winners_stay_real = projects.all_changes(before.projects, (_, was, now) => {
+      sale_rules.has_real_winner(sale_in(now, reader))
+        or not sale_rules.has_real_winner(sale_in(was, reader))
+    })
+
+    kept_real_winners =
+      tx.keeps_rule("a winner has a quote on the project, and hasn't withdrawn", winners_stay_real)
+    proved require kept_real_winners
+
     orders_stay = projects.all_changes(before.projects, (_, was, now) => {
       sale_rules.keeps_order(sale_in(was, reader), sale_in(now, reader), is_manager)
     })

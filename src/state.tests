@@ -206,7 +206,9 @@ test "a quote is never copied, and a new one takes a new number" {
 }
 
 test "a winner has a quote on the project, and hasn't withdrawn" {
-  expect broken_by_move(:admin, :bidding, :awarded(each("crest", "stranger")))
+  // A row that was already wrong is left to the invariant.
+  wrong = Outcome.awarded(each("crest", "stranger"))
+  expect broken_by_move(:admin, each(:bidding, wrong), wrong)
     == "a winner has a quote on the project, and hasn't withdrawn"
 }
 

@@ -25,7 +25,11 @@ pub data Line {
 
 pub fn Line.amount(self) -> Usd { Usd(@unit_price) * @quantity }
 
-pub fn total(lines: [Line]) -> Usd { lines.sum(line => line.amount()) }
+pub fn total(lines: [Line]) -> Usd {
+  claim result.units == lines.sum(line => line.quantity * line.unit_price.units)
+
+  lines.sum(line => line.amount())
+}
 
 // Two part numbers mean the same part if they have the same key.
 pub fn part_key(part: Str) -> Text { unicode.name_key(part) }

@@ -16,7 +16,12 @@ pub data Quote {
   is_withdrawn: Bool = false,
 }
 
-pub fn Quote.total(self) -> Usd { pricing.total(@offer.lines) }
+pub fn Quote.total(self) -> Usd {
+  // The claims on the forecast call this, so they wouldn't notice a mistake in it.
+  claim result.units == @offer.lines.sum(line => line.quantity * line.unit_price.units)
+
+  pricing.total(@offer.lines)
+}
 
 // What the contractor knows the quote by.
 pub fn Quote.label(self) -> Text {

@@ -2,6 +2,8 @@
 import server/backend { User }
 import ../share/comparison { PartPrices }
 import ./access
+import ./book
+import ./project { Project }
 import ./sale { Sale, Stage }
 import ./state { State }
 
@@ -10,22 +12,51 @@ pub data UnequalProject { key id: Text, name: Text, stage: Stage, parts: List<Pa
 // Leaves out the projects that are over. Those still out to bid come first, soonest first, since
 // their prices can still be put right.
 export query list(user: User, db: State) -> List<UnequalProject> {
-  access.projects_for_report(db, user)
-    .map((id, saved) => (id, saved))
-    .filter(((_, saved)) => not saved.sale.is_over())
-    .sorted_by(((_, saved)) => (Int(saved.sale.stage()), saved.details.bid_date))
-    .map(((id, saved)) => UnequalProject {
-      id,
-      name: saved.details.name,
-      stage: saved.sale.stage(),
-      parts: unequal_parts(db, user, saved.sale),
-    })
-    .filter(found => not found.parts.is_empty())
+  claim if succeeds { access.is_manager(user) }
+
+  // A project is listed, once, exactly if it's under way and its rivals were given unequal prices.
+  claim if succeeds {
+    every id: Text {
+      result.count(row => row.id == id) == Int(is_flagged(book.sale_of(db, id)))
+    }
+  }
+
+  all = access.projects_for_report(db, user)
+  var found = List<UnequalProject>()
+  for id, saved in all {
+    if flagged(db, user, id, saved) is some(row) { found.push(row) }
+  }
+
+  found.sorted_by(row => (Int(row.stage), all[row.id].details.bid_date))
+}
+
+fn flagged(db: State, user: User, id: Str, saved: Project) -> UnequalProject? {
+  claim if succeeds { (result is not none) == is_flagged(saved.sale) }
+  claim if succeeds and result is some(row) { row.id == id }
+
+  if saved.sale.is_over() { return none }
+  parts = unequal_parts(db, user, saved.sale)
+  if parts.is_empty() { return none }
+  UnequalProject { id, name: saved.details.name, stage: saved.sale.stage(), parts }
+}
+
+spec fn is_flagged(compared: Sale) -> Bool {
+  compared.outcome is :bidding | :awarded(_) and not rivals_agree(compared)
+}
+
+spec fn rivals_agree(compared: Sale) -> Bool {
+  every _, a in compared.quotes {
+    every _, b in compared.quotes {
+      a.is_withdrawn or b.is_withdrawn or comparison.agree(a.offer.lines, b.offer.lines)
+    }
+  }
 }
 
 // A contractor who has withdrawn is no longer anyone's rival.
 pub fn unequal_parts(db: State, user: User, compared: Sale) -> List<PartPrices> {
+  claim if succeeds { result.is_empty() == rivals_agree(compared) }
+
   rivals = compared.quotes.keys().filter(id => compared.has_bidder(id))
   quotes = rivals.map(id => (access.contractor_name(db, user, id), compared.quote(id).offer.lines))
-  comparison.by_part(quotes).filter(part => part.is_unequal())
+  comparison.unequal_parts(quotes)
 }

@@ -75,3 +75,17 @@ test "the editor warns of a price that a rival wasn't given" with scenarios, tes
     expect tab.texts(css(".line-warning")) == ["Rivals were given $40.00 (Birch)."]
   })
 }
+
+test "projects that are still out to bid come first, and then the soonest" with scenarios {
+  play(() => {
+    (mia, _) = invited("mia", :manager)
+    for (name, day) in [("Won", 1), ("Later", 9), ("Sooner", 5)] {
+      id = add_project(mia, name, bid_day: day)
+      _ = add_quote(mia, id, "Acme", dampers_at(1))
+      birch = add_quote(mia, id, "Birch", dampers_at(2))
+      if name == "Won" { award(mia, id, birch) }
+    }
+
+    expect mia.send(Server.price_check.list()).map(it => it.name) == ["Sooner", "Later", "Won"]
+  })
+}

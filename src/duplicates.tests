@@ -1,4 +1,5 @@
 import calls { Edit }
+import tasks
 import test_tabs { css }
 import server/scenarios
 import ./account { joined }
@@ -102,5 +103,24 @@ test "a project isn't brought back while its building is in the book again" with
     undo(mia, first.id)
     undo(mia, first.id)
     expect mia.send(Server.forecast.whole_book()).range.high == 10_000
+  })
+}
+
+test "colleagues who merge two projects into each other at once leave one, with every quote"
+    with scenarios {
+  set_time_limit(2m)
+  play(() => {
+    team = [joined("ann"), joined("bo")]
+    ids = [add_tower(team[0]).id, add_project(team[0], "Spire")]
+    _ = add_quote(team[0], ids[1], "Delta", dampers_at(60))
+    merges = [0, 1].map(i => Server.duplicates.merge(seen_now(team[i], ids[i]), ids[1 - i]))
+    simulate(only: [], () => {
+      merged = tasks.map_index(2, i => team[i].post_call(merges[i]).status() == 200)
+      expect merged.count(it => it) == 1
+      to_call = team[0].send(Server.follow_ups.list())
+      expect to_call.map(it => it.project_id) == [ids[merged.find(false) else never]]
+      expect to_call[0].contacts.map(it => it.label).sorted()
+        == ["Q-1001", "Q-1002", "Q-1003", "Q-1004"]
+    })
   })
 }

@@ -132,8 +132,7 @@ pub State is saved_state.Stored {
     kept_quotes = tx.keeps_rule("a quote only leaves a project for another", quotes_stay)
     proved require kept_quotes
 
-    // A quote that comes to a project has either left another, or has a number that's only now
-    // used.
+    // A quote that comes to a project has either left another, or has a new number.
     quotes_are_single = projects.all_changes(before.projects, (_, was, now) => {
       (earlier, later) = (sale_in(was, reader), sale_in(now, reader))
       later.quotes.all((id, quote) => {
@@ -146,8 +145,7 @@ pub State is saved_state.Stored {
     kept_single = tx.keeps_rule("a quote is never copied", quotes_are_single and numbers_rise)
     proved require kept_single
 
-    // A decision is refused unless it comes with the current revision, so no two sales may share
-    // one.
+    // This is what lets a decision from an old screen be recognized.
     revisions_rise = projects.all_changes(before.projects, (_, was, now) => {
       revision_follows_sale(was, now, reader)
     })
@@ -196,7 +194,7 @@ fn copies_added(
   reader: Reader,
 ) -> i128 {
   after.projects.total_change(before.projects, row => {
-    if sale_in(row, reader).quotes.get(contractor_id) == quote { 1 } else { 0 }
+    Int(row.read(reader) is some(found) and found.sale.quotes.get(contractor_id) == quote)
   })
 }
 
@@ -209,6 +207,6 @@ pub fn revision_follows_sale(
   later > earlier or (later == earlier and sale_in(now, reader) == sale_in(was, reader))
 }
 
-pub fn revision_in(row: Private<Project>?, reader: Reader) -> Int {
+fn revision_in(row: Private<Project>?, reader: Reader) -> Int {
   if row is some(stored) and stored.read(reader) is some(found) { found.revision } else { 0 }
 }

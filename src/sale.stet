@@ -167,7 +167,10 @@ pub fn Sale.name_winner(edit self, contractor_id: Str) {
     every other: Text { @is_open(other) == (other == contractor_id) }
   }
 
-  claim if succeeds { @outcome == :awarded(contractor_id) }
+  claim if succeeds {
+    @outcome == :awarded(contractor_id) and @outcome.winner() == contractor_id
+  }
+
   claim identical(@quotes, old @quotes)
   claim if fails { identical(self, old self) }
 
@@ -195,6 +198,7 @@ pub fn Sale.record_loss(edit self, reason: LossReason) {
     == (old @outcome is :bidding or (old @outcome is :awarded(_) and reason != :unquoted_winner))
   claim identical(@quotes, old @quotes)
   claim if succeeds { @outcome == :lost(old @outcome.winner(), reason) }
+  claim @outcome.winner() == old @outcome.winner()
 
   if @is_over() { fail @refusal() }
   if @outcome is :awarded(_) and reason is :unquoted_winner { fail @refusal() }

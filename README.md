@@ -19,24 +19,39 @@ Sign in at http://127.0.0.1:8081, and invite your colleagues from People. Nobody
 
 ## What's proved
 For every mutation, including any that's added later (src/state.stet):
-- Once a winner is named, they stay the winner until a manager reopens the bidding. No call can switch straight to a rival.
-- An order is never replaced by another, and only a manager can cancel it.
-- Once the bidding is over, no quote is added or removed. Only the winner's can change, and only while their order is awaited.
+- Once a winner is named, they stay the winner until a manager reopens the bidding. No call can switch straight to a rival, or leave a winner whose quote is missing or withdrawn.
+- An order is never replaced by another, and only a manager can cancel it. Only a manager can bring back a project that was closed with no order, and only to where it was.
+- Naming a winner, recording an order or a loss, and taking one back leave every quote as it was, except that closing a project as a duplicate may move some to another. Once the bidding is over, no quote is added or removed, and only the winner's can change, while their order is awaited. A withdrawn quote can't be repriced.
+- No project, contractor or quote is ever deleted. A quote that leaves a project arrives on just one other, as it was, and is never copied.
+- A project's revision goes up whenever its quotes or its outcome change, and never goes down.
 - Every change to a project adds to its history, in the name of whoever made it, and no entry is ever changed. What the entries say is only tested.
 
-For the functions that decide:
-- Naming a winner works exactly when the project is out to bid and that contractor is bidding, and it leaves theirs as the only open quote. Recording an order works exactly when one is awaited (src/sale.stet).
-- Each end of a project's range is one open quote, with no open quote outside it. With a winner both ends are theirs, and an ordered or lost project has no range. Several projects' range is the sum of one end from each (src/valuation.stet). Adding up a quote's lines, and handing these functions the right projects, are only tested.
-- A part is called unequal exactly when two of the prices that were gathered for it differ (share/comparison.stet). Gathering them is only tested.
+These rules are also checked as each change is saved. They're about changes, so of rows that an earlier release saved, a start only checks that each winner has a live quote.
 
-The saved types have room for only one winner and one order in a project, and one quote for each contractor. The compiler checks that a saved project is only opened for a signed-in user, or by the rules. That a winner has a quote and hasn't withdrawn is checked on every save.
+For today's decisions (src/decisions.stet, src/duplicates.stet, src/quotes.stet and src/sale.stet):
+- Naming a winner, recording an order or a loss, taking one back, and withdrawing, restoring, moving or merging are each refused unless they come with the project's current revision. So an old screen is refused even if the bidding has been reopened since. For a move or a merge, that's the project that the quotes leave. That the page sends the revision that it showed is only tested.
+- The winner or the order that's saved is the one that was sent. A sale accepts a winner exactly when it's out to bid and that contractor is bidding, which leaves theirs as the only open quote, and an order exactly when one is awaited.
+- A moved quote ends up on the project that was chosen. A merge closes the duplicate, and leaves each of its contractors with a quote on the project that stays.
+
+For the replies that the server sends, starting from the saved rows:
+- **Follow-ups** has a project once if it has an open quote, and otherwise not at all. Its contacts are the contractors whose quotes are open, once each, so with a winner that's the winner alone (src/follow_ups.stet).
+- **The forecast** only goes to a manager or an admin. Each end of a project's range is one open quote, with no open quote outside it. With a winner both ends are theirs, and an ordered or lost project has no range. A quote's total is its quantities times its prices (src/valuation.stet and src/quote.stet).
+- Each project with a range has one row in the forecast, adds that range once to the total, and is in just the month that its order is expected in. The months add up to the total, and the figure "with a winner" adds up just the projects whose order is awaited. Each order is listed once, as it was recorded, and its project has no row (src/forecast.stet).
+- **The price check** only goes to a manager or an admin. It has a project once if it's under way and two quotes that aren't withdrawn differ on a part's price, and otherwise not at all (src/price_check.stet). Which part numbers count as the same, and which parts are shown under a project, are only tested.
+
+The claims on a mutation or a reply are about calls that succeed. That a valid call does succeed is only tested. They also take Stet's word for its store and its sign-in.
+
+The saved types have room for only one winner and one order in a project, and one quote for each contractor. The compiler checks that a saved project is only opened for a signed-in user, or by the rules.
 
 ## What's only tested
 Everything else, which includes:
-- All that the page shows, the follow-up list, merging, and the guess that two projects are one building.
-- That the reports, and reopening a lost project, are only for managers.
-- That a decision is refused if the quotes have changed since it was seen. The tests also cover colleagues acting at once, lost replies, crashes and restarts.
-- That each rule refuses a bad change (src/state.tests), and that the server agrees with a plain model of the spec (src/book.tests).
+- All that the page shows, including its sum of this year's orders, and the guess that two projects are one building.
+- In the replies above, the names, the order of the rows, the follow-ups' amounts and dates, and the forecast's count of quotes, their plain sum and its marks for unequal prices. Also the count of calls that are due.
+- That two projects under way can't have the same name and address, and the limits on dates and on a quote's size.
+- What a visitor can learn, and who may change an account. That only a manager can set someone else's name is checked on every save, and so is that no two contractors share a name.
+- Colleagues acting at once, lost replies, crashes and restarts.
+- That each rule refuses a bad change (src/state.tests).
+- That the server agrees with a plain model of the spec (src/book.tests). In its stories an estimator and a manager quote, call, decide, move and merge across three projects, from fresh screens and old ones.
 
 The lists and reports read the whole book each time. With 3,000 open projects of five quotes each, the slowest took the server half a second.
 

@@ -49,6 +49,27 @@ test "merging a duplicate has the building counted and chased once" with scenari
   })
 }
 
+test "a merge doesn't drop a contractor who has only withdrawn from the project that stays"
+    with scenarios {
+  play(() => {
+    ann = joined("ann")
+    (tower, spire) = (add_tower(ann), add_project(ann, "Spire"))
+    _ = add_quote(ann, spire, "Acme", dampers_at(60))
+    ann.send(Server.quotes.set_withdrawn(seen_now(ann, tower.id), tower.acme, true))
+    merging = Server.duplicates.merge(seen_now(ann, spire), tower.id)
+    expect ann.send(merging) fails e
+      and e.message.starts_with("Acme is bidding here, but has withdrawn from Tower.")
+
+    // Once someone has said which it is, the merge goes ahead.
+    is_bidding = each(true, false)
+    settled = seen_now(ann, if is_bidding { tower.id } else { spire })
+    ann.send(Server.quotes.set_withdrawn(settled, tower.acme, not is_bidding))
+    ann.send(Server.duplicates.merge(seen_now(ann, spire), tower.id))
+    to_call = ann.send(Server.follow_ups.list()).flat_map(it => it.contacts)
+    expect to_call.count(it => it.contractor_id == tower.acme) == Int(is_bidding)
+  })
+}
+
 test "a quote on the wrong project is moved, and keeps its number" with scenarios, test_tabs {
   play(() => {
     ann = joined("ann")

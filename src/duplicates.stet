@@ -82,6 +82,15 @@ export mutation merge(
     }
   }
 
+  // Whoever was counted and chased on either of them still is, and nobody else.
+  claim if succeeds {
+    every id: Text {
+      book.sale_of(db, target_id).is_open(id)
+        == (book.sale_of(old db, source_id).is_open(id)
+          or book.sale_of(old db, target_id).is_open(id))
+    }
+  }
+
   var source = access.project(db, user, seen.value.project_id)
   var target = target_for(db, user, seen.value.project_id, target_id)
   source.sale.merge_into(edit target.sale)

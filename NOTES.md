@@ -4,7 +4,6 @@
 - **Is a project's lowest possible value zero, since we may lose it?** The spec says that each end of the range is one quote, so we take the lowest open quote. The range is what the work is worth if we get it, and isn't weighted by the odds.
 - **May a contractor hold several quotes on one project, such as a base bid and an alternate?** We say no. Each has one, which can be revised.
 - **What if the wrong winner is named?** The spec is silent. A sales manager can reopen the bidding, and has to say why.
-- **In a merge, what if a contractor has withdrawn from the project that stays, but is still bidding on the duplicate?** They keep the withdrawn quote, as for anyone who was quoted on both. So they're no longer counted or chased until someone restores it.
 - **Should estimators see the prices that were given to rivals?** We say yes, since they're the ones who can keep them equal. Only the reports on the whole book are kept for managers.
 
 ## Rules that always hold
@@ -25,6 +24,7 @@ The book:
 - A quote never changes while it's closed, or by the naming of a winner. A withdrawn one can't be repriced.
 - Projects, quotes and contractors are never deleted. A quote is on just one project, even after a move or a merge.
 - A contractor has at most one quote on a project.
+- After a merge, everyone who was bidding on either project is still counted and chased.
 - A project is on the follow-up list once, with one person to chase it. Once it has a winner, only that contractor is listed.
 - Every change to a project is in its history, under the name of whoever made it, and the history is never rewritten.
 
@@ -40,4 +40,4 @@ The book:
 - Whoever adds a project chases it, and the first call is due on bid day, even if that day is moved. Anyone can reschedule a call or hand it over.
 - A call that someone schedules is for today or up to a year ahead, and an order isn't dated in the future. The server accepts a date that's today in any time zone.
 - Two contractors can't have the same name. A project can't be given the name and address of another that's still under way. Nor can one that was ordered or closed be brought back while there's such another.
-- Merging closes the duplicate and moves its quotes. A contractor who was quoted on both keeps the quote on the project that stays, which also takes the earlier call date. Both have to be out to bid. Otherwise the duplicate can be closed with no order.
+- Merging closes the duplicate and moves its quotes. A contractor who was quoted on both keeps the quote on the project that stays, which also takes the earlier call date. If that quote is withdrawn and their other isn't, the merge is refused until someone settles which is right. Both projects have to be out to bid. Otherwise the duplicate can be closed with no order.

@@ -31,7 +31,7 @@ These rules are also checked as each change is saved. They're about changes, so 
 For today's decisions (src/decisions.stet, src/duplicates.stet, src/quotes.stet and src/sale.stet):
 - Naming a winner, recording an order or a loss, taking one back, and withdrawing, restoring, moving or merging are each refused unless they come with the project's current revision. So an old screen is refused even if the bidding has been reopened since. For a move or a merge, that's the project that the quotes leave. That the page sends the revision that it showed is only tested.
 - The winner or the order that's saved is the one that was sent. A sale accepts a winner exactly when it's out to bid and that contractor is bidding, which leaves theirs as the only open quote, and an order exactly when one is awaited.
-- A moved quote ends up on the project that was chosen. A merge closes the duplicate, and leaves each of its contractors with a quote on the project that stays.
+- A moved quote ends up on the project that was chosen. A merge closes the duplicate, and leaves each of its contractors with a quote on the project that stays. The open quotes there are then for just the contractors who were bidding on either.
 
 For the replies that the server sends, starting from the saved rows:
 - **Follow-ups** has a project once if it has an open quote, and otherwise not at all. Its contacts are the contractors whose quotes are open, once each, so with a winner that's the winner alone (src/follow_ups.stet).

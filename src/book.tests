@@ -182,6 +182,9 @@ test "the server agrees with a plain model, for a manager on one project" (acts:
 // Generated steps are often refused, so this makes sure that each kind is also carried out.
 test "the server agrees with a plain model, on a story with every kind of step" with scenarios {
   story: List<(Step, Answer)> = [
+    (Step { who: :estimator, job: 1, act: :withdraw(1) }, :done),
+    (Step { who: :estimator, job: 0, act: :merge(1) }, :refused),
+    (Step { who: :estimator, job: 1, act: :restore(1) }, :done),
     (Step { who: :estimator, job: 0, act: :move(1, 1) }, :refused),
     (Step { who: :estimator, job: 0, act: :move(2, 2) }, :done),
     (Step { who: :manager, job: 0, act: :win(2) }, :no_quote),

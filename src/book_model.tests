@@ -74,6 +74,8 @@ fn carry_out(edit sales: List<ModelSale>, job: Job, act: Act, next_number: Int) 
       sales[other].quotes.push(moved)
     }
     :merge(other) => {
+      withdrawn = sales[other].quotes.filter(it => it.status is :withdrawn).map(it => it.bidder)
+      if sales[job].still_open().any(it => withdrawn.has(it.bidder)) { return :refused }
       moved = sales[job].quotes.filter(it => sales[other].find(it.bidder) is none)
       sales[job].quotes.retain(it => not moved.has(it))
       sales[other].quotes.append(moved)

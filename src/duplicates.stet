@@ -93,6 +93,8 @@ export mutation merge(
 
   var source = access.project(db, user, seen.value.project_id)
   var target = target_for(db, user, seen.value.project_id, target_id)
+  source.sale.check_bidding()
+  check_no_bidder_is_dropped(db, user, source, target)
   source.sale.merge_into(edit target.sale)
   target.next_call = min(target.next_call, source.next_call)
 
@@ -100,6 +102,19 @@ export mutation merge(
   arriving = Event { action: :merged_in, subject: source.details.name, note: source.details.notes }
   book.save_decision(edit db, edit tx, user, seen, source, leaving)
   book.save(edit db, edit tx, user, target_id, target, arriving)
+}
+
+// Someone who was quoted on both keeps the target's quote, so it mustn't be a withdrawn one while
+// they're bidding on the source. Only a person can tell which of the two is out of date.
+fn check_no_bidder_is_dropped(db: State, user: User, source: Project, target: Project) {
+  for id, kept in target.sale.quotes {
+    if kept.is_withdrawn and source.sale.has_bidder(id) {
+      name = access.contractor_name(db, user, id)
+      fail calls.invalid(
+        "{name} is bidding here, but has withdrawn from {target.details.name}. Restore that quote or withdraw this one, and then merge."
+      )
+    }
+  }
 }
 
 fn target_for(db: State, user: User, source_id: Str, target_id: Str) -> Project {

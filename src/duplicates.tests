@@ -26,6 +26,20 @@ test "someone who begins a second entry for a building is shown the first"
   })
 }
 
+test "a late request for a building that has its order is pointed to it" with scenarios, test_tabs {
+  play(() => {
+    ann = joined("ann")
+    tower = add_tower(ann)
+    award(ann, tower.id, tower.acme)
+    take_order(ann, tower.id, 5000)
+    tab = ann.open_tab("/")
+    tab.click("New project")
+    tab.type("Project name", "Tower")
+    expect tab.texts(css(".lookalikes a, .lookalikes small"))
+      == ["Tower", "Ordered · bids due Mar 10, 2027"]
+  })
+}
+
 test "merging a duplicate has the building counted and chased once" with scenarios, test_tabs {
   play(() => {
     (ann, (mia, _)) = (joined("ann"), invited("mia", :manager))

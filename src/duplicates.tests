@@ -1,12 +1,12 @@
 import calls { Edit }
 import tasks
 import test_tabs { css }
-import server/scenarios
+import server/scenarios { TestClient }
 import ./account { joined }
 import ./decisions { award, take_order, undo, write_off }
 import ./main { play }
 import ./people { invited }
-import ./project { ProjectDetails }
+import ./project { ProjectDetails, ProjectName }
 import ./projects { add_project, march }
 import ./quotes { add_quote, add_tower, dampers_at, seen_now }
 import ./forecast
@@ -38,6 +38,39 @@ test "a late request for a building that has its order is pointed to it" with sc
     expect tab.texts(css(".lookalikes a, .lookalikes small"))
       == ["Tower", "Ordered · bids due Mar 10, 2027"]
   })
+}
+
+type Fate = bidding | awarded | ordered | lost | merged
+
+// The others all have its name in theirs, and so compete with it for a place in the list.
+test "a project is pointed out by its own name, whatever has become of it and of its namesakes" (
+  name: ProjectName,
+  fate: Fate,
+  others: [Fate; 6],
+) with scenarios {
+  set_time_limit(2m)
+  play(() => {
+    ann = joined("ann")
+    survivor = add_project(ann, if name.size > 1 { "-" } else { "--" })
+    namesakes = List.filled_by(6, i => Text("{name.first_bytes(80)} wing {i}"))
+    for i in 0..3 { _ = add_with_fate(ann, namesakes[i], others[i], survivor) }
+    id = add_with_fate(ann, name, fate, survivor)
+    for i in 3..6 { _ = add_with_fate(ann, namesakes[i], others[i], survivor) }
+    expect ann.send(Server.duplicates.lookalikes(name, "")).any(it => it.id == id)
+  })
+}
+
+fn add_with_fate(client: TestClient, name: Str, fate: Fate, survivor: Str) -> Text {
+  id = add_project(client, name)
+  acme = add_quote(client, id, "Acme", dampers_at(1))
+  if fate is :awarded | :ordered { award(client, id, acme) }
+  if fate is :ordered { take_order(client, id, 100) }
+  if fate is :lost { write_off(client, id) }
+  if fate is :merged {
+    client.send(Server.duplicates.merge(seen_now(client, id), survivor))
+  }
+
+  id
 }
 
 test "merging a duplicate has the building counted and chased once" with scenarios, test_tabs {

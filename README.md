@@ -2,7 +2,7 @@
 
 A manufacturer's quote book. Contractors who bid on the same building are grouped under one project, so the possible sale is counted and chased once.
 
-- **Estimators** add a project and quote each contractor, starting from a copy of a rival's quote. They log calls, name the winner, and record the order or that none came. The book points out a building that's already in it, and can merge a duplicate.
+- **Estimators** add a project and quote each contractor, starting from a copy of a rival's quote. They log calls, name the winner, and record the order or that none came. The book points out a building that's already in it, even one that has been ordered or closed, and can merge a duplicate.
 - **Sales managers** also get a forecast of each project's lowest and highest value, and a list of the unequal prices that rivals were given. They can take back a wrong decision, and invite estimators.
 - **Admins** also give out roles. Any admin can demote or disable another.
 

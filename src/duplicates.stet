@@ -9,9 +9,12 @@ import ./project { Event, Project, Standing }
 import ./projects { ListedProject }
 import ./state { State }
 
-const max_lookalikes = 4
+// Each kind has its own limit, so that neither can crowd out the other.
+const max_under_way = 4
+const max_over = 2
 
-// The projects under way that may be this building, with the likeliest first.
+// The projects that may be this building. Those under way come first, and then those that are
+// over, since a request can come late. Of each, the likeliest and then the newest is first.
 export query lookalikes(
   user: User,
   db: State,
@@ -21,13 +24,15 @@ export query lookalikes(
   wanted = Site { name, location }
   var found = List<(Int, ListedProject)>()
   for id, saved in access.projects(db, user) {
-    if saved.sale.is_over() { continue }
     score =
       likeness.score(wanted, Site { name: saved.details.name, location: saved.details.location })
     if score > 0 { found.push((score, projects.listed(db, user, id, saved))) }
   }
 
-  found.sorted_by(it => -it.0).first_items(max_lookalikes).map(it => it.1)
+  ranked = found.reversed().sorted_by(it => -it.0).map(it => it.1)
+  under_way = ranked.filter(it => it.stage is :bidding | :awarded)
+  over = ranked.filter(it => it.stage is :ordered | :lost)
+  under_way.first_items(max_under_way).list() + over.first_items(max_over).list()
 }
 
 // For a quote that was attached to the wrong project.

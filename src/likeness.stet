@@ -26,11 +26,13 @@ fn street_address(location: Str) -> Text? {
 
 pub data Site { name: Text, location: Text }
 
-// It's 0 if they have nothing in common. A shared word counts 1, and a shared address 2.
+// It's 0 if they have nothing in common. A shared word counts 1, and a shared address 2. Having
+// just the same name counts 1 more, even if none of its words is telling.
 pub fn score(a: Site, b: Site) -> Int {
   theirs = telling_words(b.name)
   shared = telling_words(a.name).count(word => theirs.has(word))
   has_same_address =
     street_address(a.location) is some(address) and street_address(b.location) == address
-  if has_same_address { shared + 2 } else { shared }
+  has_same_name = not a.name.is_blank() and words(a.name) == words(b.name)
+  shared + 2 * Int(has_same_address) + Int(has_same_name)
 }

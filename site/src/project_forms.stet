@@ -6,6 +6,7 @@ import ../../src/contractor { ShortText }
 import ../../src/duplicates
 import ../../src/project { ProjectDetails }
 import ../../src/projects { ListedProject, ShownProject }
+import ./labels { stage_label }
 import ./layout { Field, FormButtons, FormDialog }
 
 pub view NewProjectDialog(on.close) {
@@ -77,11 +78,12 @@ view Lookalikes(name: ShortText, location: ShortText) {
 
   if @found.is_empty() { return }
   <div class="lookalikes" role="status">
-    <strong>"Is it one of these? If so, add your quote there."</strong>
+    <strong>"Is it one of these? If so, open it, so that it's counted once."</strong>
     for other in @found {
       <div class="titled">
         <a href="/projects/{other.id}">{other.name}</a>
         <small>
+          "{stage_label(other.stage)} · "
           if not other.location.is_blank() { "{other.location} · " }
           "bids due {locale.date(other.bid_date)}"
         </small>

@@ -89,3 +89,16 @@ test "projects that are still out to bid come first, and then the soonest" with 
     expect mia.send(Server.price_check.list()).map(it => it.name) == ["Sooner", "Later", "Won"]
   })
 }
+
+test "a part number that was pasted with an unseen difference is still compared"
+    with scenarios, test_tabs {
+  play(() => {
+    (mia, _) = invited("mia", :manager)
+    id = add_project(mia, "School")
+    pasted = each("FD-150\u{a0}SS", "FD-150  SS", "FD-150 SS\u{200b}", "FD\u{2011}150 SS")
+    _ = add_quote(mia, id, "Acme", offer_of([("FD-150 SS", 1, 10)]))
+    _ = add_quote(mia, id, "Birch", offer_of([(pasted, 1, 20)]))
+    expect mia.open_tab("/projects/{id}").is_visible("Unequal on 1 part")
+    expect mia.send(Server.price_check.list()).map(it => it.id) == [id]
+  })
+}

@@ -33,7 +33,8 @@ The book:
 - Quotes are numbered from Q-1001. A revision replaces the lines, and the history keeps each earlier total.
 - Quotes are added, withdrawn, restored and moved only while a project is out to bid. The winner's can be revised until they order or the project is closed.
 - A withdrawn quote isn't counted, chased or compared.
-- Prices are unequal if the same part has different unit prices, whatever the quantities. Part numbers are matched without regard to case or outer spaces. An unequal price gets a warning, and can still be saved.
+- Prices are unequal if the same part has different unit prices, whatever the quantities. An unequal price gets a warning, and can still be saved.
+- Part numbers, names and addresses are matched without regard to case, extra spaces, the kind of space or hyphen, or characters that don't show. FD-150, FD 150 and FD150 are three parts.
 - The price check covers a project until it's ordered or closed.
 - An order may be for more or less than the quote. It takes the project out of the forecast range.
 - A manager takes back one decision at a time, the latest first.

@@ -48,7 +48,7 @@ Everything else, which includes:
 - All that the page shows, including its sum of this year's orders, and the guess that two projects are one building.
 - In the replies above, the names, the order of the rows, the follow-ups' amounts and dates, and the forecast's count of quotes, their plain sum and its marks for unequal prices. Also the count of calls that are due.
 - That two projects under way can't have the same name and address, and the limits on dates and on a quote's size.
-- What a visitor can learn, and who may change an account. That only a manager can set someone else's name is checked on every save, and so is that no two contractors share a name.
+- What a visitor can learn, and who may change an account. That only a manager can set someone else's name is checked on every save, and so is that no two contractors have names that differ only in case.
 - Colleagues acting at once, lost replies, crashes and restarts.
 - That each rule refuses a bad change (src/state.tests).
 - That the server agrees with a plain model of the spec (src/book.tests). In its stories an estimator and a manager quote, call, decide, move and merge across three projects, from fresh screens and old ones.

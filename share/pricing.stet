@@ -1,5 +1,5 @@
 // The lines of a quote, and what they add up to. The page uses these too, as an estimator types.
-import unicode
+import ./spelling
 
 pub type Usd = Decimal(2)
 
@@ -32,7 +32,7 @@ pub fn total(lines: [Line]) -> Usd {
 }
 
 // Two part numbers mean the same part if they have the same key.
-pub fn part_key(part: Str) -> Text { unicode.name_key(part) }
+pub fn part_key(part: Str) -> Text { spelling.key(part) }
 
 expect part_key(" FD-150 ") == part_key("fd-150") and part_key("FD-1-50") != part_key("FD-15-0")
 

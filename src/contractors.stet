@@ -1,7 +1,7 @@
 // The list of contractors, which everyone shares.
 import calls { Edit }
-import unicode
 import server/backend { Tx, User }
+import ../share/spelling
 import ./access
 import ./contractor { Contractor, ContractorDetails }
 import ./state { State }
@@ -11,7 +11,7 @@ pub data ListedContractor { key id: Text, details: ContractorDetails }
 export query list(user: User, db: State) -> List<ListedContractor> {
   access.contractors(db, user)
     .map((id, saved) => ListedContractor { id, details: saved.details })
-    .sorted_by(listed => unicode.name_key(listed.details.name))
+    .sorted_by(listed => spelling.key(listed.details.name))
 }
 
 // How many projects a contractor was quoted on, how many of those they won, and how many of those
@@ -36,9 +36,9 @@ export query track_records(user: User, db: State) -> Map<Text, TrackRecord> {
   records
 }
 
-export mutation add(_user: User, edit db: State, edit tx: Tx, details: ContractorDetails) -> Text {
+export mutation add(user: User, edit db: State, edit tx: Tx, details: ContractorDetails) -> Text {
   id = tx.new_id()
-  check_name_is_free(db, id, details.name)
+  check_name_is_free(db, user, id, details.name)
   db.contractors.insert(id, Contractor { details })
   id
 }
@@ -49,16 +49,19 @@ export mutation update(
   id: Text,
   change: Edit<ContractorDetails>,
 ) -> ContractorDetails {
-  details = change.over(access.contractor(db, user, id).details)
-  check_name_is_free(db, id, details.name)
+  previous = access.contractor(db, user, id).details
+  details = change.over(previous)
+  if details.name != previous.name { check_name_is_free(db, user, id, details.name) }
   db.contractors.put(id, Contractor { details })
   details
 }
 
 // A contractor who was listed twice would look like their own rival.
-fn check_name_is_free(db: State, id: Str, name: Str) {
-  (other_id, other) = db.contractors.find(it => it.name, unicode.name_key(name)) else return
-  if other_id != id {
-    fail calls.invalid("{other.details.name} is already in the book.", field: "name")
+fn check_name_is_free(db: State, user: User, id: Str, name: Str) {
+  wanted = spelling.key(name)
+  for other_id, other in access.contractors(db, user) {
+    if other_id != id and spelling.key(other.details.name) == wanted {
+      fail calls.invalid("{other.details.name} is already in the book.", field: "name")
+    }
   }
 }

@@ -1,6 +1,7 @@
 // Guesses whether two projects are the same building. Each contractor has their own name for a job,
 // so the words are compared, and not the whole names.
 import text_search
+import ../share/spelling
 
 // Words that many different projects have in their names.
 const common_words: List<Text> = [
@@ -9,7 +10,7 @@ const common_words: List<Text> = [
 ]
 
 fn words(text: Str) -> List<Text> {
-  var plain = text_search.fold(text).replace("'", "").replace("’", "")
+  var plain = text_search.fold(spelling.key(text)).replace("'", "").replace("’", "")
   for mark in [".", ",", "-", "/", "(", ")", "#", "&"] { plain = plain.replace(mark, " ") }
   plain.split(' ').list().filter(word => not word.is_empty()).map(word => Text(word))
 }

@@ -1,9 +1,9 @@
 // Listing projects, showing one, and adding or editing its details.
 import calls { Edit }
 import time
-import unicode
 import server/backend { Tx, User }
 import ../share/pricing { Usd }
+import ../share/spelling
 import ./access
 import ./account
 import ./bids { Bid }
@@ -124,7 +124,7 @@ export mutation update(
 }
 
 fn identity(details: ProjectDetails) -> (Text, Text) {
-  (unicode.name_key(details.name), unicode.name_key(details.location))
+  (spelling.key(details.name), spelling.key(details.location))
 }
 
 // A project that's over doesn't count, since the same building may come up for bids again.

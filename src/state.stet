@@ -16,6 +16,8 @@ import ./sale_rules
 pub type UserName = Text
   where not it.is_blank() and it.char_count() <= 100, "Enter a name of up to 100 characters."
 
+// This only allows for case and outer spaces. contractors.stet refuses more, by `spelling.key`, but
+// rows that are already saved may share one of those keys.
 pub data ContractorIndexes { name: store.Index<Text> }
 
 pub ContractorIndexes is store.Indexes<Text, Contractor> {

@@ -1,6 +1,6 @@
 import calls { Edit }
 import tasks
-import test_tabs { css }
+import test_tabs { BrowserTab, css }
 import server/scenarios { TestClient, becomes_true, kill, start, wait }
 import ./account { joined }
 import ./main { play }
@@ -217,6 +217,32 @@ test "an order that's being typed for one winner can't be saved for the next"
     expect tab.is_visible("Order from Acme") and tab.is_disabled("Save order")
     expect tab.has_text(css("dialog"), "no longer waiting for an order")
   })
+}
+
+test "a dialog for reopening the bidding can't cancel an order that has come since"
+    with scenarios, test_tabs {
+  play(() => {
+    (ann, (mia, _)) = (joined("ann"), invited("mia", :manager))
+    tower = add_tower(ann)
+    award(ann, tower.id, tower.acme)
+    tab = mia.open_tab("/projects/{tower.id}")
+    tab.click("Reopen the bidding")
+    tab.type("Why", "I heard that Birch won.")
+    take_order(ann, tower.id, 5000)
+    keep_pressing(tab, "Take it back")
+    expect ann.send(Server.projects.one(tower.id)).stage is :ordered
+    expect tab.texts(css("dialog h2")) == ["Reopen the bidding"]
+    expect tab.has_text(css("dialog"), "Someone has made another decision")
+  })
+}
+
+// The page stops the first press after a colleague's change, and asks for another.
+fn keep_pressing(tab: BrowserTab, button: Str) {
+  wait(2s)
+  for _ in 0..2 {
+    if tab.is_visible(button) and not tab.is_disabled(button) { tab.click(button) }
+    wait(2s)
+  }
 }
 
 test "of three colleagues at once, one names the winner and one records the order" with scenarios {

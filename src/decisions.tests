@@ -7,7 +7,7 @@ import ./main { play }
 import ./people { invited }
 import ./projects { march }
 import ./quotes { add_quote, add_tower, dampers_at, seen_now, statuses }
-import ./sale { order_for, OrderAmount }
+import ./sale { order_for, OrderAmount, Outcome }
 
 pub fn award(client: TestClient, project_id: Str, contractor_id: Str) {
   client.send(Server.decisions.name_winner(seen_now(client, project_id), contractor_id, march(1)))
@@ -233,6 +233,68 @@ test "a dialog for reopening the bidding can't cancel an order that has come sin
     expect ann.send(Server.projects.one(tower.id)).stage is :ordered
     expect tab.texts(css("dialog h2")) == ["Reopen the bidding"]
     expect tab.has_text(css("dialog"), "Someone has made another decision")
+  })
+}
+
+// Goes back to the bidding, and from there to `outcome`.
+fn bring_to(manager: TestClient, project_id: Str, outcome: Outcome) {
+  while manager.send(Server.projects.one(project_id)).stage is not :bidding {
+    undo(manager, project_id)
+  }
+
+  if outcome.winner() is some(winner) { award(manager, project_id, winner) }
+  if outcome.order() is some(order) { take_order(manager, project_id, order.amount) }
+  if outcome is :lost(_, _) { write_off(manager, project_id) }
+}
+
+// Each row is the button that opens a dialog, a field that it needs, and the button that saves it.
+fn dialogs_at(outcome: Outcome) -> List<(Text, Text?, Text)> {
+  match outcome {
+    :bidding => [
+      ("Mark Acme as the winner", none, "Name the winner"),
+      ("No order is coming", none, "Close the project"),
+    ]
+    :awarded(_) => [
+      ("Record the order", "PO number", "Save order"),
+      ("No order is coming", none, "Close the project"),
+      ("Reopen the bidding", "Why", "Take it back"),
+    ]
+    :ordered(_, _) => [("Cancel the order", "Why", "Take it back")]
+    :lost(_, _) => [("Reopen the project", "Why", "Take it back")]
+  }
+}
+
+test "no dialog decides anything about an outcome that it wasn't opened for"
+    with scenarios, test_tabs {
+  set_time_limit(5m)
+  play(() => {
+    (ann, (mia, _)) = (invited("ann", :manager).0, invited("mia", :manager))
+    tower = add_tower(ann)
+    outcomes: List<Outcome> = [
+      :bidding,
+      :awarded(tower.acme),
+      :awarded(tower.birch),
+      :ordered(tower.acme, order_for(5000)),
+      :ordered(tower.acme, order_for(4000)),
+      :lost(none, :canceled),
+      :lost(tower.acme, :canceled),
+    ]
+    shown = outcomes[each(0..7)]
+    bring_to(ann, tower.id, shown)
+    (opener, field, saver) = each(dialogs_at(shown))
+    tab = mia.open_tab("/projects/{tower.id}")
+    tab.click(opener)
+    if field is some(label) { tab.type(label, "A-1") }
+    for latest in outcomes.filter(it => it != shown) {
+      bring_to(ann, tower.id, latest)
+      keep_pressing(tab, saver)
+      expect ann.send(Server.projects.one(tower.id)).outcome == latest
+    }
+
+    // It does still work for the one that it was opened for.
+    bring_to(ann, tower.id, shown)
+    keep_pressing(tab, saver)
+    expect ann.send(Server.projects.one(tower.id)).outcome != shown
   })
 }
 

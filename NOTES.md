@@ -38,6 +38,7 @@ The book:
 - The price check covers a project until it's ordered or closed.
 - An order may be for more or less than the quote. It takes the project out of the forecast range.
 - A manager takes back one decision at a time, the latest first.
+- A dialog for a decision can't be saved while the project has a different outcome from the one that it was opened for.
 - Whoever adds a project chases it, and the first call is due on bid day, even if that day is moved. Anyone can reschedule a call or hand it over.
 - A call that someone schedules is for today or up to a year ahead, and an order isn't dated in the future. The server accepts a date that's today in any time zone.
 - Two contractors can't have the same name. A project can't be given the name and address of another that's still under way. Nor can one that was ordered or closed be brought back while there's such another.

@@ -88,7 +88,7 @@ pub view OrderDialog(seen: Seen<Standing>, winner: Bid, on.close) {
   </FormDialog>
 }
 
-pub view LossDialog(seen: Seen<Standing>, has_winner: Bool, on.close) {
+pub view LossDialog(seen: Seen<Standing>, has_winner: Bool, is_overtaken: Bool, on.close) {
   <FormDialog title="Close with no order" on.close={on.close()}>
     <form
       on.submit={
@@ -106,12 +106,13 @@ pub view LossDialog(seen: Seen<Standing>, has_winner: Bool, on.close) {
         </select>
       </label>
       <div><label>"Anything to add" <textarea name="note"></textarea></label></div>
-      <FormButtons submit="Close the project" on.cancel={on.close()}/>
+      if is_overtaken { <Overtaken/> }
+      <FormButtons submit="Close the project" is_disabled={is_overtaken} on.cancel={on.close()}/>
     </form>
   </FormDialog>
 }
 
-pub view TakeBackDialog(seen: Seen<Standing>, title: Str, on.close) {
+pub view TakeBackDialog(seen: Seen<Standing>, title: Str, is_overtaken: Bool, on.close) {
   <FormDialog title={title} on.close={on.close()}>
     <form
       on.submit={
@@ -121,7 +122,14 @@ pub view TakeBackDialog(seen: Seen<Standing>, title: Str, on.close) {
     >
       <p class="muted">"This takes back the latest decision. Both stay in the history."</p>
       <div><label>"Why" <textarea name="why" required autofocus></textarea></label></div>
-      <FormButtons submit="Take it back" on.cancel={on.close()}/>
+      if is_overtaken { <Overtaken/> }
+      <FormButtons submit="Take it back" is_disabled={is_overtaken} on.cancel={on.close()}/>
     </form>
   </FormDialog>
+}
+
+view Overtaken() {
+  <p class="alert warning">
+    "Someone has made another decision since you opened this. The history says what happened."
+  </p>
 }

@@ -3,13 +3,14 @@ import calls
 import locale
 import ../../src/bids { Bid }
 import ../../src/projects { ShownProject }
-import ../../src/sale { Stage }
+import ../../src/sale { Outcome }
 import ./decision_forms { LossDialog, OrderDialog, TakeBackDialog }
 import ./labels { dollar_range, dollars, reason_label }
 import ./move_dialog { MoveDialog }
 
-// An order's dialog stays with the contractor that it was opened for, even if the winner changes.
-type Question = order(contractor_id: Text) | loss | merge | take_back
+// A dialog stays with the contractor or the outcome that it was opened for. `deciding_on` only stops
+// one press after a colleague's decision, and the next would be about something else.
+type Question = order(contractor_id: Text) | loss(Outcome) | merge | take_back(Outcome)
 
 pub view OutcomePanel(shown: ShownProject, is_manager: Bool) {
   live decision = calls.deciding_on(shown.standing)
@@ -22,13 +23,13 @@ pub view OutcomePanel(shown: ShownProject, is_manager: Bool) {
     </div>
     <div class="row">
       if is_manager and shown.stage is not :bidding {
-        <button on.click={@asking = :take_back}>{take_back_label(shown.stage)}</button>
+        <button on.click={@asking = :take_back(shown.outcome)}>{take_back_label(shown.outcome)}</button>
       }
       if shown.stage is :bidding {
         <button on.click={@asking = :merge}>"It's a duplicate"</button>
       }
       if shown.stage is :bidding | :awarded {
-        <button on.click={@asking = :loss}>"No order is coming"</button>
+        <button on.click={@asking = :loss(shown.outcome)}>"No order is coming"</button>
       }
       if shown.stage is :awarded and @winner is some(bid) {
         <button class="primary" on.click={@asking = :order(bid.contractor_id)}>
@@ -43,14 +44,16 @@ pub view OutcomePanel(shown: ShownProject, is_manager: Bool) {
         <OrderDialog seen={@decision.seen} winner={bid} on.close={@asking = none}/>
       }
     }
-    some(:loss) => <LossDialog
+    some(:loss(outcome)) => <LossDialog
       seen={@decision.seen}
-      has_winner={@winner is not none}
+      has_winner={outcome is :awarded(_)}
+      is_overtaken={outcome != shown.outcome}
       on.close={@asking = none}
     />
-    some(:take_back) => <TakeBackDialog
+    some(:take_back(outcome)) => <TakeBackDialog
       seen={@decision.seen}
-      title={take_back_label(shown.stage)}
+      title={take_back_label(outcome)}
+      is_overtaken={outcome != shown.outcome}
       on.close={@asking = none}
     />
     some(:merge) => <MoveDialog seen={@decision.seen} on.close={@asking = none}/>
@@ -58,10 +61,12 @@ pub view OutcomePanel(shown: ShownProject, is_manager: Bool) {
   }
 }
 
-table take_back_label(stage: Stage) -> Str {
-  :bidding or :awarded => "Reopen the bidding"
-  :ordered             => "Cancel the order"
-  :lost                => "Reopen the project"
+fn take_back_label(outcome: Outcome) -> Str {
+  match outcome {
+    :bidding | :awarded(_) => "Reopen the bidding"
+    :ordered(_, _) => "Cancel the order"
+    :lost(_, _) => "Reopen the project"
+  }
 }
 
 view Summary(shown: ShownProject, winner_name: Str) {

@@ -1,5 +1,8 @@
 #!/usr/bin/env python3
-"""Fills the built server with a large book, checks the forecast, and prints each query's time."""
+"""Fills the built server with a large book, checks the forecast, and prints each query's time.
+
+It then makes the book larger than the memory that one request may use.
+"""
 import http.client
 import json
 import os
@@ -9,6 +12,7 @@ import uuid
 from concurrent.futures import ThreadPoolExecutor
 
 PROJECTS = int(os.environ.get("PROJECTS", "200"))
+HEAVY_PROJECTS = 2200
 ADMIN = {"email": "admin@example.com", "password": "a-long-password"}
 
 
@@ -20,7 +24,8 @@ def post(name, arguments, cookie=""):
         "Idempotency-Key": str(uuid.uuid4()),
         "Cookie": cookie,
     }
-    connection.request("POST", f"/_calls/{name}", json.dumps(arguments), headers)
+    sent = json.dumps(arguments, ensure_ascii=False).encode()
+    connection.request("POST", f"/_calls/{name}", sent, headers)
     reply = connection.getresponse()
     body = reply.read()
     connection.close()
@@ -73,11 +78,37 @@ def check_large_book(cookie):
         print(f"{export}: {1000 * (time.monotonic() - start):.0f} ms")
 
 
+# Each of these quotes is as large as is allowed, about 130 KB, and a request may use 256 MB.
+def check_heavy_book(cookie):
+    def call(export, **arguments):
+        return post(export, arguments, cookie)[0]
+
+    def add_project(name):
+        return call("projects/add", details={"name": name, "bid_date": "2027-03-01"})
+
+    def add_quote(project):
+        call("quotes/add", project_id=project, contractor_id=bidder, offer={"lines": lines})
+
+    line = {"description": "🔥" * 120, "quantity": 1, "unit_price": 1}
+    lines = [{**line, "id": i, "part": "🔥" * 37 + str(i)} for i in range(200)]
+    bidder = call("contractors/add", details={"name": "Heavy bidder"})
+    low = call("forecast/whole_book")["range"]["low"]
+    with ThreadPoolExecutor(4) as pool:
+        projects = list(pool.map(add_project, [f"Heavy job {i}" for i in range(HEAVY_PROJECTS)]))
+        list(pool.map(add_quote, projects))
+
+    assert call("forecast/whole_book")["range"]["low"] == low + 200 * HEAVY_PROJECTS
+    assert len(call("follow_ups/list")) == PROJECTS + HEAVY_PROJECTS
+    add_project("One more")
+
+
 settings = {**os.environ, "ADMIN_EMAIL": ADMIN["email"], "ADMIN_PASSWORD": ADMIN["password"]}
 with open("server.log", "w") as log:
     server = subprocess.Popen([os.environ["PROGRAM"]], env=settings, stdout=log, stderr=log)
     try:
-        check_large_book(sign_in())
+        cookie = sign_in()
+        check_large_book(cookie)
+        check_heavy_book(cookie)
     finally:
         server.terminate()
         server.wait()

@@ -6,10 +6,12 @@ It then makes the book larger than the memory that one request may use.
 import http.client
 import json
 import os
+import re
 import subprocess
 import time
 import uuid
 from concurrent.futures import ThreadPoolExecutor
+from pathlib import Path
 
 PROJECTS = int(os.environ.get("PROJECTS", "200"))
 HEAVY_PROJECTS = 2200
@@ -65,18 +67,6 @@ def check_large_book(cookie):
     assert call("forecast/whole_book")["range"] == {"low": parts, "high": 5 * parts}
     assert len(call("follow_ups/list")) == PROJECTS
 
-    for export, arguments in [
-        ("projects/list", {}),
-        ("follow_ups/list", {}),
-        ("follow_ups/count_due", {"day": "2027-03-01"}),
-        ("forecast/whole_book", {}),
-        ("price_check/list", {}),
-        ("parts/suggest", {"typed": "P-1"}),
-    ]:
-        start = time.monotonic()
-        call(export, **arguments)
-        print(f"{export}: {1000 * (time.monotonic() - start):.0f} ms")
-
 
 # Each of these quotes is as large as is allowed, about 130 KB, and a request may use 256 MB.
 def check_heavy_book(cookie):
@@ -99,7 +89,26 @@ def check_heavy_book(cookie):
 
     assert call("forecast/whole_book")["range"]["low"] == low + 200 * HEAVY_PROJECTS
     assert len(call("follow_ups/list")) == PROJECTS + HEAVY_PROJECTS
-    add_project("One more")
+
+    # These are the mutations that look through the book, for another entry of the same building.
+    project = add_project("One more")
+    was = call("projects/one", id=project)["details"]
+    call("projects/update", id=project, change={"was": was, "now": {**was, "name": "The last"}})
+    standing = {"project_id": project, "revision": 0}
+    call("decisions/record_loss", seen=standing, reason="canceled", note="")
+    call("decisions/take_back", seen={**standing, "revision": 1}, why="A slip")
+
+
+# It finds the queries in the source, so one that's added later is tried too.
+def time_every_query(cookie):
+    project = post("projects/list", {}, cookie)[0][0]["id"]
+    samples = {"id": project, "day": "2027-03-01", "typed": "P-1", "name": "Job", "location": ""}
+    for path in sorted(Path(__file__).parent.parent.glob("src/*.stet")):
+        for query, parameters in re.findall(r"export query (\w+)\((.*?)\)", path.read_text(), re.S):
+            names = set(re.findall(r"(\w+):", parameters)) - {"user", "_user", "staff", "db"}
+            start = time.monotonic()
+            post(f"{path.stem}/{query}", {name: samples[name] for name in names}, cookie)
+            print(f"{path.stem}/{query}: {1000 * (time.monotonic() - start):.0f} ms")
 
 
 settings = {**os.environ, "ADMIN_EMAIL": ADMIN["email"], "ADMIN_PASSWORD": ADMIN["password"]}
@@ -108,7 +117,9 @@ with open("server.log", "w") as log:
     try:
         cookie = sign_in()
         check_large_book(cookie)
+        time_every_query(cookie)
         check_heavy_book(cookie)
+        time_every_query(cookie)
     finally:
         server.terminate()
         server.wait()

@@ -53,7 +53,7 @@ Everything else, which includes:
 - That each rule refuses a bad change (src/state.tests).
 - That the server agrees with a plain model of the spec (src/book.tests). In its stories an estimator and a manager quote, call, decide, move and merge across three projects, from fresh screens and old ones.
 
-The lists and reports read the whole book each time. With 3,000 open projects of five quotes each, the slowest took the server half a second.
+The lists and reports read the whole book each time, one project at a time, and test/large_book.py tries every query on a book of about 300 MB. With 3,000 open projects of five ten-part quotes each, the slowest took the server a fifth of a second. A reply isn't paged, and has to fit in a request's 256 MB. The largest that was tried is a price check with 120,000 unequal parts.
 
 ## Finding your way
 Start with src/sale.stet, which is the heart of it, and then src/state.stet and src/access.stet. A singular file such as quote.stet has saved types, and a plural one such as quotes.stet has what the page calls. The page starts in site/src/app.stet, and share/ has what both sides use. To look at the screens with realistic data, call `sample_book.load()` in `stet eval src/main.stet`.

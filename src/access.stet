@@ -4,7 +4,6 @@
 import calls
 import server/backend { Tx, User }
 import server/private_rows { Private }
-import ./book
 import ./contractor { Contractor }
 import ./project { HistoryEntry, Project }
 import ./roles { Role }
@@ -42,21 +41,18 @@ pub fn project(db: State, user: User, id: Str) -> Project {
   find_project(db, user, id) else fail calls.not_found("That project isn't in the book.")
 }
 
-// Every project by its id, with the oldest first.
-pub fn projects(db: State, user: User) -> Map<Text, Project> {
-  claim every id: Text { identical(result.get(id), book.project_of(db, id)) }
+// With the oldest first. The book outgrows a request's memory, so open one project at a time, and
+// keep only what's needed of it.
+pub fn project_ids(db: State, _user: User) -> Set<Text> {
+  claim every id: Text { result.has(id) == (db.projects.row(id) is not none) }
 
-  var found = Map<Text, Project>()
-  for row in db.projects.all() { found[row.key()] = unseal(user, row.value()) }
-  found
+  Set.of(db.projects.all().keys())
 }
 
-pub fn projects_for_report(db: State, user: User) -> Map<Text, Project> {
+pub fn check_may_see_reports(user: User) {
   if not is_manager(user) {
     fail calls.forbidden("Only a sales manager can see that report.")
   }
-
-  projects(db, user)
 }
 
 // A project's entries by their ids, with the oldest first.

@@ -21,7 +21,8 @@ pub data TrackRecord { quoted: Int = 0, won: Int = 0, ordered: Int = 0 }
 // Gives them by contractor id, and leaves out anyone who hasn't been quoted.
 export query track_records(user: User, db: State) -> Map<Text, TrackRecord> {
   var records = Map<Text, TrackRecord>()
-  for _, saved in access.projects(db, user) {
+  for project_id in access.project_ids(db, user) {
+    saved = access.project(db, user, project_id)
     outcome = saved.sale.outcome
     if outcome is :lost(_, :duplicate) { continue }
     for id, _ in saved.sale.quotes {

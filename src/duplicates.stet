@@ -23,7 +23,8 @@ export query lookalikes(
 ) -> List<ListedProject> {
   wanted = Site { name, location }
   var found = List<(Int, ListedProject)>()
-  for id, saved in access.projects(db, user) {
+  for id in access.project_ids(db, user) {
+    saved = access.project(db, user, id)
     score =
       likeness.score(wanted, Site { name: saved.details.name, location: saved.details.location })
     if score > 0 { found.push((score, projects.listed(db, user, id, saved))) }

@@ -74,7 +74,8 @@ export query list(user: User, db: State) -> List<FollowUp> {
   }
 
   var found = List<FollowUp>()
-  for id, saved in access.projects(db, user) {
+  for id in access.project_ids(db, user) {
+    saved = access.project(db, user, id)
     if follow_up(db, user, id, saved) is some(due) { found.push(due) }
   }
 
@@ -83,11 +84,10 @@ export query list(user: User, db: State) -> List<FollowUp> {
 
 // How many of the user's own calls are due by `day`.
 export query count_due(user: User, db: State, day: time.Date) -> Int {
-  access.projects(db, user).count(
-    (_, saved) => saved.chaser_id == user.id
-      and saved.next_call <= day
-      and has_someone_to_call(saved)
-  )
+  access.project_ids(db, user).count(id => {
+    saved = access.project(db, user, id)
+    saved.chaser_id == user.id and saved.next_call <= day and has_someone_to_call(saved)
+  })
 }
 
 fn has_someone_to_call(saved: Project) -> Bool {

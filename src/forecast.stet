@@ -5,10 +5,9 @@ import ../share/pricing { Usd }
 import ./access
 import ./book
 import ./forecast_rules {
-  high_of, is_breakdown_of, is_expected_in, is_month_of, is_total_of, low_of,
+  high_of, is_breakdown_of, is_expected_in, is_month_of, is_row_for, is_total_of, low_of,
 }
 import ./price_check
-import ./project { Project }
 import ./projects { ListedProject }
 import ./sale { Order }
 import ./state { State }
@@ -35,28 +34,6 @@ pub data Forecast {
 export query whole_book(user: User, db: State) -> Forecast {
   claim if succeeds { access.is_manager(user) }
 
-  // Each project in the book adds its own range to the total, and does so once.
-  claim if succeeds and access.projects(db, user) returns all {
-    is_total_of(result.range, all.values())
-  }
-
-  claim if succeeds and access.projects(db, user) returns all {
-    is_total_of(
-      Range { low: result.awarded, high: result.awarded },
-      open_among(all).values().filter(it => it.sale.outcome is :awarded(_)),
-    )
-  }
-
-  claim if succeeds and access.projects(db, user) returns all {
-    is_breakdown_of(result.months, open_among(all).values())
-  }
-
-  // The months neither lose any of the total nor count any of it twice.
-  claim if succeeds {
-    result.months.sum(it => it.range.low.units) == result.range.low.units
-      and result.months.sum(it => it.range.high.units) == result.range.high.units
-  }
-
   // Each project that may still bring an order has one row, and no other has any.
   claim if succeeds {
     every id: Text {
@@ -66,7 +43,26 @@ export query whole_book(user: User, db: State) -> Forecast {
   }
 
   claim if succeeds {
-    every row in result.projects { row.range == valuation.range_of(book.sale_of(db, row.id)) }
+    every row in result.projects {
+      book.project_of(db, row.id) is some(saved) and is_row_for(row, saved)
+    }
+  }
+
+  // Each row adds its range to the total, and does so once.
+  claim if succeeds { is_total_of(result.range, result.projects) }
+  claim if succeeds {
+    is_total_of(
+      Range { low: result.awarded, high: result.awarded },
+      result.projects.filter(row => row.stage is :awarded),
+    )
+  }
+
+  claim if succeeds { is_breakdown_of(result.months, result.projects) }
+
+  // The months neither lose any of the total nor count any of it twice.
+  claim if succeeds {
+    result.months.sum(it => it.range.low.units) == result.range.low.units
+      and result.months.sum(it => it.range.high.units) == result.range.high.units
   }
 
   // Each order is listed once, as it was recorded.
@@ -90,66 +86,66 @@ export query whole_book(user: User, db: State) -> Forecast {
     }
   }
 
-  all = access.projects_for_report(db, user)
-  open = open_among(all)
-  counted = open.values()
-  totals = counted.flat_map(it => valuation.open_totals(it.sale))
+  access.check_may_see_reports(user)
+  rows = open_rows(db, user)
+  var totals = List<Usd>(), unequal_ids = List<Text>()
+  for row in rows {
+    sale = access.project(db, user, row.id).sale
+    totals.append(valuation.open_totals(sale))
+    if not price_check.unequal_parts(db, user, sale).is_empty() { unequal_ids.push(row.id) }
+  }
+
   Forecast {
-    range: total_of(counted),
-    awarded: awarded_among(counted),
+    range: total_of(rows),
+    awarded: awarded_among(rows),
     quote_count: totals.size,
     quotes_added_up: totals.sum(),
-    projects: rows_for(db, user, open),
-    unequal_ids: open
-      .filter((_, saved) => not price_check.unequal_parts(db, user, saved.sale).is_empty())
-      .keys(),
-    months: by_month(counted),
-    orders: orders_in(db, user, all),
+    projects: rows,
+    unequal_ids,
+    months: by_month(rows),
+    orders: orders_in(db, user),
   }
 }
 
-fn open_among(all: Map<Text, Project>) -> Map<Text, Project> {
-  claim every id: Text {
-    result.has(id) == (all.get(id) is some(saved) and valuation.range_of(saved.sale) is not none)
-  }
-
-  claim every id, saved in result { identical(all.get(id), some(saved)) }
-  claim result.values().sum(low_of) == all.values().sum(low_of)
-  claim result.values().sum(high_of) == all.values().sum(high_of)
-
-  all.filter((_, saved) => valuation.range_of(saved.sale) is not none)
-}
-
-fn total_of(counted: [Project]) -> Range {
-  claim is_total_of(result, counted)
-
-  valuation.combined(counted.map(it => it.sale))
-}
-
-fn awarded_among(open: [Project]) -> Usd {
-  claim is_total_of(
-    Range { low: result, high: result },
-    open.filter(it => it.sale.outcome is :awarded(_)),
-  )
-
-  total_of(open.filter(it => it.sale.stage() is :awarded)).low
-}
-
-fn rows_for(db: State, user: User, open: Map<Text, Project>) -> List<ListedProject> {
+fn open_rows(db: State, user: User) -> List<ListedProject> {
   claim if succeeds {
-    every id: Text { result.count(row => row.id == id) == Int(open.has(id)) }
+    every id: Text {
+      result.count(row => row.id == id) == Int(valuation.range_of(book.sale_of(db, id)) is not none)
+    }
   }
 
   claim if succeeds {
     every row in result {
-      open.get(row.id) is some(saved) and row.range == valuation.range_of(saved.sale)
+      book.project_of(db, row.id) is some(saved) and is_row_for(row, saved)
     }
   }
 
-  open.map((id, saved) => projects.listed(db, user, id, saved))
+  var rows = List<ListedProject>()
+  for id in access.project_ids(db, user) {
+    row = projects.listed(db, user, id, access.project(db, user, id))
+    if row.range is not none { rows.push(row) }
+  }
+
+  rows
 }
 
-fn by_month(open: [Project]) -> List<Month> {
+fn total_of(counted: [ListedProject]) -> Range {
+  claim is_total_of(result, counted)
+
+  valuation.combined(counted.map(row => row.range))
+}
+
+fn awarded_among(open: [ListedProject]) -> Usd {
+  proved require every row in open {
+    if row.stage is :awarded { low_of(row) == high_of(row) }
+  }
+
+  claim is_total_of(Range { low: result, high: result }, open.filter(row => row.stage is :awarded))
+
+  total_of(open.filter(row => row.stage is :awarded)).low
+}
+
+fn by_month(open: [ListedProject]) -> List<Month> {
   claim is_breakdown_of(result, open)
   claim result.sum(it => it.range.low.units) == open.sum(low_of)
   claim result.sum(it => it.range.high.units) == open.sum(high_of)
@@ -167,7 +163,7 @@ fn by_month(open: [Project]) -> List<Month> {
     }
 
     prove month.start is none or month.start?.day == 1
-    prove identical(group.value, open.filter(saved => month_of(saved) == group.key))
+    prove identical(group.value, open.filter(it => month_of(it) == group.key))
     proof filter_same(open, it => is_expected_in(it, month), it => month_of(it) == group.key)
     months.push(month)
   }
@@ -177,24 +173,25 @@ fn by_month(open: [Project]) -> List<Month> {
   months.sorted_by(month => month.start.map(day => Int(day.day_number())) else Int.max_value())
 }
 
-fn month_of(saved: Project) -> time.Date? { saved.details.order_expected?.with_day(1) }
+fn month_of(row: ListedProject) -> time.Date? { row.order_expected?.with_day(1) }
 
-fn orders_in(db: State, user: User, all: Map<Text, Project>) -> List<BookedOrder> {
+fn orders_in(db: State, user: User) -> List<BookedOrder> {
   claim if succeeds {
     every id: Text {
       result.count(row => row.project_id == id)
-        == Int(all.get(id)?.sale.outcome is some(:ordered(_, _)))
+        == Int(book.sale_of(db, id).outcome.order() is not none)
     }
   }
 
   claim if succeeds {
     every row in result {
-      all.get(row.project_id) is some(saved) and saved.sale.outcome.order() == row.order
+      row.order == book.sale_of(db, row.project_id).outcome.order()
     }
   }
 
   var orders = List<BookedOrder>()
-  for project_id, saved in all {
+  for project_id in access.project_ids(db, user) {
+    saved = access.project(db, user, project_id)
     :ordered(winner, order) = saved.sale.outcome else continue
     contractor = access.contractor_name(db, user, winner)
     orders.push(BookedOrder { project_id, project: saved.details.name, contractor, order })

@@ -2,20 +2,28 @@
 // its code, so that a slip there can't change them too.
 import ./forecast { Month }
 import ./project { Project }
+import ./projects { ListedProject }
 import ./valuation { Range }
 
-// The ends of one project's range, in cents.
-pub spec fn low_of(saved: Project) -> Int { (valuation.range_of(saved.sale)?.low else 0).units }
-pub spec fn high_of(saved: Project) -> Int { (valuation.range_of(saved.sale)?.high else 0).units }
+// Whether a row has the facts about its project that the figures are worked out from.
+pub spec fn is_row_for(row: ListedProject, saved: Project) -> Bool {
+  row.range == valuation.range_of(saved.sale)
+    and row.order_expected == saved.details.order_expected
+    and (row.stage is :awarded) == (saved.sale.outcome is :awarded(_))
+}
 
-pub spec fn is_total_of(total: Range, counted: [Project]) -> Bool {
+// The ends of one project's range, in cents.
+pub spec fn low_of(row: ListedProject) -> Int { (row.range?.low else 0).units }
+pub spec fn high_of(row: ListedProject) -> Int { (row.range?.high else 0).units }
+
+pub spec fn is_total_of(total: Range, counted: [ListedProject]) -> Bool {
   total.low.units == counted.sum(low_of) and total.high.units == counted.sum(high_of)
 }
 
 // Whether each project falls in just one of the months, and each month adds up just its own.
-pub spec fn is_breakdown_of(months: [Month], counted: [Project]) -> Bool {
-  (every saved in counted {
-    any month in months { is_expected_in(saved, month) }
+pub spec fn is_breakdown_of(months: [Month], counted: [ListedProject]) -> Bool {
+  (every row in counted {
+    any month in months { is_expected_in(row, month) }
   })
     and (every i, a in months {
       every j, b in months { i == j or a.start != b.start }
@@ -23,21 +31,21 @@ pub spec fn is_breakdown_of(months: [Month], counted: [Project]) -> Bool {
     and (every month in months { is_month_of(month, counted) })
 }
 
-pub spec fn is_month_of(month: Month, counted: [Project]) -> Bool {
-  own = counted.filter(saved => is_expected_in(saved, month))
+pub spec fn is_month_of(month: Month, counted: [ListedProject]) -> Bool {
+  own = counted.filter(row => is_expected_in(row, month))
   month.project_count == own.size
     and is_total_of(month.range, own)
     and (month.start is none or month.start?.day == 1)
 }
 
-pub spec fn is_expected_in(saved: Project, month: Month) -> Bool {
-  match (saved.details.order_expected, month.start) {
+pub spec fn is_expected_in(row: ListedProject, month: Month) -> Bool {
+  match (row.order_expected, month.start) {
     (some(day), some(start)) => day.year == start.year and day.month == start.month
     (day, start) => day is none and start is none
   }
 }
 
-pub proof fn months_add_up(months: [Month], counted: [Project]) {
+pub proof fn months_add_up(months: [Month], counted: [ListedProject]) {
   require is_breakdown_of(months, counted)
   claim months.sum(it => it.range.low.units) == counted.sum(low_of)
   claim months.sum(it => it.range.high.units) == counted.sum(high_of)
@@ -56,9 +64,13 @@ pub proof fn months_add_up(months: [Month], counted: [Project]) {
   filter_sum(counted, it => is_expected_in(it, last), high_of)
 }
 
-proof fn filter_twice(all: [Project], wide: fn(Project) -> Bool, narrow: fn(Project) -> Bool) {
-  require every saved in all {
-    if narrow(saved) { wide(saved) }
+proof fn filter_twice(
+  all: [ListedProject],
+  wide: fn(ListedProject) -> Bool,
+  narrow: fn(ListedProject) -> Bool,
+) {
+  require every row in all {
+    if narrow(row) { wide(row) }
   }
 
   claim identical(all.filter(wide).filter(narrow), all.filter(narrow))

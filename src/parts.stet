@@ -12,7 +12,8 @@ const max_suggestions = 8
 export query suggest(user: User, db: State, typed: Text) -> List<Line> {
   if typed.is_blank() { return [] }
   var latest = Map<Text, (Moment, Line)>()
-  for _, saved in access.projects(db, user) {
+  for id in access.project_ids(db, user) {
+    saved = access.project(db, user, id)
     for _, quote in saved.sale.quotes {
       for line in quote.offer.lines {
         key = pricing.part_key(line.part)

@@ -1,13 +1,20 @@
 // The sales manager's list of unequal prices.
+import time
 import server/backend { User }
 import ../share/comparison { PartPrices }
 import ./access
 import ./book
-import ./project { Project }
+import ./project { Project, ProjectDetails }
 import ./sale { Sale, Stage }
 import ./state { State }
 
-pub data UnequalProject { key id: Text, name: Text, stage: Stage, parts: List<PartPrices> }
+pub data UnequalProject {
+  key id: Text,
+  name: Text,
+  bid_date: time.Date,
+  stage: Stage,
+  parts: List<PartPrices>,
+}
 
 // Leaves out the projects that are over. Those still out to bid come first, soonest first, since
 // their prices can still be put right.
@@ -21,13 +28,14 @@ export query list(user: User, db: State) -> List<UnequalProject> {
     }
   }
 
-  all = access.projects_for_report(db, user)
+  access.check_may_see_reports(user)
   var found = List<UnequalProject>()
-  for id, saved in all {
+  for id in access.project_ids(db, user) {
+    saved = access.project(db, user, id)
     if flagged(db, user, id, saved) is some(row) { found.push(row) }
   }
 
-  found.sorted_by(row => (Int(row.stage), all[row.id].details.bid_date))
+  found.sorted_by(row => (Int(row.stage), row.bid_date))
 }
 
 fn flagged(db: State, user: User, id: Str, saved: Project) -> UnequalProject? {
@@ -37,7 +45,8 @@ fn flagged(db: State, user: User, id: Str, saved: Project) -> UnequalProject? {
   if saved.sale.is_over() { return none }
   parts = unequal_parts(db, user, saved.sale)
   if parts.is_empty() { return none }
-  UnequalProject { id, name: saved.details.name, stage: saved.sale.stage(), parts }
+  ProjectDetails { name, bid_date, .. } = saved.details
+  UnequalProject { id, name, bid_date, stage: saved.sale.stage(), parts }
 }
 
 spec fn is_flagged(compared: Sale) -> Bool {

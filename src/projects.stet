@@ -9,6 +9,7 @@ import ./account
 import ./bids { Bid }
 import ./book
 import ./follow_ups { FollowUp }
+import ./forecast_rules
 import ./project { Event, Project, ProjectDetails, Standing }
 import ./sale { Outcome, Stage }
 import ./state { State }
@@ -19,6 +20,7 @@ pub data ListedProject {
   name: Text,
   location: Text,
   bid_date: time.Date,
+  order_expected: time.Date?,
   stage: Stage,
   bidder_count: Int,
   winner: Text?,
@@ -43,19 +45,18 @@ pub data ShownProject {
 pub data ShownEntry { key id: Text, who: Text, at: Moment, event: Event }
 
 export query list(user: User, db: State) -> List<ListedProject> {
-  access.projects(db, user).map((id, saved) => listed(db, user, id, saved))
+  access.project_ids(db, user).map(id => listed(db, user, id, access.project(db, user, id)))
 }
 
 pub fn listed(db: State, user: User, id: Str, saved: Project) -> ListedProject {
-  claim if succeeds {
-    result.id == id and result.range == valuation.range_of(saved.sale)
-  }
+  claim if succeeds { result.id == id and forecast_rules.is_row_for(result, saved) }
 
   ListedProject {
     id,
     name: saved.details.name,
     location: saved.details.location,
     bid_date: saved.details.bid_date,
+    order_expected: saved.details.order_expected,
     stage: saved.sale.stage(),
     bidder_count: saved.sale.quotes.count((_, quote) => not quote.is_withdrawn),
     winner: saved.sale.outcome.winner().map(winner => access.contractor_name(db, user, winner)),
@@ -130,8 +131,10 @@ fn identity(details: ProjectDetails) -> (Text, Text) {
 // A project that's over doesn't count, since the same building may come up for bids again.
 pub fn is_under_way(db: State, user: User, details: ProjectDetails) -> Bool {
   wanted = identity(details)
-  access.projects(db, user)
-    .any((_, other) => not other.sale.is_over() and identity(other.details) == wanted)
+  access.project_ids(db, user).any(id => {
+    other = access.project(db, user, id)
+    not other.sale.is_over() and identity(other.details) == wanted
+  })
 }
 
 fn check_is_new(db: State, user: User, details: ProjectDetails) {

@@ -44,13 +44,13 @@ pub fn range_of(sale: Sale) -> Range? {
 }
 
 // What several projects may be worth together.
-pub fn combined(sales: [Sale]) -> Range {
-  claim result.low == sales.sum(sale => range_of(sale)?.low else 0)
-  claim result.high == sales.sum(sale => range_of(sale)?.high else 0)
+pub fn combined(ranges: [Range?]) -> Range {
+  claim result.low == ranges.sum(range => range?.low else 0)
+  claim result.high == ranges.sum(range => range?.high else 0)
 
   var sum = Range { low: 0, high: 0 }
-  for sale in sales {
-    range = range_of(sale) else continue
+  for found in ranges {
+    range = found else continue
     sum.low += range.low
     sum.high += range.high
   }

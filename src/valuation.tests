@@ -8,6 +8,6 @@ test "a range leaves out withdrawn quotes, and narrows to the winner's" {
 test "a project with no open quote adds nothing" {
   idle = each(Sale {}, sale_at(:ordered("acme", order_for(200))), sale_at(:lost(none, :canceled)))
   expect range_of(idle) is none
-  expect combined([sale_at(:bidding), idle, sale_at(:awarded("birch"))])
+  expect combined([sale_at(:bidding), idle, sale_at(:awarded("birch"))].map(range_of))
     == Range { low: 200, high: 300 }
 }

@@ -8,8 +8,8 @@ import ./decision_forms { LossDialog, OrderDialog, TakeBackDialog }
 import ./labels { dollar_range, dollars, reason_label }
 import ./move_dialog { MoveDialog }
 
-// A dialog stays with the contractor or the outcome that it was opened for. `deciding_on` only stops
-// one press after a colleague's decision, and the next would be about something else.
+// A dialog stays with the contractor or the outcome that it was opened for. `deciding_on` only
+// stops one press after a colleague's decision, and the next would be about something else.
 type Question = order(contractor_id: Text) | loss(Outcome) | merge | take_back(Outcome)
 
 pub view OutcomePanel(shown: ShownProject, is_manager: Bool) {
@@ -23,7 +23,9 @@ pub view OutcomePanel(shown: ShownProject, is_manager: Bool) {
     </div>
     <div class="row">
       if is_manager and shown.stage is not :bidding {
-        <button on.click={@asking = :take_back(shown.outcome)}>{take_back_label(shown.outcome)}</button>
+        <button on.click={@asking = :take_back(shown.outcome)}>
+          {take_back_label(shown.outcome)}
+        </button>
       }
       if shown.stage is :bidding {
         <button on.click={@asking = :merge}>"It's a duplicate"</button>

@@ -1,9 +1,15 @@
+import sim
 import test_tabs { css }
+import server/private_rows { Private }
 import server/scenarios
 import ./account { joined }
 import ./main { play }
+import ./project { Project, ProjectDetails }
 import ./projects { add_project }
+import ./quote { Offer, Quote }
 import ./quotes { add_tower }
+import ./sale { order_for, quote_for }
+import ./state { sales_team }
 
 test "a part is suggested once, at the price that it was last quoted" with scenarios, test_tabs {
   play(() => {
@@ -15,4 +21,22 @@ test "a part is suggested once, at the price that it was last quoted" with scena
     expect tab.value("Part 1") == "FD-150" and tab.value("Unit price 1") == "45.00"
     expect ann.send(Server.parts.suggest("louver")).is_empty()
   })
+}
+
+test "a long search costs no more for there being many parts" {
+  day = order_for(1).date
+  var saved = Project {
+    details: ProjectDetails { name: "Tower", bid_date: day },
+    chaser_id: "ann",
+    next_call: day,
+  }
+
+  lines = List.filled_by(200, id => Line { id, part: "P-{id}", quantity: 1, unit_price: 1 })
+  saved.sale.add_quote("acme", Quote { ..quote_for(1), offer: Offer { lines } })
+  var db = State {}
+  db.projects.insert("tower", Private(sales_team, saved))
+
+  (user, typed) = (backend.fake_user("ann"), "é".repeat(100_000))
+  expect sim.bytes_allocated(() => { _ = suggest(user, db, typed) }) < 10 * typed.size
+  expect suggest(user, db, " p-199 ").map(line => line.id) == [199]
 }

@@ -23,8 +23,9 @@ export query suggest(user: User, db: State, typed: Text) -> List<Line> {
     }
   }
 
+  wanted = text_search.fold(typed.trim())
   matching = latest
     .map((_, (_, line)) => line)
-    .filter(line => text_search.contains("{line.part} {line.description}", typed.trim()))
+    .filter(line => text_search.fold("{line.part} {line.description}").contains(wanted))
   matching.sorted_by(line => pricing.part_key(line.part)).first_items(max_suggestions).list()
 }

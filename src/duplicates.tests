@@ -96,6 +96,27 @@ test "merging a duplicate has the building counted and chased once" with scenari
   })
 }
 
+test "closing a duplicate moves no quotes, nor does reopening one, and each says so"
+    with scenarios, test_tabs {
+  play(() => {
+    (mia, _) = invited("mia", :manager)
+    (tower, spire) = (add_tower(mia), add_project(mia, "Spire"))
+    _ = add_quote(mia, spire, "Delta", dampers_at(60))
+    tab = mia.open_tab("/projects/{spire}")
+    tab.click("No order is coming")
+    expect tab.has_text(css("dialog"), "merge it instead, so that its bidders are kept")
+    tab.click("Cancel")
+
+    mia.send(Server.duplicates.merge(seen_now(mia, spire), tower.id))
+    tab.reload()
+    tab.click("Reopen the project")
+    expect tab.has_text(css("dialog"), "Any quotes that a merge moved stay on the other project")
+    tab.type("Why", "It's another building.")
+    tab.click("Take it back")
+    expect tab.is_visible("No contractor has been quoted on this project.")
+  })
+}
+
 test "a merge doesn't drop a contractor who has only withdrawn from the project that stays"
     with scenarios {
   play(() => {

@@ -96,7 +96,12 @@ pub view LossDialog(seen: Seen<Standing>, has_winner: Bool, is_overtaken: Bool, 
         on.close()
       }
     >
-      <p class="muted">"The project leaves the forecast and the follow-up list."</p>
+      <p class="muted">
+        "The project leaves the forecast and the follow-up list."
+        if not has_winner {
+          " If it's a duplicate of one that's out to bid, merge it instead, so that its bidders are kept."
+        }
+      </p>
       <label>
         "What happened"
         <select name="reason">
@@ -112,7 +117,7 @@ pub view LossDialog(seen: Seen<Standing>, has_winner: Bool, is_overtaken: Bool, 
   </FormDialog>
 }
 
-pub view TakeBackDialog(seen: Seen<Standing>, title: Str, is_overtaken: Bool, on.close) {
+pub view TakeBackDialog(seen: Seen<Standing>, title: Str, is_duplicate: Bool, is_overtaken: Bool, on.close) {
   <FormDialog title={title} on.close={on.close()}>
     <form
       on.submit={
@@ -121,6 +126,9 @@ pub view TakeBackDialog(seen: Seen<Standing>, title: Str, is_overtaken: Bool, on
       }
     >
       <p class="muted">"This takes back the latest decision. Both stay in the history."</p>
+      if is_duplicate {
+        <p>"Any quotes that a merge moved stay on the other project, until you move them back."</p>
+      }
       <div><label>"Why" <textarea name="why" required autofocus></textarea></label></div>
       if is_overtaken { <Overtaken/> }
       <FormButtons submit="Take it back" is_disabled={is_overtaken} on.cancel={on.close()}/>

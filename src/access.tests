@@ -1,13 +1,14 @@
 import server/access_test { Customer }
-import server/scenarios { TestClient, anonymous }
+import server/scenarios { TestClient, anonymous, checkpoint }
 import server/two_worlds
-import ./account { joined, signed_in }
+import ./account { joined, mailed_code, signed_in }
 import ./contractors { contractor_id }
 import ./decisions { award, take_order, undo }
 import ./main { play }
 import ./people { invited }
 import ./projects { add_project }
 import ./quotes { add_quote, dampers_at, offer_of }
+import ./reset
 
 // Everyone shares one book, so this is about roles. It fails if an estimator can use what's only
 // for managers, or if someone who has signed out or been disabled can use anything. It finds each
@@ -35,14 +36,19 @@ test "only a manager can tell what a colleague's email address is" with scenario
 test "nothing that a visitor can call tells them a price" with scenarios {
   set_time_limit(5m)
   two_worlds.run(play, worlds => {
-    admin = signed_in("admin")
+    (admin, visitor) = (signed_in("admin"), anonymous())
     (tower, acme) = (add_project(admin, "Tower"), contractor_id(admin, "Acme"))
     _ = worlds.secretly_either(
       owner: admin,
-      outsiders: [anonymous()],
+      outsiders: [copy visitor],
       () => admin.post_call(Server.quotes.add(tower, dampers_at(40), acme)),
       () => admin.post_call(Server.quotes.add(tower, dampers_at(50), acme)),
     )
+
+    // The test can't make up a code that works, so here's a visitor who has one.
+    since = checkpoint()
+    admin.send(Server.people.invite("bo", "bo@example.com", :estimator))
+    visitor.send(Server.reset.set_password(mailed_code("bo", since), "a-password"))
   })
 }
 

@@ -9,7 +9,13 @@ import ./project { HistoryEntry, Project }
 import ./roles { Role }
 import ./state { sales_team, State }
 
-pub fn is_manager(user: User) -> Bool { user.role >= Role.manager.rank() }
+pub fn is_manager(user: User) -> Bool {
+  // The claims on the reports call this, so they wouldn't notice if it let everyone in.
+  claim if user.role == Role.estimator.rank() { not result }
+  claim if user.role == Role.manager.rank() or user.role == Role.admin.rank() { result }
+
+  user.role >= Role.manager.rank()
+}
 
 // This asks the transaction for the role, since that's the one that `State.rules` goes by.
 pub fn check_may_correct(tx: Tx) {

@@ -144,6 +144,8 @@ pub fn Sale.take_quote(edit self, contractor_id: Str) -> Quote {
 
 pub fn Sale.revise_quote(edit self, contractor_id: Str, take revised: Quote) {
   proved require not revised.is_withdrawn
+  claim succeeds == old @is_open(contractor_id)
+  claim if succeeds { @quotes.get(contractor_id) == old revised }
   claim sale_rules.keeps_closed_quotes(old self, self)
 
   @check_open(contractor_id)
@@ -151,6 +153,11 @@ pub fn Sale.revise_quote(edit self, contractor_id: Str, take revised: Quote) {
 }
 
 pub fn Sale.set_withdrawn(edit self, contractor_id: Str, is_withdrawn: Bool) {
+  claim if succeeds { @is_open(contractor_id) != is_withdrawn }
+  claim every other: Text {
+    other == contractor_id or @quotes.get(other) == (old @quotes).get(other)
+  }
+
   claim sale_rules.keeps_closed_quotes(old self, self)
 
   @check_bidding()

@@ -117,7 +117,13 @@ pub view LossDialog(seen: Seen<Standing>, has_winner: Bool, is_overtaken: Bool, 
   </FormDialog>
 }
 
-pub view TakeBackDialog(seen: Seen<Standing>, title: Str, is_duplicate: Bool, is_overtaken: Bool, on.close) {
+pub view TakeBackDialog(
+  seen: Seen<Standing>,
+  title: Str,
+  is_duplicate: Bool,
+  is_overtaken: Bool,
+  on.close,
+) {
   <FormDialog title={title} on.close={on.close()}>
     <form
       on.submit={

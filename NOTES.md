@@ -1,6 +1,12 @@
 # Notes
 
 ## Open questions about the spec
+- **May a building that has its order be entered again?** We say yes, with a warning, since it may come up for bids again. But if it's really the same job, it's then forecast and chased again, and can take a second order. We could refuse it when the bid date is the same too, or leave it to a manager.
+- **Who chases a project once its chaser's account is disabled?** Nobody, until someone hands it over. It's still under Everyone's, in their name, but it's in nobody's own list or count of calls. It could pass to whoever disabled them.
+- **Should any estimator be able to rename a contractor who has won or ordered?** They can, and no history records it. So by swapping two names, one can make an order show as a rival's. We could keep that for managers, or record it on each of the contractor's projects.
+- **Should reopening a merged project bring its quotes back?** It doesn't, and the dialog says so. Until someone moves them back, they count in the other project's range, and a winner there closes them.
+- **Should a project that's out to bid be closed as a duplicate without a merge?** It can be, since the other project may already have a winner. Its own bidders are then no longer counted or chased, so the dialog suggests a merge.
+- **How far ahead may bids be due?** There's no limit, and the first call is on that day. So a project with 2072 typed for 2027 is forecast, but its call never comes due. We could refuse a day that's over a few years ahead.
 - **Is a project's lowest possible value zero, since we may lose it?** The spec says that each end of the range is one quote, so we take the lowest open quote. The range is what the work is worth if we get it, and isn't weighted by the odds.
 - **May a contractor hold several quotes on one project, such as a base bid and an alternate?** We say no. Each has one, which can be revised.
 - **What if the wrong winner is named?** The spec is silent. A sales manager can reopen the bidding, and has to say why.

@@ -19,8 +19,8 @@ Sign in at http://127.0.0.1:8081, and invite your colleagues from People. Nobody
 
 ## What's proved
 For every mutation, including any that's added later (src/state.stet):
-- Once a winner is named, they stay the winner until a manager reopens the bidding. No call can switch straight to a rival, or leave a winner whose quote is missing or withdrawn.
-- An order is never replaced by another, and only a manager can cancel it. Only a manager can bring back a project that was closed with no order, and only to where it was.
+- Once a winner is named, they stay the winner until a manager reopens the bidding. No call can switch straight to a rival, or leave a winner whose quote is missing or withdrawn. That's about which contractor it is, and not their name, which anyone can edit.
+- An order is never replaced by another, and only a manager can cancel it. Only a manager can bring back a project that was closed with no order, and only to the stage that it was at. That doesn't bring back the quotes that a merge moved.
 - Naming a winner, recording an order or a loss, and taking one back leave every quote as it was, except that closing a project as a duplicate may move some to another. Once the bidding is over, no quote is added or removed, and only the winner's can change, while their order is awaited. A withdrawn quote can't be repriced.
 - No project, contractor or quote is ever deleted. A quote that leaves a project arrives on just one other, as it was, and is never copied.
 - A project's revision goes up whenever its quotes or its outcome change, and never goes down.
@@ -47,8 +47,9 @@ The saved types have room for only one winner and one order in a project, and on
 Everything else, which includes:
 - All that the page shows, including its sum of this year's orders, and the guess that two projects are one building.
 - In the replies above, the names, the order of the rows, the follow-ups' amounts and dates, and the forecast's count of quotes, their plain sum and its marks for unequal prices. Also the count of calls that are due.
-- That two projects under way can't have the same name and address, and the limits on dates and on a quote's size.
+- That two projects under way can't have the same name and address, which names count as the same, and the limits on dates and on a quote's size.
 - What a visitor can learn, and who may change an account. That only a manager can set someone else's name is checked on every save, and so is that no two contractors have names that differ only in case.
+- That a dialog can't be saved for an outcome that it wasn't opened for.
 - Colleagues acting at once, lost replies, crashes and restarts.
 - That each rule refuses a bad change (src/state.tests).
 - That the server agrees with a plain model of the spec (src/book.tests). In its stories an estimator and a manager quote, call, decide, move and merge across three projects, from fresh screens and old ones.

@@ -51,7 +51,8 @@ test "a project is pointed out by its own name, whatever has become of it and of
   set_time_limit(2m)
   play(() => {
     ann = joined("ann")
-    survivor = add_project(ann, if name.size > 1 { "-" } else { "--" })
+    elsewhere = ProjectDetails { name: "Depot", location: "Dayton", bid_date: march(1) }
+    survivor = ann.send(Server.projects.add(elsewhere))
     namesakes = List.filled_by(6, i => Text("{name.first_bytes(80)} wing {i}"))
     for i in 0..3 { _ = add_with_fate(ann, namesakes[i], others[i], survivor) }
     id = add_with_fate(ann, name, fate, survivor)

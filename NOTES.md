@@ -4,18 +4,12 @@
 - **May a building that has its order be entered again?** We say yes, with a warning, since it may come up for bids again. But if it's really the same job, it's then forecast and chased again, and can take a second order. We could refuse it when the bid date is the same too, or leave it to a manager.
 - **Who chases a project once its chaser's account is disabled?** Nobody, until someone hands it over. It's still under Everyone's, in their name, but it's in nobody's own list or count of calls. It could pass to whoever disabled them.
 - **Should any estimator be able to rename a contractor who has won or ordered?** They can, and no history records it. So by swapping two names, one can make an order show as a rival's. We could keep that for managers, or record it on each of the contractor's projects.
-- **Should reopening a merged project bring its quotes back?** It doesn't, and the dialog says so. Until someone moves them back, they count in the other project's range, and a winner there closes them.
-- **Should a project that's out to bid be closed as a duplicate without a merge?** It can be, since the other project may already have a winner. Its own bidders are then no longer counted or chased, so the dialog suggests a merge.
 - **How far ahead may bids be due?** There's no limit, and the first call is on that day. So a project with 2072 typed for 2027 is forecast, but its call never comes due. We could refuse a day that's over a few years ahead.
-- **Is a project's lowest possible value zero, since we may lose it?** The spec says that each end of the range is one quote, so we take the lowest open quote. The range is what the work is worth if we get it, and isn't weighted by the odds.
-- **May a contractor hold several quotes on one project, such as a base bid and an alternate?** We say no. Each has one, which can be revised.
-- **What if the wrong winner is named?** The spec is silent. A sales manager can reopen the bidding, and has to say why.
-- **Should estimators see the prices that were given to rivals?** We say yes, since they're the ones who can keep them equal. Only the reports on the whole book are kept for managers.
 
 ## Rules that always hold
 Who may do what:
 - A visitor sees nothing of the book, and nobody joins without an invitation.
-- An estimator sees every project, quote and contractor. They add and edit those, log calls, merge duplicate projects, name a winner, and record an order or that none came.
+- An estimator sees every project, quote and contractor, including the prices that rivals were given. They add and edit those, log calls, merge duplicate projects, name a winner, and record an order or that none came.
 - A sales manager also sees the forecast and the price check, takes back a decision, and invites or disables estimators.
 - An admin also gives out roles.
 
@@ -29,7 +23,7 @@ The book:
 - A decision is refused if the project's quotes or outcome have changed since its screen was shown.
 - A quote never changes while it's closed, or by the naming of a winner. A withdrawn one can't be repriced.
 - Projects, quotes and contractors are never deleted. A quote is on just one project, even after a move or a merge.
-- A contractor has at most one quote on a project.
+- A contractor has at most one quote on a project, so an alternate is a revision of it.
 - After a merge, everyone who was bidding on either project is still counted and chased.
 - A project is on the follow-up list once, with one person to chase it. Once it has a winner, only that contractor is listed.
 - Every change to a project is in its history, under the name of whoever made it, and the history is never rewritten.
@@ -39,13 +33,16 @@ The book:
 - Quotes are numbered from Q-1001. A revision replaces the lines, and the history keeps each earlier total.
 - Quotes are added, withdrawn, restored and moved only while a project is out to bid. The winner's can be revised until they order or the project is closed.
 - A withdrawn quote isn't counted, chased or compared.
+- A project's low end is its lowest open quote, and not zero. The range is what the work is worth if we get it, and isn't weighted by the odds.
 - Prices are unequal if the same part has different unit prices, whatever the quantities. An unequal price gets a warning, and can still be saved.
 - Part numbers, names and addresses are matched without regard to case, extra spaces, the kind of space or hyphen, or characters that don't show. FD-150, FD 150 and FD150 are three parts.
 - The price check covers a project until it's ordered or closed.
 - An order may be for more or less than the quote. It takes the project out of the forecast range.
-- A manager takes back one decision at a time, the latest first.
+- A manager takes back one decision at a time, the latest first, and has to say why. That's how a wrong winner is mended.
 - A dialog for a decision can't be saved while the project has a different outcome from the one that it was opened for.
 - Whoever adds a project chases it, and the first call is due on bid day, even if that day is moved. Anyone can reschedule a call or hand it over.
 - A call that someone schedules is for today or up to a year ahead, and an order isn't dated in the future. The server accepts a date that's today in any time zone.
 - Two contractors can't have the same name. A project can't be given the name and address of another that's still under way. Nor can one that was ordered or closed be brought back while there's such another.
 - Merging closes the duplicate and moves its quotes. A contractor who was quoted on both keeps the quote on the project that stays, which also takes the earlier call date. If that quote is withdrawn and their other isn't, the merge is refused until someone settles which is right. Both projects have to be out to bid. Otherwise the duplicate can be closed with no order.
+- Reopening a merged project moves no quotes. Until someone moves them back, they count in the other project's range, and a winner there closes them.
+- A project that's out to bid can be closed as a duplicate without a merge. Its own bidders are then no longer counted or chased, so the dialog suggests a merge.

@@ -12,6 +12,15 @@ pub fn add_project(client: TestClient, name: Str, bid_day: Int = 10) -> Text {
   client.send(Server.projects.add(ProjectDetails { name, bid_date: march(bid_day) }))
 }
 
+pub fn edit_details(client: TestClient, id: Str, details: ProjectDetails) {
+  was = client.send(Server.projects.one(id)).details
+  _ = client.send(Server.projects.update(id, Edit.of(was, details)))
+}
+
+pub fn days_ahead(count: Int) -> time.Date {
+  march(1).plus_days(count) else panic("that's in the calendar")
+}
+
 test "an estimator adds a project, and a colleague corrects it" with scenarios, test_tabs {
   play(() => {
     ann = joined("ann").open_tab("/")

@@ -1,6 +1,7 @@
 // A project is one building, however many contractors are bidding on it.
 import time
 import ../share/pricing { Usd }
+import ../share/spelling
 import ./contractor { ShortText }
 import ./quote { Note }
 import ./sale { Sale }
@@ -14,6 +15,15 @@ pub data ProjectDetails {
   bid_date: time.Date,
   order_expected: time.Date? = none,
   notes: Note = "",
+}
+
+pub fn ProjectDetails.building(self) -> (Text, Text) {
+  (spelling.key(@name), spelling.key(@location))
+}
+
+// A building may come up for bids again, and that's another job.
+pub fn ProjectDetails.is_same_job(self, other: ProjectDetails) -> Bool {
+  @bid_date == other.bid_date and @building() == other.building()
 }
 
 pub data Project {

@@ -3,7 +3,6 @@ import calls { Edit }
 import time
 import server/backend { Tx, User }
 import ../share/pricing { Usd }
-import ../share/spelling
 import ./access
 import ./account
 import ./bids { Bid }
@@ -112,7 +111,7 @@ export mutation update(
   var saved = access.project(db, user, id)
   details = change.over(saved.details)
   if details == saved.details { return details }
-  if identity(details) != identity(saved.details) { check_is_new(db, user, details) }
+  if details.building() != saved.details.building() { check_is_new(db, user, details) }
 
   // A call that was planned for bid day moves with it.
   if saved.sale.stage() is :bidding and saved.next_call == saved.details.bid_date {
@@ -124,16 +123,12 @@ export mutation update(
   details
 }
 
-fn identity(details: ProjectDetails) -> (Text, Text) {
-  (spelling.key(details.name), spelling.key(details.location))
-}
-
 // A project that's over doesn't count, since the same building may come up for bids again.
 pub fn is_under_way(db: State, user: User, details: ProjectDetails) -> Bool {
-  wanted = identity(details)
+  wanted = details.building()
   access.project_ids(db, user).any(id => {
     other = access.project(db, user, id)
-    not other.sale.is_over() and identity(other.details) == wanted
+    not other.sale.is_over() and other.details.building() == wanted
   })
 }
 

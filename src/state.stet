@@ -6,10 +6,10 @@ import server/private_rows { Private, Reader }
 import server/saved_state
 import server/store
 import ./contractor { Contractor }
-import ./project { HistoryEntry, Project }
+import ./project { HistoryEntry, Project, ProjectDetails }
 import ./quote { Quote }
 import ./roles { Role }
-import ./sale { Sale }
+import ./sale { Sale, Stage }
 import ./sale_rules
 
 // A form shows the message that follows each `where`.
@@ -103,6 +103,24 @@ pub State is saved_state.Stored {
     kept_orders = tx.keeps_rule("an order stands until a manager cancels it", orders_stay)
     proved require kept_orders
 
+    // An earlier release may have saved such pairs, so these two only refuse a new one.
+    orders_are_single = projects.all_changes(before.projects, (id, was, now) => {
+      job = job_joined(was, now, reader, [:ordered]) else return true
+      not has_twin(after, id, job, reader, [:ordered])
+    })
+
+    kept_single_orders = tx.keeps_rule("a job never takes a second order", orders_are_single)
+    proved require kept_single_orders
+
+    jobs_count_once = projects.all_changes(before.projects, (id, was, now) => {
+      job = job_joined(was, now, reader, counted) else return true
+      is_ordered = sale_in(now, reader).stage() is :ordered
+      not has_twin(after, id, job, reader, if is_ordered { counted } else { [:ordered] })
+    })
+
+    kept_jobs = tx.keeps_rule("a job that has its order isn't counted again", jobs_count_once)
+    proved require kept_jobs
+
     projects_stay = projects.all_changes(before.projects, (_, _, now) => now?.owner == sales_team)
     kept_projects = tx.keeps_rule("a project is never removed", projects_stay)
     proved require kept_projects
@@ -185,6 +203,34 @@ pub State is saved_state.Stored {
 // project can't get round them.
 pub fn sale_in(row: Private<Project>?, reader: Reader) -> Sale {
   if row is some(stored) and stored.read(reader) is some(found) { found.sale } else { Sale {} }
+}
+
+// The stages of a project that's under way or ordered.
+const counted: [Stage] = [:bidding, :awarded, :ordered]
+
+fn is_job_at(row: Private<Project>, job: ProjectDetails, reader: Reader, stages: [Stage]) -> Bool {
+  found = row.read(reader) else return false
+  stages.has(found.sale.stage()) and found.details.is_same_job(job)
+}
+
+// A project's job, if it's now at one of these stages, and before it wasn't or was another job.
+fn job_joined(
+  was: Private<Project>?,
+  now: Private<Project>?,
+  reader: Reader,
+  stages: [Stage],
+) -> ProjectDetails? {
+  later = try (try now).read(reader)
+  was_there = was is some(row) and is_job_at(row, later.details, reader, stages)
+  if stages.has(later.sale.stage()) and not was_there { later.details } else { none }
+}
+
+// Whether any project but `id` is this job, and at one of these stages.
+fn has_twin(current: State, id: Str, job: ProjectDetails, reader: Reader, stages: [Stage]) -> Bool {
+  current.projects.all().keys().any(other_id => {
+    other_id != id
+      and current.projects.read(other_id, row => is_job_at(row, job, reader, stages)) == true
+  })
 }
 
 // How many more projects have this very quote for this contractor than had it before.

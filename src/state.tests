@@ -1,7 +1,7 @@
 // These tests break each rule on purpose. The mutations never do, so nothing else would notice if a
 // rule were weakened or removed.
 import ./contractor { ContractorDetails }
-import ./project { Event, ProjectDetails }
+import ./project { Event }
 import ./quote { Quote }
 import ./sale { Outcome, order_for, quote_for, sale_at }
 
@@ -14,6 +14,10 @@ fn broken_from(role: Role, start: Sale, make_edit: fn(edit State)) -> Text? {
   var before = State { last_quote_number: 1001 }
   before.contractors.insert("acme", Contractor { details: ContractorDetails { name: "Acme" } })
   force_at(edit before, start, revision: 0)
+  broken_after(role, before, make_edit)
+}
+
+pub fn broken_after(role: Role, before: State, make_edit: fn(edit State)) -> Text? {
   var after = copy before, tx = saved_state.fake_tx("ann", Moment.epoch(), role.rank())
   make_edit(edit after)
   saved_state.run_rules(before, after, edit tx)
@@ -79,6 +83,43 @@ test "an order stands until a manager cancels it" {
   expect broken_by_move(each(:estimator, :admin), ordered, :ordered("acme", order_for(2))) == rule
   expect broken_by_move(:estimator, ordered, :awarded("acme")) == rule
   expect broken_by_move(:manager, ordered, :awarded("acme")) is none
+}
+
+// Saves a project with this name at `outcome`, and an entry in its history.
+pub fn force_named(edit current: State, id: Str, name: Str, outcome: Outcome) {
+  var forced = Project { ..project_with(sale_at(outcome)), revision: current.history.size() }
+  forced.details.name = name
+  current.projects.put(id, Private(sales_team, forced))
+  current.history.put((id, "{current.history.size()}"), entry_by("ann"))
+}
+
+test "a job never takes a second order, and isn't counted again once it has one" {
+  (awarded, ordered) = (Outcome.awarded("acme"), Outcome.ordered("acme", order_for(1)))
+  lost = Outcome.lost("acme", :canceled)
+  second_order: Text? = "a job never takes a second order"
+  counted_again: Text? = "a job that has its order isn't counted again"
+
+  // Tower is at the first outcome. The other project goes from a name and an outcome to being Tower
+  // too, at the last.
+  rows: List<(Outcome, Str, Outcome, Outcome, Text?)> = [
+    (ordered, "Tower", awarded, ordered, second_order),
+    (ordered, "Spire", ordered, ordered, second_order),
+    (ordered, "Tower", lost, awarded, counted_again),
+    (ordered, "Spire", awarded, awarded, counted_again),
+    (ordered, "Spire", :bidding, :bidding, counted_again),
+    (:bidding, "Spire", ordered, ordered, counted_again),
+    (ordered, "Spire", lost, lost, none),
+    (lost, "Spire", ordered, ordered, none),
+    (ordered, "Tower", ordered, ordered, none),
+    (ordered, "Tower", ordered, awarded, none),
+    (awarded, "Tower", awarded, ordered, none),
+  ]
+  (towers, name, from, to, rule) = each(rows)
+  var before = State {}
+  force_named(edit before, "tower", "Tower", towers)
+  force_named(edit before, "other", name, from)
+  expect broken_after(:manager, before, current => force_named(edit current, "other", "TOWER", to))
+    == rule
 }
 
 test "a project is never removed, or put where the sales team can't read it" {

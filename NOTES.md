@@ -1,7 +1,6 @@
 # Notes
 
 ## Open questions about the spec
-- **May a building that has its order be entered again?** We say yes, with a warning, since it may come up for bids again. But if it's really the same job, it's then forecast and chased again, and can take a second order. We could refuse it when the bid date is the same too, or leave it to a manager.
 - **Who chases a project once its chaser's account is disabled?** Nobody, until someone hands it over. It's still under Everyone's, in their name, but it's in nobody's own list or count of calls. It could pass to whoever disabled them.
 - **Should any estimator be able to rename a contractor who has won or ordered?** They can, and no history records it. So by swapping two names, one can make an order show as a rival's. We could keep that for managers, or record it on each of the contractor's projects.
 - **How far ahead may bids be due?** There's no limit, and the first call is on that day. So a project with 2072 typed for 2027 is forecast, but its call never comes due. We could refuse a day that's over a few years ahead.
@@ -16,6 +15,7 @@ Who may do what:
 The book:
 - A project adds just one quote to the low end of the forecast, and just one to the high end.
 - A project has at most one order. Nobody can record another over it, and only a sales manager can cancel it.
+- A job that has its order never takes another, even under a second project. Two projects are the same job if they have the same name, address and bid date.
 - An order is always for the winner's quote.
 - Naming a winner closes all the rival quotes together.
 - Once a winner is named, nobody can mark a rival won, however old their screen is, unless a sales manager first reopens the bidding.
@@ -43,6 +43,7 @@ The book:
 - Whoever adds a project chases it, and the first call is due on bid day, even if that day is moved. Anyone can reschedule a call or hand it over.
 - A call that someone schedules is for today or up to a year ahead, and an order isn't dated in the future. The server accepts a date that's today in any time zone.
 - Two contractors can't have the same name. A project can't be given the name and address of another that's still under way. Nor can one that was ordered or closed be brought back while there's such another.
+- An add, an edit or a take-back is refused if it would newly make an ordered project the same job as another that's under way or ordered. With another bid date there's only a warning. If such a pair is already saved, either can be corrected, and until then the job takes no further order.
 - Merging closes the duplicate and moves its quotes. A contractor who was quoted on both keeps the quote on the project that stays, which also takes the earlier call date. If that quote is withdrawn and their other isn't, the merge is refused until someone settles which is right. Both projects have to be out to bid. Otherwise the duplicate can be closed with no order.
 - Reopening a merged project moves no quotes. Until someone moves them back, they count in the other project's range, and a winner there closes them.
 - A project that's out to bid can be closed as a duplicate without a merge. Its own bidders are then no longer counted or chased, so the dialog suggests a merge.

@@ -21,6 +21,7 @@ Sign in at http://127.0.0.1:8081, and invite your colleagues from People. Nobody
 For every mutation, including any that's added later (src/state.stet):
 - Once a winner is named, they stay the winner until a manager reopens the bidding. No call can switch straight to a rival, or leave a winner whose quote is missing or withdrawn. That's about which contractor it is, and not their name, which anyone can edit.
 - An order is never replaced by another, and only a manager can cancel it. Only a manager can bring back a project that was closed with no order, and only to the stage that it was at. That doesn't bring back the quotes that a merge moved.
+- No order is recorded for a job that has one under another project. No project is added, edited or brought back so that an ordered one is newly the same job as another that's under way or ordered. Which projects count as the same job is only tested, and so is that a pair that's already saved can be corrected.
 - Naming a winner, recording an order or a loss, and taking one back leave every quote as it was, except that closing a project as a duplicate may move some to another. Once the bidding is over, no quote is added or removed, and only the winner's can change, while their order is awaited. A withdrawn quote can't be repriced.
 - No project, contractor or quote is ever deleted. A quote that leaves a project arrives on just one other, as it was, and is never copied.
 - A project's revision goes up whenever its quotes or its outcome change, and never goes down.
@@ -52,7 +53,7 @@ Everything else, which includes:
 - That a dialog can't be saved for an outcome that it wasn't opened for.
 - Colleagues acting at once, lost replies, crashes and restarts.
 - That each rule refuses a bad change (src/state.tests).
-- That the server agrees with a plain model of the spec (src/book.tests). In its stories an estimator and a manager quote, call, decide, move and merge across three projects, from fresh screens and old ones.
+- That the server agrees with a plain model of the spec (src/book.tests). In its stories an estimator and a manager quote, call, decide, edit, move and merge across three projects, from fresh screens and old ones.
 
 The lists and reports read the whole book each time, one project at a time, and test/large_book.py tries every query on a book of about 300 MB. With 3,000 open projects of five ten-part quotes each, the slowest took the server a fifth of a second. A reply isn't paged, and has to fit in a request's 256 MB. The largest that was tried is a price check with 120,000 unequal parts.
 

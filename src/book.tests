@@ -5,7 +5,7 @@ import server/scenarios { TestClient, kill, start }
 import ../share/pricing { Usd }
 import ./account { joined }
 import ./bids { BidStatus }
-import ./book_model { Act, Answer, Model, ModelJob, ModelQuote, ModelSale, Step }
+import ./book_model { Act, Answer, BidDay, Building, Model, ModelJob, ModelQuote, ModelSale, Step }
 import ./contractors { contractor_id }
 import ./decisions
 import ./duplicates
@@ -14,7 +14,8 @@ import ./forecast
 import ./main { play }
 import ./people { invited }
 import ./price_check
-import ./projects { add_project, march }
+import ./project { ProjectDetails }
+import ./projects { add_project, edit_details, march }
 import ./quotes { dampers_at }
 import ./sale { order_for, OrderAmount }
 
@@ -26,6 +27,12 @@ data Office {
   job_ids: List<Text>,
   bidder_ids: List<Text>,
   screens: List<List<Standing>> = [],
+}
+
+const buildings: List<Text> = ["Tower", "School", "Depot"]
+
+fn details_of(building: Building, bid_day: BidDay) -> ProjectDetails {
+  ProjectDetails { name: buildings[building], bid_date: march(bid_day) }
 }
 
 fn dollars(count: Int) -> Usd { Usd.units(count * 100) }
@@ -57,6 +64,7 @@ fn Office.send(self, step: Step) {
     :move(i, other) =>
       client.send(Server.duplicates.move_quote(seen, @bidder_ids[i], @job_ids[other]))
     :merge(other) => client.send(Server.duplicates.merge(seen, @job_ids[other]))
+    :enter_as(building, bid_day) => edit_details(client, id, details_of(building, bid_day))
   }
 }
 
@@ -78,6 +86,7 @@ fn Office.answer(self, step: Step) -> Answer {
 fn Office.open_screens(edit self, model: Model) {
   shown = @job_ids.map(id => @estimator.send(Server.projects.one(id)))
   for i, job in model.jobs {
+    expect shown[i].details == details_of(job.building, job.bid_day)
     expect shown[i].bids.map(
       bid => (bid.label.cut(' ').0.text(), bid.contractor_id, bid.total, bid.status)
     )
@@ -138,10 +147,13 @@ const opening: List<Step> = [
 // Returns the answers to the steps.
 fn compare(steps: [Step]) -> List<Answer> {
   (estimator, (manager, _)) = (joined("estimator"), invited("manager", :manager))
-  job_ids = ["Tower", "School", "Depot"].map(name => add_project(estimator, name))
+  job_ids = buildings.map(name => add_project(estimator, name))
   bidder_ids = ["Acme", "Birch", "Crest"].map(name => contractor_id(estimator, name))
   var office = Office { estimator, manager, job_ids, bidder_ids }
-  var model = Model { jobs: List.filled(3, ModelJob { history: [:estimator] }) }
+  var model = Model {
+    jobs: List.filled_by(3, i => ModelJob { building: i, history: [:estimator] }),
+  }
+
   var answers = List<Answer>()
   office.open_screens(model)
   for step in opening + steps {
@@ -179,6 +191,20 @@ test "the server agrees with a plain model, for a manager on one project" (acts:
   })
 }
 
+// Few stories get as far as an order by themselves, so these begin with one, and with a loss.
+test "the server agrees with a plain model, once projects are over" (steps: [Step; 24])
+    with scenarios {
+  set_time_limit(5m)
+  endings: List<Step> = [
+    Step { who: :estimator, job: 0, act: :win(0) },
+    Step { who: :estimator, job: 0, act: :order(5) },
+    Step { who: :estimator, job: 1, act: :win(1) },
+    Step { who: :estimator, job: 2, act: :lose },
+  ]
+
+  play(() => { _ = compare(endings + steps) })
+}
+
 // Generated steps are often refused, so this makes sure that each kind is also carried out.
 test "the server agrees with a plain model, on a story with every kind of step" with scenarios {
   story: List<(Step, Answer)> = [
@@ -210,6 +236,14 @@ test "the server agrees with a plain model, on a story with every kind of step" 
     (Step { who: :estimator, job: 1, act: :order(8) }, :done),
     (Step { who: :manager, job: 0, act: :take_back }, :done),
     (Step { who: :estimator, job: 2, act: :lose }, :done),
+
+    // The second project has its order, so only a closed one may be the same job.
+    (Step { who: :estimator, job: 0, act: :enter_as(1, 10) }, :refused),
+    (Step { who: :estimator, job: 2, act: :enter_as(1, 10) }, :done),
+    (Step { who: :manager, job: 2, act: :take_back }, :refused),
+    (Step { who: :estimator, job: 2, act: :enter_as(1, 11) }, :done),
+    (Step { who: :manager, job: 2, act: :take_back }, :done),
+    (Step { who: :estimator, job: 1, act: :enter_as(1, 11) }, :refused),
   ]
 
   play(() => {

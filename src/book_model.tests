@@ -4,6 +4,8 @@
 // With so few of each, steps often meet on the same quote.
 pub type Job = Int where 0 <= it <= 2
 pub type Bidder = Int where 0 <= it <= 2
+pub type Building = Int where 0 <= it <= 2
+pub type BidDay = Int where 10 <= it <= 11
 pub type Dollars = Int where 1 <= it <= 99
 
 pub type Who = estimator | manager
@@ -20,6 +22,7 @@ pub type Act =
   | take_back
   | move(Bidder, Job)
   | merge(Job)
+  | enter_as(Building, BidDay)
 
 // The screen was opened this many steps ago.
 pub type Age = Int where 0 <= it <= 3
@@ -34,7 +37,13 @@ pub data ModelQuote { number: Int, bidder: Bidder, price: Dollars, status: Statu
 pub data ModelSale { quotes: List<ModelQuote> = [], orders: List<Int> = [], is_lost: Bool = false }
 
 // `changed_at` counts the steps up to the sale's latest change.
-pub data ModelJob { sale: ModelSale = ModelSale {}, changed_at: Int = 0, history: List<Who> }
+pub data ModelJob {
+  building: Building,
+  bid_day: BidDay = 10,
+  sale: ModelSale = ModelSale {},
+  changed_at: Int = 0,
+  history: List<Who>,
+}
 
 pub data Model { jobs: List<ModelJob>, quotes_made: Int = 0, steps_taken: Int = 0 }
 
@@ -42,10 +51,17 @@ pub fn Model.apply(edit self, step: Step) -> Answer {
   opened_at = max(@steps_taken - step.age, 0)
   @steps_taken += 1
   if step.act is :take_back and step.who is :estimator { return :forbidden }
+  if step.act is :enter_as(building, bid_day) { return @enter_as(step, building, bid_day) }
 
   var sales = @jobs.map(job => job.sale)
   answer = carry_out(edit sales, step.job, step.act, 1001 + @quotes_made)
   if answer is not :done { return answer }
+  job = @jobs[step.job]
+  if @would_repeat_an_order(step.job, ModelJob { ..job, sale: sales[step.job] }) { return :refused }
+  if step.act is :take_back and job.sale.is_over() and @is_under_way(job.building) {
+    return :refused
+  }
+
   is_decision = step.act is not :quote(_, _) | :revise(_, _) | :call(_)
   if is_decision and @jobs[step.job].changed_at > opened_at { return :out_of_date }
 
@@ -60,6 +76,32 @@ pub fn Model.apply(edit self, step: Step) -> Answer {
   }
 
   :done
+}
+
+fn Model.enter_as(edit self, step: Step, building: Building, bid_day: BidDay) -> Answer {
+  was = copy @jobs[step.job]
+  now = ModelJob { ..was, building, bid_day }
+  if now == was { return :done }
+  if @would_repeat_an_order(step.job, now) { return :refused }
+  if building != was.building and @is_under_way(building) { return :refused }
+  @jobs[step.job] = now
+  @jobs[step.job].history.push(step.who)
+  :done
+}
+
+fn Model.is_under_way(self, building: Building) -> Bool {
+  @jobs.any(it => it.building == building and not it.sale.is_over())
+}
+
+// Whether an ordered project would be the same job as another that's under way or ordered.
+fn Model.would_repeat_an_order(self, job: Job, changed: ModelJob) -> Bool {
+  var jobs = copy @jobs
+  jobs[job] = changed
+  same = jobs.filter(it => {
+    (it.building, it.bid_day) == (changed.building, changed.bid_day) and not it.sale.is_lost
+  })
+
+  same.size > 1 and same.any(it => not it.sale.orders.is_empty())
 }
 
 fn carry_out(edit sales: List<ModelSale>, job: Job, act: Act, next_number: Int) -> Answer {

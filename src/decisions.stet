@@ -57,6 +57,7 @@ export mutation record_order(
   var saved = access.project(db, user, seen.value.project_id)
   saved.sale.record_order(order)
   dates.check_order_date(order.date, tx.now)
+  projects.check_job_is_free(db, user, saved.details)
   event = Event { action: :recorded_order, subject: order.po_number, amount: order.amount }
   book.save_decision(edit db, edit tx, user, seen, saved, event)
 }
@@ -87,6 +88,7 @@ export mutation take_back(
 
   access.check_may_correct(tx)
   var saved = access.project(db, user, seen.value.project_id)
+  if saved.sale.stage() is :lost { projects.check_job_is_free(db, user, saved.details) }
   if saved.sale.is_over() and projects.is_under_way(db, user, saved.details) {
     fail calls.invalid(
       "This project has been entered again, so it would be counted twice. Close or rename the other first."

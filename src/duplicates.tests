@@ -179,7 +179,7 @@ test "a project isn't brought back while its building is in the book again" with
     first = add_tower(mia)
     award(mia, first.id, first.acme)
     if each(true, false) { write_off(mia, first.id) } else { take_order(mia, first.id, 5000) }
-    second = add_tower(mia)
+    second = add_tower(mia, bid_day: 20)
     expect undo(mia, first.id) fails e and e.message.contains("has been entered again")
     expect mia.send(Server.forecast.whole_book()).projects.map(it => it.id) == [second.id]
 

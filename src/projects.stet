@@ -97,6 +97,7 @@ export query history(user: User, db: State, id: Text) -> List<ShownEntry> {
 
 // Whoever adds a project chases it, and first calls on the day that bids are due.
 export mutation add(user: User, edit db: State, edit tx: Tx, details: ProjectDetails) -> Text {
+  check_job_is_free(db, user, details, field: "name")
   check_is_new(db, user, details)
   book.add(edit db, edit tx, Project { details, chaser_id: user.id, next_call: details.bid_date })
 }
@@ -111,6 +112,11 @@ export mutation update(
   var saved = access.project(db, user, id)
   details = change.over(saved.details)
   if details == saved.details { return details }
+  if saved.sale.stage() is not :lost and not details.is_same_job(saved.details) {
+    is_ordered = saved.sale.stage() is :ordered
+    check_job_is_free(db, user, details, is_ordered: is_ordered, field: "name")
+  }
+
   if details.building() != saved.details.building() { check_is_new(db, user, details) }
 
   // A call that was planned for bid day moves with it.
@@ -121,6 +127,35 @@ export mutation update(
   saved.details = details
   book.save(edit db, edit tx, user, id, saved, Event { action: :edited })
   details
+}
+
+// Refuses a job that has its order. A project that brings an order of its own can't be a job that's
+// under way either.
+pub fn check_job_is_free(
+  db: State,
+  user: User,
+  job: ProjectDetails,
+  is_ordered: Bool = false,
+  field: Str? = none,
+) {
+  claim if succeeds {
+    every id: Text {
+      if book.project_of(db, id) is some(twin) and twin.details.is_same_job(job) {
+        twin.sale.stage() is :lost or (not is_ordered and not twin.sale.is_over())
+      }
+    }
+  }
+
+  for id in access.project_ids(db, user) {
+    other = access.project(db, user, id)
+    would_clash = other.sale.stage() is :ordered or (is_ordered and not other.sale.is_over())
+    if would_clash and other.details.is_same_job(job) {
+      fail calls.invalid(
+        "This job already has its order. New work needs its own name or bid date.",
+        field: field,
+      )
+    }
+  }
 }
 
 // A project that's over doesn't count, since the same building may come up for bids again.

@@ -28,8 +28,8 @@ pub fn dampers_at(price: Price) -> Offer { offer_of([("FD-150", 100, price)]) }
 pub data Tower { id: Text, acme: Text, birch: Text, crest: Text }
 
 // Adds a project on which Acme is quoted $5,000, Birch $4,000 and Crest $4,500.
-pub fn add_tower(client: TestClient) -> Tower {
-  id = add_project(client, "Tower")
+pub fn add_tower(client: TestClient, bid_day: Int = 10) -> Tower {
+  id = add_project(client, "Tower", bid_day: bid_day)
   acme = add_quote(client, id, "Acme", dampers_at(50))
   birch = add_quote(client, id, "Birch", dampers_at(40))
   Tower { id, acme, birch, crest: add_quote(client, id, "Crest", dampers_at(45)) }

@@ -1,15 +1,22 @@
 // A job that has its order never takes another, even under a second project.
+import calls { Edit, Seen }
+import tasks
 import test_tabs { css }
+import server/backend
+import server/saved_state
 import server/scenarios { TestClient }
+import ./access
 import ./account { joined }
 import ./decisions { award, take_order, undo, write_off }
 import ./forecast
 import ./main { play }
 import ./people { invited }
-import ./project { ProjectDetails }
+import ./project { ProjectDetails, Standing }
 import ./projects { days_ahead, edit_details }
-import ./quotes { add_quote, dampers_at }
-import ./sale { OrderAmount }
+import ./quotes { add_quote, dampers_at, seen_now }
+import ./roles { Role }
+import ./sale { order_for, OrderAmount, Outcome }
+import ./state { force_named, State }
 
 const has_its_order = "This job already has its order. New work needs its own name or bid date."
 
@@ -70,5 +77,63 @@ test "a closed project isn't brought back beside its ordered twin" with scenario
     _ = add_ordered(ann, mill_school(), 100)
     expect undo(meg, first) fails e and e.message == has_its_order
     expect meg.send(Server.projects.one(first)).stage is :lost
+  })
+}
+
+test "of two colleagues at once, one reopens a job or the other moves an order onto it"
+    with scenarios {
+  set_time_limit(2m)
+  play(() => {
+    (ann, (meg, _)) = (joined("ann"), invited("meg", :manager))
+    closed = ann.send(Server.projects.add(mill_school()))
+    write_off(ann, closed)
+    ordered = add_ordered(ann, mill_school(bids_due_in: 90), 100)
+    moving = Server.projects.update(ordered, Edit.of(mill_school(bids_due_in: 90), mill_school()))
+    reopening = Server.decisions.take_back(seen_now(meg, closed), "A slip")
+    simulate(only: [], () => {
+      (moved, reopened) = tasks.all(() => ann.post_call(moving), () => meg.post_call(reopening))
+      expect (moved.status() == 200) != (reopened.status() == 200)
+      expect moved.contains(has_its_order) or reopened.contains(has_its_order)
+    })
+  })
+}
+
+// Only an earlier release could save these, so the mutations are called on a book made by hand.
+test "a pair that's already saved can be corrected, and takes no more orders until it is" {
+  (awarded, ordered) = (Outcome.awarded("acme"), Outcome.ordered("acme", order_for(1)))
+  var db = State {}
+  var tx = saved_state.fake_tx("ann", Moment.from_ms(1_803_891_600_000), Role.manager.rank())
+  ann = backend.fake_user("ann")
+  has_two_orders = each(false, true)
+  force_named(edit db, "first", "Tower", ordered)
+  force_named(edit db, "second", "tower", if has_two_orders { ordered } else { awarded })
+  if has_two_orders {
+    decisions.take_back(ann, edit db, edit tx, seen_in(db, "second"), "Twice")
+  }
+
+  expect decisions.record_order(
+    ann,
+    edit db,
+    edit tx,
+    seen_in(db, "second"),
+    order_for(2),
+  ) fails calls.CallError(e) and e.message == has_its_order
+
+  id = each("first", "second")
+  was = access.project(db, ann, id).details
+  noted = ProjectDetails { ..was, name: "TOWER", notes: "Entered twice?" }
+  _ = projects.update(ann, edit db, edit tx, id, Edit.of(was, noted))
+  corrected = each(
+    ProjectDetails { ..noted, name: "Tower annex" },
+    ProjectDetails { ..noted, bid_date: days_ahead(1) },
+  )
+  _ = projects.update(ann, edit db, edit tx, id, Edit.of(noted, corrected))
+  decisions.record_order(ann, edit db, edit tx, seen_in(db, "second"), order_for(2))
+}
+
+fn seen_in(db: State, project_id: Str) -> Seen<Standing> {
+  Seen.of(Standing {
+    project_id,
+    revision: access.project(db, backend.fake_user("ann"), project_id).revision,
   })
 }

@@ -227,6 +227,12 @@ fn job_joined(
 
 // Whether any project but `id` is this job, and at one of these stages.
 fn has_twin(current: State, id: Str, job: ProjectDetails, reader: Reader, stages: [Stage]) -> Bool {
+  claim result == any other_id: Text {
+    other_id != id
+      and current.projects.row(other_id) is some(row)
+      and is_job_at(row, job, reader, stages)
+  }
+
   current.projects.all().keys().any(other_id => {
     other_id != id
       and current.projects.read(other_id, row => is_job_at(row, job, reader, stages)) == true

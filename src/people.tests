@@ -1,8 +1,13 @@
-import test_tabs { open_tab }
+import test_tabs { css, open_tab }
+import time
 import server/scenarios { TestClient, anonymous, checkpoint }
-import ./account { mailed_code, signed_in }
+import ./account { joined, mailed_code, signed_in }
+import ./decisions { award, take_order, undo }
+import ./follow_ups
 import ./main { play }
 import ./people
+import ./projects { add_project, march }
+import ./quotes { add_quote, add_tower, dampers_at, seen_now }
 import ./reset
 import ./roles { Role }
 
@@ -58,5 +63,62 @@ test "an admin can disable another, even the first, but not themselves" with sce
     ann.send(Server.people.set_disabled(id_of(ann, "admin"), true))
     expect first.send(Server.people.list()) fails e and e.kind is :signed_out
     expect ann.send(Server.people.set_disabled(ann_id, true)) fails e and e.kind is :forbidden
+  })
+}
+
+// ## A leaver's projects
+
+// The name and the next call of each project on someone's own list.
+fn own_calls(client: TestClient) -> List<(Text, time.Date)> {
+  client.send(Server.follow_ups.list())
+    .filter(due => due.is_mine)
+    .map(due => (due.project_name, due.plan.next_call))
+}
+
+// Who made each entry in a project's history, with the newest first.
+pub fn authors(client: TestClient, project_id: Str) -> List<Text> {
+  client.send(Server.projects.history(project_id)).map(entry => entry.who)
+}
+
+test "a leaver's projects that are under way pass to whoever disables them"
+    with scenarios, test_tabs {
+  play(() => {
+    (ann, bob, (meg, _)) = (joined("ann"), joined("bob"), invited("meg", :manager))
+    ids = ["Tower", "School", "Depot"].map(name => add_project(ann, name, bid_day: 1))
+    apex = ids.map(id => add_quote(ann, id, "Apex", dampers_at(1)))[0]
+    ann.send(Server.decisions.name_winner(seen_now(ann, ids[1]), apex, march(6)))
+    award(ann, ids[2], apex)
+    take_order(ann, ids[2], 100)
+    bobs_screen = seen_now(bob, ids[0])
+
+    tab = meg.open_tab("/people")
+    tab.click("Change ann@example.com")
+    tab.click("Disable")
+    expect own_calls(meg) == [("Tower", march(1)), ("School", march(6))]
+    expect tab.is_visible("ann is disabled, and 2 projects passed to you.")
+    expect tab.texts(css("nav .badge")) == ["1"]
+    expect ids.map(id => authors(meg, id).join(" "))
+      == ["meg ann ann", "meg ann ann ann", "ann ann ann ann"]
+    expect meg.open_tab("/projects/{ids[0]}").texts(css(".history p"))[0]
+      == "meg took over the project from ann, whose account was disabled"
+    bob.send(Server.decisions.name_winner(bobs_screen, apex, march(1)))
+
+    tab.click("Change ann@example.com")
+    tab.click("Enable")
+    expect own_calls(meg) == [("Tower", march(1)), ("School", march(6))]
+    expect own_calls(signed_in("ann")).is_empty()
+  })
+}
+
+test "a leaver's project that's over passes to the manager who brings it back" with scenarios {
+  play(() => {
+    ((ann, ann_id), (meg, _)) = (invited("ann"), invited("meg", :manager))
+    tower = add_tower(ann)
+    award(ann, tower.id, tower.acme)
+    take_order(ann, tower.id, 5000)
+    _ = signed_in("admin").send(Server.people.set_disabled(ann_id, true))
+    undo(meg, tower.id)
+    expect own_calls(meg) == [("Tower", march(1))]
+    expect authors(meg, tower.id)[..3] == ["meg", "meg", "ann"]
   })
 }

@@ -3,9 +3,11 @@
 import calls { Edit }
 import server/scenarios { TestClient, kill, start }
 import ../share/pricing { Usd }
-import ./account { joined }
+import ./account { joined, signed_in }
 import ./bids { BidStatus }
-import ./book_model { Act, Answer, BidDay, Building, Model, ModelJob, ModelQuote, ModelSale, Step }
+import ./book_model {
+  Act, Answer, BidDay, Building, Model, ModelJob, ModelQuote, ModelSale, Person, Step,
+}
 import ./contractors { contractor_id }
 import ./decisions
 import ./duplicates
@@ -24,6 +26,8 @@ import ./sale { order_for, OrderAmount }
 data Office {
   estimator: TestClient,
   manager: TestClient,
+  leaver: TestClient,
+  leaver_id: Text,
   job_ids: List<Text>,
   bidder_ids: List<Text>,
   screens: List<List<Standing>> = [],
@@ -40,8 +44,16 @@ fn dollars(count: Int) -> Usd { Usd.units(count * 100) }
 // Each quote is for 100 dampers.
 fn total_of(quote: ModelQuote) -> Usd { dollars(quote.price) * 100 }
 
-fn Office.send(self, step: Step) {
-  client = if step.who is :manager { @manager } else { @estimator }
+fn Office.client(self, who: Person) -> TestClient {
+  match who {
+    :estimator => @estimator
+    :manager => @manager
+    :leaver => @leaver
+  }
+}
+
+fn Office.send(edit self, step: Step) {
+  client = @client(step.who)
   id = @job_ids[step.job]
   seen = Seen.of(@screens[max(@screens.size - 1 - step.age, 0)][step.job])
   match step.act {
@@ -65,10 +77,15 @@ fn Office.send(self, step: Step) {
       client.send(Server.duplicates.move_quote(seen, @bidder_ids[i], @job_ids[other]))
     :merge(other) => client.send(Server.duplicates.merge(seen, @job_ids[other]))
     :enter_as(building, bid_day) => edit_details(client, id, details_of(building, bid_day))
+    :disable => _ = client.send(Server.people.set_disabled(@leaver_id, true))
+    :enable => {
+      _ = client.send(Server.people.set_disabled(@leaver_id, false))
+      @leaver = signed_in("leaver")
+    }
   }
 }
 
-fn Office.answer(self, step: Step) -> Answer {
+fn Office.answer(edit self, step: Step) -> Answer {
   @send(step) catch e {
     if e.code == "changed_elsewhere" { return :out_of_date }
     return match e.kind {
@@ -132,7 +149,14 @@ fn Office.compare_reports(self, model: Model) {
     == open.map(
       ((id, sale)) => (id, sale.still_open().map(it => (@bidder_ids[it.bidder], total_of(it))))
     )
-  expect @estimator.send(Server.follow_ups.count_due(march(31))) == open.size
+
+  chasers = model.jobs.filter(it => not it.sale.still_open().is_empty()).map(it => it.chaser)
+  expect to_call.map(due => due.chaser) == chasers.map(who => Text(who.name))
+  for who in Person.all {
+    if who is :leaver and model.has_left { continue }
+    expect @client(who).send(Server.follow_ups.count_due(march(31)))
+      == chasers.count(it => it == who)
+  }
 }
 
 // The first project has three quotes, the second shares one of its contractors, and the third has
@@ -144,14 +168,21 @@ const opening: List<Step> = [
   Step { who: :estimator, job: 1, act: :quote(1, 30) },
 ]
 
+// Who adds each project, and so chases it.
+const adders: [Person] = [:leaver, :estimator, :leaver]
+
 // Returns the answers to the steps.
 fn compare(steps: [Step]) -> List<Answer> {
   (estimator, (manager, _)) = (joined("estimator"), invited("manager", :manager))
-  job_ids = buildings.map(name => add_project(estimator, name))
+  (leaver, leaver_id) = invited("leaver")
+  job_ids = List.filled_by(
+    3,
+    i => add_project(if adders[i] is :leaver { leaver } else { estimator }, buildings[i]),
+  )
   bidder_ids = ["Acme", "Birch", "Crest"].map(name => contractor_id(estimator, name))
-  var office = Office { estimator, manager, job_ids, bidder_ids }
+  var office = Office { estimator, manager, leaver, leaver_id, job_ids, bidder_ids }
   var model = Model {
-    jobs: List.filled_by(3, i => ModelJob { building: i, history: [:estimator] }),
+    jobs: List.filled_by(3, i => ModelJob { building: i, chaser: adders[i], history: [adders[i]] }),
   }
 
   var answers = List<Answer>()
@@ -237,6 +268,10 @@ test "the server agrees with a plain model, on a story with every kind of step" 
     (Step { who: :manager, job: 0, act: :take_back }, :done),
     (Step { who: :estimator, job: 2, act: :lose }, :done),
 
+    // The first project passes to the manager at once, and the third when it's brought back.
+    (Step { who: :estimator, job: 0, act: :disable }, :forbidden),
+    (Step { who: :manager, job: 0, act: :disable }, :done),
+
     // The second project has its order, so only a closed one may be the same job.
     (Step { who: :estimator, job: 0, act: :enter_as(1, 10) }, :refused),
     (Step { who: :estimator, job: 2, act: :enter_as(1, 10) }, :done),
@@ -244,6 +279,7 @@ test "the server agrees with a plain model, on a story with every kind of step" 
     (Step { who: :estimator, job: 2, act: :enter_as(1, 11) }, :done),
     (Step { who: :manager, job: 2, act: :take_back }, :done),
     (Step { who: :estimator, job: 1, act: :enter_as(1, 11) }, :refused),
+    (Step { who: :manager, job: 0, act: :enable }, :done),
   ]
 
   play(() => {

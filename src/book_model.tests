@@ -8,7 +8,9 @@ pub type Building = Int where 0 <= it <= 2
 pub type BidDay = Int where 10 <= it <= 11
 pub type Dollars = Int where 1 <= it <= 99
 
-pub type Who = estimator | manager
+// The leaver only adds projects, and is disabled and enabled.
+pub type Person = estimator | manager | leaver
+pub type Who = Person where it is not :leaver
 
 pub type Act =
   | quote(Bidder, Dollars)
@@ -23,6 +25,8 @@ pub type Act =
   | move(Bidder, Job)
   | merge(Job)
   | enter_as(Building, BidDay)
+  | disable
+  | enable
 
 // The screen was opened this many steps ago.
 pub type Age = Int where 0 <= it <= 3
@@ -42,15 +46,27 @@ pub data ModelJob {
   bid_day: BidDay = 10,
   sale: ModelSale = ModelSale {},
   changed_at: Int = 0,
-  history: List<Who>,
+  chaser: Person,
+  history: List<Person>,
 }
 
-pub data Model { jobs: List<ModelJob>, quotes_made: Int = 0, steps_taken: Int = 0 }
+pub data Model {
+  jobs: List<ModelJob>,
+  quotes_made: Int = 0,
+  steps_taken: Int = 0,
+  has_left: Bool = false,
+}
 
 pub fn Model.apply(edit self, step: Step) -> Answer {
   opened_at = max(@steps_taken - step.age, 0)
   @steps_taken += 1
-  if step.act is :take_back and step.who is :estimator { return :forbidden }
+  if step.act is :take_back | :disable | :enable and step.who is :estimator { return :forbidden }
+  if step.act is :disable | :enable {
+    @has_left = step.act is :disable
+    @hand_over()
+    return :done
+  }
+
   if step.act is :enter_as(building, bid_day) { return @enter_as(step, building, bid_day) }
 
   var sales = @jobs.map(job => job.sale)
@@ -75,7 +91,19 @@ pub fn Model.apply(edit self, step: Step) -> Answer {
     @jobs[i].sale = sale
   }
 
+  @hand_over()
   :done
+}
+
+// Whatever has just happened, nothing that's under way stays with someone who has left.
+fn Model.hand_over(edit self) {
+  if not @has_left { return }
+  for edit job in @jobs {
+    if job.chaser is :leaver and not job.sale.is_over() {
+      job.chaser = :manager
+      job.history.push(:manager)
+    }
+  }
 }
 
 fn Model.enter_as(edit self, step: Step, building: Building, bid_day: BidDay) -> Answer {

@@ -10,6 +10,8 @@ import server/password_reset
 import ./account
 import ./account { UserName }
 import ./account_mail
+import ./book
+import ./project { Project }
 import ./roles
 import ./roles { Role }
 import ./state { database, State }
@@ -82,11 +84,22 @@ export mutation set_role(staff: Staff, edit _db: State, edit tx: Tx, id: Text, r
 // For someone who has left. They're signed out and can't sign in, and their rows stay.
 export mutation set_disabled(
   staff: Staff,
-  edit _db: State,
+  edit db: State,
   edit tx: Tx,
   id: Text,
   is_disabled: Bool,
 ) {
+  // A leaver's projects that are under way get a new chaser, and nothing else about them changes.
+  claim if succeeds {
+    every project_id: Text {
+      if book.project_of(old db, project_id) is some(was) {
+        passes = is_disabled and was.chaser_id == id and not was.sale.is_over()
+        book.project_of(db, project_id)
+          == Project { ..was, chaser_id: if passes { staff.id } else { was.chaser_id } }
+      }
+    }
+  }
+
   if is_disabled {
     members.disable(edit tx, id, members.as_staff(staff), database)
   } else {

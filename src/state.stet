@@ -165,6 +165,14 @@ pub State is saved_state.Stored {
     kept_single = tx.keeps_rule("a quote is never copied", quotes_are_single and numbers_rise)
     proved require kept_single
 
+    // An earlier release may have left projects with someone who is disabled, and those may stay.
+    chasers_are_here = projects.all_changes(before.projects, (_, was, now) => {
+      chaser_id = chaser_in(now, reader) else return true
+      chaser_in(was, reader) == chaser_id or tx.members.get(chaser_id)?.disabled != true
+    })
+
+    tx.guard_rule("nobody who is disabled is given a project to chase", chasers_are_here)
+
     // This is what lets a decision from an old screen be recognized.
     revisions_rise = projects.all_changes(before.projects, (_, was, now) => {
       revision_follows_sale(was, now, reader)
@@ -203,6 +211,12 @@ pub State is saved_state.Stored {
 // project can't get round them.
 pub fn sale_in(row: Private<Project>?, reader: Reader) -> Sale {
   if row is some(stored) and stored.read(reader) is some(found) { found.sale } else { Sale {} }
+}
+
+// Who chases a project, if it's under way.
+fn chaser_in(row: Private<Project>?, reader: Reader) -> Text? {
+  found = try (try row).read(reader)
+  if found.sale.is_over() { none } else { found.chaser_id }
 }
 
 // The stages of a project that's under way or ordered.

@@ -271,6 +271,37 @@ test "a project's revision goes up when its sale changes, and never goes down" {
   }
 }
 
+test "nobody who is disabled is given a project to chase" {
+  var tx = saved_state.fake_tx("ann", Moment.epoch(), Role.manager.rank())
+  leaver = members.add_account(edit tx, "bo@example.com", members.no_password(), database).id
+  members.disable(edit tx, leaver, members.allowed_by_app(), database)
+  (lost, awarded) = (Outcome.lost(none, :canceled), Outcome.awarded("acme"))
+  rows: List<(Str, Outcome, Outcome, Bool)> = [
+    ("ann", :bidding, :bidding, false),
+    (leaver, lost, :bidding, false),
+    (leaver, :bidding, awarded, true),
+    ("ann", :bidding, lost, true),
+  ]
+  (chaser_id, from, to, is_allowed) = each(rows)
+  var before = State {}
+  before.projects.put("tower", Private(sales_team, Project {
+    ..project_with(sale_at(from)),
+    chaser_id,
+  }))
+
+  var after = copy before
+  changed = Project { ..project_with(sale_at(to)), chaser_id: leaver, revision: 1 }
+  after.projects.put("tower", Private(sales_team, changed))
+  after.history.put(("tower", "0"), entry_by("ann"))
+  saved_state.run_rules(before, after, edit tx)
+  broken = tx.broken_rule.map(it => Text("{it.text()}"))
+  if is_allowed {
+    expect broken is none
+  } else {
+    expect broken == "nobody who is disabled is given a project to chase"
+  }
+}
+
 test "every change to a project is in its history" {
   broken = broken_by(:admin, :bidding, current => {
     force(edit current, sale_at(:awarded("acme")))

@@ -1,7 +1,6 @@
 # Notes
 
 ## Open questions about the spec
-- **Who chases a project once its chaser's account is disabled?** Nobody, until someone hands it over. It's still under Everyone's, in their name, but it's in nobody's own list or count of calls. It could pass to whoever disabled them.
 - **Should any estimator be able to rename a contractor who has won or ordered?** They can, and no history records it. So by swapping two names, one can make an order show as a rival's. We could keep that for managers, or record it on each of the contractor's projects.
 - **How far ahead may bids be due?** There's no limit, and the first call is on that day. So a project with 2072 typed for 2027 is forecast, but its call never comes due. We could refuse a day that's over a few years ahead.
 
@@ -26,6 +25,7 @@ The book:
 - A contractor has at most one quote on a project, so an alternate is a revision of it.
 - After a merge, everyone who was bidding on either project is still counted and chased.
 - A project is on the follow-up list once, with one person to chase it. Once it has a winner, only that contractor is listed.
+- Disabling someone never leaves a project under way with a chaser who can't sign in.
 - Every change to a project is in its history, under the name of whoever made it, and the history is never rewritten.
 
 ## Other rules
@@ -41,6 +41,8 @@ The book:
 - A manager takes back one decision at a time, the latest first, and has to say why. That's how a wrong winner is mended.
 - A dialog for a decision can't be saved while the project has a different outcome from the one that it was opened for.
 - Whoever adds a project chases it, and the first call is due on bid day, even if that day is moved. Anyone can reschedule a call or hand it over.
+- Disabling someone passes all their projects that are under way to whoever disabled them, who is told how many. Call dates stay, and each history records the handover. One that's over stays as it is, and if it's brought back while they're disabled, it passes to the manager who does that. Enabling them hands nothing back. One that an earlier release left with a disabled person stays so until it's handed over.
+- A handover doesn't make a colleague's screen too old to decide from.
 - A call that someone schedules is for today or up to a year ahead, and an order isn't dated in the future. The server accepts a date that's today in any time zone.
 - Two contractors can't have the same name. A project can't be given the name and address of another that's still under way. Nor can one that was ordered or closed be brought back while there's such another.
 - An add, an edit or a take-back is refused if it would newly make an ordered project the same job as another that's under way or ordered. With another bid date there's only a warning. If such a pair is already saved, either can be corrected, and until then the job takes no further order.

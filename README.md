@@ -3,7 +3,7 @@
 A manufacturer's quote book. Contractors who bid on the same building are grouped under one project, so the possible sale is counted and chased once.
 
 - **Estimators** add a project and quote each contractor, starting from a copy of a rival's quote. They log calls, name the winner, and record the order or that none came. The book points out a building that's already in it, even one that has been ordered or closed, and can merge a duplicate.
-- **Sales managers** also get a forecast of each project's lowest and highest value, and a list of the unequal prices that rivals were given. They can take back a wrong decision, and invite estimators.
+- **Sales managers** also get a forecast of each project's lowest and highest value, and a list of the unequal prices that rivals were given. They can take back a wrong decision, and invite estimators or disable them. Whoever disables someone takes over their projects that are under way.
 - **Admins** also give out roles. Any admin can demote or disable another.
 
 ## Starting it
@@ -34,6 +34,9 @@ For today's decisions (src/decisions.stet, src/duplicates.stet, src/quotes.stet 
 - The winner or the order that's saved is the one that was sent. A sale accepts a winner exactly when it's out to bid and that contractor is bidding, which leaves theirs as the only open quote, and an order exactly when one is awaited.
 - A moved quote ends up on the project that was chosen. A merge closes the duplicate, and leaves each of its contractors with a quote on the project that stays. The open quotes there are then for just the contractors who were bidding on either.
 
+For a leaver (src/people.stet):
+- Disabling someone passes each of their projects that's under way to whoever did it, with an entry in its history, and changes nothing else about any project. Enabling someone changes no project. No other code disables an account. The count that's shown is only tested, and so is that nobody can disable themselves.
+
 For the replies that the server sends, starting from the saved rows:
 - **Follow-ups** has a project once if it has an open quote, and otherwise not at all. Its contacts are the contractors whose quotes are open, once each, so with a winner that's the winner alone (src/follow_ups.stet).
 - **The forecast** only goes to a manager or an admin. Each end of a project's range is one open quote, with no open quote outside it. With a winner both ends are theirs, and an ordered or lost project has no range. A quote's total is its quantities times its prices (src/valuation.stet and src/quote.stet).
@@ -50,12 +53,15 @@ Everything else, which includes:
 - In the replies above, the names, the order of the rows, the follow-ups' amounts and dates, and the forecast's count of quotes, their plain sum and its marks for unequal prices. Also the count of calls that are due.
 - That two projects under way can't have the same name and address, which names count as the same, and the limits on dates and on a quote's size.
 - What a visitor can learn, and who may change an account. That only a manager can set someone else's name is checked on every save, and so is that no two contractors have names that differ only in case.
+- That a leaver's project passes to the manager who brings it back. That no project is handed or brought back to someone who is disabled is checked on every save.
 - That a dialog can't be saved for an outcome that it wasn't opened for.
 - Colleagues acting at once, lost replies, crashes and restarts.
 - That each rule refuses a bad change (src/state.tests).
-- That the server agrees with a plain model of the spec (src/book.tests). In its stories an estimator and a manager quote, call, decide, edit, move and merge across three projects, from fresh screens and old ones.
+- That the server agrees with a plain model of the spec (src/book.tests). In its stories an estimator and a manager quote, call, decide, edit, move and merge across three projects, from fresh screens and old ones, while a colleague is disabled and enabled.
 
 The lists and reports read the whole book each time, one project at a time, and test/large_book.py tries every query on a book of about 300 MB. With 3,000 open projects of five ten-part quotes each, the slowest took the server a fifth of a second. A reply isn't paged, and has to fit in a request's 256 MB. The largest that was tried is a price check with 120,000 unequal parts.
+
+Disabling someone saves all their projects in one change, so it has no limit on memory but the server's. Passing on the whole 300 MB book took 3 seconds, and the server's memory rose to 1.3 GB.
 
 ## Finding your way
 Start with src/sale.stet, which is the heart of it, and then src/state.stet and src/access.stet. A singular file such as quote.stet has saved types, and a plural one such as quotes.stet has what the page calls. The page starts in site/src/app.stet, and share/ has what both sides use. To look at the screens with realistic data, call `sample_book.load()` in `stet eval src/main.stet`.

@@ -70,7 +70,7 @@ fn set_up_users(name: Str) -> Customer {
   expect signed_out.post("/_calls/sign_out", "").status() == 204
   (manager, _) = invited("manager-{name}", :manager)
   (leaver, leaver_id) = invited("left-{name}", :manager)
-  admin.send(Server.people.set_disabled(leaver_id, true))
+  _ = admin.send(Server.people.set_disabled(leaver_id, true))
   sell(estimator, manager, name)
   Customer {
     people: [estimator],

@@ -22,6 +22,27 @@ pub spec fn is_current(db: State, seen: Seen<Standing>) -> Bool {
   project_of(db, seen.value.project_id)?.revision == seen.value.revision
 }
 
+// Whether the history has only gained entries by this user, and has some for each project that
+// changed. A loop that saves needs this as an invariant.
+pub spec fn is_recorded(before: State, after: State, user_id: Str) -> Bool {
+  is_complete = every id: Text {
+    is_changed = not identical(after.projects.row(id), before.projects.row(id))
+    entry_count(after, id) >= entry_count(before, id) + Int(is_changed)
+  }
+
+  is_complete and every key: (Text, Text) {
+    (was, now) = (before.history.row(key), after.history.row(key))
+    identical(now, was)
+      or (was is none
+        and now is some(row)
+        and row.read(private_rows.read_as(sales_team))?.user_id == user_id)
+  }
+}
+
+pub spec fn entry_count(db: State, project_id: Text) -> Int {
+  db.history.count_in(:under(project_id))
+}
+
 // Returns the new project's id.
 pub fn add(edit db: State, edit tx: Tx, take added: Project) -> Text {
   id = tx.new_id()

@@ -6,6 +6,7 @@ import server/backend { Tx, User }
 import ./access
 import ./book
 import ./dates
+import ./follow_ups
 import ./project { Event, Standing }
 import ./projects
 import ./quote { Note }
@@ -96,8 +97,12 @@ export mutation take_back(
   }
 
   event = taking_back(saved.sale.outcome, why)
+  needs_chaser = saved.sale.is_over() and tx.members.get(saved.chaser_id)?.disabled == true
   saved.sale.take_back()
   book.save_decision(edit db, edit tx, user, seen, saved, event)
+  if needs_chaser {
+    follow_ups.take_over(edit db, edit tx, user, seen.value.project_id)
+  }
 }
 
 fn taking_back(outcome: Outcome, note: Str) -> Event {

@@ -196,3 +196,20 @@ export mutation replan(
   book.save(edit db, edit tx, user, project_id, saved, event)
   plan
 }
+
+// Makes the user a project's chaser, in place of someone who is disabled.
+pub fn take_over(edit db: State, edit tx: Tx, user: User, project_id: Str) {
+  claim if succeeds {
+    book.project_of(old db, project_id) is some(was)
+      and book.project_of(db, project_id) is some(now)
+      and identical(now, Project { ..was, chaser_id: tx.user_id })
+  }
+
+  claim db.projects.differs_only_at((old db).projects, project_id)
+  claim if succeeds { book.is_recorded(old db, db, tx.user_id) }
+
+  var saved = access.project(db, user, project_id)
+  event = Event { action: :took_over, subject: account.name_of(db, saved.chaser_id) }
+  saved.chaser_id = tx.user_id
+  book.save(edit db, edit tx, user, project_id, saved, event)
+}

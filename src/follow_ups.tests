@@ -102,7 +102,7 @@ test "a project that's handed over moves to the colleague's list" with scenarios
 test "a call can't be left to someone who has gone, or to a day that has" with scenarios {
   play(() => {
     (ann, (_, bo_id)) = (joined("ann"), invited("bo"))
-    signed_in("admin").send(Server.people.set_disabled(bo_id, true))
+    _ = signed_in("admin").send(Server.people.set_disabled(bo_id, true))
     tower = add_tower(ann)
     plan = copy ann.send(Server.follow_ups.list())[0].plan
     expect ann.send(Server.follow_ups.colleagues()).map(it => it.name) == ["Admin", "ann"]

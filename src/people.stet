@@ -4,13 +4,15 @@
 //
 // Nothing here sets a password or an address, since whoever can do that can sign in as anyone, and
 // read what's private to them. People choose their own passwords, by a link that's mailed to them.
-import server/backend { After, Staff, Tx }
+import server/backend { After, Staff, Tx, User }
 import server/members
 import server/password_reset
+import ./access
 import ./account
 import ./account { UserName }
 import ./account_mail
 import ./book
+import ./follow_ups
 import ./project { Project }
 import ./roles
 import ./roles { Role }
@@ -81,28 +83,58 @@ export mutation set_role(staff: Staff, edit _db: State, edit tx: Tx, id: Text, r
   members.set_role(edit tx, id, role.rank(), members.as_staff(staff), database)
 }
 
-// For someone who has left. They're signed out and can't sign in, and their rows stay.
+// For someone who has left. They're signed out and can't sign in, and their rows stay. Returns how
+// many of their projects have passed to the caller.
 export mutation set_disabled(
   staff: Staff,
   edit db: State,
   edit tx: Tx,
   id: Text,
   is_disabled: Bool,
-) {
+) -> Int {
   // A leaver's projects that are under way get a new chaser, and nothing else about them changes.
   claim if succeeds {
     every project_id: Text {
-      if book.project_of(old db, project_id) is some(was) {
-        passes = is_disabled and was.chaser_id == id and not was.sale.is_over()
-        book.project_of(db, project_id)
-          == Project { ..was, chaser_id: if passes { staff.id } else { was.chaser_id } }
-      }
+      has_passed(old db, db, project_id, from: id, to: if is_disabled { tx.user_id } else { id })
     }
   }
 
-  if is_disabled {
-    members.disable(edit tx, id, members.as_staff(staff), database)
-  } else {
+  claim if succeeds { book.is_recorded(old db, db, tx.user_id) }
+
+  if not is_disabled {
     members.enable(edit tx, id, members.as_staff(staff), database)
+    return 0
+  }
+
+  members.disable(edit tx, id, members.as_staff(staff), database)
+  user = User.of_staff(staff)
+  project_ids = access.project_ids(db, user)
+  var passed = 0
+  for project_id in project_ids {
+    invariant every other: Text {
+      has_passed(old db, db, other, from: id, to: if _rest.has(other) { id } else { tx.user_id })
+    }
+
+    invariant book.is_recorded(old db, db, tx.user_id)
+
+    saved = access.project(db, user, project_id)
+    if saved.chaser_id != id or saved.sale.is_over() { continue }
+    follow_ups.take_over(edit db, edit tx, user, project_id)
+    passed += 1
+  }
+
+  passed
+}
+
+// Whether a project is just as it was, except that if `from` chased it while it was under way, `to`
+// now does.
+spec fn has_passed(before: State, after: State, project_id: Str, from: Str, to: Str) -> Bool {
+  if book.project_of(before, project_id) is some(was)
+      and was.chaser_id == from
+      and not was.sale.is_over() {
+    book.project_of(after, project_id) is some(now)
+      and identical(now, Project { ..was, chaser_id: to })
+  } else {
+    identical(after.projects.row(project_id), before.projects.row(project_id))
   }
 }

@@ -1,11 +1,14 @@
+import calls { Edit }
+import tasks
 import test_tabs { css, open_tab }
 import time
 import server/scenarios { TestClient, anonymous, checkpoint }
 import ./account { joined, mailed_code, signed_in }
 import ./decisions { award, take_order, undo }
-import ./follow_ups
+import ./follow_ups { Plan }
 import ./main { play }
 import ./people
+import ./project { ProjectDetails }
 import ./projects { add_project, march }
 import ./quotes { add_quote, add_tower, dampers_at, seen_now }
 import ./reset
@@ -60,7 +63,7 @@ test "a manager can't give a role, or change their equals or an admin" with scen
 test "an admin can disable another, even the first, but not themselves" with scenarios {
   play(() => {
     ((ann, ann_id), first) = (invited("ann", :admin), signed_in("admin"))
-    ann.send(Server.people.set_disabled(id_of(ann, "admin"), true))
+    _ = ann.send(Server.people.set_disabled(id_of(ann, "admin"), true))
     expect first.send(Server.people.list()) fails e and e.kind is :signed_out
     expect ann.send(Server.people.set_disabled(ann_id, true)) fails e and e.kind is :forbidden
   })
@@ -120,5 +123,47 @@ test "a leaver's project that's over passes to the manager who brings it back" w
     undo(meg, tower.id)
     expect own_calls(meg) == [("Tower", march(1))]
     expect authors(meg, tower.id)[..3] == ["meg", "meg", "ann"]
+  })
+}
+
+test "a project that comes to someone as they're being disabled isn't left with them"
+    with scenarios {
+  set_time_limit(2m)
+  play(() => {
+    ((ann, ann_id), (meg, _), bob) = (invited("ann"), invited("meg", :manager), joined("bob"))
+    tower = add_tower(bob)
+    plan = copy bob.send(Server.follow_ups.list())[0].plan
+    to_ann = Server.follow_ups.replan(tower.id, Edit.of(plan, Plan { ..plan, chaser_id: ann_id }))
+    adding = Server.projects.add(ProjectDetails { name: "School", bid_date: march(1) })
+    simulate(only: [], () => {
+      (handed, added, passed) = tasks.all(
+        () => bob.post_call(to_ann).status(),
+        () => ann.post_call(adding).status(),
+        () => meg.send(Server.people.set_disabled(ann_id, true)),
+      )
+
+      expect handed is 200 | 400 and added is 200 | 401
+      expect passed == Int(handed == 200) + Int(added == 200)
+    })
+  })
+}
+
+test "of two admins who disable each other at once, one stays and has every project"
+    with scenarios {
+  set_time_limit(2m)
+  play(() => {
+    admins = ["ann", "bob"].map(name => invited(name, :admin))
+    for i, name in ["Tower", "School"] {
+      _ = add_quote(admins[i].0, add_project(admins[i].0, name), "Apex", dampers_at(1))
+    }
+
+    simulate(only: [], () => {
+      statuses = tasks.map_index(
+        2,
+        i => admins[i].0.post_call(Server.people.set_disabled(admins[1 - i].1, true)).status(),
+      )
+      expect statuses.sorted() == [200, 401]
+      expect own_calls(admins[statuses.find(200) else never].0).size == 2
+    })
   })
 }

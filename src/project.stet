@@ -60,6 +60,7 @@ pub type Action =
   | moved_in
   | merged_out
   | merged_in
+  | took_over
 
 // Something that was done to a project. `subject` is whatever it was done about, such as a
 // contractor, by the name that they had at the time.

@@ -1,4 +1,5 @@
 // The server's routes.
+import system
 import server/backend
 import server/http
 import ./account
@@ -32,11 +33,14 @@ pub fn add(edit router: backend.Router) {
   follow_ups.add_routes(edit router)
   forecast.add_routes(edit router)
   parts.add_routes(edit router)
-  people.add_routes(edit router)
   price_check.add_routes(edit router)
   projects.add_routes(edit router)
   quotes.add_routes(edit router)
   reset.add_routes(edit router)
+
+  // Disabling someone saves all of their projects together, and mustn't fail because they have
+  // many.
+  router.with(http.Options { memory: system.no_limit }, staff => people.add_routes(edit staff))
   backend.add_sign_out(edit router, database)
   router.background(() => account_mail.send_codes(database))
   router.background(() => account_mail.send_links(database))

@@ -1,5 +1,6 @@
 // What the server saves, and the rules that it follows. Rows are held in memory, and each change is
 // synced to a log on disk before the reply is sent.
+import system
 import unicode
 import server/members
 import server/private_rows { Private, Reader }
@@ -55,6 +56,9 @@ pub const store_options: saved_state.Options = saved_state.Options {
     // the rest, so say that in your README.
     top_role: Role.admin.rank(),
   },
+
+  // All of a leaver's projects are saved in one change. A request's memory bounds every other.
+  max_change_bytes: system.no_limit,
 }
 
 pub State is saved_state.Stored {

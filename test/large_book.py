@@ -1,7 +1,7 @@
 #!/usr/bin/env python3
 """Fills the built server with a large book, checks the forecast, and prints each query's time.
 
-It then makes the book larger than the memory that one request may use.
+It then makes the book larger than the memory that one request may use, and hands all of it over.
 """
 import http.client
 import json
@@ -11,11 +11,13 @@ import subprocess
 import time
 import uuid
 from concurrent.futures import ThreadPoolExecutor
+from contextlib import contextmanager
 from pathlib import Path
 
 PROJECTS = int(os.environ.get("PROJECTS", "200"))
 HEAVY_PROJECTS = 2200
-ADMIN = {"email": "admin@example.com", "password": "a-long-password"}
+FIRST_ADMIN, SECOND_ADMIN = "first@example.com", "second@example.com"
+PASSWORD = "a-long-password"
 
 
 def post(name, arguments, cookie=""):
@@ -35,10 +37,10 @@ def post(name, arguments, cookie=""):
     return json.loads(body), reply.getheader("Set-Cookie")
 
 
-def sign_in():
-    for _ in range(300):
+def sign_in(email):
+    for _ in range(600):
         try:
-            return post("account/sign_in", ADMIN)[1].split(";")[0]
+            return post("account/sign_in", {"email": email, "password": PASSWORD})[1].split(";")[0]
         except ConnectionRefusedError:
             time.sleep(0.1)
     raise SystemExit("the server didn't start")
@@ -97,6 +99,12 @@ def check_heavy_book(cookie):
     standing = {"project_id": project, "revision": 0}
     call("decisions/record_loss", seen=standing, reason="canceled", note="")
     call("decisions/take_back", seen={**standing, "revision": 1}, why="A slip")
+    add_quote(project)
+    today = time.strftime("%Y-%m-%d")
+    winner = {"contractor_id": bidder, "next_call": today}
+    call("decisions/name_winner", seen={**standing, "revision": 3}, **winner)
+    order = {"po_number": "PO-1", "amount": 1, "date": today}
+    call("decisions/record_order", seen={**standing, "revision": 4}, order=order)
 
 
 # It finds the queries in the source, so one that's added later is tried too.
@@ -111,15 +119,34 @@ def time_every_query(cookie):
             print(f"{path.stem}/{query}: {1000 * (time.monotonic() - start):.0f} ms")
 
 
-settings = {**os.environ, "ADMIN_EMAIL": ADMIN["email"], "ADMIN_PASSWORD": ADMIN["password"]}
-with open("server.log", "w") as log:
-    server = subprocess.Popen([os.environ["PROGRAM"]], env=settings, stdout=log, stderr=log)
-    try:
-        cookie = sign_in()
-        check_large_book(cookie)
-        time_every_query(cookie)
-        check_heavy_book(cookie)
-        time_every_query(cookie)
-    finally:
-        server.terminate()
-        server.wait()
+# The first admin chases every project, and all of them pass to the second in one change.
+def check_handover(cookie):
+    people = post("people/list", {}, cookie)[0]
+    leaver = next(person["id"] for person in people if person["email"] == FIRST_ADMIN)
+    under_way = [it for it in post("projects/list", {}, cookie)[0] if it["stage"] != "ordered"]
+    passed = post("people/set_disabled", {"id": leaver, "is_disabled": True}, cookie)[0]
+    assert passed == len(under_way) > HEAVY_PROJECTS
+
+
+# Starts the server, which adds this admin if they're new, and gives their cookie.
+@contextmanager
+def serving(email):
+    settings = {**os.environ, "ADMIN_EMAIL": email, "ADMIN_PASSWORD": PASSWORD}
+    with open("server.log", "a") as log:
+        server = subprocess.Popen([os.environ["PROGRAM"]], env=settings, stdout=log, stderr=log)
+        try:
+            yield sign_in(email)
+        finally:
+            server.terminate()
+            server.wait()
+
+
+with serving(FIRST_ADMIN) as cookie:
+    check_large_book(cookie)
+    time_every_query(cookie)
+    check_heavy_book(cookie)
+    time_every_query(cookie)
+with serving(SECOND_ADMIN) as cookie:
+    check_handover(cookie)
+with serving(SECOND_ADMIN) as cookie:
+    assert all(due["is_mine"] for due in post("follow_ups/list", {}, cookie)[0])

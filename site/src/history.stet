@@ -48,5 +48,6 @@ fn describe(done: Event) -> Text {
     :merged_in => "merged {subject} into this project"
     :called => "called {subject}"
     :replanned => "planned the next call, for {subject} to make"
+    :took_over => "took over the project from {subject}, whose account was disabled"
   }
 }

@@ -79,15 +79,27 @@ view PersonMenu(person: Person, is_admin: Bool) {
         "Make {title_of(role).lower_ascii()}"
       </menus.MenuItem>
     }
-    <menus.MenuItem on.click={Server.people.set_disabled(person.id, not person.is_disabled)}>
-      if person.is_disabled { "Enable" } else { "Disable" }
-    </menus.MenuItem>
+    if person.is_disabled {
+      <menus.MenuItem on.click={Server.people.set_disabled(person.id, false)}>
+        "Enable"
+      </menus.MenuItem>
+    } else {
+      <menus.MenuItem on.click={await disable(person)}>"Disable"</menus.MenuItem>
+    }
     if person.is_invited {
       <menus.MenuItem on.click={Server.people.withdraw(person.id)}>
         "Withdraw the invitation"
       </menus.MenuItem>
     }
   </menus.Menu>
+}
+
+fn disable(person: Person) {
+  passed = await Server.people.set_disabled(person.id, true)
+  toasts.show(
+    "{person.name} is disabled, and {passed.with_noun("project", "projects")} passed to you.",
+    kind: :success,
+  )
 }
 
 view InviteDialog(is_admin: Bool, on.close) {

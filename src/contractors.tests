@@ -3,14 +3,21 @@ import server/scenarios { TestClient }
 import ./account { join_by_form, joined }
 import ./decisions { award, take_order }
 import ./main { play }
-import ./projects { add_project }
-import ./quotes { add_quote, add_tower, dampers_at }
+import ./people { authors, invited }
+import ./projects { add_project, march }
+import ./quotes { add_quote, add_tower, dampers_at, seen_now }
 
 // Returns the id of the contractor with this name, who is added if they're new.
 pub fn contractor_id(client: TestClient, name: Str) -> Text {
   known = client.send(Server.contractors.list())
   known.first_where(listed => listed.details.name == name)?.id
     else client.send(Server.contractors.add(ContractorDetails { name }))
+}
+
+pub fn rename(client: TestClient, id: Str, name: Str) {
+  known = client.send(Server.contractors.list())
+  was = known.first_where(listed => listed.id == id)?.details else panic("they're listed")
+  _ = client.send(Server.contractors.update(id, Edit.of(was, ContractorDetails { ..was, name })))
 }
 
 test "an estimator adds a contractor and corrects their number" with scenarios, test_tabs {
@@ -70,5 +77,53 @@ test "the list says how often each contractor was quoted, won and ordered"
     expect tab.texts(css("td:nth-child(5)")) == ["1", "2", "1", "0"]
     expect tab.texts(css("td:nth-child(6)")) == ["1", "1", "0", "0"]
     expect tab.texts(css("td:nth-child(7)")) == ["1", "0", "0", "0"]
+  })
+}
+
+// ## Changing a name
+
+test "only a manager renames a winner, and anyone edits their other details"
+    with scenarios, test_tabs {
+  play(() => {
+    (ann, (meg, _)) = (joined("ann"), invited("meg", :manager))
+    tower = add_project(ann, "Tower")
+    ids = ["Xeno", "York"].map(name => add_quote(ann, tower, name, dampers_at(1)))
+    award(ann, tower, ids[0])
+    earlier = authors(ann, tower)
+
+    tab = ann.open_tab("/contractors")
+    tab.click("Edit Xeno")
+    tab.type("Company name", "Xeno Air")
+    tab.click("Save")
+    expect tab.is_visible("Xeno has won a project, so only a sales manager can change their name.")
+    tab.type("Company name", "Xeno")
+    tab.type("Phone number", "555-0101")
+    tab.click("Save")
+    expect tab.texts(css("tbody td"))[..3] == ["Xeno", "", "555-0101"]
+    expect authors(ann, tower) == earlier
+
+    rename(meg, ids[0], "Xeno Air")
+    expect authors(ann, tower) == ["meg"] + earlier
+    tab.visit("/projects/{tower}")
+    expect tab.texts(css(".history p"))[0] == "meg renamed Xeno to Xeno Air"
+  })
+}
+
+test "a new name is in the history of each project where they have a quote"
+    with scenarios, test_tabs {
+  play(() => {
+    (ann, bob) = (joined("ann"), joined("bob"))
+    ids = ["Tower", "Depot", "Clinic"].map(name => add_project(bob, name))
+    york = ids[..2].map(id => add_quote(bob, id, "York", dampers_at(1)))[0]
+    _ = add_quote(bob, ids[2], "Xeno", dampers_at(1))
+    bobs_screen = seen_now(bob, ids[0])
+    rename(ann, york, "York Mechanical")
+    expect ids.map(id => authors(bob, id).join(" ")) == ["ann bob bob", "ann bob bob", "bob bob"]
+    for id in ids[..2] {
+      expect bob.open_tab("/projects/{id}").texts(css(".history p"))[0]
+        == "ann renamed York to York Mechanical"
+    }
+
+    bob.send(Server.decisions.name_winner(bobs_screen, york, march(1)))
   })
 }

@@ -8,7 +8,7 @@ import ./bids { BidStatus }
 import ./book_model {
   Act, Answer, BidDay, Building, Model, ModelJob, ModelQuote, ModelSale, Person, Step,
 }
-import ./contractors { contractor_id }
+import ./contractors { contractor_id, rename }
 import ./decisions
 import ./duplicates
 import ./follow_ups
@@ -34,6 +34,7 @@ data Office {
 }
 
 const buildings: List<Text> = ["Tower", "School", "Depot"]
+const names: List<Text> = ["Acme", "Birch", "Crest", "Delta"]
 
 fn details_of(building: Building, bid_day: BidDay) -> ProjectDetails {
   ProjectDetails { name: buildings[building], bid_date: march(bid_day) }
@@ -77,6 +78,7 @@ fn Office.send(edit self, step: Step) {
       client.send(Server.duplicates.move_quote(seen, @bidder_ids[i], @job_ids[other]))
     :merge(other) => client.send(Server.duplicates.merge(seen, @job_ids[other]))
     :enter_as(building, bid_day) => edit_details(client, id, details_of(building, bid_day))
+    :rename(i, name) => rename(client, @bidder_ids[i], names[name])
     :disable => _ = client.send(Server.people.set_disabled(@leaver_id, true))
     :enable => {
       _ = client.send(Server.people.set_disabled(@leaver_id, false))
@@ -104,6 +106,8 @@ fn Office.open_screens(edit self, model: Model) {
   shown = @job_ids.map(id => @estimator.send(Server.projects.one(id)))
   for i, job in model.jobs {
     expect shown[i].details == details_of(job.building, job.bid_day)
+    expect shown[i].bids.map(bid => Text(bid.contractor.name))
+      == job.sale.quotes.map(it => names[model.names[it.bidder]])
     expect shown[i].bids.map(
       bid => (bid.label.cut(' ').0.text(), bid.contractor_id, bid.total, bid.status)
     )
@@ -179,7 +183,7 @@ fn compare(steps: [Step]) -> List<Answer> {
     3,
     i => add_project(if adders[i] is :leaver { leaver } else { estimator }, buildings[i]),
   )
-  bidder_ids = ["Acme", "Birch", "Crest"].map(name => contractor_id(estimator, name))
+  bidder_ids = names[..3].map(name => contractor_id(estimator, name))
   var office = Office { estimator, manager, leaver, leaver_id, job_ids, bidder_ids }
   var model = Model {
     jobs: List.filled_by(3, i => ModelJob { building: i, chaser: adders[i], history: [adders[i]] }),
@@ -280,6 +284,12 @@ test "the server agrees with a plain model, on a story with every kind of step" 
     (Step { who: :manager, job: 2, act: :take_back }, :done),
     (Step { who: :estimator, job: 1, act: :enter_as(1, 11) }, :refused),
     (Step { who: :manager, job: 0, act: :enable }, :done),
+
+    // An estimator can make room for a swap of names, but can't give it to the winner.
+    (Step { who: :estimator, job: 0, act: :rename(0, 3) }, :done),
+    (Step { who: :estimator, job: 0, act: :rename(1, 0) }, :forbidden),
+    (Step { who: :estimator, job: 0, act: :rename(0, 1) }, :refused),
+    (Step { who: :manager, job: 0, act: :rename(1, 0) }, :done),
   ]
 
   play(() => {

@@ -6,6 +6,7 @@ pub type Job = Int where 0 <= it <= 2
 pub type Bidder = Int where 0 <= it <= 2
 pub type Building = Int where 0 <= it <= 2
 pub type BidDay = Int where 10 <= it <= 11
+pub type Name = Int where 0 <= it <= 3  // One is spare, so that two can be swapped.
 pub type Dollars = Int where 1 <= it <= 99
 
 // The leaver only adds projects, and is disabled and enabled.
@@ -25,6 +26,7 @@ pub type Act =
   | move(Bidder, Job)
   | merge(Job)
   | enter_as(Building, BidDay)
+  | rename(Bidder, Name)
   | disable
   | enable
 
@@ -55,6 +57,7 @@ pub data Model {
   quotes_made: Int = 0,
   steps_taken: Int = 0,
   has_left: Bool = false,
+  names: List<Name> = [0, 1, 2],  // by bidder
 }
 
 pub fn Model.apply(edit self, step: Step) -> Answer {
@@ -67,6 +70,7 @@ pub fn Model.apply(edit self, step: Step) -> Answer {
     return :done
   }
 
+  if step.act is :rename(bidder, name) { return @rename(step.who, bidder, name) }
   if step.act is :enter_as(building, bid_day) { return @enter_as(step, building, bid_day) }
 
   var sales = @jobs.map(job => job.sale)
@@ -104,6 +108,19 @@ fn Model.hand_over(edit self) {
       job.history.push(:manager)
     }
   }
+}
+
+fn Model.rename(edit self, who: Who, bidder: Bidder, name: Name) -> Answer {
+  if @names[bidder] == name { return :done }
+  has_won = @jobs.any(job => job.sale.quotes.any(it => it.bidder == bidder and it.status is :won))
+  if has_won and who is :estimator { return :forbidden }
+  if @names.has(name) { return :refused }
+  @names[bidder] = name
+  for edit job in @jobs {
+    if job.sale.find(bidder) is not none { job.history.push(who) }
+  }
+
+  :done
 }
 
 fn Model.enter_as(edit self, step: Step, building: Building, bid_day: BidDay) -> Answer {

@@ -82,6 +82,24 @@ pub State is saved_state.Stored {
     kept_contractors = tx.keeps_rule("a contractor is never removed", contractors_stay)
     proved require kept_contractors
 
+    // A win or an order shows under the contractor's present name.
+    winners_keep_names = contractors.all_changes(before.contractors, (id, was, now) => {
+      is_manager or not is_renamed(was, now) or not has_won(after, id, reader)
+    })
+
+    kept_names = tx.keeps_rule("only a manager can rename a winner", winners_keep_names)
+    proved require kept_names
+
+    renames_are_recorded = contractors.all_changes(before.contractors, (id, was, now) => {
+      not is_renamed(was, now) or quoted_on(after, id, reader).all(project_id => {
+        history.count_under(project_id) > before.history.count_under(project_id)
+      })
+    })
+
+    kept_renames =
+      tx.keeps_rule("a contractor's new name is in their projects' history", renames_are_recorded)
+    proved require kept_renames
+
     winners_stay = projects.all_changes(before.projects, (_, was, now) => {
       sale_rules.keeps_winner(sale_in(was, reader), sale_in(now, reader), is_manager)
     })
@@ -215,6 +233,31 @@ pub State is saved_state.Stored {
 // project can't get round them.
 pub fn sale_in(row: Private<Project>?, reader: Reader) -> Sale {
   if row is some(stored) and stored.read(reader) is some(found) { found.sale } else { Sale {} }
+}
+
+fn is_renamed(was: Contractor?, now: Contractor?) -> Bool {
+  was is some(earlier) and now is some(later) and later.details.name != earlier.details.name
+}
+
+fn has_won(current: State, contractor_id: Str, reader: Reader) -> Bool {
+  claim result == any id: Text {
+    sale_in(current.projects.row(id), reader).outcome.winner() == contractor_id
+  }
+
+  current.projects.all().keys().any(id => {
+    sale_in(current.projects.get(id), reader).outcome.winner() == contractor_id
+  })
+}
+
+// The ids of the projects where a contractor has a quote.
+fn quoted_on(current: State, contractor_id: Str, reader: Reader) -> List<Text> {
+  claim every id: Text {
+    result.has(id) == sale_in(current.projects.row(id), reader).quotes.has(contractor_id)
+  }
+
+  current.projects.all().keys().filter(id => {
+    sale_in(current.projects.get(id), reader).quotes.has(contractor_id)
+  })
 }
 
 // Who chases a project, if it's under way.

@@ -58,11 +58,33 @@ test "only a manager can set someone else's name" {
   expect broken_by(:manager, :bidding, current => current.names.put("bo", "Bo")) is none
 }
 
+fn rename_acme(edit current: State) {
+  current.contractors.put("acme", Contractor { details: ContractorDetails { name: "ACME" } })
+  current.history.put(("tower", "1"), entry_by("ann"))
+}
+
 test "a contractor is never removed" {
-  renamed = Contractor { details: ContractorDetails { name: "Apex" } }
-  expect broken_by(:estimator, :bidding, current => current.contractors.put("acme", renamed))
-    is none
+  expect broken_by(:estimator, :bidding, rename_acme) is none
   expect broken_by(:admin, :bidding, current => current.contractors.remove("acme")) is not none
+}
+
+test "only a manager can rename a winner" {
+  won: Outcome = each(:awarded("acme"), :ordered("acme", order_for(1)), :lost("acme", :duplicate))
+  expect broken_by(:estimator, won, rename_acme) == "only a manager can rename a winner"
+  expect broken_by(:manager, won, rename_acme) is none
+  expect broken_by(:estimator, :awarded("birch"), rename_acme) is none
+  reachable = Contractor { details: ContractorDetails { name: "Acme", phone: "555-0101" } }
+  expect broken_by(:estimator, won, current => current.contractors.put("acme", reachable)) is none
+}
+
+test "a contractor's new name is in their projects' history" {
+  renamed = Contractor { details: ContractorDetails { name: "Apex" } }
+  expect broken_by(
+    :admin,
+    each(:bidding, :lost(none, :canceled)),
+    current => current.contractors.put("acme", renamed),
+  ) == "a contractor's new name is in their projects' history"
+  expect broken_from(:admin, Sale {}, current => current.contractors.put("acme", renamed)) is none
 }
 
 test "a winner stands until a manager reopens the bidding" {

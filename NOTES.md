@@ -1,14 +1,14 @@
 # Notes
 
 ## Open questions about the spec
-- **Should any estimator be able to rename a contractor who has won or ordered?** They can, and no history records it. So by swapping two names, one can make an order show as a rival's. We could keep that for managers, or record it on each of the contractor's projects.
 - **How far ahead may bids be due?** There's no limit, and the first call is on that day. So a project with 2072 typed for 2027 is forecast, but its call never comes due. We could refuse a day that's over a few years ahead.
 
 ## Rules that always hold
 Who may do what:
 - A visitor sees nothing of the book, and nobody joins without an invitation.
 - An estimator sees every project, quote and contractor, including the prices that rivals were given. They add and edit those, log calls, merge duplicate projects, name a winner, and record an order or that none came.
-- A sales manager also sees the forecast and the price check, takes back a decision, and invites or disables estimators.
+- An estimator can't change whose name a win or an order shows under. So they can't rename a contractor who is the winner on any project, even one that has since been ordered or closed.
+- A sales manager also sees the forecast and the price check, takes back a decision, renames a winner, and invites or disables estimators.
 - An admin also gives out roles.
 
 The book:
@@ -42,7 +42,8 @@ The book:
 - A dialog for a decision can't be saved while the project has a different outcome from the one that it was opened for.
 - Whoever adds a project chases it, and the first call is due on bid day, even if that day is moved. Anyone can reschedule a call or hand it over.
 - Disabling someone passes all their projects that are under way to whoever disabled them, who is told how many. Call dates stay, and each history records the handover. One that's over stays as it is, and if it's brought back while they're disabled, it passes to the manager who does that. Enabling them hands nothing back. One that an earlier release left with a disabled person stays so until it's handed over.
-- A handover doesn't make a colleague's screen too old to decide from.
+- Every change of a contractor's name, even of its case, goes in the history of each project where they have a quote, with the old name and the new. That includes a withdrawn or closed quote. A change to their other details adds no history.
+- Neither a handover nor a change of name makes a colleague's screen too old to decide from.
 - A call that someone schedules is for today or up to a year ahead, and an order isn't dated in the future. The server accepts a date that's today in any time zone.
 - Two contractors can't have the same name. A project can't be given the name and address of another that's still under way. Nor can one that was ordered or closed be brought back while there's such another.
 - An add, an edit or a take-back is refused if it would newly make an ordered project the same job as another that's under way or ordered. With another bid date there's only a warning. If such a pair is already saved, either can be corrected, and until then the job takes no further order.

@@ -3,7 +3,7 @@
 A manufacturer's quote book. Contractors who bid on the same building are grouped under one project, so the possible sale is counted and chased once.
 
 - **Estimators** add a project and quote each contractor, starting from a copy of a rival's quote. They log calls, name the winner, and record the order or that none came. The book points out a building that's already in it, even one that has been ordered or closed, and can merge a duplicate.
-- **Sales managers** also get a forecast of each project's lowest and highest value, and a list of the unequal prices that rivals were given. They can take back a wrong decision, and invite estimators or disable them. Whoever disables someone takes over their projects that are under way.
+- **Sales managers** also get a forecast of each project's lowest and highest value, and a list of the unequal prices that rivals were given. They can take back a wrong decision, rename a contractor who has won, and invite estimators or disable them. Whoever disables someone takes over their projects that are under way.
 - **Admins** also give out roles. Any admin can demote or disable another.
 
 ## Starting it
@@ -19,7 +19,8 @@ Sign in at http://127.0.0.1:8081, and invite your colleagues from People. Nobody
 
 ## What's proved
 For every mutation, including any that's added later (src/state.stet):
-- Once a winner is named, they stay the winner until a manager reopens the bidding. No call can switch straight to a rival, or leave a winner whose quote is missing or withdrawn. That's about which contractor it is, and not their name, which anyone can edit.
+- Once a winner is named, they stay the winner until a manager reopens the bidding. No call can switch straight to a rival, or leave a winner whose quote is missing or withdrawn.
+- Only a manager or an admin can rename a contractor who is the winner on any project, including one that's ordered or closed. Any change of name adds to the history of each project where they have a quote. That other projects get no entry is only tested.
 - An order is never replaced by another, and only a manager can cancel it. Only a manager can bring back a project that was closed with no order, and only to the stage that it was at. That doesn't bring back the quotes that a merge moved.
 - No order is recorded for a job that has one under another project. No project is added, edited or brought back so that an ordered one is newly the same job as another that's under way or ordered. Which projects count as the same job is only tested, and so is that a pair that's already saved can be corrected.
 - Naming a winner, recording an order or a loss, and taking one back leave every quote as it was, except that closing a project as a duplicate may move some to another. Once the bidding is over, no quote is added or removed, and only the winner's can change, while their order is awaited. A withdrawn quote can't be repriced.
@@ -57,7 +58,7 @@ Everything else, which includes:
 - That a dialog can't be saved for an outcome that it wasn't opened for.
 - Colleagues acting at once, lost replies, crashes and restarts.
 - That each rule refuses a bad change (src/state.tests).
-- That the server agrees with a plain model of the spec (src/book.tests). In its stories an estimator and a manager quote, call, decide, edit, move and merge across three projects, from fresh screens and old ones, while a colleague is disabled and enabled.
+- That the server agrees with a plain model of the spec (src/book.tests). In its stories an estimator and a manager quote, call, decide, edit, rename, move and merge across three projects, from fresh screens and old ones, while a colleague is disabled and enabled.
 
 The lists and reports read the whole book each time, one project at a time, and test/large_book.py tries every query on a book of about 300 MB. With 3,000 open projects of five ten-part quotes each, the slowest took the server a fifth of a second. A reply isn't paged, and has to fit in a request's 256 MB. The largest that was tried is a price check with 120,000 unequal parts.
 

@@ -22,6 +22,15 @@ pub fn check_may_correct(tx: Tx) {
   if tx.role < Role.manager.rank() { fail calls.forbidden("Only a sales manager can do that.") }
 }
 
+// A win or an order shows under the contractor's present name.
+pub fn check_may_rename(db: State, user: User, tx: Tx, contractor_id: Str) {
+  if tx.role >= Role.manager.rank() { return }
+  if project_ids(db, user).any(id => project(db, user, id).sale.outcome.winner() == contractor_id) {
+    name = contractor_name(db, user, contractor_id)
+    fail calls.forbidden("{name} has won a project, so only a sales manager can change their name.")
+  }
+}
+
 pub fn contractors(db: State, _user: User) -> Map<Text, Contractor> {
   db.contractors.all().to_map()
 }

@@ -92,7 +92,8 @@ pub fn save_decision(
   save(edit db, edit tx, user, project_id, changed, event)
 }
 
-fn record(edit db: State, edit tx: Tx, project_id: Str, take event: Event) {
+// Adds to a project's history, without saving the project.
+pub fn record(edit db: State, edit tx: Tx, project_id: Str, take event: Event) {
   claim every key: (Text, Text) {
     if db.history.row(key) is some(row) and (old db).history.row(key) is none {
       row.read(private_rows.read_as(sales_team))?.user_id == tx.user_id

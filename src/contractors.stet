@@ -3,7 +3,9 @@ import calls { Edit }
 import server/backend { Tx, User }
 import ../share/spelling
 import ./access
+import ./book
 import ./contractor { Contractor, ContractorDetails }
+import ./project { Event }
 import ./state { State }
 
 pub data ListedContractor { key id: Text, details: ContractorDetails }
@@ -47,14 +49,39 @@ export mutation add(user: User, edit db: State, edit tx: Tx, details: Contractor
 export mutation update(
   user: User,
   edit db: State,
+  edit tx: Tx,
   id: Text,
   change: Edit<ContractorDetails>,
 ) -> ContractorDetails {
   previous = access.contractor(db, user, id).details
   details = change.over(previous)
-  if details.name != previous.name { check_name_is_free(db, user, id, details.name) }
+  if details.name != previous.name {
+    access.check_may_rename(db, user, tx, id)
+    check_name_is_free(db, user, id, details.name)
+    record_where_quoted(edit db, edit tx, user, id, Event {
+      action: :renamed(details.name),
+      subject: previous.name,
+    })
+  }
+
   db.contractors.put(id, Contractor { details })
   details
+}
+
+fn record_where_quoted(edit db: State, edit tx: Tx, user: User, contractor_id: Str, event: Event) {
+  project_ids = access.project_ids(db, user)
+  for project_id in project_ids {
+    invariant book.is_recorded(old db, db, tx.user_id)
+    invariant every id: Text {
+      if not _rest.has(id) and book.sale_of(db, id).quotes.has(contractor_id) {
+        book.entry_count(db, id) > book.entry_count(old db, id)
+      }
+    }
+
+    if access.project(db, user, project_id).sale.quotes.has(contractor_id) {
+      book.record(edit db, edit tx, project_id, event)
+    }
+  }
 }
 
 // A contractor who was listed twice would look like their own rival.

@@ -1,5 +1,6 @@
+import tasks
 import test_tabs { css, open_tab }
-import server/scenarios { TestClient }
+import server/scenarios { TestClient, wait }
 import ./account { join_by_form, joined }
 import ./decisions { award, take_order }
 import ./main { play }
@@ -116,7 +117,8 @@ test "a new name is in the history of each project where they have a quote"
     ids = ["Tower", "Depot", "Clinic"].map(name => add_project(bob, name))
     york = ids[..2].map(id => add_quote(bob, id, "York", dampers_at(1)))[0]
     _ = add_quote(bob, ids[2], "Xeno", dampers_at(1))
-    bobs_screen = seen_now(bob, ids[0])
+    bobs_screen = bob.open_tab("/projects/{ids[0]}")
+    bobs_screen.click("Mark York as the winner")
     rename(ann, york, "York Mechanical")
     expect ids.map(id => authors(bob, id).join(" ")) == ["ann bob bob", "ann bob bob", "bob bob"]
     for id in ids[..2] {
@@ -124,6 +126,31 @@ test "a new name is in the history of each project where they have a quote"
         == "ann renamed York to York Mechanical"
     }
 
-    bob.send(Server.decisions.name_winner(bobs_screen, york, march(1)))
+    wait(2s)
+    bobs_screen.click("Name the winner")
+    expect bob.send(Server.projects.one(ids[0])).outcome == :awarded(york)
+  })
+}
+
+test "an estimator's new name for a contractor comes before their win, or not at all"
+    with scenarios {
+  set_time_limit(2m)
+  play(() => {
+    (ann, bob) = (joined("ann"), joined("bob"))
+    tower = add_tower(ann)
+    change = Edit.of(ContractorDetails { name: "Acme" }, ContractorDetails { name: "Apex" })
+    naming = Server.decisions.name_winner(seen_now(bob, tower.id), tower.acme, march(1))
+    simulate(only: [], () => {
+      (renamed, _) = tasks.all(
+        () => ann.post_call(Server.contractors.update(tower.acme, change)).status(),
+        () => bob.send(naming),
+      )
+
+      expect renamed is 200 | 403
+      name: Text = if renamed == 200 { "Apex" } else { "Acme" }
+      expect ann.send(Server.projects.list())[0].winner == name
+      expect ann.send(Server.projects.history(tower.id))[0].event
+        == Event { action: :named_winner, subject: name }
+    })
   })
 }

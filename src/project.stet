@@ -61,6 +61,7 @@ pub type Action =
   | merged_out
   | merged_in
   | took_over
+  | renamed(new_name: Text)
 
 // Something that was done to a project. `subject` is whatever it was done about, such as a
 // contractor, by the name that they had at the time.

@@ -92,7 +92,11 @@ def check_heavy_book(cookie):
     assert call("forecast/whole_book")["range"]["low"] == low + 200 * HEAVY_PROJECTS
     assert len(call("follow_ups/list")) == PROJECTS + HEAVY_PROJECTS
 
-    # These are the mutations that look through the book, for another entry of the same building.
+    # These are the mutations that look through the book, for a contractor's quotes or for another
+    # entry of the same building.
+    renaming = {"was": {"name": "Heavy bidder"}, "now": {"name": "Heavier bidder"}}
+    call("contractors/update", id=bidder, change=renaming)
+    assert len(call("projects/history", id=projects[-1])) == 3
     project = add_project("One more")
     was = call("projects/one", id=project)["details"]
     call("projects/update", id=project, change={"was": was, "now": {**was, "name": "The last"}})

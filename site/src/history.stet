@@ -49,5 +49,6 @@ fn describe(done: Event) -> Text {
     :called => "called {subject}"
     :replanned => "planned the next call, for {subject} to make"
     :took_over => "took over the project from {subject}, whose account was disabled"
+    :renamed(new_name) => "renamed {subject} to {new_name}"
   }
 }

@@ -95,3 +95,37 @@ test "the book shows what each project is worth, and finds one by a quote"
     expect tab.is_visible("Worth $4,500.00 – $5,000.00")
   })
 }
+
+test "bids can't be due more than 730 days ahead, and can be due in the past"
+    with scenarios, test_tabs {
+  play(() => {
+    ann = joined("ann")
+    for (name, days) in [("Tower", 730), ("School", -30)] {
+      _ = ann.send(Server.projects.add(ProjectDetails { name, bid_date: days_ahead(days) }))
+    }
+
+    tab = ann.open_tab("/")
+    tab.click("New project")
+    tab.type("Project name", "Depot")
+    tab.type("Bids are due", "{days_ahead(733)}")
+    tab.click("Add project")
+    expect tab.is_visible("Choose a day within the next 730 days.")
+    expect tab.attribute("Bids are due", "aria-invalid") == "true"
+    expect ann.send(Server.projects.list()).size == 2
+  })
+}
+
+test "a mistyped year in an edit leaves the bid date and the call as they were" with scenarios {
+  play(() => {
+    ann = joined("ann")
+    tower = add_tower(ann)
+    mistyped = ProjectDetails {
+      name: "Tower",
+      bid_date: time.Date { year: 2072, month: 3, day: 10 },
+    }
+
+    expect edit_details(ann, tower.id, mistyped) fails e and e.field == "bid_date"
+    shown = ann.send(Server.projects.one(tower.id))
+    expect shown.details.bid_date == march(10) and shown.follow_up?.plan.next_call == march(10)
+  })
+}

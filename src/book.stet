@@ -62,7 +62,8 @@ pub fn save(
 ) {
   spec reader = private_rows.read_as(sales_team)
   claim identical(state.sale_in(db.projects.row(id), reader), old changed.sale)
-  claim project_of(db, id)?.details == old changed.details
+  claim project_of(db, id) is some(now)
+    and identical(now, Project { ..old changed, revision: now.revision })
   claim state.revision_follows_sale((old db).projects.row(id), db.projects.row(id), reader)
 
   // This counts from the saved revision, so a caller's copy can't set it back.

@@ -16,7 +16,7 @@ import ./projects { days_ahead, edit_details }
 import ./quotes { add_quote, dampers_at, seen_now }
 import ./roles { Role }
 import ./sale { order_for, OrderAmount, Outcome }
-import ./state { force_named, State }
+import ./state { force_named, march_first, State }
 
 const has_its_order = "This job already has its order. New work needs its own name or bid date."
 
@@ -102,7 +102,7 @@ test "of two colleagues at once, one reopens a job or the other moves an order o
 test "a pair that's already saved can be corrected, and takes no more orders until it is" {
   (awarded, ordered) = (Outcome.awarded("acme"), Outcome.ordered("acme", order_for(1)))
   var db = State {}
-  var tx = saved_state.fake_tx("ann", Moment.from_ms(1_803_891_600_000), Role.manager.rank())
+  var tx = saved_state.fake_tx("ann", march_first, Role.manager.rank())
   ann = backend.fake_user("ann")
   has_two_orders = each(false, true)
   force_named(edit db, "first", "Tower", ordered)

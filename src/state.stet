@@ -1,6 +1,7 @@
 // What the server saves, and the rules that it follows. Rows are held in memory, and each change is
 // synced to a log on disk before the reply is sent.
 import system
+import time
 import unicode
 import server/members
 import server/private_rows { Private, Reader }
@@ -195,6 +196,16 @@ pub State is saved_state.Stored {
 
     tx.guard_rule("nobody who is disabled is given a project to chase", chasers_are_here)
 
+    // However a call gets its date, it has to come due. One that's already far off may stay so.
+    calls_come_due = projects.all_changes(before.projects, (_, was, now) => {
+      day = next_call_in(now, reader) else return true
+      time.days_between(time.date(tx.now + 14h), day) <= 730
+        or (next_call_in(was, reader) is some(earlier) and day <= earlier)
+    })
+
+    kept_calls = tx.keeps_rule("no call is put off to more than 730 days ahead", calls_come_due)
+    proved require kept_calls
+
     // This is what lets a decision from an old screen be recognized.
     revisions_rise = projects.all_changes(before.projects, (_, was, now) => {
       revision_follows_sale(was, now, reader)
@@ -258,6 +269,10 @@ fn quoted_on(current: State, contractor_id: Str, reader: Reader) -> List<Text> {
   current.projects.all().keys().filter(id => {
     sale_in(current.projects.get(id), reader).quotes.has(contractor_id)
   })
+}
+
+fn next_call_in(row: Private<Project>?, reader: Reader) -> time.Date? {
+  (try row).read(reader)?.next_call
 }
 
 // Who chases a project, if it's under way.

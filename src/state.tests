@@ -5,6 +5,9 @@ import ./project { Event }
 import ./quote { Quote }
 import ./sale { Outcome, order_for, quote_for, sale_at }
 
+// 09:00 UTC on March 1, 2027, when a scene starts too.
+pub const march_first = Moment.from_ms(1_803_891_600_000)
+
 // Returns the rule that Ann breaks by this edit, in a State whose one project is at `outcome`.
 fn broken_by(role: Role, outcome: Outcome, make_edit: fn(edit State)) -> Text? {
   broken_from(role, sale_at(outcome), make_edit)
@@ -17,8 +20,8 @@ fn broken_from(role: Role, start: Sale, make_edit: fn(edit State)) -> Text? {
   broken_after(role, before, make_edit)
 }
 
-pub fn broken_after(role: Role, before: State, make_edit: fn(edit State)) -> Text? {
-  var after = copy before, tx = saved_state.fake_tx("ann", Moment.epoch(), role.rank())
+fn broken_after(role: Role, before: State, make_edit: fn(edit State)) -> Text? {
+  var after = copy before, tx = saved_state.fake_tx("ann", march_first, role.rank())
   make_edit(edit after)
   saved_state.run_rules(before, after, edit tx)
   tx.broken_rule.map(broken => Text("{broken.text()}"))
@@ -294,7 +297,7 @@ test "a project's revision goes up when its sale changes, and never goes down" {
 }
 
 test "nobody who is disabled is given a project to chase" {
-  var tx = saved_state.fake_tx("ann", Moment.epoch(), Role.manager.rank())
+  var tx = saved_state.fake_tx("ann", march_first, Role.manager.rank())
   leaver = members.add_account(edit tx, "bo@example.com", members.no_password(), database).id
   members.disable(edit tx, leaver, members.allowed_by_app(), database)
   (lost, awarded) = (Outcome.lost(none, :canceled), Outcome.awarded("acme"))
@@ -321,6 +324,29 @@ test "nobody who is disabled is given a project to chase" {
     expect broken is none
   } else {
     expect broken == "nobody who is disabled is given a project to chase"
+  }
+}
+
+// Saves the project, with its next call this many days ahead.
+fn force_call(edit current: State, days: Int) {
+  var forced = project_with(Sale {})
+  forced.next_call = forced.next_call.plus_days(days) else panic("that's in the calendar")
+  current.projects.put("tower", Private(sales_team, forced))
+  current.history.put(("tower", "{current.history.size()}"), entry_by("ann"))
+}
+
+test "no call is put off to more than 730 days ahead" {
+  rows: List<(Int?, Int, Bool)> = [
+    (none, 730, true), (none, 731, false), (0, 731, false), (900, 901, false), (900, 899, true),
+  ]
+  (from, to, is_allowed) = each(rows)
+  var before = State {}
+  if from is some(days) { force_call(edit before, days) }
+  broken = broken_after(:admin, before, current => force_call(edit current, to))
+  if is_allowed {
+    expect broken is none
+  } else {
+    expect broken == "no call is put off to more than 730 days ahead"
   }
 }
 

@@ -1,7 +1,7 @@
 # Notes
 
 ## Open questions about the spec
-- **How far ahead may bids be due?** There's no limit, and the first call is on that day. So a project with 2072 typed for 2027 is forecast, but its call never comes due. We could refuse a day that's over a few years ahead.
+None.
 
 ## Rules that always hold
 Who may do what:
@@ -44,7 +44,7 @@ The book:
 - Disabling someone passes all their projects that are under way to whoever disabled them, who is told how many. Call dates stay, and each history records the handover. One that's over stays as it is, and if it's brought back while they're disabled, it passes to the manager who does that. Enabling them hands nothing back. One that an earlier release left with a disabled person stays so until it's handed over.
 - Every change of a contractor's name, even of its case, goes in the history of each project where they have a quote, with the old name and the new. That includes a withdrawn or closed quote. A change to their other details adds no history.
 - Neither a handover nor a change of name makes a colleague's screen too old to decide from.
-- A call that someone schedules is for today or up to a year ahead, and an order isn't dated in the future. The server accepts a date that's today in any time zone.
+- A call that someone schedules is for today or up to a year ahead, and an order isn't dated in the future. Bids may be due in the past, or up to 730 days ahead. That's checked when a project is added or its bid date is changed, so one that's saved with a far date can still be edited. The server accepts a date that's allowed in any time zone.
 - Two contractors can't have the same name. A project can't be given the name and address of another that's still under way. Nor can one that was ordered or closed be brought back while there's such another.
 - An add, an edit or a take-back is refused if it would newly make an ordered project the same job as another that's under way or ordered. With another bid date there's only a warning. If such a pair is already saved, either can be corrected, and until then the job takes no further order.
 - Merging closes the duplicate and moves its quotes. A contractor who was quoted on both keeps the quote on the project that stays, which also takes the earlier call date. If that quote is withdrawn and their other isn't, the merge is refused until someone settles which is right. Both projects have to be out to bid. Otherwise the duplicate can be closed with no order.

@@ -25,6 +25,7 @@ For every mutation, including any that's added later (src/state.stet):
 - No order is recorded for a job that has one under another project. No project is added, edited or brought back so that an ordered one is newly the same job as another that's under way or ordered. Which projects count as the same job is only tested, and so is that a pair that's already saved can be corrected.
 - Naming a winner, recording an order or a loss, and taking one back leave every quote as it was, except that closing a project as a duplicate may move some to another. Once the bidding is over, no quote is added or removed, and only the winner's can change, while their order is awaited. A withdrawn quote can't be repriced.
 - No project, contractor or quote is ever deleted. A quote that leaves a project arrives on just one other, as it was, and is never copied.
+- No change puts a project's next call off to more than 730 days ahead, counted from wherever it's latest. One that an earlier release saved may be further off.
 - A project's revision goes up whenever its quotes or its outcome change, and never goes down.
 - Every change to a project adds to its history, in the name of whoever made it, and no entry is ever changed. What the entries say is only tested.
 
@@ -52,7 +53,7 @@ The saved types have room for only one winner and one order in a project, and on
 Everything else, which includes:
 - All that the page shows, including its sum of this year's orders, and the guess that two projects are one building.
 - In the replies above, the names, the order of the rows, the follow-ups' amounts and dates, and the forecast's count of quotes, their plain sum and its marks for unequal prices. Also the count of calls that are due.
-- That two projects under way can't have the same name and address, which names count as the same, and the limits on dates and on a quote's size.
+- That two projects under way can't have the same name and address, which names count as the same, and the other limits on dates and on a quote's size.
 - What a visitor can learn, and who may change an account. That only a manager can set someone else's name is checked on every save, and so is that no two contractors have names that differ only in case.
 - That a leaver's project passes to the manager who brings it back. That no project is handed or brought back to someone who is disabled is checked on every save.
 - That a dialog can't be saved for an outcome that it wasn't opened for.

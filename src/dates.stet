@@ -14,6 +14,13 @@ pub fn check_next_call(day: time.Date, now: Moment) {
   }
 }
 
+// The first call is on bid day, so a mistyped year would hide that too.
+pub fn check_bid_date(day: time.Date, now: Moment) {
+  if time.days_between(time.date(now + 14h), day) > 730 {
+    fail calls.invalid("Choose a day within the next 730 days.", field: "bid_date")
+  }
+}
+
 pub fn check_order_date(day: time.Date, now: Moment) {
   if day > time.date(now + 14h) {
     fail calls.invalid("An order can't be dated in the future.", field: "date")

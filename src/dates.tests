@@ -8,3 +8,10 @@ test "a date is accepted while it's today anywhere" {
   check_order_date(day, moment("2027-02-28T10:00:00Z"))
   expect check_order_date(day, moment("2027-02-28T09:59:00Z")) fails _
 }
+
+test "a bid date is accepted once it's within 730 days anywhere" {
+  day = time.Date { year: 2029, month: 2, day: 28 }  // 730 days after March 1, 2027
+  check_bid_date(day, moment("2027-02-28T10:00:00Z"))
+  expect check_bid_date(day, moment("2027-02-28T09:59:00Z")) fails _
+  check_bid_date(day, moment("2040-01-01T00:00:00Z"))
+}

@@ -7,6 +7,7 @@ import ./access
 import ./account
 import ./bids { Bid }
 import ./book
+import ./dates
 import ./follow_ups { FollowUp }
 import ./forecast_rules
 import ./project { Event, Project, ProjectDetails, Standing }
@@ -97,6 +98,7 @@ export query history(user: User, db: State, id: Text) -> List<ShownEntry> {
 
 // Whoever adds a project chases it, and first calls on the day that bids are due.
 export mutation add(user: User, edit db: State, edit tx: Tx, details: ProjectDetails) -> Text {
+  dates.check_bid_date(details.bid_date, tx.now)
   check_job_is_free(db, user, details, field: "name")
   check_is_new(db, user, details)
   book.add(edit db, edit tx, Project { details, chaser_id: user.id, next_call: details.bid_date })
@@ -112,6 +114,7 @@ export mutation update(
   var saved = access.project(db, user, id)
   details = change.over(saved.details)
   if details == saved.details { return details }
+  if details.bid_date != saved.details.bid_date { dates.check_bid_date(details.bid_date, tx.now) }
   if saved.sale.stage() is not :lost and not details.is_same_job(saved.details) {
     is_ordered = saved.sale.stage() is :ordered
     check_job_is_free(db, user, details, is_ordered: is_ordered, field: "name")

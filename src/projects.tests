@@ -1,6 +1,6 @@
 import test_tabs { css }
-import server/scenarios { TestClient }
-import ./account { joined }
+import server/scenarios { TestClient, move_clock }
+import ./account { joined, signed_in }
 import ./decisions { award, take_order }
 import ./main { play }
 import ./quotes { add_quote, add_tower, dampers_at, seen_now }
@@ -127,5 +127,21 @@ test "a mistyped year in an edit leaves the bid date and the call as they were" 
     expect edit_details(ann, tower.id, mistyped) fails e and e.field == "bid_date"
     shown = ann.send(Server.projects.one(tower.id))
     expect shown.details.bid_date == march(10) and shown.follow_up?.plan.next_call == march(10)
+  })
+}
+
+test "a project that's saved with a far bid date can be edited, and corrected" with scenarios {
+  play(() => {
+    // Setting the clock back leaves what an earlier release could have saved.
+    far = ProjectDetails { name: "Tower", bid_date: days_ahead(730) }
+    id = joined("ann").send(Server.projects.add(far))
+    move_clock(-24h * 100)
+    ann = signed_in("ann")
+    _ = add_quote(ann, id, "Acme", dampers_at(1))
+    edit_details(ann, id, ProjectDetails { ..far, name: "Spire", notes: "Check the year." })
+    expect edit_details(ann, id, ProjectDetails { ..far, bid_date: days_ahead(729) }) fails e
+      and e.field == "bid_date"
+    edit_details(ann, id, ProjectDetails { ..far, bid_date: march(10) })
+    expect ann.send(Server.follow_ups.list())[0].plan.next_call == march(10)
   })
 }

@@ -167,3 +167,21 @@ test "of two admins who disable each other at once, one stays and has every proj
     })
   })
 }
+
+test "a leaver's projects pass all together, even if the server crashes or its disk fails"
+    with scenarios {
+  set_time_limit(2m)
+  play(() => {
+    ((ann, ann_id), (meg, _)) = (invited("ann"), invited("meg", :manager))
+    for name in ["Tower", "School"] {
+      _ = add_quote(ann, add_project(ann, name), "Apex", dampers_at(1))
+    }
+
+    disabling = Server.people.set_disabled(ann_id, true)
+    same_call = meg.with_header("idempotency-key", "disabling")
+    _ = simulate(() => same_call.post_call(disabling))
+    has_left = meg.send(Server.people.list()).any(it => it.is_disabled)
+    expect own_calls(meg).size == if has_left { 2 } else { 0 }
+    expect same_call.send(disabling) == 2
+  })
+}

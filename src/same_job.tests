@@ -69,6 +69,16 @@ test "an ordered job can only be entered again with another bid date" with scena
   })
 }
 
+test "an ordered project's name and bid date are free at another address" with scenarios {
+  play(() => {
+    ann = joined("ann")
+    _ = add_ordered(ann, mill_school(), 100)
+    other = add_ordered(ann, ProjectDetails { ..mill_school(), location: "9 Oak Street" }, 120)
+    moved = ProjectDetails { ..mill_school(), location: "40  MILL\u{a0}ROAD" }
+    expect edit_details(ann, other, moved) fails e and e.message == has_its_order
+  })
+}
+
 test "a closed project isn't brought back beside its ordered twin" with scenarios {
   play(() => {
     (ann, (meg, _)) = (joined("ann"), invited("meg", :manager))

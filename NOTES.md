@@ -1,7 +1,7 @@
 # Notes
 
 ## Open questions about the spec
-None.
+- **Should an estimator be able to change an ordered project's name, address or bid date?** They can, since that's how a mistake is corrected. But it's then another job, so the old one can be entered again past the warning and ordered, and the history only says that the details were edited. We could keep that for managers, or record the old details.
 
 ## Rules that always hold
 Who may do what:
@@ -29,6 +29,7 @@ The book:
 - Every change to a project is in its history, under the name of whoever made it, and the history is never rewritten.
 
 ## Other rules
+- Lists and reports aren't paged by the server.
 - Amounts are in US dollars. A quote has 1 to 200 parts, each listed once, and comes to at most a billion.
 - Quotes are numbered from Q-1001. A revision replaces the lines, and the history keeps each earlier total.
 - Quotes are added, withdrawn, restored and moved only while a project is out to bid. The winner's can be revised until they order or the project is closed.

@@ -20,12 +20,12 @@ Sign in at http://127.0.0.1:8081, and invite your colleagues from People. Nobody
 ## What's proved
 For every mutation, including any that's added later (src/state.stet):
 - Once a winner is named, they stay the winner until a manager reopens the bidding. No call can switch straight to a rival, or leave a winner whose quote is missing or withdrawn.
-- Only a manager or an admin can rename a contractor who is the winner on any project, including one that's ordered or closed. Any change of name adds to the history of each project where they have a quote. That other projects get no entry is only tested.
+- Only a manager or an admin can rename a contractor who is the winner on any project, including one that's ordered or closed. Any change of name adds to the history of each project where they have a quote. That other projects get no entry, and that no screen goes out of date, are only tested.
 - An order is never replaced by another, and only a manager can cancel it. Only a manager can bring back a project that was closed with no order, and only to the stage that it was at. That doesn't bring back the quotes that a merge moved.
 - No order is recorded for a job that has one under another project. No project is added, edited or brought back so that an ordered one is newly the same job as another that's under way or ordered. Which projects count as the same job is only tested, and so is that a pair that's already saved can be corrected.
 - Naming a winner, recording an order or a loss, and taking one back leave every quote as it was, except that closing a project as a duplicate may move some to another. Once the bidding is over, no quote is added or removed, and only the winner's can change, while their order is awaited. A withdrawn quote can't be repriced.
 - No project, contractor or quote is ever deleted. A quote that leaves a project arrives on just one other, as it was, and is never copied.
-- No change puts a project's next call off to more than 730 days ahead, counted from wherever it's latest. One that an earlier release saved may be further off.
+- No change puts a project's next call off to more than 730 days ahead in every time zone. One that an earlier release saved may be further off.
 - A project's revision goes up whenever its quotes or its outcome change, and never goes down.
 - Every change to a project adds to its history, in the name of whoever made it, and no entry is ever changed. What the entries say is only tested.
 

@@ -45,6 +45,10 @@ pub spec fn entry_count(db: State, project_id: Text) -> Int {
 
 // Returns the new project's id.
 pub fn add(edit db: State, edit tx: Tx, take added: Project) -> Text {
+  claim (old db).projects.row(result) is none
+  claim project_of(db, result) is some(now) and identical(now, old added)
+  claim db.projects.differs_only_at((old db).projects, result)
+
   id = tx.new_id()
   db.projects.insert(id, Private(sales_team, added))
   record(edit db, edit tx, id, Event { action: :opened })

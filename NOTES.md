@@ -1,14 +1,15 @@
 # Notes
 
 ## Open questions about the spec
-- **Should an estimator be able to change an ordered project's name, address or bid date?** They can, since that's how a mistake is corrected. But it's then another job, so the old one can be entered again past the warning and ordered, and the history only says that the details were edited. We could keep that for managers, or record the old details.
+- **Should a copy of a quote that's marked "Missed an addendum" be marked too?** It isn't, since a new quote is written by hand. Nor is a quote that's moved or merged into a project after that project's addendum. Either can have the old parts, and only an unequal price gets a warning.
 
 ## Rules that always hold
 Who may do what:
 - A visitor sees nothing of the book, and nobody joins without an invitation.
-- An estimator sees every project, quote and contractor, including the prices that rivals were given. They add and edit those, log calls, merge duplicate projects, name a winner, and record an order or that none came.
+- An estimator sees every project, quote and contractor, including the prices that rivals were given. They add and edit those, issue addenda, log calls, merge duplicate projects, name a winner, and record an order or that none came.
 - An estimator can't change whose name a win or an order shows under. So they can't rename a contractor who is the winner on any project, even one that has since been ordered or closed.
-- A sales manager also sees the forecast and the price check, takes back a decision, renames a winner, and invites or disables estimators.
+- An estimator can't turn an ordered project into another job. So they can't change its name, address or bid date.
+- A sales manager also sees the forecast and the price check, takes back a decision, renames a winner, corrects an ordered job, and invites or disables estimators.
 - An admin also gives out roles.
 
 The book:
@@ -19,8 +20,11 @@ The book:
 - Naming a winner closes all the rival quotes together.
 - Once a winner is named, nobody can mark a rival won, however old their screen is, unless a sales manager first reopens the bidding.
 - A project that was closed with no order stays closed, unless a sales manager takes that back.
-- A decision is refused if the project's quotes or outcome have changed since its screen was shown.
-- A quote never changes while it's closed, or by the naming of a winner. A withdrawn one can't be repriced.
+- A decision is refused if the project's quotes or outcome have changed since its screen was shown. So is an addendum, if they've changed since its totals were.
+- An addendum is saved for all of a project's open quotes or for none, and leaves them all with the same unit price for each part that it priced.
+- Every revision, by hand or by addendum, keeps the one that it replaces. A revision that has been kept is never changed or lost.
+- A printed quote shows nothing of rivals, nor an addendum's reason.
+- A quote never changes while it's closed, or by the naming of a winner. A withdrawn one can't be repriced. Either may be marked as having missed an addendum.
 - Projects, quotes and contractors are never deleted. A quote is on just one project, even after a move or a merge.
 - A contractor has at most one quote on a project, so an alternate is a revision of it.
 - After a merge, everyone who was bidding on either project is still counted and chased.
@@ -31,7 +35,17 @@ The book:
 ## Other rules
 - Lists and reports aren't paged by the server.
 - Amounts are in US dollars. A quote has 1 to 200 parts, each listed once, and comes to at most a billion.
-- Quotes are numbered from Q-1001. A revision replaces the lines, and the history keeps each earlier total.
+- Quotes are numbered from Q-1001. Anyone can open and print a quote's earlier revisions, which are marked "Superseded". They go with a quote that's moved or merged, and are never counted, compared or chased. One that an earlier release replaced is shown as not kept.
+- An addendum needs an open quote. It has a reason of up to 1,000 characters, as a take-back does, and 1 to 200 changes:
+  - Reprice: quotes that have the part take the price, and keep their quantities.
+  - Add: the part becomes the last line. A quote that already has it takes only the price.
+  - Remove: the part leaves the quotes that have it.
+  - Substitute: the line keeps its quantity and place. If a quote has both parts, the quantities are added on the new part's line. Every line for the new part takes the description and price, even on a quote that never had the old one.
+- An addendum is refused if it names a part twice, counting both parts of a substitution, if it reprices, removes or replaces a part that's on no open quote, or if it changes no open quote. It's also refused if an open quote would end up outside the limits, and the first such contractor is named.
+- Each quote that an addendum changes gets one revision, priced by whoever issued it, and keeps its terms. Call dates stay.
+- Addenda are numbered from 1 in each project, and a merge doesn't renumber them. Each adds one history entry, with its number, reason and changes, and the total of each open quote, changed or not.
+- A withdrawn or closed quote that an addendum would have changed shows "Missed an addendum" whenever it's open again, even after a move or a merge. It still counts, and can win. The mark isn't printed.
+- That mark stays, even through a later addendum, until someone revises the quote by hand or confirms that they've checked it. Saving a quote unchanged isn't a revision. Confirming goes in the history and makes no revision, but otherwise counts as a decision, and as a change to the project's quotes.
 - Quotes are added, withdrawn, restored and moved only while a project is out to bid. The winner's can be revised until they order or the project is closed.
 - A withdrawn quote isn't counted, chased or compared.
 - A project's low end is its lowest open quote, and not zero. The range is what the work is worth if we get it, and isn't weighted by the odds.
@@ -48,6 +62,7 @@ The book:
 - A call that someone schedules is for today or up to a year ahead, and an order isn't dated in the future. Bids may be due in the past, or up to 730 days ahead. That's checked when a project is added or its bid date is changed, so one that's saved with a far date can still be edited. The server accepts a date that's allowed in any time zone.
 - Two contractors can't have the same name. A project can't be given the name and address of another that's still under way. Nor can one that was ordered or closed be brought back while there's such another.
 - An add, an edit or a take-back is refused if it would newly make an ordered project the same job as another that's under way or ordered. With another bid date there's only a warning. If such a pair is already saved, either can be corrected, and until then the job takes no further order.
+- Any change to an ordered project's name, address or bid date, even of case, takes a manager, and the history gives all three as they were. Anyone can edit its other details.
 - Merging closes the duplicate and moves its quotes. A contractor who was quoted on both keeps the quote on the project that stays, which also takes the earlier call date. If that quote is withdrawn and their other isn't, the merge is refused until someone settles which is right. Both projects have to be out to bid. Otherwise the duplicate can be closed with no order.
 - Reopening a merged project moves no quotes. Until someone moves them back, they count in the other project's range, and a winner there closes them.
 - A project that's out to bid can be closed as a duplicate without a merge. Its own bidders are then no longer counted or chased, so the dialog suggests a merge.

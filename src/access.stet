@@ -22,6 +22,14 @@ pub fn check_may_correct(tx: Tx) {
   if tx.role < Role.manager.rank() { fail calls.forbidden("Only a sales manager can do that.") }
 }
 
+pub fn check_may_edit_ordered_job(tx: Tx) {
+  if tx.role < Role.manager.rank() {
+    fail calls.forbidden(
+      "This project has its order, so only a sales manager can change its name, address or bid date."
+    )
+  }
+}
+
 // A win or an order shows under the contractor's present name.
 pub fn check_may_rename(db: State, user: User, tx: Tx, contractor_id: Str) {
   if tx.role >= Role.manager.rank() { return }

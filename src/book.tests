@@ -282,7 +282,8 @@ test "the server agrees with a plain model, on a story with every kind of step" 
     (Step { who: :manager, job: 2, act: :take_back }, :refused),
     (Step { who: :estimator, job: 2, act: :enter_as(1, 11) }, :done),
     (Step { who: :manager, job: 2, act: :take_back }, :done),
-    (Step { who: :estimator, job: 1, act: :enter_as(1, 11) }, :refused),
+    (Step { who: :estimator, job: 1, act: :enter_as(1, 11) }, :forbidden),
+    (Step { who: :manager, job: 1, act: :enter_as(1, 11) }, :refused),
     (Step { who: :manager, job: 0, act: :enable }, :done),
 
     // An estimator can make room for a swap of names, but can't give it to the winner.

@@ -127,6 +127,7 @@ fn Model.enter_as(edit self, step: Step, building: Building, bid_day: BidDay) ->
   was = copy @jobs[step.job]
   now = ModelJob { ..was, building, bid_day }
   if now == was { return :done }
+  if step.who is :estimator and not was.sale.orders.is_empty() { return :forbidden }
   if @would_repeat_an_order(step.job, now) { return :refused }
   if building != was.building and @is_under_way(building) { return :refused }
   @jobs[step.job] = now

@@ -26,6 +26,13 @@ pub fn ProjectDetails.is_same_job(self, other: ProjectDetails) -> Bool {
   @bid_date == other.bid_date and @building() == other.building()
 }
 
+// The details that say which job a project is, just as they were typed.
+pub data Job { name: Text, location: Text, bid_date: time.Date }
+
+pub fn ProjectDetails.job(self) -> Job {
+  Job { name: @name, location: @location, bid_date: @bid_date }
+}
+
 pub data Project {
   details: ProjectDetails,
   sale: Sale = Sale {},
@@ -62,6 +69,7 @@ pub type Action =
   | merged_in
   | took_over
   | renamed(new_name: Text)
+  | edited_ordered_job(was: Job)
 
 // Something that was done to a project. `subject` is whatever it was done about, such as a
 // contractor, by the name that they had at the time.

@@ -114,9 +114,15 @@ export mutation update(
   var saved = access.project(db, user, id)
   details = change.over(saved.details)
   if details == saved.details { return details }
+  is_ordered = saved.sale.stage() is :ordered
+  var event = Event { action: :edited }
+  if is_ordered and details.job() != saved.details.job() {
+    access.check_may_edit_ordered_job(tx)
+    event.action = :edited_ordered_job(saved.details.job())
+  }
+
   if details.bid_date != saved.details.bid_date { dates.check_bid_date(details.bid_date, tx.now) }
   if saved.sale.stage() is not :lost and not details.is_same_job(saved.details) {
-    is_ordered = saved.sale.stage() is :ordered
     check_job_is_free(db, user, details, is_ordered: is_ordered, field: "name")
   }
 
@@ -128,7 +134,7 @@ export mutation update(
   }
 
   saved.details = details
-  book.save(edit db, edit tx, user, id, saved, Event { action: :edited })
+  book.save(edit db, edit tx, user, id, saved, event)
   details
 }
 

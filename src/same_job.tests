@@ -61,7 +61,7 @@ test "an ordered job can only be entered again with another bid date" with scena
       name: second.name,
     }) fails e and e.message == has_its_order
 
-    expect edit_details(ann, first, mill_school(bids_due_in: 90)) fails e
+    expect edit_details(meg, first, mill_school(bids_due_in: 90)) fails e
       and e.message == has_its_order
 
     sell(ann, second.id, 120)
@@ -71,11 +71,61 @@ test "an ordered job can only be entered again with another bid date" with scena
 
 test "an ordered project's name and bid date are free at another address" with scenarios {
   play(() => {
-    ann = joined("ann")
+    (ann, (meg, _)) = (joined("ann"), invited("meg", :manager))
     _ = add_ordered(ann, mill_school(), 100)
     other = add_ordered(ann, ProjectDetails { ..mill_school(), location: "9 Oak Street" }, 120)
     moved = ProjectDetails { ..mill_school(), location: "40  MILL\u{a0}ROAD" }
-    expect edit_details(ann, other, moved) fails e and e.message == has_its_order
+    expect edit_details(meg, other, moved) fails e and e.message == has_its_order
+  })
+}
+
+const takes_a_manager =
+  "This project has its order, so only a sales manager can change its name, address or bid date."
+
+test "an estimator can't turn an ordered project into another job" with scenarios {
+  play(() => {
+    ann = joined("ann")
+    id = add_ordered(ann, mill_school(), 100)
+    for edited in [
+      ProjectDetails { ..mill_school(), name: "Oak School" },
+      ProjectDetails { ..mill_school(), name: "MILL SCHOOL" },
+      ProjectDetails { ..mill_school(), location: "", notes: "It has moved." },
+      mill_school(bids_due_in: 1),
+    ] {
+      expect edit_details(ann, id, edited) fails e
+        and e.kind is :forbidden
+        and e.message == takes_a_manager
+    }
+
+    expect ann.send(Server.projects.one(id)).details == mill_school()
+  })
+}
+
+test "anyone edits an ordered project's notes, and a manager's new bid date records the old"
+    with scenarios, test_tabs {
+  play(() => {
+    (ann, (meg, _)) = (joined("ann"), invited("meg", :manager))
+    id = add_ordered(ann, mill_school(), 100)
+    tab = ann.open_tab("/projects/{id}")
+    tab.click("Edit")
+    tab.type("Bids are due", "{days_ahead(5)}")
+    tab.type("Notes", "Ships in May.")
+    tab.click("Save")
+    expect tab.is_visible(takes_a_manager)
+    tab.type("Bids are due", "{days_ahead(0)}")
+    tab.click("Save")
+    expect tab.texts(css("p.note")) == ["Ships in May."]
+
+    megs = meg.open_tab("/projects/{id}")
+    megs.click("Edit")
+    megs.type("Bids are due", "{days_ahead(5)}")
+    megs.click("Save")
+    expect megs.is_visible("Bids due Mar 6, 2027")
+    expect megs.texts(css(".history p"))[..3] == [
+      "meg edited the ordered job, which was Mill School, at 40 Mill Road, with bids due Mar 1, 2027",
+      "ann edited the details",
+      "ann recorded order PO-1 for $100.00",
+    ]
   })
 }
 
@@ -94,7 +144,7 @@ test "of two colleagues at once, one reopens a job or the other moves an order o
     with scenarios {
   set_time_limit(2m)
   play(() => {
-    (ann, (meg, _)) = (joined("ann"), invited("meg", :manager))
+    ((ann, _), (meg, _)) = (invited("ann", :manager), invited("meg", :manager))
     closed = ann.send(Server.projects.add(mill_school()))
     write_off(ann, closed)
     ordered = add_ordered(ann, mill_school(bids_due_in: 90), 100)

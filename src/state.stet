@@ -144,6 +144,14 @@ pub State is saved_state.Stored {
     kept_jobs = tx.keeps_rule("a job that has its order isn't counted again", jobs_count_once)
     proved require kept_jobs
 
+    ordered_jobs_stay = projects.all_changes(before.projects, (_, was, now) => {
+      is_manager or keeps_ordered_job(was, now, reader)
+    })
+
+    kept_ordered_jobs =
+      tx.keeps_rule("only a manager can change which job was ordered", ordered_jobs_stay)
+    proved require kept_ordered_jobs
+
     projects_stay = projects.all_changes(before.projects, (_, _, now) => now?.owner == sales_team)
     kept_projects = tx.keeps_rule("a project is never removed", projects_stay)
     proved require kept_projects
@@ -313,6 +321,15 @@ fn has_twin(current: State, id: Str, job: ProjectDetails, reader: Reader, stages
     other_id != id
       and current.projects.read(other_id, row => is_job_at(row, job, reader, stages)) == true
   })
+}
+
+fn keeps_ordered_job(was: Private<Project>?, now: Private<Project>?, reader: Reader) -> Bool {
+  earlier = (was else return true).read(reader) else return true
+  later = (now else return true).read(reader) else return true
+  earlier.sale.outcome.order() is none
+    or (later.details.name == earlier.details.name
+      and later.details.location == earlier.details.location
+      and later.details.bid_date == earlier.details.bid_date)
 }
 
 // How many more projects have this very quote for this contractor than had it before.

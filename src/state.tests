@@ -147,6 +147,30 @@ test "a job never takes a second order, and isn't counted again once it has one"
     == rule
 }
 
+test "only a manager can change which job was ordered" {
+  ordered = Outcome.ordered("acme", order_for(1))
+  was = project_with(Sale {}).details
+  (details, is_allowed) = each(
+    (ProjectDetails { ..was, name: "TOWER" }, false),
+    (ProjectDetails { ..was, location: "Dayton" }, false),
+    (ProjectDetails { ..was, bid_date: time.Date { year: 2027, month: 3, day: 2 } }, false),
+    (ProjectDetails { ..was, notes: "Ships in May.", order_expected: was.bid_date }, true),
+  )
+
+  (role, outcome) = (each(Role.estimator, Role.manager), each(ordered, Outcome.awarded("acme")))
+  broken = broken_by(role, outcome, current => {
+    edited = Project { ..project_with(sale_at(outcome)), details }
+    current.projects.put("tower", Private(sales_team, edited))
+    current.history.put(("tower", "1"), entry_by("ann"))
+  })
+
+  if is_allowed or role is :manager or outcome != ordered {
+    expect broken is none
+  } else {
+    expect broken == "only a manager can change which job was ordered"
+  }
+}
+
 test "a project is never removed, or put where the sales team can't read it" {
   rule = "a project is never removed"
   start = each(Sale {}, sale_at(:bidding), sale_at(:ordered("acme", order_for(1))))

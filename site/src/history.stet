@@ -1,4 +1,5 @@
 // A project's history, as sentences.
+import locale
 import widgets/relative_time { RelativeTime }
 import ../../src/project { Event }
 import ../../src/projects { ShownEntry }
@@ -50,5 +51,9 @@ fn describe(done: Event) -> Text {
     :replanned => "planned the next call, for {subject} to make"
     :took_over => "took over the project from {subject}, whose account was disabled"
     :renamed(new_name) => "renamed {subject} to {new_name}"
+    :edited_ordered_job(was) => {
+      address: Text = if was.location.is_blank() { "with no address" } else { "at {was.location}" }
+      "edited the ordered job, which was {was.name}, {address}, with bids due {locale.date(was.bid_date)}"
+    }
   }
 }

@@ -6,6 +6,7 @@ import server/backend { Tx, User }
 import server/private_rows { Private }
 import ./contractor { Contractor }
 import ./project { HistoryEntry, Project }
+import ./quote { Revision }
 import ./roles { Role }
 import ./state { sales_team, State }
 
@@ -62,6 +63,10 @@ pub fn find_project(db: State, user: User, id: Str) -> Project? {
 
 pub fn project(db: State, user: User, id: Str) -> Project {
   find_project(db, user, id) else fail calls.not_found("That project isn't in the book.")
+}
+
+pub fn find_revision(db: State, user: User, quote_number: Int, revision: Int) -> Revision? {
+  unseal(user, try db.revisions.get((quote_number, revision)))
 }
 
 // With the oldest first. The book outgrows a request's memory, so open one project at a time, and

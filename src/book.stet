@@ -5,6 +5,7 @@ import server/backend { Tx, User }
 import server/private_rows { Private }
 import ./access
 import ./project { Event, HistoryEntry, Project, Standing }
+import ./quote { Quote, Revision }
 import ./sale { Sale }
 import ./state { sales_team, State }
 
@@ -95,6 +96,13 @@ pub fn save_decision(
     "This project's quotes have changed since you saw them. Look again before you decide.",
   )
   save(edit db, edit tx, user, project_id, changed, event)
+}
+
+// Keeps a quote as it is, when a revision is about to replace it.
+pub fn keep(edit db: State, replaced: Quote) {
+  Quote { number, revision, offer, priced_by, priced_at, .. } = replaced
+  kept = Revision { offer, priced_by, priced_at }
+  db.revisions.insert((number, revision), Private(sales_team, kept))
 }
 
 // Adds to a project's history, without saving the project.

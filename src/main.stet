@@ -18,7 +18,7 @@ import ./people
 import ./routes
 import ./state { database }
 
-// Only these can look inside a project or its history.
+// Only these can look inside a project, its history or an earlier revision.
 claim never uses private_rows.read_as except [
   access.unseal,
   state.State.rules,

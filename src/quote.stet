@@ -16,6 +16,13 @@ pub data Quote {
   is_withdrawn: Bool = false,
 }
 
+// What's kept of a quote when a revision replaces it.
+pub data Revision { offer: Offer, priced_by: Text, priced_at: Moment }
+
+pub fn Quote.revised(self, take offer: Offer, priced_by: Str, priced_at: Moment) -> Quote {
+  Quote { ..self, offer, priced_by, priced_at, revision: @revision + 1 }
+}
+
 pub fn Quote.total(self) -> Usd {
   // The claims on the forecast call this, so they wouldn't notice a mistake in it.
   claim result.units == @offer.lines.sum(line => line.quantity * line.unit_price.units)
@@ -24,8 +31,10 @@ pub fn Quote.total(self) -> Usd {
 }
 
 // What the contractor knows the quote by.
-pub fn Quote.label(self) -> Text {
-  if @revision == 0 { "Q-{@number}" } else { "Q-{@number} rev {@revision}" }
+pub fn Quote.label(self) -> Text { @label_at(@revision) }
+
+pub fn Quote.label_at(self, revision: Int) -> Text {
+  if revision == 0 { "Q-{@number}" } else { "Q-{@number} rev {revision}" }
 }
 
 // Refuses an offer whose lines are each valid, but don't make a quote together.

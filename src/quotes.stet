@@ -40,15 +40,9 @@ export mutation revise(
   if offer == previous.offer { return offer }
 
   offer.validate()
-  revised = Quote {
-    ..previous,
-    offer,
-    priced_by: user.id,
-    priced_at: tx.now,
-    revision: previous.revision + 1,
-  }
-
+  revised = previous.revised(offer, user.id, tx.now)
   saved.sale.revise_quote(contractor_id, revised)
+  book.keep(edit db, previous)
   subject = access.contractor_name(db, user, contractor_id)
   event = Event { action: :revised, subject, amount: revised.total() }
   book.save(edit db, edit tx, user, project_id, saved, event)

@@ -15,6 +15,7 @@ import ./price_check
 import ./projects
 import ./quotes
 import ./reset
+import ./revisions
 import ./state { database }
 
 // To keep one user from filling the server, add `calls_per_tenant` (`stet doc OVERLOAD`).
@@ -37,6 +38,7 @@ pub fn add(edit router: backend.Router) {
   projects.add_routes(edit router)
   quotes.add_routes(edit router)
   reset.add_routes(edit router)
+  revisions.add_routes(edit router)
 
   // Disabling someone saves all of their projects together, and mustn't fail because they have
   // many.

@@ -9,7 +9,7 @@ import server/saved_state
 import server/store
 import ./contractor { Contractor }
 import ./project { HistoryEntry, Project, ProjectDetails }
-import ./quote { Quote }
+import ./quote { Quote, Revision }
 import ./roles { Role }
 import ./sale { Sale, Stage }
 import ./sale_rules
@@ -28,8 +28,8 @@ pub ContractorIndexes is store.Indexes<Text, Contractor> {
   }
 }
 
-// Projects and their history have our prices, so they're private to the sales team as a whole.
-// Reading one takes a signed-in user (access.stet).
+// Projects, their history and earlier revisions have our prices, so they're private to the sales
+// team as a whole. Reading one takes a signed-in user (access.stet).
 pub const sales_team = "sales"
 
 pub type State {
@@ -42,6 +42,11 @@ pub type State {
   // By the project's id and then the entry's, so each project's are together and in order.
   pub history: store.Table<(Text, Text), Private<HistoryEntry>> = store.Table(),
   pub last_quote_number: Int = 1000,
+
+  // Quotes' earlier revisions, by the quote's number and then the revision's. So they follow a
+  // quote from project to project, and nothing that reads a project counts them or has to load
+  // them.
+  pub revisions: store.Table<(Int, Int), Private<Revision>> = store.Table(),
 }
 
 pub State is store.Tables
@@ -71,7 +76,7 @@ pub State is saved_state.Stored {
   // nothing is saved. state.tests breaks each of them on purpose.
   fn rules(before: State, after: State, edit tx: saved_state.Tx) {
     // A new table won't compile until it's listed here. Give it a rule, or write `name: _`.
-    State { names, contractors, projects, history, last_quote_number } = after
+    State { names, contractors, projects, history, last_quote_number, revisions } = after
     reader = private_rows.read_as(sales_team)
     is_manager = tx.role >= Role.manager.rank()
 
@@ -195,6 +200,20 @@ pub State is saved_state.Stored {
     numbers_rise = last_quote_number >= before.last_quote_number
     kept_single = tx.keeps_rule("a quote is never copied", quotes_are_single and numbers_rise)
     proved require kept_single
+
+    replaced_are_kept = projects.all_changes(before.projects, (_, was, now) => {
+      later = sale_in(now, reader)
+      sale_in(was, reader).quotes.all((id, quote) => {
+        keeps_replaced(after, quote, later.quotes.get(id) else return true, reader)
+      })
+    })
+
+    kept_replaced = tx.keeps_rule("a revision keeps the one that it replaces", replaced_are_kept)
+    proved require kept_replaced
+
+    kept_ones_stay = revisions.all_old_rows(before.revisions, _ => false)
+    kept_past = tx.keeps_rule("a revision that was kept is never changed or lost", kept_ones_stay)
+    proved require kept_past
 
     // An earlier release may have left projects with someone who is disabled, and those may stay.
     chasers_are_here = projects.all_changes(before.projects, (_, was, now) => {
@@ -330,6 +349,17 @@ fn keeps_ordered_job(was: Private<Project>?, now: Private<Project>?, reader: Rea
     or (later.details.name == earlier.details.name
       and later.details.location == earlier.details.location
       and later.details.bid_date == earlier.details.bid_date)
+}
+
+// Whether a quote still says what it did, or else is at its next revision, with the last one kept.
+fn keeps_replaced(current: State, was: Quote, now: Quote, reader: Reader) -> Bool {
+  told = Revision { offer: was.offer, priced_by: was.priced_by, priced_at: was.priced_at }
+  if now.revision == was.revision {
+    return told == Revision { offer: now.offer, priced_by: now.priced_by, priced_at: now.priced_at }
+  }
+
+  row = current.revisions.get((was.number, was.revision)) else return false
+  now.revision - 1 == was.revision and row.read(reader) == told
 }
 
 // How many more projects have this very quote for this contractor than had it before.

@@ -1,5 +1,7 @@
 // These tests break each rule on purpose. The mutations never do, so nothing else would notice if a
 // rule were weakened or removed.
+import ../share/pricing { Price }
+import ./book
 import ./contractor { ContractorDetails }
 import ./project { Event }
 import ./quote { Quote }
@@ -201,11 +203,17 @@ test "a project that was closed stays closed until a manager takes that back" {
   expect broken_by_move(:manager, won, :awarded("acme")) is none
 }
 
+fn revised_to(price: Price) -> Quote { Quote { ..quote_for(price), revision: 1 } }
+
 test "once there's a winner, only their quote can change" {
   id = each("acme", "birch", "newcomer")
   var changed = sale_at(:awarded("acme"))
-  changed.quotes[id] = quote_for(5)
-  broken = broken_by(:admin, :awarded("acme"), current => force(edit current, changed))
+  changed.quotes[id] = revised_to(5)
+  broken = broken_by(:admin, :awarded("acme"), current => {
+    force(edit current, changed)
+    book.keep(edit current, quote_for(200))
+  })
+
   if id == "acme" { expect broken is none } else { expect broken == "a closed quote never changes" }
 }
 
@@ -295,6 +303,45 @@ test "a quote is never copied, and a new one takes a new number" {
   }
 }
 
+test "a revision keeps the one that it replaces" {
+  original = quote_for(200)
+  rows: List<(Quote, Quote?, Bool)> = [
+    (revised_to(5), original, true),
+    (revised_to(5), none, false),
+    (revised_to(5), quote_for(5), false),
+    (revised_to(5), Quote { ..original, priced_by: "bo" }, false),
+    (revised_to(5), Quote { ..original, number: 1002 }, false),
+    (Quote { ..revised_to(5), revision: 2 }, original, false),
+    (quote_for(5), original, false),
+    (Quote { ..original, priced_at: march_first }, none, false),
+  ]
+  (saved, kept, is_allowed) = each(rows)
+  var changed = sale_at(:bidding)
+  changed.quotes["acme"] = saved
+  broken = broken_by(:admin, :bidding, current => {
+    force(edit current, changed)
+    if kept is some(replaced) { book.keep(edit current, replaced) }
+  })
+
+  if is_allowed {
+    expect broken is none
+  } else {
+    expect broken == "a revision keeps the one that it replaces"
+  }
+}
+
+test "a revision that was kept is never changed or lost" {
+  var before = State {}
+  book.keep(edit before, quote_for(200))
+  is_rewritten = each(false, true)
+  broken = broken_after(:admin, before, current => {
+    current.revisions.remove((1001, 0))
+    if is_rewritten { book.keep(edit current, quote_for(5)) }
+  })
+
+  expect broken == "a revision that was kept is never changed or lost"
+}
+
 test "a winner has a quote on the project, and hasn't withdrawn" {
   // A row that was already wrong is left to the invariant.
   wrong = Outcome.awarded(each("crest", "stranger"))
@@ -305,7 +352,7 @@ test "a winner has a quote on the project, and hasn't withdrawn" {
 test "a project's revision goes up when its sale changes, and never goes down" {
   rule = "a project's revision goes up when its sale changes"
   var repriced = sale_at(:bidding)
-  repriced.quotes["acme"] = quote_for(5)
+  repriced.quotes["acme"] = revised_to(5)
   changed = each(repriced, sale_at(:awarded("acme")))
   for (saved, revision, is_allowed) in [
     (changed, 1, true),
@@ -314,8 +361,11 @@ test "a project's revision goes up when its sale changes, and never goes down" {
     (sale_at(:bidding), 0, true),
     (sale_at(:bidding), -1, false),
   ] {
-    broken =
-      broken_by(:admin, :bidding, current => force_at(edit current, saved, revision: revision))
+    broken = broken_by(:admin, :bidding, current => {
+      force_at(edit current, saved, revision: revision)
+      if saved == repriced { book.keep(edit current, quote_for(200)) }
+    })
+
     if is_allowed { expect broken is none } else { expect broken == rule }
   }
 }

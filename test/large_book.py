@@ -114,7 +114,12 @@ def check_heavy_book(cookie):
 # It finds the queries in the source, so one that's added later is tried too.
 def time_every_query(cookie):
     project = post("projects/list", {}, cookie)[0][0]["id"]
+    bid = post("projects/one", {"id": project}, cookie)[0]["bids"][0]
     samples = {"id": project, "day": "2027-03-01", "typed": "P-1", "name": "Job", "location": ""}
+    samples |= {"contractor_id": bid["contractor_id"], "revision": 0}
+    change = {"was": bid["offer"], "now": {**bid["offer"], "terms": str(uuid.uuid4())}}
+    revising = {"project_id": project, "contractor_id": bid["contractor_id"], "change": change}
+    post("quotes/revise", revising, cookie)
     for path in sorted(Path(__file__).parent.parent.glob("src/*.stet")):
         for query, parameters in re.findall(r"export query (\w+)\((.*?)\)", path.read_text(), re.S):
             names = set(re.findall(r"(\w+):", parameters)) - {"user", "_user", "staff", "db"}

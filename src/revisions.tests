@@ -1,0 +1,94 @@
+import calls { Edit }
+import server/backend
+import server/saved_state
+import server/scenarios { TestClient, kill, start, wait }
+import ./account { joined }
+import ./book
+import ./contractor { Contractor, ContractorDetails }
+import ./duplicates
+import ./main { play }
+import ./project { Project, ProjectDetails }
+import ./projects { add_project, march }
+import ./quote { Quote }
+import ./quotes { add_tower, dampers_at, seen_now }
+import ./sale { quote_for, Sale }
+import ./state { march_first }
+
+pub fn revise(client: TestClient, project_id: Str, contractor_id: Str, offer: Offer) {
+  shown = client.send(Server.projects.one(project_id)).bids
+  was = shown.first_where(it => it.contractor_id == contractor_id)?.offer else panic("it's quoted")
+  _ = client.send(Server.quotes.revise(project_id, contractor_id, Edit.of(was, offer)))
+}
+
+pub fn earlier_totals(client: TestClient, project_id: Str, contractor_id: Str) -> List<Usd?> {
+  client.send(Server.revisions.list(project_id, contractor_id)).map(it => it.total)
+}
+
+test "a revision keeps the lines, terms, author and time of the one that it replaces"
+    with scenarios {
+  play(() => {
+    (ann, bob) = (joined("ann"), joined("bob"))
+    tower = add_tower(ann)
+    original = copy ann.send(Server.projects.one(tower.id)).bids[0]
+    expect earlier_totals(bob, tower.id, tower.acme).is_empty()
+    wait(1h)
+    bobs = Offer { ..dampers_at(48), terms: "Net 30." }
+    revise(bob, tower.id, tower.acme, bobs)
+    revise(bob, tower.id, tower.acme, bobs)
+    revise(ann, tower.id, tower.acme, dampers_at(47))
+    kill()
+    start([])
+
+    expect bob.send(Server.revisions.list(tower.id, tower.acme)).map(it => it.label)
+      == ["Q-1001 rev 1", "Q-1001"]
+    expect bob.send(Server.revisions.one(tower.id, tower.acme, 0)) == ShownRevision {
+      label: "Q-1001",
+      offer: dampers_at(50),
+      total: 5000,
+      priced_by: "ann",
+      priced_at: original.priced_at,
+    }
+
+    second = bob.send(Server.revisions.one(tower.id, tower.acme, 1))
+    expect second.offer == bobs and second.priced_by == "bob"
+    expect second.priced_at >= original.priced_at + 1h
+    for (contractor_id, revision) in [(tower.acme, 2), (tower.acme, -1), (tower.birch, 0)] {
+      expect bob.send(Server.revisions.one(tower.id, contractor_id, revision)) fails e
+        and e.kind is :not_found
+    }
+  })
+}
+
+test "earlier revisions go with a quote that's moved or merged" with scenarios {
+  play(() => {
+    ann = joined("ann")
+    (tower, depot) = (add_tower(ann), add_project(ann, "Depot"))
+    revise(ann, tower.id, tower.acme, dampers_at(48))
+    revise(ann, tower.id, tower.birch, dampers_at(38))
+    ann.send(Server.duplicates.move_quote(seen_now(ann, tower.id), tower.acme, depot))
+
+    // Acme's new quote on the first project has none of the old one's past.
+    ann.send(Server.quotes.add(tower.id, dampers_at(1), tower.acme))
+    ann.send(Server.duplicates.merge(seen_now(ann, tower.id), depot))
+    expect earlier_totals(ann, depot, tower.acme) == [5000]
+    expect earlier_totals(ann, depot, tower.birch) == [4000]
+    expect earlier_totals(ann, tower.id, tower.acme).is_empty()
+  })
+}
+
+// Only an earlier release could save this, so the exports are called on a book made by hand.
+test "revisions that were already lost are listed as not kept" {
+  var db = State {}, tx = saved_state.fake_tx("ann", march_first), sale = Sale {}
+  ann = backend.fake_user("ann")
+  sale.add_quote("acme", Quote { ..quote_for(200), revision: 2 })
+  db.contractors.insert("acme", Contractor { details: ContractorDetails { name: "Acme" } })
+  details = ProjectDetails { name: "Tower", bid_date: march(10) }
+  id = book.add(edit db, edit tx, Project { details, sale, chaser_id: "ann", next_call: march(10) })
+  change = Edit.of(quote_for(200).offer, dampers_at(1))
+  _ = quotes.revise(ann, edit db, edit tx, id, "acme", change)
+  expect list(ann, db, id, "acme") == [
+    ListedRevision { revision: 2, label: "Q-1001 rev 2", total: 200 },
+    ListedRevision { revision: 1, label: "Q-1001 rev 1", total: none },
+    ListedRevision { revision: 0, label: "Q-1001", total: none },
+  ]
+}

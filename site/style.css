@@ -70,6 +70,8 @@ a.quiet:hover { text-decoration: underline }
 .quote-sheet > * { margin: 0 }
 .quote-sheet dl { display: grid; grid-template-columns: repeat(auto-fit, minmax(11rem, 1fr)); gap: 1rem }
 .quote-sheet dl > div { display: block }
+.superseded { max-width: none; padding: .5rem 1rem; border: 2px solid; border-radius: var(--radius) }
+.superseded strong { margin-inline-end: .5rem; font-size: 1.35rem }
 .grand-total { max-width: none; text-align: end }
 .grand-total strong { margin-inline-start: .5rem; font-size: 1.35rem; font-variant-numeric: tabular-nums }
 @media print { .screen-only, .shell > header { display: none } }

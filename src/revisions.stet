@@ -15,7 +15,8 @@ pub data ShownRevision { label: Text, offer: Offer, total: Usd, priced_by: Text,
 
 // Gives the newest first.
 export query list(user: User, db: State, id: Text, contractor_id: Text) -> List<ListedRevision> {
-  current = access.project(db, user, id).sale.quote(contractor_id)
+  saved = access.project(db, user, id)
+  current = saved.sale.quotes.get(contractor_id) else return []
   var found = List<ListedRevision>()
   for revision in reverse 0..current.revision {
     kept = access.find_revision(db, user, current.number, revision)

@@ -1,4 +1,5 @@
 import calls { Edit }
+import test_tabs { css }
 import server/backend
 import server/saved_state
 import server/scenarios { TestClient, kill, start, wait }
@@ -56,6 +57,35 @@ test "a revision keeps the lines, terms, author and time of the one that it repl
       expect bob.send(Server.revisions.one(tower.id, contractor_id, revision)) fails e
         and e.kind is :not_found
     }
+  })
+}
+
+test "an earlier revision is opened from its quote, and is marked as superseded"
+    with scenarios, test_tabs {
+  play(() => {
+    (ann, bob) = (joined("ann"), joined("bob"))
+    tower = add_tower(ann)
+    tab = bob.open_tab("/projects/{tower.id}/quotes/{tower.acme}")
+    expect not tab.is_visible("Earlier revisions")
+    revise(bob, tower.id, tower.acme, Offer { ..dampers_at(48), terms: "Net 30." })
+    revise(ann, tower.id, tower.acme, Offer { ..dampers_at(47), terms: "Net 60." })
+    tab.reload()
+    expect tab.texts(css(".revisions :is(a, small, .number)"))
+      == ["Q-1001 rev 1", "Superseded", "$4,800.00", "Q-1001", "Superseded", "$5,000.00"]
+    expect not tab.has_text(css(".quote-sheet"), "Superseded")
+
+    tab.click("Q-1001 rev 1")
+    expect tab.texts(css(".quote-sheet :is(h1, strong, .note)"))
+      == ["Quote Q-1001 rev 1", "Superseded", "$4,800.00", "Net 30."]
+    expect tab.texts(css("tbody td")).filter(it => it != "")
+      == ["FD-150", "100", "$48.00", "$4,800.00"]
+    expect tab.is_visible("by bob") and tab.is_visible("Print")
+    expect not tab.screen().contains("Birch")
+    tab.click("The current quote, Q-1001 rev 2")
+    expect tab.is_visible("Total $4,700.00")
+    tab.visit("/projects/{tower.id}/quotes/nobody")
+    expect tab.is_visible("That contractor has no quote on this project.")
+      and tab.is_visible("Tower")
   })
 }
 

@@ -1,4 +1,5 @@
-// One quote, laid out to be printed for its contractor. So the sheet says nothing of their rivals.
+// One quote or an earlier revision of it, laid out to be printed for its contractor. So the sheet
+// says nothing of their rivals.
 import fields
 import icons { Icon }
 import locale
@@ -6,6 +7,7 @@ import extra/data_table
 import ../../share/pricing { Line, Usd }
 import ../../src/bids { Bid }
 import ../../src/projects { ShownProject }
+import ../../src/revisions { ListedRevision, ShownRevision }
 import ./labels { BidBadge, dollars }
 import ./layout { Shell }
 
@@ -14,20 +16,71 @@ view QuoteScreen(
   contractor_id: Text,
 ) at "/projects/{id}/quotes/{contractor_id}" in Shell {
   live shown = await Server.projects.one(id)
+  live earlier = await Server.revisions.list(id, contractor_id)
 
   if @shown.bids.first_where(it => it.contractor_id == contractor_id) is some(bid) {
     <title>"{bid.label} for {bid.contractor.name}"</title>
     <div class="row screen-only">
       <BackToProject shown={@shown}/>
       <BidBadge status={bid.status}/>
-      <button class="primary end" on.click={Window.print()}>
-        <Icon name={icons.printer}/>"Print"
-      </button>
+      <PrintButton/>
     </div>
-    <Sheet shown={@shown} bid={bid}/>
+    Bid { label, offer, total, priced_by, priced_at, .. } = bid
+    <Sheet shown={@shown} bid={bid} told={ShownRevision { label, offer, total, priced_by, priced_at }}/>
+    <EarlierRevisions project_id={id} contractor_id={contractor_id} earlier={@earlier}/>
   } else {
     <NoSuchQuote shown={@shown}/>
   }
+}
+
+view RevisionScreen(
+  id: Text,
+  contractor_id: Text,
+  revision: Int,
+) at "/projects/{id}/quotes/{contractor_id}/revisions/{revision}" in Shell {
+  live shown = await Server.projects.one(id)
+  live told = await Server.revisions.one(id, contractor_id, revision)
+
+  if @shown.bids.first_where(it => it.contractor_id == contractor_id) is some(bid) {
+    <title>"{@told.label} for {bid.contractor.name} (superseded)"</title>
+    <div class="row screen-only">
+      <a class="back" href="/projects/{id}/quotes/{contractor_id}">
+        <Icon name={icons.arrow_left}/>"The current quote, {bid.label}"
+      </a>
+      <PrintButton/>
+    </div>
+    <Sheet shown={@shown} bid={bid} told={@told} is_superseded={true}/>
+  } else {
+    <NoSuchQuote shown={@shown}/>
+  }
+}
+
+view PrintButton() {
+  <button class="primary end" on.click={Window.print()}><Icon name={icons.printer}/>"Print"</button>
+}
+
+view EarlierRevisions(project_id: Text, contractor_id: Text, earlier: List<ListedRevision>) {
+  if earlier.is_empty() { return }
+  <section class="screen-only">
+    <h2>"Earlier revisions"</h2>
+    <ul class="list revisions">
+      for listed in earlier {
+        <li>
+          if listed.total is some(total) {
+            <div>
+              <a href="/projects/{project_id}/quotes/{contractor_id}/revisions/{listed.revision}">
+                {listed.label}
+              </a>
+              <small>"Superseded"</small>
+            </div>
+            <span class="number">{dollars(total)}</span>
+          } else {
+            <div><span>{listed.label}</span><small>"Not kept"</small></div>
+          }
+        </li>
+      }
+    </ul>
+  </section>
 }
 
 pub view BackToProject(shown: ShownProject) {
@@ -41,9 +94,12 @@ pub view NoSuchQuote(shown: ShownProject) {
   <p class="empty">"That contractor has no quote on this project."</p>
 }
 
-view Sheet(shown: ShownProject, bid: Bid) {
+view Sheet(shown: ShownProject, bid: Bid, told: ShownRevision, is_superseded: Bool = false) {
   <article class="card stack quote-sheet">
-    <h1>"Quote {bid.label}"</h1>
+    <h1>"Quote {told.label}"</h1>
+    if is_superseded {
+      <p class="superseded"><strong>"Superseded"</strong>" A later revision replaces this one."</p>
+    }
     <dl>
       <div>
         <dt>"For"</dt>
@@ -60,13 +116,13 @@ view Sheet(shown: ShownProject, bid: Bid) {
       <div>
         <dt>"Priced"</dt>
         <dd class="titled">
-          <span>{locale.moment_date(bid.priced_at)}</span><small>"by {bid.priced_by}"</small>
+          <span>{locale.moment_date(told.priced_at)}</span><small>"by {told.priced_by}"</small>
         </dd>
       </div>
     </dl>
-    <Lines lines={bid.offer.lines}/>
-    <p class="grand-total">"Total " <strong>{dollars(bid.total)}</strong></p>
-    if not bid.offer.terms.is_blank() { <p class="note">{bid.offer.terms}</p> }
+    <Lines lines={told.offer.lines}/>
+    <p class="grand-total">"Total " <strong>{dollars(told.total)}</strong></p>
+    if not told.offer.terms.is_blank() { <p class="note">{told.offer.terms}</p> }
   </article>
 }
 

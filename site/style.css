@@ -43,10 +43,13 @@ a.quiet:hover { text-decoration: underline }
 
 /* A project's history */
 .history { list-style: none; padding: 0; margin-inline-start: .3rem }
-.history li { position: relative; display: grid; grid-template-columns: 1fr auto; gap: .15rem 1rem; margin: 0; padding: 0 0 .9rem 1.1rem; border-inline-start: 1px solid var(--border) }
-.history li:last-child { border-color: transparent; padding-bottom: 0 }
-.history li::before { content: ""; position: absolute; inset: .45rem auto auto -4.5px; width: 8px; height: 8px; border-radius: 50%; background: var(--input) }
+.history > li { position: relative; display: grid; grid-template-columns: 1fr auto; gap: .15rem 1rem; margin: 0; padding: 0 0 .9rem 1.1rem; border-inline-start: 1px solid var(--border) }
+.history > li:last-child { border-color: transparent; padding-bottom: 0 }
+.history > li::before { content: ""; position: absolute; inset: .45rem auto auto -4.5px; width: 8px; height: 8px; border-radius: 50%; background: var(--input) }
 .history p { margin: 0 }
+.history .addendum { grid-column: 1 / -1; font-size: .9em; overflow-wrap: anywhere }
+.history .addendum ul { margin-block: .15rem; padding-inline-start: 1.1rem; list-style: disc }
+.history .addendum li { margin: 0 }
 .history time { font-size: .85em; color: var(--muted-foreground) }
 
 /* A project's bidders */

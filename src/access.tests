@@ -2,6 +2,8 @@ import server/access_test { Customer }
 import server/scenarios { TestClient, anonymous, checkpoint }
 import server/two_worlds
 import ./account { joined, mailed_code, signed_in }
+import ./addenda { send_addendum }
+import ./addendum { addendum_of, repricing }
 import ./contractors { contractor_id }
 import ./decisions { award, take_order, undo }
 import ./main { play }
@@ -9,6 +11,7 @@ import ./people { invited }
 import ./projects { add_project }
 import ./quotes { add_quote, dampers_at, offer_of }
 import ./reset
+import ./revisions
 
 // Everyone shares one book, so this is about roles. It fails if an estimator can use what's only
 // for managers, or if someone who has signed out or been disabled can use anything. It finds each
@@ -44,6 +47,10 @@ test "nothing that a visitor can call tells them a price" with scenarios {
       () => admin.post_call(Server.quotes.add(tower, dampers_at(40), acme)),
       () => admin.post_call(Server.quotes.add(tower, dampers_at(50), acme)),
     )
+
+    // The secret is now in an earlier revision.
+    send_addendum(admin, tower, [repricing("FD-150", 60)])
+    _ = visitor.post_call(Server.revisions.one(tower, acme, 0))
 
     // The test can't make up a code that works, so here's a visitor who has one.
     since = checkpoint()
@@ -87,12 +94,16 @@ fn set_up_users(name: Str) -> Customer {
   }
 }
 
-// Takes one project as far as an order and back, and leaves another out to bid.
+// Takes one project as far as an order and back, and leaves another out to bid with an addendum.
 fn sell(estimator: TestClient, manager: TestClient, name: Str) {
   offer = offer_of([("FD-150", 2, 50), ("LV-400", 1, 90)])
   tower = add_project(estimator, "{name} tower")
   award(estimator, tower, add_quote(estimator, tower, "{name} builders", offer))
   take_order(estimator, tower, 190)
   undo(manager, tower)
-  _ = add_quote(estimator, add_project(estimator, "{name} school"), "{name} builders", offer)
+  school = add_project(estimator, "{name} school")
+  _ = add_quote(estimator, school, "{name} builders", offer)
+  addendum = addendum_of([repricing("FD-150", 45), repricing("LV-400", 85)])
+  _ = estimator.send(Server.addenda.preview(school, addendum))
+  send_addendum(estimator, school, addendum.changes)
 }

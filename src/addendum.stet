@@ -1,7 +1,7 @@
 // An addendum is a change of plans, which is made to all of a project's open quotes at once. This
 // file says what it does to one quote's lines.
 import calls
-import ../share/pricing { Description, Line, PartNumber, Price, Quantity }
+import ../share/pricing { Description, Line, PartNumber, Price, Quantity, Usd }
 import ./decisions { Explanation }
 
 const max_changes = 200
@@ -16,6 +16,12 @@ pub type ChangeKind = reprice(Price) | add(Addition) | remove | substitute(Subst
 pub data Change { key id: Int, part: PartNumber, kind: ChangeKind }
 
 pub data Addendum { reason: Explanation, changes: List<Change> }
+
+// What the history keeps of an addendum, besides its reason. Each contractor is given by the name
+// that they had at the time.
+pub data IssuedAddendum { number: Int, changes: List<Change>, totals: List<NewTotal> }
+
+pub data NewTotal { contractor: Text, total: Usd }
 
 // Refuses changes that don't make an addendum together, or that are about parts which aren't among
 // the `quoted` keys.

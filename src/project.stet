@@ -2,6 +2,7 @@
 import time
 import ../share/pricing { Usd }
 import ../share/spelling
+import ./addendum { IssuedAddendum }
 import ./contractor { ShortText }
 import ./quote { Note }
 import ./sale { Sale }
@@ -43,6 +44,7 @@ pub data Project {
   // The project is chased, and not each quote, so there's one person and one date.
   chaser_id: Text,
   next_call: time.Date,
+  addendum_count: Int = 0,
 }
 
 // The version of a sale that a screen shows. A decision is sent with it.
@@ -70,6 +72,7 @@ pub type Action =
   | took_over
   | renamed(new_name: Text)
   | edited_ordered_job(was: Job)
+  | issued_addendum(IssuedAddendum)
 
 // Something that was done to a project. `subject` is whatever it was done about, such as a
 // contractor, by the name that they had at the time.

@@ -4,6 +4,7 @@ import server/backend
 import server/http
 import ./account
 import ./account_mail
+import ./addenda
 import ./contractors
 import ./decisions
 import ./duplicates
@@ -28,6 +29,7 @@ pub fn config() -> http.Config {
 // A file's add_routes serves its queries and mutations.
 pub fn add(edit router: backend.Router) {
   account.add_routes(edit router)
+  addenda.add_routes(edit router)
   contractors.add_routes(edit router)
   decisions.add_routes(edit router)
   duplicates.add_routes(edit router)

@@ -116,13 +116,14 @@ def time_every_query(cookie):
     project = post("projects/list", {}, cookie)[0][0]["id"]
     bid = post("projects/one", {"id": project}, cookie)[0]["bids"][0]
     samples = {"id": project, "day": "2027-03-01", "typed": "P-1", "name": "Job", "location": ""}
-    samples |= {"contractor_id": bid["contractor_id"], "revision": 0}
+    samples |= {"contractor_id": bid["contractor_id"], "revision": 0, "project_id": project}
+    samples["addendum"] = {"reason": "Timing", "changes": [{"id": 0, "part": "P-9", "kind": "remove"}]}
     change = {"was": bid["offer"], "now": {**bid["offer"], "terms": str(uuid.uuid4())}}
     revising = {"project_id": project, "contractor_id": bid["contractor_id"], "change": change}
     post("quotes/revise", revising, cookie)
     for path in sorted(Path(__file__).parent.parent.glob("src/*.stet")):
         for query, parameters in re.findall(r"export query (\w+)\((.*?)\)", path.read_text(), re.S):
-            names = set(re.findall(r"(\w+):", parameters)) - {"user", "_user", "staff", "db"}
+            names = set(re.findall(r"(\w+):", parameters)) - {"user", "_user", "staff", "db", "now"}
             start = time.monotonic()
             post(f"{path.stem}/{query}", {name: samples[name] for name in names}, cookie)
             print(f"{path.stem}/{query}: {1000 * (time.monotonic() - start):.0f} ms")

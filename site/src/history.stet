@@ -1,6 +1,7 @@
 // A project's history, as sentences.
 import locale
 import widgets/relative_time { RelativeTime }
+import ../../src/addendum { Change, IssuedAddendum }
 import ../../src/project { Event }
 import ../../src/projects { ShownEntry }
 import ./labels { dollars }
@@ -17,6 +18,7 @@ pub view History(entries: List<ShownEntry>) {
         <p><strong>{entry.who}</strong>" {describe(entry.event)}"</p>
         <RelativeTime at={entry.at} is_past={true}/>
         if not entry.event.note.is_blank() { <div class="note muted">{entry.event.note}</div> }
+        if entry.event.action is :issued_addendum(issued) { <AddendumDetails issued={issued}/> }
       </li>
     }
   </ol>
@@ -25,6 +27,32 @@ pub view History(entries: List<ShownEntry>) {
       <button class="link" on.click={@shows_all = true}>"Show all {entries.size} entries"</button>
     </p>
   }
+}
+
+view AddendumDetails(issued: IssuedAddendum) {
+  live totals = issued.totals.map(it => Text("{it.contractor} {dollars(it.total)}"))
+
+  <div class="addendum">
+    <ul>
+      for i, change in issued.changes key i { <li>{describe_change(change)}</li> }
+    </ul>
+    <p>"New totals: {@totals.join(", ")}"</p>
+  </div>
+}
+
+fn describe_change(change: Change) -> Text {
+  match change.kind {
+    :reprice(price) => "Repriced {change.part} to {dollars(price)}"
+    :add(new) =>
+      "Added {locale.number(new.quantity)} {titled(change.part, new.description)} at {dollars(new.unit_price)}"
+    :remove => "Removed {change.part}"
+    :substitute(new) =>
+      "Substituted {titled(new.part, new.description)} at {dollars(new.unit_price)} for {change.part}"
+  }
+}
+
+fn titled(part: Str, description: Str) -> Text {
+  if description.is_blank() { part } else { "{part} ({description})" }
 }
 
 fn describe(done: Event) -> Text {
@@ -51,6 +79,7 @@ fn describe(done: Event) -> Text {
     :replanned => "planned the next call, for {subject} to make"
     :took_over => "took over the project from {subject}, whose account was disabled"
     :renamed(new_name) => "renamed {subject} to {new_name}"
+    :issued_addendum(issued) => "issued addendum {issued.number}"
     :edited_ordered_job(was) => {
       address: Text = if was.location.is_blank() { "with no address" } else { "at {was.location}" }
       "edited the ordered job, which was {was.name}, {address}, with bids due {locale.date(was.bid_date)}"

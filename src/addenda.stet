@@ -1,0 +1,112 @@
+// Issuing an addendum on a project, and showing its totals first.
+import calls { Seen }
+import server/backend { Now, Tx, User }
+import ../share/pricing { Usd }
+import ./access
+import ./addendum { Addendum, IssuedAddendum, NewTotal }
+import ./book
+import ./project { Event, Standing }
+import ./quote { Offer, Quote }
+import ./sale { Sale }
+import ./state { State }
+import ./valuation { Range }
+
+pub data TotalChange { contractor: Text, before: Usd, after: Usd, is_revised: Bool }
+
+// The addendum is saved with `standing`, so that it gives these totals or is refused.
+pub data Preview { standing: Standing, totals: List<TotalChange>, before: Range, after: Range }
+
+export query preview(
+  user: User,
+  db: State,
+  now: Now,
+  project_id: Text,
+  addendum: Addendum,
+) -> Preview {
+  saved = access.project(db, user, project_id)
+  after = amended(db, user, saved.sale, addendum, now)
+  Preview {
+    standing: Standing { project_id, revision: saved.revision },
+    totals: total_changes(db, user, saved.sale, after),
+    before: valuation.range_of(saved.sale) else panic("an addendum needs an open quote"),
+    after: valuation.range_of(after) else panic("an addendum closes no quote"),
+  }
+}
+
+export mutation issue(
+  user: User,
+  edit db: State,
+  edit tx: Tx,
+  seen: Seen<Standing>,
+  addendum: Addendum,
+) {
+  claim if succeeds { book.is_current(old db, seen) }
+
+  var saved = access.project(db, user, seen.value.project_id)
+  after = amended(db, user, saved.sale, addendum, tx.now)
+  for id, was in saved.sale.quotes {
+    if after.quotes.get(id)?.revision != was.revision { book.keep(edit db, was) }
+  }
+
+  totals = total_changes(db, user, saved.sale, after)
+    .map(it => NewTotal { contractor: it.contractor, total: it.after })
+  saved.sale = after
+  saved.addendum_count += 1
+  issued = IssuedAddendum { number: saved.addendum_count, changes: addendum.changes, totals }
+  event = Event { action: :issued_addendum(issued), note: addendum.reason }
+  book.save_decision(edit db, edit tx, user, seen, saved, event)
+}
+
+// The sale as the addendum would leave it. This makes all of an addendum's refusals.
+fn amended(db: State, user: User, before: Sale, addendum: Addendum, now: Moment) -> Sale {
+  if not before.quotes.any((id, _) => before.is_open(id)) {
+    fail calls.invalid("This project has no open quote, so it can't take an addendum.")
+  }
+
+  addendum.validate(quoted_parts(before))
+  var after = copy before
+  for id, quote in before.quotes {
+    if not before.is_open(id) { continue }
+    offer = amended_offer(quote, addendum) catch e {
+      name = access.contractor_name(db, user, id)
+      fail calls.invalid("The quote for {name} can't take this addendum. {e.message}")
+    }
+
+    if offer != quote.offer { after.quotes[id] = quote.revised(offer, user.id, now) }
+  }
+
+  if after == before { fail calls.invalid("That wouldn't change any open quote.") }
+  after
+}
+
+fn amended_offer(quote: Quote, addendum: Addendum) -> Offer {
+  lines = addendum.apply(quote.offer.lines, quote.revision)
+    else fail calls.invalid("A quantity would be over 1,000,000.")
+  offer = Offer { ..quote.offer, lines }
+  if offer != quote.offer { offer.validate() }
+  offer
+}
+
+// The keys of the parts that are on an open quote.
+fn quoted_parts(sale: Sale) -> Set<Text> {
+  var keys = Set<Text>()
+  for id, quote in sale.quotes {
+    if not sale.is_open(id) { continue }
+    for line in quote.offer.lines { keys.add(pricing.part_key(line.part)) }
+  }
+
+  keys
+}
+
+// There's one for each open quote.
+fn total_changes(db: State, user: User, before: Sale, after: Sale) -> List<TotalChange> {
+  before.quotes.keys().filter(id => before.is_open(id)).map(id => {
+    (was, now) = (before.quote(id), after.quote(id))
+    TotalChange {
+      contractor: access.contractor_name(db, user, id),
+      before: was.total(),
+      after: now.total(),
+      is_revised: now.revision != was.revision,
+    }
+  })
+}

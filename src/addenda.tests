@@ -1,0 +1,202 @@
+import test_tabs { css }
+import server/scenarios { TestClient }
+import ../share/pricing { Price, Quantity }
+import ./account { joined }
+import ./addendum { adding, addendum_of, Change, removing, replacing, repricing }
+import ./decisions { award, take_order, write_off }
+import ./forecast
+import ./main { play }
+import ./people { invited }
+import ./price_check
+import ./projects { add_project }
+import ./quotes { add_quote, offer_of, seen_now }
+import ./revisions { earlier_totals }
+
+pub data Bidding { id: Text, apex: Text, brandt: Text, crest: Text }
+
+// Apex is quoted $1,200, Brandt $1,520 and Crest $720.
+pub fn add_bidding(client: TestClient) -> Bidding {
+  id = add_project(client, "Tower")
+  Bidding {
+    id,
+    apex: add_quote(client, id, "Apex", offer_of([("FD-1", 10, 100), ("LV-2", 4, 50)])),
+    brandt: add_quote(client, id, "Brandt", offer_of([("FD-1", 12, 110), ("LV-2", 4, 50)])),
+    crest: add_quote(client, id, "Crest", offer_of([("fd-1", 8, 90)])),
+  }
+}
+
+pub fn send_addendum(client: TestClient, project_id: Str, changes: List<Change>) {
+  client.send(Server.addenda.issue(seen_now(client, project_id), addendum_of(changes)))
+}
+
+pub fn totals(client: TestClient, project_id: Str) -> List<Usd> {
+  client.send(Server.projects.one(project_id)).bids.map(bid => bid.total)
+}
+
+pub fn labels(client: TestClient, project_id: Str) -> List<Text> {
+  client.send(Server.projects.one(project_id)).bids.map(bid => bid.label)
+}
+
+fn quantities(client: TestClient, project_id: Str) -> List<Text> {
+  client.send(Server.projects.one(project_id)).bids
+    .map(bid => bid.offer.lines.map(it => Text("{it.quantity} {it.part}")).join(", "))
+}
+
+test "repricing revises just the quotes that change, and adds one entry to the history"
+    with scenarios {
+  play(() => {
+    (ann, (meg, _)) = (joined("ann"), invited("meg", :manager))
+    Bidding { id, apex, crest, .. } = add_bidding(meg)
+    (before, entries) = (ann.send(Server.projects.one(id)), ann.send(Server.projects.history(id)))
+    addendum = addendum_of([repricing("FD-1", 90)])
+    shown = ann.send(Server.addenda.preview(id, addendum))
+    expect shown.totals.map(it => (it.before, it.after, it.is_revised))
+      == [(1200, 1100, true), (1520, 1280, true), (720, 720, false)]
+    expect (shown.before, shown.after)
+      == (Range { low: 720, high: 1520 }, Range { low: 720, high: 1280 })
+    expect ann.send(Server.projects.one(id)) == before
+    expect meg.send(Server.price_check.list()).size == 1
+
+    ann.send(Server.addenda.issue(Seen.of(shown.standing), addendum))
+    after = ann.send(Server.projects.one(id))
+    expect totals(ann, id) == [1100, 1280, 720] and after.bids[2] == before.bids[2]
+    expect labels(ann, id) == ["Q-1001 rev 1", "Q-1002 rev 1", "Q-1003"]
+    expect after.bids[0].priced_by == "ann" and after.follow_up?.plan == before.follow_up?.plan
+    expect meg.send(Server.price_check.list()).is_empty()
+    expect ann.send(Server.projects.history(id))[1..] == entries
+    expect earlier_totals(ann, id, apex) == [1200] and earlier_totals(ann, id, crest).is_empty()
+    expect ann.send(Server.revisions.one(id, apex, 0)).offer == before.bids[0].offer
+  })
+}
+
+test "one addendum substitutes, removes and adds" with scenarios, test_tabs {
+  play(() => {
+    (ann, (meg, _)) = (joined("ann"), invited("meg", :manager))
+    id = add_bidding(ann).id
+    send_addendum(ann, id, [
+      replacing("FD-1", "FD-9", 120), removing("LV-2"), adding(5, "GR-4", 20),
+    ])
+    expect totals(ann, id) == [1300, 1540, 1060]
+    expect labels(ann, id) == ["Q-1001 rev 1", "Q-1002 rev 1", "Q-1003 rev 1"]
+    expect quantities(ann, id) == ["10 FD-9, 5 GR-4", "12 FD-9, 5 GR-4", "8 FD-9, 5 GR-4"]
+    report = meg.send(Server.forecast.whole_book())
+    expect report.projects.size == 1 and report.range == Range { low: 1060, high: 1540 }
+
+    tab = meg.open_tab("/projects/{id}")
+    expect tab.texts(css(".history > li:first-child :is(p, .note, li)")) == [
+      "ann issued addendum 1",
+      "The engineer's second thoughts",
+      "Substituted FD-9 (Substituted) at $120.00 for FD-1",
+      "Removed LV-2",
+      "Added 5 GR-4 (Added) at $20.00",
+      "New totals: Apex $1,300.00, Brandt $1,540.00, Crest $1,060.00",
+    ]
+  })
+}
+
+test "a quote that has an added part takes its price, and one with both parts adds them up"
+    with scenarios {
+  play(() => {
+    ann = joined("ann")
+    Bidding { id, apex, brandt, crest } = add_bidding(ann)
+    send_addendum(ann, id, [adding(6, "LV-2", 60)])
+    expect totals(ann, id) == [1240, 1560, 1080]
+    expect quantities(ann, id) == ["10 FD-1, 4 LV-2", "12 FD-1, 4 LV-2", "8 fd-1, 6 LV-2"]
+    send_addendum(ann, id, [replacing("FD-1", "LV-2", 70)])
+    expect totals(ann, id) == [980, 1120, 980]
+    expect quantities(ann, id) == ["14 LV-2", "16 LV-2", "14 LV-2"]
+    expect labels(ann, id) == ["Q-1001 rev 2", "Q-1002 rev 2", "Q-1003 rev 2"]
+    expect [apex, brandt, crest].map(it => earlier_totals(ann, id, it))
+      == [[1240, 1200], [1560, 1520], [1080, 720]]
+    expect numbers(ann, id) == [2, 1]
+
+    depot = add_project(ann, "Depot")
+    _ = add_quote(ann, depot, "Apex", offer_of([("FD-1", 1, 100)]))
+    send_addendum(ann, depot, [repricing("FD-1", 1)])
+    expect numbers(ann, depot) == [1]
+  })
+}
+
+fn numbers(client: TestClient, project_id: Str) -> List<Int> {
+  client.send(Server.projects.history(project_id))
+    .filter_map(it => if it.event.action is :issued_addendum(issued) {
+      issued.number
+    } else {
+      none
+    })
+}
+
+test "an addendum that's refused changes nothing, and takes no number" with scenarios {
+  play(() => {
+    ann = joined("ann")
+    id = add_bidding(ann).id
+    (before, entries) = (ann.send(Server.projects.one(id)), ann.send(Server.projects.history(id)))
+    refusals: List<(List<Change>, Str)> = [
+      (
+        [removing("FD-1")],
+        "The quote for Crest can't take this addendum. A quote needs at least one part.",
+      ),
+      ([repricing("ZZ-9", 1)], "ZZ-9 isn't on any open quote."),
+      ([repricing("FD-1", 95), removing("fd-1")], "That part is already named in this addendum."),
+      ([repricing("LV-2", 50)], "That wouldn't change any open quote."),
+    ]
+    for (changes, message) in refusals {
+      expect ann.send(Server.addenda.preview(id, addendum_of(changes))) fails e
+        and e.message == message
+      expect send_addendum(ann, id, changes) fails e and e.message == message
+    }
+
+    expect ann.send(Server.projects.one(id)) == before
+    expect ann.send(Server.projects.history(id)) == entries
+    send_addendum(ann, id, [repricing("FD-1", 95)])
+    expect numbers(ann, id) == [1]
+  })
+}
+
+test "an addendum that takes one quote past a limit is refused for all" with scenarios {
+  play(() => {
+    ann = joined("ann")
+    id = add_bidding(ann).id
+    var rows: List<(Str, Quantity, Price)> = [("FD-1", 1_000_000, 1), ("LV-2", 1, 1)]
+    parts = List.filled_by(198, i => Text("P-{i}"))
+    for part in parts { rows.push((part, 1, 0)) }
+    _ = add_quote(ann, id, "Dunmore", offer_of(rows))
+    refusals: List<(Change, Str)> = [
+      (adding(1, "GR-4", 1), "up to 200 parts"),
+      (repricing("FD-1", 1000), "over a billion dollars"),
+      (replacing("LV-2", "FD-1", 1), "over 1,000,000"),
+    ]
+    for (change, limit) in refusals {
+      expect send_addendum(ann, id, [change]) fails e
+        and e.message.contains("Dunmore")
+        and e.message.contains(limit)
+    }
+
+    expect totals(ann, id) == [1200, 1520, 720, 1_000_001]
+
+    // Only where a quote ends up counts.
+    send_addendum(ann, id, [adding(1, "GR-4", 1), removing("P-0")])
+    expect totals(ann, id) == [1201, 1521, 721, 1_000_002]
+  })
+}
+
+test "with a winner only their quote changes, and a project that's over takes no addendum"
+    with scenarios {
+  play(() => {
+    ann = joined("ann")
+    Bidding { id, crest, .. } = add_bidding(ann)
+    award(ann, id, crest)
+    expect send_addendum(ann, id, [repricing("LV-2", 1)]) fails e
+      and e.message == "LV-2 isn't on any open quote."
+    expect send_addendum(ann, id, [repricing("FD-1", 90)]) fails e
+      and e.message == "That wouldn't change any open quote."
+    send_addendum(ann, id, [repricing("FD-1", 80)])
+    expect totals(ann, id) == [1200, 1520, 640]
+
+    if each(true, false) { take_order(ann, id, 640) } else { write_off(ann, id) }
+    for project_id in [id, add_project(ann, "Depot")] {
+      expect send_addendum(ann, project_id, [adding(1, "GR-4", 1)]) fails e
+        and e.message == "This project has no open quote, so it can't take an addendum."
+    }
+  })
+}

@@ -61,6 +61,7 @@ a.quiet:hover { text-decoration: underline }
 .bid-top { display: flex; align-items: center; justify-content: space-between; gap: .35rem; margin-bottom: .25rem; margin-inline-end: -.5rem; white-space: nowrap }
 .bid-total { font-size: 1.35rem; font-weight: 650; font-variant-numeric: tabular-nums }
 .bid-win { margin-top: .6rem }
+.bid-missed { display: grid; justify-items: start; gap: .15rem; margin-top: .4rem; padding: .5rem .6rem; border-radius: var(--radius); font-size: .85em; background: color-mix(in oklab, #f59e0b 16%, var(--background)) }
 .bid-label { font-size: .85em }
 .bid:is(.is-closed, .is-withdrawn) { background: var(--muted); color: var(--muted-foreground); box-shadow: none }
 .bid:is(.is-closed, .is-withdrawn) .bid-total { font-weight: 400; text-decoration: line-through 1px }

@@ -66,7 +66,12 @@ fn amended(db: State, user: User, before: Sale, addendum: Addendum, now: Moment)
   addendum.validate(quoted_parts(before))
   var after = copy before
   for id, quote in before.quotes {
-    if not before.is_open(id) { continue }
+    if not before.is_open(id) {
+      would_change = addendum.apply(quote.offer.lines, quote.revision) != quote.offer.lines
+      if would_change { after.quotes[id] = Quote { ..quote, missed_addendum: true } }
+      continue
+    }
+
     offer = amended_offer(quote, addendum) catch e {
       name = access.contractor_name(db, user, id)
       fail calls.invalid("The quote for {name} can't take this addendum. {e.message}")
@@ -75,7 +80,10 @@ fn amended(db: State, user: User, before: Sale, addendum: Addendum, now: Moment)
     if offer != quote.offer { after.quotes[id] = quote.revised(offer, user.id, now) }
   }
 
-  if after == before { fail calls.invalid("That wouldn't change any open quote.") }
+  if before.quotes.all((id, quote) => after.quotes.get(id)?.offer == quote.offer) {
+    fail calls.invalid("That wouldn't change any open quote.")
+  }
+
   after
 }
 

@@ -20,6 +20,9 @@ pub data Bid {
   priced_at: Moment,
   status: BidStatus,
   is_open: Bool,
+
+  // Only an open quote shows that it missed an addendum.
+  is_marked: Bool,
 }
 
 // Gives them in the order that they came to the project.
@@ -39,6 +42,7 @@ pub fn of_sale(db: State, user: User, shown: Sale) -> List<Bid> {
     priced_at: saved.priced_at,
     status: status_of(shown, contractor_id),
     is_open: shown.is_open(contractor_id),
+    is_marked: saved.missed_addendum and shown.is_open(contractor_id),
   })
 }
 

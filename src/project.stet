@@ -73,6 +73,7 @@ pub type Action =
   | renamed(new_name: Text)
   | edited_ordered_job(was: Job)
   | issued_addendum(IssuedAddendum)
+  | checked
 
 // Something that was done to a project. `subject` is whatever it was done about, such as a
 // contractor, by the name that they had at the time.

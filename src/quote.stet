@@ -14,6 +14,10 @@ pub data Quote {
   priced_at: Moment,
   revision: Int = 0,
   is_withdrawn: Bool = false,
+
+  // An addendum would have changed it while it was withdrawn or closed, and nobody has checked it
+  // since.
+  missed_addendum: Bool = false,
 }
 
 // What's kept of a quote when a revision replaces it.

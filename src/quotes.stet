@@ -40,13 +40,29 @@ export mutation revise(
   if offer == previous.offer { return offer }
 
   offer.validate()
-  revised = previous.revised(offer, user.id, tx.now)
+  revised = Quote { ..previous.revised(offer, user.id, tx.now), missed_addendum: false }
   saved.sale.revise_quote(contractor_id, revised)
   book.keep(edit db, previous)
   subject = access.contractor_name(db, user, contractor_id)
   event = Event { action: :revised, subject, amount: revised.total() }
   book.save(edit db, edit tx, user, project_id, saved, event)
   offer
+}
+
+// For a quote that missed an addendum, and is right as it stands.
+export mutation confirm_checked(
+  user: User,
+  edit db: State,
+  edit tx: Tx,
+  seen: Seen<Standing>,
+  contractor_id: Text,
+) {
+  claim if succeeds { book.is_current(old db, seen) }
+
+  var saved = access.project(db, user, seen.value.project_id)
+  saved.sale.clear_mark(contractor_id)
+  event = Event { action: :checked, subject: access.contractor_name(db, user, contractor_id) }
+  book.save_decision(edit db, edit tx, user, seen, saved, event)
 }
 
 // For a contractor who has dropped out of the bidding, or has come back to it.

@@ -152,6 +152,13 @@ pub fn Sale.revise_quote(edit self, contractor_id: Str, take revised: Quote) {
   @quotes[contractor_id] = revised
 }
 
+pub fn Sale.clear_mark(edit self, contractor_id: Str) {
+  @check_open(contractor_id)
+  previous = @quote(contractor_id)
+  if not previous.missed_addendum { fail calls.invalid("That has already been done.") }
+  @quotes[contractor_id] = Quote { ..previous, missed_addendum: false }
+}
+
 pub fn Sale.set_withdrawn(edit self, contractor_id: Str, is_withdrawn: Bool) {
   claim if succeeds { @is_open(contractor_id) != is_withdrawn }
   claim every other: Text {

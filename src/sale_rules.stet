@@ -28,6 +28,7 @@ pub fn keeps_loss(before: Sale, after: Sale, is_manager: Bool) -> Bool {
 
 // Quotes come and go, and are withdrawn and restored, only in a change that leaves the project out
 // to bid. So a decision leaves every quote as it was, except that a merge takes some elsewhere.
+// One that isn't open may be marked as having missed an addendum, and can't lose that mark.
 pub fn keeps_closed_quotes(before: Sale, after: Sale) -> Bool {
   stays_bidding = before.outcome is :bidding and after.outcome is :bidding
   is_merge = before.outcome is :bidding and after.outcome is :lost(none, :duplicate)
@@ -36,6 +37,9 @@ pub fn keeps_closed_quotes(before: Sale, after: Sale) -> Bool {
     some(now) => now == was
       or (after.outcome == before.outcome and before.is_open(id) and after.is_open(id))
       or (stays_bidding and now == Quote { ..was, is_withdrawn: now.is_withdrawn })
+      or (after.outcome == before.outcome
+        and not before.is_over()
+        and now == Quote { ..was, missed_addendum: true })
   }) and (stays_bidding or after.quotes.all((id, _) => before.quotes.has(id)))
 }
 

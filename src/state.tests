@@ -246,6 +246,23 @@ test "a withdrawn quote can be restored, and can't be repriced until it is" {
     == "a closed quote never changes"
 }
 
+test "a quote that isn't open can be marked as having missed an addendum, and no more" {
+  (outcome, id) = each((Outcome.bidding, "crest"), (Outcome.awarded("acme"), "birch"))
+  var marked = sale_at(outcome), repriced = sale_at(outcome)
+  marked.quotes[id] = Quote { ..marked.quote(id), missed_addendum: true }
+  repriced.quotes[id] = Quote { ..marked.quote(id), offer: quote_for(5).offer }
+  rule = "a closed quote never changes"
+  expect broken_by(:estimator, outcome, current => force(edit current, marked)) is none
+  expect broken_by(:admin, outcome, current => force(edit current, repriced)) == rule
+  expect broken_from(:admin, marked, current => force(edit current, sale_at(outcome))) == rule
+
+  // Nor does the mark come or go with a decision, or once the project is over.
+  lost = Outcome.lost(outcome.winner(), :canceled)
+  closed = Sale { ..marked, outcome: lost }
+  expect broken_by(:admin, each(outcome, lost), current => force(edit current, closed)) == rule
+  expect broken_from(:admin, marked, current => force(edit current, sale_at(lost))) == rule
+}
+
 // Adds a second project, whose one quote is this contractor's.
 fn add_beside(edit current: State, id: Str, contractor_id: Str, quote: Quote) {
   var sale = Sale {}

@@ -44,6 +44,19 @@ view BidCard(shown: ShownProject, bid: Bid) {
     <p class="muted bid-label">
       <a href="/projects/{shown.id}/quotes/{bid.contractor_id}">{bid.label}</a>" by {bid.priced_by}"
     </p>
+    if bid.is_marked {
+      <div class="bid-missed">
+        <strong>"Missed an addendum"</strong>
+        <a href="/projects/{shown.id}/quotes/{bid.contractor_id}/revise">"Revise it"</a>
+        <button
+          class="link"
+          aria-label="I've checked it for {bid.contractor.name}"
+          on.click={await Server.quotes.confirm_checked(@decision.seen, bid.contractor_id)}
+        >
+          "I've checked it"
+        </button>
+      </div>
+    }
     if bid.status is :bidding {
       <button
         class="small bid-win"

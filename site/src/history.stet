@@ -80,6 +80,7 @@ fn describe(done: Event) -> Text {
     :took_over => "took over the project from {subject}, whose account was disabled"
     :renamed(new_name) => "renamed {subject} to {new_name}"
     :issued_addendum(issued) => "issued addendum {issued.number}"
+    :checked => "checked the quote for {subject}, which had missed an addendum"
     :edited_ordered_job(was) => {
       address: Text = if was.location.is_blank() { "with no address" } else { "at {was.location}" }
       "edited the ordered job, which was {was.name}, {address}, with bids due {locale.date(was.bid_date)}"

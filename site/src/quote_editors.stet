@@ -110,6 +110,9 @@ view ReviseScreen(
     if not bid.is_open {
       <p class="alert warning">"This quote is no longer open, so it can't be revised."</p>
     }
+    if bid.is_marked {
+      <p class="alert warning">"This quote missed an addendum. Saving a revision clears that mark."</p>
+    }
     <RevisionForm
       project_id={@shown.id}
       bid={bid}

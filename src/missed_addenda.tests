@@ -1,0 +1,143 @@
+// A quote that's withdrawn or closed stays as it is, and is marked if it misses an addendum.
+import test_tabs { css }
+import server/scenarios { TestClient }
+import ./account { joined }
+import ./addenda { add_bidding, Bidding, labels, send_addendum, totals }
+import ./addendum { adding, removing, replacing, repricing }
+import ./decisions { award, undo }
+import ./duplicates
+import ./main { play }
+import ./people { invited }
+import ./price_check
+import ./projects { add_project }
+import ./quotes { add_quote, offer_of, seen_now }
+import ./revisions { earlier_totals, revise }
+
+pub fn set_withdrawn(client: TestClient, project_id: Str, contractor_id: Str, is_withdrawn: Bool) {
+  client.send(
+    Server.quotes.set_withdrawn(seen_now(client, project_id), contractor_id, is_withdrawn)
+  )
+}
+
+fn marked(client: TestClient, project_id: Str) -> List<Text> {
+  bids = client.send(Server.projects.one(project_id)).bids
+  bids.filter(bid => bid.is_marked).map(bid => Text(bid.contractor.name))
+}
+
+test "a restored quote is marked until someone confirms that they've checked it"
+    with scenarios, test_tabs {
+  play(() => {
+    (ann, bob, (meg, _)) = (joined("ann"), joined("bob"), invited("meg", :manager))
+    Bidding { id, brandt, .. } = add_bidding(ann)
+    set_withdrawn(ann, id, brandt, true)
+    send_addendum(ann, id, [repricing("FD-1", 95)])
+    expect totals(ann, id) == [1150, 1520, 760] and marked(ann, id).is_empty()
+
+    tab = bob.open_tab("/projects/{id}")
+    tab.click("More for Brandt")
+    tab.click("Restore")
+    expect tab.texts(css(".bid h3, .bid-missed strong"))
+      == ["Apex", "Brandt", "Missed an addendum", "Crest"]
+    expect tab.is_visible("Worth $760.00 – $1,520.00")
+    expect meg.send(Server.price_check.list()).map(it => it.id) == [id]
+
+    entries = ann.send(Server.projects.history(id))
+    tab.click("I've checked it for Brandt")
+    expect not tab.is_visible("Missed an addendum")
+    expect tab.texts(css(".history p"))[0]
+      == "bob checked the quote for Brandt, which had missed an addendum"
+    expect ann.send(Server.projects.history(id))[1..] == entries
+    expect labels(ann, id)[1] == "Q-1002" and earlier_totals(ann, id, brandt).is_empty()
+  })
+}
+
+test "a reopened rival is marked if it would have changed, until it's revised by hand"
+    with scenarios, test_tabs {
+  play(() => {
+    (ann, (meg, _)) = (joined("ann"), invited("meg", :manager))
+    Bidding { id, apex, brandt, .. } = add_bidding(ann)
+    award(ann, id, apex)
+    send_addendum(ann, id, [repricing("LV-2", 40)])
+    expect totals(ann, id) == [1160, 1520, 720] and marked(ann, id).is_empty()
+    undo(meg, id)
+    expect marked(ann, id) == ["Brandt"]
+
+    tab = ann.open_tab("/projects/{id}")
+    tab.click("Revise it")
+    expect tab.is_visible("This quote missed an addendum. Saving a revision clears that mark.")
+    tab.type("Unit price 2", "40")
+    tab.click("Save revision")
+    expect marked(ann, id).is_empty()
+
+    depot = add_project(ann, "Depot")
+    ann.send(Server.duplicates.move_quote(seen_now(ann, id), brandt, depot))
+    tab.visit("/projects/{depot}")
+    expect tab.texts(css(".bid-total")) == ["$1,480.00"]
+    tab.click("Q-1002 rev 1")
+    tab.click("Q-1002")
+    expect tab.texts(css(".quote-sheet strong")) == ["Superseded", "$1,520.00"]
+  })
+}
+
+test "the mark outlasts a move, a merge, another addendum and a save that changes nothing"
+    with scenarios {
+  play(() => {
+    ann = joined("ann")
+    Bidding { id, brandt, .. } = add_bidding(ann)
+    (depot, school) = (add_project(ann, "Depot"), add_project(ann, "School"))
+    set_withdrawn(ann, id, brandt, true)
+    send_addendum(ann, id, [removing("LV-2")])
+    ann.send(Server.duplicates.move_quote(seen_now(ann, id), brandt, depot))
+    ann.send(Server.duplicates.merge(seen_now(ann, depot), school))
+    set_withdrawn(ann, school, brandt, false)
+    revise(ann, school, brandt, ann.send(Server.projects.one(school)).bids[0].offer)
+    send_addendum(ann, school, [repricing("FD-1", 100)])
+    award(ann, school, brandt)
+    expect marked(ann, school) == ["Brandt"] and totals(ann, school) == [1400]
+  })
+}
+
+test "a withdrawn quote that couldn't take an addendum is marked, and doesn't stop it"
+    with scenarios {
+  play(() => {
+    ann = joined("ann")
+    id = add_bidding(ann).id
+    (change, offer) = each(
+      (removing("LV-2"), offer_of([("LV-2", 1, 50)])),
+      (replacing("LV-2", "GR-4", 1), offer_of([("LV-2", 1, 1), ("GR-4", 1_000_000, 1)])),
+    )
+
+    dunmore = add_quote(ann, id, "Dunmore", offer)
+    set_withdrawn(ann, id, dunmore, true)
+    send_addendum(ann, id, [change])
+    set_withdrawn(ann, id, dunmore, false)
+    expect marked(ann, id) == ["Dunmore"]
+      and ann.send(Server.projects.one(id)).bids[3].offer == offer
+  })
+}
+
+test "a mark is only cleared on an open quote, from a screen that has seen every addendum"
+    with scenarios {
+  play(() => {
+    ann = joined("ann")
+    Bidding { id, apex, brandt, .. } = add_bidding(ann)
+    set_withdrawn(ann, id, brandt, true)
+    send_addendum(ann, id, [repricing("FD-1", 95)])
+    for (contractor_id, message) in [
+      (brandt, "That quote has been withdrawn."),
+      (apex, "That has already been done."),
+    ] {
+      expect ann.send(Server.quotes.confirm_checked(seen_now(ann, id), contractor_id)) fails e
+        and e.message == message
+    }
+
+    set_withdrawn(ann, id, brandt, false)
+    old_screen = seen_now(ann, id)
+    set_withdrawn(ann, id, brandt, true)
+    send_addendum(ann, id, [adding(1, "GR-4", 20)])
+    set_withdrawn(ann, id, brandt, false)
+    expect ann.send(Server.quotes.confirm_checked(old_screen, brandt)) fails e
+      and e.code == "changed_elsewhere"
+    expect marked(ann, id) == ["Brandt"]
+  })
+}

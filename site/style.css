@@ -61,7 +61,7 @@ a.quiet:hover { text-decoration: underline }
 .bid-top { display: flex; align-items: center; justify-content: space-between; gap: .35rem; margin-bottom: .25rem; margin-inline-end: -.5rem; white-space: nowrap }
 .bid-total { font-size: 1.35rem; font-weight: 650; font-variant-numeric: tabular-nums }
 .bid-win { margin-top: .6rem }
-.bid-missed { display: grid; justify-items: start; gap: .15rem; margin-top: .4rem; padding: .5rem .6rem; border-radius: var(--radius); font-size: .85em; background: color-mix(in oklab, #f59e0b 16%, var(--background)) }
+.bid-missed { display: grid; justify-items: start; gap: .15rem; margin-block: .2rem; padding: .5rem .6rem; border-radius: var(--radius); font-size: .85em; background: color-mix(in oklab, #f59e0b 16%, var(--background)) }
 .bid-label { font-size: .85em }
 .bid:is(.is-closed, .is-withdrawn) { background: var(--muted); color: var(--muted-foreground); box-shadow: none }
 .bid:is(.is-closed, .is-withdrawn) .bid-total { font-weight: 400; text-decoration: line-through 1px }
@@ -99,6 +99,13 @@ label input[role=combobox] { width: 100% }
   .line > :nth-child(-n + 2) { grid-column: 1 / -1 }
   .line-titles { display: none }
 }
+
+/* An addendum */
+.change { display: grid; grid-template-columns: 1fr auto; gap: .5rem; align-items: start; padding-bottom: .75rem; border-bottom: 1px solid var(--border) }
+.change > button { margin-top: 1.6rem }
+.change-fields { display: grid; grid-template-columns: repeat(auto-fill, minmax(max(7rem, 18%), 1fr)); gap: .5rem; align-items: start }
+.change-fields :is(input, select) { width: 100%; min-width: 0 }
+.ranges dt + dd { font-size: 1.1rem }
 
 /* Where a project stands */
 .outcome { --stage: var(--primary); display: flex; flex-wrap: wrap; align-items: center; gap: .75rem 2rem; padding: 1rem 1.25rem; border-radius: var(--radius); background: color-mix(in oklab, var(--stage) 10%, var(--background)) }

@@ -32,7 +32,9 @@ test "every screen fits a phone" with scenarios, test_tabs {
       "/people",
       project,
       "{project}/new-quote",
+      "{project}/addendum",
       "{project}/quotes/{sample.apex}",
+      "{project}/quotes/{sample.apex}/revisions/0",
     ]
     for address in addresses {
       tab.visit(address)

@@ -2,6 +2,8 @@
 import email
 import server/scenarios { TestClient }
 import ../share/pricing { Line, Price, Quantity }
+import ./addenda { send_addendum }
+import ./addendum { adding, repricing }
 import ./contractor { ContractorDetails }
 import ./contractors { contractor_id }
 import ./decisions { award, take_order, write_off }
@@ -96,6 +98,7 @@ pub fn load() -> Sample {
   library = add_job(manager, "Carnegie Library Annex", "Springfield", 3, [(12, 440), (14, 440)])
   write_off(manager, add_job(manager, "Harbor Point Hotel", "Toledo", 5, [(90, 415)]))
   manager.send(Server.follow_ups.log_call(hospital, apex, "The GC opens bids at two.", march(1)))
+  send_addendum(manager, hospital, [repricing("LV-635", 655), adding(40, "GR-410", 36)])
   award(manager, school, contractor_id(manager, firms[1].0))
   award(manager, library, apex)
   take_order(manager, library, 24_500)

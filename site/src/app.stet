@@ -4,6 +4,7 @@ import calls { CallError }
 import site
 import ./layout { Layout, Lobby }
 import ./account_screen
+import ./addendum_screen
 import ./contractors_screen
 import ./follow_ups_screen
 import ./forecast_screen

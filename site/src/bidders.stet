@@ -13,11 +13,18 @@ pub view Bidders(shown: ShownProject) {
   <section>
     <header>
       <h2>"Bidders"</h2>
-      if shown.stage is :bidding {
-        <a class="button primary" href="/projects/{shown.id}/new-quote">
-          <Icon name={icons.plus}/>"Add a quote"
-        </a>
-      }
+      <div class="row">
+        if shown.bids.any(bid => bid.is_open) {
+          <a class="button" href="/projects/{shown.id}/addendum">
+            <Icon name={icons.file_diff}/>"Issue an addendum"
+          </a>
+        }
+        if shown.stage is :bidding {
+          <a class="button primary" href="/projects/{shown.id}/new-quote">
+            <Icon name={icons.plus}/>"Add a quote"
+          </a>
+        }
+      </div>
     </header>
     if shown.bids.is_empty() {
       <p class="empty">"No contractor has been quoted on this project."</p>
@@ -40,10 +47,6 @@ view BidCard(shown: ShownProject, bid: Bid) {
       <BidMenu shown={shown} bid={bid}/>
     </div>
     <h3>{bid.contractor.name}</h3>
-    <p class="bid-total">{dollars(bid.total)}</p>
-    <p class="muted bid-label">
-      <a href="/projects/{shown.id}/quotes/{bid.contractor_id}">{bid.label}</a>" by {bid.priced_by}"
-    </p>
     if bid.is_marked {
       <div class="bid-missed">
         <strong>"Missed an addendum"</strong>
@@ -57,6 +60,10 @@ view BidCard(shown: ShownProject, bid: Bid) {
         </button>
       </div>
     }
+    <p class="bid-total">{dollars(bid.total)}</p>
+    <p class="muted bid-label">
+      <a href="/projects/{shown.id}/quotes/{bid.contractor_id}">{bid.label}</a>" by {bid.priced_by}"
+    </p>
     if bid.status is :bidding {
       <button
         class="small bid-win"

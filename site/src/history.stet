@@ -43,11 +43,9 @@ view AddendumDetails(issued: IssuedAddendum) {
 fn describe_change(change: Change) -> Text {
   match change.kind {
     :reprice(price) => "Repriced {change.part} to {dollars(price)}"
-    :add(new) =>
-      "Added {locale.number(new.quantity)} {titled(change.part, new.description)} at {dollars(new.unit_price)}"
+    :add(new) => "Added {locale.number(new.quantity)} {titled(change.part, new.description)} at {dollars(new.unit_price)}"
     :remove => "Removed {change.part}"
-    :substitute(new) =>
-      "Substituted {titled(new.part, new.description)} at {dollars(new.unit_price)} for {change.part}"
+    :substitute(new) => "Substituted {titled(new.part, new.description)} at {dollars(new.unit_price)} for {change.part}"
   }
 }
 

@@ -111,7 +111,9 @@ view ReviseScreen(
       <p class="alert warning">"This quote is no longer open, so it can't be revised."</p>
     }
     if bid.is_marked {
-      <p class="alert warning">"This quote missed an addendum. Saving a revision clears that mark."</p>
+      <p class="alert warning">
+        "This quote missed an addendum. Saving a revision clears that mark."
+      </p>
     }
     <RevisionForm
       project_id={@shown.id}

@@ -26,7 +26,11 @@ view QuoteScreen(
       <PrintButton/>
     </div>
     Bid { label, offer, total, priced_by, priced_at, .. } = bid
-    <Sheet shown={@shown} bid={bid} told={ShownRevision { label, offer, total, priced_by, priced_at }}/>
+    <Sheet
+      shown={@shown}
+      bid={bid}
+      told={ShownRevision { label, offer, total, priced_by, priced_at }}
+    />
     <EarlierRevisions project_id={id} contractor_id={contractor_id} earlier={@earlier}/>
   } else {
     <NoSuchQuote shown={@shown}/>

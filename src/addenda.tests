@@ -1,5 +1,7 @@
+import calls { Edit }
+import tasks
 import test_tabs { css }
-import server/scenarios { TestClient }
+import server/scenarios { TestClient, kill, start }
 import ../share/pricing { Price, Quantity }
 import ./account { joined }
 import ./addendum { adding, addendum_of, Change, removing, replacing, repricing }
@@ -198,5 +200,52 @@ test "with a winner only their quote changes, and a project that's over takes no
       expect send_addendum(ann, project_id, [adding(1, "GR-4", 1)]) fails e
         and e.message == "This project has no open quote, so it can't take an addendum."
     }
+  })
+}
+
+test "of two addenda and a revision at once, one is saved whole" with scenarios {
+  set_time_limit(2m)
+  play(() => {
+    team = ["ann", "bob", "cy"].map(name => joined(name))
+    Bidding { id, apex, brandt, .. } = add_bidding(team[0])
+    seen = seen_now(team[0], id)
+    was = team[0].send(Server.projects.one(id)).bids[0].offer
+    revising = Server.quotes.revise(id, apex, Edit.of(was, offer_of([("FD-1", 1, 100)])))
+    (first, second) = (addendum_of([repricing("FD-1", 95)]), addendum_of([removing("LV-2")]))
+    simulate(only: [], () => {
+      (repriced, removed, revised) = tasks.all(
+        () => team[0].post_call(Server.addenda.issue(seen, first)),
+        () => team[1].post_call(Server.addenda.issue(seen, second)),
+        () => team[2].post_call(revising),
+      )
+
+      saved = [repriced, removed, revised].map(reply => reply.status() == 200)
+      outcomes: List<List<Usd>> = [[1150, 1340, 760], [1000, 1320, 720], [100, 1520, 720]]
+      expect saved.count(it => it) == 1
+      expect totals(team[0], id) == outcomes[saved.find(true) else never]
+      expect earlier_totals(team[0], id, apex) == [1200]
+      expect earlier_totals(team[0], id, brandt).is_empty() == saved[2]
+    })
+  })
+}
+
+test "an addendum is saved once, for all or for none, even if the server crashes or its disk fails"
+    with scenarios {
+  set_time_limit(2m)
+  play(() => {
+    ann = joined("ann")
+    Bidding { id, apex, brandt, crest } = add_bidding(ann)
+    issuing = Server.addenda.issue(seen_now(ann, id), addendum_of([repricing("FD-1", 95)]))
+    same_call = ann.with_header("idempotency-key", "issuing")
+    _ = simulate(() => same_call.post_call(issuing))
+    is_saved = not numbers(ann, id).is_empty()
+    expect totals(ann, id) == if is_saved { [1150, 1340, 760] } else { [1200, 1520, 720] }
+    expect earlier_totals(ann, id, crest).size == Int(is_saved)
+
+    same_call.send(issuing)
+    kill()
+    start([])
+    expect totals(ann, id) == [1150, 1340, 760] and numbers(ann, id) == [1]
+    expect [apex, brandt, crest].map(it => earlier_totals(ann, id, it)) == [[1200], [1520], [720]]
   })
 }

@@ -4,6 +4,8 @@ import calls { Edit }
 import server/scenarios { TestClient, kill, start }
 import ../share/pricing { Usd }
 import ./account { joined, signed_in }
+import ./addenda
+import ./addendum { addendum_of, repricing }
 import ./bids { BidStatus }
 import ./book_model {
   Act, Answer, BidDay, Building, Model, ModelJob, ModelQuote, ModelSale, Person, Step,
@@ -19,6 +21,7 @@ import ./price_check
 import ./project { ProjectDetails }
 import ./projects { add_project, edit_details, march }
 import ./quotes { dampers_at }
+import ./revisions { earlier_totals }
 import ./sale { order_for, OrderAmount }
 
 // The server's side of a story. `screens` has what each project's screen would have sent with a
@@ -67,6 +70,9 @@ fn Office.send(edit self, step: Step) {
         Server.quotes.revise(id, @bidder_ids[i], Edit.of(was, dampers_at(dollars(price))))
       )
     }
+    :addendum(price) =>
+      client.send(Server.addenda.issue(seen, addendum_of([repricing("fd-150", dollars(price))])))
+    :confirm(i) => client.send(Server.quotes.confirm_checked(seen, @bidder_ids[i]))
     :call(i) => client.send(Server.follow_ups.log_call(id, @bidder_ids[i], "", march(1)))
     :withdraw(i) => client.send(Server.quotes.set_withdrawn(seen, @bidder_ids[i], true))
     :restore(i) => client.send(Server.quotes.set_withdrawn(seen, @bidder_ids[i], false))
@@ -114,6 +120,8 @@ fn Office.open_screens(edit self, model: Model) {
       == job.sale.quotes.map(
         it => (Text("Q-{it.number}"), @bidder_ids[it.bidder], total_of(it), status_of(job.sale, it))
       )
+    expect shown[i].bids.map(bid => bid.is_marked)
+      == job.sale.quotes.map(it => job.sale.is_marked(it))
   }
 
   @screens.push(shown.map(it => it.standing))
@@ -205,6 +213,10 @@ fn compare(steps: [Step]) -> List<Answer> {
   for i, job in model.jobs {
     expect office.manager.send(Server.projects.history(office.job_ids[i])).map(it => it.who)
       == job.history.reversed().map(who => Text(who.name))
+    for quote in job.sale.quotes {
+      expect earlier_totals(office.manager, office.job_ids[i], office.bidder_ids[quote.bidder])
+        == quote.earlier_prices.reversed().map(price => some(dollars(price) * 100))
+    }
   }
 
   answers[opening.size..].list()
@@ -240,6 +252,20 @@ test "the server agrees with a plain model, once projects are over" (steps: [Ste
   play(() => { _ = compare(endings + steps) })
 }
 
+// Nor do many have a quote that misses an addendum, so these begin with two that have.
+test "the server agrees with a plain model, once quotes have missed an addendum" (steps: [Step; 24])
+    with scenarios {
+  set_time_limit(5m)
+  missing: List<Step> = [
+    Step { who: :estimator, job: 0, act: :withdraw(0) },
+    Step { who: :estimator, job: 0, act: :win(1) },
+    Step { who: :estimator, job: 0, act: :addendum(42) },
+    Step { who: :manager, job: 0, act: :take_back },
+  ]
+
+  play(() => { _ = compare(missing + steps) })
+}
+
 // Generated steps are often refused, so this makes sure that each kind is also carried out.
 test "the server agrees with a plain model, on a story with every kind of step" with scenarios {
   story: List<(Step, Answer)> = [
@@ -265,6 +291,15 @@ test "the server agrees with a plain model, on a story with every kind of step" 
     (Step { who: :manager, job: 1, act: :win(1), age: 1 }, :refused),
     (Step { who: :manager, job: 1, act: :take_back }, :done),
     (Step { who: :estimator, job: 1, act: :win(1), age: 3 }, :out_of_date),
+
+    // The withdrawn quote misses the addendum, and is checked once it's back.
+    (Step { who: :estimator, job: 1, act: :withdraw(2) }, :done),
+    (Step { who: :estimator, job: 1, act: :addendum(50), age: 1 }, :out_of_date),
+    (Step { who: :estimator, job: 1, act: :addendum(50) }, :done),
+    (Step { who: :estimator, job: 1, act: :addendum(50) }, :refused),
+    (Step { who: :estimator, job: 1, act: :confirm(2) }, :refused),
+    (Step { who: :estimator, job: 1, act: :restore(2) }, :done),
+    (Step { who: :estimator, job: 1, act: :confirm(2) }, :done),
     (Step { who: :estimator, job: 1, act: :win(1) }, :done),
     (Step { who: :estimator, job: 1, act: :revise(1, 29) }, :done),
     (Step { who: :manager, job: 1, act: :order(7), age: 1 }, :out_of_date),

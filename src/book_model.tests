@@ -16,6 +16,8 @@ pub type Who = Person where it is not :leaver
 pub type Act =
   | quote(Bidder, Dollars)
   | revise(Bidder, Dollars)
+  | addendum(Dollars)
+  | confirm(Bidder)
   | call(Bidder)
   | withdraw(Bidder)
   | restore(Bidder)
@@ -38,7 +40,21 @@ pub data Step { who: Who, job: Job, act: Act, age: Age = 0 }
 pub type Answer = done | refused | no_quote | forbidden | out_of_date
 
 pub type Status = open | won | beaten | withdrawn
-pub data ModelQuote { number: Int, bidder: Bidder, price: Dollars, status: Status = :open }
+
+// Each quote has one part, and an addendum reprices it. addendum.tests models the other changes.
+pub data ModelQuote {
+  number: Int,
+  bidder: Bidder,
+  price: Dollars,
+  status: Status = :open,
+  earlier_prices: List<Dollars> = [],
+  has_missed: Bool = false,
+}
+
+fn ModelQuote.reprice(edit self, price: Dollars) {
+  @earlier_prices.push(@price)
+  @price = price
+}
 
 pub data ModelSale { quotes: List<ModelQuote> = [], orders: List<Int> = [], is_lost: Bool = false }
 
@@ -183,7 +199,21 @@ fn ModelSale.apply(edit self, act: Act, next_number: Int) -> Answer {
     :revise(bidder, _) | :call(bidder) => {
       at = @find(bidder) else return :no_quote
       if not @still_open().has(@quotes[at]) { return :refused }
-      if act is :revise(_, price) { @quotes[at].price = price }
+      if act is :revise(_, price) and price != @quotes[at].price {
+        @quotes[at].reprice(price)
+        @quotes[at].has_missed = false
+      }
+    }
+    :addendum(price) if @still_open().any(it => it.price != price) => {
+      for edit quote in @quotes {
+        if quote.price == price { continue }
+        if quote.status is :open | :won { quote.reprice(price) } else { quote.has_missed = true }
+      }
+    }
+    :confirm(bidder) => {
+      at = @find(bidder) else return :no_quote
+      if not @is_marked(@quotes[at]) { return :refused }
+      @quotes[at].has_missed = false
     }
     :withdraw(bidder) | :restore(bidder) | :win(bidder) if @is_bidding() => {
       at = @find(bidder) else return :no_quote
@@ -223,6 +253,10 @@ fn ModelSale.is_bidding(self) -> Bool { not @has_winner() and not @is_over() }
 pub fn ModelSale.still_open(self) -> List<ModelQuote> {
   if @is_over() { return [] }
   @quotes.filter(it => it.status is :open | :won)
+}
+
+pub fn ModelSale.is_marked(self, quote: ModelQuote) -> Bool {
+  quote.has_missed and @still_open().has(quote)
 }
 
 pub fn ModelSale.has_unequal_prices(self) -> Bool {

@@ -16,6 +16,8 @@ from pathlib import Path
 
 PROJECTS = int(os.environ.get("PROJECTS", "200"))
 HEAVY_PROJECTS = 2200
+UNDER_WAY = ("bidding", "awarded")
+RIVALS = int(os.environ.get("RIVALS", "50"))
 FIRST_ADMIN, SECOND_ADMIN = "first@example.com", "second@example.com"
 PASSWORD = "a-long-password"
 
@@ -68,6 +70,34 @@ def check_large_book(cookie):
     parts = 200 + 10 * (PROJECTS - 1)
     assert call("forecast/whole_book")["range"] == {"low": parts, "high": 5 * parts}
     assert len(call("follow_ups/list")) == PROJECTS
+
+
+# The addendum and the quotes are as large as is allowed, and it replaces every part.
+def check_largest_addendum(cookie):
+    def call(export, **arguments):
+        return post(export, arguments, cookie)[0]
+
+    line = {"description": "🔥" * 120, "quantity": 1, "unit_price": 1}
+    lines = [{**line, "id": i, "part": "🔥" * 37 + str(i)} for i in range(200)]
+    project = call("projects/add", details={"name": "Amended job", "bid_date": "2027-03-01"})
+    for i in range(RIVALS):
+        bidder = call("contractors/add", details={"name": f"Rival {i}"})
+        call("quotes/add", project_id=project, contractor_id=bidder, offer={"lines": lines})
+
+    def substituting(i):
+        new = {"part": "🧯" * 37 + str(i), "description": "🧯" * 120, "unit_price": 2}
+        return {"id": i, "part": lines[i]["part"], "kind": {"substitute": new}}
+
+    addendum = {"reason": "🔥" * 1000, "changes": [substituting(i) for i in range(200)]}
+    start = time.monotonic()
+    shown = call("addenda/preview", project_id=project, addendum=addendum)
+    call("addenda/issue", seen=shown["standing"], addendum=addendum)
+    print(f"the largest addendum, shown and saved: {1000 * (time.monotonic() - start):.0f} ms")
+    assert call("projects/one", id=project)["range"] == shown["after"] == {"low": 400, "high": 400}
+    original = call("revisions/one", id=project, contractor_id=bidder, revision=0)
+    assert original["offer"]["lines"] == lines
+    seen = {**shown["standing"], "revision": RIVALS + 1}
+    call("decisions/record_loss", seen=seen, reason="canceled", note="")
 
 
 # Each of these quotes is as large as is allowed, about 130 KB, and a request may use 256 MB.
@@ -133,7 +163,7 @@ def time_every_query(cookie):
 def check_handover(cookie):
     people = post("people/list", {}, cookie)[0]
     leaver = next(person["id"] for person in people if person["email"] == FIRST_ADMIN)
-    under_way = [it for it in post("projects/list", {}, cookie)[0] if it["stage"] != "ordered"]
+    under_way = [it for it in post("projects/list", {}, cookie)[0] if it["stage"] in UNDER_WAY]
     passed = post("people/set_disabled", {"id": leaver, "is_disabled": True}, cookie)[0]
     assert passed == len(under_way) > HEAVY_PROJECTS
 
@@ -154,6 +184,7 @@ def serving(email):
 with serving(FIRST_ADMIN) as cookie:
     check_large_book(cookie)
     time_every_query(cookie)
+    check_largest_addendum(cookie)
     check_heavy_book(cookie)
     time_every_query(cookie)
 with serving(SECOND_ADMIN) as cookie:

@@ -8,6 +8,7 @@ import ./book
 import ./project { Event, Standing }
 import ./quote { Offer, Quote }
 import ./sale { Sale }
+import ./sale_rules
 import ./state { State }
 import ./valuation { Range }
 
@@ -40,14 +41,31 @@ export mutation issue(
   seen: Seen<Standing>,
   addendum: Addendum,
 ) {
+  spec project_id = seen.value.project_id
   claim if succeeds { book.is_current(old db, seen) }
+  claim if succeeds {
+    is_amended(book.sale_of(old db, project_id), book.sale_of(db, project_id), addendum)
+  }
+
+  // No rival who could still get the order is left with another price.
+  claim if succeeds {
+    every id, quote in book.sale_of(db, project_id).quotes {
+      if book.sale_of(db, project_id).is_open(id) { addendum.is_met_by(quote.offer.lines) }
+    }
+  }
+
+  // Call dates stay, and the addendum takes the next number and one entry in the history.
+  claim if succeeds {
+    book.project_of(old db, project_id) is some(was)
+      and book.project_of(db, project_id) is some(now)
+      and now.next_call == was.next_call
+      and now.addendum_count == was.addendum_count + 1
+      and book.entry_count(db, project_id) == book.entry_count(old db, project_id) + 1
+  }
 
   var saved = access.project(db, user, seen.value.project_id)
   after = amended(db, user, saved.sale, addendum, tx.now)
-  for id, was in saved.sale.quotes {
-    if after.quotes.get(id)?.revision != was.revision { book.keep(edit db, was) }
-  }
-
+  book.keep_replaced(edit db, saved.sale, after)
   totals = total_changes(db, user, saved.sale, after)
     .map(it => NewTotal { contractor: it.contractor, total: it.after })
   saved.sale = after
@@ -57,8 +75,37 @@ export mutation issue(
   book.save_decision(edit db, edit tx, user, seen, saved, event)
 }
 
+// Whether every open quote has taken the addendum, and every other is just marked if it would have.
+spec fn is_amended(before: Sale, after: Sale, addendum: Addendum) -> Bool {
+  after.outcome == before.outcome and every id: Text {
+    match (before.quotes.get(id), after.quotes.get(id)) {
+      (some(was), some(now)) => is_quote_amended(was, now, before.is_open(id), addendum)
+      (none, none) => true
+      else => false
+    }
+  }
+}
+
+spec fn is_quote_amended(was: Quote, now: Quote, is_open: Bool, addendum: Addendum) -> Bool {
+  lines = addendum.apply(was.offer.lines, was.revision)
+  if lines == was.offer.lines { return now == was }
+  if not is_open { return now == Quote { ..was, missed_addendum: true } }
+  lines == now.offer.lines
+    and now.offer.terms == was.offer.terms
+    and now.revision == was.revision + 1
+    and now.number == was.number
+    and now.is_withdrawn == was.is_withdrawn
+    and now.missed_addendum == was.missed_addendum
+}
+
 // The sale as the addendum would leave it. This makes all of an addendum's refusals.
 fn amended(db: State, user: User, before: Sale, addendum: Addendum, now: Moment) -> Sale {
+  claim if succeeds {
+    addendum.names_each_part_once() and is_amended(before, result, addendum)
+  }
+
+  claim if succeeds { sale_rules.keeps_closed_quotes(before, result) }
+
   if not before.quotes.any((id, _) => before.is_open(id)) {
     fail calls.invalid("This project has no open quote, so it can't take an addendum.")
   }
@@ -66,6 +113,16 @@ fn amended(db: State, user: User, before: Sale, addendum: Addendum, now: Moment)
   addendum.validate(quoted_parts(before))
   var after = copy before
   for id, quote in before.quotes {
+    invariant after.outcome == before.outcome
+    invariant every other: Text {
+      if before.quotes.get(other) is some(was) and not _rest.has(other) {
+        after.quotes.get(other) is some(done)
+          and is_quote_amended(was, done, before.is_open(other), addendum)
+      } else {
+        after.quotes.get(other) == before.quotes.get(other)
+      }
+    }
+
     if not before.is_open(id) {
       would_change = addendum.apply(quote.offer.lines, quote.revision) != quote.offer.lines
       if would_change { after.quotes[id] = Quote { ..quote, missed_addendum: true } }

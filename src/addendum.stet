@@ -23,9 +23,42 @@ pub data IssuedAddendum { number: Int, changes: List<Change>, totals: List<NewTo
 
 pub data NewTotal { contractor: Text, total: Usd }
 
+// Whether the change is about the part with this key.
+spec fn Change.names(self, key: Str) -> Bool {
+  pricing.part_key(@part) == key
+    or (@kind is :substitute(new) and pricing.part_key(new.part) == key)
+}
+
+pub spec fn Addendum.names_each_part_once(self) -> Bool {
+  every i, a in @changes {
+    every j, b in @changes {
+      every key: Text { i == j or not a.names(key) or not b.names(key) }
+    }
+  }
+}
+
+// Whether this line has the change's price, if it's for the part that the change prices.
+pub spec fn Change.is_met_by(self, line: Line) -> Bool {
+  key = pricing.part_key(line.part)
+  match @kind {
+    :reprice(price) => key != pricing.part_key(@part) or line.unit_price == price
+    :add(new) => key != pricing.part_key(@part) or line.unit_price == new.unit_price
+    :remove => true
+    :substitute(new) => key != pricing.part_key(new.part) or line.unit_price == new.unit_price
+  }
+}
+
+pub spec fn Addendum.is_met_by(self, lines: [Line]) -> Bool {
+  every change in @changes {
+    every line in lines { change.is_met_by(line) }
+  }
+}
+
 // Refuses changes that don't make an addendum together, or that are about parts which aren't among
 // the `quoted` keys.
 pub fn Addendum.validate(self, quoted: Set<Text>) {
+  claim if succeeds { @names_each_part_once() }
+
   if @changes.is_empty() { fail calls.invalid("An addendum needs at least one change.") }
   if @changes.size > max_changes {
     fail calls.invalid("An addendum can have up to {max_changes} changes.")
@@ -33,6 +66,18 @@ pub fn Addendum.validate(self, quoted: Set<Text>) {
 
   var named = Set<Text>()
   for i, change in @changes {
+    invariant every j in 0..i {
+      every key: Text {
+        if @changes[j].names(key) { named.has(key) }
+      }
+    }
+
+    invariant every j in 0..i {
+      every k in 0..j {
+        every key: Text { not @changes[j].names(key) or not @changes[k].names(key) }
+      }
+    }
+
     key = pricing.part_key(change.part)
     if not named.add(key) { fail named_twice("changes[{i}].part") }
     if change.kind is :substitute(new) and not named.add(pricing.part_key(new.part)) {
@@ -50,18 +95,27 @@ fn named_twice(field: Str) -> calls.CallError {
 }
 
 // A key is slow to work out, so each line's is kept beside it.
-data KeyedLine { key: Text, line: Line }
+type KeyedLine { key: Text, line: Line }
+  claim @key == pricing.part_key(@line.part)
 
 // Gives the lines as the addendum leaves them, or none if a quantity would be over its limit. They
 // may still be outside a quote's other limits. `revision` is that of the quote that has them now.
 pub fn Addendum.apply(self, lines: [Line], revision: Int) -> List<Line>? {
+  claim if @names_each_part_once() and result is some(after) { @is_met_by(after) }
+
   var rows = lines.map(line => KeyedLine { key: pricing.part_key(line.part), line })
 
   // A colleague's open form matches lines by their ids, so a new line mustn't take a removed one's.
   // The page's ids aren't negative, and each revision has a run of its own below them.
   taken = Set.of(lines.map(line => line.id))
   var new_id = -revision * max_changes
-  for change in @changes {
+  for done, change in @changes {
+    invariant if @names_each_part_once() {
+      every i in 0..done {
+        every row in rows { @changes[i].is_met_by(row.line) }
+      }
+    }
+
     new_id -= 1
     while taken.has(new_id) { new_id -= 1 }
     if not change.apply(edit rows, new_id) { return none }
@@ -72,6 +126,12 @@ pub fn Addendum.apply(self, lines: [Line], revision: Int) -> List<Line>? {
 
 // Returns false if a quantity would be over its limit.
 fn Change.apply(self, edit rows: List<KeyedLine>, new_id: Int) -> Bool {
+  claim if result {
+    every row in rows { @is_met_by(row.line) }
+  }
+
+  claim every row in rows { @names(row.key) or (old rows).has(row) }
+
   key = pricing.part_key(@part)
   match @kind {
     :reprice(unit_price) => set_price(edit rows, key, unit_price)

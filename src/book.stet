@@ -105,6 +105,27 @@ pub fn keep(edit db: State, replaced: Quote) {
   db.revisions.insert((number, revision), Private(sales_team, kept))
 }
 
+// Keeps each of a sale's quotes that's at another revision in `after`.
+pub fn keep_replaced(edit db: State, before: Sale, after: Sale) {
+  claim every id, was in before.quotes {
+    after.quotes.get(id)?.revision == was.revision or is_kept(db, was)
+  }
+
+  for id, was in before.quotes {
+    invariant every other, done in before.quotes {
+      _rest.has(other) or after.quotes.get(other)?.revision == done.revision or is_kept(db, done)
+    }
+
+    if after.quotes.get(id)?.revision != was.revision { keep(edit db, was) }
+  }
+}
+
+spec fn is_kept(db: State, quote: Quote) -> Bool {
+  db.revisions.row((quote.number, quote.revision)) is some(row)
+    and row.read(private_rows.read_as(sales_team))
+      == Revision { offer: quote.offer, priced_by: quote.priced_by, priced_at: quote.priced_at }
+}
+
 // Adds to a project's history, without saving the project.
 pub fn record(edit db: State, edit tx: Tx, project_id: Str, take event: Event) {
   claim every key: (Text, Text) {

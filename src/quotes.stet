@@ -57,7 +57,12 @@ export mutation confirm_checked(
   seen: Seen<Standing>,
   contractor_id: Text,
 ) {
+  spec id = seen.value.project_id
   claim if succeeds { book.is_current(old db, seen) }
+  claim if succeeds {
+    book.sale_of(old db, id).quotes.get(contractor_id) is some(was)
+      and book.sale_of(db, id).quotes.get(contractor_id) == Quote { ..was, missed_addendum: false }
+  }
 
   var saved = access.project(db, user, seen.value.project_id)
   saved.sale.clear_mark(contractor_id)

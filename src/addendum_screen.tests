@@ -1,7 +1,8 @@
 import test_tabs { BrowserTab, css }
 import server/scenarios { wait }
 import ./account { joined }
-import ./addenda { add_bidding, Bidding, labels, totals }
+import ./addenda { add_bidding, Bidding, labels, send_addendum, totals }
+import ./addendum { adding, removing }
 import ./decisions { award, take_order }
 import ./main { play }
 import ./projects
@@ -152,6 +153,21 @@ test "a colleague's quote stops the save, and their open revision doesn't undo t
     bobs.click("Save revision")
     expect totals(ann, id) == [1150, 1340, 760, 950]
     expect ann.send(Server.projects.one(id)).bids[0].offer.terms == "Net 30."
+  })
+}
+
+test "a colleague's open revision keeps an addendum's new line, and doesn't bring back an old one"
+    with scenarios, test_tabs {
+  play(() => {
+    (ann, bob) = (joined("ann"), joined("bob"))
+    Bidding { id, apex, .. } = add_bidding(ann)
+    tab = bob.open_tab("/projects/{id}/quotes/{apex}/revise")
+    tab.type("Quantity 1", "11")
+    send_addendum(ann, id, [removing("LV-2"), adding(5, "GR-4", 20)])
+    wait(2s)
+    for _ in 0..2 { tab.click("Save revision") }
+    lines = ann.send(Server.projects.one(id)).bids[0].offer.lines
+    expect lines.map(it => Text("{it.quantity} {it.part}")) == ["11 FD-1", "5 GR-4"]
   })
 }
 

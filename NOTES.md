@@ -1,12 +1,12 @@
 # Notes
 
 ## Open questions about the spec
-- **Should a copy of a quote that's marked "Missed an addendum" be marked too?** It isn't, since a new quote is written by hand. Nor is a quote that's moved or merged into a project after that project's addendum. Either can have the old parts, and only an unequal price gets a warning.
+- **Should an undo go ahead when a quote that the addendum changed is no longer open on the project?** It's refused, since a withdrawn or closed quote never changes, and an undo is whole or nothing. A withdrawn quote can be restored first, and a moved one moved back. But once a winner has closed such a quote, a manager has to reopen the bidding, or else the winner's quote is revised by hand.
 
 ## Rules that always hold
 Who may do what:
 - A visitor sees nothing of the book, and nobody joins without an invitation.
-- An estimator sees every project, quote and contractor, including the prices that rivals were given. They add and edit those, issue addenda, log calls, merge duplicate projects, name a winner, and record an order or that none came.
+- An estimator sees every project, quote and contractor, including the prices that rivals were given. They add and edit those, issue and undo addenda, log calls, merge duplicate projects, name a winner, and record an order or that none came.
 - An estimator can't change whose name a win or an order shows under. So they can't rename a contractor who is the winner on any project, even one that has since been ordered or closed.
 - An estimator can't turn an ordered project into another job. So they can't change its name, address or bid date.
 - A sales manager also sees the forecast and the price check, takes back a decision, renames a winner, corrects an ordered job, and invites or disables estimators.
@@ -20,10 +20,12 @@ The book:
 - Naming a winner closes all the rival quotes together.
 - Once a winner is named, nobody can mark a rival won, however old their screen is, unless a sales manager first reopens the bidding.
 - A project that was closed with no order stays closed, unless a sales manager takes that back.
-- A decision is refused if the project's quotes or outcome have changed since its screen was shown. So is an addendum, if they've changed since its totals were.
+- A decision is refused if the project's quotes or outcome have changed since its screen was shown. So is an undo, and so is an addendum if they've changed since its totals were.
 - An addendum is saved for all of a project's open quotes or for none, and leaves them all with the same unit price for each part that it priced.
-- Every revision, by hand or by addendum, keeps the one that it replaces. A revision that has been kept is never changed or lost.
-- A printed quote shows nothing of rivals, nor an addendum's reason.
+- A quote that an undo revises has exactly the lines that it had just before that addendum.
+- An undo is saved whole or not at all, and no addendum is undone twice.
+- Every revision, by hand, by addendum or by undo, keeps the one that it replaces. A revision that has been kept is never changed or lost.
+- A printed quote shows nothing of rivals, nor the reason for an addendum or an undo.
 - A quote never changes while it's closed, or by the naming of a winner. A withdrawn one can't be repriced. Either may be marked as having missed an addendum.
 - Projects, quotes and contractors are never deleted. A quote is on just one project, even after a move or a merge.
 - A contractor has at most one quote on a project, so an alternate is a revision of it.
@@ -44,8 +46,12 @@ The book:
 - An addendum is refused if it names a part twice, counting both parts of a substitution, if it reprices, removes or replaces a part that's on no open quote, or if it changes no open quote. It's also refused if an open quote would end up outside the limits, and the first such contractor is named.
 - Each quote that an addendum changes gets one revision, priced by whoever issued it, and keeps its terms. Call dates stay.
 - Addenda are numbered from 1 in each project, and a merge doesn't renumber them. Each adds one history entry, with its number, reason and changes, and the total of each open quote, changed or not.
+- Anyone can undo a project's highest-numbered addendum, once, with a reason as for an addendum. Its number isn't used again, and the one before it can't then be undone. Nor can one that an earlier release issued.
+- An undo gives each quote that the addendum changed one revision, priced by whoever undid it, with its old lines in their old order. Other quotes, terms, call dates and marks stay. It adds one history entry, with the number, the reason and the total of each open quote, changed or not.
+- An undo is refused if a quote that the addendum changed has been revised since, by hand or while it was on another project, and the first such contractor is named. Otherwise it's refused while such a quote is withdrawn, closed or on another project, and that contractor is named.
 - A withdrawn or closed quote that an addendum would have changed shows "Missed an addendum" whenever it's open again, even after a move or a merge. It still counts, and can win. The mark isn't printed.
-- That mark stays, even through a later addendum, until someone revises the quote by hand or confirms that they've checked it. Saving a quote unchanged isn't a revision. Confirming goes in the history and makes no revision, but otherwise counts as a decision, and as a change to the project's quotes.
+- That mark stays, even through a later addendum or an undo, until someone revises the quote by hand or confirms that they've checked it. Saving a quote unchanged isn't a revision. Confirming goes in the history and makes no revision, but otherwise counts as a decision, and as a change to the project's quotes.
+- A copy of a marked quote isn't marked, but the form for the new quote warns that the one it copies missed an addendum, even if that one is still withdrawn. A quote that's moved or merged into a project isn't marked for that project's earlier addenda.
 - Quotes are added, withdrawn, restored and moved only while a project is out to bid. The winner's can be revised until they order or the project is closed.
 - A withdrawn quote isn't counted, chased or compared.
 - A project's low end is its lowest open quote, and not zero. The range is what the work is worth if we get it, and isn't weighted by the odds.

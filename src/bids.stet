@@ -20,6 +20,7 @@ pub data Bid {
   priced_at: Moment,
   status: BidStatus,
   is_open: Bool,
+  missed_addendum: Bool,
 
   // Only an open quote shows that it missed an addendum.
   is_marked: Bool,
@@ -42,6 +43,7 @@ pub fn of_sale(db: State, user: User, shown: Sale) -> List<Bid> {
     priced_at: saved.priced_at,
     status: status_of(shown, contractor_id),
     is_open: shown.is_open(contractor_id),
+    missed_addendum: saved.missed_addendum,
     is_marked: saved.missed_addendum and shown.is_open(contractor_id),
   })
 }

@@ -4,6 +4,7 @@ import server/scenarios { TestClient }
 import ./account { joined }
 import ./addenda { add_bidding, Bidding, labels, send_addendum, totals }
 import ./addendum { adding, removing, replacing, repricing }
+import ./contractors { contractor_id }
 import ./decisions { award, undo }
 import ./duplicates
 import ./main { play }
@@ -139,5 +140,51 @@ test "a mark is only cleared on an open quote, from a screen that has seen every
     expect ann.send(Server.quotes.confirm_checked(old_screen, brandt)) fails e
       and e.code == "changed_elsewhere"
     expect marked(ann, id) == ["Brandt"]
+  })
+}
+
+const copy_warning =
+  "The quote for Brandt missed an addendum, so check this copy's parts and prices."
+
+test "a copy of a marked quote gets a warning, and isn't marked itself" with scenarios, test_tabs {
+  play(() => {
+    (ann, bob) = (joined("ann"), joined("bob"))
+    Bidding { id, apex, brandt, .. } = add_bidding(ann)
+    _ = contractor_id(ann, "Dunmore")
+    set_withdrawn(ann, id, brandt, true)
+    send_addendum(ann, id, [repricing("FD-1", 95)])
+
+    // A withdrawn quote doesn't show its mark, but it can be copied.
+    tab = bob.open_tab("/projects/{id}/new-quote?like={brandt}")
+    expect tab.texts(css(".alert")) == [copy_warning]
+    tab.click("Cancel")
+    set_withdrawn(ann, id, brandt, false)
+    tab.visit("/projects/{id}/new-quote?like={apex}")
+    expect tab.value("Unit price 1") == "95.00" and tab.count(css(".alert")) == 0
+    tab.click("Cancel")
+
+    tab.click("More for Brandt")
+    tab.click("Copy for a rival")
+    expect tab.texts(css(".alert")) == [copy_warning]
+    tab.type("Contractor", "Dunmore")
+    tab.click(css("[role=option]", text: "Dunmore"))
+    tab.click("Save quote")
+    expect totals(ann, id) == [1150, 1520, 760, 1520] and marked(ann, id) == ["Brandt"]
+  })
+}
+
+test "a quote that's moved or merged in isn't marked for an earlier addendum" with scenarios {
+  play(() => {
+    ann = joined("ann")
+    (id, depot) = (add_bidding(ann).id, add_project(ann, "Depot"))
+    dunmore = add_quote(ann, depot, "Dunmore", offer_of([("FD-1", 1, 100)]))
+    send_addendum(ann, id, [repricing("FD-1", 95)])
+    if each(true, false) {
+      ann.send(Server.duplicates.move_quote(seen_now(ann, depot), dunmore, id))
+    } else {
+      ann.send(Server.duplicates.merge(seen_now(ann, depot), id))
+    }
+
+    expect totals(ann, id) == [1150, 1340, 760, 100] and marked(ann, id).is_empty()
   })
 }

@@ -55,6 +55,11 @@ view NewQuoteScreen(id: Text, like: Text = "") at "/projects/{id}/new-quote" in 
       <p class="muted">
         "The parts, prices and terms start as a copy of the quote for {rival.contractor.name}."
       </p>
+      if rival.missed_addendum {
+        <p class="alert warning">
+          "The quote for {rival.contractor.name} missed an addendum, so check this copy's parts and prices."
+        </p>
+      }
     }
     <OfferFields offer={edit @draft} rivals={@shown.bids}/>
     <drafts.Autosave name="new quote"/>

@@ -12,6 +12,7 @@ import ./projects { add_project }
 import ./quotes { add_quote, dampers_at, offer_of }
 import ./reset
 import ./revisions
+import ./undoing { send_undo }
 
 // Everyone shares one book, so this is about roles. It fails if an estimator can use what's only
 // for managers, or if someone who has signed out or been disabled can use anything. It finds each
@@ -105,5 +106,7 @@ fn sell(estimator: TestClient, manager: TestClient, name: Str) {
   _ = add_quote(estimator, school, "{name} builders", offer)
   addendum = addendum_of([repricing("FD-150", 45), repricing("LV-400", 85)])
   _ = estimator.send(Server.addenda.preview(school, addendum))
+  send_addendum(estimator, school, addendum.changes)
+  send_undo(estimator, school, 1)
   send_addendum(estimator, school, addendum.changes)
 }

@@ -3,7 +3,7 @@ import calls { Seen }
 import server/backend { Now, Tx, User }
 import ../share/pricing { Usd }
 import ./access
-import ./addendum { Addendum, IssuedAddendum, NewTotal }
+import ./addendum { Addendum, IssuedAddendum, NewTotal, Replaced }
 import ./book
 import ./project { Event, Standing }
 import ./quote { Offer, Quote }
@@ -66,10 +66,10 @@ export mutation issue(
   var saved = access.project(db, user, seen.value.project_id)
   after = amended(db, user, saved.sale, addendum, tx.now)
   book.keep_replaced(edit db, saved.sale, after)
-  totals = total_changes(db, user, saved.sale, after)
-    .map(it => NewTotal { contractor: it.contractor, total: it.after })
+  saved.latest_addendum = :in_force(replaced_revisions(saved.sale, after))
   saved.sale = after
   saved.addendum_count += 1
+  totals = new_totals(db, user, saved.sale)
   issued = IssuedAddendum { number: saved.addendum_count, changes: addendum.changes, totals }
   event = Event { action: :issued_addendum(issued), note: addendum.reason }
   book.save_decision(edit db, edit tx, user, seen, saved, event)
@@ -174,4 +174,23 @@ fn total_changes(db: State, user: User, before: Sale, after: Sale) -> List<Total
       is_revised: now.revision != was.revision,
     }
   })
+}
+
+// What the history gives, which is one for each open quote.
+pub fn new_totals(db: State, user: User, sale: Sale) -> List<NewTotal> {
+  sale.quotes.keys().filter(id => sale.is_open(id)).map(id => NewTotal {
+    contractor: access.contractor_name(db, user, id),
+    total: sale.quote(id).total(),
+  })
+}
+
+fn replaced_revisions(before: Sale, after: Sale) -> Map<Text, Replaced> {
+  var found = Map<Text, Replaced>()
+  for id, was in before.quotes {
+    if after.quotes.get(id)?.revision != was.revision {
+      found[id] = Replaced { quote_number: was.number, revision: was.revision }
+    }
+  }
+
+  found
 }

@@ -39,7 +39,7 @@ pub fn labels(client: TestClient, project_id: Str) -> List<Text> {
   client.send(Server.projects.one(project_id)).bids.map(bid => bid.label)
 }
 
-fn quantities(client: TestClient, project_id: Str) -> List<Text> {
+pub fn quantities(client: TestClient, project_id: Str) -> List<Text> {
   client.send(Server.projects.one(project_id)).bids
     .map(bid => bid.offer.lines.map(it => Text("{it.quantity} {it.part}")).join(", "))
 }
@@ -119,7 +119,7 @@ test "a quote that has an added part takes its price, and one with both parts ad
   })
 }
 
-fn numbers(client: TestClient, project_id: Str) -> List<Int> {
+pub fn numbers(client: TestClient, project_id: Str) -> List<Int> {
   client.send(Server.projects.history(project_id))
     .filter_map(it => if it.event.action is :issued_addendum(issued) {
       issued.number

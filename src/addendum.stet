@@ -23,6 +23,16 @@ pub data IssuedAddendum { number: Int, changes: List<Change>, totals: List<NewTo
 
 pub data NewTotal { contractor: Text, total: Usd }
 
+// The same for an undo.
+pub data UndoneAddendum { number: Int, totals: List<NewTotal> }
+
+// What a project knows of its latest addendum. Until that's undone, it has the revisions that the
+// addendum replaced, by contractor id. An earlier release didn't record those.
+pub type LatestAddendum = unrecorded | in_force(replaced: Map<Text, Replaced>) | undone
+
+// Where to find a revision among those that are kept.
+pub data Replaced { quote_number: Int, revision: Int }
+
 // Whether the change is about the part with this key.
 spec fn Change.names(self, key: Str) -> Bool {
   pricing.part_key(@part) == key

@@ -20,7 +20,7 @@ pub fn set_withdrawn(client: TestClient, project_id: Str, contractor_id: Str, is
   )
 }
 
-fn marked(client: TestClient, project_id: Str) -> List<Text> {
+pub fn marked(client: TestClient, project_id: Str) -> List<Text> {
   bids = client.send(Server.projects.one(project_id)).bids
   bids.filter(bid => bid.is_marked).map(bid => Text(bid.contractor.name))
 }

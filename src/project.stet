@@ -2,7 +2,7 @@
 import time
 import ../share/pricing { Usd }
 import ../share/spelling
-import ./addendum { IssuedAddendum }
+import ./addendum { IssuedAddendum, LatestAddendum, UndoneAddendum }
 import ./contractor { ShortText }
 import ./quote { Note }
 import ./sale { Sale }
@@ -45,6 +45,7 @@ pub data Project {
   chaser_id: Text,
   next_call: time.Date,
   addendum_count: Int = 0,
+  latest_addendum: LatestAddendum = :unrecorded,
 }
 
 // The version of a sale that a screen shows. A decision is sent with it.
@@ -74,6 +75,7 @@ pub type Action =
   | edited_ordered_job(was: Job)
   | issued_addendum(IssuedAddendum)
   | checked
+  | undid_addendum(UndoneAddendum)
 
 // Something that was done to a project. `subject` is whatever it was done about, such as a
 // contractor, by the name that they had at the time.

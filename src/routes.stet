@@ -18,6 +18,7 @@ import ./quotes
 import ./reset
 import ./revisions
 import ./state { database }
+import ./undoing
 
 // To keep one user from filling the server, add `calls_per_tenant` (`stet doc OVERLOAD`).
 pub fn config() -> http.Config {
@@ -41,6 +42,7 @@ pub fn add(edit router: backend.Router) {
   quotes.add_routes(edit router)
   reset.add_routes(edit router)
   revisions.add_routes(edit router)
+  undoing.add_routes(edit router)
 
   // Disabling someone saves all of their projects together, and mustn't fail because they have
   // many.

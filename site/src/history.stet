@@ -1,7 +1,7 @@
 // A project's history, as sentences.
 import locale
 import widgets/relative_time { RelativeTime }
-import ../../src/addendum { Change, IssuedAddendum }
+import ../../src/addendum { Change, IssuedAddendum, NewTotal }
 import ../../src/project { Event }
 import ../../src/projects { ShownEntry }
 import ./labels { dollars }
@@ -19,6 +19,9 @@ pub view History(entries: List<ShownEntry>) {
         <RelativeTime at={entry.at} is_past={true}/>
         if not entry.event.note.is_blank() { <div class="note muted">{entry.event.note}</div> }
         if entry.event.action is :issued_addendum(issued) { <AddendumDetails issued={issued}/> }
+        if entry.event.action is :undid_addendum(undone) {
+          <div class="addendum"><NewTotals totals={undone.totals}/></div>
+        }
       </li>
     }
   </ol>
@@ -30,14 +33,18 @@ pub view History(entries: List<ShownEntry>) {
 }
 
 view AddendumDetails(issued: IssuedAddendum) {
-  live totals = issued.totals.map(it => Text("{it.contractor} {dollars(it.total)}"))
-
   <div class="addendum">
     <ul>
       for i, change in issued.changes key i { <li>{describe_change(change)}</li> }
     </ul>
-    <p>"New totals: {@totals.join(", ")}"</p>
+    <NewTotals totals={issued.totals}/>
   </div>
+}
+
+view NewTotals(totals: List<NewTotal>) {
+  live named = totals.map(it => Text("{it.contractor} {dollars(it.total)}"))
+
+  <p>"New totals: {@named.join(", ")}"</p>
 }
 
 fn describe_change(change: Change) -> Text {
@@ -78,6 +85,7 @@ fn describe(done: Event) -> Text {
     :took_over => "took over the project from {subject}, whose account was disabled"
     :renamed(new_name) => "renamed {subject} to {new_name}"
     :issued_addendum(issued) => "issued addendum {issued.number}"
+    :undid_addendum(undone) => "undid addendum {undone.number}"
     :checked => "checked the quote for {subject}, which had missed an addendum"
     :edited_ordered_job(was) => {
       address: Text = if was.location.is_blank() { "with no address" } else { "at {was.location}" }

@@ -40,6 +40,7 @@ pub data ShownProject {
   range: Range?,
   bids: List<Bid>,
   follow_up: FollowUp?,
+  addendum_count: Int,
 }
 
 pub data ShownEntry { key id: Text, who: Text, at: Moment, event: Event }
@@ -81,6 +82,7 @@ export query one(user: User, db: State, id: Text) -> ShownProject {
     range: valuation.range_of(saved.sale),
     bids: bids.of_sale(db, user, saved.sale),
     follow_up: follow_ups.follow_up(db, user, id, saved),
+    addendum_count: saved.addendum_count,
   }
 }
 

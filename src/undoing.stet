@@ -11,6 +11,13 @@ import ./quote { Offer }
 import ./sale { Sale }
 import ./state { State }
 
+// Says why an addendum can't be undone, so that nobody types a reason for nothing.
+export query why_not(user: User, db: State, project_id: Text, number: Int) -> Text? {
+  saved = access.project(db, user, project_id)
+  _ = revisions_to_restore(db, user, saved, number) catch e { return e.message }
+  none
+}
+
 // `number` is the addendum that the person meant, so that a newer one isn't undone in its place.
 export mutation undo_addendum(
   user: User,

@@ -1,7 +1,7 @@
 import test_tabs { css }
 import server/backend
 import server/saved_state
-import server/scenarios { TestClient, wait }
+import server/scenarios { TestClient, becomes_true, wait }
 import ./account { joined }
 import ./addenda { add_bidding, Bidding, labels, numbers, quantities, send_addendum, totals }
 import ./addendum { adding, removing, replacing, repricing }
@@ -264,4 +264,60 @@ test "an addendum that an earlier release issued is refused" {
     "A slip",
   ) fails calls.CallError(e)
     and e.message == "Addendum 1 can't be undone. It was issued before the book could undo addenda."
+}
+
+test "an addendum is undone from the project's screen, and its reason isn't printed"
+    with scenarios, test_tabs {
+  play(() => {
+    (ann, bob) = (joined("ann"), joined("bob"))
+    id = add_bidding(ann).id
+    tab = bob.open_tab("/projects/{id}")
+    expect not tab.is_visible("Undo an addendum")
+    send_addendum(ann, id, [replacing("FD-1", "LV-2", 70)])
+    expect becomes_true(10s, () => tab.is_visible("Undo an addendum"))
+    tab.click("Undo an addendum")
+    expect tab.texts(css("dialog :is(h2, .alert)")) == ["Undo addendum 1"]
+    tab.type("Reason", " ")
+    tab.click("Undo it")
+    expect tab.is_visible("Say why, in up to 1,000 characters.")
+    expect totals(ann, id) == [980, 1120, 560]
+
+    tab.type("Reason", "Louvers were never meant")
+    tab.set_network(each(:ok, :lost_reply(1)))
+    tab.click("Undo it")
+    expect becomes_true(1m, () => tab.count(css("dialog")) == 0)
+    expect tab.texts(css(".bid-total")) == ["$1,200.00", "$1,520.00", "$720.00"]
+    expect tab.texts(css(".bid-label"))
+      == ["Q-1001 rev 2 by bob", "Q-1002 rev 2 by bob", "Q-1003 rev 2 by bob"]
+    expect tab.texts(css(".history .note"))[0] == "Louvers were never meant"
+
+    tab.click("Undo an addendum")
+    expect tab.is_visible("Addendum 1 has already been undone.") and tab.is_disabled("Undo it")
+    tab.click("Cancel")
+    tab.click("Q-1001 rev 2")
+    expect not tab.screen().contains("never meant")
+    tab.click("Q-1001 rev 1")
+    expect tab.texts(css(".quote-sheet strong")) == ["Superseded", "$980.00"]
+  })
+}
+
+test "the dialog says why an undo can't be done, and doesn't pass to a newer addendum"
+    with scenarios, test_tabs {
+  play(() => {
+    (ann, bob) = (joined("ann"), joined("bob"))
+    Bidding { id, brandt, .. } = add_bidding(ann)
+    send_addendum(ann, id, [repricing("LV-2", 40)])
+    tab = ann.open_tab("/projects/{id}")
+    tab.click("Undo an addendum")
+    tab.type("Reason", "The wrong price")
+    why = each("The quote for Brandt has been revised since.", "Addendum 2 has been issued since.")
+    if why.contains("Brandt") {
+      revise(bob, id, brandt, offer_of([("LV-2", 5, 40)]))
+    } else {
+      send_addendum(bob, id, [repricing("FD-1", 95)])
+    }
+
+    expect becomes_true(10s, () => tab.is_visible("Addendum 1 can't be undone. {why}"))
+    expect tab.is_disabled("Undo it")
+  })
 }

@@ -5,7 +5,7 @@ import widgets/menus
 import ../../src/bids { Bid }
 import ../../src/projects { ShownProject }
 import ../../src/quotes
-import ./decision_forms { WinnerDialog }
+import ./decision_forms { UndoDialog, WinnerDialog }
 import ./labels { BidBadge, dollars }
 import ./move_dialog { MoveDialog }
 
@@ -14,6 +14,7 @@ pub view Bidders(shown: ShownProject) {
     <header>
       <h2>"Bidders"</h2>
       <div class="row">
+        if shown.addendum_count > 0 { <UndoButton shown={shown}/> }
         if shown.bids.any(bid => bid.is_open) {
           <a class="button" href="/projects/{shown.id}/addendum">
             <Icon name={icons.file_diff}/>"Issue an addendum"
@@ -34,6 +35,26 @@ pub view Bidders(shown: ShownProject) {
       </ul>
     }
   </section>
+}
+
+// It stays when the addendum can't be undone, since its dialog says why.
+view UndoButton(shown: ShownProject) {
+  live decision = calls.deciding_on(shown.standing)
+
+  // The dialog stays with the addendum that it was opened for, even if a colleague issues another.
+  var undoing: Int? = none
+
+  <button on.click={@undoing = shown.addendum_count}>
+    <Icon name={icons.undo_2}/>"Undo an addendum"
+  </button>
+  if @undoing is some(number) {
+    <UndoDialog
+      seen={@decision.seen}
+      project_id={shown.id}
+      number={number}
+      on.close={@undoing = none}
+    />
+  }
 }
 
 view BidCard(shown: ShownProject, bid: Bid) {

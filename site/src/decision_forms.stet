@@ -4,6 +4,7 @@ import ../../src/bids { Bid }
 import ../../src/decisions
 import ../../src/project { Standing }
 import ../../src/sale { LossReason }
+import ../../src/undoing
 import ./labels { dollars, reason_label }
 import ./layout { Field, FormButtons, FormDialog }
 import ./today
@@ -138,6 +139,27 @@ pub view TakeBackDialog(
       <div><label>"Why" <textarea name="why" required autofocus></textarea></label></div>
       if is_overtaken { <Overtaken/> }
       <FormButtons submit="Take it back" is_disabled={is_overtaken} on.cancel={on.close()}/>
+    </form>
+  </FormDialog>
+}
+
+pub view UndoDialog(seen: Seen<Standing>, project_id: Text, number: Int, on.close) {
+  live answer = Server.undoing.why_not(project_id, number)
+  live refusal: Text? = @answer else none
+
+  <FormDialog title="Undo addendum {number}" on.close={on.close()}>
+    <form
+      on.submit={
+        await Server.undoing.undo_addendum(seen, number, form)
+        on.close()
+      }
+    >
+      <p class="muted">
+        "Each quote that it changed goes back to the lines that it had just before, as a new revision. The other quotes stay as they are."
+      </p>
+      <div><label>"Reason" <textarea name="reason" required autofocus></textarea></label></div>
+      if @refusal is some(why) { <p class="alert warning" role="status">{why}</p> }
+      <FormButtons submit="Undo it" is_disabled={@refusal is not none} on.cancel={on.close()}/>
     </form>
   </FormDialog>
 }

@@ -8,7 +8,7 @@ import ./addenda
 import ./addendum { addendum_of, repricing }
 import ./bids { BidStatus }
 import ./book_model {
-  Act, Answer, BidDay, Building, Model, ModelJob, ModelQuote, ModelSale, Person, Step,
+  Act, Answer, BidDay, Building, Dollars, Model, ModelJob, ModelQuote, ModelSale, Person, Step,
 }
 import ./contractors { contractor_id, rename }
 import ./decisions
@@ -23,6 +23,7 @@ import ./projects { add_project, edit_details, march }
 import ./quotes { dampers_at }
 import ./revisions { earlier_totals }
 import ./sale { order_for, OrderAmount }
+import ./undoing
 
 // The server's side of a story. `screens` has what each project's screen would have sent with a
 // decision, before the first step and after each one.
@@ -72,6 +73,10 @@ fn Office.send(edit self, step: Step) {
     }
     :addendum(price) =>
       client.send(Server.addenda.issue(seen, addendum_of([repricing("fd-150", dollars(price))])))
+    :undo => {
+      number = client.send(Server.projects.one(id)).addendum_count
+      client.send(Server.undoing.undo_addendum(seen, number, "A slip"))
+    }
     :confirm(i) => client.send(Server.quotes.confirm_checked(seen, @bidder_ids[i]))
     :call(i) => client.send(Server.follow_ups.log_call(id, @bidder_ids[i], "", march(1)))
     :withdraw(i) => client.send(Server.quotes.set_withdrawn(seen, @bidder_ids[i], true))
@@ -122,6 +127,7 @@ fn Office.open_screens(edit self, model: Model) {
       )
     expect shown[i].bids.map(bid => bid.is_marked)
       == job.sale.quotes.map(it => job.sale.is_marked(it))
+    expect shown[i].addendum_count == job.sale.addenda.size
   }
 
   @screens.push(shown.map(it => it.standing))
@@ -266,6 +272,23 @@ test "the server agrees with a plain model, once quotes have missed an addendum"
   play(() => { _ = compare(missing + steps) })
 }
 
+// An undo needs an addendum before it, so these have one, then three steps, and then the undo.
+test "the server agrees with a plain model, on what comes between an addendum and its undo" (
+  rounds: [(Dollars, [Act; 3]); 5],
+) with scenarios {
+  set_time_limit(5m)
+  var acts = List<Act>()
+  for (price, between) in rounds {
+    acts.push(:addendum(price))
+    acts.extend(between)
+    acts.push(:undo)
+  }
+
+  play(() => {
+    _ = compare(acts.map(act => Step { who: :manager, job: 0, act }))
+  })
+}
+
 // Generated steps are often refused, so this makes sure that each kind is also carried out.
 test "the server agrees with a plain model, on a story with every kind of step" with scenarios {
   story: List<(Step, Answer)> = [
@@ -300,6 +323,9 @@ test "the server agrees with a plain model, on a story with every kind of step" 
     (Step { who: :estimator, job: 1, act: :confirm(2) }, :refused),
     (Step { who: :estimator, job: 1, act: :restore(2) }, :done),
     (Step { who: :estimator, job: 1, act: :confirm(2) }, :done),
+    (Step { who: :estimator, job: 1, act: :undo, age: 1 }, :out_of_date),
+    (Step { who: :estimator, job: 1, act: :undo }, :done),
+    (Step { who: :estimator, job: 1, act: :undo }, :refused),
     (Step { who: :estimator, job: 1, act: :win(1) }, :done),
     (Step { who: :estimator, job: 1, act: :revise(1, 29) }, :done),
     (Step { who: :manager, job: 1, act: :order(7), age: 1 }, :out_of_date),

@@ -17,6 +17,7 @@ pub type Act =
   | quote(Bidder, Dollars)
   | revise(Bidder, Dollars)
   | addendum(Dollars)
+  | undo
   | confirm(Bidder)
   | call(Bidder)
   | withdraw(Bidder)
@@ -56,7 +57,15 @@ fn ModelQuote.reprice(edit self, price: Dollars) {
   @price = price
 }
 
-pub data ModelSale { quotes: List<ModelQuote> = [], orders: List<Int> = [], is_lost: Bool = false }
+// `changed` has the quotes that it changed, as they were just before.
+pub data ModelAddendum { changed: List<ModelQuote>, is_undone: Bool = false }
+
+pub data ModelSale {
+  quotes: List<ModelQuote> = [],
+  orders: List<Int> = [],
+  is_lost: Bool = false,
+  addenda: List<ModelAddendum> = [],
+}
 
 // `changed_at` counts the steps up to the sale's latest change.
 pub data ModelJob {
@@ -205,11 +214,13 @@ fn ModelSale.apply(edit self, act: Act, next_number: Int) -> Answer {
       }
     }
     :addendum(price) if @still_open().any(it => it.price != price) => {
+      @addenda.push(ModelAddendum { changed: @still_open().filter(it => it.price != price) })
       for edit quote in @quotes {
         if quote.price == price { continue }
         if quote.status is :open | :won { quote.reprice(price) } else { quote.has_missed = true }
       }
     }
+    :undo => return @undo()
     :confirm(bidder) => {
       at = @find(bidder) else return :no_quote
       if not @is_marked(@quotes[at]) { return :refused }
@@ -235,6 +246,21 @@ fn ModelSale.apply(edit self, act: Act, next_number: Int) -> Answer {
     else => return :refused
   }
 
+  :done
+}
+
+fn ModelSale.undo(edit self) -> Answer {
+  var latest = @addenda.pop() else return :refused
+  if latest.is_undone { return :refused }
+  for was in latest.changed {
+    at = @quotes.find_where(it => it.number == was.number) else return :refused
+    is_untouched = @quotes[at].earlier_prices.size == was.earlier_prices.size + 1
+    if not is_untouched or not @still_open().has(@quotes[at]) { return :refused }
+    @quotes[at].reprice(was.price)
+  }
+
+  latest.is_undone = true
+  @addenda.push(latest)
   :done
 }
 

@@ -1,7 +1,9 @@
+import calls { Edit }
+import tasks
 import test_tabs { css }
 import server/backend
 import server/saved_state
-import server/scenarios { TestClient, becomes_true, wait }
+import server/scenarios { TestClient, becomes_true, kill, start, wait }
 import ./account { joined }
 import ./addenda { add_bidding, Bidding, labels, numbers, quantities, send_addendum, totals }
 import ./addendum { adding, removing, replacing, repricing }
@@ -319,5 +321,54 @@ test "the dialog says why an undo can't be done, and doesn't pass to a newer add
 
     expect becomes_true(10s, () => tab.is_visible("Addendum 1 can't be undone. {why}"))
     expect tab.is_disabled("Undo it")
+  })
+}
+
+test "of two undos and a revision at once, one is saved whole" with scenarios {
+  set_time_limit(2m)
+  play(() => {
+    team = ["ann", "bob", "cy"].map(name => joined(name))
+    Bidding { id, apex, brandt, .. } = add_bidding(team[0])
+    send_addendum(team[0], id, [repricing("FD-1", 95)])
+    undoing = Server.undoing.undo_addendum(seen_now(team[0], id), 1, "A slip")
+    was = team[0].send(Server.projects.one(id)).bids[0].offer
+    revising = Server.quotes.revise(id, apex, Edit.of(was, offer_of([("FD-1", 1, 100)])))
+    simulate(only: [], () => {
+      (first, second, revised) = tasks.all(
+        () => team[0].post_call(undoing),
+        () => team[1].post_call(undoing),
+        () => team[2].post_call(revising),
+      )
+
+      saved = [first, second, revised].map(reply => reply.status() == 200)
+      expect saved.count(it => it) == 1
+      expect totals(team[0], id) == if saved[2] { [100, 1340, 760] } else { [1200, 1520, 720] }
+      expect earlier_totals(team[0], id, apex) == [1150, 1200]
+      expect earlier_totals(team[0], id, brandt).size == if saved[2] { 1 } else { 2 }
+    })
+  })
+}
+
+test "an undo is saved once, for all or for none, even if the server crashes or its disk fails"
+    with scenarios {
+  set_time_limit(2m)
+  play(() => {
+    ann = joined("ann")
+    Bidding { id, crest, .. } = add_bidding(ann)
+    send_addendum(ann, id, [repricing("FD-1", 95)])
+    entry_count = ann.send(Server.projects.history(id)).size
+    undoing = Server.undoing.undo_addendum(seen_now(ann, id), 1, "A slip")
+    same_call = ann.with_header("idempotency-key", "undoing")
+    _ = simulate(() => same_call.post_call(undoing))
+    is_saved = ann.send(Server.projects.history(id)).size > entry_count
+    expect totals(ann, id) == if is_saved { [1200, 1520, 720] } else { [1150, 1340, 760] }
+    expect earlier_totals(ann, id, crest).size == 1 + Int(is_saved)
+
+    same_call.send(undoing)
+    kill()
+    start([])
+    expect totals(ann, id) == [1200, 1520, 720] and earlier_totals(ann, id, crest) == [760, 720]
+    expect ann.send(Server.projects.history(id)).size == entry_count + 1
+    expect_refusal(ann, id, 1, "Addendum 1 has already been undone.")
   })
 }

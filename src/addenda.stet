@@ -185,12 +185,24 @@ pub fn new_totals(db: State, user: User, sale: Sale) -> List<NewTotal> {
 }
 
 fn replaced_revisions(before: Sale, after: Sale) -> Map<Text, Replaced> {
+  claim every id: Text { result.get(id) == replaced_for(before, after, id) }
+
   var found = Map<Text, Replaced>()
   for id, was in before.quotes {
+    invariant every other: Text {
+      found.get(other) == if _rest.has(other) { none } else { replaced_for(before, after, other) }
+    }
+
     if after.quotes.get(id)?.revision != was.revision {
       found[id] = Replaced { quote_number: was.number, revision: was.revision }
     }
   }
 
   found
+}
+
+spec fn replaced_for(before: Sale, after: Sale, contractor_id: Str) -> Replaced? {
+  was = try before.quotes.get(contractor_id)
+  if after.quotes.get(contractor_id)?.revision == was.revision { return none }
+  Replaced { quote_number: was.number, revision: was.revision }
 }

@@ -18,6 +18,10 @@ pub spec fn sale_of(db: State, project_id: Str) -> Sale {
   state.sale_in(db.projects.row(project_id), private_rows.read_as(sales_team))
 }
 
+pub spec fn revision_of(db: State, quote_number: Int, revision: Int) -> Revision? {
+  (try db.revisions.row((quote_number, revision))).read(private_rows.read_as(sales_team))
+}
+
 // Whether a screen shows the revision that's saved.
 pub spec fn is_current(db: State, seen: Seen<Standing>) -> Bool {
   project_of(db, seen.value.project_id)?.revision == seen.value.revision
@@ -111,12 +115,22 @@ pub fn keep_replaced(edit db: State, before: Sale, after: Sale) {
     after.quotes.get(id)?.revision == was.revision or is_kept(db, was)
   }
 
+  claim keeps_revisions(old db, db)
+
   for id, was in before.quotes {
+    invariant keeps_revisions(old db, db)
     invariant every other, done in before.quotes {
       _rest.has(other) or after.quotes.get(other)?.revision == done.revision or is_kept(db, done)
     }
 
     if after.quotes.get(id)?.revision != was.revision { keep(edit db, was) }
+  }
+}
+
+spec fn keeps_revisions(before: State, after: State) -> Bool {
+  every key: (Int, Int) {
+    before.revisions.row(key) is none
+      or identical(after.revisions.row(key), before.revisions.row(key))
   }
 }
 

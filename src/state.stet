@@ -7,6 +7,7 @@ import server/members
 import server/private_rows { Private, Reader }
 import server/saved_state
 import server/store
+import ./addendum { Replaced }
 import ./contractor { Contractor }
 import ./project { HistoryEntry, Project, ProjectDetails }
 import ./quote { Quote, Revision }
@@ -215,6 +216,37 @@ pub State is saved_state.Stored {
     kept_past = tx.keeps_rule("a revision that was kept is never changed or lost", kept_ones_stay)
     proved require kept_past
 
+    undos_are_single = projects.all_changes(before.projects, (_, was, now) => {
+      earlier = (was else return true).read(reader) else return true
+      addenda_go_forward(earlier, (now else return true).read(reader) else return true)
+    })
+
+    kept_single_undos =
+      tx.keeps_rule("no addendum is undone twice, or has its number used again", undos_are_single)
+    proved require kept_single_undos
+
+    // With the rules above, these two say that an undo brings back the lines from just before.
+    addenda_are_recorded = projects.all_changes(before.projects, (_, was, now) => {
+      earlier = (was else return true).read(reader) else return true
+      records_replaced(earlier, (now else return true).read(reader) else return true)
+    })
+
+    kept_addenda =
+      tx.keeps_rule("an addendum records just the revisions that it replaces", addenda_are_recorded)
+    proved require kept_addenda
+
+    undos_are_exact = projects.all_changes(before.projects, (_, was, now) => {
+      earlier = (was else return true).read(reader) else return true
+      later = (now else return true).read(reader) else return true
+      restores_replaced(before, earlier, later, reader)
+    })
+
+    kept_undos = tx.keeps_rule(
+      "an undo brings back just the lines that its addendum replaced",
+      undos_are_exact,
+    )
+    proved require kept_undos
+
     // An earlier release may have left projects with someone who is disabled, and those may stay.
     chasers_are_here = projects.all_changes(before.projects, (_, was, now) => {
       chaser_id = chaser_in(now, reader) else return true
@@ -360,6 +392,39 @@ fn keeps_replaced(current: State, was: Quote, now: Quote, reader: Reader) -> Boo
 
   row = current.revisions.get((was.number, was.revision)) else return false
   now.revision - 1 == was.revision and row.read(reader) == told
+}
+
+// The latest addendum can only be undone, or be followed by the next.
+fn addenda_go_forward(was: Project, now: Project) -> Bool {
+  if now.addendum_count > was.addendum_count { return now.latest_addendum is :in_force(_) }
+  now.addendum_count == was.addendum_count
+    and (now.latest_addendum == was.latest_addendum
+      or (was.latest_addendum is :in_force(_) and now.latest_addendum is :undone))
+}
+
+fn records_replaced(was: Project, now: Project) -> Bool {
+  if now.addendum_count == was.addendum_count { return true }
+  :in_force(replaced) = now.latest_addendum else return false
+  replaced.all((id, _) => was.sale.quotes.has(id)) and was.sale.quotes.all((id, quote) => {
+    if now.sale.quotes.get(id)?.revision == quote.revision { return not replaced.has(id) }
+    replaced.get(id) == Replaced { quote_number: quote.number, revision: quote.revision }
+  })
+}
+
+// Whether an undo, if this is one, is whole, overwrites no later revision, and touches nothing
+// else.
+fn restores_replaced(current: State, was: Project, now: Project, reader: Reader) -> Bool {
+  :in_force(replaced) = was.latest_addendum else return true
+  if now.latest_addendum is not :undone { return true }
+  was.sale.quotes.all((id, quote) => replaced.has(id) or now.sale.quotes.get(id) == quote)
+    and replaced.all((id, source) => {
+      amended = was.sale.quotes.get(id) else return false
+      row = current.revisions.get((source.quote_number, source.revision)) else return false
+      kept = row.read(reader) else return false
+      amended.number == source.quote_number
+        and amended.revision - 1 == source.revision
+        and now.sale.quotes.get(id)?.offer.lines == kept.offer.lines
+    })
 }
 
 // How many more projects have this very quote for this contractor than had it before.

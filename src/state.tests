@@ -1,6 +1,7 @@
 // These tests break each rule on purpose. The mutations never do, so nothing else would notice if a
 // rule were weakened or removed.
 import ../share/pricing { Price }
+import ./addendum { LatestAddendum }
 import ./book
 import ./contractor { ContractorDetails }
 import ./project { Event }
@@ -357,6 +358,106 @@ test "a revision that was kept is never changed or lost" {
   })
 
   expect broken == "a revision that was kept is never changed or lost"
+}
+
+// Saves the project with this many addenda, and an entry in its history.
+fn force_addenda(
+  edit current: State,
+  sale: Sale,
+  addendum_count: Int,
+  latest_addendum: LatestAddendum,
+) {
+  revision = current.history.size()
+  forced = Project { ..project_with(sale), revision, addendum_count, latest_addendum }
+  current.projects.put("tower", Private(sales_team, forced))
+  current.history.put(("tower", "{revision}"), entry_by("ann"))
+}
+
+// An addendum that replaced this revision of these contractors' quotes.
+fn in_force(ids: [Str], quote_number: Int = 1001, revision: Int = 0) -> LatestAddendum {
+  :in_force(Map.of(ids, id => (Text(id), Replaced { quote_number, revision })))
+}
+
+fn sale_with_acme(quote: Quote) -> Sale {
+  var sale = sale_at(:bidding)
+  sale.quotes["acme"] = quote
+  sale
+}
+
+test "no addendum is undone twice, or has its number used again" {
+  // The project has two addenda, and goes from the first of these to the count and the second.
+  rows: List<(LatestAddendum, Int, LatestAddendum, Bool)> = [
+    (in_force([]), 2, :undone, true),
+    (:undone, 3, in_force([]), true),
+    (:unrecorded, 2, :unrecorded, true),
+    (:undone, 2, in_force([]), false),
+    (:undone, 1, in_force([]), false),
+    (in_force([]), 1, :undone, false),
+    (in_force([]), 3, :undone, false),
+    (in_force([]), 2, in_force(["acme"]), false),
+    (:unrecorded, 2, :undone, false),
+  ]
+  (from, count, to, is_allowed) = each(rows)
+  var before = State {}
+  force_addenda(edit before, Sale {}, 2, from)
+  broken = broken_after(:admin, before, current => force_addenda(edit current, Sale {}, count, to))
+  if is_allowed {
+    expect broken is none
+  } else {
+    expect broken == "no addendum is undone twice, or has its number used again"
+  }
+}
+
+test "an addendum records just the revisions that it replaces" {
+  (latest, is_allowed) = each(
+    (in_force(["acme"]), true),
+    (in_force([]), false),
+    (in_force(["acme", "birch"]), false),
+    (in_force(["acme", "stranger"]), false),
+    (in_force(["acme"], revision: 1), false),
+    (in_force(["acme"], quote_number: 1002), false),
+  )
+
+  broken = broken_by(:estimator, :bidding, current => {
+    force_addenda(edit current, sale_with_acme(revised_to(5)), 1, latest)
+    book.keep(edit current, quote_for(200))
+  })
+
+  if is_allowed {
+    expect broken is none
+  } else {
+    expect broken == "an addendum records just the revisions that it replaces"
+  }
+}
+
+test "an undo brings back just the lines that its addendum replaced" {
+  (amended, restored) = (revised_to(5), Quote { ..quote_for(200), revision: 2 })
+  var with_rival = sale_with_acme(restored)
+  with_rival.quotes["birch"] = Quote { ..quote_for(100), is_withdrawn: true }
+
+  // The addendum took Acme from $200 to $5. Each row has their quote now, and the sale afterward.
+  rows: List<(Quote, Sale, Bool)> = [
+    (amended, sale_with_acme(restored), true),
+    (amended, sale_with_acme(amended), false),
+    (amended, sale_with_acme(Quote { ..quote_for(199), revision: 2 }), false),
+    (amended, with_rival, false),
+    (Quote { ..amended, revision: 2 }, sale_with_acme(Quote { ..restored, revision: 3 }), false),
+    (Quote { ..amended, number: 1002 }, sale_with_acme(Quote { ..restored, number: 1002 }), false),
+  ]
+  (quote, undone, is_allowed) = each(rows)
+  var before = State {}
+  force_addenda(edit before, sale_with_acme(quote), 1, in_force(["acme"]))
+  book.keep(edit before, quote_for(200))
+  broken = broken_after(:estimator, before, current => {
+    force_addenda(edit current, undone, 1, :undone)
+    book.keep(edit current, quote)
+  })
+
+  if is_allowed {
+    expect broken is none
+  } else {
+    expect broken == "an undo brings back just the lines that its addendum replaced"
+  }
 }
 
 test "a winner has a quote on the project, and hasn't withdrawn" {

@@ -7,8 +7,9 @@ import ./addendum { Replaced, UndoneAddendum }
 import ./book
 import ./decisions { Explanation }
 import ./project { Event, Project, Standing }
-import ./quote { Offer }
+import ./quote { Offer, Quote }
 import ./sale { Sale }
+import ./sale_rules
 import ./state { State }
 
 // Says why an addendum can't be undone, so that nobody types a reason for nothing.
@@ -27,7 +28,27 @@ export mutation undo_addendum(
   number: Int,
   reason: Explanation,
 ) {
+  spec project_id = seen.value.project_id
   claim if succeeds { book.is_current(old db, seen) }
+
+  // It's the highest-numbered addendum, which was in force until now.
+  claim if succeeds {
+    book.project_of(old db, project_id) is some(was)
+      and book.project_of(db, project_id) is some(now)
+      and number == was.addendum_count
+      and was.latest_addendum is :in_force(replaced)
+      and now.latest_addendum is :undone
+      and is_restored(old db, was.sale, now.sale, replaced, user.id, tx.now)
+  }
+
+  // Call dates stay, the number stays taken, and the history gets one entry.
+  claim if succeeds {
+    book.project_of(old db, project_id) is some(was)
+      and book.project_of(db, project_id) is some(now)
+      and now.next_call == was.next_call
+      and now.addendum_count == was.addendum_count
+      and book.entry_count(db, project_id) == book.entry_count(old db, project_id) + 1
+  }
 
   var saved = access.project(db, user, seen.value.project_id)
   after = restored(db, user, saved.sale, revisions_to_restore(db, user, saved, number), tx.now)
@@ -39,8 +60,66 @@ export mutation undo_addendum(
   book.save_decision(edit db, edit tx, user, seen, saved, event)
 }
 
+// Whether each quote that the addendum changed has one more revision, with the lines that were
+// replaced and its own terms and mark, and every other is as it was.
+spec fn is_restored(
+  db: State,
+  before: Sale,
+  after: Sale,
+  replaced: Map<Text, Replaced>,
+  user_id: Str,
+  now: Moment,
+) -> Bool {
+  after.outcome == before.outcome and every id: Text {
+    if replaced.get(id) is some(source) {
+      is_quote_restored(db, before.quotes.get(id), after.quotes.get(id), source, user_id, now)
+    } else {
+      after.quotes.get(id) == before.quotes.get(id)
+    }
+  }
+}
+
+spec fn is_quote_restored(
+  db: State,
+  before: Quote?,
+  after: Quote?,
+  source: Replaced,
+  user_id: Str,
+  at: Moment,
+) -> Bool {
+  before is some(was)
+    and after is some(now)
+    and book.revision_of(db, source.quote_number, source.revision) is some(kept)
+    and now.offer.lines == kept.offer.lines
+    and now.offer.terms == was.offer.terms
+    and now.revision == was.revision + 1
+    and now.priced_by == user_id
+    and now.priced_at == at
+    and now.number == was.number
+    and now.is_withdrawn == was.is_withdrawn
+    and now.missed_addendum == was.missed_addendum
+}
+
+// Whether each of these quotes is open, and still at the revision that the addendum gave it.
+spec fn is_untouched(sale: Sale, replaced: Map<Text, Replaced>) -> Bool {
+  every id, was in replaced {
+    sale.is_open(id)
+      and sale.quotes.get(id) is some(now)
+      and now.number == was.quote_number
+      and now.revision == was.revision + 1
+  }
+}
+
 // This makes all of an undo's refusals.
 fn revisions_to_restore(db: State, user: User, saved: Project, number: Int) -> Map<Text, Replaced> {
+  claim if succeeds {
+    number == saved.addendum_count
+      and saved.latest_addendum is :in_force(recorded)
+      and identical(result, recorded)
+  }
+
+  claim if succeeds { is_untouched(saved.sale, result) }
+
   if not (1 <= number <= saved.addendum_count) {
     fail calls.invalid("This project has no addendum {number}.")
   }
@@ -97,8 +176,28 @@ fn restored(
   replaced: Map<Text, Replaced>,
   now: Moment,
 ) -> Sale {
+  proved require is_untouched(before, replaced)
+  claim if succeeds { is_restored(db, before, result, replaced, user.id, now) }
+  claim if succeeds { sale_rules.keeps_closed_quotes(before, result) }
+
   var after = copy before
   for id, was in replaced {
+    invariant after.outcome == before.outcome
+    invariant every other: Text {
+      if replaced.get(other) is some(source) and not _rest.has(other) {
+        is_quote_restored(
+          db,
+          before.quotes.get(other),
+          after.quotes.get(other),
+          source,
+          user.id,
+          now,
+        )
+      } else {
+        after.quotes.get(other) == before.quotes.get(other)
+      }
+    }
+
     quote = before.quote(id)
     kept = access.find_revision(db, user, was.quote_number, was.revision)
       else panic("an addendum keeps each revision that it replaces")

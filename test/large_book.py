@@ -72,7 +72,7 @@ def check_large_book(cookie):
     assert len(call("follow_ups/list")) == PROJECTS
 
 
-# The addendum and the quotes are as large as is allowed, and it replaces every part.
+# The addendum and the quotes are as large as is allowed, and it replaces every part. It's then undone.
 def check_largest_addendum(cookie):
     def call(export, **arguments):
         return post(export, arguments, cookie)[0]
@@ -96,7 +96,14 @@ def check_largest_addendum(cookie):
     assert call("projects/one", id=project)["range"] == shown["after"] == {"low": 400, "high": 400}
     original = call("revisions/one", id=project, contractor_id=bidder, revision=0)
     assert original["offer"]["lines"] == lines
+
+    start = time.monotonic()
     seen = {**shown["standing"], "revision": RIVALS + 1}
+    call("undoing/undo_addendum", seen=seen, number=1, reason=addendum["reason"])
+    print(f"the largest addendum, undone: {1000 * (time.monotonic() - start):.0f} ms")
+    bids = call("projects/one", id=project)["bids"]
+    assert [bid["offer"]["lines"] for bid in bids] == [lines] * RIVALS
+    seen = {**seen, "revision": RIVALS + 2}
     call("decisions/record_loss", seen=seen, reason="canceled", note="")
 
 

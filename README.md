@@ -2,9 +2,13 @@
 
 A manufacturer's quote book. Contractors who bid on the same building are grouped under one project, so the possible sale is counted and chased once.
 
-- **Estimators** add a project and quote each contractor, starting from a copy of a rival's quote. When the plans change, one addendum reprices, adds, removes or substitutes parts on every open quote, after showing the new totals. Each earlier revision can still be opened and printed, and a quote that missed an addendum is marked. They log calls, name the winner, and record the order or that none came. The book points out a building that's already in it, even one that has been ordered or closed, and can merge a duplicate.
+- **Estimators** add a project and quote each contractor, starting from a copy of a rival's quote. When the plans change, one addendum reprices, adds, removes or substitutes parts on every open quote, after showing the new totals. If the latest one was a slip, they can undo it. Each earlier revision can still be opened and printed, and a quote that missed an addendum is marked. They log calls, name the winner, and record the order or that none came. The book points out a building that's already in it, even one that has been ordered or closed, and can merge a duplicate.
 - **Sales managers** also get a forecast of each project's lowest and highest value, and a list of the unequal prices that rivals were given. They can take back a wrong decision, rename a contractor who has won, correct an ordered project's name, address or bid date, and invite estimators or disable them. Whoever disables someone takes over their projects that are under way.
 - **Admins** also give out roles. Any admin can demote or disable another.
+
+An addendum can't be undone once a quote that it changed has been revised, or while such a quote is withdrawn, closed or on another project. Nor can one that was issued before the book could undo addenda, since that release didn't record which quotes it changed.
+
+A quote that's moved or merged into a project isn't marked for that project's earlier addenda. Nor is a copy of a marked quote, though its form warns that the one it copies missed an addendum.
 
 ## Starting it
 You need Stet, and Node 22.15 or later.
@@ -26,6 +30,8 @@ For every mutation, including any that's added later (src/state.stet):
 - Only a manager or an admin can change the name, address or bid date of an ordered project. That the history gives the old ones is only tested.
 - Naming a winner, recording an order or a loss, and taking one back leave every quote as it was, except that closing a project as a duplicate may move some to another. Once the bidding is over, no quote is added or removed, and only the winner's can change, while their order is awaited. A withdrawn quote can't be repriced. The one exception is that a closed or withdrawn quote may be marked as having missed an addendum, while its project is under way. It can't lose that mark until it's open.
 - A quote's lines, its terms, and who priced it and when only change by going to its next revision, which keeps all of those as they were. A revision that has been kept is never changed or lost. Finding a quote's earlier revisions, even after a move or a merge, is only tested.
+- No addendum is undone twice, or once a later one has been issued, and its number isn't used again.
+- An addendum records just the revisions that it replaces. Undoing it gives every one of those quotes exactly the lines that it had just before, in their order, and leaves the project's other quotes as they were. It can't be undone over a later revision of one of them.
 - No project, contractor or quote is ever deleted. A quote that leaves a project arrives on just one other, as it was, and is never copied.
 - No change puts a project's next call off to more than 730 days ahead in every time zone. One that an earlier release saved may be further off.
 - A project's revision goes up whenever its quotes or its outcome change, and never goes down.
@@ -34,7 +40,7 @@ For every mutation, including any that's added later (src/state.stet):
 These rules are also checked as each change is saved. They're about changes, so of rows that an earlier release saved, a start only checks that each winner has a live quote.
 
 For today's decisions (src/decisions.stet, src/duplicates.stet, src/quotes.stet and src/sale.stet):
-- Naming a winner, recording an order or a loss, taking one back, issuing an addendum, confirming a marked quote, and withdrawing, restoring, moving or merging are each refused unless they come with the project's current revision. So an old screen is refused even if the bidding has been reopened since. For a move or a merge, that's the project that the quotes leave. That the page sends the revision that it showed is only tested.
+- Naming a winner, recording an order or a loss, taking one back, issuing or undoing an addendum, confirming a marked quote, and withdrawing, restoring, moving or merging are each refused unless they come with the project's current revision. So an old screen is refused even if the bidding has been reopened since. For a move or a merge, that's the project that the quotes leave. That the page sends the revision that it showed is only tested.
 - The winner or the order that's saved is the one that was sent. A sale accepts a winner exactly when it's out to bid and that contractor is bidding, which leaves theirs as the only open quote, and an order exactly when one is awaited.
 - A moved quote ends up on the project that was chosen. A merge closes the duplicate, and leaves each of its contractors with a quote on the project that stays. The open quotes there are then for just the contractors who were bidding on either.
 
@@ -43,6 +49,10 @@ For an addendum (src/addenda.stet, src/addendum.stet and src/quotes.stet):
 - An open quote gets one revision if its lines change, and otherwise stays as it was. It keeps its terms, and any mark. A quote that isn't open is marked if its lines would have changed, and is otherwise left alone.
 - It takes the project's next number, adds one entry to its history, and leaves the outcome and the call date as they were.
 - Confirming a marked quote clears the mark, and changes nothing else about that quote. That a revision by hand clears it too is only tested.
+
+For an undo (src/undoing.stet):
+- It's of the addendum whose number was sent. Each quote that the addendum changed gets one revision, priced by whoever undid it, and keeps its terms and any mark. No quote is added or removed.
+- It adds one entry to the project's history, and leaves the outcome and the call date as they were.
 
 For a leaver (src/people.stet):
 - Disabling someone passes each of their projects that's under way to whoever did it, with an entry in its history, and changes nothing else about any project. Enabling someone changes no project. No other code disables an account. The count that's shown is only tested, and so is that nobody can disable themselves.
@@ -65,14 +75,15 @@ Everything else, which includes:
 - What a visitor can learn, and who may change an account. That only a manager can set someone else's name is checked on every save, and so is that no two contractors have names that differ only in case.
 - That a leaver's project passes to the manager who brings it back. That no project is handed or brought back to someone who is disabled is checked on every save.
 - Which addenda are refused, and that the totals which are shown first are the ones that are saved.
-- That a dialog can't be saved for an outcome that it wasn't opened for.
+- That an undo needs a reason, and what its refusals say.
+- That a dialog can't be saved for an outcome or an addendum that it wasn't opened for.
 - Colleagues acting at once, lost replies, crashes and restarts.
 - That each rule refuses a bad change (src/state.tests).
-- That the server agrees with a plain model of the spec (src/book.tests). In its stories an estimator and a manager quote, issue addenda, call, decide, edit, rename, move and merge across three projects, from fresh screens and old ones, while a colleague is disabled and enabled.
+- That the server agrees with a plain model of the spec (src/book.tests). In its stories an estimator and a manager quote, issue and undo addenda, call, decide, edit, rename, move and merge across three projects, from fresh screens and old ones, while a colleague is disabled and enabled.
 
 The lists and reports read the whole book each time, one project at a time, and test/large_book.py tries every query on a book of about 300 MB. With 3,000 open projects of five ten-part quotes each, the slowest took the server a fifth of a second. A reply isn't paged, and has to fit in a request's 256 MB. The largest that was tried is a price check with 120,000 unequal parts.
 
-An addendum is one change, and has to fit in those 256 MB too. With 200 changes and 200 bidders, and every line as long as is allowed, showing and saving it took 2 seconds. With 400 such bidders it was refused, and nothing was saved. Earlier revisions are in a table of their own, which no list or report reads, but they stay in the server's memory like the rest of the book.
+An addendum is one change, and has to fit in those 256 MB too. With 200 changes and 200 bidders, and every line as long as is allowed, showing and saving it took 2 seconds. With 400 such bidders it was refused, and nothing was saved. An undo has the same limit, and with 375 such bidders it took 2 seconds. Earlier revisions are in a table of their own, which no list or report reads, but they stay in the server's memory like the rest of the book.
 
 Disabling someone saves all their projects in one change, so it has no limit on memory but the server's. Passing on the whole 300 MB book took 3 seconds, and the server's memory rose to 1.3 GB.
 

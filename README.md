@@ -22,55 +22,68 @@ Sign in at http://127.0.0.1:8081, and invite your colleagues from People. Nobody
     stet accept                       # records the saved types, after they change
 
 ## What's proved
-For every mutation, including any that's added later (src/state.stet):
-- Once a winner is named, they stay the winner until a manager reopens the bidding. No call can switch straight to a rival, or leave a winner whose quote is missing or withdrawn.
-- Only a manager or an admin can rename a contractor who is the winner on any project, including one that's ordered or closed. Any change of name adds to the history of each project where they have a quote. That other projects get no entry, and that no screen goes out of date, are only tested.
-- An order is never replaced by another, and only a manager can cancel it. Only a manager can bring back a project that was closed with no order, and only to the stage that it was at. That doesn't bring back the quotes that a merge moved.
-- No order is recorded for a job that has one under another project. No project is added, edited or brought back so that an ordered one is newly the same job as another that's under way or ordered. Which projects count as the same job is only tested, and so is that a pair that's already saved can be corrected.
-- Only a manager or an admin can change the name, address or bid date of an ordered project. That the history gives the old ones is only tested.
-- Naming a winner, recording an order or a loss, and taking one back leave every quote as it was, except that closing a project as a duplicate may move some to another. Once the bidding is over, no quote is added or removed, and only the winner's can change, while their order is awaited. A withdrawn quote can't be repriced. The one exception is that a closed or withdrawn quote may be marked as having missed an addendum, while its project is under way. It can't lose that mark until it's open.
-- A quote's lines, its terms, and who priced it and when only change by going to its next revision, which keeps all of those as they were. A revision that has been kept is never changed or lost. Finding a quote's earlier revisions, even after a move or a merge, is only tested.
+These proofs are about the server. They say what's true whenever it saves a change or sends a reply, and they take Stet's word for its store and its sign-in. That it accepts a valid request is only tested, and so is all that the page does. "A manager" includes an admin, and a project is "under way" until it's ordered or closed.
+
+Three things are only tested, wherever a rule below rests on them: which part numbers count as the same, which projects count as the same job, and what a history entry says.
+
+For every change, even by code that's added later (src/state.stet):
+- A winner stays the winner of their project until a manager reopens the bidding. Nobody can switch straight to a rival, or leave a winner whose quote is missing or withdrawn.
+- Only a manager can rename a contractor who is the winner on any project, even one that's ordered or closed.
+- Renaming any contractor adds to the history of each project where they have a quote. That other projects get no entry, and that no screen goes out of date, are only tested.
+- An order is never replaced by another, and only a manager can cancel it.
+- Only a manager can bring back a project that was closed with no order, and only to the stage that it was at. That doesn't bring back the quotes that a merge moved, and anyone can still enter the job again as a new project.
+- A job that has its order can't take another under a second project. Nor can an add, an edit or a take-back make an ordered project the same job as another that's under way or ordered. That such a pair from an earlier release can be corrected is only tested.
+- Only a manager can change the name, address or bid date of an ordered project.
+- Naming a winner, recording an order or a loss, and taking one back leave every quote as it was. Only closing a project as a duplicate may move some to another.
+- Once the bidding is over, no quote is added or removed, and only the winner's can be revised, while their order is awaited. A withdrawn quote can't be revised either.
+- A closed or withdrawn quote may still be marked as having missed an addendum, while its project is under way. It can't lose that mark until it's open.
+- Changing a quote's lines, its terms, or who priced it and when always makes a new revision, and the old one is kept as it was, for good. Finding a quote's earlier revisions, even after a move or a merge, is only tested.
 - No addendum is undone twice, or once a later one has been issued, and its number isn't used again.
-- An addendum records just the revisions that it replaces. Undoing it gives every one of those quotes exactly the lines that it had just before, in their order, and leaves the project's other quotes as they were. It can't be undone over a later revision of one of them.
-- No project, contractor or quote is ever deleted. A quote that leaves a project arrives on just one other, as it was, and is never copied.
-- No change puts a project's next call off to more than 730 days ahead in every time zone. One that an earlier release saved may be further off.
-- A project's revision goes up whenever its quotes or its outcome change, and never goes down.
-- Every change to a project adds to its history, in the name of whoever made it, and no entry is ever changed. What the entries say is only tested.
+- An undo gives every quote that the addendum changed exactly the lines that it had just before, in their order, and leaves the project's other quotes as they were. It's refused if one of the changed quotes has been revised since.
+- No project, contractor or quote is ever deleted. A quote that leaves a project arrives on just one other, as it was, and is never on both.
+- A project's next call is never put off to more than 730 days ahead, give or take a time zone.
+- A project has a version number, which tells an old screen from a fresh one. It goes up whenever the project's quotes or outcome change, and never goes down.
+- Every change to a project adds to its history, in the name of whoever made it, and no entry is ever changed.
 
-These rules are also checked as each change is saved. They're about changes, so of rows that an earlier release saved, a start only checks that each winner has a live quote.
+These rules are also checked as each change is saved. What an earlier release saved may not meet them. Of that, the server only checks, as it starts, that each winner has a quote that isn't withdrawn.
 
-For today's decisions (src/decisions.stet, src/duplicates.stet, src/quotes.stet and src/sale.stet):
-- Naming a winner, recording an order or a loss, taking one back, issuing or undoing an addendum, confirming a marked quote, and withdrawing, restoring, moving or merging are each refused unless they come with the project's current revision. So an old screen is refused even if the bidding has been reopened since. For a move or a merge, that's the project that the quotes leave. That the page sends the revision that it showed is only tested.
-- The winner or the order that's saved is the one that was sent. A sale accepts a winner exactly when it's out to bid and that contractor is bidding, which leaves theirs as the only open quote, and an order exactly when one is awaited.
-- A moved quote ends up on the project that was chosen. A merge closes the duplicate, and leaves each of its contractors with a quote on the project that stays. The open quotes there are then for just the contractors who were bidding on either.
+For decisions (src/decisions.stet, src/duplicates.stet, src/quotes.stet and src/sale.stet):
+- A decision that comes with an old version of the project is refused, even if the bidding has been reopened since. That the page sends the version that it showed is only tested.
+  - This covers naming a winner, recording an order or a loss, taking one back, issuing or undoing an addendum, confirming a marked quote, and withdrawing, restoring, moving or merging. A move or a merge only checks the project that the quotes leave.
+  - It doesn't cover adding or revising a quote, which send no version.
+- A winner can only be named while the project is out to bid and that contractor is bidding, which leaves theirs as the only open quote. An order can only be recorded while one is awaited. The winner or the order that's saved is the one that was sent.
+- A moved quote ends up on the project that was chosen.
+- A merge closes the duplicate, and leaves each of its contractors with a quote on the project that stays. The open quotes there are then for just the contractors who were bidding on either.
 
 For an addendum (src/addenda.stet, src/addendum.stet and src/quotes.stet):
-- If it's saved, it's applied to every open quote on the project, and each line there for a part that it priced has that price. What else a change does to a quote's lines is only tested, against a plain model, and so is which part numbers count as the same.
-- An open quote gets one revision if its lines change, and otherwise stays as it was. It keeps its terms, and any mark. A quote that isn't open is marked if its lines would have changed, and is otherwise left alone.
+- It's applied to every quote that's open on the project when it's saved. That leaves out a new quote whose form is still being filled in.
+- On those open quotes, each line for a part that it priced has that price. The rest of what it does to the lines, such as adding, removing or substituting a part, is only tested.
+- An open quote gets one revision if its lines change, and otherwise stays as it was. It keeps its terms, and any mark.
+- A withdrawn or closed quote is marked if its lines would have changed, and is otherwise left alone.
 - It takes the project's next number, adds one entry to its history, and leaves the outcome and the call date as they were.
 - Confirming a marked quote clears the mark, and changes nothing else about that quote. That a revision by hand clears it too is only tested.
 
 For an undo (src/undoing.stet):
-- It's of the addendum whose number was sent. Each quote that the addendum changed gets one revision, priced by whoever undid it, and keeps its terms and any mark. No quote is added or removed.
+- It undoes the addendum whose number was sent. Each quote that the addendum changed gets one revision, priced by whoever undid it, and keeps its terms and any mark. No quote is added or removed.
 - It adds one entry to the project's history, and leaves the outcome and the call date as they were.
 
-For a leaver (src/people.stet):
-- Disabling someone passes each of their projects that's under way to whoever did it, with an entry in its history, and changes nothing else about any project. Enabling someone changes no project. No other code disables an account. The count that's shown is only tested, and so is that nobody can disable themselves.
+For someone who leaves (src/people.stet):
+- Disabling them passes each of their projects that's under way to whoever did it, with an entry in its history, and changes nothing else about any project. Enabling them changes no project. No other code disables an account. The count that's shown is only tested, and so is that nobody can disable themselves.
 
-For the replies that the server sends, starting from the saved rows:
+For the lists and reports:
 - **Follow-ups** has a project once if it has an open quote, and otherwise not at all. Its contacts are the contractors whose quotes are open, once each, so with a winner that's the winner alone (src/follow_ups.stet).
-- **The forecast** only goes to a manager or an admin. Each end of a project's range is one open quote, with no open quote outside it. With a winner both ends are theirs, and an ordered or lost project has no range. A quote's total is its quantities times its prices (src/valuation.stet and src/quote.stet).
-- Each project with a range has one row in the forecast, adds that range once to the total, and is in just the month that its order is expected in. The months add up to the total, and the figure "with a winner" adds up just the projects whose order is awaited. Each order is listed once, as it was recorded, and its project has no row (src/forecast.stet).
-- **The price check** only goes to a manager or an admin. It has a project once if it's under way and two quotes that aren't withdrawn differ on a part's price, and otherwise not at all (src/price_check.stet). Which part numbers count as the same, and which parts are shown under a project, are only tested.
+- **A project's range** has one open quote at each end, and no open quote outside it. With a winner both ends are theirs, and an ordered or closed project has no range. A quote's total is its quantities times its prices (src/valuation.stet and src/quote.stet).
+- **The forecast** has one row for each project with a range. That range is added once to the total, and to just the month that its order is expected in. The months add up to the total, and the figure "with a winner" adds up just the projects whose order is awaited. Each order is listed once, as it was recorded, and its project has no row (src/forecast.stet).
+- **The price check** has a project once if it's under way and two quotes that aren't withdrawn differ on a part's price, and otherwise not at all (src/price_check.stet). Which parts are shown under a project is only tested.
+- Only a manager gets the forecast or the price check. That doesn't hide their figures, since every estimator sees each project's range and prices.
 
-The claims on a mutation or a reply are about calls that succeed. That a valid call does succeed is only tested. They also take Stet's word for its store and its sign-in.
-
-The saved types have room for only one winner and one order in a project, and one quote for each contractor. The compiler checks that a saved project or revision is only opened for a signed-in user, or by the rules.
+The saved types have room for only one winner and one order in a project, and one quote for each contractor. The compiler checks that a saved project or revision is only opened for a signed-in user, or by the rules above.
 
 ## What's only tested
 Everything else, which includes:
 - All that the page shows, including its sum of this year's orders, and the guess that two projects are one building.
-- In the replies above, the names, the order of the rows, the follow-ups' amounts and dates, and the forecast's count of quotes, their plain sum and its marks for unequal prices. Also the count of calls that are due.
+- That a quote, or a revision by hand, is saved as it was typed, and that a revision doesn't overwrite a colleague's.
+- In the lists and reports, the names, the order of the rows, the follow-ups' amounts and dates, and the forecast's count of quotes, their plain sum and its marks for unequal prices. Also the count of calls that are due.
 - That two projects under way can't have the same name and address, which names count as the same, and the other limits on dates and on a quote's size.
 - What a visitor can learn, and who may change an account. That only a manager can set someone else's name is checked on every save, and so is that no two contractors have names that differ only in case.
 - That a leaver's project passes to the manager who brings it back. That no project is handed or brought back to someone who is disabled is checked on every save.

@@ -108,7 +108,7 @@ test "the server refuses an empty quote, a second one, and one for a stranger" w
 
 // ## The editor
 
-fn type_line(tab: BrowserTab, number: Int, part: Str, quantity: Str, price: Str) {
+pub fn type_line(tab: BrowserTab, number: Int, part: Str, quantity: Str, price: Str) {
   tab.type("Part {number}", part)
   tab.type("Quantity {number}", quantity)
   tab.type("Unit price {number}", price)

@@ -1,0 +1,126 @@
+// The form for a new quote may be open, or wait as a draft, while the project changes.
+import test_tabs { BrowserTab, css }
+import server/scenarios { TestClient, wait }
+import ./account { joined }
+import ./addenda { add_bidding, Bidding, quantities, send_addendum, totals }
+import ./addendum { adding, removing, replacing, repricing }
+import ./contractors { contractor_id }
+import ./main { play }
+import ./missed_addenda { marked }
+import ./projects { add_project }
+import ./quotes { add_quote, dampers_at, offer_of, type_line }
+import ./revisions { revise }
+import ./undoing { send_undo }
+
+// Ann has quoted Tower, and Bob has its screen open. Dunmore is yet to be quoted.
+fn open_tower() -> (TestClient, Bidding, BrowserTab) {
+  (ann, bob) = (joined("ann"), joined("bob"))
+  tower = add_bidding(ann)
+  _ = contractor_id(ann, "Dunmore")
+  tab = bob.open_tab("/projects/{tower.id}")
+  (ann, tower, tab)
+}
+
+fn pick_dunmore(tab: BrowserTab) {
+  tab.type("Contractor", "Dunmore")
+  tab.press("tab")
+}
+
+// `news` is such as "Addendum 1 was issued".
+fn expect_stopped(tab: BrowserTab, news: Str) {
+  tab.click("Save quote")
+  expect tab.is_visible(
+    "{news} after you began this quote, so it hasn't been saved. Check its parts and prices, and then save it again."
+  )
+}
+
+fn swap_louvers_for_grilles(client: TestClient, project_id: Str) {
+  send_addendum(client, project_id, [removing("LV-2"), adding(5, "GR-4", 20)])
+}
+
+// ## Addenda that come meanwhile
+
+test "an addendum stops a new quote once, and the form keeps what was typed"
+    with scenarios, test_tabs {
+  play(() => {
+    (ann, tower, tab) = open_tower()
+    tab.click("Add a quote")
+    pick_dunmore(tab)
+    swap_louvers_for_grilles(ann, tower.id)
+
+    // The page may or may not have heard of it yet.
+    wait(each(0s, 5s))
+    expect_stopped(tab, "Addendum 1 was issued")
+    expect totals(ann, tower.id) == [1100, 1420, 820]
+    expect ["Contractor", "Quantity 1", "Part 1", "Quantity 2", "Part 2"].map(it => tab.value(it))
+      == ["Dunmore", "10", "FD-1", "4", "LV-2"]
+
+    type_line(tab, 2, "GR-4", "5", "20")
+    tab.click("Save quote")
+    expect totals(ann, tower.id) == [1100, 1420, 820, 1100] and marked(ann, tower.id).is_empty()
+  })
+}
+
+test "an undo stops a new quote, and so does the next addendum" with scenarios, test_tabs {
+  play(() => {
+    (ann, tower, tab) = open_tower()
+    send_addendum(ann, tower.id, [replacing("FD-1", "LV-2", 70)])
+    tab.click("Add a quote")
+    pick_dunmore(tab)
+    send_undo(ann, tower.id, 1)
+    expect_stopped(tab, "Addendum 1 was undone")
+    send_addendum(ann, tower.id, [repricing("FD-1", 95)])
+    expect_stopped(tab, "Addendum 2 was issued")
+    expect totals(ann, tower.id) == [1150, 1340, 760]
+
+    tab.click("Save quote")
+    expect totals(ann, tower.id) == [1150, 1340, 760, 980] and marked(ann, tower.id).is_empty()
+    expect quantities(ann, tower.id)[3] == "14 LV-2"
+  })
+}
+
+test "a draft is stopped by an addendum that came while it waited, and not by a revision"
+    with scenarios, test_tabs {
+  play(() => {
+    (ann, tower, tab) = open_tower()
+    tab.click("Add a quote")
+    tab.type("Quantity 1", "13")
+    tab.click("Tower")
+    is_addendum = each(true, false)
+    if is_addendum {
+      swap_louvers_for_grilles(ann, tower.id)
+    } else {
+      revise(ann, tower.id, tower.crest, offer_of([("fd-1", 9, 90)]))
+    }
+
+    tab.reload()
+    tab.click("Add a quote")
+    if is_addendum { tab.click("Continue here") }
+    pick_dunmore(tab)
+    if is_addendum {
+      expect_stopped(tab, "Addendum 1 was issued")
+      expect totals(ann, tower.id).size == 3
+    }
+
+    tab.click("Save quote")
+    expect totals(ann, tower.id)[3..] == [1500]
+  })
+}
+
+test "a blank form is stopped too, and a double click doesn't get past that"
+    with scenarios, test_tabs {
+  play(() => {
+    ann = joined("ann")
+    (id, _) = (add_project(ann, "Depot"), contractor_id(ann, "Dunmore"))
+    tab = joined("bob").open_tab("/projects/{id}/new-quote")
+    type_line(tab, 1, "FD-150", "2", "50")
+    pick_dunmore(tab)
+    _ = add_quote(ann, id, "Apex", dampers_at(50))
+    send_addendum(ann, id, [repricing("FD-150", 45)])
+    send_addendum(ann, id, [repricing("FD-150", 40)])
+    tab.double_click("Save quote")
+    expect totals(ann, id) == [4000] and tab.has_text(css("form"), "Addendum 2 was issued")
+    tab.click("Save quote")
+    expect totals(ann, id) == [4000, 100]
+  })
+}

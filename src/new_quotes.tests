@@ -1,16 +1,18 @@
 // The form for a new quote may be open, or wait as a draft, while the project changes.
 import test_tabs { BrowserTab, css }
 import server/scenarios { TestClient, wait }
+import ../share/pricing { Usd }
 import ./account { joined }
 import ./addenda { add_bidding, Bidding, quantities, send_addendum, totals }
 import ./addendum { adding, removing, replacing, repricing }
 import ./contractors { contractor_id }
 import ./main { play }
 import ./missed_addenda { marked }
-import ./projects { add_project }
+import ./projects { add_project, march }
 import ./quotes { add_quote, dampers_at, offer_of, type_line }
 import ./revisions { revise }
 import ./undoing { send_undo }
+import ./follow_ups
 
 // Ann has quoted Tower, and Bob has its screen open. Dunmore is yet to be quoted.
 fn open_tower() -> (TestClient, Bidding, BrowserTab) {
@@ -123,4 +125,95 @@ test "a blank form is stopped too, and a double click doesn't get past that"
     tab.click("Save quote")
     expect totals(ann, id) == [4000, 100]
   })
+}
+
+// How Bob comes back to his draft.
+type Route = reload | back | add_a_quote | copy_crest | another_tab
+
+// Returns the tab that has his form now.
+fn come_back(take tab: BrowserTab, tower: Bidding, route: Route) -> BrowserTab {
+  if route is :back | :add_a_quote | :copy_crest { tab.click("Tower") }
+  match route {
+    :reload => tab.reload()
+    :back => tab.back()
+    :add_a_quote => tab.click("Add a quote")
+    :copy_crest => tab.visit("/projects/{tower.id}/new-quote?like={tower.crest}")
+    :another_tab => {
+      tab.close()
+      tab = test_tabs.open_tab("/projects/{tower.id}/new-quote", browser: "bob")
+    }
+  }
+
+  if tab.is_visible("Continue here") { tab.click("Continue here") }
+  tab
+}
+
+type Meanwhile = addendum | undo | revision | new_quote | call | pause | come_back(Route)
+
+// Each round ends with a press. The first two things happen before the form is begun.
+test "a press is stopped just if there's an addendum or an undo that Bob hasn't been told of" (
+  before: [Meanwhile; 2],
+  rounds: [[Meanwhile; 3]; 3],
+) with scenarios, test_tabs {
+  set_time_limit(5m)
+  play(() => {
+    (ann, tower, first_tab) = open_tower()
+    var tab = first_tab, colleague = Colleague { client: ann, tower }
+    for event in before { _ = colleague.act(event) }
+    tab.click("Add a quote")
+    tab.type("Quantity 1", "13")
+    for events in rounds {
+      var untold: Text? = none
+      for event in events {
+        if event is :come_back(route) { tab = come_back(tab, tower, route) }
+        if colleague.act(event) is some(news) { untold = news }
+      }
+
+      pick_dunmore(tab)
+      news = untold else break
+      saved = totals(ann, tower.id)
+      expect_stopped(tab, news)
+      expect totals(ann, tower.id) == saved
+    }
+
+    tab.click("Save quote")
+    expect quantities(ann, tower.id).last()?.starts_with("13 FD-1, 4 LV-2") == true
+    expect marked(ann, tower.id).is_empty()
+  })
+}
+
+data Colleague {
+  client: TestClient,
+  tower: Bidding,
+  steps_taken: Int = 0,
+  addenda: Int = 0,
+  can_undo: Bool = false,
+}
+
+// Returns what a form that was begun before this has to be told, if anything.
+fn Colleague.act(edit self, event: Meanwhile) -> Text? {
+  @steps_taken += 1
+  price = Usd.units(@steps_taken)
+  match event {
+    :addendum => {
+      send_addendum(@client, @tower.id, [repricing("LV-2", price)])
+      @addenda += 1
+      @can_undo = true
+      return "Addendum {@addenda} was issued"
+    }
+    :undo if @can_undo => {
+      send_undo(@client, @tower.id, @addenda)
+      @can_undo = false
+      return "Addendum {@addenda} was undone"
+    }
+
+    // Crest has no LV-2, so revising theirs never stands in the way of an undo.
+    :revision => revise(@client, @tower.id, @tower.crest, dampers_at(price))
+    :new_quote => _ = add_quote(@client, @tower.id, "Rival {@steps_taken}", dampers_at(price))
+    :call => @client.send(Server.follow_ups.log_call(@tower.id, @tower.apex, "", march(5)))
+    :pause => wait(5s)
+    :undo | :come_back(_) => {}
+  }
+
+  none
 }

@@ -22,6 +22,7 @@ The book:
 - A project that was closed with no order stays closed, unless a sales manager takes that back.
 - A decision is refused if the project's quotes or outcome have changed since its screen was shown. So is an undo, and so is an addendum if they've changed since its totals were.
 - An addendum is saved for all of a project's open quotes or for none, and leaves them all with the same unit price for each part that it priced.
+- Nobody saves a new quote that was begun before an addendum or an undo on its project without first being told of it.
 - A quote that an undo revises has exactly the lines that it had just before that addendum.
 - An undo is saved whole or not at all, and no addendum is undone twice.
 - Every revision, by hand, by addendum or by undo, keeps the one that it replaces. A revision that has been kept is never changed or lost.
@@ -49,6 +50,7 @@ The book:
 - Anyone can undo a project's highest-numbered addendum, once, with a reason as for an addendum. Its number isn't used again, and the one before it can't then be undone. Nor can one that an earlier release issued.
 - An undo gives each quote that the addendum changed one revision, priced by whoever undid it, with its old lines in their old order. Other quotes, terms, call dates and marks stay. It adds one history entry, with the number, the reason and the total of each open quote, changed or not.
 - An undo is refused if a quote that the addendum changed has been revised since, by hand or while it was on another project, and the first such contractor is named. Otherwise it's refused while such a quote is withdrawn, closed or on another project, and that contractor is named.
+- If an addendum was issued or undone after a new quote's form was begun, the next press saves nothing, and says which was the latest. That includes a blank form and a draft. The press after it saves the quote as it's then typed, unmarked, unless there has been another. No other change by a colleague stops it, and any other refusal comes first.
 - A withdrawn or closed quote that an addendum would have changed shows "Missed an addendum" whenever it's open again, even after a move or a merge. It still counts, and can win. The mark isn't printed.
 - That mark stays, even through a later addendum or an undo, until someone revises the quote by hand or confirms that they've checked it. Saving a quote unchanged isn't a revision. Confirming goes in the history and makes no revision, but otherwise counts as a decision, and as a change to the project's quotes.
 - A copy of a marked quote isn't marked, but the form for the new quote warns that the one it copies missed an addendum, even if that one is still withdrawn. A quote that's moved or merged into a project isn't marked for that project's earlier addenda.

@@ -9,7 +9,7 @@ import ./decisions { award, take_order, undo }
 import ./main { play }
 import ./people { invited }
 import ./projects { add_project }
-import ./quotes { add_quote, dampers_at, offer_of }
+import ./quotes { add_quote, dampers_at, NewOffer, offer_of }
 import ./reset
 import ./revisions
 import ./undoing { send_undo }
@@ -45,8 +45,12 @@ test "nothing that a visitor can call tells them a price" with scenarios {
     _ = worlds.secretly_either(
       owner: admin,
       outsiders: [copy visitor],
-      () => admin.post_call(Server.quotes.add(tower, dampers_at(40), acme)),
-      () => admin.post_call(Server.quotes.add(tower, dampers_at(50), acme)),
+      () => admin.post_call(
+        Server.quotes.add(tower, NewOffer { lines: dampers_at(40).lines }, acme)
+      ),
+      () => admin.post_call(
+        Server.quotes.add(tower, NewOffer { lines: dampers_at(50).lines }, acme)
+      ),
     )
 
     // The secret is now in an earlier revision.

@@ -2,6 +2,7 @@
 // to give the same answer to each step, and then show the same book.
 import calls { Edit }
 import server/scenarios { TestClient, kill, start }
+import ../share/addenda_so_far { AddendaSoFar }
 import ../share/pricing { Usd }
 import ./account { joined, signed_in }
 import ./addenda
@@ -20,13 +21,13 @@ import ./people { invited }
 import ./price_check
 import ./project { ProjectDetails }
 import ./projects { add_project, edit_details, march }
-import ./quotes { dampers_at }
+import ./quotes { dampers_at, NewOffer }
 import ./revisions { earlier_totals }
 import ./sale { order_for, OrderAmount }
 import ./undoing
 
 // The server's side of a story. `screens` has what each project's screen would have sent with a
-// decision, before the first step and after each one.
+// decision or a new quote, before the first step and after each one.
 data Office {
   estimator: TestClient,
   manager: TestClient,
@@ -34,7 +35,7 @@ data Office {
   leaver_id: Text,
   job_ids: List<Text>,
   bidder_ids: List<Text>,
-  screens: List<List<Standing>> = [],
+  screens: List<List<(Standing, AddendaSoFar)>> = [],
 }
 
 const buildings: List<Text> = ["Tower", "School", "Depot"]
@@ -60,10 +61,13 @@ fn Office.client(self, who: Person) -> TestClient {
 fn Office.send(edit self, step: Step) {
   client = @client(step.who)
   id = @job_ids[step.job]
-  seen = Seen.of(@screens[max(@screens.size - 1 - step.age, 0)][step.job])
+  (standing, known_addenda) = @screens[max(@screens.size - 1 - step.age, 0)][step.job]
+  seen = Seen.of(standing)
   match step.act {
-    :quote(i, price) =>
-      client.send(Server.quotes.add(id, dampers_at(dollars(price)), @bidder_ids[i]))
+    :quote(i, price) => {
+      offer = NewOffer { lines: dampers_at(dollars(price)).lines, known_addenda }
+      client.send(Server.quotes.add(id, offer, @bidder_ids[i]))
+    }
     :revise(i, price) => {
       shown = client.send(Server.projects.one(id)).bids
       was = shown.first_where(bid => bid.contractor_id == @bidder_ids[i])?.offer else dampers_at(0)
@@ -74,7 +78,7 @@ fn Office.send(edit self, step: Step) {
     :addendum(price) =>
       client.send(Server.addenda.issue(seen, addendum_of([repricing("fd-150", dollars(price))])))
     :undo => {
-      number = client.send(Server.projects.one(id)).addendum_count
+      number = client.send(Server.projects.one(id)).addenda.count
       client.send(Server.undoing.undo_addendum(seen, number, "A slip"))
     }
     :confirm(i) => client.send(Server.quotes.confirm_checked(seen, @bidder_ids[i]))
@@ -101,6 +105,7 @@ fn Office.send(edit self, step: Step) {
 fn Office.answer(edit self, step: Step) -> Answer {
   @send(step) catch e {
     if e.code == "changed_elsewhere" { return :out_of_date }
+    if e.code == addenda_so_far.refusal_code { return :told_of_addendum }
     return match e.kind {
       :invalid => :refused
       :not_found => :no_quote
@@ -127,10 +132,10 @@ fn Office.open_screens(edit self, model: Model) {
       )
     expect shown[i].bids.map(bid => bid.is_marked)
       == job.sale.quotes.map(it => job.sale.is_marked(it))
-    expect shown[i].addendum_count == job.sale.addenda.size
+    expect shown[i].addenda.count == job.sale.addenda.size
   }
 
-  @screens.push(shown.map(it => it.standing))
+  @screens.push(shown.map(it => (it.standing, it.addenda)))
 }
 
 fn status_of(sale: ModelSale, quote: ModelQuote) -> BidStatus {
@@ -331,6 +336,15 @@ test "the server agrees with a plain model, on a story with every kind of step" 
     (Step { who: :manager, job: 1, act: :order(7), age: 1 }, :out_of_date),
     (Step { who: :estimator, job: 1, act: :order(8) }, :done),
     (Step { who: :manager, job: 0, act: :take_back }, :done),
+
+    // A new quote is stopped by an addendum or an undo since its form was begun, and by no other
+    // change.
+    (Step { who: :estimator, job: 2, act: :addendum(44) }, :done),
+    (Step { who: :manager, job: 2, act: :quote(0, 45), age: 1 }, :told_of_addendum),
+    (Step { who: :estimator, job: 2, act: :undo }, :done),
+    (Step { who: :manager, job: 2, act: :quote(0, 44), age: 1 }, :told_of_addendum),
+    (Step { who: :estimator, job: 2, act: :revise(2, 43) }, :done),
+    (Step { who: :manager, job: 2, act: :quote(0, 44), age: 2 }, :done),
     (Step { who: :estimator, job: 2, act: :lose }, :done),
 
     // The first project passes to the manager at once, and the third when it's brought back.

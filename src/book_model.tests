@@ -38,7 +38,7 @@ pub type Age = Int where 0 <= it <= 3
 
 pub data Step { who: Who, job: Job, act: Act, age: Age = 0 }
 
-pub type Answer = done | refused | no_quote | forbidden | out_of_date
+pub type Answer = done | refused | no_quote | forbidden | out_of_date | told_of_addendum
 
 pub type Status = open | won | beaten | withdrawn
 
@@ -67,12 +67,14 @@ pub data ModelSale {
   addenda: List<ModelAddendum> = [],
 }
 
-// `changed_at` counts the steps up to the sale's latest change.
+// `changed_at` counts the steps up to the sale's latest change, and `amended_at` those up to its
+// latest addendum or undo.
 pub data ModelJob {
   building: Building,
   bid_day: BidDay = 10,
   sale: ModelSale = ModelSale {},
   changed_at: Int = 0,
+  amended_at: Int = 0,
   chaser: Person,
   history: List<Person>,
 }
@@ -109,10 +111,14 @@ pub fn Model.apply(edit self, step: Step) -> Answer {
 
   is_decision = step.act is not :quote(_, _) | :revise(_, _) | :call(_)
   if is_decision and @jobs[step.job].changed_at > opened_at { return :out_of_date }
+  if step.act is :quote(_, _) and @jobs[step.job].amended_at > opened_at {
+    return :told_of_addendum
+  }
 
   // Saving a quote as it is does nothing.
   if step.act is :revise(_, _) and sales[step.job] == @jobs[step.job].sale { return :done }
   if step.act is :quote(_, _) { @quotes_made += 1 }
+  if step.act is :addendum(_) | :undo { @jobs[step.job].amended_at = @steps_taken }
   if step.act is :move(_, other) | :merge(other) { @jobs[other].history.push(step.who) }
   @jobs[step.job].history.push(step.who)
   for i, sale in sales {

@@ -1,15 +1,16 @@
 // The form for a new quote may be open, or wait as a draft, while the project changes.
+import tasks
 import test_tabs { BrowserTab, css }
 import server/scenarios { TestClient, wait }
 import ../share/pricing { Usd }
 import ./account { joined }
 import ./addenda { add_bidding, Bidding, quantities, send_addendum, totals }
-import ./addendum { adding, removing, replacing, repricing }
+import ./addendum { adding, addendum_of, removing, replacing, repricing }
 import ./contractors { contractor_id }
 import ./main { play }
 import ./missed_addenda { marked }
 import ./projects { add_project, march }
-import ./quotes { add_quote, dampers_at, offer_of, type_line }
+import ./quotes { add_quote, begun_now, dampers_at, offer_of, seen_now, type_line }
 import ./revisions { revise }
 import ./undoing { send_undo }
 import ./follow_ups
@@ -32,7 +33,7 @@ fn pick_dunmore(tab: BrowserTab) {
 fn expect_stopped(tab: BrowserTab, news: Str) {
   tab.click("Save quote")
   expect tab.is_visible(
-    "{news} after you began this quote, so it hasn't been saved. Check its parts and prices, and then save it again."
+    "{news} after you began this quote, so nothing was saved. Check the parts and prices, and then save it again."
   )
 }
 
@@ -216,4 +217,40 @@ fn Colleague.act(edit self, event: Meanwhile) -> Text? {
   }
 
   none
+}
+
+test "of a new quote and an addendum at once, whichever comes second is stopped" with scenarios {
+  set_time_limit(2m)
+  play(() => {
+    (ann, bob) = (joined("ann"), joined("bob"))
+    (id, dunmore) = (add_bidding(ann).id, contractor_id(ann, "Dunmore"))
+    quoting = Server.quotes.add(id, begun_now(bob, id, offer_of([("FD-1", 1, 100)])), dunmore)
+    issuing = Server.addenda.issue(seen_now(ann, id), addendum_of([repricing("FD-1", 95)]))
+    simulate(only: [], () => {
+      (quoted, issued) = tasks.all(() => bob.post_call(quoting), () => ann.post_call(issuing))
+      if issued.status() == 200 {
+        expect quoted.contains("Addendum 1 was issued") and totals(ann, id) == [1150, 1340, 760]
+      } else {
+        expect issued.contains("changed_elsewhere") and totals(ann, id) == [1200, 1520, 720, 100]
+      }
+    })
+  })
+}
+
+test "a refusal that's lost on the way still has to be read" with scenarios, test_tabs {
+  play(() => {
+    (ann, tower, tab) = open_tower()
+    tab.click("Add a quote")
+    tab.type("Quantity 1", "13")
+    pick_dunmore(tab)
+    swap_louvers_for_grilles(ann, tower.id)
+    tab.set_network(:lost_reply(1))
+    tab.click("Save quote")
+    tab.reload()
+    wait(1m)
+    if tab.is_visible("Continue here") { tab.click("Continue here") }
+    pick_dunmore(tab)
+    expect_stopped(tab, "Addendum 1 was issued")
+    expect totals(ann, tower.id).size == 3
+  })
 }

@@ -1,5 +1,6 @@
 // A project is one building, however many contractors are bidding on it.
 import time
+import ../share/addenda_so_far { AddendaSoFar }
 import ../share/pricing { Usd }
 import ../share/spelling
 import ./addendum { IssuedAddendum, LatestAddendum, UndoneAddendum }
@@ -46,6 +47,10 @@ pub data Project {
   next_call: time.Date,
   addendum_count: Int = 0,
   latest_addendum: LatestAddendum = :unrecorded,
+}
+
+pub fn Project.addenda_so_far(self) -> AddendaSoFar {
+  AddendaSoFar { count: @addendum_count, is_latest_undone: @latest_addendum is :undone }
 }
 
 // The version of a sale that a screen shows. A decision is sent with it.

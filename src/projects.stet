@@ -2,6 +2,7 @@
 import calls { Edit }
 import time
 import server/backend { Tx, User }
+import ../share/addenda_so_far { AddendaSoFar }
 import ../share/pricing { Usd }
 import ./access
 import ./account
@@ -40,7 +41,7 @@ pub data ShownProject {
   range: Range?,
   bids: List<Bid>,
   follow_up: FollowUp?,
-  addendum_count: Int,
+  addenda: AddendaSoFar,
 }
 
 pub data ShownEntry { key id: Text, who: Text, at: Moment, event: Event }
@@ -82,7 +83,7 @@ export query one(user: User, db: State, id: Text) -> ShownProject {
     range: valuation.range_of(saved.sale),
     bids: bids.of_sale(db, user, saved.sale),
     follow_up: follow_ups.follow_up(db, user, id, saved),
-    addendum_count: saved.addendum_count,
+    addenda: saved.addenda_so_far(),
   }
 }
 

@@ -1,26 +1,63 @@
 // Quoting a contractor on a project, and revising or withdrawing that quote.
 import calls { Edit, Seen }
 import server/backend { Tx, User }
+import ../share/addenda_so_far { AddendaSoFar }
+import ../share/pricing { Line }
 import ./access
 import ./book
 import ./project { Event, Standing }
-import ./quote { Offer, Quote }
+import ./quote { Note, Offer, Quote }
 import ./state { State }
+
+// All that the form for a new quote holds, and so all that its draft keeps. The lines and terms are
+// where an Offer has them, so that an earlier release's draft still fits.
+pub data NewOffer {
+  lines: List<Line>,
+  terms: Note = "",
+
+  // As they were when the form was begun, or when its writer was last told of one.
+  known_addenda: AddendaSoFar = AddendaSoFar {},
+}
 
 export mutation add(
   user: User,
   edit db: State,
   edit tx: Tx,
   project_id: Text,
-  offer: Offer,
+  offer: NewOffer,
   contractor_id: Text,
 ) {
+  // No addendum has been issued or undone that its writer doesn't know of.
+  claim if succeeds {
+    book.project_of(old db, project_id) is some(was)
+      and offer.known_addenda.count == was.addendum_count
+      and offer.known_addenda.is_latest_undone == (was.latest_addendum is :undone)
+  }
+
+  // It's saved as it was typed, and isn't marked.
+  claim if succeeds {
+    book.sale_of(db, project_id).quotes.get(contractor_id) is some(now)
+      and now.offer.lines == offer.lines
+      and now.offer.terms == offer.terms
+      and not now.missed_addendum
+  }
+
   var saved = access.project(db, user, project_id)
   subject = access.contractor_name(db, user, contractor_id)
-  offer.validate()
+  typed = Offer { lines: offer.lines, terms: offer.terms }
+  typed.validate()
   db.last_quote_number += 1
-  added = Quote { number: db.last_quote_number, offer, priced_by: user.id, priced_at: tx.now }
+  added = Quote {
+    number: db.last_quote_number,
+    offer: typed,
+    priced_by: user.id,
+    priced_at: tx.now,
+  }
+
   saved.sale.add_quote(contractor_id, added)
+
+  // This comes last, since it's the one refusal that another press gets past.
+  if offer.known_addenda != saved.addenda_so_far() { fail saved.addenda_so_far().refusal() }
   event = Event { action: :quoted, subject, amount: added.total() }
   book.save(edit db, edit tx, user, project_id, saved, event)
 }

@@ -19,8 +19,14 @@ pub fn offer_of(rows: [(Str, Quantity, Price)]) -> Offer {
 // Quotes the contractor with this name, and returns their id.
 pub fn add_quote(client: TestClient, project_id: Str, name: Str, offer: Offer) -> Text {
   id = contractor_id(client, name)
-  client.send(Server.quotes.add(project_id, offer, id))
+  client.send(Server.quotes.add(project_id, begun_now(client, project_id, offer), id))
   id
+}
+
+// What a form that's opened now would send for this offer.
+pub fn begun_now(client: TestClient, project_id: Str, offer: Offer) -> NewOffer {
+  known_addenda = client.send(Server.projects.one(project_id)).addenda
+  NewOffer { lines: offer.lines, terms: offer.terms, known_addenda }
 }
 
 pub fn dampers_at(price: Price) -> Offer { offer_of([("FD-150", 100, price)]) }
@@ -102,7 +108,8 @@ test "the server refuses an empty quote, a second one, and one for a stranger" w
       and e.message.contains("at least one")
     expect add_quote(ann, id, "Acme", dampers_at(1)) fails e
       and e.message.contains("already has a quote")
-    expect ann.send(Server.quotes.add(id, dampers_at(1), "nobody")) fails e and e.kind is :not_found
+    expect ann.send(Server.quotes.add(id, begun_now(ann, id, dampers_at(1)), "nobody")) fails e
+      and e.kind is :not_found
   })
 }
 

@@ -11,7 +11,7 @@ import ./main { play }
 import ./project { Project, ProjectDetails }
 import ./projects { add_project, march }
 import ./quote { Quote }
-import ./quotes { add_tower, dampers_at, seen_now }
+import ./quotes { begun_now, add_tower, dampers_at, seen_now }
 import ./sale { quote_for, Sale }
 import ./state { march_first }
 
@@ -98,7 +98,7 @@ test "earlier revisions go with a quote that's moved or merged" with scenarios {
     ann.send(Server.duplicates.move_quote(seen_now(ann, tower.id), tower.acme, depot))
 
     // Acme's new quote on the first project has none of the old one's past.
-    ann.send(Server.quotes.add(tower.id, dampers_at(1), tower.acme))
+    ann.send(Server.quotes.add(tower.id, begun_now(ann, tower.id, dampers_at(1)), tower.acme))
     ann.send(Server.duplicates.merge(seen_now(ann, tower.id), depot))
     expect earlier_totals(ann, depot, tower.acme) == [5000]
     expect earlier_totals(ann, depot, tower.birch) == [4000]

@@ -14,7 +14,7 @@ pub view Bidders(shown: ShownProject) {
     <header>
       <h2>"Bidders"</h2>
       <div class="row">
-        if shown.addendum_count > 0 { <UndoButton shown={shown}/> }
+        if shown.addenda.count > 0 { <UndoButton shown={shown}/> }
         if shown.bids.any(bid => bid.is_open) {
           <a class="button" href="/projects/{shown.id}/addendum">
             <Icon name={icons.file_diff}/>"Issue an addendum"
@@ -44,7 +44,7 @@ view UndoButton(shown: ShownProject) {
   // The dialog stays with the addendum that it was opened for, even if a colleague issues another.
   var undoing: Int? = none
 
-  <button on.click={@undoing = shown.addendum_count}>
+  <button on.click={@undoing = shown.addenda.count}>
     <Icon name={icons.undo_2}/>"Undo an addendum"
   </button>
   if @undoing is some(number) {

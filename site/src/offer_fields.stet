@@ -6,13 +6,13 @@ import ../../share/comparison { PartPrices }
 import ../../share/pricing { Line, Usd }
 import ../../src/bids { Bid }
 import ../../src/parts
-import ../../src/quote { Offer }
+import ../../src/quote { Note }
 import ./labels { dollars }
 import ./price_table
 
-pub view OfferFields(edit offer: Draft<Offer>, rivals: List<Bid>) {
+pub view OfferFields(edit lines: Draft<List<Line>>, edit terms: Draft<Note>, rivals: List<Bid>) {
   live rival_prices = price_table.compare(rivals)
-  live total = @offer.lines.sum(line => amount_of(line) else 0)
+  live total = @lines.sum(line => amount_of(line) else 0)
 
   <div class="lines">
     <div class="line line-titles wide-only" aria-hidden="true">
@@ -22,15 +22,15 @@ pub view OfferFields(edit offer: Draft<Offer>, rivals: List<Bid>) {
       <span>"Unit price"</span>
       <span>"Amount"</span>
     </div>
-    for i, line in @offer.lines {
+    for i, line in @lines {
       <div class="line">
         // allow(old-index): a suggestion is written to its line as it's picked, with no wait.
-        <LineFields line={edit @offer.lines[i]} number={i + 1}/>
+        <LineFields line={edit @lines[i]} number={i + 1}/>
         <button
           type="button"
           class="ghost icon"
           aria-label="Remove line {i + 1}"
-          on.click={_ = @offer.lines.remove(i)}
+          on.click={_ = @lines.remove(i)}
         >
           <Icon name={icons.x}/>
         </button>
@@ -41,7 +41,7 @@ pub view OfferFields(edit offer: Draft<Offer>, rivals: List<Bid>) {
     }
   </div>
   <div class="row">
-    <button type="button" on.click={@offer.lines.add().id.set(Random.below(1 << 50))}>
+    <button type="button" on.click={@lines.add().id.set(Random.below(1 << 50))}>
       <Icon name={icons.plus}/>"Add a part"
     </button>
     <p class="grand-total end">"Total " <strong>{dollars(@total)}</strong></p>
@@ -50,7 +50,7 @@ pub view OfferFields(edit offer: Draft<Offer>, rivals: List<Bid>) {
     <label>
       "Terms"
       <textarea
-        value={edit @offer.terms}
+        value={edit @terms}
         placeholder="Lead time, freight, exclusions. These are printed on the quote."
       ></textarea>
     </label>

@@ -4,11 +4,11 @@ import editing { Draft }
 import router
 import text_search
 import widgets/combobox { Option }
+import ../../share/addenda_so_far
 import ../../src/bids { Bid }
 import ../../src/contractors { ListedContractor }
 import ../../src/projects { ShownProject }
-import ../../src/quote { Offer }
-import ../../src/quotes
+import ../../src/quotes { NewOffer }
 import ./contractor_forms { NewContractorDialog }
 import ./layout { Shell }
 import ./offer_fields { OfferFields }
@@ -20,14 +20,31 @@ view NewQuoteScreen(id: Text, like: Text = "") at "/projects/{id}/new-quote" in 
   live shown = await Server.projects.one(id)
   live everyone = await Server.contractors.list()
   live unquoted = @everyone.filter(it => not @shown.bids.any(bid => bid.contractor_id == it.id))
+
+  // These are vars, so that a colleague's change doesn't alter what the form began with.
+  var first_addenda = @shown.addenda
   var model: Bid? =
     @shown.bids.first_where(bid => bid.contractor_id == like or (like == "" and bid.is_open))
-  var draft = Draft<Offer>.blank().preset((edit new) => {
-    if @model is some(rival) { new.set(rival.offer) } else { new.lines.add().id.set(0) }
+  var draft = Draft<NewOffer>.blank().preset((edit new) => {
+    new.known_addenda.set(@first_addenda)
+    if @model is some(rival) {
+      new.lines.set(rival.offer.lines)
+      new.terms.set(rival.offer.terms)
+    } else {
+      new.lines.add().id.set(0)
+    }
   })
 
   var is_adding_contractor = false
   var added_id = ""
+
+  // The page may be behind the server, so this asks afresh. What it says and what the draft then
+  // knows come from that one answer, so that no addendum can slip in between them.
+  fn tell_of_addenda() {
+    latest = await Server.projects.one(id)
+    @draft.known_addenda.set(latest.addenda)
+    fail latest.addenda.refusal()
+  }
 
   <title>"New quote"</title>
   <hgroup><BackToProject shown={@shown}/><h1>"New quote"</h1></hgroup>
@@ -41,7 +58,11 @@ view NewQuoteScreen(id: Text, like: Text = "") at "/projects/{id}/new-quote" in 
     edits={edit @draft}
     key={id}
     on.submit={
-      await Server.quotes.add(@shown.id, form)
+      await Server.quotes.add(@shown.id, form) catch e {
+        if e.code == addenda_so_far.refusal_code { await tell_of_addenda() }
+        fail e
+      }
+
       router.push("/projects/{@shown.id}")
     }
   >
@@ -61,7 +82,7 @@ view NewQuoteScreen(id: Text, like: Text = "") at "/projects/{id}/new-quote" in 
         </p>
       }
     }
-    <OfferFields offer={edit @draft} rivals={@shown.bids}/>
+    <OfferFields lines={edit @draft.lines} terms={edit @draft.terms} rivals={@shown.bids}/>
     <drafts.Autosave name="new quote"/>
     <footer>
       <button
@@ -142,7 +163,7 @@ view RevisionForm(project_id: Text, bid: Bid, rivals: List<Bid>) {
       router.push("/projects/{project_id}")
     }
   >
-    <OfferFields offer={edit @draft} rivals={rivals}/>
+    <OfferFields lines={edit @draft.lines} terms={edit @draft.terms} rivals={rivals}/>
     <drafts.Autosave name="revision"/>
     <footer>
       <button

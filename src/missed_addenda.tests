@@ -143,7 +143,7 @@ test "a mark is only cleared on an open quote, from a screen that has seen every
   })
 }
 
-const copy_warning =
+pub const copy_warning =
   "The quote for Brandt missed an addendum, so check this copy's parts and prices."
 
 test "a copy of a marked quote gets a warning, and isn't marked itself" with scenarios, test_tabs {

@@ -8,7 +8,7 @@ import ./addenda { add_bidding, Bidding, quantities, send_addendum, totals }
 import ./addendum { adding, addendum_of, removing, replacing, repricing }
 import ./contractors { contractor_id }
 import ./main { play }
-import ./missed_addenda { marked }
+import ./missed_addenda { copy_warning, marked, set_withdrawn }
 import ./projects { add_project, march }
 import ./quotes { add_quote, begun_now, dampers_at, offer_of, seen_now, type_line }
 import ./revisions { revise }
@@ -252,5 +252,64 @@ test "a refusal that's lost on the way still has to be read" with scenarios, tes
     pick_dunmore(tab)
     expect_stopped(tab, "Addendum 1 was issued")
     expect totals(ann, tower.id).size == 3
+  })
+}
+
+// ## The quote that it copies
+
+fn copy_for_a_rival(tab: BrowserTab, name: Str) {
+  tab.click("More for {name}")
+  tab.click("Copy for a rival")
+}
+
+// What the form says of the quote that it copies.
+fn notices(tab: BrowserTab) -> List<Text> { tab.texts(css("form > .muted, form > .warning")) }
+
+const copies_brandt = "The parts, prices and terms start as a copy of the quote for Brandt."
+
+test "a resumed draft names the quote that it copied, and keeps its warning"
+    with scenarios, test_tabs {
+  play(() => {
+    (ann, tower, tab) = open_tower()
+    set_withdrawn(ann, tower.id, tower.brandt, true)
+    send_addendum(ann, tower.id, [adding(5, "GR-4", 20)])
+    set_withdrawn(ann, tower.id, tower.brandt, false)
+    copy_for_a_rival(tab, "Brandt")
+    tab.type("Quantity 1", "13")
+    tab.click("Tower")
+    tab.click("Add a quote")
+    tab.click("Continue here")
+    expect notices(tab) == [copies_brandt, copy_warning]
+
+    pick_dunmore(tab)
+    tab.click("Save quote")
+    expect totals(ann, tower.id) == [1300, 1520, 820, 1630] and marked(ann, tower.id) == ["Brandt"]
+  })
+}
+
+test "an open form warns as soon as the quote that it copied misses an addendum"
+    with scenarios, test_tabs {
+  play(() => {
+    (ann, tower, tab) = open_tower()
+    set_withdrawn(ann, tower.id, tower.brandt, true)
+    copy_for_a_rival(tab, "Brandt")
+    expect notices(tab) == [copies_brandt]
+    send_addendum(ann, tower.id, [adding(5, "GR-4", 20)])
+    wait(2s)
+    expect notices(tab) == [copies_brandt, copy_warning]
+  })
+}
+
+test "a draft that began blank names no quote" with scenarios, test_tabs {
+  play(() => {
+    ann = joined("ann")
+    id = add_project(ann, "Depot")
+    tab = ann.open_tab("/projects/{id}/new-quote")
+    type_line(tab, 1, "GR-4", "2", "50")
+    _ = add_quote(ann, id, "Brandt", dampers_at(50))
+    tab.reload()
+    expect notices(tab) == [copies_brandt]
+    tab.click("Continue here")
+    expect tab.value("Part 1") == "GR-4" and notices(tab).is_empty()
   })
 }

@@ -6,7 +6,8 @@ import ../share/pricing { Usd }
 import ./account { joined }
 import ./addenda { add_bidding, Bidding, quantities, send_addendum, totals }
 import ./addendum { adding, addendum_of, removing, replacing, repricing }
-import ./contractors { contractor_id }
+import ./contractors { contractor_id, rename }
+import ./duplicates
 import ./main { play }
 import ./missed_addenda { copy_warning, marked, set_withdrawn }
 import ./projects { add_project, march }
@@ -131,9 +132,10 @@ test "a blank form is stopped too, and a double click doesn't get past that"
 // How Bob comes back to his draft.
 type Route = reload | back | add_a_quote | copy_crest | another_tab
 
-// Returns the tab that has his form now.
-fn come_back(take tab: BrowserTab, tower: Bidding, route: Route) -> BrowserTab {
-  if route is :back | :add_a_quote | :copy_crest { tab.click("Tower") }
+// `meanwhile` happens while he's away. This returns the tab that has his form now.
+fn come_back(take tab: BrowserTab, tower: Bidding, route: Route, meanwhile: fn()) -> BrowserTab {
+  if route is not :reload { tab.click("Tower") }
+  meanwhile()
   match route {
     :reload => tab.reload()
     :back => tab.back()
@@ -166,7 +168,10 @@ test "a press is stopped just if there's an addendum or an undo that Bob hasn't 
     for events in rounds {
       var untold: Text? = none
       for event in events {
-        if event is :come_back(route) { tab = come_back(tab, tower, route) }
+        if event is :come_back(route) {
+          tab = come_back(tab, tower, route, () => {})
+        }
+
         if colleague.act(event) is some(news) { untold = news }
       }
 
@@ -312,4 +317,103 @@ test "a draft that began blank names no quote" with scenarios, test_tabs {
     tab.click("Continue here")
     expect tab.value("Part 1") == "GR-4" and notices(tab).is_empty()
   })
+}
+
+// What may become of Brandt's quote, before Bob copies it or after.
+type Fate =
+  | takes_addendum
+  | misses_addendum
+  | checked
+  | revised
+  | moved
+  | quoted_afresh
+  | names_swapped
+
+test "the form names the quote that it copied, and warns just if that had or has missed an addendum" (
+  before: [Fate; 2],
+  after: [(Fate, Route?); 5],
+) with scenarios, test_tabs {
+  set_time_limit(5m)
+  play(() => {
+    (ann, tower, first_tab) = open_tower()
+    depot = add_project(ann, "Depot")
+    _ = add_quote(ann, depot, "Crest", offer_of([("FD-1", 1, 100)]))
+    var tab = first_tab, original = Original { client: ann, tower, depot }
+    for fate in before {
+      if fate is not :moved { original.undergo(fate) }
+    }
+
+    tab.visit("/projects/{tower.id}/new-quote?like={tower.brandt}")
+    tab.type("Quantity 2", "13")
+    var needs_warning = original.is_marked
+    for (fate, route) in after {
+      if route is some(way) {
+        tab = come_back(tab, tower, way, () => original.undergo(fate))
+      } else {
+        original.undergo(fate)
+      }
+
+      if fate is :misses_addendum { needs_warning = true }
+      wait(2s)
+      expect tab.value("Quantity 1") == "12" and tab.value("Quantity 2") == "13"
+      name = original.name
+      moved = if original.has_moved { ", which has since moved to another project" } else { "" }
+      expected: List<Text> = [
+        "The parts, prices and terms start as a copy of the quote for {name}{moved}.",
+        "The quote for {name} missed an addendum, so check this copy's parts and prices.",
+      ]
+
+      expect notices(tab) == expected[..1 + Int(needs_warning)]
+    }
+  })
+}
+
+data Original {
+  client: TestClient,
+  tower: Bidding,
+  depot: Text,
+  name: Text = "Brandt",
+  steps_taken: Int = 0,
+  is_marked: Bool = false,
+  has_moved: Bool = false,
+  has_successor: Bool = false,
+}
+
+fn Original.undergo(edit self, fate: Fate) {
+  @steps_taken += 1
+  (price, brandt) = (Usd.units(@steps_taken), @tower.brandt)
+  (here, there) = if @has_moved { (@depot, @tower.id) } else { (@tower.id, @depot) }
+  match fate {
+    :takes_addendum => send_addendum(@client, here, [repricing("FD-1", price)])
+    :misses_addendum => {
+      set_withdrawn(@client, here, brandt, true)
+      send_addendum(@client, here, [repricing("FD-1", price)])
+      set_withdrawn(@client, here, brandt, false)
+      @is_marked = true
+    }
+    :checked if @is_marked => {
+      @client.send(Server.quotes.confirm_checked(seen_now(@client, here), brandt))
+      @is_marked = false
+    }
+    :revised => {
+      revise(@client, here, brandt, offer_of([("FD-1", 12, price), ("LV-2", 4, 50)]))
+      @is_marked = false
+    }
+    :moved if not @has_successor => {
+      @client.send(Server.duplicates.move_quote(seen_now(@client, here), brandt, there))
+      @has_moved = not @has_moved
+    }
+    :quoted_afresh if @has_moved and not @has_successor => {
+      _ = add_quote(@client, there, @name, dampers_at(price))
+      @has_successor = true
+    }
+    :names_swapped => {
+      other = if @name == "Brandt" { "Apex" } else { "Brandt" }
+      rename(@client, brandt, "Spare")
+      rename(@client, @tower.apex, @name)
+      rename(@client, brandt, other)
+      @name = other
+    }
+    :checked | :moved | :quoted_afresh => {}
+  }
 }

@@ -26,6 +26,7 @@ The book:
 - A quote that an undo revises has exactly the lines that it had just before that addendum.
 - An undo is saved whole or not at all, and no addendum is undone twice.
 - Every revision, by hand, by addendum or by undo, keeps the one that it replaces. A revision that has been kept is never changed or lost.
+- The form for a new quote never names a quote that its lines didn't come from.
 - A printed quote shows nothing of rivals, nor the reason for an addendum or an undo.
 - A quote never changes while it's closed, or by the naming of a winner. A withdrawn one can't be repriced. Either may be marked as having missed an addendum.
 - Projects, quotes and contractors are never deleted. A quote is on just one project, even after a move or a merge.
@@ -53,7 +54,9 @@ The book:
 - If an addendum was issued or undone after a new quote's form was begun, the next press saves nothing, and says which was the latest. That includes a blank form and a draft. The press after it saves the quote as it's then typed, unmarked, unless there has been another. No other change by a colleague stops it, and any other refusal comes first.
 - A withdrawn or closed quote that an addendum would have changed shows "Missed an addendum" whenever it's open again, even after a move or a merge. It still counts, and can win. The mark isn't printed.
 - That mark stays, even through a later addendum or an undo, until someone revises the quote by hand or confirms that they've checked it. Saving a quote unchanged isn't a revision. Confirming goes in the history and makes no revision, but otherwise counts as a decision, and as a change to the project's quotes.
-- A copy of a marked quote isn't marked, but the form for the new quote warns that the one it copies missed an addendum, even if that one is still withdrawn. A quote that's moved or merged into a project isn't marked for that project's earlier addenda.
+- A copy of a marked quote isn't marked. The form for the new quote names the one that it copied, by its contractor's present name, however its draft is reached, and says if that has moved to another project. It warns if that one had missed an addendum when it was copied, or has missed one since, even if it's still withdrawn, has moved, or has had its mark cleared.
+- A draft that an earlier release kept names no quote, and its first press is stopped if the project has had any addendum.
+- A quote that's moved or merged into a project isn't marked for that project's earlier addenda.
 - Quotes are added, withdrawn, restored and moved only while a project is out to bid. The winner's can be revised until they order or the project is closed.
 - A withdrawn quote isn't counted, chased or compared.
 - A project's low end is its lowest open quote, and not zero. The range is what the work is worth if we get it, and isn't weighted by the odds.

@@ -89,13 +89,18 @@ spec fn is_amended(before: Sale, after: Sale, addendum: Addendum) -> Bool {
 spec fn is_quote_amended(was: Quote, now: Quote, is_open: Bool, addendum: Addendum) -> Bool {
   lines = addendum.apply(was.offer.lines, was.revision)
   if lines == was.offer.lines { return now == was }
-  if not is_open { return now == Quote { ..was, missed_addendum: true } }
+  if not is_open {
+    return now == Quote { ..was, missed_addendum: true, times_missed: now.times_missed }
+      and now.times_missed == was.times_missed + 1
+  }
+
   lines == now.offer.lines
     and now.offer.terms == was.offer.terms
     and now.revision == was.revision + 1
     and now.number == was.number
     and now.is_withdrawn == was.is_withdrawn
     and now.missed_addendum == was.missed_addendum
+    and now.times_missed == was.times_missed
 }
 
 // The sale as the addendum would leave it. This makes all of an addendum's refusals.
@@ -125,7 +130,7 @@ fn amended(db: State, user: User, before: Sale, addendum: Addendum, now: Moment)
 
     if not before.is_open(id) {
       would_change = addendum.apply(quote.offer.lines, quote.revision) != quote.offer.lines
-      if would_change { after.quotes[id] = Quote { ..quote, missed_addendum: true } }
+      if would_change { after.quotes[id] = quote.marked() }
       continue
     }
 

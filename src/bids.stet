@@ -13,6 +13,7 @@ pub type BidStatus = bidding | won | ordered | no_order | closed | withdrawn
 pub data Bid {
   key contractor_id: Text,
   contractor: ContractorDetails,
+  number: Int,
   label: Text,
   offer: Offer,
   total: Usd,
@@ -21,6 +22,7 @@ pub data Bid {
   status: BidStatus,
   is_open: Bool,
   missed_addendum: Bool,
+  times_missed: Int,
 
   // Only an open quote shows that it missed an addendum.
   is_marked: Bool,
@@ -36,6 +38,7 @@ pub fn of_sale(db: State, user: User, shown: Sale) -> List<Bid> {
   shown.quotes.map((contractor_id, saved) => Bid {
     contractor_id,
     contractor: access.contractor(db, user, contractor_id).details,
+    number: saved.number,
     label: saved.label(),
     offer: saved.offer,
     total: saved.total(),
@@ -44,6 +47,7 @@ pub fn of_sale(db: State, user: User, shown: Sale) -> List<Bid> {
     status: status_of(shown, contractor_id),
     is_open: shown.is_open(contractor_id),
     missed_addendum: saved.missed_addendum,
+    times_missed: saved.times_missed,
     is_marked: saved.missed_addendum and shown.is_open(contractor_id),
   })
 }

@@ -50,6 +50,7 @@ pub data ModelQuote {
   status: Status = :open,
   earlier_prices: List<Dollars> = [],
   has_missed: Bool = false,
+  times_missed: Int = 0,
 }
 
 fn ModelQuote.reprice(edit self, price: Dollars) {
@@ -223,7 +224,12 @@ fn ModelSale.apply(edit self, act: Act, next_number: Int) -> Answer {
       @addenda.push(ModelAddendum { changed: @still_open().filter(it => it.price != price) })
       for edit quote in @quotes {
         if quote.price == price { continue }
-        if quote.status is :open | :won { quote.reprice(price) } else { quote.has_missed = true }
+        if quote.status is :open | :won {
+          quote.reprice(price)
+        } else {
+          quote.has_missed = true
+          quote.times_missed += 1
+        }
       }
     }
     :undo => return @undo()

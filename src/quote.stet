@@ -18,6 +18,10 @@ pub data Quote {
   // An addendum would have changed it while it was withdrawn or closed, and nobody has checked it
   // since.
   missed_addendum: Bool = false,
+
+  // This goes up with each one that it misses. Clearing the mark leaves it, since a copy that was
+  // made earlier is still out of date.
+  times_missed: Int = 0,
 }
 
 // What's kept of a quote when a revision replaces it.
@@ -25,6 +29,10 @@ pub data Revision { offer: Offer, priced_by: Text, priced_at: Moment }
 
 pub fn Quote.revised(self, take offer: Offer, priced_by: Str, priced_at: Moment) -> Quote {
   Quote { ..self, offer, priced_by, priced_at, revision: @revision + 1 }
+}
+
+pub fn Quote.marked(self) -> Quote {
+  Quote { ..self, missed_addendum: true, times_missed: @times_missed + 1 }
 }
 
 pub fn Quote.total(self) -> Usd {

@@ -4,6 +4,7 @@ import server/backend { Tx, User }
 import ../share/addenda_so_far { AddendaSoFar }
 import ../share/pricing { Line }
 import ./access
+import ./bids { Bid }
 import ./book
 import ./project { Event, Standing }
 import ./quote { Note, Offer, Quote }
@@ -17,6 +18,24 @@ pub data NewOffer {
 
   // As they were when the form was begun, or when its writer was last told of one.
   known_addenda: AddendaSoFar = AddendaSoFar {},
+
+  // Only the page reads this.
+  copied: CopiedQuote? = none,
+}
+
+// The quote that a new one's lines came from, as it was then.
+pub data CopiedQuote { number: Int, was_marked: Bool, times_missed: Int }
+
+// Finds a quote on whichever project has it now.
+export query by_number(user: User, db: State, quote_number: Int) -> Bid? {
+  for id in access.project_ids(db, user) {
+    sale = access.project(db, user, id).sale
+    if sale.quotes.any((_, quote) => quote.number == quote_number) {
+      return bids.of_sale(db, user, sale).first_where(bid => bid.number == quote_number)
+    }
+  }
+
+  none
 }
 
 export mutation add(

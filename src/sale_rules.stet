@@ -39,7 +39,8 @@ pub fn keeps_closed_quotes(before: Sale, after: Sale) -> Bool {
       or (stays_bidding and now == Quote { ..was, is_withdrawn: now.is_withdrawn })
       or (after.outcome == before.outcome
         and not before.is_over()
-        and now == Quote { ..was, missed_addendum: true })
+        and now == Quote { ..was, missed_addendum: true, times_missed: now.times_missed }
+        and now.times_missed >= was.times_missed)
   }) and (stays_bidding or after.quotes.all((id, _) => before.quotes.has(id)))
 }
 

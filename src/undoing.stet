@@ -98,6 +98,7 @@ spec fn is_quote_restored(
     and now.number == was.number
     and now.is_withdrawn == was.is_withdrawn
     and now.missed_addendum == was.missed_addendum
+    and now.times_missed == was.times_missed
 }
 
 // Whether each of these quotes is open, and still at the revision that the addendum gave it.

@@ -155,6 +155,7 @@ def time_every_query(cookie):
     samples = {"id": project, "day": "2027-03-01", "typed": "P-1", "name": "Job", "location": ""}
     samples |= {"contractor_id": bid["contractor_id"], "revision": 0, "project_id": project}
     samples["number"] = 1
+    samples["quote_number"] = 0  # No quote has it, so the whole book is searched.
     samples["addendum"] = {"reason": "Timing", "changes": [{"id": 0, "part": "P-9", "kind": "remove"}]}
     change = {"was": bid["offer"], "now": {**bid["offer"], "terms": str(uuid.uuid4())}}
     revising = {"project_id": project, "contractor_id": bid["contractor_id"], "change": change}

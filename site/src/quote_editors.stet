@@ -8,7 +8,7 @@ import ../../share/addenda_so_far
 import ../../src/bids { Bid }
 import ../../src/contractors { ListedContractor }
 import ../../src/projects { ShownProject }
-import ../../src/quotes { NewOffer }
+import ../../src/quotes { CopiedQuote, NewOffer }
 import ./contractor_forms { NewContractorDialog }
 import ./layout { Shell }
 import ./offer_fields { OfferFields }
@@ -21,7 +21,8 @@ view NewQuoteScreen(id: Text, like: Text = "") at "/projects/{id}/new-quote" in 
   live everyone = await Server.contractors.list()
   live unquoted = @everyone.filter(it => not @shown.bids.any(bid => bid.contractor_id == it.id))
 
-  // These are vars, so that a colleague's change doesn't alter what the form began with.
+  // These are vars, so that a colleague's change doesn't alter what the form began with. They're
+  // only for the preset, since a draft that's continued brings its own.
   var first_addenda = @shown.addenda
   var model: Bid? =
     @shown.bids.first_where(bid => bid.contractor_id == like or (like == "" and bid.is_open))
@@ -30,6 +31,11 @@ view NewQuoteScreen(id: Text, like: Text = "") at "/projects/{id}/new-quote" in 
     if @model is some(rival) {
       new.lines.set(rival.offer.lines)
       new.terms.set(rival.offer.terms)
+      new.copied.set(CopiedQuote {
+        number: rival.number,
+        was_marked: rival.missed_addendum,
+        times_missed: rival.times_missed,
+      })
     } else {
       new.lines.add().id.set(0)
     }
@@ -72,14 +78,11 @@ view NewQuoteScreen(id: Text, like: Text = "") at "/projects/{id}/new-quote" in 
         "New contractor"
       </button>
     </div>
-    if @model is some(rival) {
-      <p class="muted">
-        "The parts, prices and terms start as a copy of the quote for {rival.contractor.name}."
-      </p>
-      if rival.missed_addendum {
-        <p class="alert warning">
-          "The quote for {rival.contractor.name} missed an addendum, so check this copy's parts and prices."
-        </p>
+    if @draft.copied.value() is some(copied) {
+      if @shown.bids.first_where(bid => bid.number == copied.number) is some(original) {
+        <CopyNotice copied={copied} original={original}/>
+      } else {
+        <MovedCopyNotice copied={copied}/>
       }
     }
     <OfferFields lines={edit @draft.lines} terms={edit @draft.terms} rivals={@shown.bids}/>
@@ -99,6 +102,27 @@ view NewQuoteScreen(id: Text, like: Text = "") at "/projects/{id}/new-quote" in 
   </form>
   if @is_adding_contractor {
     <NewContractorDialog on.add={@added_id = value} on.close={@is_adding_contractor = false}/>
+  }
+}
+
+// `original` is the copied quote as it is now.
+view CopyNotice(copied: CopiedQuote, original: Bid, has_moved: Bool = false) {
+  name = original.contractor.name
+  moved = if has_moved { ", which has since moved to another project" } else { "" }
+
+  <p class="muted">"The parts, prices and terms start as a copy of the quote for {name}{moved}."</p>
+  if copied.was_marked or original.times_missed > copied.times_missed {
+    <p class="alert warning">
+      "The quote for {name} missed an addendum, so check this copy's parts and prices."
+    </p>
+  }
+}
+
+view MovedCopyNotice(copied: CopiedQuote) {
+  live answer = Server.quotes.by_number(copied.number)
+
+  if @answer is some(some(original)) {
+    <CopyNotice copied={copied} original={original} has_moved/>
   }
 }
 

@@ -20,23 +20,9 @@ test "every screen fits a phone" with scenarios, test_tabs {
   set_time_limit(3m)
   play(() => {
     sample = sample_book.load()
-    project: Text = "/projects/{sample.hospital}"
     tab = sample.manager.open_tab("/")
     tab.resize(390, 800)
-    addresses: List<Text> = [
-      "/",
-      "/follow-ups",
-      "/forecast",
-      "/price-check",
-      "/contractors",
-      "/people",
-      project,
-      "{project}/new-quote",
-      "{project}/addendum",
-      "{project}/quotes/{sample.apex}",
-      "{project}/quotes/{sample.apex}/revisions/0",
-    ]
-    for address in addresses {
+    for address in sample.addresses() {
       tab.visit(address)
       expect tab.is_visible("Sign out") and not tab.overflows_horizontally(css("main"))
     }

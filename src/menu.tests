@@ -3,7 +3,9 @@ import test_tabs { css }
 import server/scenarios
 import ./account { joined }
 import ./main { play }
+import ./people { invited }
 import ./quotes { add_tower }
+import ./sample_book
 
 test "\"Projects\" opens the list, by a click or from the keyboard" with scenarios, test_tabs {
   play(() => {
@@ -20,5 +22,28 @@ test "\"Projects\" opens the list, by a click or from the keyboard" with scenari
 
     expect tab.texts(css("h1, tbody a")) == ["Projects", "Tower"]
     expect tab.texts(css("nav [aria-current]")) == ["Projects"]
+  })
+}
+
+test "on every screen, each item opens the screen of its name, and no link is dead"
+    with scenarios, test_tabs {
+  set_time_limit(5m)
+  play(() => {
+    sample = sample_book.load()
+
+    // This manager has no calls due, so no count stands beside "Follow-ups".
+    tab = invited("meg", :manager).0.open_tab("/account")
+    items = tab.texts(css("nav a"))
+    expect items == ["Projects", "Follow-ups", "Forecast", "Price check", "Contractors", "People"]
+    for address in sample.addresses() {
+      tab.visit(address)
+      expect tab.texts(css("a:not([href])")) == []
+      for i, item in items {
+        tab.click(css("nav a:nth-of-type({i + 1})"))
+        expect tab.texts(css("h1")) == [item]
+        expect tab.attribute(css("nav a:nth-of-type({i + 1})"), "aria-current") == "page"
+        if tab.address() != address { tab.back() }
+      }
+    }
   })
 }

@@ -77,6 +77,24 @@ fn add_job(
 
 pub data Sample { manager: TestClient, hospital: Text, school: Text, apex: Text }
 
+// The addresses of the book's screens.
+pub fn Sample.addresses(self) -> List<Text> {
+  project: Text = "/projects/{@hospital}"
+  [
+    "/",
+    "/follow-ups",
+    "/forecast",
+    "/price-check",
+    "/contractors",
+    "/people",
+    project,
+    "{project}/new-quote",
+    "{project}/addendum",
+    "{project}/quotes/{@apex}",
+    "{project}/quotes/{@apex}/revisions/0",
+  ]
+}
+
 pub fn load() -> Sample {
   (manager, _) = invited("marguerite", :manager)
   for i, (name, contact) in firms {

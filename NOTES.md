@@ -26,7 +26,6 @@ The book:
 - A quote that an undo revises has exactly the lines that it had just before that addendum.
 - An undo is saved whole or not at all, and no addendum is undone twice.
 - Every revision, by hand, by addendum or by undo, keeps the one that it replaces. A revision that has been kept is never changed or lost.
-- The form for a new quote never names a quote that its lines didn't come from.
 - A printed quote shows nothing of rivals, nor the reason for an addendum or an undo.
 - A quote never changes while it's closed, or by the naming of a winner. A withdrawn one can't be repriced. Either may be marked as having missed an addendum.
 - Projects, quotes and contractors are never deleted. A quote is on just one project, even after a move or a merge.
@@ -35,6 +34,10 @@ The book:
 - A project is on the follow-up list once, with one person to chase it. Once it has a winner, only that contractor is listed.
 - Disabling someone never leaves a project under way with a chaser who can't sign in.
 - Every change to a project is in its history, under the name of whoever made it, and the history is never rewritten.
+
+The page:
+- The form for a new quote never names a quote that its lines didn't come from.
+- Every item in the main menu opens its screen.
 
 ## Other rules
 - Lists and reports aren't paged by the server.

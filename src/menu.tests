@@ -21,7 +21,7 @@ test "\"Projects\" opens the list, by a click or from the keyboard" with scenari
     }
 
     expect tab.texts(css("h1, tbody a")) == ["Projects", "Tower"]
-    expect tab.texts(css("nav [aria-current]")) == ["Projects"]
+    expect tab.texts(css("header nav [aria-current]")) == ["Projects"]
   })
 }
 
@@ -33,15 +33,15 @@ test "on every screen, each item opens the screen of its name, and no link is de
 
     // This manager has no calls due, so no count stands beside "Follow-ups".
     tab = invited("meg", :manager).0.open_tab("/account")
-    items = tab.texts(css("nav a"))
+    items = tab.texts(css("header nav a"))
     expect items == ["Projects", "Follow-ups", "Forecast", "Price check", "Contractors", "People"]
     for address in sample.addresses() {
       tab.visit(address)
       expect tab.texts(css("a:not([href])")) == []
       for i, item in items {
-        tab.click(css("nav a:nth-of-type({i + 1})"))
+        tab.click(css("header nav a:nth-of-type({i + 1})"))
         expect tab.texts(css("h1")) == [item]
-        expect tab.attribute(css("nav a:nth-of-type({i + 1})"), "aria-current") == "page"
+        expect tab.attribute(css("header nav a:nth-of-type({i + 1})"), "aria-current") == "page"
         if tab.address() != address { tab.back() }
       }
     }

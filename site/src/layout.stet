@@ -50,20 +50,20 @@ pub view Shell(children: view()) in Layout {
     <header class="dark">
       <a class="brand" href="/"><Icon name={icons.hard_hat}/>"Quote Book"</a>
       <nav>
-        <NavLink section=""><Icon name={icons.building_2}/>"Projects"</NavLink>
-        <NavLink section="follow-ups">
+        <NavLink href="/"><Icon name={icons.building_2}/>"Projects"</NavLink>
+        <NavLink href="/follow-ups">
           <Icon name={icons.phone}/>"Follow-ups"
           if @calls_due is some(count) and count > 0 {
             <span class="badge end" title="Your calls that are due">"{count}"</span>
           }
         </NavLink>
         if @is_manager {
-          <NavLink section="forecast"><Icon name={icons.chart_bar}/>"Forecast"</NavLink>
-          <NavLink section="price-check"><Icon name={icons.scale}/>"Price check"</NavLink>
+          <NavLink href="/forecast"><Icon name={icons.chart_bar}/>"Forecast"</NavLink>
+          <NavLink href="/price-check"><Icon name={icons.scale}/>"Price check"</NavLink>
         }
-        <NavLink section="contractors"><Icon name={icons.contact}/>"Contractors"</NavLink>
+        <NavLink href="/contractors"><Icon name={icons.contact}/>"Contractors"</NavLink>
         if @is_manager {
-          <NavLink section="people"><Icon name={icons.users}/>"People"</NavLink>
+          <NavLink href="/people"><Icon name={icons.users}/>"People"</NavLink>
         }
       </nav>
       <div class="row account">
@@ -87,13 +87,13 @@ pub view Shell(children: view()) in Layout {
   </div>
 }
 
-view NavLink(section: Str, children: view()) {
+view NavLink(href: Href, children: view()) {
   live first = Text(router.segments().first() else "")
 
   // The list of projects is at the top, and each one is under /projects.
-  live is_current = section == @first or (section == "" and @first == "projects")
+  live section: Text = if @first == "projects" { "/" } else { "/{@first}" }
 
-  <a href="/{section}" aria-current={if @is_current { "page" }}>
+  <a href={href} aria-current={if "{href}" == @section { "page" }}>
     children()
   </a>
 }

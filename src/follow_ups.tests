@@ -1,11 +1,11 @@
 import test_tabs { css, open_blank_tab }
 import server/scenarios { becomes_true, wait }
 import ./account { joined, sign_in_by_form, signed_in }
-import ./decisions { award, take_order, write_off }
+import ./decisions { award, take_order, undo, write_off }
 import ./main { play }
 import ./people { invited }
 import ./project { ProjectDetails }
-import ./projects { add_project, march }
+import ./projects { add_project, edit_details, march }
 import ./quotes { add_quote, add_tower, dampers_at, seen_now }
 
 test "the list narrows to the winner, and empties when they order" with scenarios, test_tabs {
@@ -129,5 +129,28 @@ test "a call that was planned for bid day moves with it, and any other stays" wi
     postponed = Edit.of(was, ProjectDetails { ..was, bid_date: march(17) })
     _ = ann.send(Server.projects.update(tower.id, postponed))
     expect ann.send(Server.follow_ups.list())[0].plan.next_call == march(expected)
+  })
+}
+
+test "the first call moves with bid day while the project is closed, and a later one stays"
+    with scenarios, test_tabs {
+  play(() => {
+    (ann, (meg, _)) = (joined("ann"), invited("meg", :manager))
+    tower = add_tower(ann, bid_day: 31)
+    has_called = each(false, true)
+    if has_called {
+      ann.send(Server.follow_ups.log_call(tower.id, tower.acme, "", march(21)))
+    }
+
+    write_off(ann, tower.id)
+    edit_details(ann, tower.id, ProjectDetails { name: "Tower", bid_date: march(1) })
+    undo(meg, tower.id)
+
+    tab = ann.open_tab("/follow-ups")
+    if has_called {
+      expect tab.is_visible("ann to ask who won, on Mar 21, 2027")
+    } else {
+      expect tab.is_visible("ann to ask who won, today") and tab.texts(css("nav .badge")) == ["1"]
+    }
   })
 }

@@ -265,6 +265,15 @@ pub State is saved_state.Stored {
     kept_calls = tx.keeps_rule("no call is put off to more than 730 days ahead", calls_come_due)
     proved require kept_calls
 
+    calls_follow = projects.all_changes(before.projects, (_, was, now) => {
+      earlier = (was else return true).read(reader) else return true
+      call_follows_bid_day(earlier, (now else return true).read(reader) else return true)
+    })
+
+    kept_bid_day_calls =
+      tx.keeps_rule("a call moves with bid day just if it's to ask who won that day", calls_follow)
+    proved require kept_bid_day_calls
+
     // This is what lets a decision from an old screen be recognized.
     revisions_rise = projects.all_changes(before.projects, (_, was, now) => {
       revision_follows_sale(was, now, reader)
@@ -332,6 +341,14 @@ fn quoted_on(current: State, contractor_id: Str, reader: Reader) -> List<Text> {
 
 fn next_call_in(row: Private<Project>?, reader: Reader) -> time.Date? {
   (try row).read(reader)?.next_call
+}
+
+// A closed project may be reopened, so its call has to be right too.
+fn call_follows_bid_day(was: Project, now: Project) -> Bool {
+  if now.details.bid_date == was.details.bid_date { return true }
+  asks_on_bid_day =
+    was.sale.outcome is :bidding | :lost(none, _) and was.next_call == was.details.bid_date
+  now.next_call == if asks_on_bid_day { now.details.bid_date } else { was.next_call }
 }
 
 // Who chases a project, if it's under way.

@@ -5,6 +5,7 @@ import ./addendum { LatestAddendum }
 import ./book
 import ./contractor { ContractorDetails }
 import ./project { Event }
+import ./projects { march }
 import ./quote { Quote }
 import ./sale { Outcome, order_for, quote_for, sale_at }
 
@@ -539,6 +540,38 @@ test "no call is put off to more than 730 days ahead" {
     expect broken is none
   } else {
     expect broken == "no call is put off to more than 730 days ahead"
+  }
+}
+
+// Saves the project at `outcome`, with its bids due and its next call on these days of March.
+fn force_days(edit current: State, outcome: Outcome, bid_day: Int, call_day: Int) {
+  var forced = Project { ..project_with(sale_at(outcome)), next_call: march(call_day) }
+  forced.details.bid_date = march(bid_day)
+  current.projects.put("tower", Private(sales_team, forced))
+  current.history.put(("tower", "{current.history.size()}"), entry_by("ann"))
+}
+
+test "a call on bid day moves with it until there's a winner, and any other stays" {
+  // Bid day moves from the 10th to the 17th. A row gives the call's day, and where it should end
+  // up.
+  rows: List<(Outcome, Int, Int)> = [
+    (:bidding, 10, 17),
+    (:lost(none, :canceled), 10, 17),
+    (:bidding, 5, 5),
+    (:lost(none, :canceled), 5, 5),
+    (:awarded("acme"), 10, 10),
+    (:lost("acme", :canceled), 10, 10),
+    (:ordered("acme", order_for(1)), 10, 10),
+  ]
+
+  ((outcome, from, right), to) = (each(rows), each(5, 10, 17))
+  var before = State {}
+  force_days(edit before, outcome, 10, from)
+  broken = broken_after(:manager, before, current => force_days(edit current, outcome, 17, to))
+  if to == right {
+    expect broken is none
+  } else {
+    expect broken == "a call moves with bid day just if it's to ask who won that day"
   }
 }
 

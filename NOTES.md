@@ -69,7 +69,7 @@ The page:
 - An order may be for more or less than the quote. It takes the project out of the forecast range.
 - A manager takes back one decision at a time, the latest first, and has to say why. That's how a wrong winner is mended.
 - A dialog for a decision can't be saved while the project has a different outcome from the one that it was opened for.
-- Whoever adds a project chases it, and the first call is due on bid day, even if that day is moved. Anyone can reschedule a call or hand it over.
+- Whoever adds a project chases it, and the first call is due on bid day. A call that's on bid day moves with that day whenever the project has no winner, even while it's closed, and any other call stays. Anyone can reschedule a call or hand it over.
 - Disabling someone passes all their projects that are under way to whoever disabled them, who is told how many. Call dates stay, and each history records the handover. One that's over stays as it is, and if it's brought back while they're disabled, it passes to the manager who does that. Enabling them hands nothing back. One that an earlier release left with a disabled person stays so until it's handed over.
 - Every change of a contractor's name, even of its case, goes in the history of each project where they have a quote, with the old name and the new. That includes a withdrawn or closed quote. A change to their other details adds no history.
 - Neither a handover nor a change of name makes a colleague's screen too old to decide from.

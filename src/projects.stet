@@ -131,8 +131,9 @@ export mutation update(
 
   if details.building() != saved.details.building() { check_is_new(db, user, details) }
 
-  // A call that was planned for bid day moves with it.
-  if saved.sale.stage() is :bidding and saved.next_call == saved.details.bid_date {
+  // A call that was planned for bid day moves with it, even on a closed project, which may be
+  // reopened. Once there's a winner, the call is about their order.
+  if saved.sale.outcome.winner() is none and saved.next_call == saved.details.bid_date {
     saved.next_call = details.bid_date
   }
 

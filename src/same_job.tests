@@ -1,7 +1,7 @@
 // A job that has its order never takes another, even under a second project.
 import calls { Edit, Seen }
 import tasks
-import test_tabs { css }
+import test_tabs { BrowserTab, css }
 import server/backend
 import server/saved_state
 import server/scenarios { TestClient }
@@ -12,7 +12,7 @@ import ./forecast
 import ./main { play }
 import ./people { invited }
 import ./project { ProjectDetails, Standing }
-import ./projects { days_ahead, edit_details }
+import ./projects { add_project, days_ahead, edit_details }
 import ./quotes { add_quote, dampers_at, seen_now }
 import ./roles { Role }
 import ./sale { order_for, OrderAmount, Outcome }
@@ -195,5 +195,64 @@ fn seen_in(db: State, project_id: Str) -> Seen<Standing> {
   Seen.of(Standing {
     project_id,
     revision: access.project(db, backend.fake_user("ann"), project_id).revision,
+  })
+}
+
+// ## The same building, with another bid date
+
+// The name and the bid date of each project that the open dialog warns has its order.
+fn warned_of(tab: BrowserTab) -> List<Text> { tab.texts(css("dialog .ordered-twins li")) }
+
+test "an edit warns that the building has its order, and can still be saved"
+    with scenarios, test_tabs {
+  play(() => {
+    ann = joined("ann")
+    ordered = add_ordered(ann, mill_school(bids_due_in: -2), 100)
+    tab = ann.open_tab("/projects/{ordered}")
+    tab.click("Edit")
+    expect warned_of(tab) == []
+    tab.click("Cancel")
+
+    tab.visit("/projects/{add_project(ann, "Tower")}")
+    tab.click("Edit")
+    tab.type("Project name", "Mill School")
+    expect warned_of(tab) == []
+    tab.type("Address or town", "40 Mill Road")
+    expect warned_of(tab) == ["Mill School, with bids due Feb 27, 2027"]
+    tab.click("Save")
+    expect tab.texts(css("h1")) == ["Mill School"] and tab.count(css("dialog")) == 0
+  })
+}
+
+test "reopening a project warns that its building has its order, and can still be done"
+    with scenarios, test_tabs {
+  play(() => {
+    (ann, (meg, _)) = (joined("ann"), invited("meg", :manager))
+    closed = ann.send(Server.projects.add(mill_school(bids_due_in: -9)))
+    write_off(ann, closed)
+    _ = add_ordered(ann, mill_school(bids_due_in: -2), 100)
+    tab = meg.open_tab("/projects/{closed}")
+    tab.click("Reopen the project")
+    expect warned_of(tab) == ["Mill School, with bids due Feb 27, 2027"]
+    tab.type("Why", "It's back")
+    tab.click("Take it back")
+    expect meg.send(Server.projects.one(closed)).stage is :bidding
+  })
+}
+
+test "closed entries of a building don't hide its order from someone who adds it again"
+    with scenarios, test_tabs {
+  play(() => {
+    ann = joined("ann")
+    _ = add_ordered(ann, mill_school(bids_due_in: -2), 100)
+    for days in 1..=2 {
+      write_off(ann, ann.send(Server.projects.add(mill_school(bids_due_in: days))))
+    }
+
+    tab = ann.open_tab("/")
+    tab.click("New project")
+    tab.type("Project name", "Mill School")
+    tab.type("Address or town", "40 Mill Road")
+    expect tab.texts(css(".lookalikes small")).has("Ordered · 40 Mill Road · bids due Feb 27, 2027")
   })
 }

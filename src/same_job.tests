@@ -12,11 +12,12 @@ import ./forecast
 import ./main { play }
 import ./people { invited }
 import ./project { ProjectDetails, Standing }
-import ./projects { add_project, days_ahead, edit_details }
+import ./projects { add_project, days_ahead, edit_details, march }
 import ./quotes { add_quote, dampers_at, seen_now }
 import ./roles { Role }
-import ./sale { order_for, OrderAmount, Outcome }
+import ./sale { order_for, OrderAmount, Outcome, Stage }
 import ./state { force_named, march_first, State }
+import ./duplicates
 
 const has_its_order = "This job already has its order. New work needs its own name or bid date."
 
@@ -254,5 +255,70 @@ test "closed entries of a building don't hide its order from someone who adds it
     tab.type("Project name", "Mill School")
     tab.type("Address or town", "40 Mill Road")
     expect tab.texts(css(".lookalikes small")).has("Ordered · 40 Mill Road · bids due Feb 27, 2027")
+  })
+}
+
+table Namesake | title: Str        | location: Str         | is_mill_school: Bool {
+  same         | "Mill School"     | "40 Mill Road"        | true
+  respelled    | "MILL school"     | " 40  mill\u{a0}road" | true
+  elsewhere    | "Mill School"     | "9 Oak Street"        | false
+  next_door    | "Mill School Gym" | "40 Mill Road"        | false
+}
+
+// Each of the others is ordered or else closed, and has its own bid date. The oldest is always an
+// order for the building, so that every run has something to warn of.
+test "adding, editing and taking back each point out every other order for the building" (
+  newer: [(Namesake, Bool); 4],
+) with scenarios, test_tabs {
+  set_time_limit(5m)
+  play(() => {
+    (meg, _) = invited("meg", :manager)
+    var others: List<(Namesake, Bool)> = [(:respelled, true)]
+    others.extend(newer)
+    var ordered_ids = List<Text>(), warnings = List<Text>()
+    for i, (other, is_ordered) in others {
+      details = ProjectDetails {
+        name: other.title,
+        location: other.location,
+        bid_date: march(2 + i),
+      }
+
+      id = meg.send(Server.projects.add(details))
+      if is_ordered { sell(meg, id, 100) } else { write_off(meg, id) }
+      if is_ordered and other.is_mill_school {
+        ordered_ids.push(id)
+        warnings.push("{other.title}, with bids due Mar {2 + i}, 2027")
+      }
+    }
+
+    pointed_out = meg.send(Server.duplicates.lookalikes("Mill School", "40 Mill Road"))
+    expect ordered_ids.all(id => pointed_out.any(it => it.id == id))
+
+    id = meg.send(Server.projects.add(mill_school()))
+    tab = meg.open_tab("/projects/{id}")
+    for stage in Stage.all {
+      match stage {
+        :bidding => {}
+        :awarded => award(meg, id, add_quote(meg, id, "Apex", dampers_at(1)))
+        :ordered => take_order(meg, id, 100)
+        :lost => {
+          undo(meg, id)
+          write_off(meg, id)
+        }
+      }
+
+      tab.reload()
+      if stage is not :bidding {
+        tab.click(css(".outcome button:first-of-type"))
+        expect tab.is_visible("Take it back") and warned_of(tab) == warnings
+        tab.click("Cancel")
+      }
+
+      tab.click("Edit")
+      expect warned_of(tab) == warnings
+      tab.type("Project name", "Oak")
+      expect warned_of(tab) == []
+      tab.click("Cancel")
+    }
   })
 }

@@ -75,7 +75,8 @@ The page:
 - Neither a handover nor a change of name makes a colleague's screen too old to decide from.
 - A call that someone schedules is for today or up to a year ahead, and an order isn't dated in the future. Bids may be due in the past, or up to 730 days ahead. That's checked when a project is added or its bid date is changed, so one that's saved with a far date can still be edited. The server accepts a date that's allowed in any time zone.
 - Two contractors can't have the same name. A project can't be given the name and address of another that's still under way. Nor can one that was ordered or closed be brought back while there's such another.
-- An add, an edit or a take-back is refused if it would newly make an ordered project the same job as another that's under way or ordered. With another bid date there's only a warning. If such a pair is already saved, either can be corrected, the ordered one by a manager, and until then the job takes no further order.
+- An add, an edit or a take-back is refused if it would newly make an ordered project the same job as another that's under way or ordered. If such a pair is already saved, either can be corrected, the ordered one by a manager, and until then the job takes no further order.
+- With another bid date there's only a warning. Before they're saved, the dialogs for an add, an edit and any take-back give the name and bid date of each other project that has that name and address and its order. A project is never warned of itself.
 - Any change to an ordered project's name, address or bid date, even of case, takes a manager, and the history gives all three as they were. Anyone can edit its other details.
 - Merging closes the duplicate and moves its quotes. A contractor who was quoted on both keeps the quote on the project that stays, which also takes the earlier call date. If that quote is withdrawn and their other isn't, the merge is refused until someone settles which is right. Both projects have to be out to bid. Otherwise the duplicate can be closed with no order.
 - Reopening a merged project moves no quotes. Until someone moves them back, they count in the other project's range, and a winner there closes them.

@@ -144,3 +144,4 @@ label input[role=combobox] { width: 100% }
 
 /* Projects that may be the same building */
 .lookalikes { display: grid; gap: .5rem; padding: .75rem 1rem; border-radius: var(--radius); background: color-mix(in oklab, #f59e0b 12%, var(--background)) }
+.ordered-twins :is(ul, li) { margin: 0; overflow-wrap: anywhere }

@@ -13,6 +13,7 @@ import ./quotes { add_quote, dampers_at, NewOffer, offer_of }
 import ./reset
 import ./revisions
 import ./undoing { send_undo }
+import ./duplicates
 
 // Everyone shares one book, so this is about roles. It fails if an estimator can use what's only
 // for managers, or if someone who has signed out or been disabled can use anything. It finds each
@@ -27,13 +28,18 @@ test "each route refuses those whom it isn't for" with scenarios {
 test "only a manager can tell what a colleague's email address is" with scenarios {
   set_time_limit(5m)
   two_worlds.run(play, worlds => {
-    (admin, (bo, _)) = (signed_in("admin"), invited("bo"))
+    (admin, (bo, _), visitor) = (signed_in("admin"), invited("bo"), anonymous())
     _ = worlds.secretly_either(
       owner: admin,
-      outsiders: [bo, anonymous()],
+      outsiders: [copy bo, copy visitor],
       () => admin.post_call(Server.people.invite("Ann", "ann@example.com", :estimator)),
       () => admin.post_call(Server.people.invite("Ann", "amy@example.com", :estimator)),
     )
+
+    // This has too many parameters for the test to try every mix of them.
+    for outsider in [bo, visitor] {
+      _ = outsider.post_call(Server.duplicates.ordered_twins("", "ann@example.com", ""))
+    }
   })
 }
 
@@ -56,6 +62,13 @@ test "nothing that a visitor can call tells them a price" with scenarios {
     // The secret is now in an earlier revision.
     send_addendum(admin, tower, [repricing("FD-150", 60)])
     _ = visitor.post_call(Server.revisions.one(tower, acme, 0))
+    _ = visitor.post_call(Server.revisions.list(tower, acme))
+
+    // And now it's on an ordered project.
+    award(admin, tower, acme)
+    take_order(admin, tower, 1)
+    _ = visitor.post_call(Server.duplicates.ordered_twins("", "Tower", ""))
+    _ = visitor.post_call(Server.duplicates.lookalikes("Tower", ""))
 
     // The test can't make up a code that works, so here's a visitor who has one.
     since = checkpoint()

@@ -1,11 +1,12 @@
 // A building that's entered twice is counted twice. These exports help to notice that, and mend it.
 import calls { Seen }
+import time
 import server/backend { Tx, User }
 import ./access
 import ./book
 import ./contractor { ShortText }
 import ./likeness { Site }
-import ./project { Event, Project, Standing }
+import ./project { building_at, Event, Project, Standing }
 import ./projects { ListedProject }
 import ./state { State }
 
@@ -33,7 +34,56 @@ export query lookalikes(
   ranked = found.reversed().sorted_by(it => -it.0).map(it => it.1)
   under_way = ranked.filter(it => it.stage is :bidding | :awarded)
   over = ranked.filter(it => it.stage is :ordered | :lost)
-  under_way.first_items(max_under_way).list() + over.first_items(max_over).list()
+
+  // An order for this very building is shown even past the limit.
+  building = building_at(name, location)
+  orders = over[min(max_over, over.size)..].filter(it => {
+    it.stage is :ordered and building_at(it.name, it.location) == building
+  })
+
+  under_way.first_items(max_under_way).list() + over.first_items(max_over).list() + orders
+}
+
+pub data OrderedTwin { key id: Text, name: Text, bid_date: time.Date }
+
+// The other projects that have this name and address and their order, whatever their bid date.
+export query ordered_twins(
+  user: User,
+  db: State,
+  project_id: Text,
+  name: ShortText,
+  location: ShortText,
+) -> List<OrderedTwin> {
+  claim if succeeds {
+    every id: Text {
+      result.any(twin => twin.id == id) == (id != project_id and has_order_for(db, id, name, location))
+    }
+  }
+
+  building = building_at(name, location)
+  var found = List<OrderedTwin>()
+  ids = access.project_ids(db, user)
+  for id in ids {
+    invariant every done: Text {
+      found.any(twin => twin.id == done)
+        == (not _rest.has(done) and done != project_id and has_order_for(db, done, name, location))
+    }
+
+    other = access.project(db, user, id)
+    if id != project_id
+        and other.sale.stage() is :ordered
+        and other.details.building() == building {
+      found.push(OrderedTwin { id, name: other.details.name, bid_date: other.details.bid_date })
+    }
+  }
+
+  found
+}
+
+spec fn has_order_for(db: State, project_id: Str, name: Str, location: Str) -> Bool {
+  book.project_of(db, project_id) is some(saved)
+    and saved.sale.outcome is :ordered(_, _)
+    and saved.details.building() == building_at(name, location)
 }
 
 // For a quote that was attached to the wrong project.

@@ -19,9 +19,11 @@ pub data ProjectDetails {
   notes: Note = "",
 }
 
-pub fn ProjectDetails.building(self) -> (Text, Text) {
-  (spelling.key(@name), spelling.key(@location))
+pub fn building_at(name: Str, location: Str) -> (Text, Text) {
+  (spelling.key(name), spelling.key(location))
 }
+
+pub fn ProjectDetails.building(self) -> (Text, Text) { building_at(@name, @location) }
 
 // A building may come up for bids again, and that's another job.
 pub fn ProjectDetails.is_same_job(self, other: ProjectDetails) -> Bool {

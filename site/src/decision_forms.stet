@@ -3,10 +3,12 @@ import calls { Seen }
 import ../../src/bids { Bid }
 import ../../src/decisions
 import ../../src/project { Standing }
+import ../../src/projects { ShownProject }
 import ../../src/sale { LossReason }
 import ../../src/undoing
 import ./labels { dollars, reason_label }
 import ./layout { Field, FormButtons, FormDialog }
+import ./project_forms { OrderedTwins }
 import ./today
 
 pub view WinnerDialog(seen: Seen<Standing>, winner: Bid, bids: List<Bid>, on.close) {
@@ -120,6 +122,7 @@ pub view LossDialog(seen: Seen<Standing>, has_winner: Bool, is_overtaken: Bool, 
 
 pub view TakeBackDialog(
   seen: Seen<Standing>,
+  shown: ShownProject,
   title: Str,
   is_duplicate: Bool,
   is_overtaken: Bool,
@@ -136,6 +139,11 @@ pub view TakeBackDialog(
       if is_duplicate {
         <p>"Any quotes that a merge moved stay on the other project, until you move them back."</p>
       }
+      <OrderedTwins
+        project_id={shown.id}
+        name={shown.details.name}
+        location={shown.details.location}
+      />
       <div><label>"Why" <textarea name="why" required autofocus></textarea></label></div>
       if is_overtaken { <Overtaken/> }
       <FormButtons submit="Take it back" is_disabled={is_overtaken} on.cancel={on.close()}/>

@@ -54,6 +54,7 @@ pub view OutcomePanel(shown: ShownProject, is_manager: Bool) {
     />
     some(:take_back(outcome)) => <TakeBackDialog
       seen={@decision.seen}
+      shown={shown}
       title={take_back_label(outcome)}
       is_duplicate={outcome is :lost(none, :duplicate)}
       is_overtaken={outcome != shown.outcome}

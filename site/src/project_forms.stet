@@ -1,4 +1,5 @@
 // The dialogs that add a project and edit its details.
+import calls
 import editing { Draft }
 import locale
 import router
@@ -41,6 +42,11 @@ pub view ProjectEditor(shown: ShownProject, on.close) {
       }
     >
       <ProjectFields draft={edit @draft}/>
+      <OrderedTwins
+        project_id={shown.id}
+        name={@draft.name.value() else ""}
+        location={@draft.location.value() else ""}
+      />
       <FormButtons submit="Save" on.cancel={on.close()}/>
     </form>
   </FormDialog>
@@ -90,4 +96,21 @@ view Lookalikes(name: ShortText, location: ShortText) {
       </div>
     }
   </div>
+}
+
+// It's only a warning, since a building may come up for bids again.
+pub view OrderedTwins(project_id: Text, name: ShortText, location: ShortText) {
+  live latest = Server.duplicates.ordered_twins(project_id, name, location)
+  live found = calls.keep_previous(@latest)
+
+  if @found.value is some(twins) and not twins.is_empty() {
+    <div class="lookalikes ordered-twins" role="status">
+      <strong>"Another project with this name and address already has its order."</strong>
+      <ul>
+        for twin in twins {
+          <li>"{twin.name}, with bids due {locale.date(twin.bid_date)}"</li>
+        }
+      </ul>
+    </div>
+  }
 }

@@ -103,7 +103,16 @@ def check_largest_addendum(cookie):
     print(f"the largest addendum, undone: {1000 * (time.monotonic() - start):.0f} ms")
     bids = call("projects/one", id=project)["bids"]
     assert [bid["offer"]["lines"] for bid in bids] == [lines] * RIVALS
-    seen = {**seen, "revision": RIVALS + 2}
+
+    # The largest copy is then saved by someone who knows of the undo, and found by its number.
+    copied = {"number": bids[-1]["number"], "was_marked": False, "times_missed": 0}
+    known = {"count": 1, "is_latest_undone": True}
+    offer = {"lines": lines, "terms": "🔥" * 1000, "known_addenda": known, "copied": copied}
+    bidder = call("contractors/add", details={"name": "Late rival"})
+    call("quotes/add", project_id=project, contractor_id=bidder, offer=offer)
+    found = call("quotes/by_number", quote_number=copied["number"] + 1)
+    assert found["contractor_id"] == bidder and found["offer"]["lines"] == lines
+    seen = {**seen, "revision": RIVALS + 3}
     call("decisions/record_loss", seen=seen, reason="canceled", note="")
 
 
@@ -146,6 +155,8 @@ def check_heavy_book(cookie):
     call("decisions/name_winner", seen={**standing, "revision": 3}, **winner)
     order = {"po_number": "PO-1", "amount": 1, "date": today}
     call("decisions/record_order", seen={**standing, "revision": 4}, order=order)
+    twins = call("duplicates/ordered_twins", project_id=projects[0], name="the last", location="")
+    assert [twin["id"] for twin in twins] == [project]
 
 
 # It finds the queries in the source, so one that's added later is tried too.

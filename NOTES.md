@@ -1,7 +1,7 @@
 # Notes
 
 ## Open questions about the spec
-- **Should an undo go ahead when a quote that the addendum changed is no longer open on the project?** It's refused, since a withdrawn or closed quote never changes, and an undo is whole or nothing. A withdrawn quote can be restored first, and a moved one moved back. But once a winner has closed such a quote, a manager has to reopen the bidding, or else the winner's quote is revised by hand.
+None.
 
 ## Rules that always hold
 Who may do what:

@@ -2,13 +2,13 @@
 
 A manufacturer's quote book. Contractors who bid on the same building are grouped under one project, so the possible sale is counted and chased once.
 
-- **Estimators** add a project and quote each contractor, starting from a copy of a rival's quote. When the plans change, one addendum reprices, adds, removes or substitutes parts on every open quote, after showing the new totals. If the latest one was a slip, they can undo it. Each earlier revision can still be opened and printed, and a quote that missed an addendum is marked. They log calls, name the winner, and record the order or that none came. The book points out a building that's already in it, even one that has been ordered or closed, and can merge a duplicate.
+- **Estimators** add a project and quote each contractor, starting from a copy of a rival's quote. When the plans change, one addendum reprices, adds, removes or substitutes parts on every open quote, after showing the new totals. If the latest one was a slip, they can undo it. Each earlier revision can still be opened and printed, and a quote that missed an addendum is marked. A new quote that was begun before an addendum or an undo is stopped once, so that its parts and prices get checked. They log calls, name the winner, and record the order or that none came. The book points out a building that's already in it, even one that has been ordered or closed, and can merge a duplicate. An edit or a take-back warns if the building has its order under another project.
 - **Sales managers** also get a forecast of each project's lowest and highest value, and a list of the unequal prices that rivals were given. They can take back a wrong decision, rename a contractor who has won, correct an ordered project's name, address or bid date, and invite estimators or disable them. Whoever disables someone takes over their projects that are under way.
 - **Admins** also give out roles. Any admin can demote or disable another.
 
 An addendum can't be undone once a quote that it changed has been revised, or while such a quote is withdrawn, closed or on another project. Nor can one that was issued before the book could undo addenda, since that release didn't record which quotes it changed.
 
-A quote that's moved or merged into a project isn't marked for that project's earlier addenda. Nor is a copy of a marked quote, though its form warns that the one it copies missed an addendum.
+A quote that's moved or merged into a project isn't marked for that project's earlier addenda. Nor is a copy of a marked quote, though its form warns if the one it copies had missed an addendum, or has missed one since.
 
 ## Starting it
 You need Stet, and Node 22.15 or later.
@@ -24,7 +24,7 @@ Sign in at http://127.0.0.1:8081, and invite your colleagues from People. Nobody
 ## What's proved
 These proofs are about the server. They say what's true whenever it saves a change or sends a reply, and they take Stet's word for its store and its sign-in. That it accepts a valid request is only tested, and so is all that the page does. "A manager" includes an admin, and a project is "under way" until it's ordered or closed.
 
-Three things are only tested, wherever a rule below rests on them: which part numbers count as the same, which projects count as the same job, and what a history entry says.
+Three things are only tested, wherever a rule below rests on them: which part numbers count as the same, which projects count as the same building or job, and what a history entry says.
 
 For every change, even by code that's added later (src/state.stet):
 - A winner stays the winner of their project until a manager reopens the bidding. Nobody can switch straight to a rival, or leave a winner whose quote is missing or withdrawn.
@@ -42,6 +42,7 @@ For every change, even by code that's added later (src/state.stet):
 - An undo gives every quote that the addendum changed exactly the lines that it had just before, in their order, and leaves the project's other quotes as they were. It's refused if one of the changed quotes has been revised since.
 - No project, contractor or quote is ever deleted. A quote that leaves a project arrives on just one other, as it was, and is never on both.
 - A project's next call is never put off to more than 730 days ahead, give or take a time zone.
+- When a project's bid date changes, a call that was on bid day moves with it if there's no winner, even on a closed project. Any other call stays.
 - A project has a version number, which tells an old screen from a fresh one. It goes up whenever the project's quotes or outcome change, and never goes down.
 - Every change to a project adds to its history, in the name of whoever made it, and no entry is ever changed.
 
@@ -50,18 +51,22 @@ These rules are also checked as each change is saved. What an earlier release sa
 For decisions (src/decisions.stet, src/duplicates.stet, src/quotes.stet and src/sale.stet):
 - A decision that comes with an old version of the project is refused, even if the bidding has been reopened since. That the page sends the version that it showed is only tested.
   - This covers naming a winner, recording an order or a loss, taking one back, issuing or undoing an addendum, confirming a marked quote, and withdrawing, restoring, moving or merging. A move or a merge only checks the project that the quotes leave.
-  - It doesn't cover adding or revising a quote, which send no version.
+  - It doesn't cover adding or revising a quote, which don't send that version.
 - A winner can only be named while the project is out to bid and that contractor is bidding, which leaves theirs as the only open quote. An order can only be recorded while one is awaited. The winner or the order that's saved is the one that was sent.
 - A moved quote ends up on the project that was chosen.
 - A merge closes the duplicate, and leaves each of its contractors with a quote on the project that stays. The open quotes there are then for just the contractors who were bidding on either.
 
 For an addendum (src/addenda.stet, src/addendum.stet and src/quotes.stet):
-- It's applied to every quote that's open on the project when it's saved. That leaves out a new quote whose form is still being filled in.
+- It's applied to every quote that's open on the project when it's saved.
 - On those open quotes, each line for a part that it priced has that price. The rest of what it does to the lines, such as adding, removing or substituting a part, is only tested.
 - An open quote gets one revision if its lines change, and otherwise stays as it was. It keeps its terms, and any mark.
 - A withdrawn or closed quote is marked if its lines would have changed, and is otherwise left alone.
 - It takes the project's next number, adds one entry to its history, and leaves the outcome and the call date as they were.
 - Confirming a marked quote clears the mark, and changes nothing else about that quote. That a revision by hand clears it too is only tested.
+
+For a new quote (src/quotes.stet):
+- It's refused unless it comes with the number of the project's latest addendum, and rightly says whether that has been undone. That the form sends what it began with, until it has told its writer of a later one, is only tested.
+- It's saved with the lines and terms that were sent, and isn't marked.
 
 For an undo (src/undoing.stet):
 - It undoes the addendum whose number was sent. Each quote that the addendum changed gets one revision, priced by whoever undid it, and keeps its terms and any mark. No quote is added or removed.
@@ -75,6 +80,7 @@ For the lists and reports:
 - **A project's range** has one open quote at each end, and no open quote outside it. With a winner both ends are theirs, and an ordered or closed project has no range. A quote's total is its quantities times its prices (src/valuation.stet and src/quote.stet).
 - **The forecast** has one row for each project with a range. That range is added once to the total, and to just the month that its order is expected in. The months add up to the total, and the figure "with a winner" adds up just the projects whose order is awaited. Each order is listed once, as it was recorded, and its project has no row (src/forecast.stet).
 - **The price check** has a project once if it's under way and two quotes that aren't withdrawn differ on a part's price, and otherwise not at all (src/price_check.stet). Which parts are shown under a project is only tested.
+- **The warning of a building's order** is given just the other projects that have that name and address and an order (src/duplicates.stet). That the dialogs for an edit and a take-back show them, with their names and bid dates, is only tested.
 - Only a manager gets the forecast or the price check. That doesn't hide their figures, since every estimator sees each project's range and prices.
 
 The saved types have room for only one winner and one order in a project, and one quote for each contractor. The compiler checks that a saved project or revision is only opened for a signed-in user, or by the rules above.
@@ -82,7 +88,9 @@ The saved types have room for only one winner and one order in a project, and on
 ## What's only tested
 Everything else, which includes:
 - All that the page shows, including its sum of this year's orders, and the guess that two projects are one building.
-- That a quote, or a revision by hand, is saved as it was typed, and that a revision doesn't overwrite a colleague's.
+- That a revision by hand is saved as it was typed, and doesn't overwrite a colleague's.
+- That the form for a new quote names the quote that it copied, and warns when that has missed an addendum, however its draft is reached (src/new_quotes.tests).
+- That every item in the main menu opens its screen.
 - In the lists and reports, the names, the order of the rows, the follow-ups' amounts and dates, and the forecast's count of quotes, their plain sum and its marks for unequal prices. Also the count of calls that are due.
 - That two projects under way can't have the same name and address, which names count as the same, and the other limits on dates and on a quote's size.
 - What a visitor can learn, and who may change an account. That only a manager can set someone else's name is checked on every save, and so is that no two contractors have names that differ only in case.

@@ -56,7 +56,8 @@ export query ordered_twins(
 ) -> List<OrderedTwin> {
   claim if succeeds {
     every id: Text {
-      result.any(twin => twin.id == id) == (id != project_id and has_order_for(db, id, name, location))
+      result.any(twin => twin.id == id)
+        == (id != project_id and has_order_for(db, id, name, location))
     }
   }
 

@@ -5,6 +5,7 @@ import server/scenarios { TestClient }
 import ./account { joined }
 import ./decisions { award, take_order, undo, write_off }
 import ./main { play }
+import ./new_quotes { open_tower }
 import ./people { invited }
 import ./project { ProjectDetails, ProjectName }
 import ./projects { add_project, march }
@@ -37,6 +38,19 @@ test "a late request for a building that has its order is pointed to it" with sc
     tab.type("Project name", "Tower")
     expect tab.texts(css(".lookalikes a, .lookalikes small"))
       == ["Tower", "Ordered · bids due Mar 10, 2027"]
+  })
+}
+
+test "the newest four that are under way are pointed out, and then the newest two that are over"
+    with scenarios, test_tabs {
+  play(() => {
+    (ann, _, tab) = open_tower()
+    ids = List.filled_by(8, i => add_project(ann, "Riverside {i + 1}"))
+    for id in ids[..3] { write_off(ann, id) }
+    tab.visit("/")
+    tab.click("New project")
+    tab.type("Project name", "Riverside")
+    expect tab.texts(css(".lookalikes a")) == [8, 7, 6, 5, 3, 2].map(n => Text("Riverside {n}"))
   })
 }
 
@@ -94,6 +108,26 @@ test "merging a duplicate has the building counted and chased once" with scenari
 
     expect ann.send(Server.projects.one(spire)).bids.map(bid => bid.label) == ["Q-1004"]
     expect add_quote(ann, spire, "Echo", dampers_at(1)) fails e and e.message.contains("duplicate")
+  })
+}
+
+test "a merge counts each contractor's quote once, and puts the duplicate's notes in the history"
+    with scenarios, test_tabs {
+  play(() => {
+    (ann, tower, tab) = open_tower()
+    details = ProjectDetails { name: "Spire", bid_date: march(10), notes: "Ask for Rosa" }
+    spire = ann.send(Server.projects.add(details))
+    for name in ["Apex", "Dunmore"] { _ = add_quote(ann, spire, name, dampers_at(1)) }
+    names_and_counts = css("tbody td:is(:nth-child(1), :nth-child(5))")
+    tab.visit("/contractors")
+    expect tab.texts(names_and_counts) == ["Apex", "2", "Brandt", "1", "Crest", "1", "Dunmore", "1"]
+
+    ann.send(Server.duplicates.merge(seen_now(ann, spire), tower.id))
+    tab.reload()
+    expect tab.texts(names_and_counts) == ["Apex", "1", "Brandt", "1", "Crest", "1", "Dunmore", "1"]
+    tab.visit("/projects/{tower.id}")
+    expect tab.texts(css(".history > li:first-child :is(p, .note)"))
+      == ["ann merged Spire into this project", "Ask for Rosa"]
   })
 }
 

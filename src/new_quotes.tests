@@ -17,7 +17,7 @@ import ./undoing { send_undo }
 import ./follow_ups
 
 // Ann has quoted Tower, and Bob has its screen open. Dunmore is yet to be quoted.
-fn open_tower() -> (TestClient, Bidding, BrowserTab) {
+pub fn open_tower() -> (TestClient, Bidding, BrowserTab) {
   (ann, bob) = (joined("ann"), joined("bob"))
   tower = add_bidding(ann)
   _ = contractor_id(ann, "Dunmore")
@@ -62,6 +62,25 @@ test "an addendum stops a new quote once, and the form keeps what was typed"
     type_line(tab, 2, "GR-4", "5", "20")
     tab.click("Save quote")
     expect totals(ann, tower.id) == [1100, 1420, 820, 1100] and marked(ann, tower.id).is_empty()
+  })
+}
+
+test "a repeated part is refused before an addendum is told of" with scenarios, test_tabs {
+  play(() => {
+    (ann, tower, tab) = open_tower()
+    tab.click("Add a quote")
+    pick_dunmore(tab)
+    tab.type("Part 2", "fd-1")
+    send_addendum(ann, tower.id, [repricing("FD-1", 95)])
+    tab.click("Save quote")
+    expect tab.is_visible("That part is already on this quote.")
+    expect not tab.screen().lower_ascii().contains("addendum")
+
+    tab.type("Part 2", "LV-2")
+    expect_stopped(tab, "Addendum 1 was issued")
+    expect totals(ann, tower.id) == [1150, 1340, 760]
+    tab.click("Save quote")
+    expect tab.texts(css(".bid h3, .bid-total"))[6..] == ["Dunmore", "$1,200.00"]
   })
 }
 
@@ -272,6 +291,16 @@ fn notices(tab: BrowserTab) -> List<Text> { tab.texts(css("form > .muted, form >
 
 const copies_brandt = "The parts, prices and terms start as a copy of the quote for Brandt."
 
+test "a new quote starts as a copy of the first one that's open" with scenarios, test_tabs {
+  play(() => {
+    (ann, tower, tab) = open_tower()
+    set_withdrawn(ann, tower.id, tower.apex, true)
+    tab.click("Add a quote")
+    expect tab.value("Quantity 1") == "12" and tab.value("Part 1") == "FD-1"
+    expect notices(tab) == [copies_brandt]
+  })
+}
+
 test "a resumed draft names the quote that it copied, and keeps its warning"
     with scenarios, test_tabs {
   play(() => {
@@ -416,4 +445,31 @@ fn Original.undergo(edit self, fate: Fate) {
     }
     :checked | :moved | :quoted_afresh => {}
   }
+}
+
+// ## Canceling
+
+test "Cancel throws away the draft of a new quote, a revision or an addendum"
+    with scenarios, test_tabs {
+  play(() => {
+    (_, tower, tab) = open_tower()
+
+    // Each row has the presses that open a form, a field, and what that starts with.
+    forms: List<(List<Str>, Str, Str)> = [
+      (["Add a quote"], "Quantity 1", "10"),
+      (["More for Brandt", "Revise"], "Quantity 1", "12"),
+      (["Issue an addendum"], "Reason", ""),
+    ]
+    for (presses, field, at_first) in forms {
+      for button in presses { tab.click(button) }
+      untouched = tab.screen()
+      tab.type(field, "13")
+      tab.click("Cancel")
+      expect tab.address() == "/projects/{tower.id}"
+
+      for button in presses { tab.click(button) }
+      expect tab.value(field) == at_first and tab.screen() == untouched
+      tab.click("Cancel")
+    }
+  })
 }

@@ -4,10 +4,12 @@ import server/private_rows { Private }
 import server/scenarios
 import ./account { joined }
 import ./main { play }
+import ./missed_addenda { set_withdrawn }
+import ./new_quotes { open_tower }
 import ./project { Project, ProjectDetails }
 import ./projects { add_project }
 import ./quote { Offer, Quote }
-import ./quotes { add_tower }
+import ./quotes { add_quote, add_tower, offer_of }
 import ./sale { order_for, quote_for }
 import ./state { sales_team }
 
@@ -20,6 +22,24 @@ test "a part is suggested once, at the price that it was last quoted" with scena
     tab.click(css("[role=option]"))
     expect tab.value("Part 1") == "FD-150" and tab.value("Unit price 1") == "45.00"
     expect ann.send(Server.parts.suggest("louver")).is_empty()
+  })
+}
+
+test "a withdrawn quote's part is suggested for a quote, and not for an addendum"
+    with scenarios, test_tabs {
+  play(() => {
+    (ann, tower, tab) = open_tower()
+    dunmore = add_quote(ann, tower.id, "Dunmore", offer_of([("FD-9", 1, 70)]))
+    set_withdrawn(ann, tower.id, dunmore, true)
+    tab.click("Issue an addendum")
+    tab.type("Part 1", "fd")
+    expect tab.texts(css("[role=option] span")) == ["FD-1"]
+
+    tab.visit("/projects/{tower.id}/quotes/{tower.apex}/revise")
+    tab.type("Part 2", "fd-9")
+    expect tab.texts(css("[role=option] :is(span, .muted)")) == ["FD-9", "last at $70.00"]
+    tab.click(css("[role=option]"))
+    expect tab.value("Part 2") == "FD-9" and tab.value("Unit price 2") == "50.00"
   })
 }
 

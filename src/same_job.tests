@@ -10,6 +10,7 @@ import ./account { joined }
 import ./decisions { award, take_order, undo, write_off }
 import ./forecast
 import ./main { play }
+import ./new_quotes { open_tower }
 import ./people { invited }
 import ./project { ProjectDetails, Standing }
 import ./projects { add_project, days_ahead, edit_details, march }
@@ -139,6 +140,44 @@ test "a closed project isn't brought back beside its ordered twin" with scenario
     expect undo(meg, first) fails e and e.message == has_its_order
     expect meg.send(Server.projects.one(first)).stage is :lost
   })
+}
+
+test "an edit is refused for its editor, its date, its job and its building, in that order"
+    with scenarios, test_tabs {
+  play(() => {
+    ((ann, _, _), (meg, _)) = (open_tower(), invited("meg", :manager))
+    add_ordered_and_rebid(ann)
+    oak = add_ordered(ann, ProjectDetails { name: "Oak School", bid_date: march(1) }, 100)
+    expect edit_details(ann, oak, mill_school(bids_due_in: 800)) fails e
+      and e.message == takes_a_manager
+    expect edit_details(meg, oak, mill_school(bids_due_in: 800)) fails e
+      and e.message == "Choose a day within the next 730 days."
+    expect edit_details(meg, oak, mill_school(bids_due_in: -2)) fails e
+      and e.message == has_its_order
+    expect edit_details(meg, oak, mill_school(bids_due_in: -1)) fails e
+      and e.message.starts_with("That project is already in the book.")
+    expect meg.send(Server.projects.one(oak)).details.name == "Oak School"
+  })
+}
+
+test "a reopening is refused for its job, and then for its building" with scenarios, test_tabs {
+  play(() => {
+    ((ann, _, _), (meg, _)) = (open_tower(), invited("meg", :manager))
+    closed = ann.send(Server.projects.add(mill_school(bids_due_in: -2)))
+    write_off(ann, closed)
+    add_ordered_and_rebid(ann)
+    expect undo(meg, closed) fails e and e.message == has_its_order
+    edit_details(ann, closed, mill_school(bids_due_in: -1))
+    expect ann.send(Server.projects.one(closed)).details == mill_school(bids_due_in: -1)
+    expect undo(meg, closed) fails e
+      and e.message.starts_with("This project has been entered again")
+  })
+}
+
+// One Mill School, with bids due on Feb 27, has its order. Another is out to bid until Apr 30.
+fn add_ordered_and_rebid(client: TestClient) {
+  _ = add_ordered(client, mill_school(bids_due_in: -2), 100)
+  _ = client.send(Server.projects.add(mill_school(bids_due_in: 60)))
 }
 
 test "of two colleagues at once, one reopens a job or the other moves an order onto it"

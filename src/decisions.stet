@@ -8,10 +8,10 @@ import ./book
 import ./dates
 import ./follow_ups
 import ./project { Event, Standing }
-import ./projects
 import ./quote { Note }
 import ./sale { LossReason, Order, Outcome, Sale }
 import ./state { State }
+import ./twins
 
 pub type Explanation = Text
   where not it.is_blank() and it.char_count() <= 1_000, "Say why, in up to 1,000 characters."
@@ -58,7 +58,7 @@ export mutation record_order(
   var saved = access.project(db, user, seen.value.project_id)
   saved.sale.record_order(order)
   dates.check_order_date(order.date, tx.now)
-  projects.check_job_is_free(db, user, saved.details)
+  twins.check_order(db, user, saved.details)
   event = Event { action: :recorded_order, subject: order.po_number, amount: order.amount }
   book.save_decision(edit db, edit tx, user, seen, saved, event)
 }
@@ -89,13 +89,7 @@ export mutation take_back(
 
   access.check_may_correct(tx)
   var saved = access.project(db, user, seen.value.project_id)
-  if saved.sale.stage() is :lost { projects.check_job_is_free(db, user, saved.details) }
-  if saved.sale.is_over() and projects.is_under_way(db, user, saved.details) {
-    fail calls.invalid(
-      "This project has been entered again, so it would be counted twice. Close or rename the other first."
-    )
-  }
-
+  twins.check_take_back(db, user, saved)
   event = taking_back(saved.sale.outcome, why)
   needs_chaser = saved.sale.is_over() and tx.members.get(saved.chaser_id)?.disabled == true
   saved.sale.take_back()

@@ -9,10 +9,14 @@ import ./likeness { Site }
 import ./project { building_at, Event, Project, Standing }
 import ./projects { ListedProject }
 import ./state { State }
+import ./twins
 
-// Each kind has its own limit, so that neither can crowd out the other.
+// Each kind has its own limit, so that neither can crowd out the other. An order for the very
+// building is shown even past the limit.
 const max_under_way = 4
 const max_over = 2
+
+data Lookalike { listed: ListedProject, score: Int, is_ordered_twin: Bool }
 
 // The projects that may be this building. Those under way come first, and then those that are
 // over, since a request can come late. Of each, the likeliest and then the newest is first.
@@ -22,26 +26,34 @@ export query lookalikes(
   name: ShortText,
   location: ShortText,
 ) -> List<ListedProject> {
-  wanted = Site { name, location }
-  var found = List<(Int, ListedProject)>()
+  var under_way = List<ListedProject>(), over = List<ListedProject>()
+  for found in take ranked_lookalikes(db, user, Site { name, location }) {
+    if found.listed.stage is :bidding | :awarded {
+      if under_way.size < max_under_way { under_way.push(found.listed) }
+    } else if over.size < max_over or found.is_ordered_twin {
+      over.push(found.listed)
+    }
+  }
+
+  under_way + over
+}
+
+fn ranked_lookalikes(db: State, user: User, wanted: Site) -> List<Lookalike> {
+  building = building_at(wanted.name, wanted.location)
+  var found = List<Lookalike>()
   for id in access.project_ids(db, user) {
     saved = access.project(db, user, id)
     score =
       likeness.score(wanted, Site { name: saved.details.name, location: saved.details.location })
-    if score > 0 { found.push((score, projects.listed(db, user, id, saved))) }
+    if score == 0 { continue }
+    found.push(Lookalike {
+      listed: projects.listed(db, user, id, saved),
+      score,
+      is_ordered_twin: twins.is_ordered_twin(saved, building),
+    })
   }
 
-  ranked = found.reversed().sorted_by(it => -it.0).map(it => it.1)
-  under_way = ranked.filter(it => it.stage is :bidding | :awarded)
-  over = ranked.filter(it => it.stage is :ordered | :lost)
-
-  // An order for this very building is shown even past the limit.
-  building = building_at(name, location)
-  orders = over[min(max_over, over.size)..].filter(it => {
-    it.stage is :ordered and building_at(it.name, it.location) == building
-  })
-
-  under_way.first_items(max_under_way).list() + over.first_items(max_over).list() + orders
+  found.reversed().sorted_by(it => -it.score)
 }
 
 pub data OrderedTwin { key id: Text, name: Text, bid_date: time.Date }
@@ -71,9 +83,7 @@ export query ordered_twins(
     }
 
     other = access.project(db, user, id)
-    if id != project_id
-        and other.sale.stage() is :ordered
-        and other.details.building() == building {
+    if id != project_id and twins.is_ordered_twin(other, building) {
       found.push(OrderedTwin { id, name: other.details.name, bid_date: other.details.bid_date })
     }
   }

@@ -51,6 +51,16 @@ pub data Project {
   latest_addendum: LatestAddendum = :unrecorded,
 }
 
+// A call that was planned for bid day moves with it, even on a closed project, which may be
+// reopened. Once there's a winner, the call is about their order.
+pub fn Project.set_details(edit self, take details: ProjectDetails) {
+  if @sale.outcome.winner() is none and @next_call == @details.bid_date {
+    @next_call = details.bid_date
+  }
+
+  @details = details
+}
+
 pub fn Project.addenda_so_far(self) -> AddendaSoFar {
   AddendaSoFar { count: @addendum_count, is_latest_undone: @latest_addendum is :undone }
 }

@@ -14,6 +14,7 @@ import ./forecast_rules
 import ./project { Event, Project, ProjectDetails, Standing }
 import ./sale { Outcome, Stage }
 import ./state { State }
+import ./twins
 import ./valuation { Range }
 
 pub data ListedProject {
@@ -102,8 +103,7 @@ export query history(user: User, db: State, id: Text) -> List<ShownEntry> {
 // Whoever adds a project chases it, and first calls on the day that bids are due.
 export mutation add(user: User, edit db: State, edit tx: Tx, details: ProjectDetails) -> Text {
   dates.check_bid_date(details.bid_date, tx.now)
-  check_job_is_free(db, user, details, field: "name")
-  check_is_new(db, user, details)
+  twins.check_add(db, user, details)
   book.add(edit db, edit tx, Project { details, chaser_id: user.id, next_call: details.bid_date })
 }
 
@@ -117,74 +117,17 @@ export mutation update(
   var saved = access.project(db, user, id)
   details = change.over(saved.details)
   if details == saved.details { return details }
-  is_ordered = saved.sale.stage() is :ordered
-  var event = Event { action: :edited }
-  if is_ordered and details.job() != saved.details.job() {
-    access.check_may_edit_ordered_job(tx)
-    event.action = :edited_ordered_job(saved.details.job())
-  }
 
+  changes_ordered_job = saved.sale.stage() is :ordered and details.job() != saved.details.job()
+  if changes_ordered_job { access.check_may_edit_ordered_job(tx) }
   if details.bid_date != saved.details.bid_date { dates.check_bid_date(details.bid_date, tx.now) }
-  if saved.sale.stage() is not :lost and not details.is_same_job(saved.details) {
-    check_job_is_free(db, user, details, is_ordered: is_ordered, field: "name")
+  twins.check_edit(db, user, saved, details)
+
+  event = Event {
+    action: if changes_ordered_job { :edited_ordered_job(saved.details.job()) } else { :edited },
   }
 
-  if details.building() != saved.details.building() { check_is_new(db, user, details) }
-
-  // A call that was planned for bid day moves with it, even on a closed project, which may be
-  // reopened. Once there's a winner, the call is about their order.
-  if saved.sale.outcome.winner() is none and saved.next_call == saved.details.bid_date {
-    saved.next_call = details.bid_date
-  }
-
-  saved.details = details
+  saved.set_details(details)
   book.save(edit db, edit tx, user, id, saved, event)
   details
-}
-
-// Refuses a job that has its order. A project that brings an order of its own can't be a job that's
-// under way either.
-pub fn check_job_is_free(
-  db: State,
-  user: User,
-  job: ProjectDetails,
-  is_ordered: Bool = false,
-  field: Str? = none,
-) {
-  claim if succeeds {
-    every id: Text {
-      if book.project_of(db, id) is some(twin) and twin.details.is_same_job(job) {
-        twin.sale.stage() is :lost or (not is_ordered and not twin.sale.is_over())
-      }
-    }
-  }
-
-  for id in access.project_ids(db, user) {
-    other = access.project(db, user, id)
-    would_clash = other.sale.stage() is :ordered or (is_ordered and not other.sale.is_over())
-    if would_clash and other.details.is_same_job(job) {
-      fail calls.invalid(
-        "This job already has its order. New work needs its own name or bid date.",
-        field: field,
-      )
-    }
-  }
-}
-
-// A project that's over doesn't count, since the same building may come up for bids again.
-pub fn is_under_way(db: State, user: User, details: ProjectDetails) -> Bool {
-  wanted = details.building()
-  access.project_ids(db, user).any(id => {
-    other = access.project(db, user, id)
-    not other.sale.is_over() and other.details.building() == wanted
-  })
-}
-
-fn check_is_new(db: State, user: User, details: ProjectDetails) {
-  if is_under_way(db, user, details) {
-    fail calls.invalid(
-      "That project is already in the book. Add your quote to it, so that it's counted once.",
-      field: "name",
-    )
-  }
 }

@@ -135,7 +135,7 @@ pub State is saved_state.Stored {
     // An earlier release may have saved such pairs, so these two only refuse a new one.
     orders_are_single = projects.all_changes(before.projects, (id, was, now) => {
       job = job_joined(was, now, reader, [:ordered]) else return true
-      not has_twin(after, id, job, reader, [:ordered])
+      not is_job_elsewhere(after, id, job, reader, [:ordered])
     })
 
     kept_single_orders = tx.keeps_rule("a job never takes a second order", orders_are_single)
@@ -144,7 +144,7 @@ pub State is saved_state.Stored {
     jobs_count_once = projects.all_changes(before.projects, (id, was, now) => {
       job = job_joined(was, now, reader, counted) else return true
       is_ordered = sale_in(now, reader).stage() is :ordered
-      not has_twin(after, id, job, reader, if is_ordered { counted } else { [:ordered] })
+      not is_job_elsewhere(after, id, job, reader, if is_ordered { counted } else { [:ordered] })
     })
 
     kept_jobs = tx.keeps_rule("a job that has its order isn't counted again", jobs_count_once)
@@ -378,7 +378,13 @@ fn job_joined(
 }
 
 // Whether any project but `id` is this job, and at one of these stages.
-fn has_twin(current: State, id: Str, job: ProjectDetails, reader: Reader, stages: [Stage]) -> Bool {
+fn is_job_elsewhere(
+  current: State,
+  id: Str,
+  job: ProjectDetails,
+  reader: Reader,
+  stages: [Stage],
+) -> Bool {
   claim result == any other_id: Text {
     other_id != id
       and current.projects.row(other_id) is some(row)

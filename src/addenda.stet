@@ -27,7 +27,7 @@ export query preview(
   saved = access.project(db, user, project_id)
   after = amended(db, user, saved.sale, addendum, now)
   Preview {
-    standing: Standing { project_id, revision: saved.revision },
+    standing: Standing { project_id, version: saved.version },
     totals: total_changes(db, user, saved.sale, after),
     before: valuation.range_of(saved.sale) else panic("an addendum needs an open quote"),
     after: valuation.range_of(after) else panic("an addendum closes no quote"),

@@ -22,9 +22,9 @@ pub spec fn revision_of(db: State, quote_number: Int, revision: Int) -> Revision
   (try db.revisions.row((quote_number, revision))).read(private_rows.read_as(sales_team))
 }
 
-// Whether a screen shows the revision that's saved.
+// Whether a screen shows the version that's saved.
 pub spec fn is_current(db: State, seen: Seen<Standing>) -> Bool {
-  project_of(db, seen.value.project_id)?.revision == seen.value.revision
+  project_of(db, seen.value.project_id)?.version == seen.value.version
 }
 
 // Whether the history has only gained entries by this user, and has some for each project that
@@ -72,12 +72,12 @@ pub fn save(
   spec reader = private_rows.read_as(sales_team)
   claim identical(state.sale_in(db.projects.row(id), reader), old changed.sale)
   claim project_of(db, id) is some(now)
-    and identical(now, Project { ..old changed, revision: now.revision })
-  claim state.revision_follows_sale((old db).projects.row(id), db.projects.row(id), reader)
+    and identical(now, Project { ..old changed, version: now.version })
+  claim state.version_follows_sale((old db).projects.row(id), db.projects.row(id), reader)
 
-  // This counts from the saved revision, so a caller's copy can't set it back.
+  // This counts from the saved version, so a caller's copy can't set it back.
   previous = access.find_project(db, user, id) else panic("a project is added before it's saved")
-  changed.revision = previous.revision + if changed.sale == previous.sale { 0 } else { 1 }
+  changed.version = previous.version + if changed.sale == previous.sale { 0 } else { 1 }
   db.projects.put(id, Private(sales_team, changed))
   record(edit db, edit tx, id, event)
 }
@@ -96,7 +96,7 @@ pub fn save_decision(
 
   project_id = seen.value.project_id
   seen.check_unchanged(
-    Standing { project_id, revision: access.project(db, user, project_id).revision },
+    Standing { project_id, version: access.project(db, user, project_id).version },
     "This project's quotes have changed since you saw them. Look again before you decide.",
   )
   save(edit db, edit tx, user, project_id, changed, event)

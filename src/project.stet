@@ -1,5 +1,7 @@
 // A project is one building, however many contractors are bidding on it.
+import json { Json }
 import time
+import server/store
 import ../share/addenda_so_far { AddendaSoFar }
 import ../share/pricing { Usd }
 import ../share/spelling
@@ -42,7 +44,7 @@ pub data Project {
   sale: Sale = Sale {},
 
   // This goes up whenever the sale changes, so a decision from an old screen can be recognized.
-  revision: Int = 0,
+  version: Int = 0,
 
   // The project is chased, and not each quote, so there's one person and one date.
   chaser_id: Text,
@@ -50,6 +52,9 @@ pub data Project {
   addendum_count: Int = 0,
   latest_addendum: LatestAddendum = :unrecorded,
 }
+
+// Saved books call the version "revision", which in the code is only ever a quote's.
+pub Project is store.Row { version as "revision" }
 
 // A call that was planned for bid day moves with it, even on a closed project, which may be
 // reopened. Once there's a winner, the call is about their order.
@@ -66,7 +71,10 @@ pub fn Project.addenda_so_far(self) -> AddendaSoFar {
 }
 
 // The version of a sale that a screen shows. A decision is sent with it.
-pub data Standing { project_id: Text, revision: Int }
+pub data Standing { project_id: Text, version: Int }
+
+// A page that an earlier release served sends it under that name.
+pub Standing is Json { version as "revision" }
 
 pub type Action =
   | opened

@@ -78,7 +78,7 @@ export query one(user: User, db: State, id: Text) -> ShownProject {
   ShownProject {
     id,
     details: saved.details,
-    standing: Standing { project_id: id, revision: saved.revision },
+    standing: Standing { project_id: id, version: saved.version },
     stage: saved.sale.stage(),
     outcome: saved.sale.outcome,
     range: valuation.range_of(saved.sale),

@@ -234,7 +234,7 @@ test "a pair that's already saved can be corrected, and takes no more orders unt
 fn seen_in(db: State, project_id: Str) -> Seen<Standing> {
   Seen.of(Standing {
     project_id,
-    revision: access.project(db, backend.fake_user("ann"), project_id).revision,
+    version: access.project(db, backend.fake_user("ann"), project_id).version,
   })
 }
 

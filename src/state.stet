@@ -275,13 +275,13 @@ pub State is saved_state.Stored {
     proved require kept_bid_day_calls
 
     // This is what lets a decision from an old screen be recognized.
-    revisions_rise = projects.all_changes(before.projects, (_, was, now) => {
-      revision_follows_sale(was, now, reader)
+    versions_rise = projects.all_changes(before.projects, (_, was, now) => {
+      version_follows_sale(was, now, reader)
     })
 
-    kept_revisions =
-      tx.keeps_rule("a project's revision goes up when its sale changes", revisions_rise)
-    proved require kept_revisions
+    kept_versions =
+      tx.keeps_rule("a project's version goes up when its sale changes", versions_rise)
+    proved require kept_versions
 
     is_recorded = projects.all_changes(before.projects, (id, _, _) => {
       history.count_under(id) > before.history.count_under(id)
@@ -463,15 +463,15 @@ fn copies_added(
   })
 }
 
-pub fn revision_follows_sale(
+pub fn version_follows_sale(
   was: Private<Project>?,
   now: Private<Project>?,
   reader: Reader,
 ) -> Bool {
-  (earlier, later) = (revision_in(was, reader), revision_in(now, reader))
+  (earlier, later) = (version_in(was, reader), version_in(now, reader))
   later > earlier or (later == earlier and sale_in(now, reader) == sale_in(was, reader))
 }
 
-fn revision_in(row: Private<Project>?, reader: Reader) -> Int {
-  if row is some(stored) and stored.read(reader) is some(found) { found.revision } else { 0 }
+fn version_in(row: Private<Project>?, reader: Reader) -> Int {
+  if row is some(stored) and stored.read(reader) is some(found) { found.version } else { 0 }
 }

@@ -20,7 +20,7 @@ fn broken_by(role: Role, outcome: Outcome, make_edit: fn(edit State)) -> Text? {
 fn broken_from(role: Role, start: Sale, make_edit: fn(edit State)) -> Text? {
   var before = State { last_quote_number: 1001 }
   before.contractors.insert("acme", Contractor { details: ContractorDetails { name: "Acme" } })
-  force_at(edit before, start, revision: 0)
+  force_at(edit before, start, version: 0)
   broken_after(role, before, make_edit)
 }
 
@@ -33,11 +33,12 @@ fn broken_after(role: Role, before: State, make_edit: fn(edit State)) -> Text? {
 
 // Saves a sale and an entry in the history, with none of the mutations' checks.
 fn force(edit current: State, forced: Sale) {
-  force_at(edit current, forced, revision: current.history.size())
+  force_at(edit current, forced, version: current.history.size())
 }
 
-fn force_at(edit current: State, forced: Sale, revision: Int = 0) {
-  current.projects.put("tower", Private(sales_team, Project { ..project_with(forced), revision }))
+fn force_at(edit current: State, forced: Sale, version: Int = 0) {
+  current.projects.put("tower", Private(sales_team, Project { ..project_with(forced), version }))
+
   current.history.put(("tower", "{current.history.size()}"), entry_by("ann"))
 }
 
@@ -116,7 +117,7 @@ test "an order stands until a manager cancels it" {
 
 // Saves a project with this name at `outcome`, and an entry in its history.
 pub fn force_named(edit current: State, id: Str, name: Str, outcome: Outcome) {
-  var forced = Project { ..project_with(sale_at(outcome)), revision: current.history.size() }
+  var forced = Project { ..project_with(sale_at(outcome)), version: current.history.size() }
   forced.details.name = name
   current.projects.put(id, Private(sales_team, forced))
   current.history.put((id, "{current.history.size()}"), entry_by("ann"))
@@ -269,7 +270,7 @@ test "a quote that isn't open can be marked as having missed an addendum, and no
 fn add_beside(edit current: State, id: Str, contractor_id: Str, quote: Quote) {
   var sale = Sale {}
   sale.quotes[contractor_id] = quote
-  current.projects.put(id, Private(sales_team, Project { ..project_with(sale), revision: 1 }))
+  current.projects.put(id, Private(sales_team, Project { ..project_with(sale), version: 1 }))
   current.history.put((id, "0"), entry_by("ann"))
 }
 
@@ -368,10 +369,10 @@ fn force_addenda(
   addendum_count: Int,
   latest_addendum: LatestAddendum,
 ) {
-  revision = current.history.size()
-  forced = Project { ..project_with(sale), revision, addendum_count, latest_addendum }
+  version = current.history.size()
+  forced = Project { ..project_with(sale), version, addendum_count, latest_addendum }
   current.projects.put("tower", Private(sales_team, forced))
-  current.history.put(("tower", "{revision}"), entry_by("ann"))
+  current.history.put(("tower", "{version}"), entry_by("ann"))
 }
 
 // An addendum that replaced this revision of these contractors' quotes.
@@ -468,12 +469,12 @@ test "a winner has a quote on the project, and hasn't withdrawn" {
     == "a winner has a quote on the project, and hasn't withdrawn"
 }
 
-test "a project's revision goes up when its sale changes, and never goes down" {
-  rule = "a project's revision goes up when its sale changes"
+test "a project's version goes up when its sale changes, and never goes down" {
+  rule = "a project's version goes up when its sale changes"
   var repriced = sale_at(:bidding)
   repriced.quotes["acme"] = revised_to(5)
   changed = each(repriced, sale_at(:awarded("acme")))
-  for (saved, revision, is_allowed) in [
+  for (saved, version, is_allowed) in [
     (changed, 1, true),
     (changed, 0, false),
     (changed, -1, false),
@@ -481,7 +482,7 @@ test "a project's revision goes up when its sale changes, and never goes down" {
     (sale_at(:bidding), -1, false),
   ] {
     broken = broken_by(:admin, :bidding, current => {
-      force_at(edit current, saved, revision: revision)
+      force_at(edit current, saved, version: version)
       if saved == repriced { book.keep(edit current, quote_for(200)) }
     })
 
@@ -508,7 +509,7 @@ test "nobody who is disabled is given a project to chase" {
   }))
 
   var after = copy before
-  changed = Project { ..project_with(sale_at(to)), chaser_id: leaver, revision: 1 }
+  changed = Project { ..project_with(sale_at(to)), chaser_id: leaver, version: 1 }
   after.projects.put("tower", Private(sales_team, changed))
   after.history.put(("tower", "0"), entry_by("ann"))
   saved_state.run_rules(before, after, edit tx)

@@ -256,7 +256,7 @@ test "an addendum that an earlier release issued is refused" {
   var db = State {}, tx = saved_state.fake_tx("ann", march_first)
   details = ProjectDetails { name: "Tower", bid_date: march(10) }
   amended = Project { details, chaser_id: "ann", next_call: march(10), addendum_count: 1 }
-  seen = Seen.of(Standing { project_id: book.add(edit db, edit tx, amended), revision: 0 })
+  seen = Seen.of(Standing { project_id: book.add(edit db, edit tx, amended), version: 0 })
   expect undo_addendum(
     backend.fake_user("ann"),
     edit db,

@@ -150,10 +150,7 @@ pub State is saved_state.Stored {
     kept_jobs = tx.keeps_rule("a job that has its order isn't counted again", jobs_count_once)
     proved require kept_jobs
 
-    ordered_jobs_stay = projects.all_changes(before.projects, (_, was, now) => {
-      is_manager or keeps_ordered_job(was, now, reader)
-    })
-
+    ordered_jobs_stay = is_manager or all_edits(before, after, reader, keeps_ordered_job)
     kept_ordered_jobs =
       tx.keeps_rule("only a manager can change which job was ordered", ordered_jobs_stay)
     proved require kept_ordered_jobs
@@ -216,29 +213,19 @@ pub State is saved_state.Stored {
     kept_past = tx.keeps_rule("a revision that was kept is never changed or lost", kept_ones_stay)
     proved require kept_past
 
-    undos_are_single = projects.all_changes(before.projects, (_, was, now) => {
-      earlier = (was else return true).read(reader) else return true
-      addenda_go_forward(earlier, (now else return true).read(reader) else return true)
-    })
-
+    undos_are_single = all_edits(before, after, reader, addenda_go_forward)
     kept_single_undos =
       tx.keeps_rule("no addendum is undone twice, or has its number used again", undos_are_single)
     proved require kept_single_undos
 
     // With the rules above, these two say that an undo brings back the lines from just before.
-    addenda_are_recorded = projects.all_changes(before.projects, (_, was, now) => {
-      earlier = (was else return true).read(reader) else return true
-      records_replaced(earlier, (now else return true).read(reader) else return true)
-    })
-
+    addenda_are_recorded = all_edits(before, after, reader, records_replaced)
     kept_addenda =
       tx.keeps_rule("an addendum records just the revisions that it replaces", addenda_are_recorded)
     proved require kept_addenda
 
-    undos_are_exact = projects.all_changes(before.projects, (_, was, now) => {
-      earlier = (was else return true).read(reader) else return true
-      later = (now else return true).read(reader) else return true
-      restores_replaced(before, earlier, later, reader)
+    undos_are_exact = all_edits(before, after, reader, (was, now) => {
+      restores_replaced(before, was, now, reader)
     })
 
     kept_undos = tx.keeps_rule(
@@ -265,11 +252,7 @@ pub State is saved_state.Stored {
     kept_calls = tx.keeps_rule("no call is put off to more than 730 days ahead", calls_come_due)
     proved require kept_calls
 
-    calls_follow = projects.all_changes(before.projects, (_, was, now) => {
-      earlier = (was else return true).read(reader) else return true
-      call_follows_bid_day(earlier, (now else return true).read(reader) else return true)
-    })
-
+    calls_follow = all_edits(before, after, reader, call_follows_bid_day)
     kept_bid_day_calls =
       tx.keeps_rule("a call moves with bid day just if it's to ask who won that day", calls_follow)
     proved require kept_bid_day_calls
@@ -312,6 +295,21 @@ pub State is saved_state.Stored {
 // project can't get round them.
 pub fn sale_in(row: Private<Project>?, reader: Reader) -> Sale {
   if row is some(stored) and stored.read(reader) is some(found) { found.sale } else { Sale {} }
+}
+
+// Whether each changed project passes `is_allowed`, which is given it as it was and as it is. This
+// leaves out one that's added or removed.
+fn all_edits(
+  before: State,
+  after: State,
+  reader: Reader,
+  is_allowed: fn(Project, Project) -> Bool,
+) -> Bool {
+  after.projects.all_changes(before.projects, (_, was, now) => {
+    earlier = (was else return true).read(reader) else return true
+    later = (now else return true).read(reader) else return true
+    is_allowed(earlier, later)
+  })
 }
 
 fn is_renamed(was: Contractor?, now: Contractor?) -> Bool {
@@ -397,13 +395,11 @@ fn is_job_elsewhere(
   })
 }
 
-fn keeps_ordered_job(was: Private<Project>?, now: Private<Project>?, reader: Reader) -> Bool {
-  earlier = (was else return true).read(reader) else return true
-  later = (now else return true).read(reader) else return true
-  earlier.sale.outcome.order() is none
-    or (later.details.name == earlier.details.name
-      and later.details.location == earlier.details.location
-      and later.details.bid_date == earlier.details.bid_date)
+fn keeps_ordered_job(was: Project, now: Project) -> Bool {
+  was.sale.outcome.order() is none
+    or (now.details.name == was.details.name
+      and now.details.location == was.details.location
+      and now.details.bid_date == was.details.bid_date)
 }
 
 // Whether a quote still says what it did, or else is at its next revision, with the last one kept.

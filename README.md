@@ -26,7 +26,7 @@ These proofs are about the server. They say what's true whenever it saves a chan
 
 Three things are only tested, wherever a rule below rests on them: which part numbers count as the same, which projects count as the same building or job, and what a history entry says.
 
-For every change, even by code that's added later (src/state.stet):
+For every change, even by code that's added later (src/state.stet and src/rules/):
 - A winner stays the winner of their project until a manager reopens the bidding. Nobody can switch straight to a rival, or leave a winner whose quote is missing or withdrawn.
 - Only a manager can rename a contractor who is the winner on any project, even one that's ordered or closed.
 - Renaming any contractor adds to the history of each project where they have a quote. That other projects get no entry, and that no screen goes out of date, are only tested.

@@ -7,8 +7,8 @@ import ./addendum { Addendum, IssuedAddendum, NewTotal, Replaced }
 import ./book
 import ./project { Event, Standing }
 import ./quote { Offer, Quote }
+import ./rules/quote_rules
 import ./sale { Sale }
-import ./sale_rules
 import ./state { State }
 import ./valuation { Range }
 
@@ -109,7 +109,7 @@ fn amended(db: State, user: User, before: Sale, addendum: Addendum, now: Moment)
     addendum.names_each_part_once() and is_amended(before, result, addendum)
   }
 
-  claim if succeeds { sale_rules.keeps_closed_quotes(before, result) }
+  claim if succeeds { quote_rules.keeps_closed_quotes(before, result) }
 
   if not before.quotes.any((id, _) => before.is_open(id)) {
     fail calls.invalid("This project has no open quote, so it can't take an addendum.")

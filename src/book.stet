@@ -6,6 +6,8 @@ import server/private_rows { Private }
 import ./access
 import ./project { Event, HistoryEntry, Project, Standing }
 import ./quote { Quote, Revision }
+import ./rules/project_rules
+import ./rules/rows
 import ./sale { Sale }
 import ./state { sales_team, State }
 
@@ -15,7 +17,7 @@ pub spec fn project_of(db: State, project_id: Str) -> Project? {
 }
 
 pub spec fn sale_of(db: State, project_id: Str) -> Sale {
-  state.sale_in(db.projects.row(project_id), private_rows.read_as(sales_team))
+  rows.sale_in(db.projects.row(project_id), private_rows.read_as(sales_team))
 }
 
 pub spec fn revision_of(db: State, quote_number: Int, revision: Int) -> Revision? {
@@ -70,10 +72,10 @@ pub fn save(
   take event: Event,
 ) {
   spec reader = private_rows.read_as(sales_team)
-  claim identical(state.sale_in(db.projects.row(id), reader), old changed.sale)
+  claim identical(rows.sale_in(db.projects.row(id), reader), old changed.sale)
   claim project_of(db, id) is some(now)
     and identical(now, Project { ..old changed, version: now.version })
-  claim state.version_follows_sale((old db).projects.row(id), db.projects.row(id), reader)
+  claim project_rules.version_follows_sale((old db).projects.row(id), db.projects.row(id), reader)
 
   // This counts from the saved version, so a caller's copy can't set it back.
   previous = access.find_project(db, user, id) else panic("a project is added before it's saved")

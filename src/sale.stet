@@ -6,7 +6,7 @@ import calls
 import time
 import ../share/pricing { Usd }
 import ./quote { Quote }
-import ./sale_rules
+import ./rules/quote_rules
 
 pub type PoNumber = Text
   where not it.is_blank() and it.char_count() <= 40, "Enter a PO number of up to 40 characters."
@@ -146,7 +146,7 @@ pub fn Sale.revise_quote(edit self, contractor_id: Str, take revised: Quote) {
   proved require not revised.is_withdrawn
   claim succeeds == old @is_open(contractor_id)
   claim if succeeds { @quotes.get(contractor_id) == old revised }
-  claim sale_rules.keeps_closed_quotes(old self, self)
+  claim quote_rules.keeps_closed_quotes(old self, self)
 
   @check_open(contractor_id)
   @quotes[contractor_id] = revised
@@ -165,7 +165,7 @@ pub fn Sale.set_withdrawn(edit self, contractor_id: Str, is_withdrawn: Bool) {
     other == contractor_id or @quotes.get(other) == (old @quotes).get(other)
   }
 
-  claim sale_rules.keeps_closed_quotes(old self, self)
+  claim quote_rules.keeps_closed_quotes(old self, self)
 
   @check_bidding()
   previous = @quote(contractor_id)
@@ -195,7 +195,7 @@ pub fn Sale.name_winner(edit self, contractor_id: Str) {
 
 pub fn Sale.record_order(edit self, order: Order) {
   claim succeeds == (old @outcome is :awarded(_))
-  claim sale_rules.keeps_closed_quotes(old self, self)
+  claim quote_rules.keeps_closed_quotes(old self, self)
   claim identical(@quotes, old @quotes)
   claim if succeeds {
     @outcome.order() == order and @outcome.winner() == old @outcome.winner()

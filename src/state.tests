@@ -1,13 +1,14 @@
 // These tests break each rule on purpose. The mutations never do, so nothing else would notice if a
 // rule were weakened or removed.
+import time
 import ../share/pricing { Price }
-import ./addendum { LatestAddendum }
+import ./addendum { LatestAddendum, Replaced }
 import ./book
 import ./contractor { ContractorDetails }
-import ./project { Event }
+import ./project { Event, ProjectDetails }
 import ./projects { march }
 import ./quote { Quote }
-import ./sale { Outcome, order_for, quote_for, sale_at }
+import ./sale { Outcome, order_for, quote_for, Sale, sale_at }
 
 // 09:00 UTC on March 1, 2027, when a scene starts too.
 pub const march_first = Moment.from_ms(1_803_891_600_000)

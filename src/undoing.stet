@@ -8,8 +8,8 @@ import ./book
 import ./decisions { Explanation }
 import ./project { Event, Project, Standing }
 import ./quote { Offer, Quote }
+import ./rules/quote_rules
 import ./sale { Sale }
-import ./sale_rules
 import ./state { State }
 
 // Says why an addendum can't be undone, so that nobody types a reason for nothing.
@@ -179,7 +179,7 @@ fn restored(
 ) -> Sale {
   proved require is_untouched(before, replaced)
   claim if succeeds { is_restored(db, before, result, replaced, user.id, now) }
-  claim if succeeds { sale_rules.keeps_closed_quotes(before, result) }
+  claim if succeeds { quote_rules.keeps_closed_quotes(before, result) }
 
   var after = copy before
   for id, was in replaced {

@@ -5,7 +5,7 @@ import ./account { joined, mailed_code, signed_in }
 import ./addenda { send_addendum }
 import ./addendum { addendum_of, repricing }
 import ./contractors { contractor_id }
-import ./decisions { award, take_order, undo }
+import ./decisions { award, take_order, take_back_decision }
 import ./main { play }
 import ./people { invited }
 import ./projects { add_project }
@@ -118,7 +118,7 @@ fn sell(estimator: TestClient, manager: TestClient, name: Str) {
   tower = add_project(estimator, "{name} tower")
   award(estimator, tower, add_quote(estimator, tower, "{name} builders", offer))
   take_order(estimator, tower, 190)
-  undo(manager, tower)
+  take_back_decision(manager, tower)
   school = add_project(estimator, "{name} school")
   _ = add_quote(estimator, school, "{name} builders", offer)
   addendum = addendum_of([repricing("FD-150", 45), repricing("LV-400", 85)])

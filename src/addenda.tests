@@ -14,12 +14,13 @@ import ./projects { add_project }
 import ./quotes { add_quote, offer_of, seen_now }
 import ./revisions { earlier_totals }
 
-pub data Bidding { id: Text, apex: Text, brandt: Text, crest: Text }
+pub data TwoPartTower { id: Text, apex: Text, brandt: Text, crest: Text }
 
-// Apex is quoted $1,200, Brandt $1,520 and Crest $720.
-pub fn add_bidding(client: TestClient) -> Bidding {
+// The bidders differ in their parts and quantities, as a test of addenda needs. Apex's quote comes
+// to $1,200, Brandt's $1,520 and Crest's $720.
+pub fn add_two_part_tower(client: TestClient) -> TwoPartTower {
   id = add_project(client, "Tower")
-  Bidding {
+  TwoPartTower {
     id,
     apex: add_quote(client, id, "Apex", offer_of([("FD-1", 10, 100), ("LV-2", 4, 50)])),
     brandt: add_quote(client, id, "Brandt", offer_of([("FD-1", 12, 110), ("LV-2", 4, 50)])),
@@ -48,7 +49,7 @@ test "repricing revises just the quotes that change, and adds one entry to the h
     with scenarios {
   play(() => {
     (ann, (meg, _)) = (joined("ann"), invited("meg", :manager))
-    Bidding { id, apex, crest, .. } = add_bidding(meg)
+    TwoPartTower { id, apex, crest, .. } = add_two_part_tower(meg)
     (before, entries) = (ann.send(Server.projects.one(id)), ann.send(Server.projects.history(id)))
     addendum = addendum_of([repricing("FD-1", 90)])
     shown = ann.send(Server.addenda.preview(id, addendum))
@@ -74,7 +75,7 @@ test "repricing revises just the quotes that change, and adds one entry to the h
 test "one addendum substitutes, removes and adds" with scenarios, test_tabs {
   play(() => {
     (ann, (meg, _)) = (joined("ann"), invited("meg", :manager))
-    id = add_bidding(ann).id
+    id = add_two_part_tower(ann).id
     send_addendum(ann, id, [
       replacing("FD-1", "FD-9", 120), removing("LV-2"), adding(5, "GR-4", 20),
     ])
@@ -100,7 +101,7 @@ test "a quote that has an added part takes its price, and one with both parts ad
     with scenarios {
   play(() => {
     ann = joined("ann")
-    Bidding { id, apex, brandt, crest } = add_bidding(ann)
+    TwoPartTower { id, apex, brandt, crest } = add_two_part_tower(ann)
     send_addendum(ann, id, [adding(6, "LV-2", 60)])
     expect totals(ann, id) == [1240, 1560, 1080]
     expect quantities(ann, id) == ["10 FD-1, 4 LV-2", "12 FD-1, 4 LV-2", "8 fd-1, 6 LV-2"]
@@ -131,7 +132,7 @@ pub fn numbers(client: TestClient, project_id: Str) -> List<Int> {
 test "an addendum that's refused changes nothing, and takes no number" with scenarios {
   play(() => {
     ann = joined("ann")
-    id = add_bidding(ann).id
+    id = add_two_part_tower(ann).id
     (before, entries) = (ann.send(Server.projects.one(id)), ann.send(Server.projects.history(id)))
     refusals: List<(List<Change>, Str)> = [
       (
@@ -158,7 +159,7 @@ test "an addendum that's refused changes nothing, and takes no number" with scen
 test "an addendum that takes one quote past a limit is refused for all" with scenarios {
   play(() => {
     ann = joined("ann")
-    id = add_bidding(ann).id
+    id = add_two_part_tower(ann).id
     var rows: List<(Str, Quantity, Price)> = [("FD-1", 1_000_000, 1), ("LV-2", 1, 1)]
     parts = List.filled_by(198, i => Text("P-{i}"))
     for part in parts { rows.push((part, 1, 0)) }
@@ -186,7 +187,7 @@ test "with a winner only their quote changes, and a project that's over takes no
     with scenarios {
   play(() => {
     ann = joined("ann")
-    Bidding { id, crest, .. } = add_bidding(ann)
+    TwoPartTower { id, crest, .. } = add_two_part_tower(ann)
     award(ann, id, crest)
     expect send_addendum(ann, id, [repricing("LV-2", 1)]) fails e
       and e.message == "LV-2 isn't on any open quote."
@@ -207,7 +208,7 @@ test "of two addenda and a revision at once, one is saved whole" with scenarios 
   set_time_limit(2m)
   play(() => {
     team = ["ann", "bob", "cy"].map(name => joined(name))
-    Bidding { id, apex, brandt, .. } = add_bidding(team[0])
+    TwoPartTower { id, apex, brandt, .. } = add_two_part_tower(team[0])
     seen = seen_now(team[0], id)
     was = team[0].send(Server.projects.one(id)).bids[0].offer
     revising = Server.quotes.revise(id, apex, Edit.of(was, offer_of([("FD-1", 1, 100)])))
@@ -234,7 +235,7 @@ test "an addendum is saved once, for all or for none, even if the server crashes
   set_time_limit(2m)
   play(() => {
     ann = joined("ann")
-    Bidding { id, apex, brandt, crest } = add_bidding(ann)
+    TwoPartTower { id, apex, brandt, crest } = add_two_part_tower(ann)
     issuing = Server.addenda.issue(seen_now(ann, id), addendum_of([repricing("FD-1", 95)]))
     same_call = ann.with_header("idempotency-key", "issuing")
     _ = simulate(() => same_call.post_call(issuing))

@@ -1,7 +1,7 @@
 import test_tabs { BrowserTab, css }
 import server/scenarios { wait }
 import ./account { joined }
-import ./addenda { add_bidding, Bidding, labels, send_addendum, totals }
+import ./addenda { add_two_part_tower, TwoPartTower, labels, send_addendum, totals }
 import ./addendum { adding, removing }
 import ./decisions { award, take_order }
 import ./main { play }
@@ -19,7 +19,7 @@ test "the totals are shown before an addendum is saved, and the original can sti
     with scenarios, test_tabs {
   play(() => {
     ann = joined("ann")
-    id = add_bidding(ann).id
+    id = add_two_part_tower(ann).id
     tab = ann.open_tab("/projects/{id}")
     type_repricing(tab, "FD-1", "90")
     expect not tab.is_visible("Save addendum")
@@ -60,7 +60,7 @@ test "each kind of change can be typed, survives a reload, and is only saved as 
     with scenarios, test_tabs {
   play(() => {
     ann = joined("ann")
-    id = add_bidding(ann).id
+    id = add_two_part_tower(ann).id
     tab = ann.open_tab("/projects/{id}/addendum")
     for _ in 0..2 { tab.click("Add a change") }
     for (field, text) in [
@@ -89,7 +89,7 @@ test "each kind of change can be typed, survives a reload, and is only saved as 
 test "a refusal says what's wrong, and what was typed stays" with scenarios, test_tabs {
   play(() => {
     ann = joined("ann")
-    id = add_bidding(ann).id
+    id = add_two_part_tower(ann).id
     tab = ann.open_tab("/projects/{id}")
     type_repricing(tab, "ZZ-9", "95")
     tab.click("Show the totals")
@@ -122,7 +122,7 @@ test "a colleague's quote stops the save, and their open revision doesn't undo t
   set_time_limit(2m)
   play(() => {
     (ann, bob) = (joined("ann"), joined("bob"))
-    Bidding { id, apex, .. } = add_bidding(ann)
+    TwoPartTower { id, apex, .. } = add_two_part_tower(ann)
     tab = ann.open_tab("/projects/{id}")
     type_repricing(tab, "FD-1", "95")
     tab.click("Show the totals")
@@ -160,7 +160,7 @@ test "a colleague's open revision keeps an addendum's new line, and doesn't brin
     with scenarios, test_tabs {
   play(() => {
     (ann, bob) = (joined("ann"), joined("bob"))
-    Bidding { id, apex, .. } = add_bidding(ann)
+    TwoPartTower { id, apex, .. } = add_two_part_tower(ann)
     tab = bob.open_tab("/projects/{id}/quotes/{apex}/revise")
     tab.type("Quantity 1", "11")
     send_addendum(ann, id, [removing("LV-2"), adding(5, "GR-4", 20)])
@@ -175,7 +175,7 @@ test "an order that comes first stops the save, and the project then offers no a
     with scenarios, test_tabs {
   play(() => {
     (ann, bob) = (joined("ann"), joined("bob"))
-    Bidding { id, apex, .. } = add_bidding(ann)
+    TwoPartTower { id, apex, .. } = add_two_part_tower(ann)
     award(bob, id, apex)
     tab = ann.open_tab("/projects/{id}")
     type_repricing(tab, "FD-1", "95")

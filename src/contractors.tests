@@ -6,7 +6,7 @@ import ./decisions { award, take_order }
 import ./main { play }
 import ./people { authors, invited }
 import ./projects { add_project, march }
-import ./quotes { add_quote, add_tower, dampers_at, seen_now }
+import ./quotes { add_quote, add_one_part_tower, dampers_at, seen_now }
 
 // Returns the id of the contractor with this name, who is added if they're new.
 pub fn contractor_id(client: TestClient, name: Str) -> Text {
@@ -69,7 +69,8 @@ test "the list says how often each contractor was quoted, won and ordered"
     with scenarios, test_tabs {
   play(() => {
     ann = joined("ann")
-    (tower, school, _) = (add_tower(ann), add_project(ann, "School"), contractor_id(ann, "Delta"))
+    (tower, school, _) =
+      (add_one_part_tower(ann), add_project(ann, "School"), contractor_id(ann, "Delta"))
     award(ann, school, add_quote(ann, school, "Birch", dampers_at(1)))
     award(ann, tower.id, tower.acme)
     take_order(ann, tower.id, 5000)
@@ -137,7 +138,7 @@ test "an estimator's new name for a contractor comes before their win, or not at
   set_time_limit(2m)
   play(() => {
     (ann, bob) = (joined("ann"), joined("bob"))
-    tower = add_tower(ann)
+    tower = add_one_part_tower(ann)
     change = Edit.of(ContractorDetails { name: "Acme" }, ContractorDetails { name: "Apex" })
     naming = Server.decisions.name_winner(seen_now(bob, tower.id), tower.acme, march(1))
     simulate(only: [], () => {

@@ -6,7 +6,7 @@ import ./account { joined }
 import ./main { play }
 import ./people { invited }
 import ./projects { march }
-import ./quotes { add_quote, add_tower, dampers_at, seen_now, statuses }
+import ./quotes { add_quote, add_one_part_tower, dampers_at, seen_now, statuses }
 import ./sale { order_for, OrderAmount, Outcome }
 
 pub fn award(client: TestClient, project_id: Str, contractor_id: Str) {
@@ -21,14 +21,14 @@ pub fn write_off(client: TestClient, project_id: Str) {
   client.send(Server.decisions.record_loss(seen_now(client, project_id), :canceled, ""))
 }
 
-pub fn undo(client: TestClient, project_id: Str) {
+pub fn take_back_decision(client: TestClient, project_id: Str) {
   client.send(Server.decisions.take_back(seen_now(client, project_id), "A slip"))
 }
 
 test "naming a winner closes the rivals, and an order follows" with scenarios, test_tabs {
   play(() => {
     ann = joined("ann")
-    tab = ann.open_tab("/projects/{add_tower(ann).id}")
+    tab = ann.open_tab("/projects/{add_one_part_tower(ann).id}")
     tab.click("Mark Birch as the winner")
     expect tab.texts(css("dialog li div")) == ["Acme", "Crest"]
     tab.click("Name the winner")
@@ -52,7 +52,7 @@ test "naming a winner closes the rivals, and an order follows" with scenarios, t
 test "the winner may buy from someone else" with scenarios, test_tabs {
   play(() => {
     ann = joined("ann")
-    tower = add_tower(ann)
+    tower = add_one_part_tower(ann)
     award(ann, tower.id, tower.acme)
     tab = ann.open_tab("/projects/{tower.id}")
     tab.click("No order is coming")
@@ -67,7 +67,7 @@ test "the winner may buy from someone else" with scenarios, test_tabs {
 test "a manager mends a wrong winner, one decision at a time" with scenarios, test_tabs {
   play(() => {
     (ann, (mia, _)) = (joined("ann"), invited("mia", :manager))
-    tower = add_tower(ann)
+    tower = add_one_part_tower(ann)
     award(ann, tower.id, tower.acme)
     take_order(ann, tower.id, 5000)
     tab = mia.open_tab("/projects/{tower.id}")
@@ -91,19 +91,20 @@ test "a manager mends a wrong winner, one decision at a time" with scenarios, te
 test "an estimator can't take back a winner, an order or a loss" with scenarios {
   play(() => {
     ann = joined("ann")
-    tower = add_tower(ann)
+    tower = add_one_part_tower(ann)
     award(ann, tower.id, tower.acme)
     stage: sale.Stage = each(:awarded, :ordered, :lost)
     if stage is :ordered { take_order(ann, tower.id, 5000) }
     if stage is :lost { write_off(ann, tower.id) }
-    expect undo(ann, tower.id) fails e and e.message == "Only a sales manager can do that."
+    expect take_back_decision(ann, tower.id) fails e
+      and e.message == "Only a sales manager can do that."
   })
 }
 
 test "a call can't be planned for the past, or an order dated in the future" with scenarios {
   play(() => {
     ann = joined("ann")
-    tower = add_tower(ann)
+    tower = add_one_part_tower(ann)
     last_month = time.Date { year: 2027, month: 2, day: 1 }
     expect ann.send(
       Server.decisions.name_winner(seen_now(ann, tower.id), tower.acme, last_month)
@@ -123,7 +124,7 @@ const already_named = "A winner has already been named, which closed the rival q
 test "a colleague's old screen can't mark a rival won" with scenarios, test_tabs {
   play(() => {
     (ann, bo) = (joined("ann"), joined("bo"))
-    tower = add_tower(ann)
+    tower = add_one_part_tower(ann)
     tab = bo.open_tab("/projects/{tower.id}")
     tab.click("Mark Birch as the winner")
 
@@ -141,7 +142,7 @@ test "a colleague's old screen can't mark a rival won" with scenarios, test_tabs
 test "nor can a dialog that was left open, however often it's pressed" with scenarios, test_tabs {
   play(() => {
     (ann, bo) = (joined("ann"), joined("bo"))
-    tower = add_tower(ann)
+    tower = add_one_part_tower(ann)
     tab = bo.open_tab("/projects/{tower.id}")
     tab.click("Mark Birch as the winner")
     award(ann, tower.id, tower.acme)
@@ -160,7 +161,7 @@ test "nor can a dialog that was left open, however often it's pressed" with scen
 test "once there's a winner, the server refuses all that the page hides" with scenarios {
   play(() => {
     (mia, _) = invited("mia", :manager)
-    tower = add_tower(mia)
+    tower = add_one_part_tower(mia)
     award(mia, tower.id, tower.acme)
     expect award(mia, tower.id, tower.birch) fails e and e.message == already_named
     expect add_quote(mia, tower.id, "Delta", dampers_at(1)) fails e and e.message == already_named
@@ -186,11 +187,11 @@ test "once there's a winner, the server refuses all that the page hides" with sc
 test "an old screen is refused even if the bidding has been reopened since" with scenarios {
   play(() => {
     (ann, (mia, _)) = (joined("ann"), invited("mia", :manager))
-    tower = add_tower(ann)
+    tower = add_one_part_tower(ann)
     before_award = seen_now(ann, tower.id)
     award(mia, tower.id, tower.acme)
     while_acme_won = seen_now(ann, tower.id)
-    undo(mia, tower.id)
+    take_back_decision(mia, tower.id)
     expect ann.send(Server.decisions.name_winner(before_award, tower.crest, march(1))) fails e
       and e.code == "changed_elsewhere"
 
@@ -207,11 +208,11 @@ test "an order that's being typed for one winner can't be saved for the next"
     with scenarios, test_tabs {
   play(() => {
     (ann, (mia, _)) = (joined("ann"), invited("mia", :manager))
-    tower = add_tower(ann)
+    tower = add_one_part_tower(ann)
     award(ann, tower.id, tower.acme)
     tab = ann.open_tab("/projects/{tower.id}")
     tab.click("Record the order")
-    undo(mia, tower.id)
+    take_back_decision(mia, tower.id)
     award(mia, tower.id, tower.birch)
     wait(2s)
     expect tab.is_visible("Order from Acme") and tab.is_disabled("Save order")
@@ -223,7 +224,7 @@ test "a dialog for reopening the bidding can't cancel an order that has come sin
     with scenarios, test_tabs {
   play(() => {
     (ann, (mia, _)) = (joined("ann"), invited("mia", :manager))
-    tower = add_tower(ann)
+    tower = add_one_part_tower(ann)
     award(ann, tower.id, tower.acme)
     tab = mia.open_tab("/projects/{tower.id}")
     tab.click("Reopen the bidding")
@@ -239,7 +240,7 @@ test "a dialog for reopening the bidding can't cancel an order that has come sin
 // Goes back to the bidding, and from there to `outcome`.
 fn bring_to(manager: TestClient, project_id: Str, outcome: Outcome) {
   while manager.send(Server.projects.one(project_id)).stage is not :bidding {
-    undo(manager, project_id)
+    take_back_decision(manager, project_id)
   }
 
   if outcome.winner() is some(winner) { award(manager, project_id, winner) }
@@ -269,7 +270,7 @@ test "no dialog decides anything about an outcome that it wasn't opened for"
   set_time_limit(5m)
   play(() => {
     (ann, (mia, _)) = (invited("ann", :manager).0, invited("mia", :manager))
-    tower = add_tower(ann)
+    tower = add_one_part_tower(ann)
     outcomes: List<Outcome> = [
       :bidding,
       :awarded(tower.acme),
@@ -311,7 +312,7 @@ test "of three colleagues at once, one names the winner and one records the orde
   set_time_limit(2m)
   play(() => {
     team = ["ann", "bo", "cy"].map(name => joined(name))
-    tower = add_tower(team[0])
+    tower = add_one_part_tower(team[0])
     picks = [tower.acme, tower.birch, tower.crest]
     simulate(only: [], () => {
       bidding = seen_now(team[0], tower.id)
@@ -338,7 +339,7 @@ test "an order is recorded once, whatever the network does, and outlasts a resta
     with scenarios, test_tabs {
   play(() => {
     ann = joined("ann")
-    tower = add_tower(ann)
+    tower = add_one_part_tower(ann)
     award(ann, tower.id, tower.acme)
     tab = ann.open_tab("/projects/{tower.id}")
     tab.click("Record the order")
@@ -359,7 +360,7 @@ test "the rivals close together, even if the server crashes or its disk fails" w
   set_time_limit(2m)
   play(() => {
     ann = joined("ann")
-    tower = add_tower(ann)
+    tower = add_one_part_tower(ann)
     naming = Server.decisions.name_winner(seen_now(ann, tower.id), tower.birch, march(1))
     same_call = ann.with_header("idempotency-key", "naming")
     _ = simulate(() => same_call.post_call(naming))

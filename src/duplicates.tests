@@ -3,13 +3,13 @@ import tasks
 import test_tabs { css }
 import server/scenarios { TestClient }
 import ./account { joined }
-import ./decisions { award, take_order, undo, write_off }
+import ./decisions { award, take_order, take_back_decision, write_off }
 import ./main { play }
-import ./new_quotes { open_tower }
+import ./new_quotes { open_two_part_tower }
 import ./people { invited }
 import ./project { ProjectDetails, ProjectName }
 import ./projects { add_project, march }
-import ./quotes { add_quote, add_tower, dampers_at, seen_now }
+import ./quotes { add_quote, add_one_part_tower, dampers_at, seen_now }
 import ./forecast
 import ./follow_ups
 
@@ -30,7 +30,7 @@ test "someone who begins a second entry for a building is shown the first"
 test "a late request for a building that has its order is pointed to it" with scenarios, test_tabs {
   play(() => {
     ann = joined("ann")
-    tower = add_tower(ann)
+    tower = add_one_part_tower(ann)
     award(ann, tower.id, tower.acme)
     take_order(ann, tower.id, 5000)
     tab = ann.open_tab("/")
@@ -44,7 +44,7 @@ test "a late request for a building that has its order is pointed to it" with sc
 test "the newest four that are under way are pointed out, and then the newest two that are over"
     with scenarios, test_tabs {
   play(() => {
-    (ann, _, tab) = open_tower()
+    (ann, _, tab) = open_two_part_tower()
     ids = List.filled_by(8, i => add_project(ann, "Riverside {i + 1}"))
     for id in ids[..3] { write_off(ann, id) }
     tab.visit("/")
@@ -91,7 +91,7 @@ fn add_with_fate(client: TestClient, name: Str, fate: Fate, survivor: Str) -> Te
 test "merging a duplicate has the building counted and chased once" with scenarios, test_tabs {
   play(() => {
     (ann, (mia, _)) = (joined("ann"), invited("mia", :manager))
-    (tower, spire) = (add_tower(ann), add_project(ann, "Spire", bid_day: 4))
+    (tower, spire) = (add_one_part_tower(ann), add_project(ann, "Spire", bid_day: 4))
     _ = add_quote(ann, spire, "Acme", dampers_at(1))
     _ = add_quote(ann, spire, "Delta", dampers_at(60))
     expect mia.send(Server.forecast.whole_book()).range.high == 11_000
@@ -114,7 +114,7 @@ test "merging a duplicate has the building counted and chased once" with scenari
 test "a merge counts each contractor's quote once, and puts the duplicate's notes in the history"
     with scenarios, test_tabs {
   play(() => {
-    (ann, tower, tab) = open_tower()
+    (ann, tower, tab) = open_two_part_tower()
     details = ProjectDetails { name: "Spire", bid_date: march(10), notes: "Ask for Rosa" }
     spire = ann.send(Server.projects.add(details))
     for name in ["Apex", "Dunmore"] { _ = add_quote(ann, spire, name, dampers_at(1)) }
@@ -135,7 +135,7 @@ test "closing a duplicate moves no quotes, nor does reopening one, and each says
     with scenarios, test_tabs {
   play(() => {
     (mia, _) = invited("mia", :manager)
-    (tower, spire) = (add_tower(mia), add_project(mia, "Spire"))
+    (tower, spire) = (add_one_part_tower(mia), add_project(mia, "Spire"))
     _ = add_quote(mia, spire, "Delta", dampers_at(60))
     tab = mia.open_tab("/projects/{spire}")
     tab.click("No order is coming")
@@ -156,7 +156,7 @@ test "a merge doesn't drop a contractor who has only withdrawn from the project 
     with scenarios {
   play(() => {
     ann = joined("ann")
-    (tower, spire) = (add_tower(ann), add_project(ann, "Spire"))
+    (tower, spire) = (add_one_part_tower(ann), add_project(ann, "Spire"))
     _ = add_quote(ann, spire, "Acme", dampers_at(60))
     ann.send(Server.quotes.set_withdrawn(seen_now(ann, tower.id), tower.acme, true))
     merging = Server.duplicates.merge(seen_now(ann, spire), tower.id)
@@ -176,7 +176,7 @@ test "a merge doesn't drop a contractor who has only withdrawn from the project 
 test "a quote on the wrong project is moved, and keeps its number" with scenarios, test_tabs {
   play(() => {
     ann = joined("ann")
-    (tower, school) = (add_tower(ann), add_project(ann, "School"))
+    (tower, school) = (add_one_part_tower(ann), add_project(ann, "School"))
     tab = ann.open_tab("/projects/{tower.id}")
     tab.click("More for Birch")
     tab.click("Move to another project")
@@ -191,7 +191,7 @@ test "a quote on the wrong project is moved, and keeps its number" with scenario
 test "no quote moves into or out of a project that has a winner, or onto itself" with scenarios {
   play(() => {
     ann = joined("ann")
-    (tower, school) = (add_tower(ann), add_project(ann, "School"))
+    (tower, school) = (add_one_part_tower(ann), add_project(ann, "School"))
     delta = add_quote(ann, school, "Delta", dampers_at(1))
     award(ann, tower.id, tower.acme)
     for (from, contractor_id, to, reason) in [
@@ -210,11 +210,12 @@ test "no quote moves into or out of a project that has a winner, or onto itself"
 test "a project isn't brought back while its building is in the book again" with scenarios {
   play(() => {
     (mia, _) = invited("mia", :manager)
-    first = add_tower(mia)
+    first = add_one_part_tower(mia)
     award(mia, first.id, first.acme)
     if each(true, false) { write_off(mia, first.id) } else { take_order(mia, first.id, 5000) }
-    second = add_tower(mia, bid_day: 20)
-    expect undo(mia, first.id) fails e and e.message.contains("has been entered again")
+    second = add_one_part_tower(mia, bid_day: 20)
+    expect take_back_decision(mia, first.id) fails e
+      and e.message.contains("has been entered again")
     expect mia.send(Server.forecast.whole_book()).projects.map(it => it.id) == [second.id]
 
     // The manager can say that it's different work, by renaming it.
@@ -224,8 +225,8 @@ test "a project isn't brought back while its building is in the book again" with
       name: "Tower, phase 2",
     })))
 
-    undo(mia, first.id)
-    undo(mia, first.id)
+    take_back_decision(mia, first.id)
+    take_back_decision(mia, first.id)
     expect mia.send(Server.forecast.whole_book()).range.high == 10_000
   })
 }
@@ -235,7 +236,7 @@ test "colleagues who merge two projects into each other at once leave one, with 
   set_time_limit(2m)
   play(() => {
     team = [joined("ann"), joined("bo")]
-    ids = [add_tower(team[0]).id, add_project(team[0], "Spire")]
+    ids = [add_one_part_tower(team[0]).id, add_project(team[0], "Spire")]
     _ = add_quote(team[0], ids[1], "Delta", dampers_at(60))
     merges = [0, 1].map(i => Server.duplicates.merge(seen_now(team[i], ids[i]), ids[1 - i]))
     simulate(only: [], () => {

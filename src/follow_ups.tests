@@ -1,17 +1,17 @@
 import test_tabs { css, open_blank_tab }
 import server/scenarios { becomes_true, wait }
 import ./account { joined, sign_in_by_form, signed_in }
-import ./decisions { award, take_order, undo, write_off }
+import ./decisions { award, take_order, take_back_decision, write_off }
 import ./main { play }
 import ./people { invited }
 import ./project { ProjectDetails }
 import ./projects { add_project, edit_details, march }
-import ./quotes { add_quote, add_tower, dampers_at, seen_now }
+import ./quotes { add_quote, add_one_part_tower, dampers_at, seen_now }
 
 test "the list narrows to the winner, and empties when they order" with scenarios, test_tabs {
   play(() => {
     (ann, bo) = (joined("ann"), joined("bo"))
-    tower = add_tower(ann)
+    tower = add_one_part_tower(ann)
     ann.send(Server.quotes.set_withdrawn(seen_now(ann, tower.id), tower.crest, true))
     _ = add_project(ann, "Unquoted")
     tab = ann.open_tab("/follow-ups")
@@ -58,7 +58,7 @@ test "calls are grouped by the reader's own date, and the menu counts those that
 test "logging a call puts the whole project off for a week" with scenarios, test_tabs {
   play(() => {
     ann = joined("ann")
-    tower = add_tower(ann)
+    tower = add_one_part_tower(ann)
     ann.send(Server.follow_ups.log_call(tower.id, tower.acme, "An older call", march(1)))
     tab = ann.open_tab("/follow-ups")
     tab.click("Log a call about Tower")
@@ -74,7 +74,7 @@ test "logging a call puts the whole project off for a week" with scenarios, test
 test "a call to a rival that's logged late doesn't put off the winner's" with scenarios, test_tabs {
   play(() => {
     (ann, bo) = (joined("ann"), joined("bo"))
-    tower = add_tower(ann)
+    tower = add_one_part_tower(ann)
     tab = ann.open_tab("/projects/{tower.id}")
     tab.click("Log a call about Tower")
     award(bo, tower.id, tower.birch)
@@ -88,7 +88,7 @@ test "a call to a rival that's logged late doesn't put off the winner's" with sc
 test "a project that's handed over moves to the colleague's list" with scenarios, test_tabs {
   play(() => {
     (ann, bo) = (joined("ann"), joined("bo"))
-    _ = add_tower(ann)
+    _ = add_one_part_tower(ann)
     tab = ann.open_tab("/follow-ups")
     tab.click("Reschedule or hand over Tower")
     tab.type("Who calls", "bo")
@@ -103,7 +103,7 @@ test "a call can't be left to someone who has gone, or to a day that has" with s
   play(() => {
     (ann, (_, bo_id)) = (joined("ann"), invited("bo"))
     _ = signed_in("admin").send(Server.people.set_disabled(bo_id, true))
-    tower = add_tower(ann)
+    tower = add_one_part_tower(ann)
     plan = copy ann.send(Server.follow_ups.list())[0].plan
     expect ann.send(Server.follow_ups.colleagues()).map(it => it.name) == ["Admin", "ann"]
     to_bo = Edit.of(plan, Plan { ..plan, chaser_id: bo_id })
@@ -122,7 +122,7 @@ test "a call can't be left to someone who has gone, or to a day that has" with s
 test "a call that was planned for bid day moves with it, and any other stays" with scenarios {
   play(() => {
     ann = joined("ann")
-    tower = add_tower(ann)
+    tower = add_one_part_tower(ann)
     (planned, expected) = each((10, 17), (5, 5))
     ann.send(Server.follow_ups.log_call(tower.id, tower.acme, "", march(planned)))
     was = ann.send(Server.projects.one(tower.id)).details
@@ -136,7 +136,7 @@ test "the first call moves with bid day while the project is closed, and a later
     with scenarios, test_tabs {
   play(() => {
     (ann, (meg, _)) = (joined("ann"), invited("meg", :manager))
-    tower = add_tower(ann, bid_day: 31)
+    tower = add_one_part_tower(ann, bid_day: 31)
     has_called = each(false, true)
     if has_called {
       ann.send(Server.follow_ups.log_call(tower.id, tower.acme, "", march(21)))
@@ -144,7 +144,7 @@ test "the first call moves with bid day while the project is closed, and a later
 
     write_off(ann, tower.id)
     edit_details(ann, tower.id, ProjectDetails { name: "Tower", bid_date: march(1) })
-    undo(meg, tower.id)
+    take_back_decision(meg, tower.id)
 
     tab = ann.open_tab("/follow-ups")
     if has_called {

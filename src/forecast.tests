@@ -7,7 +7,7 @@ import ./main { play }
 import ./people { invited }
 import ./project { ProjectDetails }
 import ./projects { add_project }
-import ./quotes { add_quote, add_tower, dampers_at, seen_now }
+import ./quotes { add_quote, add_one_part_tower, dampers_at, seen_now }
 import ./sale { order_for }
 
 fn expect_order_on(client: TestClient, id: Str, day: Str) {
@@ -29,7 +29,7 @@ fn add_awarded(client: TestClient, name: Str) -> Text {
 fn fill_book(client: TestClient) {
   kiosk = add_project(client, "Kiosk")
   _ = add_quote(client, kiosk, "Acme", dampers_at(0.50))
-  (school, tower) = (add_awarded(client, "School"), add_tower(client))
+  (school, tower) = (add_awarded(client, "School"), add_one_part_tower(client))
   expect_order_on(client, school, "2027-02-26")
   expect_order_on(client, tower.id, "2027-02-03")
   take_order(client, add_awarded(client, "Depot"), 850)
@@ -103,7 +103,7 @@ test "a manager's forecast follows an estimator's decisions" with scenarios, tes
     (ann, (mia, _)) = (joined("ann"), invited("mia", :manager))
     tab = mia.open_tab("/forecast")
     expect headlines(tab) == ["$0.00", "$0.00", "$0.00", "$0.00"]
-    tower = add_tower(ann)
+    tower = add_one_part_tower(ann)
     award(ann, tower.id, tower.crest)
     expect becomes_true(
       5s,

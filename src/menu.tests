@@ -4,13 +4,13 @@ import server/scenarios
 import ./account { joined }
 import ./main { play }
 import ./people { invited }
-import ./quotes { add_tower }
+import ./quotes { add_one_part_tower }
 import ./sample_book
 
 test "\"Projects\" opens the list, by a click or from the keyboard" with scenarios, test_tabs {
   play(() => {
     ann = joined("ann")
-    tower = add_tower(ann)
+    tower = add_one_part_tower(ann)
     tab = ann.open_tab(each("/follow-ups", "/contractors", "/projects/{tower.id}"))
     if each(true, false) {
       tab.click("Projects")

@@ -2,10 +2,10 @@
 import test_tabs { css }
 import server/scenarios { TestClient }
 import ./account { joined }
-import ./addenda { add_bidding, Bidding, labels, send_addendum, totals }
+import ./addenda { add_two_part_tower, TwoPartTower, labels, send_addendum, totals }
 import ./addendum { adding, removing, replacing, repricing }
 import ./contractors { contractor_id }
-import ./decisions { award, undo }
+import ./decisions { award, take_back_decision }
 import ./duplicates
 import ./main { play }
 import ./people { invited }
@@ -29,7 +29,7 @@ test "a restored quote is marked until someone confirms that they've checked it"
     with scenarios, test_tabs {
   play(() => {
     (ann, bob, (meg, _)) = (joined("ann"), joined("bob"), invited("meg", :manager))
-    Bidding { id, brandt, .. } = add_bidding(ann)
+    TwoPartTower { id, brandt, .. } = add_two_part_tower(ann)
     set_withdrawn(ann, id, brandt, true)
     send_addendum(ann, id, [repricing("FD-1", 95)])
     expect totals(ann, id) == [1150, 1520, 760] and marked(ann, id).is_empty()
@@ -56,11 +56,11 @@ test "a reopened rival is marked if it would have changed, until it's revised by
     with scenarios, test_tabs {
   play(() => {
     (ann, (meg, _)) = (joined("ann"), invited("meg", :manager))
-    Bidding { id, apex, brandt, .. } = add_bidding(ann)
+    TwoPartTower { id, apex, brandt, .. } = add_two_part_tower(ann)
     award(ann, id, apex)
     send_addendum(ann, id, [repricing("LV-2", 40)])
     expect totals(ann, id) == [1160, 1520, 720] and marked(ann, id).is_empty()
-    undo(meg, id)
+    take_back_decision(meg, id)
     expect marked(ann, id) == ["Brandt"]
 
     tab = ann.open_tab("/projects/{id}")
@@ -84,7 +84,7 @@ test "the mark outlasts a move, a merge, another addendum and a save that change
     with scenarios {
   play(() => {
     ann = joined("ann")
-    Bidding { id, brandt, .. } = add_bidding(ann)
+    TwoPartTower { id, brandt, .. } = add_two_part_tower(ann)
     (depot, school) = (add_project(ann, "Depot"), add_project(ann, "School"))
     set_withdrawn(ann, id, brandt, true)
     send_addendum(ann, id, [removing("LV-2")])
@@ -102,7 +102,7 @@ test "a withdrawn quote that couldn't take an addendum is marked, and doesn't st
     with scenarios {
   play(() => {
     ann = joined("ann")
-    id = add_bidding(ann).id
+    id = add_two_part_tower(ann).id
     (change, offer) = each(
       (removing("LV-2"), offer_of([("LV-2", 1, 50)])),
       (replacing("LV-2", "GR-4", 1), offer_of([("LV-2", 1, 1), ("GR-4", 1_000_000, 1)])),
@@ -121,7 +121,7 @@ test "a mark is only cleared on an open quote, from a screen that has seen every
     with scenarios {
   play(() => {
     ann = joined("ann")
-    Bidding { id, apex, brandt, .. } = add_bidding(ann)
+    TwoPartTower { id, apex, brandt, .. } = add_two_part_tower(ann)
     set_withdrawn(ann, id, brandt, true)
     send_addendum(ann, id, [repricing("FD-1", 95)])
     for (contractor_id, message) in [
@@ -149,7 +149,7 @@ pub const copy_warning =
 test "a copy of a marked quote gets a warning, and isn't marked itself" with scenarios, test_tabs {
   play(() => {
     (ann, bob) = (joined("ann"), joined("bob"))
-    Bidding { id, apex, brandt, .. } = add_bidding(ann)
+    TwoPartTower { id, apex, brandt, .. } = add_two_part_tower(ann)
     _ = contractor_id(ann, "Dunmore")
     set_withdrawn(ann, id, brandt, true)
     send_addendum(ann, id, [repricing("FD-1", 95)])
@@ -176,7 +176,7 @@ test "a copy of a marked quote gets a warning, and isn't marked itself" with sce
 test "a quote that's moved or merged in isn't marked for an earlier addendum" with scenarios {
   play(() => {
     ann = joined("ann")
-    (id, depot) = (add_bidding(ann).id, add_project(ann, "Depot"))
+    (id, depot) = (add_two_part_tower(ann).id, add_project(ann, "Depot"))
     dunmore = add_quote(ann, depot, "Dunmore", offer_of([("FD-1", 1, 100)]))
     send_addendum(ann, id, [repricing("FD-1", 95)])
     if each(true, false) {

@@ -4,7 +4,7 @@ import test_tabs { BrowserTab, css }
 import server/scenarios { TestClient, wait }
 import ../share/pricing { Usd }
 import ./account { joined }
-import ./addenda { add_bidding, Bidding, quantities, send_addendum, totals }
+import ./addenda { add_two_part_tower, TwoPartTower, quantities, send_addendum, totals }
 import ./addendum { adding, addendum_of, removing, replacing, repricing }
 import ./contractors { contractor_id, rename }
 import ./duplicates
@@ -17,9 +17,9 @@ import ./undoing { send_undo }
 import ./follow_ups
 
 // Ann has quoted Tower, and Bob has its screen open. Dunmore is yet to be quoted.
-pub fn open_tower() -> (TestClient, Bidding, BrowserTab) {
+pub fn open_two_part_tower() -> (TestClient, TwoPartTower, BrowserTab) {
   (ann, bob) = (joined("ann"), joined("bob"))
-  tower = add_bidding(ann)
+  tower = add_two_part_tower(ann)
   _ = contractor_id(ann, "Dunmore")
   tab = bob.open_tab("/projects/{tower.id}")
   (ann, tower, tab)
@@ -47,7 +47,7 @@ fn swap_louvers_for_grilles(client: TestClient, project_id: Str) {
 test "an addendum stops a new quote once, and the form keeps what was typed"
     with scenarios, test_tabs {
   play(() => {
-    (ann, tower, tab) = open_tower()
+    (ann, tower, tab) = open_two_part_tower()
     tab.click("Add a quote")
     pick_dunmore(tab)
     swap_louvers_for_grilles(ann, tower.id)
@@ -67,7 +67,7 @@ test "an addendum stops a new quote once, and the form keeps what was typed"
 
 test "a repeated part is refused before an addendum is told of" with scenarios, test_tabs {
   play(() => {
-    (ann, tower, tab) = open_tower()
+    (ann, tower, tab) = open_two_part_tower()
     tab.click("Add a quote")
     pick_dunmore(tab)
     tab.type("Part 2", "fd-1")
@@ -86,7 +86,7 @@ test "a repeated part is refused before an addendum is told of" with scenarios, 
 
 test "an undo stops a new quote, and so does the next addendum" with scenarios, test_tabs {
   play(() => {
-    (ann, tower, tab) = open_tower()
+    (ann, tower, tab) = open_two_part_tower()
     send_addendum(ann, tower.id, [replacing("FD-1", "LV-2", 70)])
     tab.click("Add a quote")
     pick_dunmore(tab)
@@ -105,7 +105,7 @@ test "an undo stops a new quote, and so does the next addendum" with scenarios, 
 test "a draft is stopped by an addendum that came while it waited, and not by a revision"
     with scenarios, test_tabs {
   play(() => {
-    (ann, tower, tab) = open_tower()
+    (ann, tower, tab) = open_two_part_tower()
     tab.click("Add a quote")
     tab.type("Quantity 1", "13")
     tab.click("Tower")
@@ -152,7 +152,12 @@ test "a blank form is stopped too, and a double click doesn't get past that"
 type Route = reload | back | add_a_quote | copy_crest | another_tab
 
 // `meanwhile` happens while he's away. This returns the tab that has his form now.
-fn come_back(take tab: BrowserTab, tower: Bidding, route: Route, meanwhile: fn()) -> BrowserTab {
+fn come_back(
+  take tab: BrowserTab,
+  tower: TwoPartTower,
+  route: Route,
+  meanwhile: fn(),
+) -> BrowserTab {
   if route is not :reload { tab.click("Tower") }
   meanwhile()
   match route {
@@ -179,7 +184,7 @@ test "a press is stopped just if there's an addendum or an undo that Bob hasn't 
 ) with scenarios, test_tabs {
   set_time_limit(5m)
   play(() => {
-    (ann, tower, first_tab) = open_tower()
+    (ann, tower, first_tab) = open_two_part_tower()
     var tab = first_tab, colleague = Colleague { client: ann, tower }
     for event in before { _ = colleague.act(event) }
     tab.click("Add a quote")
@@ -209,7 +214,7 @@ test "a press is stopped just if there's an addendum or an undo that Bob hasn't 
 
 data Colleague {
   client: TestClient,
-  tower: Bidding,
+  tower: TwoPartTower,
   steps_taken: Int = 0,
   addenda: Int = 0,
   can_undo: Bool = false,
@@ -247,7 +252,7 @@ test "of a new quote and an addendum at once, whichever comes second is stopped"
   set_time_limit(2m)
   play(() => {
     (ann, bob) = (joined("ann"), joined("bob"))
-    (id, dunmore) = (add_bidding(ann).id, contractor_id(ann, "Dunmore"))
+    (id, dunmore) = (add_two_part_tower(ann).id, contractor_id(ann, "Dunmore"))
     quoting = Server.quotes.add(id, begun_now(bob, id, offer_of([("FD-1", 1, 100)])), dunmore)
     issuing = Server.addenda.issue(seen_now(ann, id), addendum_of([repricing("FD-1", 95)]))
     simulate(only: [], () => {
@@ -263,7 +268,7 @@ test "of a new quote and an addendum at once, whichever comes second is stopped"
 
 test "a refusal that's lost on the way still has to be read" with scenarios, test_tabs {
   play(() => {
-    (ann, tower, tab) = open_tower()
+    (ann, tower, tab) = open_two_part_tower()
     tab.click("Add a quote")
     tab.type("Quantity 1", "13")
     pick_dunmore(tab)
@@ -293,7 +298,7 @@ const copies_brandt = "The parts, prices and terms start as a copy of the quote 
 
 test "a new quote starts as a copy of the first one that's open" with scenarios, test_tabs {
   play(() => {
-    (ann, tower, tab) = open_tower()
+    (ann, tower, tab) = open_two_part_tower()
     set_withdrawn(ann, tower.id, tower.apex, true)
     tab.click("Add a quote")
     expect tab.value("Quantity 1") == "12" and tab.value("Part 1") == "FD-1"
@@ -304,7 +309,7 @@ test "a new quote starts as a copy of the first one that's open" with scenarios,
 test "a resumed draft names the quote that it copied, and keeps its warning"
     with scenarios, test_tabs {
   play(() => {
-    (ann, tower, tab) = open_tower()
+    (ann, tower, tab) = open_two_part_tower()
     set_withdrawn(ann, tower.id, tower.brandt, true)
     send_addendum(ann, tower.id, [adding(5, "GR-4", 20)])
     set_withdrawn(ann, tower.id, tower.brandt, false)
@@ -324,7 +329,7 @@ test "a resumed draft names the quote that it copied, and keeps its warning"
 test "an open form warns as soon as the quote that it copied misses an addendum"
     with scenarios, test_tabs {
   play(() => {
-    (ann, tower, tab) = open_tower()
+    (ann, tower, tab) = open_two_part_tower()
     set_withdrawn(ann, tower.id, tower.brandt, true)
     copy_for_a_rival(tab, "Brandt")
     expect notices(tab) == [copies_brandt]
@@ -364,7 +369,7 @@ test "the form names the quote that it copied, and warns just if that had or has
 ) with scenarios, test_tabs {
   set_time_limit(5m)
   play(() => {
-    (ann, tower, first_tab) = open_tower()
+    (ann, tower, first_tab) = open_two_part_tower()
     depot = add_project(ann, "Depot")
     _ = add_quote(ann, depot, "Crest", offer_of([("FD-1", 1, 100)]))
     var tab = first_tab, original = Original { client: ann, tower, depot }
@@ -399,7 +404,7 @@ test "the form names the quote that it copied, and warns just if that had or has
 
 data Original {
   client: TestClient,
-  tower: Bidding,
+  tower: TwoPartTower,
   depot: Text,
   name: Text = "Brandt",
   steps_taken: Int = 0,
@@ -452,7 +457,7 @@ fn Original.undergo(edit self, fate: Fate) {
 test "Cancel throws away the draft of a new quote, a revision or an addendum"
     with scenarios, test_tabs {
   play(() => {
-    (_, tower, tab) = open_tower()
+    (_, tower, tab) = open_two_part_tower()
 
     // Each row has the presses that open a form, a field, and what that starts with.
     forms: List<(List<Str>, Str, Str)> = [

@@ -5,18 +5,18 @@ import server/scenarios
 import ./account { joined }
 import ./main { play }
 import ./missed_addenda { set_withdrawn }
-import ./new_quotes { open_tower }
+import ./new_quotes { open_two_part_tower }
 import ./project { Project, ProjectDetails }
 import ./projects { add_project }
 import ./quote { Offer, Quote }
-import ./quotes { add_quote, add_tower, offer_of }
+import ./quotes { add_quote, add_one_part_tower, offer_of }
 import ./sale { order_for, quote_for }
 import ./state { sales_team }
 
 test "a part is suggested once, at the price that it was last quoted" with scenarios, test_tabs {
   play(() => {
     ann = joined("ann")
-    _ = add_tower(ann)
+    _ = add_one_part_tower(ann)
     tab = ann.open_tab("/projects/{add_project(ann, "School")}/new-quote")
     tab.type("Part 1", "fd")
     tab.click(css("[role=option]"))
@@ -28,7 +28,7 @@ test "a part is suggested once, at the price that it was last quoted" with scena
 test "a withdrawn quote's part is suggested for a quote, and not for an addendum"
     with scenarios, test_tabs {
   play(() => {
-    (ann, tower, tab) = open_tower()
+    (ann, tower, tab) = open_two_part_tower()
     dunmore = add_quote(ann, tower.id, "Dunmore", offer_of([("FD-9", 1, 70)]))
     set_withdrawn(ann, tower.id, dunmore, true)
     tab.click("Issue an addendum")

@@ -4,13 +4,13 @@ import test_tabs { css, open_tab }
 import time
 import server/scenarios { TestClient, anonymous, checkpoint }
 import ./account { joined, mailed_code, signed_in }
-import ./decisions { award, take_order, undo }
+import ./decisions { award, take_order, take_back_decision }
 import ./follow_ups { Plan }
 import ./main { play }
 import ./people
 import ./project { ProjectDetails }
 import ./projects { add_project, march }
-import ./quotes { add_quote, add_tower, dampers_at, seen_now }
+import ./quotes { add_quote, add_one_part_tower, dampers_at, seen_now }
 import ./reset
 import ./roles { Role }
 
@@ -116,11 +116,11 @@ test "a leaver's projects that are under way pass to whoever disables them"
 test "a leaver's project that's over passes to the manager who brings it back" with scenarios {
   play(() => {
     ((ann, ann_id), (meg, _)) = (invited("ann"), invited("meg", :manager))
-    tower = add_tower(ann)
+    tower = add_one_part_tower(ann)
     award(ann, tower.id, tower.acme)
     take_order(ann, tower.id, 5000)
     _ = signed_in("admin").send(Server.people.set_disabled(ann_id, true))
-    undo(meg, tower.id)
+    take_back_decision(meg, tower.id)
     expect own_calls(meg) == [("Tower", march(1))]
     expect authors(meg, tower.id)[..3] == ["meg", "meg", "ann"]
   })
@@ -131,7 +131,7 @@ test "a project that comes to someone as they're being disabled isn't left with 
   set_time_limit(2m)
   play(() => {
     ((ann, ann_id), (meg, _), bob) = (invited("ann"), invited("meg", :manager), joined("bob"))
-    tower = add_tower(bob)
+    tower = add_one_part_tower(bob)
     plan = copy bob.send(Server.follow_ups.list())[0].plan
     to_ann = Server.follow_ups.replan(tower.id, Edit.of(plan, Plan { ..plan, chaser_id: ann_id }))
     adding = Server.projects.add(ProjectDetails { name: "School", bid_date: march(1) })

@@ -5,7 +5,7 @@ import ./decisions { award, take_order }
 import ./main { play }
 import ./people { invited }
 import ./projects { add_project }
-import ./quotes { add_quote, add_tower, dampers_at, offer_of, seen_now }
+import ./quotes { add_quote, add_one_part_tower, dampers_at, offer_of, seen_now }
 
 // Only the dampers differ among the rivals. The louvers differ in quantity, and in the price to a
 // contractor who has withdrawn.
@@ -55,7 +55,7 @@ test "a manager sees unequal prices within a project, and not between projects"
 test "a project is checked until it's over, and only for a manager" with scenarios {
   play(() => {
     (ann, (mia, _)) = (joined("ann"), invited("mia", :manager))
-    tower = add_tower(ann)
+    tower = add_one_part_tower(ann)
     award(ann, tower.id, tower.acme)
     expect ann.send(Server.price_check.list()) fails e and e.kind is :forbidden
     expect mia.send(Server.price_check.list()).size == 1
@@ -67,7 +67,7 @@ test "a project is checked until it's over, and only for a manager" with scenari
 test "the editor warns of a price that a rival wasn't given" with scenarios, test_tabs {
   play(() => {
     ann = joined("ann")
-    tower = add_tower(ann)
+    tower = add_one_part_tower(ann)
     tab = ann.open_tab("/projects/{tower.id}/quotes/{tower.acme}/revise")
     expect tab.texts(css(".line-warning"))
       == ["Rivals were given $40.00 (Birch) and $45.00 (Crest)."]

@@ -3,7 +3,7 @@ import server/scenarios { TestClient, move_clock }
 import ./account { joined, signed_in }
 import ./decisions { award, take_order }
 import ./main { play }
-import ./quotes { add_quote, add_tower, dampers_at, seen_now }
+import ./quotes { add_quote, add_one_part_tower, dampers_at, seen_now }
 
 // A scene starts on Monday, March 1.
 pub fn march(day: Int) -> time.Date { time.Date.of(2027, 3, day) else panic("March has 31 days") }
@@ -78,7 +78,7 @@ test "the book shows what each project is worth, and finds one by a quote"
     with scenarios, test_tabs {
   play(() => {
     ann = joined("ann")
-    (tower, school) = (add_tower(ann), add_project(ann, "School", bid_day: 2))
+    (tower, school) = (add_one_part_tower(ann), add_project(ann, "School", bid_day: 2))
     ann.send(Server.quotes.set_withdrawn(seen_now(ann, tower.id), tower.birch, true))
     award(ann, school, add_quote(ann, school, "Delta", dampers_at(7)))
     take_order(ann, school, 650)
@@ -118,7 +118,7 @@ test "bids can't be due more than 730 days ahead, and can be due in the past"
 test "a mistyped year in an edit leaves the bid date and the call as they were" with scenarios {
   play(() => {
     ann = joined("ann")
-    tower = add_tower(ann)
+    tower = add_one_part_tower(ann)
     mistyped = ProjectDetails {
       name: "Tower",
       bid_date: time.Date { year: 2072, month: 3, day: 10 },

@@ -31,14 +31,14 @@ pub fn begun_now(client: TestClient, project_id: Str, offer: Offer) -> NewOffer 
 
 pub fn dampers_at(price: Price) -> Offer { offer_of([("FD-150", 100, price)]) }
 
-pub data Tower { id: Text, acme: Text, birch: Text, crest: Text }
+pub data OnePartTower { id: Text, acme: Text, birch: Text, crest: Text }
 
-// Adds a project on which Acme is quoted $5,000, Birch $4,000 and Crest $4,500.
-pub fn add_tower(client: TestClient, bid_day: Int = 10) -> Tower {
+// Each bidder is quoted 100 FD-150, so Acme's comes to $5,000, Birch's $4,000 and Crest's $4,500.
+pub fn add_one_part_tower(client: TestClient, bid_day: Int = 10) -> OnePartTower {
   id = add_project(client, "Tower", bid_day: bid_day)
   acme = add_quote(client, id, "Acme", dampers_at(50))
   birch = add_quote(client, id, "Birch", dampers_at(40))
-  Tower { id, acme, birch, crest: add_quote(client, id, "Crest", dampers_at(45)) }
+  OnePartTower { id, acme, birch, crest: add_quote(client, id, "Crest", dampers_at(45)) }
 }
 
 // What a screen that's opened now would send with a decision.
@@ -52,7 +52,7 @@ test "a project shows each bidder's quote, which can be withdrawn and restored"
     with scenarios, test_tabs {
   play(() => {
     ann = joined("ann")
-    tab = ann.open_tab("/projects/{add_tower(ann).id}")
+    tab = ann.open_tab("/projects/{add_one_part_tower(ann).id}")
     expect tab.texts(css(".bid h3")) == ["Acme", "Birch", "Crest"]
     expect tab.texts(css(".bid-total")) == ["$5,000.00", "$4,000.00", "$4,500.00"]
     expect tab.texts(css(".bid-label")) == ["Q-1001 by ann", "Q-1002 by ann", "Q-1003 by ann"]
@@ -74,7 +74,7 @@ test "a project shows each bidder's quote, which can be withdrawn and restored"
 test "a quote's sheet adds up, and says nothing of the rivals" with scenarios, test_tabs {
   play(() => {
     ann = joined("ann")
-    tower = add_tower(ann)
+    tower = add_one_part_tower(ann)
     _ = add_quote(ann, tower.id, "Delta", offer_of([("FD-150", 1200, 41.25), ("LV-400", 3, 0.10)]))
     tab = ann.open_tab("/projects/{tower.id}")
     tab.click("Q-1004")
@@ -88,7 +88,7 @@ test "a quote's sheet adds up, and says nothing of the rivals" with scenarios, t
 test "a revision is numbered, and can't undo a colleague's" with scenarios {
   play(() => {
     (ann, bo) = (joined("ann"), joined("bo"))
-    Tower { id, acme, .. } = add_tower(ann)
+    OnePartTower { id, acme, .. } = add_one_part_tower(ann)
     _ = ann.send(Server.quotes.revise(id, acme, Edit.of(dampers_at(50), dampers_at(50))))
     _ = bo.send(Server.quotes.revise(id, acme, Edit.of(dampers_at(50), dampers_at(48))))
     late = Edit.of(dampers_at(50), dampers_at(60))
@@ -101,7 +101,7 @@ test "a revision is numbered, and can't undo a colleague's" with scenarios {
 test "the server refuses an empty quote, a second one, and one for a stranger" with scenarios {
   play(() => {
     ann = joined("ann")
-    Tower { id, acme, .. } = add_tower(ann)
+    OnePartTower { id, acme, .. } = add_one_part_tower(ann)
     expect add_quote(ann, id, "Delta", offer_of([])) fails e and e.message.contains("at least one")
     emptied = Edit.of(dampers_at(50), offer_of([]))
     expect ann.send(Server.quotes.revise(id, acme, emptied)) fails e
@@ -150,7 +150,7 @@ test "a rival's quote starts as a copy, and survives a reload" with scenarios, t
   play(() => {
     ann = joined("ann")
     _ = contractor_id(ann, "Delta")
-    tab = ann.open_tab("/projects/{add_tower(ann).id}")
+    tab = ann.open_tab("/projects/{add_one_part_tower(ann).id}")
     tab.click("Add a quote")
     expect tab.value("Unit price 1") == "50.00"
     tab.click("Cancel")
@@ -167,7 +167,7 @@ test "a rival's quote starts as a copy, and survives a reload" with scenarios, t
 test "an estimator revises a quote by replacing a part" with scenarios, test_tabs {
   play(() => {
     ann = joined("ann")
-    tab = ann.open_tab("/projects/{add_tower(ann).id}")
+    tab = ann.open_tab("/projects/{add_one_part_tower(ann).id}")
     tab.click("More for Birch")
     tab.click("Revise")
     tab.click("Add a part")

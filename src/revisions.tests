@@ -11,7 +11,7 @@ import ./main { play }
 import ./project { Project, ProjectDetails }
 import ./projects { add_project, march }
 import ./quote { Quote }
-import ./quotes { begun_now, add_tower, dampers_at, seen_now }
+import ./quotes { begun_now, add_one_part_tower, dampers_at, seen_now }
 import ./sale { quote_for, Sale }
 import ./state { march_first }
 
@@ -29,7 +29,7 @@ test "a revision keeps the lines, terms, author and time of the one that it repl
     with scenarios {
   play(() => {
     (ann, bob) = (joined("ann"), joined("bob"))
-    tower = add_tower(ann)
+    tower = add_one_part_tower(ann)
     original = copy ann.send(Server.projects.one(tower.id)).bids[0]
     expect earlier_totals(bob, tower.id, tower.acme).is_empty()
     wait(1h)
@@ -64,7 +64,7 @@ test "an earlier revision is opened from its quote, and is marked as superseded"
     with scenarios, test_tabs {
   play(() => {
     (ann, bob) = (joined("ann"), joined("bob"))
-    tower = add_tower(ann)
+    tower = add_one_part_tower(ann)
     tab = bob.open_tab("/projects/{tower.id}/quotes/{tower.acme}")
     expect not tab.is_visible("Earlier revisions")
     revise(bob, tower.id, tower.acme, Offer { ..dampers_at(48), terms: "Net 30." })
@@ -92,7 +92,7 @@ test "an earlier revision is opened from its quote, and is marked as superseded"
 test "earlier revisions go with a quote that's moved or merged" with scenarios {
   play(() => {
     ann = joined("ann")
-    (tower, depot) = (add_tower(ann), add_project(ann, "Depot"))
+    (tower, depot) = (add_one_part_tower(ann), add_project(ann, "Depot"))
     revise(ann, tower.id, tower.acme, dampers_at(48))
     revise(ann, tower.id, tower.birch, dampers_at(38))
     ann.send(Server.duplicates.move_quote(seen_now(ann, tower.id), tower.acme, depot))

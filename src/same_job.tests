@@ -7,10 +7,10 @@ import server/saved_state
 import server/scenarios { TestClient }
 import ./access
 import ./account { joined }
-import ./decisions { award, take_order, undo, write_off }
+import ./decisions { award, take_order, take_back_decision, write_off }
 import ./forecast
 import ./main { play }
-import ./new_quotes { open_tower }
+import ./new_quotes { open_two_part_tower }
 import ./people { invited }
 import ./project { ProjectDetails, Standing }
 import ./projects { add_project, days_ahead, edit_details, march }
@@ -137,7 +137,7 @@ test "a closed project isn't brought back beside its ordered twin" with scenario
     first = ann.send(Server.projects.add(mill_school()))
     write_off(ann, first)
     _ = add_ordered(ann, mill_school(), 100)
-    expect undo(meg, first) fails e and e.message == has_its_order
+    expect take_back_decision(meg, first) fails e and e.message == has_its_order
     expect meg.send(Server.projects.one(first)).stage is :lost
   })
 }
@@ -145,7 +145,7 @@ test "a closed project isn't brought back beside its ordered twin" with scenario
 test "an edit is refused for its editor, its date, its job and its building, in that order"
     with scenarios, test_tabs {
   play(() => {
-    ((ann, _, _), (meg, _)) = (open_tower(), invited("meg", :manager))
+    ((ann, _, _), (meg, _)) = (open_two_part_tower(), invited("meg", :manager))
     add_ordered_and_rebid(ann)
     oak = add_ordered(ann, ProjectDetails { name: "Oak School", bid_date: march(1) }, 100)
     expect edit_details(ann, oak, mill_school(bids_due_in: 800)) fails e
@@ -162,14 +162,14 @@ test "an edit is refused for its editor, its date, its job and its building, in 
 
 test "a reopening is refused for its job, and then for its building" with scenarios, test_tabs {
   play(() => {
-    ((ann, _, _), (meg, _)) = (open_tower(), invited("meg", :manager))
+    ((ann, _, _), (meg, _)) = (open_two_part_tower(), invited("meg", :manager))
     closed = ann.send(Server.projects.add(mill_school(bids_due_in: -2)))
     write_off(ann, closed)
     add_ordered_and_rebid(ann)
-    expect undo(meg, closed) fails e and e.message == has_its_order
+    expect take_back_decision(meg, closed) fails e and e.message == has_its_order
     edit_details(ann, closed, mill_school(bids_due_in: -1))
     expect ann.send(Server.projects.one(closed)).details == mill_school(bids_due_in: -1)
-    expect undo(meg, closed) fails e
+    expect take_back_decision(meg, closed) fails e
       and e.message.starts_with("This project has been entered again")
   })
 }
@@ -341,7 +341,7 @@ test "adding, editing and taking back each point out every other order for the b
         :awarded => award(meg, id, add_quote(meg, id, "Apex", dampers_at(1)))
         :ordered => take_order(meg, id, 100)
         :lost => {
-          undo(meg, id)
+          take_back_decision(meg, id)
           write_off(meg, id)
         }
       }

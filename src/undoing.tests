@@ -5,10 +5,12 @@ import server/backend
 import server/saved_state
 import server/scenarios { TestClient, becomes_true, kill, start, wait }
 import ./account { joined }
-import ./addenda { add_bidding, Bidding, labels, numbers, quantities, send_addendum, totals }
+import ./addenda {
+  add_two_part_tower, TwoPartTower, labels, numbers, quantities, send_addendum, totals,
+}
 import ./addendum { adding, removing, replacing, repricing }
 import ./book
-import ./decisions { award, take_order, undo, write_off }
+import ./decisions { award, take_order, take_back_decision, write_off }
 import ./duplicates
 import ./forecast
 import ./main { play }
@@ -38,7 +40,7 @@ fn expect_refusal(client: TestClient, id: Str, number: Int, message: Str) {
 test "an undo takes apart the quantities that a substitution added up" with scenarios, test_tabs {
   play(() => {
     (ann, bob, (meg, _)) = (joined("ann"), joined("bob"), invited("meg", :manager))
-    Bidding { id, apex, .. } = add_bidding(ann)
+    TwoPartTower { id, apex, .. } = add_two_part_tower(ann)
     before = ann.send(Server.projects.one(id))
     send_addendum(ann, id, [replacing("FD-1", "LV-2", 70)])
     expect totals(ann, id) == [980, 1120, 560]
@@ -68,7 +70,7 @@ test "an undo revises just what the addendum did, once, and doesn't free its num
     with scenarios {
   play(() => {
     (ann, (meg, _)) = (joined("ann"), invited("meg", :manager))
-    id = add_bidding(ann).id
+    id = add_two_part_tower(ann).id
     expect_refusal(ann, id, 0, "This project has no addendum 0.")
     send_addendum(ann, id, [repricing("FD-1", 90)])
     expect meg.send(Server.price_check.list()).is_empty()
@@ -89,7 +91,7 @@ test "an undo revises just what the addendum did, once, and doesn't free its num
 test "only the highest-numbered addendum can be undone" with scenarios {
   play(() => {
     ann = joined("ann")
-    id = add_bidding(ann).id
+    id = add_two_part_tower(ann).id
     send_addendum(ann, id, [repricing("FD-1", 95)])
     send_addendum(ann, id, [adding(5, "GR-4", 20)])
     expect totals(ann, id) == [1250, 1440, 860]
@@ -105,7 +107,7 @@ test "only the highest-numbered addendum can be undone" with scenarios {
 test "an undo is refused once a quote that the addendum changed is revised by hand" with scenarios {
   play(() => {
     (ann, bob) = (joined("ann"), joined("bob"))
-    Bidding { id, apex, brandt, .. } = add_bidding(ann)
+    TwoPartTower { id, apex, brandt, .. } = add_two_part_tower(ann)
     send_addendum(ann, id, [repricing("LV-2", 40)])
     offer = ann.send(Server.projects.one(id)).bids[1].offer
     revise(bob, id, brandt, Offer { ..offer, terms: "Freight allowed" })
@@ -123,7 +125,7 @@ test "an undo is refused once a quote that the addendum changed is revised by ha
 test "an undo needs a reason, and leaves the other quotes as they are" with scenarios {
   play(() => {
     (ann, bob) = (joined("ann"), joined("bob"))
-    Bidding { id, crest, .. } = add_bidding(ann)
+    TwoPartTower { id, crest, .. } = add_two_part_tower(ann)
     send_addendum(ann, id, [repricing("LV-2", 40)])
     old_screen = seen_now(ann, id)
     revise(bob, id, crest, offer_of([("fd-1", 9, 90)]))
@@ -150,7 +152,7 @@ test "an undo keeps the terms and the marks, and doesn't wait for a quote that i
     with scenarios {
   play(() => {
     ann = joined("ann")
-    Bidding { id, apex, brandt, crest } = add_bidding(ann)
+    TwoPartTower { id, apex, brandt, crest } = add_two_part_tower(ann)
     with_terms = Offer { ..ann.send(Server.projects.one(id)).bids[0].offer, terms: "Net 30" }
     revise(ann, id, apex, with_terms)
 
@@ -177,7 +179,7 @@ test "an undo waits while a quote that the addendum changed is withdrawn, closed
     with scenarios {
   play(() => {
     (ann, (meg, _)) = (joined("ann"), invited("meg", :manager))
-    Bidding { id, apex, brandt, .. } = add_bidding(ann)
+    TwoPartTower { id, apex, brandt, .. } = add_two_part_tower(ann)
     depot = add_project(ann, "Depot")
     send_addendum(ann, id, [removing("LV-2")])
     refused = "Addendum 1 can't be undone. It changed the quote for"
@@ -195,7 +197,7 @@ test "an undo waits while a quote that the addendum changed is withdrawn, closed
     expect_refusal(ann, id, 1, "{refused} Brandt, which closed when a rival won.")
     if each(true, false) { take_order(ann, id, 1000) } else { write_off(ann, id) }
     expect_refusal(ann, id, 1, "{refused} Apex, which is closed now that the project is over.")
-    for _ in 0..2 { undo(meg, id) }
+    for _ in 0..2 { take_back_decision(meg, id) }
 
     send_undo(ann, id, 1)
     expect totals(ann, id) == [1200, 720, 1520]
@@ -205,7 +207,7 @@ test "an undo waits while a quote that the addendum changed is withdrawn, closed
 test "an addendum that changed only the winner's quote can be undone" with scenarios {
   play(() => {
     ann = joined("ann")
-    Bidding { id, apex, .. } = add_bidding(ann)
+    TwoPartTower { id, apex, .. } = add_two_part_tower(ann)
     award(ann, id, apex)
     send_addendum(ann, id, [removing("FD-1")])
     send_undo(ann, id, 1)
@@ -218,7 +220,7 @@ test "an undo isn't fooled by a new quote in a moved one's place, or by another 
     with scenarios {
   play(() => {
     ann = joined("ann")
-    Bidding { id, crest, .. } = add_bidding(ann)
+    TwoPartTower { id, crest, .. } = add_two_part_tower(ann)
     depot = add_project(ann, "Depot")
     send_addendum(ann, id, [repricing("FD-1", 95)])
     ann.send(Server.duplicates.move_quote(seen_now(ann, id), crest, depot))
@@ -240,7 +242,7 @@ test "an undo isn't fooled by a new quote in a moved one's place, or by another 
 test "after a merge, an undo is of the addendum on the project that stays" with scenarios {
   play(() => {
     ann = joined("ann")
-    (id, depot) = (add_bidding(ann).id, add_project(ann, "Depot"))
+    (id, depot) = (add_two_part_tower(ann).id, add_project(ann, "Depot"))
     _ = add_quote(ann, depot, "Dunmore", offer_of([("FD-1", 1, 100)]))
     for project_id in [id, depot] { send_addendum(ann, project_id, [repricing("FD-1", 95)]) }
     ann.send(Server.duplicates.merge(seen_now(ann, depot), id))
@@ -272,7 +274,7 @@ test "an addendum is undone from the project's screen, and its reason isn't prin
     with scenarios, test_tabs {
   play(() => {
     (ann, bob) = (joined("ann"), joined("bob"))
-    id = add_bidding(ann).id
+    id = add_two_part_tower(ann).id
     tab = bob.open_tab("/projects/{id}")
     expect not tab.is_visible("Undo an addendum")
     send_addendum(ann, id, [replacing("FD-1", "LV-2", 70)])
@@ -307,7 +309,7 @@ test "the dialog says why an undo can't be done, and doesn't pass to a newer add
     with scenarios, test_tabs {
   play(() => {
     (ann, bob) = (joined("ann"), joined("bob"))
-    Bidding { id, brandt, .. } = add_bidding(ann)
+    TwoPartTower { id, brandt, .. } = add_two_part_tower(ann)
     send_addendum(ann, id, [repricing("LV-2", 40)])
     tab = ann.open_tab("/projects/{id}")
     tab.click("Undo an addendum")
@@ -328,7 +330,7 @@ test "of two undos and a revision at once, one is saved whole" with scenarios {
   set_time_limit(2m)
   play(() => {
     team = ["ann", "bob", "cy"].map(name => joined(name))
-    Bidding { id, apex, brandt, .. } = add_bidding(team[0])
+    TwoPartTower { id, apex, brandt, .. } = add_two_part_tower(team[0])
     send_addendum(team[0], id, [repricing("FD-1", 95)])
     undoing = Server.undoing.undo_addendum(seen_now(team[0], id), 1, "A slip")
     was = team[0].send(Server.projects.one(id)).bids[0].offer
@@ -354,7 +356,7 @@ test "an undo is saved once, for all or for none, even if the server crashes or 
   set_time_limit(2m)
   play(() => {
     ann = joined("ann")
-    Bidding { id, crest, .. } = add_bidding(ann)
+    TwoPartTower { id, crest, .. } = add_two_part_tower(ann)
     send_addendum(ann, id, [repricing("FD-1", 95)])
     entry_count = ann.send(Server.projects.history(id)).size
     undoing = Server.undoing.undo_addendum(seen_now(ann, id), 1, "A slip")

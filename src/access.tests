@@ -3,17 +3,17 @@ import server/scenarios { TestClient, anonymous, checkpoint }
 import server/two_worlds
 import ./account { joined, mailed_code, signed_in }
 import ./addenda { send_addendum }
-import ./addendum { addendum_of, repricing }
 import ./contractors { contractor_id }
 import ./decisions { award, take_order, take_back_decision }
+import ./duplicates
+import ./helpers/values { addendum_of, dampers_at, offer_of, repricing }
 import ./main { play }
 import ./people { invited }
 import ./projects { add_project }
-import ./quotes { add_quote, dampers_at, NewOffer, offer_of }
+import ./quotes { add_quote, NewOffer }
 import ./reset
 import ./revisions
 import ./undoing { send_undo }
-import ./duplicates
 
 // Everyone shares one book, so this is about roles. It fails if an estimator can use what's only
 // for managers, or if someone who has signed out or been disabled can use anything. It finds each

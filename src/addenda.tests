@@ -4,14 +4,15 @@ import test_tabs { css }
 import server/scenarios { TestClient, kill, start }
 import ../share/pricing { Price, Quantity }
 import ./account { joined }
-import ./addendum { adding, addendum_of, Change, removing, replacing, repricing }
+import ./addendum { Change }
 import ./decisions { award, take_order, write_off }
 import ./forecast
+import ./helpers/values { addendum_of, adding, offer_of, removing, replacing, repricing }
 import ./main { play }
 import ./people { invited }
 import ./price_check
 import ./projects { add_project }
-import ./quotes { add_quote, offer_of, seen_now }
+import ./quotes { add_quote, seen_now }
 import ./revisions { earlier_totals }
 
 pub data TwoPartTower { id: Text, apex: Text, brandt: Text, crest: Text }

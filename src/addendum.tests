@@ -1,23 +1,4 @@
-import ./quotes { offer_of }
-
-pub fn repricing(part: Str, price: Price) -> Change {
-  Change { id: 0, part, kind: :reprice(price) }
-}
-
-pub fn removing(part: Str) -> Change { Change { id: 0, part, kind: :remove } }
-
-pub fn adding(quantity: Quantity, part: Str, unit_price: Price) -> Change {
-  Change { id: 0, part, kind: :add(Addition { description: "Added", quantity, unit_price }) }
-}
-
-pub fn replacing(part: Str, with_part: Str, unit_price: Price) -> Change {
-  new = Substitute { part: with_part, description: "Substituted", unit_price }
-  Change { id: 0, part, kind: :substitute(new) }
-}
-
-pub fn addendum_of(changes: List<Change>) -> Addendum {
-  Addendum { reason: "The engineer's second thoughts", changes }
-}
+import ./helpers/values { addendum_of, adding, offer_of, removing, replacing, repricing }
 
 fn applied(changes: List<Change>, rows: [(Str, Quantity, Price)]) -> List<Text>? {
   lines = try addendum_of(changes).apply(offer_of(rows).lines, 0)

@@ -6,7 +6,6 @@ import ../share/addenda_so_far { AddendaSoFar }
 import ../share/pricing { Usd }
 import ./account { joined, signed_in }
 import ./addenda
-import ./addendum { addendum_of, repricing }
 import ./bids { BidStatus }
 import ./book_model {
   Act, Answer, BidDay, Building, Dollars, Model, ModelJob, ModelQuote, ModelSale, Person, Step,
@@ -16,14 +15,14 @@ import ./decisions
 import ./duplicates
 import ./follow_ups
 import ./forecast
+import ./helpers/values { addendum_of, dampers_at, march, order_for, repricing }
 import ./main { play }
 import ./people { invited }
 import ./price_check
 import ./project { ProjectDetails }
-import ./projects { add_project, edit_details, march }
-import ./quotes { dampers_at, NewOffer }
+import ./projects { add_project, edit_details }
+import ./quotes { NewOffer }
 import ./revisions { earlier_totals }
-import ./sale { order_for, OrderAmount }
 import ./undoing
 
 // The server's side of a story. `screens` has what each project's screen would have sent with a

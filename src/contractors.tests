@@ -3,10 +3,11 @@ import test_tabs { css, open_tab }
 import server/scenarios { TestClient, wait }
 import ./account { join_by_form, joined }
 import ./decisions { award, take_order }
+import ./helpers/values { dampers_at, march }
 import ./main { play }
 import ./people { authors, invited }
-import ./projects { add_project, march }
-import ./quotes { add_quote, add_one_part_tower, dampers_at, seen_now }
+import ./projects { add_project }
+import ./quotes { add_quote, add_one_part_tower, seen_now }
 
 // Returns the id of the contractor with this name, who is added if they're new.
 pub fn contractor_id(client: TestClient, name: Str) -> Text {

@@ -3,11 +3,12 @@ import tasks
 import test_tabs { BrowserTab, css }
 import server/scenarios { TestClient, becomes_true, kill, start, wait }
 import ./account { joined }
+import ./helpers/values { dampers_at, march, order_for }
 import ./main { play }
 import ./people { invited }
-import ./projects { march }
-import ./quotes { add_quote, add_one_part_tower, dampers_at, seen_now, statuses }
-import ./sale { order_for, OrderAmount, Outcome }
+import ./projects
+import ./quotes { add_quote, add_one_part_tower, seen_now, statuses }
+import ./sale { OrderAmount, Outcome }
 
 pub fn award(client: TestClient, project_id: Str, contractor_id: Str) {
   client.send(Server.decisions.name_winner(seen_now(client, project_id), contractor_id, march(1)))

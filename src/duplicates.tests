@@ -4,14 +4,15 @@ import test_tabs { css }
 import server/scenarios { TestClient }
 import ./account { joined }
 import ./decisions { award, take_order, take_back_decision, write_off }
+import ./follow_ups
+import ./forecast
+import ./helpers/values { dampers_at, march }
 import ./main { play }
 import ./new_quotes { open_two_part_tower }
 import ./people { invited }
 import ./project { ProjectDetails, ProjectName }
-import ./projects { add_project, march }
-import ./quotes { add_quote, add_one_part_tower, dampers_at, seen_now }
-import ./forecast
-import ./follow_ups
+import ./projects { add_project }
+import ./quotes { add_quote, add_one_part_tower, seen_now }
 
 test "someone who begins a second entry for a building is shown the first"
     with scenarios, test_tabs {

@@ -2,11 +2,12 @@ import test_tabs { css, open_blank_tab }
 import server/scenarios { becomes_true, wait }
 import ./account { joined, sign_in_by_form, signed_in }
 import ./decisions { award, take_order, take_back_decision, write_off }
+import ./helpers/values { dampers_at, march }
 import ./main { play }
 import ./people { invited }
 import ./project { ProjectDetails }
-import ./projects { add_project, edit_details, march }
-import ./quotes { add_quote, add_one_part_tower, dampers_at, seen_now }
+import ./projects { add_project, edit_details }
+import ./quotes { add_quote, add_one_part_tower, seen_now }
 
 test "the list narrows to the winner, and empties when they order" with scenarios, test_tabs {
   play(() => {

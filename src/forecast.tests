@@ -3,12 +3,12 @@ import test_tabs { BrowserTab, css }
 import server/scenarios { TestClient, becomes_true }
 import ./account { joined }
 import ./decisions { award, take_order, write_off }
+import ./helpers/values { dampers_at, order_for }
 import ./main { play }
 import ./people { invited }
 import ./project { ProjectDetails }
 import ./projects { add_project }
-import ./quotes { add_quote, add_one_part_tower, dampers_at, seen_now }
-import ./sale { order_for }
+import ./quotes { add_quote, add_one_part_tower, seen_now }
 
 fn expect_order_on(client: TestClient, id: Str, day: Str) {
   was = client.send(Server.projects.one(id)).details

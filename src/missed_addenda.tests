@@ -3,15 +3,15 @@ import test_tabs { css }
 import server/scenarios { TestClient }
 import ./account { joined }
 import ./addenda { add_two_part_tower, TwoPartTower, labels, send_addendum, totals }
-import ./addendum { adding, removing, replacing, repricing }
 import ./contractors { contractor_id }
 import ./decisions { award, take_back_decision }
 import ./duplicates
+import ./helpers/values { adding, offer_of, removing, replacing, repricing }
 import ./main { play }
 import ./people { invited }
 import ./price_check
 import ./projects { add_project }
-import ./quotes { add_quote, offer_of, seen_now }
+import ./quotes { add_quote, seen_now }
 import ./revisions { earlier_totals, revise }
 
 pub fn set_withdrawn(client: TestClient, project_id: Str, contractor_id: Str, is_withdrawn: Bool) {

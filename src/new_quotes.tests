@@ -5,16 +5,18 @@ import server/scenarios { TestClient, wait }
 import ../share/pricing { Usd }
 import ./account { joined }
 import ./addenda { add_two_part_tower, TwoPartTower, quantities, send_addendum, totals }
-import ./addendum { adding, addendum_of, removing, replacing, repricing }
 import ./contractors { contractor_id, rename }
 import ./duplicates
+import ./follow_ups
+import ./helpers/values {
+  addendum_of, adding, dampers_at, march, offer_of, removing, replacing, repricing,
+}
 import ./main { play }
 import ./missed_addenda { copy_warning, marked, set_withdrawn }
-import ./projects { add_project, march }
-import ./quotes { add_quote, begun_now, dampers_at, offer_of, seen_now, type_line }
+import ./projects { add_project }
+import ./quotes { add_quote, begun_now, seen_now, type_line }
 import ./revisions { revise }
 import ./undoing { send_undo }
-import ./follow_ups
 
 // Ann has quoted Tower, and Bob has its screen open. Dunmore is yet to be quoted.
 pub fn open_two_part_tower() -> (TestClient, TwoPartTower, BrowserTab) {

@@ -1,16 +1,17 @@
 import calls { Edit }
 import tasks
-import test_tabs { css, open_tab }
+import test_tabs { css }
 import time
 import server/scenarios { TestClient, anonymous, checkpoint }
 import ./account { joined, mailed_code, signed_in }
 import ./decisions { award, take_order, take_back_decision }
 import ./follow_ups { Plan }
+import ./helpers/values { dampers_at, march }
 import ./main { play }
 import ./people
 import ./project { ProjectDetails }
-import ./projects { add_project, march }
-import ./quotes { add_quote, add_one_part_tower, dampers_at, seen_now }
+import ./projects { add_project }
+import ./quotes { add_quote, add_one_part_tower, seen_now }
 import ./reset
 import ./roles { Role }
 

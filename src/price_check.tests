@@ -2,10 +2,11 @@ import test_tabs { css }
 import server/scenarios { TestClient }
 import ./account { joined }
 import ./decisions { award, take_order }
+import ./helpers/values { dampers_at, offer_of }
 import ./main { play }
 import ./people { invited }
 import ./projects { add_project }
-import ./quotes { add_quote, add_one_part_tower, dampers_at, offer_of, seen_now }
+import ./quotes { add_quote, add_one_part_tower, seen_now }
 
 // Only the dampers differ among the rivals. The louvers differ in quantity, and in the price to a
 // contractor who has withdrawn.

@@ -2,11 +2,9 @@ import test_tabs { css }
 import server/scenarios { TestClient, move_clock }
 import ./account { joined, signed_in }
 import ./decisions { award, take_order }
+import ./helpers/values { dampers_at, days_ahead, march }
 import ./main { play }
-import ./quotes { add_quote, add_one_part_tower, dampers_at, seen_now }
-
-// A scene starts on Monday, March 1.
-pub fn march(day: Int) -> time.Date { time.Date.of(2027, 3, day) else panic("March has 31 days") }
+import ./quotes { add_quote, add_one_part_tower, seen_now }
 
 pub fn add_project(client: TestClient, name: Str, bid_day: Int = 10) -> Text {
   client.send(Server.projects.add(ProjectDetails { name, bid_date: march(bid_day) }))
@@ -15,10 +13,6 @@ pub fn add_project(client: TestClient, name: Str, bid_day: Int = 10) -> Text {
 pub fn edit_details(client: TestClient, id: Str, details: ProjectDetails) {
   was = client.send(Server.projects.one(id)).details
   _ = client.send(Server.projects.update(id, Edit.of(was, details)))
-}
-
-pub fn days_ahead(count: Int) -> time.Date {
-  march(1).plus_days(count) else panic("that's in the calendar")
 }
 
 test "an estimator adds a project, and a colleague corrects it" with scenarios, test_tabs {

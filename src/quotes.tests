@@ -1,20 +1,10 @@
 import test_tabs { BrowserTab, css }
 import server/scenarios { TestClient }
-import ../share/pricing { Line, Price, Quantity }
 import ./account { joined }
 import ./contractors { contractor_id }
+import ./helpers/values { dampers_at, offer_of }
 import ./main { play }
 import ./projects { add_project }
-
-// Each row is a part, its quantity and its price.
-pub fn offer_of(rows: [(Str, Quantity, Price)]) -> Offer {
-  var lines = List<Line>()
-  for id, (part, quantity, unit_price) in rows {
-    lines.push(Line { id, part, quantity, unit_price })
-  }
-
-  Offer { lines }
-}
 
 // Quotes the contractor with this name, and returns their id.
 pub fn add_quote(client: TestClient, project_id: Str, name: Str, offer: Offer) -> Text {
@@ -28,8 +18,6 @@ pub fn begun_now(client: TestClient, project_id: Str, offer: Offer) -> NewOffer 
   known_addenda = client.send(Server.projects.one(project_id)).addenda
   NewOffer { lines: offer.lines, terms: offer.terms, known_addenda }
 }
-
-pub fn dampers_at(price: Price) -> Offer { offer_of([("FD-150", 100, price)]) }
 
 pub data OnePartTower { id: Text, acme: Text, birch: Text, crest: Text }
 

@@ -7,13 +7,13 @@ import ./account { joined }
 import ./book
 import ./contractor { Contractor, ContractorDetails }
 import ./duplicates
+import ./helpers/values { dampers_at, march, march_first, quote_for }
 import ./main { play }
 import ./project { Project, ProjectDetails }
-import ./projects { add_project, march }
+import ./projects { add_project }
 import ./quote { Quote }
-import ./quotes { begun_now, add_one_part_tower, dampers_at, seen_now }
-import ./sale { quote_for, Sale }
-import ./state { march_first }
+import ./quotes { begun_now, add_one_part_tower, seen_now }
+import ./sale { Sale }
 
 pub fn revise(client: TestClient, project_id: Str, contractor_id: Str, offer: Offer) {
   shown = client.send(Server.projects.one(project_id)).bids

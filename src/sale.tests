@@ -1,23 +1,4 @@
-import ../share/pricing { Line, Price }
-import ./quote { Offer }
-
-pub fn quote_for(price: Price) -> Quote {
-  lines: List<Line> = [Line { id: 1, part: "FD-150", quantity: 1, unit_price: price }]
-  Quote { number: 1001, offer: Offer { lines }, priced_by: "ann", priced_at: Moment.epoch() }
-}
-
-// Acme and Birch are bidding, and Crest has withdrawn.
-pub fn sale_at(outcome: Outcome) -> Sale {
-  var sale = Sale {}
-  sale.add_quote("acme", quote_for(200))
-  sale.add_quote("birch", quote_for(100))
-  sale.add_quote("crest", Quote { ..quote_for(900), is_withdrawn: true })
-  Sale { ..sale, outcome }
-}
-
-pub fn order_for(amount: OrderAmount) -> Order {
-  Order { po_number: "PO-1", amount, date: time.Date { year: 2027, month: 3, day: 1 } }
-}
+import ./helpers/values { order_for, quote_for, sale_at }
 
 fn open_ids(sale: Sale) -> List<Text> { sale.quotes.keys().filter(id => sale.is_open(id)) }
 

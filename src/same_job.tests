@@ -8,17 +8,18 @@ import server/scenarios { TestClient }
 import ./access
 import ./account { joined }
 import ./decisions { award, take_order, take_back_decision, write_off }
+import ./duplicates
 import ./forecast
+import ./helpers/values { dampers_at, days_ahead, march, march_first, order_for }
 import ./main { play }
 import ./new_quotes { open_two_part_tower }
 import ./people { invited }
 import ./project { ProjectDetails, Standing }
-import ./projects { add_project, days_ahead, edit_details, march }
-import ./quotes { add_quote, dampers_at, seen_now }
+import ./projects { add_project, edit_details }
+import ./quotes { add_quote, seen_now }
 import ./roles { Role }
-import ./sale { order_for, OrderAmount, Outcome, Stage }
-import ./state { force_named, march_first, State }
-import ./duplicates
+import ./sale { OrderAmount, Outcome, Stage }
+import ./state { force_named, State }
 
 const has_its_order = "This job already has its order. New work needs its own name or bid date."
 

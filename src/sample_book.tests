@@ -3,14 +3,14 @@ import email
 import server/scenarios { TestClient }
 import ../share/pricing { Line, Price, Quantity }
 import ./addenda { send_addendum }
-import ./addendum { adding, repricing }
 import ./contractor { ContractorDetails }
 import ./contractors { contractor_id }
 import ./decisions { award, take_order, write_off }
 import ./follow_ups
+import ./helpers/values { adding, march, repricing }
 import ./people { invited }
 import ./project { ProjectDetails }
-import ./projects { march }
+import ./projects
 import ./quote { Offer }
 import ./quotes { add_quote }
 

@@ -1,15 +1,16 @@
 // Two texts that read the same are the same, wherever the book compares what people have typed.
 import unicode
 import server/scenarios
+import ./contractor { ContractorDetails }
 import ./contractors { contractor_id }
 import ./duplicates
+import ./helpers/values { march, offer_of }
 import ./main { play }
 import ./people { invited }
 import ./price_check
 import ./project { ProjectDetails }
-import ./projects { add_project, march }
-import ./quotes { add_quote, offer_of }
-import ./contractor { ContractorDetails }
+import ./projects { add_project }
+import ./quotes { add_quote }
 
 // What a text picks up when it's pasted from a spreadsheet, a PDF or an email.
 table Gap  | written: Str {

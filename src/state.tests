@@ -5,13 +5,10 @@ import ../share/pricing { Price }
 import ./addendum { LatestAddendum, Replaced }
 import ./book
 import ./contractor { ContractorDetails }
+import ./helpers/values { march, march_first, order_for, quote_for, sale_at }
 import ./project { Event, ProjectDetails }
-import ./projects { march }
 import ./quote { Quote }
-import ./sale { Outcome, order_for, quote_for, Sale, sale_at }
-
-// 09:00 UTC on March 1, 2027, when a scene starts too.
-pub const march_first = Moment.from_ms(1_803_891_600_000)
+import ./sale { Outcome, Sale }
 
 // Returns the rule that Ann breaks by this edit, in a State whose one project is at `outcome`.
 fn broken_by(role: Role, outcome: Outcome, make_edit: fn(edit State)) -> Text? {

@@ -8,20 +8,19 @@ import ./account { joined }
 import ./addenda {
   add_two_part_tower, TwoPartTower, labels, numbers, quantities, send_addendum, totals,
 }
-import ./addendum { adding, removing, replacing, repricing }
 import ./book
 import ./decisions { award, take_order, take_back_decision, write_off }
 import ./duplicates
 import ./forecast
+import ./helpers/values { adding, march, march_first, offer_of, removing, replacing, repricing }
 import ./main { play }
 import ./missed_addenda { marked, set_withdrawn }
 import ./people { invited }
 import ./price_check
 import ./project { ProjectDetails }
-import ./projects { add_project, march }
-import ./quotes { add_quote, offer_of, seen_now }
+import ./projects { add_project }
+import ./quotes { add_quote, seen_now }
 import ./revisions { earlier_totals, revise }
-import ./state { march_first }
 import ./valuation { Range }
 
 pub fn send_undo(client: TestClient, project_id: Str, number: Int) {

@@ -1,4 +1,4 @@
-import ./sale { order_for, sale_at }
+import ./helpers/values { order_for, sale_at }
 
 test "a range leaves out withdrawn quotes, and narrows to the winner's" {
   expect range_of(sale_at(:bidding)) == Range { low: 100, high: 200 }

@@ -2,18 +2,18 @@ import server/access_test { Customer }
 import server/scenarios { TestClient, anonymous, checkpoint }
 import server/two_worlds
 import ./account { joined, mailed_code, signed_in }
-import ./addenda { send_addendum }
-import ./contractors { contractor_id }
-import ./decisions { award, take_order, take_back_decision }
+import ./addenda
 import ./duplicates
+import ./helpers/actions {
+  add_project, add_quote, award, contractor_id, send_addendum, send_undo, take_back_decision,
+  take_order,
+}
 import ./helpers/values { addendum_of, dampers_at, offer_of, repricing }
 import ./main { play }
 import ./people { invited }
-import ./projects { add_project }
-import ./quotes { add_quote, NewOffer }
+import ./quotes { NewOffer }
 import ./reset
 import ./revisions
-import ./undoing { send_undo }
 
 // Everyone shares one book, so this is about roles. It fails if an estimator can use what's only
 // for managers, or if someone who has signed out or been disabled can use anything. It finds each

@@ -5,14 +5,16 @@ import server/scenarios { TestClient, kill, start }
 import ../share/pricing { Price, Quantity }
 import ./account { joined }
 import ./addendum { Change }
-import ./decisions { award, take_order, write_off }
 import ./forecast
+import ./helpers/actions {
+  add_project, add_quote, award, seen_now, send_addendum, take_order, write_off,
+}
 import ./helpers/values { addendum_of, adding, offer_of, removing, replacing, repricing }
 import ./main { play }
 import ./people { invited }
 import ./price_check
-import ./projects { add_project }
-import ./quotes { add_quote, seen_now }
+import ./projects
+import ./quotes
 import ./revisions { earlier_totals }
 
 pub data TwoPartTower { id: Text, apex: Text, brandt: Text, crest: Text }
@@ -27,10 +29,6 @@ pub fn add_two_part_tower(client: TestClient) -> TwoPartTower {
     brandt: add_quote(client, id, "Brandt", offer_of([("FD-1", 12, 110), ("LV-2", 4, 50)])),
     crest: add_quote(client, id, "Crest", offer_of([("fd-1", 8, 90)])),
   }
-}
-
-pub fn send_addendum(client: TestClient, project_id: Str, changes: List<Change>) {
-  client.send(Server.addenda.issue(seen_now(client, project_id), addendum_of(changes)))
 }
 
 pub fn totals(client: TestClient, project_id: Str) -> List<Usd> {

@@ -1,12 +1,11 @@
 import test_tabs { BrowserTab, css }
 import server/scenarios { wait }
 import ./account { joined }
-import ./addenda { add_two_part_tower, TwoPartTower, labels, send_addendum, totals }
-import ./decisions { award, take_order }
+import ./addenda { add_two_part_tower, TwoPartTower, labels, totals }
+import ./helpers/actions { add_quote, award, send_addendum, take_order }
 import ./helpers/values { adding, offer_of, removing }
 import ./main { play }
 import ./projects
-import ./quotes { add_quote }
 
 fn type_repricing(tab: BrowserTab, part: Str, price: Str) {
   tab.click("Issue an addendum")

@@ -10,17 +10,17 @@ import ./bids { BidStatus }
 import ./book_model {
   Act, Answer, BidDay, Building, Dollars, Model, ModelJob, ModelQuote, ModelSale, Person, Step,
 }
-import ./contractors { contractor_id, rename }
 import ./decisions
 import ./duplicates
 import ./follow_ups
 import ./forecast
+import ./helpers/actions { add_project, contractor_id, edit_details, rename }
 import ./helpers/values { addendum_of, dampers_at, march, order_for, repricing }
 import ./main { play }
 import ./people { invited }
 import ./price_check
 import ./project { ProjectDetails }
-import ./projects { add_project, edit_details }
+import ./projects
 import ./quotes { NewOffer }
 import ./revisions { earlier_totals }
 import ./undoing

@@ -1,26 +1,16 @@
 import tasks
 import test_tabs { css, open_tab }
-import server/scenarios { TestClient, wait }
+import server/scenarios { wait }
 import ./account { join_by_form, joined }
-import ./decisions { award, take_order }
+import ./decisions
+import ./helpers/actions {
+  add_project, add_quote, award, contractor_id, rename, seen_now, take_order,
+}
 import ./helpers/values { dampers_at, march }
 import ./main { play }
 import ./people { authors, invited }
-import ./projects { add_project }
-import ./quotes { add_quote, add_one_part_tower, seen_now }
-
-// Returns the id of the contractor with this name, who is added if they're new.
-pub fn contractor_id(client: TestClient, name: Str) -> Text {
-  known = client.send(Server.contractors.list())
-  known.first_where(listed => listed.details.name == name)?.id
-    else client.send(Server.contractors.add(ContractorDetails { name }))
-}
-
-pub fn rename(client: TestClient, id: Str, name: Str) {
-  known = client.send(Server.contractors.list())
-  was = known.first_where(listed => listed.id == id)?.details else panic("they're listed")
-  _ = client.send(Server.contractors.update(id, Edit.of(was, ContractorDetails { ..was, name })))
-}
+import ./projects
+import ./quotes { add_one_part_tower }
 
 test "an estimator adds a contractor and corrects their number" with scenarios, test_tabs {
   play(() => {

@@ -3,28 +3,15 @@ import tasks
 import test_tabs { BrowserTab, css }
 import server/scenarios { TestClient, becomes_true, kill, start, wait }
 import ./account { joined }
+import ./helpers/actions {
+  add_quote, award, seen_now, set_withdrawn, take_back_decision, take_order, write_off,
+}
 import ./helpers/values { dampers_at, march, order_for }
 import ./main { play }
 import ./people { invited }
 import ./projects
-import ./quotes { add_quote, add_one_part_tower, seen_now, statuses }
-import ./sale { OrderAmount, Outcome }
-
-pub fn award(client: TestClient, project_id: Str, contractor_id: Str) {
-  client.send(Server.decisions.name_winner(seen_now(client, project_id), contractor_id, march(1)))
-}
-
-pub fn take_order(client: TestClient, project_id: Str, amount: OrderAmount) {
-  client.send(Server.decisions.record_order(seen_now(client, project_id), order_for(amount)))
-}
-
-pub fn write_off(client: TestClient, project_id: Str) {
-  client.send(Server.decisions.record_loss(seen_now(client, project_id), :canceled, ""))
-}
-
-pub fn take_back_decision(client: TestClient, project_id: Str) {
-  client.send(Server.decisions.take_back(seen_now(client, project_id), "A slip"))
-}
+import ./quotes { add_one_part_tower, statuses }
+import ./sale { Outcome }
 
 test "naming a winner closes the rivals, and an order follows" with scenarios, test_tabs {
   play(() => {
@@ -170,8 +157,7 @@ test "once there's a winner, the server refuses all that the page hides" with sc
     expect mia.send(Server.quotes.revise(tower.id, tower.birch, undercut)) fails e
       and e.message == already_named
     for id in [tower.acme, tower.birch] {
-      expect mia.send(Server.quotes.set_withdrawn(seen_now(mia, tower.id), id, true)) fails e
-        and e.message == already_named
+      expect set_withdrawn(mia, tower.id, id, true) fails e and e.message == already_named
     }
 
     // The winner may still haggle, until they order.

@@ -3,16 +3,18 @@ import tasks
 import test_tabs { css }
 import server/scenarios { TestClient }
 import ./account { joined }
-import ./decisions { award, take_order, take_back_decision, write_off }
 import ./follow_ups
 import ./forecast
+import ./helpers/actions {
+  add_project, add_quote, award, seen_now, set_withdrawn, take_back_decision, take_order, write_off,
+}
 import ./helpers/values { dampers_at, march }
 import ./main { play }
 import ./new_quotes { open_two_part_tower }
 import ./people { invited }
 import ./project { ProjectDetails, ProjectName }
-import ./projects { add_project }
-import ./quotes { add_quote, add_one_part_tower, seen_now }
+import ./projects
+import ./quotes { add_one_part_tower }
 
 test "someone who begins a second entry for a building is shown the first"
     with scenarios, test_tabs {
@@ -159,15 +161,14 @@ test "a merge doesn't drop a contractor who has only withdrawn from the project 
     ann = joined("ann")
     (tower, spire) = (add_one_part_tower(ann), add_project(ann, "Spire"))
     _ = add_quote(ann, spire, "Acme", dampers_at(60))
-    ann.send(Server.quotes.set_withdrawn(seen_now(ann, tower.id), tower.acme, true))
+    set_withdrawn(ann, tower.id, tower.acme, true)
     merging = Server.duplicates.merge(seen_now(ann, spire), tower.id)
     expect ann.send(merging) fails e
       and e.message.starts_with("Acme is bidding here, but has withdrawn from Tower.")
 
     // Once someone has said which it is, the merge goes ahead.
     is_bidding = each(true, false)
-    settled = seen_now(ann, if is_bidding { tower.id } else { spire })
-    ann.send(Server.quotes.set_withdrawn(settled, tower.acme, not is_bidding))
+    set_withdrawn(ann, if is_bidding { tower.id } else { spire }, tower.acme, not is_bidding)
     ann.send(Server.duplicates.merge(seen_now(ann, spire), tower.id))
     to_call = ann.send(Server.follow_ups.list()).flat_map(it => it.contacts)
     expect to_call.count(it => it.contractor_id == tower.acme) == Int(is_bidding)

@@ -1,19 +1,22 @@
 import test_tabs { css, open_blank_tab }
 import server/scenarios { becomes_true, wait }
 import ./account { joined, sign_in_by_form, signed_in }
-import ./decisions { award, take_order, take_back_decision, write_off }
+import ./helpers/actions {
+  add_project, add_quote, award, edit_details, set_withdrawn, take_back_decision, take_order,
+  write_off,
+}
 import ./helpers/values { dampers_at, march }
 import ./main { play }
 import ./people { invited }
 import ./project { ProjectDetails }
-import ./projects { add_project, edit_details }
-import ./quotes { add_quote, add_one_part_tower, seen_now }
+import ./projects
+import ./quotes { add_one_part_tower }
 
 test "the list narrows to the winner, and empties when they order" with scenarios, test_tabs {
   play(() => {
     (ann, bo) = (joined("ann"), joined("bo"))
     tower = add_one_part_tower(ann)
-    ann.send(Server.quotes.set_withdrawn(seen_now(ann, tower.id), tower.crest, true))
+    set_withdrawn(ann, tower.id, tower.crest, true)
     _ = add_project(ann, "Unquoted")
     tab = ann.open_tab("/follow-ups")
     expect tab.texts(css(".follow-up h3, .contact strong")) == ["Tower", "Acme", "Birch"]

@@ -2,13 +2,14 @@ import calls { Edit }
 import test_tabs { BrowserTab, css }
 import server/scenarios { TestClient, becomes_true }
 import ./account { joined }
-import ./decisions { award, take_order, write_off }
+import ./decisions
+import ./helpers/actions { add_project, add_quote, award, seen_now, take_order, write_off }
 import ./helpers/values { dampers_at, order_for }
 import ./main { play }
 import ./people { invited }
 import ./project { ProjectDetails }
-import ./projects { add_project }
-import ./quotes { add_quote, add_one_part_tower, seen_now }
+import ./projects
+import ./quotes { add_one_part_tower }
 
 fn expect_order_on(client: TestClient, id: Str, day: Str) {
   was = client.send(Server.projects.one(id)).details

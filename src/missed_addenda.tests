@@ -2,23 +2,19 @@
 import test_tabs { css }
 import server/scenarios { TestClient }
 import ./account { joined }
-import ./addenda { add_two_part_tower, TwoPartTower, labels, send_addendum, totals }
-import ./contractors { contractor_id }
-import ./decisions { award, take_back_decision }
+import ./addenda { add_two_part_tower, TwoPartTower, labels, totals }
 import ./duplicates
+import ./helpers/actions {
+  add_project, add_quote, award, contractor_id, revise, seen_now, send_addendum, set_withdrawn,
+  take_back_decision,
+}
 import ./helpers/values { adding, offer_of, removing, replacing, repricing }
 import ./main { play }
 import ./people { invited }
 import ./price_check
-import ./projects { add_project }
-import ./quotes { add_quote, seen_now }
-import ./revisions { earlier_totals, revise }
-
-pub fn set_withdrawn(client: TestClient, project_id: Str, contractor_id: Str, is_withdrawn: Bool) {
-  client.send(
-    Server.quotes.set_withdrawn(seen_now(client, project_id), contractor_id, is_withdrawn)
-  )
-}
+import ./projects
+import ./quotes
+import ./revisions { earlier_totals }
 
 pub fn marked(client: TestClient, project_id: Str) -> List<Text> {
   bids = client.send(Server.projects.one(project_id)).bids

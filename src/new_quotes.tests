@@ -4,19 +4,19 @@ import test_tabs { BrowserTab, css }
 import server/scenarios { TestClient, wait }
 import ../share/pricing { Usd }
 import ./account { joined }
-import ./addenda { add_two_part_tower, TwoPartTower, quantities, send_addendum, totals }
-import ./contractors { contractor_id, rename }
+import ./addenda { add_two_part_tower, TwoPartTower, quantities, totals }
 import ./duplicates
 import ./follow_ups
+import ./helpers/actions {
+  add_project, add_quote, begun_now, contractor_id, rename, revise, seen_now, send_addendum,
+  send_undo, set_withdrawn, type_line,
+}
 import ./helpers/values {
   addendum_of, adding, dampers_at, march, offer_of, removing, replacing, repricing,
 }
 import ./main { play }
-import ./missed_addenda { copy_warning, marked, set_withdrawn }
-import ./projects { add_project }
-import ./quotes { add_quote, begun_now, seen_now, type_line }
-import ./revisions { revise }
-import ./undoing { send_undo }
+import ./missed_addenda { copy_warning, marked }
+import ./quotes
 
 // Ann has quoted Tower, and Bob has its screen open. Dunmore is yet to be quoted.
 pub fn open_two_part_tower() -> (TestClient, TwoPartTower, BrowserTab) {

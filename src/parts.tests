@@ -3,14 +3,13 @@ import test_tabs { css }
 import server/private_rows { Private }
 import server/scenarios
 import ./account { joined }
+import ./helpers/actions { add_project, add_quote, set_withdrawn }
 import ./helpers/values { offer_of, order_for, quote_for }
 import ./main { play }
-import ./missed_addenda { set_withdrawn }
 import ./new_quotes { open_two_part_tower }
 import ./project { Project, ProjectDetails }
-import ./projects { add_project }
 import ./quote { Offer, Quote }
-import ./quotes { add_quote, add_one_part_tower }
+import ./quotes { add_one_part_tower }
 import ./state { sales_team }
 
 test "a part is suggested once, at the price that it was last quoted" with scenarios, test_tabs {

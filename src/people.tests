@@ -4,14 +4,15 @@ import test_tabs { css }
 import time
 import server/scenarios { TestClient, anonymous, checkpoint }
 import ./account { joined, mailed_code, signed_in }
-import ./decisions { award, take_order, take_back_decision }
+import ./decisions
 import ./follow_ups { Plan }
+import ./helpers/actions { add_project, add_quote, award, seen_now, take_back_decision, take_order }
 import ./helpers/values { dampers_at, march }
 import ./main { play }
 import ./people
 import ./project { ProjectDetails }
-import ./projects { add_project }
-import ./quotes { add_quote, add_one_part_tower, seen_now }
+import ./projects
+import ./quotes { add_one_part_tower }
 import ./reset
 import ./roles { Role }
 

@@ -1,12 +1,11 @@
 import test_tabs { css }
 import server/scenarios { TestClient }
 import ./account { joined }
-import ./decisions { award, take_order }
+import ./helpers/actions { add_project, add_quote, award, set_withdrawn, take_order }
 import ./helpers/values { dampers_at, offer_of }
 import ./main { play }
 import ./people { invited }
-import ./projects { add_project }
-import ./quotes { add_quote, add_one_part_tower, seen_now }
+import ./quotes { add_one_part_tower }
 
 // Only the dampers differ among the rivals. The louvers differ in quantity, and in the price to a
 // contractor who has withdrawn.
@@ -16,7 +15,7 @@ fn add_school(client: TestClient) -> Text {
   _ = add_quote(client, id, "Birch", offer_of([("LV-400", 3, 90), ("fd-150", 12, 40)]))
   _ = add_quote(client, id, "Crest", offer_of([("FD-150", 10, 44)]))
   delta = add_quote(client, id, "Delta", offer_of([("LV-400", 2, 70)]))
-  client.send(Server.quotes.set_withdrawn(seen_now(client, id), delta, true))
+  set_withdrawn(client, id, delta, true)
   id
 }
 

@@ -1,19 +1,10 @@
 import test_tabs { css }
-import server/scenarios { TestClient, move_clock }
+import server/scenarios { move_clock }
 import ./account { joined, signed_in }
-import ./decisions { award, take_order }
+import ./helpers/actions { add_project, add_quote, award, edit_details, set_withdrawn, take_order }
 import ./helpers/values { dampers_at, days_ahead, march }
 import ./main { play }
-import ./quotes { add_quote, add_one_part_tower, seen_now }
-
-pub fn add_project(client: TestClient, name: Str, bid_day: Int = 10) -> Text {
-  client.send(Server.projects.add(ProjectDetails { name, bid_date: march(bid_day) }))
-}
-
-pub fn edit_details(client: TestClient, id: Str, details: ProjectDetails) {
-  was = client.send(Server.projects.one(id)).details
-  _ = client.send(Server.projects.update(id, Edit.of(was, details)))
-}
+import ./quotes { add_one_part_tower }
 
 test "an estimator adds a project, and a colleague corrects it" with scenarios, test_tabs {
   play(() => {
@@ -73,7 +64,7 @@ test "the book shows what each project is worth, and finds one by a quote"
   play(() => {
     ann = joined("ann")
     (tower, school) = (add_one_part_tower(ann), add_project(ann, "School", bid_day: 2))
-    ann.send(Server.quotes.set_withdrawn(seen_now(ann, tower.id), tower.birch, true))
+    set_withdrawn(ann, tower.id, tower.birch, true)
     award(ann, school, add_quote(ann, school, "Delta", dampers_at(7)))
     take_order(ann, school, 650)
     tab = ann.open_tab("/")

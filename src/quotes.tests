@@ -1,23 +1,10 @@
 import test_tabs { BrowserTab, css }
 import server/scenarios { TestClient }
 import ./account { joined }
-import ./contractors { contractor_id }
+import ./helpers/actions { add_project, add_quote, begun_now, contractor_id, type_line }
 import ./helpers/values { dampers_at, offer_of }
 import ./main { play }
-import ./projects { add_project }
-
-// Quotes the contractor with this name, and returns their id.
-pub fn add_quote(client: TestClient, project_id: Str, name: Str, offer: Offer) -> Text {
-  id = contractor_id(client, name)
-  client.send(Server.quotes.add(project_id, begun_now(client, project_id, offer), id))
-  id
-}
-
-// What a form that's opened now would send for this offer.
-pub fn begun_now(client: TestClient, project_id: Str, offer: Offer) -> NewOffer {
-  known_addenda = client.send(Server.projects.one(project_id)).addenda
-  NewOffer { lines: offer.lines, terms: offer.terms, known_addenda }
-}
+import ./projects
 
 pub data OnePartTower { id: Text, acme: Text, birch: Text, crest: Text }
 
@@ -27,11 +14,6 @@ pub fn add_one_part_tower(client: TestClient, bid_day: Int = 10) -> OnePartTower
   acme = add_quote(client, id, "Acme", dampers_at(50))
   birch = add_quote(client, id, "Birch", dampers_at(40))
   OnePartTower { id, acme, birch, crest: add_quote(client, id, "Crest", dampers_at(45)) }
-}
-
-// What a screen that's opened now would send with a decision.
-pub fn seen_now(client: TestClient, project_id: Str) -> Seen<Standing> {
-  Seen.of(client.send(Server.projects.one(project_id)).standing)
 }
 
 pub fn statuses(tab: BrowserTab) -> List<Text> { tab.texts(css(".bid .badge")) }
@@ -102,12 +84,6 @@ test "the server refuses an empty quote, a second one, and one for a stranger" w
 }
 
 // ## The editor
-
-pub fn type_line(tab: BrowserTab, number: Int, part: Str, quantity: Str, price: Str) {
-  tab.type("Part {number}", part)
-  tab.type("Quantity {number}", quantity)
-  tab.type("Unit price {number}", price)
-}
 
 test "an estimator quotes a new contractor, and mends a mistake on the way"
     with scenarios, test_tabs {

@@ -7,19 +7,14 @@ import ./account { joined }
 import ./book
 import ./contractor { Contractor, ContractorDetails }
 import ./duplicates
+import ./helpers/actions { add_project, begun_now, revise, seen_now }
 import ./helpers/values { dampers_at, march, march_first, quote_for }
 import ./main { play }
 import ./project { Project, ProjectDetails }
-import ./projects { add_project }
+import ./projects
 import ./quote { Quote }
-import ./quotes { begun_now, add_one_part_tower, seen_now }
+import ./quotes { add_one_part_tower }
 import ./sale { Sale }
-
-pub fn revise(client: TestClient, project_id: Str, contractor_id: Str, offer: Offer) {
-  shown = client.send(Server.projects.one(project_id)).bids
-  was = shown.first_where(it => it.contractor_id == contractor_id)?.offer else panic("it's quoted")
-  _ = client.send(Server.quotes.revise(project_id, contractor_id, Edit.of(was, offer)))
-}
 
 pub fn earlier_totals(client: TestClient, project_id: Str, contractor_id: Str) -> List<Usd?> {
   client.send(Server.revisions.list(project_id, contractor_id)).map(it => it.total)

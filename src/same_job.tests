@@ -7,16 +7,18 @@ import server/saved_state
 import server/scenarios { TestClient }
 import ./access
 import ./account { joined }
-import ./decisions { award, take_order, take_back_decision, write_off }
+import ./decisions
 import ./duplicates
 import ./forecast
+import ./helpers/actions {
+  add_project, add_quote, award, edit_details, seen_now, take_back_decision, take_order, write_off,
+}
 import ./helpers/values { dampers_at, days_ahead, march, march_first, order_for }
 import ./main { play }
 import ./new_quotes { open_two_part_tower }
 import ./people { invited }
 import ./project { ProjectDetails, Standing }
-import ./projects { add_project, edit_details }
-import ./quotes { add_quote, seen_now }
+import ./projects
 import ./roles { Role }
 import ./sale { OrderAmount, Outcome, Stage }
 import ./state { force_named, State }

@@ -2,17 +2,15 @@
 import email
 import server/scenarios { TestClient }
 import ../share/pricing { Line, Price, Quantity }
-import ./addenda { send_addendum }
 import ./contractor { ContractorDetails }
-import ./contractors { contractor_id }
-import ./decisions { award, take_order, write_off }
+import ./contractors
 import ./follow_ups
+import ./helpers/actions { add_quote, award, contractor_id, send_addendum, take_order, write_off }
 import ./helpers/values { adding, march, repricing }
 import ./people { invited }
 import ./project { ProjectDetails }
 import ./projects
 import ./quote { Offer }
-import ./quotes { add_quote }
 
 const firms: List<(Text, Text)> = [
   ("Apex Mechanical", "Rosa Diaz"),

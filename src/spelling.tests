@@ -2,15 +2,15 @@
 import unicode
 import server/scenarios
 import ./contractor { ContractorDetails }
-import ./contractors { contractor_id }
+import ./contractors
 import ./duplicates
+import ./helpers/actions { add_project, add_quote, contractor_id }
 import ./helpers/values { march, offer_of }
 import ./main { play }
 import ./people { invited }
 import ./price_check
 import ./project { ProjectDetails }
-import ./projects { add_project }
-import ./quotes { add_quote }
+import ./projects
 
 // What a text picks up when it's pasted from a spreadsheet, a PDF or an email.
 table Gap  | written: Str {

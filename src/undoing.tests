@@ -5,27 +5,24 @@ import server/backend
 import server/saved_state
 import server/scenarios { TestClient, becomes_true, kill, start, wait }
 import ./account { joined }
-import ./addenda {
-  add_two_part_tower, TwoPartTower, labels, numbers, quantities, send_addendum, totals,
-}
+import ./addenda { add_two_part_tower, TwoPartTower, labels, numbers, quantities, totals }
 import ./book
-import ./decisions { award, take_order, take_back_decision, write_off }
 import ./duplicates
 import ./forecast
+import ./helpers/actions {
+  add_project, add_quote, award, revise, seen_now, send_addendum, send_undo, set_withdrawn,
+  take_back_decision, take_order, write_off,
+}
 import ./helpers/values { adding, march, march_first, offer_of, removing, replacing, repricing }
 import ./main { play }
-import ./missed_addenda { marked, set_withdrawn }
+import ./missed_addenda { marked }
 import ./people { invited }
 import ./price_check
 import ./project { ProjectDetails }
-import ./projects { add_project }
-import ./quotes { add_quote, seen_now }
-import ./revisions { earlier_totals, revise }
+import ./projects
+import ./quotes
+import ./revisions { earlier_totals }
 import ./valuation { Range }
-
-pub fn send_undo(client: TestClient, project_id: Str, number: Int) {
-  client.send(Server.undoing.undo_addendum(seen_now(client, project_id), number, "The wrong part"))
-}
 
 // Expects the undo to be refused with this message, and to change nothing.
 fn expect_refusal(client: TestClient, id: Str, number: Int, message: Str) {

@@ -1,7 +1,7 @@
 import calls { Edit }
 import tasks
 import test_tabs { css }
-import server/scenarios { TestClient, kill, start }
+import server/scenarios { kill, start }
 import ../share/pricing { Price, Quantity }
 import ./account { joined }
 import ./addendum { Change }
@@ -9,40 +9,15 @@ import ./forecast
 import ./helpers/actions {
   add_project, add_quote, award, seen_now, send_addendum, take_order, write_off,
 }
+import ./helpers/readings { addendum_numbers, earlier_totals, labels, quantities, totals }
+import ./helpers/towers { add_two_part_tower, TwoPartTower }
 import ./helpers/values { addendum_of, adding, offer_of, removing, replacing, repricing }
 import ./main { play }
 import ./people { invited }
 import ./price_check
 import ./projects
 import ./quotes
-import ./revisions { earlier_totals }
-
-pub data TwoPartTower { id: Text, apex: Text, brandt: Text, crest: Text }
-
-// The bidders differ in their parts and quantities, as a test of addenda needs. Apex's quote comes
-// to $1,200, Brandt's $1,520 and Crest's $720.
-pub fn add_two_part_tower(client: TestClient) -> TwoPartTower {
-  id = add_project(client, "Tower")
-  TwoPartTower {
-    id,
-    apex: add_quote(client, id, "Apex", offer_of([("FD-1", 10, 100), ("LV-2", 4, 50)])),
-    brandt: add_quote(client, id, "Brandt", offer_of([("FD-1", 12, 110), ("LV-2", 4, 50)])),
-    crest: add_quote(client, id, "Crest", offer_of([("fd-1", 8, 90)])),
-  }
-}
-
-pub fn totals(client: TestClient, project_id: Str) -> List<Usd> {
-  client.send(Server.projects.one(project_id)).bids.map(bid => bid.total)
-}
-
-pub fn labels(client: TestClient, project_id: Str) -> List<Text> {
-  client.send(Server.projects.one(project_id)).bids.map(bid => bid.label)
-}
-
-pub fn quantities(client: TestClient, project_id: Str) -> List<Text> {
-  client.send(Server.projects.one(project_id)).bids
-    .map(bid => bid.offer.lines.map(it => Text("{it.quantity} {it.part}")).join(", "))
-}
+import ./revisions
 
 test "repricing revises just the quotes that change, and adds one entry to the history"
     with scenarios {
@@ -110,22 +85,13 @@ test "a quote that has an added part takes its price, and one with both parts ad
     expect labels(ann, id) == ["Q-1001 rev 2", "Q-1002 rev 2", "Q-1003 rev 2"]
     expect [apex, brandt, crest].map(it => earlier_totals(ann, id, it))
       == [[1240, 1200], [1560, 1520], [1080, 720]]
-    expect numbers(ann, id) == [2, 1]
+    expect addendum_numbers(ann, id) == [2, 1]
 
     depot = add_project(ann, "Depot")
     _ = add_quote(ann, depot, "Apex", offer_of([("FD-1", 1, 100)]))
     send_addendum(ann, depot, [repricing("FD-1", 1)])
-    expect numbers(ann, depot) == [1]
+    expect addendum_numbers(ann, depot) == [1]
   })
-}
-
-pub fn numbers(client: TestClient, project_id: Str) -> List<Int> {
-  client.send(Server.projects.history(project_id))
-    .filter_map(it => if it.event.action is :issued_addendum(issued) {
-      issued.number
-    } else {
-      none
-    })
 }
 
 test "an addendum that's refused changes nothing, and takes no number" with scenarios {
@@ -151,7 +117,7 @@ test "an addendum that's refused changes nothing, and takes no number" with scen
     expect ann.send(Server.projects.one(id)) == before
     expect ann.send(Server.projects.history(id)) == entries
     send_addendum(ann, id, [repricing("FD-1", 95)])
-    expect numbers(ann, id) == [1]
+    expect addendum_numbers(ann, id) == [1]
   })
 }
 
@@ -238,14 +204,14 @@ test "an addendum is saved once, for all or for none, even if the server crashes
     issuing = Server.addenda.issue(seen_now(ann, id), addendum_of([repricing("FD-1", 95)]))
     same_call = ann.with_header("idempotency-key", "issuing")
     _ = simulate(() => same_call.post_call(issuing))
-    is_saved = not numbers(ann, id).is_empty()
+    is_saved = not addendum_numbers(ann, id).is_empty()
     expect totals(ann, id) == if is_saved { [1150, 1340, 760] } else { [1200, 1520, 720] }
     expect earlier_totals(ann, id, crest).size == Int(is_saved)
 
     same_call.send(issuing)
     kill()
     start([])
-    expect totals(ann, id) == [1150, 1340, 760] and numbers(ann, id) == [1]
+    expect totals(ann, id) == [1150, 1340, 760] and addendum_numbers(ann, id) == [1]
     expect [apex, brandt, crest].map(it => earlier_totals(ann, id, it)) == [[1200], [1520], [720]]
   })
 }

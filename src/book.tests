@@ -15,6 +15,7 @@ import ./duplicates
 import ./follow_ups
 import ./forecast
 import ./helpers/actions { add_project, contractor_id, edit_details, rename }
+import ./helpers/readings { earlier_totals }
 import ./helpers/values { addendum_of, dampers_at, march, order_for, repricing }
 import ./main { play }
 import ./people { invited }
@@ -22,7 +23,6 @@ import ./price_check
 import ./project { ProjectDetails }
 import ./projects
 import ./quotes { NewOffer }
-import ./revisions { earlier_totals }
 import ./undoing
 
 // The server's side of a story. `screens` has what each project's screen would have sent with a

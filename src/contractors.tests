@@ -6,11 +6,12 @@ import ./decisions
 import ./helpers/actions {
   add_project, add_quote, award, contractor_id, rename, seen_now, take_order,
 }
+import ./helpers/readings { authors }
+import ./helpers/towers { add_one_part_tower }
 import ./helpers/values { dampers_at, march }
 import ./main { play }
-import ./people { authors, invited }
+import ./people { invited }
 import ./projects
-import ./quotes { add_one_part_tower }
 
 test "an estimator adds a contractor and corrects their number" with scenarios, test_tabs {
   play(() => {

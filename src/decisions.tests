@@ -6,11 +6,13 @@ import ./account { joined }
 import ./helpers/actions {
   add_quote, award, seen_now, set_withdrawn, take_back_decision, take_order, write_off,
 }
+import ./helpers/readings { statuses }
+import ./helpers/towers { add_one_part_tower }
 import ./helpers/values { dampers_at, march, order_for }
 import ./main { play }
 import ./people { invited }
 import ./projects
-import ./quotes { add_one_part_tower, statuses }
+import ./quotes
 import ./sale { Outcome }
 
 test "naming a winner closes the rivals, and an order follows" with scenarios, test_tabs {

@@ -8,13 +8,12 @@ import ./forecast
 import ./helpers/actions {
   add_project, add_quote, award, seen_now, set_withdrawn, take_back_decision, take_order, write_off,
 }
+import ./helpers/towers { add_one_part_tower, open_two_part_tower }
 import ./helpers/values { dampers_at, march }
 import ./main { play }
-import ./new_quotes { open_two_part_tower }
 import ./people { invited }
 import ./project { ProjectDetails, ProjectName }
 import ./projects
-import ./quotes { add_one_part_tower }
 
 test "someone who begins a second entry for a building is shown the first"
     with scenarios, test_tabs {

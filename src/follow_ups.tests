@@ -5,12 +5,12 @@ import ./helpers/actions {
   add_project, add_quote, award, edit_details, set_withdrawn, take_back_decision, take_order,
   write_off,
 }
+import ./helpers/towers { add_one_part_tower }
 import ./helpers/values { dampers_at, march }
 import ./main { play }
 import ./people { invited }
 import ./project { ProjectDetails }
 import ./projects
-import ./quotes { add_one_part_tower }
 
 test "the list narrows to the winner, and empties when they order" with scenarios, test_tabs {
   play(() => {

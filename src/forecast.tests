@@ -4,12 +4,12 @@ import server/scenarios { TestClient, becomes_true }
 import ./account { joined }
 import ./decisions
 import ./helpers/actions { add_project, add_quote, award, seen_now, take_order, write_off }
+import ./helpers/towers { add_one_part_tower }
 import ./helpers/values { dampers_at, order_for }
 import ./main { play }
 import ./people { invited }
 import ./project { ProjectDetails }
 import ./projects
-import ./quotes { add_one_part_tower }
 
 fn expect_order_on(client: TestClient, id: Str, day: Str) {
   was = client.send(Server.projects.one(id)).details

@@ -2,9 +2,9 @@
 import test_tabs { css }
 import server/scenarios
 import ./account { joined }
+import ./helpers/towers { add_one_part_tower }
 import ./main { play }
 import ./people { invited }
-import ./quotes { add_one_part_tower }
 import ./sample_book
 
 test "\"Projects\" opens the list, by a click or from the keyboard" with scenarios, test_tabs {

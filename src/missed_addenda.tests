@@ -1,25 +1,20 @@
 // A quote that's withdrawn or closed stays as it is, and is marked if it misses an addendum.
 import test_tabs { css }
-import server/scenarios { TestClient }
+import server/scenarios
 import ./account { joined }
-import ./addenda { add_two_part_tower, TwoPartTower, labels, totals }
 import ./duplicates
 import ./helpers/actions {
   add_project, add_quote, award, contractor_id, revise, seen_now, send_addendum, set_withdrawn,
   take_back_decision,
 }
+import ./helpers/readings { earlier_totals, labels, marked, totals }
+import ./helpers/towers { add_two_part_tower, copy_warning, TwoPartTower }
 import ./helpers/values { adding, offer_of, removing, replacing, repricing }
 import ./main { play }
 import ./people { invited }
 import ./price_check
 import ./projects
 import ./quotes
-import ./revisions { earlier_totals }
-
-pub fn marked(client: TestClient, project_id: Str) -> List<Text> {
-  bids = client.send(Server.projects.one(project_id)).bids
-  bids.filter(bid => bid.is_marked).map(bid => Text(bid.contractor.name))
-}
 
 test "a restored quote is marked until someone confirms that they've checked it"
     with scenarios, test_tabs {
@@ -138,9 +133,6 @@ test "a mark is only cleared on an open quote, from a screen that has seen every
     expect marked(ann, id) == ["Brandt"]
   })
 }
-
-pub const copy_warning =
-  "The quote for Brandt missed an addendum, so check this copy's parts and prices."
 
 test "a copy of a marked quote gets a warning, and isn't marked itself" with scenarios, test_tabs {
   play(() => {

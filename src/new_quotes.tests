@@ -4,28 +4,20 @@ import test_tabs { BrowserTab, css }
 import server/scenarios { TestClient, wait }
 import ../share/pricing { Usd }
 import ./account { joined }
-import ./addenda { add_two_part_tower, TwoPartTower, quantities, totals }
+import ./addenda
 import ./duplicates
 import ./follow_ups
 import ./helpers/actions {
   add_project, add_quote, begun_now, contractor_id, rename, revise, seen_now, send_addendum,
   send_undo, set_withdrawn, type_line,
 }
+import ./helpers/readings { marked, quantities, totals }
+import ./helpers/towers { add_two_part_tower, copy_warning, open_two_part_tower, TwoPartTower }
 import ./helpers/values {
   addendum_of, adding, dampers_at, march, offer_of, removing, replacing, repricing,
 }
 import ./main { play }
-import ./missed_addenda { copy_warning, marked }
 import ./quotes
-
-// Ann has quoted Tower, and Bob has its screen open. Dunmore is yet to be quoted.
-pub fn open_two_part_tower() -> (TestClient, TwoPartTower, BrowserTab) {
-  (ann, bob) = (joined("ann"), joined("bob"))
-  tower = add_two_part_tower(ann)
-  _ = contractor_id(ann, "Dunmore")
-  tab = bob.open_tab("/projects/{tower.id}")
-  (ann, tower, tab)
-}
 
 fn pick_dunmore(tab: BrowserTab) {
   tab.type("Contractor", "Dunmore")

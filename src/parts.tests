@@ -4,12 +4,11 @@ import server/private_rows { Private }
 import server/scenarios
 import ./account { joined }
 import ./helpers/actions { add_project, add_quote, set_withdrawn }
+import ./helpers/towers { add_one_part_tower, open_two_part_tower }
 import ./helpers/values { offer_of, order_for, quote_for }
 import ./main { play }
-import ./new_quotes { open_two_part_tower }
 import ./project { Project, ProjectDetails }
 import ./quote { Offer, Quote }
-import ./quotes { add_one_part_tower }
 import ./state { sales_team }
 
 test "a part is suggested once, at the price that it was last quoted" with scenarios, test_tabs {

@@ -7,12 +7,13 @@ import ./account { joined, mailed_code, signed_in }
 import ./decisions
 import ./follow_ups { Plan }
 import ./helpers/actions { add_project, add_quote, award, seen_now, take_back_decision, take_order }
+import ./helpers/readings { authors }
+import ./helpers/towers { add_one_part_tower }
 import ./helpers/values { dampers_at, march }
 import ./main { play }
 import ./people
 import ./project { ProjectDetails }
 import ./projects
-import ./quotes { add_one_part_tower }
 import ./reset
 import ./roles { Role }
 
@@ -78,11 +79,6 @@ fn own_calls(client: TestClient) -> List<(Text, time.Date)> {
   client.send(Server.follow_ups.list())
     .filter(due => due.is_mine)
     .map(due => (due.project_name, due.plan.next_call))
-}
-
-// Who made each entry in a project's history, with the newest first.
-pub fn authors(client: TestClient, project_id: Str) -> List<Text> {
-  client.send(Server.projects.history(project_id)).map(entry => entry.who)
 }
 
 test "a leaver's projects that are under way pass to whoever disables them"

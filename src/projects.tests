@@ -2,9 +2,9 @@ import test_tabs { css }
 import server/scenarios { move_clock }
 import ./account { joined, signed_in }
 import ./helpers/actions { add_project, add_quote, award, edit_details, set_withdrawn, take_order }
+import ./helpers/towers { add_one_part_tower }
 import ./helpers/values { dampers_at, days_ahead, march }
 import ./main { play }
-import ./quotes { add_one_part_tower }
 
 test "an estimator adds a project, and a colleague corrects it" with scenarios, test_tabs {
   play(() => {

@@ -1,22 +1,12 @@
-import test_tabs { BrowserTab, css }
-import server/scenarios { TestClient }
+import test_tabs { css }
+import server/scenarios
 import ./account { joined }
 import ./helpers/actions { add_project, add_quote, begun_now, contractor_id, type_line }
+import ./helpers/readings { statuses }
+import ./helpers/towers { add_one_part_tower, OnePartTower }
 import ./helpers/values { dampers_at, offer_of }
 import ./main { play }
 import ./projects
-
-pub data OnePartTower { id: Text, acme: Text, birch: Text, crest: Text }
-
-// Each bidder is quoted 100 FD-150, so Acme's comes to $5,000, Birch's $4,000 and Crest's $4,500.
-pub fn add_one_part_tower(client: TestClient, bid_day: Int = 10) -> OnePartTower {
-  id = add_project(client, "Tower", bid_day: bid_day)
-  acme = add_quote(client, id, "Acme", dampers_at(50))
-  birch = add_quote(client, id, "Birch", dampers_at(40))
-  OnePartTower { id, acme, birch, crest: add_quote(client, id, "Crest", dampers_at(45)) }
-}
-
-pub fn statuses(tab: BrowserTab) -> List<Text> { tab.texts(css(".bid .badge")) }
 
 test "a project shows each bidder's quote, which can be withdrawn and restored"
     with scenarios, test_tabs {

@@ -2,23 +2,21 @@ import calls { Edit }
 import test_tabs { css }
 import server/backend
 import server/saved_state
-import server/scenarios { TestClient, kill, start, wait }
+import server/scenarios { kill, start, wait }
 import ./account { joined }
 import ./book
 import ./contractor { Contractor, ContractorDetails }
 import ./duplicates
 import ./helpers/actions { add_project, begun_now, revise, seen_now }
+import ./helpers/readings { earlier_totals }
+import ./helpers/towers { add_one_part_tower }
 import ./helpers/values { dampers_at, march, march_first, quote_for }
 import ./main { play }
 import ./project { Project, ProjectDetails }
 import ./projects
 import ./quote { Quote }
-import ./quotes { add_one_part_tower }
+import ./quotes
 import ./sale { Sale }
-
-pub fn earlier_totals(client: TestClient, project_id: Str, contractor_id: Str) -> List<Usd?> {
-  client.send(Server.revisions.list(project_id, contractor_id)).map(it => it.total)
-}
 
 test "a revision keeps the lines, terms, author and time of the one that it replaces"
     with scenarios {

@@ -13,9 +13,9 @@ import ./forecast
 import ./helpers/actions {
   add_project, add_quote, award, edit_details, seen_now, take_back_decision, take_order, write_off,
 }
+import ./helpers/towers { open_two_part_tower }
 import ./helpers/values { dampers_at, days_ahead, march, march_first, order_for }
 import ./main { play }
-import ./new_quotes { open_two_part_tower }
 import ./people { invited }
 import ./project { ProjectDetails, Standing }
 import ./projects

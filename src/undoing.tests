@@ -5,7 +5,6 @@ import server/backend
 import server/saved_state
 import server/scenarios { TestClient, becomes_true, kill, start, wait }
 import ./account { joined }
-import ./addenda { add_two_part_tower, TwoPartTower, labels, numbers, quantities, totals }
 import ./book
 import ./duplicates
 import ./forecast
@@ -13,15 +12,16 @@ import ./helpers/actions {
   add_project, add_quote, award, revise, seen_now, send_addendum, send_undo, set_withdrawn,
   take_back_decision, take_order, write_off,
 }
+import ./helpers/readings { addendum_numbers, earlier_totals, labels, marked, quantities, totals }
+import ./helpers/towers { add_two_part_tower, TwoPartTower }
 import ./helpers/values { adding, march, march_first, offer_of, removing, replacing, repricing }
 import ./main { play }
-import ./missed_addenda { marked }
 import ./people { invited }
 import ./price_check
 import ./project { ProjectDetails }
 import ./projects
 import ./quotes
-import ./revisions { earlier_totals }
+import ./revisions
 import ./valuation { Range }
 
 // Expects the undo to be refused with this message, and to change nothing.
@@ -78,7 +78,7 @@ test "an undo revises just what the addendum did, once, and doesn't free its num
     expect_refusal(ann, id, 1, "Addendum 1 has already been undone.")
 
     send_addendum(ann, id, [removing("LV-2")])
-    expect numbers(ann, id) == [2, 1]
+    expect addendum_numbers(ann, id) == [2, 1]
     send_undo(ann, id, 2)
     expect quantities(ann, id) == ["10 FD-1, 4 LV-2", "12 FD-1, 4 LV-2", "8 fd-1"]
   })

@@ -13,15 +13,16 @@ import ./forecast
 import ./helpers/actions {
   add_project, add_quote, award, edit_details, seen_now, take_back_decision, take_order, write_off,
 }
+import ./helpers/forcing { force, project_with }
 import ./helpers/towers { open_two_part_tower }
-import ./helpers/values { dampers_at, days_ahead, march, march_first, order_for }
+import ./helpers/values { dampers_at, days_ahead, march, march_first, order_for, sale_at }
 import ./main { play }
 import ./people { invited }
 import ./project { ProjectDetails, Standing }
 import ./projects
 import ./roles { Role }
 import ./sale { OrderAmount, Outcome, Stage }
-import ./state { force_named, State }
+import ./state { State }
 
 const has_its_order = "This job already has its order. New work needs its own name or bid date."
 
@@ -208,8 +209,9 @@ test "a pair that's already saved can be corrected, and takes no more orders unt
   var tx = saved_state.fake_tx("ann", march_first, Role.manager.rank())
   ann = backend.fake_user("ann")
   has_two_orders = each(false, true)
-  force_named(edit db, "first", "Tower", ordered)
-  force_named(edit db, "second", "tower", if has_two_orders { ordered } else { awarded })
+  second = sale_at(if has_two_orders { ordered } else { awarded })
+  force(edit db, project_with(sale_at(ordered)), id: "first")
+  force(edit db, project_with(second, name: "tower"), id: "second")
   if has_two_orders {
     decisions.take_back(ann, edit db, edit tx, seen_in(db, "second"), "Twice")
   }

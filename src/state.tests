@@ -5,8 +5,9 @@ import ../share/pricing { Price }
 import ./addendum { LatestAddendum, Replaced }
 import ./book
 import ./contractor { ContractorDetails }
-import ./helpers/values { march, march_first, order_for, quote_for, sale_at }
-import ./project { Event, ProjectDetails }
+import ./helpers/forcing { entry_by, force, project_with }
+import ./helpers/values { days_ahead, march, march_first, order_for, quote_for, sale_at }
+import ./project { ProjectDetails }
 import ./quote { Quote }
 import ./sale { Outcome, Sale }
 
@@ -18,7 +19,7 @@ fn broken_by(role: Role, outcome: Outcome, make_edit: fn(edit State)) -> Text? {
 fn broken_from(role: Role, start: Sale, make_edit: fn(edit State)) -> Text? {
   var before = State { last_quote_number: 1001 }
   before.contractors.insert("acme", Contractor { details: ContractorDetails { name: "Acme" } })
-  force_at(edit before, start, version: 0)
+  force(edit before, project_with(start))
   broken_after(role, before, make_edit)
 }
 
@@ -29,33 +30,13 @@ fn broken_after(role: Role, before: State, make_edit: fn(edit State)) -> Text? {
   tx.broken_rule.map(broken => Text("{broken.text()}"))
 }
 
-// Saves a sale and an entry in the history, with none of the mutations' checks.
-fn force(edit current: State, forced: Sale) {
-  force_at(edit current, forced, version: current.history.size())
-}
-
-fn force_at(edit current: State, forced: Sale, version: Int = 0) {
-  current.projects.put("tower", Private(sales_team, Project { ..project_with(forced), version }))
-
-  current.history.put(("tower", "{current.history.size()}"), entry_by("ann"))
-}
-
-fn project_with(sale: Sale) -> Project {
-  day = order_for(1).date
-  details = ProjectDetails { name: "Tower", bid_date: day }
-  Project { details, sale, chaser_id: "ann", next_call: day }
-}
-
-fn entry_by(user_id: Str) -> Private<HistoryEntry> {
-  Private(sales_team, HistoryEntry {
-    user_id,
-    at: Moment.epoch(),
-    event: Event { action: :edited },
-  })
+// The same for putting one sale in place of another.
+fn broken_by_sale(role: Role, from: Sale, to: Sale) -> Text? {
+  broken_from(role, from, current => force(edit current, project_with(to)))
 }
 
 fn broken_by_move(role: Role, from: Outcome, to: Outcome) -> Text? {
-  broken_by(role, from, current => force(edit current, sale_at(to)))
+  broken_by_sale(role, sale_at(from), sale_at(to))
 }
 
 test "only a manager can set someone else's name" {
@@ -113,14 +94,6 @@ test "an order stands until a manager cancels it" {
   expect broken_by_move(:manager, ordered, :awarded("acme")) is none
 }
 
-// Saves a project with this name at `outcome`, and an entry in its history.
-pub fn force_named(edit current: State, id: Str, name: Str, outcome: Outcome) {
-  var forced = Project { ..project_with(sale_at(outcome)), version: current.history.size() }
-  forced.details.name = name
-  current.projects.put(id, Private(sales_team, forced))
-  current.history.put((id, "{current.history.size()}"), entry_by("ann"))
-}
-
 test "a job never takes a second order, and isn't counted again once it has one" {
   (awarded, ordered) = (Outcome.awarded("acme"), Outcome.ordered("acme", order_for(1)))
   lost = Outcome.lost("acme", :canceled)
@@ -144,9 +117,10 @@ test "a job never takes a second order, and isn't counted again once it has one"
   ]
   (towers, name, from, to, rule) = each(rows)
   var before = State {}
-  force_named(edit before, "tower", "Tower", towers)
-  force_named(edit before, "other", name, from)
-  expect broken_after(:manager, before, current => force_named(edit current, "other", "TOWER", to))
+  force(edit before, project_with(sale_at(towers)))
+  force(edit before, project_with(sale_at(from), name: name), id: "other")
+  renamed = project_with(sale_at(to), name: "TOWER")
+  expect broken_after(:manager, before, current => force(edit current, renamed, id: "other"))
     == rule
 }
 
@@ -161,12 +135,8 @@ test "only a manager can change which job was ordered" {
   )
 
   (role, outcome) = (each(Role.estimator, Role.manager), each(ordered, Outcome.awarded("acme")))
-  broken = broken_by(role, outcome, current => {
-    edited = Project { ..project_with(sale_at(outcome)), details }
-    current.projects.put("tower", Private(sales_team, edited))
-    current.history.put(("tower", "1"), entry_by("ann"))
-  })
-
+  edited = Project { ..project_with(sale_at(outcome)), details }
+  broken = broken_by(role, outcome, current => force(edit current, edited))
   if is_allowed or role is :manager or outcome != ordered {
     expect broken is none
   } else {
@@ -179,7 +149,7 @@ test "a project is never removed, or put where the sales team can't read it" {
   start = each(Sale {}, sale_at(:bidding), sale_at(:ordered("acme", order_for(1))))
   is_hidden = each(false, true)
   broken = broken_from(:admin, start, current => {
-    force(edit current, start)
+    force(edit current, project_with(start))
     if is_hidden {
       current.projects.put("tower", Private("ann", project_with(start)))
     } else {
@@ -211,7 +181,7 @@ test "once there's a winner, only their quote can change" {
   var changed = sale_at(:awarded("acme"))
   changed.quotes[id] = revised_to(5)
   broken = broken_by(:admin, :awarded("acme"), current => {
-    force(edit current, changed)
+    force(edit current, project_with(changed))
     book.keep(edit current, quote_for(200))
   })
 
@@ -231,8 +201,7 @@ test "a decision can't rewrite, withdraw, drop or add a quote on its way" {
   withdrawn.quotes["birch"] = Quote { ..quote_for(100), is_withdrawn: true }
   dropped.quotes.swap_remove("birch")
   for changed in [rewritten, withdrawn, dropped] {
-    expect broken_by(:admin, from, current => force(edit current, changed))
-      == "a closed quote never changes"
+    expect broken_by_sale(:admin, sale_at(from), changed) == "a closed quote never changes"
   }
 
   expect broken_by_move(:admin, from, to) is none
@@ -242,9 +211,8 @@ test "a withdrawn quote can be restored, and can't be repriced until it is" {
   var restored = sale_at(:bidding), repriced = sale_at(:bidding)
   restored.quotes["crest"] = quote_for(900)
   repriced.quotes["crest"] = Quote { ..quote_for(5), is_withdrawn: each(false, true) }
-  expect broken_by(:admin, :bidding, current => force(edit current, restored)) is none
-  expect broken_by(:admin, :bidding, current => force(edit current, repriced))
-    == "a closed quote never changes"
+  expect broken_by_sale(:admin, sale_at(:bidding), restored) is none
+  expect broken_by_sale(:admin, sale_at(:bidding), repriced) == "a closed quote never changes"
 }
 
 test "a quote that isn't open can be marked as having missed an addendum, and no more" {
@@ -253,23 +221,21 @@ test "a quote that isn't open can be marked as having missed an addendum, and no
   marked.quotes[id] = Quote { ..marked.quote(id), missed_addendum: true }
   repriced.quotes[id] = Quote { ..marked.quote(id), offer: quote_for(5).offer }
   rule = "a closed quote never changes"
-  expect broken_by(:estimator, outcome, current => force(edit current, marked)) is none
-  expect broken_by(:admin, outcome, current => force(edit current, repriced)) == rule
-  expect broken_from(:admin, marked, current => force(edit current, sale_at(outcome))) == rule
+  expect broken_by_sale(:estimator, sale_at(outcome), marked) is none
+  expect broken_by_sale(:admin, sale_at(outcome), repriced) == rule
+  expect broken_by_sale(:admin, marked, sale_at(outcome)) == rule
 
   // Nor does the mark come or go with a decision, or once the project is over.
   lost = Outcome.lost(outcome.winner(), :canceled)
   closed = Sale { ..marked, outcome: lost }
-  expect broken_by(:admin, each(outcome, lost), current => force(edit current, closed)) == rule
-  expect broken_from(:admin, marked, current => force(edit current, sale_at(lost))) == rule
+  expect broken_by_sale(:admin, sale_at(each(outcome, lost)), closed) == rule
+  expect broken_by_sale(:admin, marked, sale_at(lost)) == rule
 }
 
-// Adds a second project, whose one quote is this contractor's.
-fn add_beside(edit current: State, id: Str, contractor_id: Str, quote: Quote) {
+fn project_quoting(contractor_id: Str, quote: Quote) -> Project {
   var sale = Sale {}
   sale.quotes[contractor_id] = quote
-  current.projects.put(id, Private(sales_team, Project { ..project_with(sale), version: 1 }))
-  current.history.put((id, "0"), entry_by("ann"))
+  project_with(sale)
 }
 
 test "a quote only leaves a project for another, and arrives as it was" {
@@ -277,15 +243,15 @@ test "a quote only leaves a project for another, and arrives as it was" {
   var rest = sale_at(:bidding)
   moved = rest.take_quote("birch")
   rest.outcome = each(:bidding, :lost(none, :duplicate))
-  expect broken_by(:admin, :bidding, current => force(edit current, rest)) == rule
+  expect broken_by_sale(:admin, sale_at(:bidding), rest) == rule
   for (contractor_id, arriving, is_allowed) in [
     ("birch", moved, true),
     ("birch", quote_for(5), false),
     ("acme", moved, false),
   ] {
     broken = broken_by(:estimator, :bidding, current => {
-      force(edit current, rest)
-      add_beside(edit current, "school", contractor_id, arriving)
+      force(edit current, project_with(rest))
+      force(edit current, project_quoting(contractor_id, arriving), id: "school")
     })
 
     if is_allowed { expect broken is none } else { expect broken == rule }
@@ -295,26 +261,22 @@ test "a quote only leaves a project for another, and arrives as it was" {
 test "nor can a quote be lost by putting a new one in its place" {
   var replaced = sale_at(:bidding)
   replaced.quotes["birch"] = Quote { ..quote_for(100), number: 1002 }
-  expect broken_by(:admin, :bidding, current => force(edit current, replaced))
+  expect broken_by_sale(:admin, sale_at(:bidding), replaced)
     == "a quote only leaves a project for another"
 }
 
 test "a quote is never copied, and a new one takes a new number" {
   rule = "a quote is never copied"
-  expect broken_by(
-    :admin,
-    :bidding,
-    current => add_beside(edit current, "school", "birch", quote_for(100)),
-  ) == rule
+  school = project_quoting("birch", quote_for(100))
+  expect broken_by(:admin, :bidding, current => force(edit current, school, id: "school")) == rule
   expect broken_by(:admin, :bidding, current => { current.last_quote_number -= 1 }) == rule
   for (number, project_count, is_allowed) in [
     (1002, 1, true), (1002, 2, false), (1001, 1, false), (1003, 1, false),
   ] {
     broken = broken_by(:estimator, :bidding, current => {
       current.last_quote_number += 1
-      for i in 0..project_count {
-        add_beside(edit current, "school {i}", "delta", Quote { ..quote_for(5), number })
-      }
+      quoted = project_quoting("delta", Quote { ..quote_for(5), number })
+      for i in 0..project_count { force(edit current, quoted, id: "school {i}") }
     })
 
     if is_allowed { expect broken is none } else { expect broken == rule }
@@ -337,7 +299,7 @@ test "a revision keeps the one that it replaces" {
   var changed = sale_at(:bidding)
   changed.quotes["acme"] = saved
   broken = broken_by(:admin, :bidding, current => {
-    force(edit current, changed)
+    force(edit current, project_with(changed))
     if kept is some(replaced) { book.keep(edit current, replaced) }
   })
 
@@ -360,17 +322,8 @@ test "a revision that was kept is never changed or lost" {
   expect broken == "a revision that was kept is never changed or lost"
 }
 
-// Saves the project with this many addenda, and an entry in its history.
-fn force_addenda(
-  edit current: State,
-  sale: Sale,
-  addendum_count: Int,
-  latest_addendum: LatestAddendum,
-) {
-  version = current.history.size()
-  forced = Project { ..project_with(sale), version, addendum_count, latest_addendum }
-  current.projects.put("tower", Private(sales_team, forced))
-  current.history.put(("tower", "{version}"), entry_by("ann"))
+fn with_addenda(sale: Sale, addendum_count: Int, latest_addendum: LatestAddendum) -> Project {
+  Project { ..project_with(sale), addendum_count, latest_addendum }
 }
 
 // An addendum that replaced this revision of these contractors' quotes.
@@ -399,8 +352,9 @@ test "no addendum is undone twice, or has its number used again" {
   ]
   (from, count, to, is_allowed) = each(rows)
   var before = State {}
-  force_addenda(edit before, Sale {}, 2, from)
-  broken = broken_after(:admin, before, current => force_addenda(edit current, Sale {}, count, to))
+  force(edit before, with_addenda(Sale {}, 2, from))
+  broken =
+    broken_after(:admin, before, current => force(edit current, with_addenda(Sale {}, count, to)))
   if is_allowed {
     expect broken is none
   } else {
@@ -419,7 +373,7 @@ test "an addendum records just the revisions that it replaces" {
   )
 
   broken = broken_by(:estimator, :bidding, current => {
-    force_addenda(edit current, sale_with_acme(revised_to(5)), 1, latest)
+    force(edit current, with_addenda(sale_with_acme(revised_to(5)), 1, latest))
     book.keep(edit current, quote_for(200))
   })
 
@@ -446,10 +400,10 @@ test "an undo brings back just the lines that its addendum replaced" {
   ]
   (quote, undone, is_allowed) = each(rows)
   var before = State {}
-  force_addenda(edit before, sale_with_acme(quote), 1, in_force(["acme"]))
+  force(edit before, with_addenda(sale_with_acme(quote), 1, in_force(["acme"])))
   book.keep(edit before, quote_for(200))
   broken = broken_after(:estimator, before, current => {
-    force_addenda(edit current, undone, 1, :undone)
+    force(edit current, with_addenda(undone, 1, :undone))
     book.keep(edit current, quote)
   })
 
@@ -480,7 +434,7 @@ test "a project's version goes up when its sale changes, and never goes down" {
     (sale_at(:bidding), -1, false),
   ] {
     broken = broken_by(:admin, :bidding, current => {
-      force_at(edit current, saved, version: version)
+      force(edit current, project_with(saved), version: version)
       if saved == repriced { book.keep(edit current, quote_for(200)) }
     })
 
@@ -501,15 +455,9 @@ test "nobody who is disabled is given a project to chase" {
   ]
   (chaser_id, from, to, is_allowed) = each(rows)
   var before = State {}
-  before.projects.put("tower", Private(sales_team, Project {
-    ..project_with(sale_at(from)),
-    chaser_id,
-  }))
-
+  force(edit before, Project { ..project_with(sale_at(from)), chaser_id })
   var after = copy before
-  changed = Project { ..project_with(sale_at(to)), chaser_id: leaver, version: 1 }
-  after.projects.put("tower", Private(sales_team, changed))
-  after.history.put(("tower", "0"), entry_by("ann"))
+  force(edit after, Project { ..project_with(sale_at(to)), chaser_id: leaver })
   saved_state.run_rules(before, after, edit tx)
   broken = tx.broken_rule.map(it => Text("{it.text()}"))
   if is_allowed {
@@ -519,35 +467,23 @@ test "nobody who is disabled is given a project to chase" {
   }
 }
 
-// Saves the project, with its next call this many days ahead.
-fn force_call(edit current: State, days: Int) {
-  var forced = project_with(Sale {})
-  forced.next_call = forced.next_call.plus_days(days) else panic("that's in the calendar")
-  current.projects.put("tower", Private(sales_team, forced))
-  current.history.put(("tower", "{current.history.size()}"), entry_by("ann"))
-}
-
 test "no call is put off to more than 730 days ahead" {
   rows: List<(Int?, Int, Bool)> = [
     (none, 730, true), (none, 731, false), (0, 731, false), (900, 901, false), (900, 899, true),
   ]
   (from, to, is_allowed) = each(rows)
   var before = State {}
-  if from is some(days) { force_call(edit before, days) }
-  broken = broken_after(:admin, before, current => force_call(edit current, to))
+  if from is some(days) {
+    force(edit before, project_with(Sale {}, next_call: days_ahead(days)))
+  }
+
+  put_off = project_with(Sale {}, next_call: days_ahead(to))
+  broken = broken_after(:admin, before, current => force(edit current, put_off))
   if is_allowed {
     expect broken is none
   } else {
     expect broken == "no call is put off to more than 730 days ahead"
   }
-}
-
-// Saves the project at `outcome`, with its bids due and its next call on these days of March.
-fn force_days(edit current: State, outcome: Outcome, bid_day: Int, call_day: Int) {
-  var forced = Project { ..project_with(sale_at(outcome)), next_call: march(call_day) }
-  forced.details.bid_date = march(bid_day)
-  current.projects.put("tower", Private(sales_team, forced))
-  current.history.put(("tower", "{current.history.size()}"), entry_by("ann"))
 }
 
 test "a call on bid day moves with it until there's a winner, and any other stays" {
@@ -565,8 +501,9 @@ test "a call on bid day moves with it until there's a winner, and any other stay
 
   ((outcome, from, right), to) = (each(rows), each(5, 10, 17))
   var before = State {}
-  force_days(edit before, outcome, 10, from)
-  broken = broken_after(:manager, before, current => force_days(edit current, outcome, 17, to))
+  force(edit before, project_with(sale_at(outcome), bid_date: march(10), next_call: march(from)))
+  moved = project_with(sale_at(outcome), bid_date: march(17), next_call: march(to))
+  broken = broken_after(:manager, before, current => force(edit current, moved))
   if to == right {
     expect broken is none
   } else {
@@ -576,7 +513,7 @@ test "a call on bid day moves with it until there's a winner, and any other stay
 
 test "every change to a project is in its history" {
   broken = broken_by(:admin, :bidding, current => {
-    force(edit current, sale_at(:awarded("acme")))
+    force(edit current, project_with(sale_at(:awarded("acme"))))
     current.history.remove(("tower", "1"))
   })
 

@@ -1,7 +1,7 @@
 import tasks
 import test_tabs { css, open_tab }
 import server/scenarios { wait }
-import ./account { join_by_form, joined }
+import ./account { joined, sign_in_by_form }
 import ./decisions
 import ./helpers/actions {
   add_project, add_quote, award, contractor_id, rename, seen_now, take_order,
@@ -50,7 +50,8 @@ test "a sign-out clears every tab" with scenarios, test_tabs {
   play(() => {
     _ = contractor_id(joined("bo"), "Acme")
     tab = open_tab("/contractors")
-    join_by_form(tab, "ann")
+    _ = joined("ann")
+    sign_in_by_form(tab, "ann", "a-password")
     expect tab.is_visible("Acme")
     open_tab("/contractors").click("Sign out")
     expect tab.is_visible("Sign in") and not tab.is_visible("Acme")

@@ -48,7 +48,6 @@ pub fn add(edit router: backend.Router) {
   // many.
   router.with(http.Options { memory: system.no_limit }, staff => people.add_routes(edit staff))
   backend.add_sign_out(edit router, database)
-  router.background(() => account_mail.send_codes(database))
   router.background(() => account_mail.send_links(database))
 }
 

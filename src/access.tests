@@ -1,16 +1,16 @@
 import server/access_test { Customer }
 import server/scenarios { TestClient, anonymous, checkpoint }
 import server/two_worlds
-import ./account { joined, mailed_code, signed_in }
 import ./addenda
 import ./duplicates
 import ./helpers/actions {
   add_project, add_quote, award, contractor_id, send_addendum, send_undo, take_back_decision,
   take_order,
 }
+import ./helpers/users { invited, joined, mailed_code, signed_in }
 import ./helpers/values { addendum_of, dampers_at, offer_of, repricing }
 import ./main { play }
-import ./people { invited }
+import ./people
 import ./quotes { NewOffer }
 import ./reset
 import ./revisions

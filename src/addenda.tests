@@ -3,7 +3,6 @@ import tasks
 import test_tabs { css }
 import server/scenarios { kill, start }
 import ../share/pricing { Price, Quantity }
-import ./account { joined }
 import ./addendum { Change }
 import ./forecast
 import ./helpers/actions {
@@ -11,9 +10,9 @@ import ./helpers/actions {
 }
 import ./helpers/readings { addendum_numbers, earlier_totals, labels, quantities, totals }
 import ./helpers/towers { add_two_part_tower, TwoPartTower }
+import ./helpers/users { invited, joined }
 import ./helpers/values { addendum_of, adding, offer_of, removing, replacing, repricing }
 import ./main { play }
-import ./people { invited }
 import ./price_check
 import ./projects
 import ./quotes

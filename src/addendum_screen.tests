@@ -1,9 +1,9 @@
 import test_tabs { BrowserTab, css }
 import server/scenarios { wait }
-import ./account { joined }
 import ./helpers/actions { add_quote, award, send_addendum, take_order }
 import ./helpers/readings { labels, totals }
 import ./helpers/towers { add_two_part_tower, TwoPartTower }
+import ./helpers/users { joined }
 import ./helpers/values { adding, offer_of, removing }
 import ./main { play }
 import ./projects

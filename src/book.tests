@@ -4,7 +4,6 @@ import calls { Edit }
 import server/scenarios { TestClient, kill, start }
 import ../share/addenda_so_far { AddendaSoFar }
 import ../share/pricing { Usd }
-import ./account { joined, signed_in }
 import ./addenda
 import ./bids { BidStatus }
 import ./book_model {
@@ -16,9 +15,10 @@ import ./follow_ups
 import ./forecast
 import ./helpers/actions { add_project, contractor_id, edit_details, rename }
 import ./helpers/readings { earlier_totals }
+import ./helpers/users { invited, joined, signed_in }
 import ./helpers/values { addendum_of, dampers_at, march, order_for, repricing }
 import ./main { play }
-import ./people { invited }
+import ./people
 import ./price_check
 import ./project { ProjectDetails }
 import ./projects

@@ -1,16 +1,15 @@
 import tasks
 import test_tabs { css, open_tab }
 import server/scenarios { wait }
-import ./account { joined, sign_in_by_form }
 import ./decisions
 import ./helpers/actions {
   add_project, add_quote, award, contractor_id, rename, seen_now, take_order,
 }
 import ./helpers/readings { authors }
 import ./helpers/towers { add_one_part_tower }
+import ./helpers/users { invited, joined, sign_in_by_form }
 import ./helpers/values { dampers_at, march }
 import ./main { play }
-import ./people { invited }
 import ./projects
 
 test "an estimator adds a contractor and corrects their number" with scenarios, test_tabs {

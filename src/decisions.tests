@@ -2,15 +2,14 @@ import calls { Edit }
 import tasks
 import test_tabs { BrowserTab, css }
 import server/scenarios { TestClient, becomes_true, kill, start, wait }
-import ./account { joined }
 import ./helpers/actions {
   add_quote, award, seen_now, set_withdrawn, take_back_decision, take_order, write_off,
 }
 import ./helpers/readings { statuses }
 import ./helpers/towers { add_one_part_tower }
+import ./helpers/users { invited, joined }
 import ./helpers/values { dampers_at, march, order_for }
 import ./main { play }
-import ./people { invited }
 import ./projects
 import ./quotes
 import ./sale { Outcome }

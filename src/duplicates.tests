@@ -2,16 +2,15 @@ import calls { Edit }
 import tasks
 import test_tabs { css }
 import server/scenarios { TestClient }
-import ./account { joined }
 import ./follow_ups
 import ./forecast
 import ./helpers/actions {
   add_project, add_quote, award, seen_now, set_withdrawn, take_back_decision, take_order, write_off,
 }
 import ./helpers/towers { add_one_part_tower, open_two_part_tower }
+import ./helpers/users { invited, joined }
 import ./helpers/values { dampers_at, march }
 import ./main { play }
-import ./people { invited }
 import ./project { ProjectDetails, ProjectName }
 import ./projects
 

@@ -1,14 +1,14 @@
 import test_tabs { css, open_blank_tab }
 import server/scenarios { becomes_true, wait }
-import ./account { joined, sign_in_by_form, signed_in }
 import ./helpers/actions {
   add_project, add_quote, award, edit_details, set_withdrawn, take_back_decision, take_order,
   write_off,
 }
 import ./helpers/towers { add_one_part_tower }
+import ./helpers/users { invited, joined, sign_in_by_form, signed_in }
 import ./helpers/values { dampers_at, march }
 import ./main { play }
-import ./people { invited }
+import ./people
 import ./project { ProjectDetails }
 import ./projects
 

@@ -1,13 +1,12 @@
 import calls { Edit }
 import test_tabs { BrowserTab, css }
 import server/scenarios { TestClient, becomes_true }
-import ./account { joined }
 import ./decisions
 import ./helpers/actions { add_project, add_quote, award, seen_now, take_order, write_off }
 import ./helpers/towers { add_one_part_tower }
+import ./helpers/users { invited, joined }
 import ./helpers/values { dampers_at, order_for }
 import ./main { play }
-import ./people { invited }
 import ./project { ProjectDetails }
 import ./projects
 

@@ -1,10 +1,9 @@
 // The main menu, which is on every screen of the book.
 import test_tabs { css }
 import server/scenarios
-import ./account { joined }
 import ./helpers/towers { add_one_part_tower }
+import ./helpers/users { invited, joined }
 import ./main { play }
-import ./people { invited }
 import ./sample_book
 
 test "\"Projects\" opens the list, by a click or from the keyboard" with scenarios, test_tabs {

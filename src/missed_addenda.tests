@@ -1,7 +1,6 @@
 // A quote that's withdrawn or closed stays as it is, and is marked if it misses an addendum.
 import test_tabs { css }
 import server/scenarios
-import ./account { joined }
 import ./duplicates
 import ./helpers/actions {
   add_project, add_quote, award, contractor_id, revise, seen_now, send_addendum, set_withdrawn,
@@ -9,9 +8,9 @@ import ./helpers/actions {
 }
 import ./helpers/readings { earlier_totals, labels, marked, totals }
 import ./helpers/towers { add_two_part_tower, copy_warning, TwoPartTower }
+import ./helpers/users { invited, joined }
 import ./helpers/values { adding, offer_of, removing, replacing, repricing }
 import ./main { play }
-import ./people { invited }
 import ./price_check
 import ./projects
 import ./quotes

@@ -3,7 +3,6 @@ import tasks
 import test_tabs { BrowserTab, css }
 import server/scenarios { TestClient, wait }
 import ../share/pricing { Usd }
-import ./account { joined }
 import ./addenda
 import ./duplicates
 import ./follow_ups
@@ -13,6 +12,7 @@ import ./helpers/actions {
 }
 import ./helpers/readings { marked, quantities, totals }
 import ./helpers/towers { add_two_part_tower, copy_warning, open_two_part_tower, TwoPartTower }
+import ./helpers/users { joined }
 import ./helpers/values {
   addendum_of, adding, dampers_at, march, offer_of, removing, replacing, repricing,
 }

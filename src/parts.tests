@@ -2,9 +2,9 @@ import sim
 import test_tabs { css }
 import server/private_rows { Private }
 import server/scenarios
-import ./account { joined }
 import ./helpers/actions { add_project, add_quote, set_withdrawn }
 import ./helpers/towers { add_one_part_tower, open_two_part_tower }
+import ./helpers/users { joined }
 import ./helpers/values { offer_of, order_for, quote_for }
 import ./main { play }
 import ./project { Project, ProjectDetails }

@@ -3,32 +3,18 @@ import tasks
 import test_tabs { css }
 import time
 import server/scenarios { TestClient, anonymous, checkpoint }
-import ./account { joined, mailed_code, signed_in }
 import ./decisions
 import ./follow_ups { Plan }
 import ./helpers/actions { add_project, add_quote, award, seen_now, take_back_decision, take_order }
 import ./helpers/readings { authors }
 import ./helpers/towers { add_one_part_tower }
+import ./helpers/users { id_of, invited, joined, mailed_code, signed_in }
 import ./helpers/values { dampers_at, march }
 import ./main { play }
 import ./people
 import ./project { ProjectDetails }
 import ./projects
 import ./reset
-import ./roles { Role }
-
-// Returns someone whom the admin has invited, and their account's id.
-pub fn invited(name: Str, role: Role = :estimator) -> (TestClient, Text) {
-  (admin, since) = (signed_in("admin"), checkpoint())
-  admin.send(Server.people.invite(name, "{name}@example.com", role))
-  anonymous().send(Server.reset.set_password(mailed_code(name, since), "a-password"))
-  (signed_in(name), id_of(admin, name))
-}
-
-fn id_of(staff: TestClient, name: Str) -> Text {
-  everyone = staff.send(Server.people.list())
-  copy (everyone.first_where(it => it.email == "{name}@example.com") else panic("not listed")).id
-}
 
 test "an admin invites a sales manager, demotes them, and disables them" with scenarios, test_tabs {
   play(() => {

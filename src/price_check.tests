@@ -1,11 +1,10 @@
 import test_tabs { css }
 import server/scenarios { TestClient }
-import ./account { joined }
 import ./helpers/actions { add_project, add_quote, award, set_withdrawn, take_order }
 import ./helpers/towers { add_one_part_tower }
+import ./helpers/users { invited, joined }
 import ./helpers/values { dampers_at, offer_of }
 import ./main { play }
-import ./people { invited }
 
 // Only the dampers differ among the rivals. The louvers differ in quantity, and in the price to a
 // contractor who has withdrawn.

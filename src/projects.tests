@@ -1,8 +1,8 @@
 import test_tabs { css }
 import server/scenarios { move_clock }
-import ./account { joined, signed_in }
 import ./helpers/actions { add_project, add_quote, award, edit_details, set_withdrawn, take_order }
 import ./helpers/towers { add_one_part_tower }
+import ./helpers/users { joined, signed_in }
 import ./helpers/values { dampers_at, days_ahead, march }
 import ./main { play }
 

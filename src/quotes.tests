@@ -1,9 +1,9 @@
 import test_tabs { css }
 import server/scenarios
-import ./account { joined }
 import ./helpers/actions { add_project, add_quote, begun_now, contractor_id, type_line }
 import ./helpers/readings { statuses }
 import ./helpers/towers { add_one_part_tower, OnePartTower }
+import ./helpers/users { joined }
 import ./helpers/values { dampers_at, offer_of }
 import ./main { play }
 import ./projects

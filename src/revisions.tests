@@ -3,13 +3,13 @@ import test_tabs { css }
 import server/backend
 import server/saved_state
 import server/scenarios { kill, start, wait }
-import ./account { joined }
 import ./book
 import ./contractor { Contractor, ContractorDetails }
 import ./duplicates
 import ./helpers/actions { add_project, begun_now, revise, seen_now }
 import ./helpers/readings { earlier_totals }
 import ./helpers/towers { add_one_part_tower }
+import ./helpers/users { joined }
 import ./helpers/values { dampers_at, march, march_first, quote_for }
 import ./main { play }
 import ./project { Project, ProjectDetails }

@@ -6,7 +6,6 @@ import server/backend
 import server/saved_state
 import server/scenarios { TestClient }
 import ./access
-import ./account { joined }
 import ./decisions
 import ./duplicates
 import ./forecast
@@ -15,9 +14,9 @@ import ./helpers/actions {
 }
 import ./helpers/forcing { force, project_with }
 import ./helpers/towers { open_two_part_tower }
+import ./helpers/users { invited, joined }
 import ./helpers/values { dampers_at, days_ahead, march, march_first, order_for, sale_at }
 import ./main { play }
-import ./people { invited }
 import ./project { ProjectDetails, Standing }
 import ./projects
 import ./roles { Role }

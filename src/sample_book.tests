@@ -6,8 +6,8 @@ import ./contractor { ContractorDetails }
 import ./contractors
 import ./follow_ups
 import ./helpers/actions { add_quote, award, contractor_id, send_addendum, take_order, write_off }
+import ./helpers/users { invited }
 import ./helpers/values { adding, march, repricing }
-import ./people { invited }
 import ./project { ProjectDetails }
 import ./projects
 import ./quote { Offer }

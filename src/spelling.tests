@@ -5,9 +5,9 @@ import ./contractor { ContractorDetails }
 import ./contractors
 import ./duplicates
 import ./helpers/actions { add_project, add_quote, contractor_id }
+import ./helpers/users { invited }
 import ./helpers/values { march, offer_of }
 import ./main { play }
-import ./people { invited }
 import ./price_check
 import ./project { ProjectDetails }
 import ./projects

@@ -4,7 +4,6 @@ import test_tabs { css }
 import server/backend
 import server/saved_state
 import server/scenarios { TestClient, becomes_true, kill, start, wait }
-import ./account { joined }
 import ./book
 import ./duplicates
 import ./forecast
@@ -14,9 +13,9 @@ import ./helpers/actions {
 }
 import ./helpers/readings { addendum_numbers, earlier_totals, labels, marked, quantities, totals }
 import ./helpers/towers { add_two_part_tower, TwoPartTower }
+import ./helpers/users { invited, joined }
 import ./helpers/values { adding, march, march_first, offer_of, removing, replacing, repricing }
 import ./main { play }
-import ./people { invited }
 import ./price_check
 import ./project { ProjectDetails }
 import ./projects

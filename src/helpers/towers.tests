@@ -1,8 +1,8 @@
 // The two projects that most scenes start with. Each is called Tower, and has three bidders.
 import test_tabs { BrowserTab }
 import server/scenarios { TestClient }
-import ../account { joined }
 import ./actions { add_project, add_quote, contractor_id }
+import ./users { joined }
 import ./values { dampers_at, offer_of }
 
 pub data OnePartTower { id: Text, acme: Text, birch: Text, crest: Text }

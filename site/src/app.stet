@@ -8,13 +8,14 @@ import ./addendum_screen
 import ./contractors_screen
 import ./follow_ups_screen
 import ./forecast_screen
+import ./new_quote_screen
 import ./people_screen
 import ./price_check_screen
 import ./project_screen
 import ./projects_screen
-import ./quote_editors
 import ./quote_screen
 import ./reset_screens
+import ./revise_screen
 import ./sign_in { SignInForm }
 
 // The page's settings, which an ordinary app leaves as they are.

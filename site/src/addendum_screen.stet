@@ -14,7 +14,7 @@ import ../../src/addenda { Preview }
 import ../../src/addendum { Addendum, Change }
 import ../../src/projects { ShownProject }
 import ./labels { dollar_range, dollars }
-import ./layout { Field, Shell }
+import ./layout { CancelButton, Field, Shell }
 import ./price_table
 import ./quote_screen { BackToProject }
 
@@ -113,15 +113,7 @@ view AddendumScreen(id: Text) at "/projects/{id}/addendum" in Shell {
     if @preview is some(found) { <Totals preview={found}/> }
     <drafts.Autosave name="addendum"/>
     <footer>
-      <button
-        type="button"
-        on.click={
-          form.reset()
-          router.push("/projects/{id}")
-        }
-      >
-        "Cancel"
-      </button>
+      <CancelButton project_id={id}/>
       if @preview is not none {
         <button class="primary" name="step" value="issue">"Save addendum"</button>
       }

@@ -116,3 +116,16 @@ pub view FormButtons(submit: Str, is_disabled: Bool = false, on.cancel) {
     <button class="primary" disabled={is_disabled}>{submit}</button>
   </footer>
 }
+
+// For a form that has a screen to itself. This throws its draft away, and goes back to the project.
+pub view CancelButton(project_id: Str) {
+  <button
+    type="button"
+    on.click={
+      form.reset()
+      router.push("/projects/{project_id}")
+    }
+  >
+    "Cancel"
+  </button>
+}

@@ -11,7 +11,7 @@ import ../../src/projects { ShownProject }
 import ../../src/quotes { CopiedQuote, NewOffer }
 import ./contractor_forms { NewContractorDialog }
 import ./copy_notice { CopyNotice }
-import ./layout { Shell }
+import ./layout { CancelButton, Shell }
 import ./offer_fields { OfferFields }
 import ./quote_screen { BackToProject }
 
@@ -77,15 +77,7 @@ view NewQuoteForm(shown: ShownProject, like: Str, children: view()) {
     <OfferFields lines={edit @draft.lines} terms={edit @draft.terms} rivals={shown.bids}/>
     <drafts.Autosave name="new quote"/>
     <footer>
-      <button
-        type="button"
-        on.click={
-          form.reset()
-          router.push("/projects/{shown.id}")
-        }
-      >
-        "Cancel"
-      </button>
+      <CancelButton project_id={shown.id}/>
       <button class="primary">"Save quote"</button>
     </footer>
   </form>

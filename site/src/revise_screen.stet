@@ -5,7 +5,7 @@ import router
 import ../../src/bids { Bid }
 import ../../src/projects
 import ../../src/quotes
-import ./layout { Shell }
+import ./layout { CancelButton, Shell }
 import ./offer_fields { OfferFields }
 import ./quote_screen { BackToProject, NoSuchQuote }
 
@@ -53,15 +53,7 @@ view RevisionForm(project_id: Text, bid: Bid, rivals: List<Bid>) {
     <OfferFields lines={edit @draft.lines} terms={edit @draft.terms} rivals={rivals}/>
     <drafts.Autosave name="revision"/>
     <footer>
-      <button
-        type="button"
-        on.click={
-          form.reset()
-          router.push("/projects/{project_id}")
-        }
-      >
-        "Cancel"
-      </button>
+      <CancelButton project_id={project_id}/>
       <button class="primary">"Save revision"</button>
     </footer>
   </form>

@@ -6,7 +6,7 @@ import router
 import ../../src/contractor { ShortText }
 import ../../src/duplicates
 import ../../src/project { ProjectDetails }
-import ../../src/projects { ListedProject, ShownProject }
+import ../../src/projects { ShownProject }
 import ./labels { stage_label }
 import ./layout { Field, FormButtons, FormDialog }
 
@@ -74,18 +74,13 @@ view Lookalikes(name: ShortText, location: ShortText) {
   live latest = Server.duplicates.lookalikes(name, location)
 
   // The last answer stays while the next is fetched, so the list doesn't blink at each key.
-  var found: List<ListedProject> = []
+  live found = calls.keep_previous(@latest)
 
-  task keep_latest {
-    restart on @latest
-
-    if @latest is some(answer) { @found = answer }
-  }
-
-  if @found.is_empty() { return }
+  others = @found.value else return
+  if others.is_empty() { return }
   <div class="lookalikes" role="status">
     <strong>"Is it one of these? If so, open it, so that it's counted once."</strong>
-    for other in @found {
+    for other in others {
       <div class="titled">
         <a href="/projects/{other.id}">{other.name}</a>
         <small>

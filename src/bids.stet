@@ -1,4 +1,5 @@
 // A quote as the page shows it, with its contractor and how it stands among its rivals.
+import json { Json }
 import server/backend { User }
 import ../share/pricing { Usd }
 import ./access
@@ -24,9 +25,12 @@ pub data Bid {
   missed_addendum: Bool,
   times_missed: Int,
 
-  // Only an open quote shows that it missed an addendum.
-  is_marked: Bool,
+  // A quote that has `missed_addendum` is marked, but only an open one shows its mark.
+  shows_mark: Bool,
 }
+
+// A page that an earlier release served reads it under this name.
+pub Bid is Json { shows_mark as "is_marked" }
 
 // Gives them in the order that they came to the project.
 pub fn of_sale(db: State, user: User, shown: Sale) -> List<Bid> {
@@ -48,7 +52,7 @@ pub fn of_sale(db: State, user: User, shown: Sale) -> List<Bid> {
     is_open: shown.is_open(contractor_id),
     missed_addendum: saved.missed_addendum,
     times_missed: saved.times_missed,
-    is_marked: saved.missed_addendum and shown.is_open(contractor_id),
+    shows_mark: saved.missed_addendum and shown.is_open(contractor_id),
   })
 }
 

@@ -129,8 +129,8 @@ fn Office.open_screens(edit self, model: Model) {
       == job.sale.quotes.map(
         it => (Text("Q-{it.number}"), @bidder_ids[it.bidder], total_of(it), status_of(job.sale, it))
       )
-    expect shown[i].bids.map(bid => (bid.is_marked, bid.times_missed))
-      == job.sale.quotes.map(it => (job.sale.is_marked(it), it.times_missed))
+    expect shown[i].bids.map(bid => (bid.shows_mark, bid.times_missed))
+      == job.sale.quotes.map(it => (job.sale.shows_mark(it), it.times_missed))
     expect shown[i].addenda.count == job.sale.addenda.size
   }
 

@@ -235,7 +235,7 @@ fn ModelSale.apply(edit self, act: Act, next_number: Int) -> Answer {
     :undo => return @undo()
     :confirm(bidder) => {
       at = @find(bidder) else return :no_quote
-      if not @is_marked(@quotes[at]) { return :refused }
+      if not @shows_mark(@quotes[at]) { return :refused }
       @quotes[at].has_missed = false
     }
     :withdraw(bidder) | :restore(bidder) | :win(bidder) if @is_bidding() => {
@@ -293,7 +293,7 @@ pub fn ModelSale.still_open(self) -> List<ModelQuote> {
   @quotes.filter(it => it.status is :open | :won)
 }
 
-pub fn ModelSale.is_marked(self, quote: ModelQuote) -> Bool {
+pub fn ModelSale.shows_mark(self, quote: ModelQuote) -> Bool {
   quote.has_missed and @still_open().has(quote)
 }
 

@@ -6,7 +6,7 @@ import ./helpers/actions {
   add_project, add_quote, award, contractor_id, revise, seen_now, send_addendum, set_withdrawn,
   take_back_decision,
 }
-import ./helpers/readings { earlier_totals, labels, marked, totals }
+import ./helpers/readings { earlier_totals, labels, shown_marks, totals }
 import ./helpers/towers { add_two_part_tower, copy_warning, TwoPartTower }
 import ./helpers/users { invited, joined }
 import ./helpers/values { adding, offer_of, removing, replacing, repricing }
@@ -22,7 +22,7 @@ test "a restored quote is marked until someone confirms that they've checked it"
     TwoPartTower { id, brandt, .. } = add_two_part_tower(ann)
     set_withdrawn(ann, id, brandt, true)
     send_addendum(ann, id, [repricing("FD-1", 95)])
-    expect totals(ann, id) == [1150, 1520, 760] and marked(ann, id).is_empty()
+    expect totals(ann, id) == [1150, 1520, 760] and shown_marks(ann, id).is_empty()
 
     tab = bob.open_tab("/projects/{id}")
     tab.click("More for Brandt")
@@ -49,16 +49,16 @@ test "a reopened rival is marked if it would have changed, until it's revised by
     TwoPartTower { id, apex, brandt, .. } = add_two_part_tower(ann)
     award(ann, id, apex)
     send_addendum(ann, id, [repricing("LV-2", 40)])
-    expect totals(ann, id) == [1160, 1520, 720] and marked(ann, id).is_empty()
+    expect totals(ann, id) == [1160, 1520, 720] and shown_marks(ann, id).is_empty()
     take_back_decision(meg, id)
-    expect marked(ann, id) == ["Brandt"]
+    expect shown_marks(ann, id) == ["Brandt"]
 
     tab = ann.open_tab("/projects/{id}")
     tab.click("Revise it")
     expect tab.is_visible("This quote missed an addendum. Saving a revision clears that mark.")
     tab.type("Unit price 2", "40")
     tab.click("Save revision")
-    expect marked(ann, id).is_empty()
+    expect shown_marks(ann, id).is_empty()
 
     depot = add_project(ann, "Depot")
     ann.send(Server.duplicates.move_quote(seen_now(ann, id), brandt, depot))
@@ -84,7 +84,7 @@ test "the mark outlasts a move, a merge, another addendum and a save that change
     revise(ann, school, brandt, ann.send(Server.projects.one(school)).bids[0].offer)
     send_addendum(ann, school, [repricing("FD-1", 100)])
     award(ann, school, brandt)
-    expect marked(ann, school) == ["Brandt"] and totals(ann, school) == [1400]
+    expect shown_marks(ann, school) == ["Brandt"] and totals(ann, school) == [1400]
   })
 }
 
@@ -102,7 +102,7 @@ test "a withdrawn quote that couldn't take an addendum is marked, and doesn't st
     set_withdrawn(ann, id, dunmore, true)
     send_addendum(ann, id, [change])
     set_withdrawn(ann, id, dunmore, false)
-    expect marked(ann, id) == ["Dunmore"]
+    expect shown_marks(ann, id) == ["Dunmore"]
       and ann.send(Server.projects.one(id)).bids[3].offer == offer
   })
 }
@@ -129,7 +129,7 @@ test "a mark is only cleared on an open quote, from a screen that has seen every
     set_withdrawn(ann, id, brandt, false)
     expect ann.send(Server.quotes.confirm_checked(old_screen, brandt)) fails e
       and e.code == "changed_elsewhere"
-    expect marked(ann, id) == ["Brandt"]
+    expect shown_marks(ann, id) == ["Brandt"]
   })
 }
 
@@ -156,7 +156,7 @@ test "a copy of a marked quote gets a warning, and isn't marked itself" with sce
     tab.type("Contractor", "Dunmore")
     tab.click(css("[role=option]", text: "Dunmore"))
     tab.click("Save quote")
-    expect totals(ann, id) == [1150, 1520, 760, 1520] and marked(ann, id) == ["Brandt"]
+    expect totals(ann, id) == [1150, 1520, 760, 1520] and shown_marks(ann, id) == ["Brandt"]
   })
 }
 
@@ -172,6 +172,6 @@ test "a quote that's moved or merged in isn't marked for an earlier addendum" wi
       ann.send(Server.duplicates.merge(seen_now(ann, depot), id))
     }
 
-    expect totals(ann, id) == [1150, 1340, 760, 100] and marked(ann, id).is_empty()
+    expect totals(ann, id) == [1150, 1340, 760, 100] and shown_marks(ann, id).is_empty()
   })
 }

@@ -10,7 +10,7 @@ import ./helpers/actions {
   add_project, add_quote, begun_now, contractor_id, rename, revise, seen_now, send_addendum,
   send_undo, set_withdrawn, type_line,
 }
-import ./helpers/readings { marked, quantities, totals }
+import ./helpers/readings { quantities, shown_marks, totals }
 import ./helpers/towers { add_two_part_tower, copy_warning, open_two_part_tower, TwoPartTower }
 import ./helpers/users { joined }
 import ./helpers/values {
@@ -55,7 +55,8 @@ test "an addendum stops a new quote once, and the form keeps what was typed"
 
     type_line(tab, 2, "GR-4", "5", "20")
     tab.click("Save quote")
-    expect totals(ann, tower.id) == [1100, 1420, 820, 1100] and marked(ann, tower.id).is_empty()
+    expect totals(ann, tower.id) == [1100, 1420, 820, 1100]
+      and shown_marks(ann, tower.id).is_empty()
   })
 }
 
@@ -91,7 +92,7 @@ test "an undo stops a new quote, and so does the next addendum" with scenarios, 
     expect totals(ann, tower.id) == [1150, 1340, 760]
 
     tab.click("Save quote")
-    expect totals(ann, tower.id) == [1150, 1340, 760, 980] and marked(ann, tower.id).is_empty()
+    expect totals(ann, tower.id) == [1150, 1340, 760, 980] and shown_marks(ann, tower.id).is_empty()
     expect quantities(ann, tower.id)[3] == "14 LV-2"
   })
 }
@@ -202,7 +203,7 @@ test "a press is stopped just if there's an addendum or an undo that Bob hasn't 
 
     tab.click("Save quote")
     expect quantities(ann, tower.id).last()?.starts_with("13 FD-1, 4 LV-2") == true
-    expect marked(ann, tower.id).is_empty()
+    expect shown_marks(ann, tower.id).is_empty()
   })
 }
 
@@ -316,7 +317,8 @@ test "a resumed draft names the quote that it copied, and keeps its warning"
 
     pick_dunmore(tab)
     tab.click("Save quote")
-    expect totals(ann, tower.id) == [1300, 1520, 820, 1630] and marked(ann, tower.id) == ["Brandt"]
+    expect totals(ann, tower.id) == [1300, 1520, 820, 1630]
+      and shown_marks(ann, tower.id) == ["Brandt"]
   })
 }
 

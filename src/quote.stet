@@ -16,7 +16,7 @@ pub data Quote {
   is_withdrawn: Bool = false,
 
   // An addendum would have changed it while it was withdrawn or closed, and nobody has checked it
-  // since.
+  // since. Such a quote is said to be marked, whether or not it's open.
   missed_addendum: Bool = false,
 
   // This goes up with each one that it misses. Clearing the mark leaves it, since a copy that was

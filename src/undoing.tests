@@ -11,7 +11,9 @@ import ./helpers/actions {
   add_project, add_quote, award, revise, seen_now, send_addendum, send_undo, set_withdrawn,
   take_back_decision, take_order, write_off,
 }
-import ./helpers/readings { addendum_numbers, earlier_totals, labels, marked, quantities, totals }
+import ./helpers/readings {
+  addendum_numbers, earlier_totals, labels, quantities, shown_marks, totals,
+}
 import ./helpers/towers { add_two_part_tower, TwoPartTower }
 import ./helpers/users { invited, joined }
 import ./helpers/values { adding, march, march_first, offer_of, removing, replacing, repricing }
@@ -166,7 +168,7 @@ test "an undo keeps the terms and the marks, and doesn't wait for a quote that i
     set_withdrawn(ann, id, crest, false)
     after = ann.send(Server.projects.one(id)).bids
     expect after.map(it => it.offer) == before.map(it => it.offer)
-    expect after[0].offer.terms == "Net 30" and marked(ann, id) == ["Brandt", "Crest"]
+    expect after[0].offer.terms == "Net 30" and shown_marks(ann, id) == ["Brandt", "Crest"]
   })
 }
 

@@ -68,7 +68,7 @@ view BidCard(shown: ShownProject, bid: Bid) {
       <BidMenu shown={shown} bid={bid}/>
     </div>
     <h3>{bid.contractor.name}</h3>
-    if bid.is_marked {
+    if bid.shows_mark {
       <div class="bid-missed">
         <strong>"Missed an addendum"</strong>
         <a href="/projects/{shown.id}/quotes/{bid.contractor_id}/revise">"Revise it"</a>

@@ -77,6 +77,7 @@ view Lookalikes(name: ShortText, location: ShortText) {
   live found = calls.keep_previous(@latest)
 
   others = @found.value else return
+
   if others.is_empty() { return }
   <div class="lookalikes" role="status">
     <strong>"Is it one of these? If so, open it, so that it's counted once."</strong>

@@ -23,7 +23,7 @@ view ReviseScreen(
     if not bid.is_open {
       <p class="alert warning">"This quote is no longer open, so it can't be revised."</p>
     }
-    if bid.is_marked {
+    if bid.shows_mark {
       <p class="alert warning">
         "This quote missed an addendum. Saving a revision clears that mark."
       </p>

@@ -19,9 +19,9 @@ pub fn quantities(client: TestClient, project_id: Str) -> List<Text> {
 }
 
 // The names of the contractors whose quotes show "Missed an addendum".
-pub fn marked(client: TestClient, project_id: Str) -> List<Text> {
+pub fn shown_marks(client: TestClient, project_id: Str) -> List<Text> {
   bids = client.send(Server.projects.one(project_id)).bids
-  bids.filter(bid => bid.is_marked).map(bid => Text(bid.contractor.name))
+  bids.filter(bid => bid.shows_mark).map(bid => Text(bid.contractor.name))
 }
 
 pub fn statuses(tab: BrowserTab) -> List<Text> { tab.texts(css(".bid .badge")) }

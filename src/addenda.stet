@@ -111,7 +111,7 @@ fn amended(db: State, user: User, before: Sale, addendum: Addendum, now: Moment)
 
   claim if succeeds { quote_rules.keeps_closed_quotes(before, result) }
 
-  if not before.quotes.any((id, _) => before.is_open(id)) {
+  if not before.has_open_quote() {
     fail calls.invalid("This project has no open quote, so it can't take an addendum.")
   }
 
@@ -160,8 +160,8 @@ fn amended_offer(quote: Quote, addendum: Addendum) -> Offer {
 // The keys of the parts that are on an open quote.
 fn quoted_parts(sale: Sale) -> Set<Text> {
   var keys = Set<Text>()
-  for id, quote in sale.quotes {
-    if not sale.is_open(id) { continue }
+  for id in sale.open_ids() {
+    quote = sale.quotes.get(id) else never
     for line in quote.offer.lines { keys.add(pricing.part_key(line.part)) }
   }
 
@@ -170,7 +170,7 @@ fn quoted_parts(sale: Sale) -> Set<Text> {
 
 // There's one for each open quote.
 fn total_changes(db: State, user: User, before: Sale, after: Sale) -> List<TotalChange> {
-  before.quotes.keys().filter(id => before.is_open(id)).map(id => {
+  before.open_ids().map(id => {
     (was, now) = (before.quote(id), after.quote(id))
     TotalChange {
       contractor: access.contractor_name(db, user, id),
@@ -183,7 +183,7 @@ fn total_changes(db: State, user: User, before: Sale, after: Sale) -> List<Total
 
 // What the history gives, which is one for each open quote.
 pub fn new_totals(db: State, user: User, sale: Sale) -> List<NewTotal> {
-  sale.quotes.keys().filter(id => sale.is_open(id)).map(id => NewTotal {
+  sale.open_ids().map(id => NewTotal {
     contractor: access.contractor_name(db, user, id),
     total: sale.quote(id).total(),
   })

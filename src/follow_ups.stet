@@ -34,6 +34,7 @@ pub data FollowUp {
 
 pub data Colleague { key id: Text, name: Text }
 
+// This is written apart from `Sale.has_open_quote`, so that the claims would notice a slip there.
 spec fn has_open_quote(sale: Sale) -> Bool {
   any id, _ in sale.quotes { sale.is_open(id) }
 }
@@ -86,12 +87,8 @@ export query list(user: User, db: State) -> List<FollowUp> {
 export query count_due(user: User, db: State, day: time.Date) -> Int {
   access.project_ids(db, user).count(id => {
     saved = access.project(db, user, id)
-    saved.chaser_id == user.id and saved.next_call <= day and has_someone_to_call(saved)
+    saved.chaser_id == user.id and saved.next_call <= day and saved.sale.has_open_quote()
   })
-}
-
-fn has_someone_to_call(saved: Project) -> Bool {
-  saved.sale.quotes.any((id, _) => saved.sale.is_open(id))
 }
 
 pub fn follow_up(db: State, user: User, project_id: Str, saved: Project) -> FollowUp? {
@@ -104,7 +101,7 @@ pub fn follow_up(db: State, user: User, project_id: Str, saved: Project) -> Foll
     due.contacts.size == 1 and due.contacts[0].contractor_id == winner
   }
 
-  if not has_someone_to_call(saved) { return none }
+  if not saved.sale.has_open_quote() { return none }
   FollowUp {
     project_id,
     project_name: saved.details.name,

@@ -76,6 +76,11 @@ pub fn Sale.is_open(self, contractor_id: Str) -> Bool {
   }
 }
 
+pub fn Sale.has_open_quote(self) -> Bool { @quotes.any((id, _) => @is_open(id)) }
+
+// The contractors whose quotes are open, in the order that those came to the project.
+pub fn Sale.open_ids(self) -> List<Text> { @quotes.keys().filter(id => @is_open(id)) }
+
 // ## Refusals
 // Whoever gets one of these was probably looking at an old screen, so each says what has happened.
 

@@ -1,15 +1,13 @@
 import ./helpers/values { order_for, quote_for, sale_at }
 
-fn open_ids(sale: Sale) -> List<Text> { sale.quotes.keys().filter(id => sale.is_open(id)) }
-
 test "a winner closes the rivals, and an order closes the winner" {
   var sale = sale_at(:bidding)
-  expect open_ids(sale) == ["acme", "birch"]
+  expect sale.open_ids() == ["acme", "birch"]
   sale.name_winner("birch")
-  expect open_ids(sale) == ["birch"]
+  expect sale.open_ids() == ["birch"]
   expect sale.name_winner("acme") fails e and e.message.contains("already been named")
   sale.record_order(order_for(100))
-  expect open_ids(sale).is_empty()
+  expect sale.open_ids().is_empty()
   expect sale.record_order(order_for(50)) fails e and e.message.contains("already has its order")
 }
 
@@ -38,7 +36,7 @@ test "taking back a decision goes back one step" {
   start = each(Outcome.bidding, Outcome.awarded("acme"))
   var sale = sale_at(start)
   sale.record_loss(:canceled)
-  expect open_ids(sale).is_empty()
+  expect sale.open_ids().is_empty()
   sale.take_back()
   expect sale == sale_at(start)
 

@@ -6,9 +6,7 @@ import ./sale { Sale }
 pub data Range { low: Usd, high: Usd }
 
 pub fn open_totals(sale: Sale) -> List<Usd> {
-  sale.quotes.keys()
-    .filter(id => sale.is_open(id))
-    .map(id => (sale.quotes.get(id) else never).total())
+  sale.open_ids().map(id => (sale.quotes.get(id) else never).total())
 }
 
 // It's none if the project can't bring an order.

@@ -2,7 +2,7 @@
 // file says what it does to one quote's lines.
 import calls
 import ../share/pricing { Description, Line, PartNumber, Price, Quantity, Usd }
-import ./decisions { Explanation }
+import ./texts { Explanation }
 
 const max_changes = 200
 

@@ -1,10 +1,9 @@
 // A contractor is a customer who bids on projects, and asks us for prices.
 import email
+import ./texts { ShortText }
 
 pub type CompanyName = Text
   where not it.is_blank() and it.char_count() <= 80, "Enter a name of up to 80 characters."
-
-pub type ShortText = Text where it.char_count() <= 120, "Keep this to 120 characters."
 
 pub data ContractorDetails {
   name: CompanyName,

@@ -8,13 +8,10 @@ import ./book
 import ./dates
 import ./follow_ups
 import ./project { Event, Standing }
-import ./quote { Note }
 import ./sale { LossReason, Order, Outcome, Sale }
 import ./state { State }
 import ./twins
-
-pub type Explanation = Text
-  where not it.is_blank() and it.char_count() <= 1_000, "Say why, in up to 1,000 characters."
+import ./texts { Explanation, Note }
 
 export mutation name_winner(
   user: User,

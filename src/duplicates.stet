@@ -4,12 +4,12 @@ import time
 import server/backend { Tx, User }
 import ./access
 import ./book
-import ./contractor { ShortText }
 import ./likeness { Site }
 import ./project { building_at, Event, Project, Standing }
 import ./projects { ListedProject }
 import ./state { State }
 import ./twins
+import ./texts { ShortText }
 
 // Each kind has its own limit, so that neither can crowd out the other. An order for the very
 // building is shown even past the limit.

@@ -11,9 +11,9 @@ import ./book
 import ./contractor { ContractorDetails }
 import ./dates
 import ./project { Event, Project }
-import ./quote { Note }
 import ./sale { Sale, Stage }
 import ./state { database, State }
+import ./texts { Note }
 
 pub data Plan { chaser_id: Text, next_call: time.Date }
 

@@ -6,9 +6,8 @@ import ../share/addenda_so_far { AddendaSoFar }
 import ../share/pricing { Usd }
 import ../share/spelling
 import ./addendum { IssuedAddendum, LatestAddendum, UndoneAddendum }
-import ./contractor { ShortText }
-import ./quote { Note }
 import ./sale { Sale }
+import ./texts { Note, ShortText }
 
 pub type ProjectName = Text
   where not it.is_blank() and it.char_count() <= 100, "Enter a name of up to 100 characters."

@@ -1,8 +1,7 @@
 // A quote is the price that we gave one contractor for one project.
 import calls
 import ../share/pricing { Line, Usd }
-
-pub type Note = Text where it.char_count() <= 1_000, "Keep this to 1,000 characters."
+import ./texts { Note }
 
 // The part of a quote that an estimator writes.
 pub data Offer { lines: List<Line>, terms: Note = "" }

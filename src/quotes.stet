@@ -7,8 +7,9 @@ import ./access
 import ./bids { Bid }
 import ./book
 import ./project { Event, Standing }
-import ./quote { Note, Offer, Quote }
+import ./quote { Offer, Quote }
 import ./state { State }
+import ./texts { Note }
 
 // All that the form for a new quote holds, and so all that its draft keeps. The lines and terms are
 // where an Offer has them, so that an earlier release's draft still fits.

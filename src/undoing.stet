@@ -5,12 +5,12 @@ import ./access
 import ./addenda
 import ./addendum { Replaced, UndoneAddendum }
 import ./book
-import ./decisions { Explanation }
 import ./project { Event, Project, Standing }
 import ./quote { Offer, Quote }
 import ./rules/quote_rules
 import ./sale { Sale }
 import ./state { State }
+import ./texts { Explanation }
 
 // Says why an addendum can't be undone, so that nobody types a reason for nothing.
 export query why_not(user: User, db: State, project_id: Text, number: Int) -> Text? {

@@ -6,9 +6,9 @@ import ../../share/comparison { PartPrices }
 import ../../share/pricing { Line, Usd }
 import ../../src/bids { Bid }
 import ../../src/parts
-import ../../src/quote { Note }
 import ./labels { dollars }
 import ./price_table
+import ../../src/texts { Note }
 
 pub view OfferFields(edit lines: Draft<List<Line>>, edit terms: Draft<Note>, rivals: List<Bid>) {
   live rival_prices = price_table.compare(rivals)

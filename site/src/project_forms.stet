@@ -3,12 +3,12 @@ import calls
 import editing { Draft }
 import locale
 import router
-import ../../src/contractor { ShortText }
 import ../../src/duplicates
 import ../../src/project { ProjectDetails }
 import ../../src/projects { ShownProject }
 import ./labels { stage_label }
 import ./layout { Field, FormButtons, FormDialog }
+import ../../src/texts { ShortText }
 
 pub view NewProjectDialog(on.close) {
   var draft = Draft<ProjectDetails>.blank()

@@ -1,115 +1,98 @@
 # Quote Book: one job, five bidders
 
-A manufacturer's quote book. Contractors who bid on the same building are grouped under one project, so the possible sale is counted and chased once.
+This is a quote book for a manufacturer's sales team. Several contractors who bid on one building often ask for prices on the same parts, but only one of them can win the job and order. The book groups their quotes under one project, so that the possible sale is counted and chased once.
 
-- **Estimators** add a project and quote each contractor, starting from a copy of a rival's quote. When the plans change, one addendum reprices, adds, removes or substitutes parts on every open quote, after showing the new totals. If the latest one was a slip, they can undo it. Each earlier revision can still be opened and printed, and a quote that missed an addendum is marked. A new quote that was begun before an addendum or an undo is stopped once, so that its parts and prices get checked. They log calls, name the winner, and record the order or that none came. The book points out a building that's already in it, even one that has been ordered or closed, and can merge a duplicate. An edit or a take-back warns if the building has its order under another project.
-- **Sales managers** also get a forecast of each project's lowest and highest value, and a list of the unequal prices that rivals were given. They can take back a wrong decision, rename a contractor who has won, correct an ordered project's name, address or bid date, and invite estimators or disable them. Whoever disables someone takes over their projects that are under way.
-- **Admins** also give out roles. Any admin can demote or disable another.
-
-An addendum can't be undone once a quote that it changed has been revised, or while such a quote is withdrawn, closed or on another project. Nor can one that was issued before the book could undo addenda, since that release didn't record which quotes it changed.
-
-A quote that's moved or merged into a project isn't marked for that project's earlier addenda. Nor is a copy of a marked quote, though its form warns if the one it copies had missed an addendum, or has missed one since.
+- **Estimators** add projects, quote contractors, log calls, name the winner and record the order. When the plans change, they issue an *addendum*, which changes the parts or prices on all of a project's open quotes at once, and which they can undo. If a building was entered twice, they merge the two projects.
+- **Sales managers** can also read the forecast and the price check, take back a wrong decision, and invite or disable estimators.
+- **Admins** can also give out roles. Any admin can demote or disable another.
 
 ## Starting it
-You need Stet, and Node 22.15 or later.
+You need Stet, and Node 22.15 or later. Run this in the project's folder:
 
     ADMIN_EMAIL=you@example.com ADMIN_PASSWORD=a-long-password stet run --watch
 
-Sign in at http://127.0.0.1:8081, and invite your colleagues from People. Nobody can join by themselves. With no mail settings, each invitation is printed in the terminal.
+Open http://127.0.0.1:8081, and sign in with that address and password. The book is saved in the folder data/. Nobody can join by themselves, so invite your colleagues from **People**. With no mail settings, each invitation is printed in the terminal.
 
+## Your first job
+This example starts from an empty book. As the admin, you can do all of it.
+
+1. **Add the project.** Press **New project**, name it Tower, give today as the day that bids are due, and press **Add project**.
+2. **Quote three contractors.** For each row below, press **Add a quote** and then **New contractor**, type the name, and press **Add contractor**. Fill in the line, and press **Save quote**. The second and third quotes start as a copy of the first, so type over its figures. The form warns that rivals were given another price, but lets you save.
+
+   | Contractor | Part | Quantity | Unit price | Total |
+   |-|-|-|-|-|
+   | Apex | FD-1 | 10 | 100 | $1,000.00 |
+   | Brandt | FD-1 | 12 | 110 | $1,320.00 |
+   | Crest | FD-1 | 8 | 90 | $720.00 |
+
+   The project now says "Worth $720.00 – $1,320.00".
+3. **Read the forecast.** **Forecast** gives $720.00 as the lowest and $1,320.00 as the highest. It points out that adding up all three quotes would give $3,040.00, though they can only bring one order.
+4. **Read the price check.** **Price check** shows that FD-1 was quoted at $90.00 to Crest, $100.00 to Apex and $110.00 to Brandt. That's a gap of $20.00, or 22.2%.
+5. **See whom to call.** **Follow-ups** lists Tower once, with all three contractors.
+6. **Name the winner.** Open Tower, press **Mark as winner** on Apex's card, and then press **Name the winner**. The other two quotes close. Both ends of the forecast are now $1,000.00, and **Follow-ups** lists only Apex.
+7. **Record the order.** Open Tower, press **Record the order**, type PO-1 as the PO number, leave the amount at 1000.00, and press **Save order**. Both ends of the forecast drop to $0.00, this year's orders come to $1,000.00, and there's nobody left to call.
+
+[NOTES.md](NOTES.md) has the rest of the rules.
+
+## Known limits
+- A notice about unsaved work can be printed under a quote.
+- Curly and straight quotation marks don't match, so `FD-12"` and `FD-12”` are two parts. The same goes for names.
+- A duplicate that was merged can be entered again, and can then take another order.
+- A merge doesn't bring over the duplicate's details, such as its address. A contractor who was quoted on both keeps the quote on the project that stays, without the duplicate's addenda.
+- An undo leaves a quote that was matched to the addendum by hand. Nor does it bring back a "Missed an addendum" mark that has been cleared.
+- A superseded revision is printed under today's names for its contractor and its project.
+
+The whole book is held in memory, and its lists aren't paged. With 3,000 open projects of five ten-part quotes each, the slowest list took the server a fifth of a second, but Chromium took 6 seconds to show the follow-ups, and 15 to show a price check with every project on it.
+
+A request may use 256 MB. The largest possible addendum was saved for 200 bidders in 2 seconds, and for 400 it was refused. Disabling someone has no such limit, and handing over a 300 MB book took the server 3 seconds and 1.3 GB.
+
+## What's proved
+The proofs are about what the server saves and replies, and they take Stet's word for its store and its sign-in. Here a quote is *open* while it could still become the order, a project is *under way* until it's ordered or closed, and a manager may be an admin.
+
+These rules hold for every change, even one by code that's added later. They're also checked as each change is saved, though what an earlier release saved may not meet them (src/state.stet and src/rules/).
+- A winner stays the winner until a manager reopens the bidding, and always has a quote that isn't withdrawn.
+- An order is never replaced. Only a manager can cancel one, or bring back a closed project.
+- A job that has its order can't take another under a second project, or be counted again as one that's under way.
+- Only a manager can rename a winner, or change an ordered project's name, address or bid date.
+- No project, contractor or quote is ever deleted, and a quote that's moved arrives on just one project, as it was.
+- A quote that's closed or withdrawn can't be revised. Any other gets a new revision when it's changed, and the old one is kept for good.
+- An addendum is undone at most once. The quotes that it changed then get back exactly their earlier lines, and no later revision is overwritten.
+- No call is put off to more than 730 days ahead, give or take a time zone. A call on bid day moves with that day until there's a winner.
+- A project's *version* goes up whenever its quotes or its outcome change.
+- Every change to a project, and every renaming of one of its contractors, adds to its history in the name of whoever did it. No entry is ever changed.
+
+These are proved of what each request does:
+- A decision that comes with an old version of its project is refused. That covers a winner, an order, a loss, a take-back, an addendum, an undo, a check of a marked quote, and withdrawing, restoring, moving or merging. A move or a merge only checks the project that the quotes leave.
+- Naming a winner leaves theirs as the only open quote, and an order can only be recorded for that winner (src/sale.stet and src/decisions.stet).
+- A merge closes the duplicate, and everyone who was bidding on either project is then bidding on the one that stays (src/duplicates.stet).
+- An addendum is applied to every open quote, and leaves them all with its price for each part that it priced. It marks each other quote that it would have changed (src/addenda.stet).
+- A new quote is saved as it was sent, and is refused if it doesn't name the project's latest addendum or undo (src/quotes.stet).
+- Disabling someone passes their projects that are under way to whoever did it, and changes no other project (src/people.stet).
+
+These are proved of the lists and reports:
+- A project's range has one open quote at each end, and no open quote outside it (src/valuation.stet).
+- The forecast adds each range once, its months add up to its total, and an ordered project is listed as an order and not as a range (src/forecast.stet).
+- The follow-ups list a project once if it has an open quote, with just the contractors whose quotes are open (src/follow_ups.stet).
+- The price check lists just the projects under way on which two quotes that aren't withdrawn differ on a part's price (src/price_check.stet).
+- The warning of a building's order is given just the other ordered projects with that name and address (src/duplicates.stet).
+- Only a manager gets the forecast or the price check, though any estimator can see each project's range and prices.
+
+## What's only tested
+Everything else is only tested, and these are the parts that matter most:
+- All that the page shows and sends is only tested, including the example above (src/first_job.tests). So is that the server accepts a valid request.
+- The proofs don't say which part numbers count as the same, which projects are the same building or job, or what a history entry says.
+- They don't cover how an addendum adds, removes or substitutes a part, or that the totals which it shows first are the ones that are saved.
+- They don't cover that a revision by hand is saved as typed without overwriting a colleague's, or that two projects under way can't share a name and address.
+- In the lists and reports, they don't cover the names, the order of the rows, the follow-ups' amounts and dates, the parts under a project in the price check, or the forecast's sum of all quotes.
+- Tests check what a visitor can learn and who may change an account, and try colleagues acting at once, lost replies, crashes and restarts.
+- Tests also break each of the store's rules on purpose (src/state.tests), compare the server with a plain model (src/book.tests), and try every query on a 300 MB book (test/large_book.py).
+
+## Working on it
     stet prove --thorough             # proves the claims
     stet test --thorough --scripts    # runs the tests, and tries the built server
     stet accept                       # records the saved types, after they change
 
-## What's proved
-These proofs are about the server. They say what's true whenever it saves a change or sends a reply, and they take Stet's word for its store and its sign-in. That it accepts a valid request is only tested, and so is all that the page does. "A manager" includes an admin, and a project is "under way" until it's ordered or closed.
-
-Three things are only tested, wherever a rule below rests on them: which part numbers count as the same, which projects count as the same building or job, and what a history entry says.
-
-For every change, even by code that's added later (src/state.stet and src/rules/):
-- A winner stays the winner of their project until a manager reopens the bidding. Nobody can switch straight to a rival, or leave a winner whose quote is missing or withdrawn.
-- Only a manager can rename a contractor who is the winner on any project, even one that's ordered or closed.
-- Renaming any contractor adds to the history of each project where they have a quote. That other projects get no entry, and that no screen goes out of date, are only tested.
-- An order is never replaced by another, and only a manager can cancel it.
-- Only a manager can bring back a project that was closed with no order, and only to the stage that it was at. That doesn't bring back the quotes that a merge moved, and anyone can still enter the job again as a new project.
-- A job that has its order can't take another under a second project. Nor can an add, an edit or a take-back make an ordered project the same job as another that's under way or ordered. That such a pair from an earlier release can be corrected is only tested.
-- Only a manager can change the name, address or bid date of an ordered project.
-- Naming a winner, recording an order or a loss, and taking one back leave every quote as it was. Only closing a project as a duplicate may move some to another.
-- Once the bidding is over, no quote is added or removed, and only the winner's can be revised, while their order is awaited. A withdrawn quote can't be revised either.
-- A closed or withdrawn quote may still be marked as having missed an addendum, while its project is under way. It can't lose that mark until it's open.
-- Changing a quote's lines, its terms, or who priced it and when always makes a new revision, and the old one is kept as it was, for good. Finding a quote's earlier revisions, even after a move or a merge, is only tested.
-- No addendum is undone twice, or once a later one has been issued, and its number isn't used again.
-- An undo gives every quote that the addendum changed exactly the lines that it had just before, in their order, and leaves the project's other quotes as they were. It's refused if one of the changed quotes has been revised since.
-- No project, contractor or quote is ever deleted. A quote that leaves a project arrives on just one other, as it was, and is never on both.
-- A project's next call is never put off to more than 730 days ahead, give or take a time zone.
-- When a project's bid date changes, a call that was on bid day moves with it if there's no winner, even on a closed project. Any other call stays.
-- A project has a version number, which tells an old screen from a fresh one. It goes up whenever the project's quotes or outcome change, and never goes down.
-- Every change to a project adds to its history, in the name of whoever made it, and no entry is ever changed.
-
-These rules are also checked as each change is saved. What an earlier release saved may not meet them. Of that, the server only checks, as it starts, that each winner has a quote that isn't withdrawn.
-
-For decisions (src/decisions.stet, src/duplicates.stet, src/quotes.stet and src/sale.stet):
-- A decision that comes with an old version of the project is refused, even if the bidding has been reopened since. That the page sends the version that it showed is only tested.
-  - This covers naming a winner, recording an order or a loss, taking one back, issuing or undoing an addendum, confirming a marked quote, and withdrawing, restoring, moving or merging. A move or a merge only checks the project that the quotes leave.
-  - It doesn't cover adding or revising a quote, which don't send that version.
-- A winner can only be named while the project is out to bid and that contractor is bidding, which leaves theirs as the only open quote. An order can only be recorded while one is awaited. The winner or the order that's saved is the one that was sent.
-- A moved quote ends up on the project that was chosen.
-- A merge closes the duplicate, and leaves each of its contractors with a quote on the project that stays. The open quotes there are then for just the contractors who were bidding on either.
-
-For an addendum (src/addenda.stet, src/addendum.stet and src/quotes.stet):
-- It's applied to every quote that's open on the project when it's saved.
-- On those open quotes, each line for a part that it priced has that price. The rest of what it does to the lines, such as adding, removing or substituting a part, is only tested.
-- An open quote gets one revision if its lines change, and otherwise stays as it was. It keeps its terms, and any mark.
-- A withdrawn or closed quote is marked if its lines would have changed, and is otherwise left alone.
-- It takes the project's next number, adds one entry to its history, and leaves the outcome and the call date as they were.
-- Confirming a marked quote clears the mark, and changes nothing else about that quote. That a revision by hand clears it too is only tested.
-
-For a new quote (src/quotes.stet):
-- It's refused unless it comes with the number of the project's latest addendum, and rightly says whether that has been undone. That the form sends what it began with, until it has told its writer of a later one, is only tested.
-- It's saved with the lines and terms that were sent, and isn't marked.
-
-For an undo (src/undoing.stet):
-- It undoes the addendum whose number was sent. Each quote that the addendum changed gets one revision, priced by whoever undid it, and keeps its terms and any mark. No quote is added or removed.
-- It adds one entry to the project's history, and leaves the outcome and the call date as they were.
-
-For someone who leaves (src/people.stet):
-- Disabling them passes each of their projects that's under way to whoever did it, with an entry in its history, and changes nothing else about any project. Enabling them changes no project. No other code disables an account. The count that's shown is only tested, and so is that nobody can disable themselves.
-
-For the lists and reports:
-- **Follow-ups** has a project once if it has an open quote, and otherwise not at all. Its contacts are the contractors whose quotes are open, once each, so with a winner that's the winner alone (src/follow_ups.stet).
-- **A project's range** has one open quote at each end, and no open quote outside it. With a winner both ends are theirs, and an ordered or closed project has no range. A quote's total is its quantities times its prices (src/valuation.stet and src/quote.stet).
-- **The forecast** has one row for each project with a range. That range is added once to the total, and to just the month that its order is expected in. The months add up to the total, and the figure "with a winner" adds up just the projects whose order is awaited. Each order is listed once, as it was recorded, and its project has no row (src/forecast.stet).
-- **The price check** has a project once if it's under way and two quotes that aren't withdrawn differ on a part's price, and otherwise not at all (src/price_check.stet). Which parts are shown under a project is only tested.
-- **The warning of a building's order** is given just the other projects that have that name and address and an order (src/duplicates.stet). That the dialogs for an edit and a take-back show them, with their names and bid dates, is only tested.
-- Only a manager gets the forecast or the price check. That doesn't hide their figures, since every estimator sees each project's range and prices.
-
-The saved types have room for only one winner and one order in a project, and one quote for each contractor. The compiler checks that a saved project or revision is only opened for a signed-in user, or by the rules above.
-
-## What's only tested
-Everything else, which includes:
-- All that the page shows, including its sum of this year's orders, and the guess that two projects are one building.
-- That a revision by hand is saved as it was typed, and doesn't overwrite a colleague's.
-- That the form for a new quote names the quote that it copied, and warns when that has missed an addendum, however its draft is reached (src/new_quotes.tests).
-- That every item in the main menu opens its screen.
-- In the lists and reports, the names, the order of the rows, the follow-ups' amounts and dates, and the forecast's count of quotes, their plain sum and its marks for unequal prices. Also the count of calls that are due.
-- That two projects under way can't have the same name and address, which names count as the same, and the other limits on dates and on a quote's size.
-- What a visitor can learn, and who may change an account. That only a manager can set someone else's name is checked on every save, and so is that no two contractors have names that differ only in case.
-- That a leaver's project passes to the manager who brings it back. That no project is handed or brought back to someone who is disabled is checked on every save.
-- Which addenda are refused, and that the totals which are shown first are the ones that are saved.
-- That an undo needs a reason, and what its refusals say.
-- That a dialog can't be saved for an outcome or an addendum that it wasn't opened for.
-- Colleagues acting at once, lost replies, crashes and restarts.
-- That each rule refuses a bad change (src/state.tests).
-- That the server agrees with a plain model of the spec (src/book.tests). In its stories an estimator and a manager quote, issue and undo addenda, call, decide, edit, rename, move and merge across three projects, from fresh screens and old ones, while a colleague is disabled and enabled.
-
-The lists and reports read the whole book each time, one project at a time, and test/large_book.py tries every query on a book of about 300 MB. With 3,000 open projects of five ten-part quotes each, the slowest took the server a fifth of a second. A reply isn't paged, and has to fit in a request's 256 MB. The largest that was tried is a price check with 120,000 unequal parts.
-
-An addendum is one change, and has to fit in those 256 MB too. With 200 changes and 200 bidders, and every line as long as is allowed, showing and saving it took 2 seconds. With 400 such bidders it was refused, and nothing was saved. An undo has the same limit, and with 375 such bidders it took 2 seconds. Earlier revisions are in a table of their own, which no list or report reads, but they stay in the server's memory like the rest of the book.
-
-Disabling someone saves all their projects in one change, so it has no limit on memory but the server's. Passing on the whole 300 MB book took 3 seconds, and the server's memory rose to 1.3 GB.
-
-## Finding your way
-Start with src/sale.stet, which is the heart of it, and then src/state.stet and src/access.stet. A singular file such as quote.stet has saved types, and a plural one such as quotes.stet has what the page calls. The page starts in site/src/app.stet, and share/ has what both sides use. To look at the screens with realistic data, call `sample_book.load()` in `stet eval src/main.stet`.
+Start with src/sale.stet, which is the heart of it, and then read src/state.stet and src/access.stet. A singular file such as quote.stet has saved types, and a plural one such as quotes.stet has what the page calls. The page starts in site/src/app.stet, share/ has what both sides use, and src/helpers/ has what the tests share. To look at the screens with realistic data, call `sample_book.load()` in `stet eval src/main.stet`.
 
 The page uses Stet's look, data tables, dialogs, menus, tabs, toasts and comboboxes. It leaves out the data table's grid for a quote's lines and an addendum's changes, since each is one form, which is kept as a draft and saved whole. It has no shortcuts or tooltips, since there are few commands and no hidden figures.
 

@@ -55,10 +55,10 @@ These rules hold for every change, even one by code that's added later. They're 
 - A job that has its order can't take another under a second project, or be counted again as one that's under way.
 - Only a manager can rename a winner, or change an ordered project's name, address or bid date.
 - No project, contractor or quote is ever deleted, and a quote that's moved arrives on just one project, as it was.
-- A quote that's closed or withdrawn can't be revised. Any other gets a new revision when it's changed, and the old one is kept for good.
+- A quote that's closed or withdrawn can't be revised. Changing another's lines or terms always makes a new revision, and the old one is kept for good.
 - An addendum is undone at most once. The quotes that it changed then get back exactly their earlier lines, and no later revision is overwritten.
 - No call is put off to more than 730 days ahead, give or take a time zone. A call on bid day moves with that day until there's a winner.
-- A project's *version* goes up whenever its quotes or its outcome change.
+- A project's *version*, which tells an old screen from a fresh one, goes up whenever its quotes or its outcome change.
 - Every change to a project, and every renaming of one of its contractors, adds to its history in the name of whoever did it. No entry is ever changed.
 
 These are proved of what each request does:
@@ -67,7 +67,7 @@ These are proved of what each request does:
 - A merge closes the duplicate, and everyone who was bidding on either project is then bidding on the one that stays (src/duplicates.stet).
 - An addendum is applied to every open quote, and leaves them all with its price for each part that it priced. It marks each other quote that it would have changed (src/addenda.stet).
 - A new quote is saved as it was sent, and is refused if it doesn't name the project's latest addendum or undo (src/quotes.stet).
-- Disabling someone passes their projects that are under way to whoever did it, and changes no other project (src/people.stet).
+- Disabling someone passes their projects that are under way to whoever did it, and changes nothing else about any project (src/people.stet).
 
 These are proved of the lists and reports:
 - A project's range has one open quote at each end, and no open quote outside it (src/valuation.stet).
